@@ -1,0 +1,74 @@
+// What it costs to leave a span unmatched, or to pair it with another.
+//
+// Costs are whole numbers, so that they add up exactly. They're always rounded up, so that no
+// difference is too small to count.
+
+import ./stretches { Coverage, Extent, length_of, overlap }
+import ./studies { Mark, Sheet }
+
+// The cost of one person's leaving out one span, all of which they reviewed.
+pub const one_miss = 1_000_000
+
+// A disagreement, split by what it's about.
+pub data Cost { boundary: Int = 0, label: Int = 0, existence: Int = 0 }
+
+pub fn Cost.total(self) -> Int { @boundary + @label + @existence }
+
+// A percentage of what two spans would cost if both were left alone.
+pub type Weight = Int where it >= 1
+
+// What a pair is charged for edges that are as far apart as those of two spans that just touch,
+// and for labels that differ.
+pub data Weights { boundary: Weight, label: Weight }
+
+// At the lowest weight, a pair costs too much once its edges are off by this many times its length.
+const widest_offset = 10
+
+// What someone is charged for not marking an extent. They answer only for the share that they saw.
+pub fn miss_cost(coverage: Coverage, extent: Extent) -> Int {
+  claim if coverage.misses(extent) { result == 0 }
+
+  Int(divide_up(i128(coverage.seen(extent)) * one_miss, length_of(extent)))
+}
+
+// What two marks cost their two annotators if they aren't paired.
+pub fn cost_apart(sheets: [Sheet], a: Mark, b: Mark) -> Int {
+  miss_cost(sheets[b.annotator].coverage, a.extent)
+    + miss_cost(sheets[a.annotator].coverage, b.extent)
+}
+
+// The parts of two marks that lie where the other's annotator was looking, if both have one.
+pub fn shared_view(a: Mark, b: Mark) -> (Extent, Extent)? {
+  (try overlap(a.extent, b.region), try overlap(b.extent, a.region))
+}
+
+// What two marks cost in the same group, or none if that's no cheaper than leaving them apart.
+// Marks that can't be compared neither gain nor lose by it, so a third that spans both can join
+// them.
+pub fn pair_cost(sheets: [Sheet], weights: Weights, a: Mark, b: Mark) -> Cost? {
+  apart = cost_apart(sheets, a, b)
+  (a_seen, b_seen) = shared_view(a, b) else return Cost { boundary: apart }
+  distance = try edge_distance(a_seen, b_seen)
+  boundary = divide_up(i128(apart) * distance * weights.boundary, 100 * one_miss)
+  label = if a.label == b.label { 0 } else { divide_up(i128(apart) * weights.label, 100) }
+  if boundary + label >= apart { return none }
+  Cost { boundary: Int(boundary), label: Int(label) }
+}
+
+// How far the edges are off, relative to the two lengths, squared. It's one_miss for extents that
+// just touch, and none for those that no weight would pair.
+fn edge_distance(a: Extent, b: Extent) -> Int? {
+  claim if a == b { result == 0 }
+
+  offset = i128((a.start - b.start).abs()) + (a.end - b.end).abs()
+  lengths = i128(length_of(a)) + length_of(b)
+  if offset >= widest_offset * lengths { return none }
+  ratio = Int(divide_up(offset * one_miss, lengths))
+  (ratio * ratio).ceil_div(one_miss)
+}
+
+fn divide_up(amount: i128, divisor: i128) -> i128 {
+  require amount >= 0, divisor > 0
+
+  (amount + divisor - 1) / divisor
+}
