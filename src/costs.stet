@@ -55,6 +55,14 @@ pub fn pair_cost(sheets: [Sheet], weights: Weights, a: Mark, b: Mark) -> Cost? {
   Cost { boundary: Int(boundary), label: Int(label) }
 }
 
+// How far a mark's pull extends on each side. Two marks gain nothing by being paired unless they
+// overlap once each is widened by its reach.
+pub fn reach(weights: Weights, extent: Extent) -> i128 {
+  // With a gap between two extents, their edges are off by both lengths and twice the gap.
+  widest_percent = (100 * 100 * 100 / weights.boundary).isqrt() + 1
+  divide_up(i128(length_of(extent)) * max(widest_percent - 100, 0), 2 * 100)
+}
+
 // How far the edges are off, relative to the two lengths, squared. It's one_miss for extents that
 // just touch, and none for those that no weight would pair.
 fn edge_distance(a: Extent, b: Extent) -> Int? {

@@ -29,9 +29,9 @@ Problem is Shown {
   }
 }
 
-// A span, with the reviewed region of its annotator that it lies in. The label is an index into
-// the study's labels.
-pub data Mark { annotator: Size, extent: Extent, region: Extent, label: Size }
+// An annotator's span at some index, with the reviewed region of theirs that it lies in. The label
+// is an index into the study's labels.
+pub data Mark { annotator: Size, index: Size, extent: Extent, region: Extent, label: Size }
 
 // One annotator's checked work, with a mark for each span, in the caller's order.
 pub data Sheet { coverage: Coverage, marks: List<Mark> }
@@ -81,7 +81,7 @@ fn read_sheet(length: Int, labels: [Text], at: Size, annotator: Annotator) -> Sh
     // Either the span or the regions are wrong, and a guess at which would change the score.
     region = coverage.find_region(extent) else fail :unreviewed_span(annotator.name, index)
     label = labels.partition_point(other => other < span.label)
-    marks.push(Mark { annotator: at, extent, region: coverage.regions[region], label })
+    marks.push(Mark { annotator: at, index, extent, region: coverage.regions[region], label })
   }
 
   Sheet { coverage, marks }

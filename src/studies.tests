@@ -11,8 +11,8 @@ test "each span becomes a mark, with its label's number and the region that it's
   expect study.labels == ["fear", "hope"]
   expect study.sheets[0].marks[0].region == stretch(0, 100)
   expect study.sheets[1].marks == [
-    Mark { annotator: 1, extent: stretch(60, 70), region: stretch(50, 100), label: 1 },
-    Mark { annotator: 1, extent: stretch(5, 15), region: stretch(0, 20), label: 0 },
+    Mark { annotator: 1, index: 0, extent: stretch(60, 70), region: stretch(50, 100), label: 1 },
+    Mark { annotator: 1, index: 1, extent: stretch(5, 15), region: stretch(0, 20), label: 0 },
   ]
 }
 
