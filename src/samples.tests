@@ -1,8 +1,10 @@
-// Short ways to write a test's input.
+// What the tests share: short ways to write input, and slow ways to judge a grouping.
 
 import random
+import ./clusters { Cluster, find_clusters }
+import ./costs { Weights }
 import ./stretches { Stretch }
-import ./studies { Annotator, Span }
+import ./studies { Annotator, Span, Study }
 
 pub fn span(start: Int, end: Int, label: Str = "x") -> Span { Span { start, end, label } }
 
@@ -42,4 +44,34 @@ pub fn crowd(edit rng: random.Rng, people: Size, most_spans: Size) -> List<Annot
 
     Annotator { name: "person {at}", spans, reviewed }
   })
+}
+
+pub const even_weights = Weights { boundary: 50, label: 50 }
+
+pub fn clusters_of(annotators: [Annotator]) -> List<Cluster> {
+  find_clusters(Study.new(Int.max_value(), annotators).sheets, even_weights)
+}
+
+// What a grouping gains, or none if it puts two marks together that mustn't be.
+pub fn gain_of(cluster: Cluster, group_of: [Size]) -> Int? {
+  var total = 0
+  for a, group in group_of {
+    for b in 0..a {
+      if group_of[b] == group { total += try cluster.gain(a, b) }
+    }
+  }
+
+  total
+}
+
+// Tries every way to group the marks that come after those that have been placed.
+pub fn highest_gain(cluster: Cluster, placed: [Size] = []) -> Int? {
+  so_far = try gain_of(cluster, placed)
+  if placed.size == cluster.marks.size { return so_far }
+  var gains = List<Int>()
+  for group in 0..=(placed.max() else -1) + 1 {
+    if highest_gain(cluster, placed + [group]) is some(gain) { gains.push(gain) }
+  }
+
+  gains.max()
 }
