@@ -1,3 +1,62 @@
 // Measures how well several annotators agree on the spans that they marked on one text or timeline.
 
 pub module
+
+import ./src/costs { Weights }
+import ./src/groups
+import ./src/search
+import ./src/stretches
+import ./src/studies { Study }
+
+pub type Annotator = studies.Annotator
+pub type Span = studies.Span
+pub type Stretch = stretches.Stretch
+pub type Problem = studies.Problem
+pub type Weight = costs.Weight
+pub type Group = groups.Group
+pub type Member = groups.Member
+
+// A weight is a percentage of what two spans cost if both are left alone, so they're paired only
+// if their charges come to less than 100.
+pub data Options {
+  // The charge for spans that just touch. It goes with the square of how far the edges are off.
+  boundary_weight: Weight = 50,
+  // The charge for labels that differ.
+  label_weight: Weight = 50,
+}
+
+pub data Report {
+  // In the order that they start in.
+  groups: List<Group>,
+}
+
+// Compares the annotators' work on a text or timeline whose positions run from 0 to length.
+pub fn compare(length: Int, annotators: [Annotator], options: Options = Options {}) -> Report
+    fails Problem {
+  // Every span is in a group, and in only one, and the groups hold nothing else.
+  claim if succeeds { is_partition(result.groups, annotators) }
+
+  // No group holds two spans from the same annotator.
+  claim if succeeds {
+    every group in result.groups { groups.has_one_span_each(group) }
+  }
+
+  study = Study.new(length, annotators)
+  weights = Weights { boundary: options.boundary_weight, label: options.label_weight }
+  Report { groups: groups.collect(search.find_plan(study.sheets, weights)) }
+}
+
+pub spec fn is_partition(all: [Group], annotators: [Annotator]) -> Bool {
+  (every annotator, work in annotators {
+    every index in 0..work.spans.size {
+      any group in all { group.members.has(Member { annotator, index }) }
+    }
+  })
+    and every number, group in all {
+      every member in group.members {
+        member.annotator < annotators.size
+          and member.index < annotators[member.annotator].spans.size
+          and every other in 0..number { not all[other].members.has(member) }
+      }
+    }
+}

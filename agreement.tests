@@ -1,0 +1,56 @@
+import random
+import ./src/samples { crowd, crowded_length, person, person_within, span }
+
+// Writes each group as its members' names and indexes, such as "Ann0 Bo1".
+fn groups_of(annotators: [Annotator], options: Options = Options {}) -> List<Text> {
+  compare(200, annotators, options).groups.map(group => {
+    group.members.map(member => "{annotators[member.annotator].name}{member.index}").join(" ")
+  })
+}
+
+test "spans that are close are grouped, and the groups are in the text's order" {
+  ann = person("Ann", [span(100, 120), span(10, 30)])
+  bo = person("Bo", [span(12, 33), span(60, 70), span(98, 120, "y")])
+  cy = person("Cy", [span(9, 28)])
+  expect groups_of([ann, bo, cy]) == ["Ann1 Bo0 Cy0", "Bo1", "Ann0 Bo2"]
+}
+
+test "the label decides between two spans that are as close" {
+  ann = person("Ann", [span(10, 20, "x"), span(10, 20, "y")])
+  expect groups_of([ann, person("Bo", [span(11, 21, "y")])]) == ["Ann0", "Ann1 Bo0"]
+}
+
+test "a span is left alone when pairing it would cost too much" {
+  pair = [person("Ann", [span(10, 20)]), person("Bo", [span(25, 35)])]
+  expect groups_of(pair) == ["Ann0", "Bo0"]
+  expect groups_of(pair, Options { boundary_weight: 40 }) == ["Ann0 Bo0"]
+
+  unlike = [person("Ann", [span(10, 20, "x")]), person("Bo", [span(10, 20, "y")])]
+  expect groups_of(unlike, Options { label_weight: 99 }) == ["Ann0 Bo0"]
+  expect groups_of(unlike, Options { label_weight: 100 }) == ["Ann0", "Bo0"]
+}
+
+test "a long span doesn't bring together two that are far apart" {
+  ann = person("Ann", [span(0, 100)])
+  expect groups_of([ann, person("Bo", [span(0, 30)]), person("Cy", [span(80, 100)])])
+    == ["Ann0 Bo0", "Cy0"]
+}
+
+test "pieces from two separate reviews are grouped only through a span that covers both" {
+  bo = person_within("Bo", 0, 90, [span(80, 90)])
+  cy = person_within("Cy", 110, 200, [span(110, 120)])
+  expect groups_of([bo, cy]) == ["Bo0", "Cy0"]
+  expect groups_of([bo, cy, person("Ann", [span(80, 120)])]) == ["Bo0 Cy0 Ann0"]
+}
+
+test "every span is in one group, with no other span of its annotator" (seed: u32) {
+  var rng = random.new(seed)
+  annotators = crowd(edit rng, rng.below(7), 6)
+  report = compare(crowded_length, annotators)
+  members = report.groups.flat_map(group => group.members)
+  expect members.size == annotators.sum(annotator => annotator.spans.size)
+  expect Set.of(members).size == members.size
+  for group in report.groups {
+    expect Set.of(group.members.map(member => member.annotator)).size == group.members.size > 0
+  }
+}
