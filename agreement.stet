@@ -4,6 +4,7 @@ pub module
 
 import ./src/costs { Weights }
 import ./src/groups
+import ./src/measures
 import ./src/search
 import ./src/stretches
 import ./src/studies { Study }
@@ -15,6 +16,11 @@ pub type Problem = studies.Problem
 pub type Weight = costs.Weight
 pub type Group = groups.Group
 pub type Member = groups.Member
+pub type Cost = costs.Cost
+pub type Disagreement = measures.Disagreement
+
+// The unit of a Cost: what it costs when one person leaves out one span that they reviewed.
+pub const one_miss = costs.one_miss
 
 // A weight is a percentage of what two spans cost if both are left alone, so they're paired only
 // if their charges come to less than 100.
@@ -28,6 +34,7 @@ pub data Options {
 pub data Report {
   // In the order that they start in.
   groups: List<Group>,
+  observed: Disagreement,
 }
 
 // Compares the annotators' work on a text or timeline whose positions run from 0 to length.
@@ -43,7 +50,8 @@ pub fn compare(length: Int, annotators: [Annotator], options: Options = Options 
 
   study = Study.new(length, annotators)
   weights = Weights { boundary: options.boundary_weight, label: options.label_weight }
-  Report { groups: groups.collect(search.find_plan(study.sheets, weights)) }
+  found = groups.collect(search.find_plan(study.sheets, weights))
+  Report { groups: found, observed: measures.measure(study.sheets, weights, found) }
 }
 
 pub spec fn is_partition(all: [Group], annotators: [Annotator]) -> Bool {

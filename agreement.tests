@@ -1,5 +1,5 @@
 import random
-import ./src/samples { crowd, crowded_length, person, person_within, span }
+import ./src/samples { crowd, crowded_length, person, person_within, span, stretch }
 
 // Writes each group as its members' names and indexes, such as "Ann0 Bo1".
 fn groups_of(annotators: [Annotator], options: Options = Options {}) -> List<Text> {
@@ -53,4 +53,65 @@ test "every span is in one group, with no other span of its annotator" (seed: u3
   for group in report.groups {
     expect Set.of(group.members.map(member => member.annotator)).size == group.members.size > 0
   }
+}
+
+test "the disagreement is split into boundaries, labels and existence" {
+  ann = person("Ann", [span(0, 10), span(50, 60), span(100, 110)])
+  bo = person("Bo", [span(5, 15), span(50, 60, "y")])
+  observed = compare(200, [ann, bo]).observed
+  expect observed.cost == Cost { boundary: one_miss / 4, label: one_miss, existence: one_miss }
+  expect observed.ceiling == 5 * one_miss
+  expect observed.rate() == 0.45
+}
+
+test "the rate is 1 when nothing can be paired, and 0 when nothing is marked" {
+  expect compare(200, [person("Ann", [span(0, 10)]), person("Bo", [])]).observed.rate() == 1.0
+  expect compare(200, [person("Ann", []), person("Bo", [])]).observed.rate() == 0.0
+}
+
+test "identical annotations have zero disagreement, in any order and with repeats" (seed: u32) {
+  var rng = random.new(seed)
+  original = crowd(edit rng, 1, 12)[0]
+  annotators = List.filled_by(rng.between(2, 9), at => {
+    var spans = original.spans + original.spans.first_items(2)
+    rng.shuffle(edit spans)
+    Annotator {
+      name: "copy {at}",
+      spans,
+      reviewed: if at % 2 == 0 { original.reviewed } else { none },
+    }
+  })
+
+  expect compare(crowded_length, annotators).observed.cost == Cost {}
+}
+
+test "stopping early isn't a disagreement, even in the middle of a span" {
+  ann = person("Ann", [span(10, 30), span(90, 120), span(150, 160)])
+  spans: List<Span> = [span(10, 30), span(90, 100)]
+  expect compare(200, [ann, person_within("Bo", 0, 100, spans)]).observed.cost == Cost {}
+  expect compare(200, [ann, person("Bo", spans)]).observed.cost
+    == Cost { boundary: one_miss / 4, existence: one_miss }
+}
+
+test "what's marked where nobody else looked changes nothing" (seed: u32) {
+  var rng = random.new(seed)
+  annotators = crowd(edit rng, 3, 4)
+  var more = copy annotators
+  edit first = more[0]
+  first.reviewed = (first.reviewed else []) + [stretch(crowded_length, 40)]
+  first.spans.push(span(crowded_length, rng.between(crowded_length + 1, 40)))
+  more.push(Annotator { name: "absent", spans: [], reviewed: [] })
+  expect compare(40, more).observed == compare(40, annotators).observed
+}
+
+test "of two pieces on either side of a gap in a review, one is left alone" {
+  bo = Annotator {
+    name: "Bo",
+    spans: [span(20, 40), span(60, 70)],
+    reviewed: [stretch(0, 40), stretch(60, 200)],
+  }
+
+  annotators = [person("Ann", [span(20, 70)]), bo]
+  expect compare(200, annotators).groups.size == 2
+  expect compare(200, annotators).observed.cost == Cost { existence: one_miss }
 }

@@ -14,6 +14,14 @@ pub data Cost { boundary: Int = 0, label: Int = 0, existence: Int = 0 }
 
 pub fn Cost.total(self) -> Int { @boundary + @label + @existence }
 
+pub fn Cost.plus(self, other: Cost) -> Cost {
+  Cost {
+    boundary: @boundary + other.boundary,
+    label: @label + other.label,
+    existence: @existence + other.existence,
+  }
+}
+
 // A percentage of what two spans would cost if both were left alone.
 pub type Weight = Int where it >= 1
 

@@ -1,0 +1,56 @@
+// Adds up what the annotators disagree on, once their spans are in groups.
+
+import ./costs { Cost, Weights, miss_cost }
+import ./groups { Group, Member }
+import ./studies { Mark, Sheet }
+
+// Ceiling is what the cost would be if every span were left alone.
+pub data Disagreement { cost: Cost, ceiling: Int }
+
+// The disagreement from 0, for none, to 1, where no two spans could be paired.
+pub fn Disagreement.rate(self) -> F64 {
+  if @ceiling == 0 { 0.0 } else { F64(@cost.total()) / F64(@ceiling) }
+}
+
+pub fn measure(sheets: [Sheet], weights: Weights, groups: [Group]) -> Disagreement {
+  var cost = Cost {}, ceiling = 0
+  for group in groups {
+    marks = marks_of(sheets, group)
+    cost = cost.plus(group_cost(sheets, weights, marks))
+    for at in 0..marks.size { ceiling += existence_cost(sheets, marks[at..at + 1]) }
+  }
+
+  Disagreement { cost, ceiling }
+}
+
+pub fn marks_of(sheets: [Sheet], group: Group) -> List<Mark> {
+  group.members.map(member => sheets[member.annotator].marks[member.index])
+}
+
+// Every two marks of a group are compared, and everyone who's absent from it is charged for what
+// they saw of each.
+pub fn group_cost(sheets: [Sheet], weights: Weights, marks: [Mark]) -> Cost {
+  var cost = Cost { existence: existence_cost(sheets, marks) }
+  for at, a in marks {
+    for b in marks[..at] {
+      pair = costs.pair_cost(sheets, weights, a, b) else panic("a pair costs more than it saves")
+      cost = cost.plus(pair)
+    }
+  }
+
+  cost
+}
+
+fn existence_cost(sheets: [Sheet], marks: [Mark]) -> Int {
+  var total = 0
+  for annotator, sheet in sheets {
+    if has_mark_by(marks, annotator) { continue }
+    for mark in marks { total += miss_cost(sheet.coverage, mark.extent) }
+  }
+
+  total
+}
+
+pub fn has_mark_by(marks: [Mark], annotator: Int) -> Bool {
+  marks.any(mark => mark.annotator == annotator)
+}
