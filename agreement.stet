@@ -29,6 +29,9 @@ pub data Options {
   boundary_weight: Weight = 50,
   // The charge for labels that differ.
   label_weight: Weight = 50,
+  // How many steps to spend on each span in looking for the cheapest grouping, before settling for
+  // one that no single annotator's spans can be moved to improve.
+  effort: Size = 2000,
 }
 
 pub data Report {
@@ -50,8 +53,9 @@ pub fn compare(length: Int, annotators: [Annotator], options: Options = Options 
 
   study = Study.new(length, annotators)
   weights = Weights { boundary: options.boundary_weight, label: options.label_weight }
-  found = groups.collect(search.find_plan(study.sheets, weights))
-  Report { groups: found, observed: measures.measure(study.sheets, weights, found) }
+  plan = search.find_plan(study.sheets, weights, options.effort)
+  found = groups.collect(plan)
+  Report { groups: found, observed: measures.measure(study.sheets, weights, found, plan.is_best) }
 }
 
 pub spec fn is_partition(all: [Group], annotators: [Annotator]) -> Bool {

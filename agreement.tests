@@ -115,3 +115,20 @@ test "of two pieces on either side of a gap in a review, one is left alone" {
   expect compare(200, annotators).groups.size == 2
   expect compare(200, annotators).observed.cost == Cost { existence: one_miss }
 }
+
+test "the report says when a cheaper grouping may exist" {
+  annotators = [
+    person("Ann", [span(0, 10)]),
+    person("Bo", [span(6, 16), span(0, 4)]),
+    person("Cy", [span(0, 10), span(8, 18)]),
+  ]
+
+  expect not compare(200, annotators, Options { effort: 0 }).observed.is_lowest
+  expect compare(200, annotators).observed.is_lowest
+}
+
+test "a large panel that nearly agrees needs no search" {
+  panel = List.filled_by(40, at => person("{at}", [span(at % 5, 50), span(60, 90 + at % 7)]))
+  report = compare(200, panel, Options { effort: 0 })
+  expect report.groups.size == 2 and report.observed.is_lowest
+}

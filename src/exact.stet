@@ -11,6 +11,10 @@ import ./clusters { Cluster }
 // start, but doesn't spend a long cluster's whole allowance before giving up.
 const head_start = 64
 
+// Nor may it save up more than this many marks' allowance, or one hard spot late in a long cluster
+// could fill the memory.
+const most_saved = 1024
+
 data TooHard {}
 
 // Returns a group's number for each mark, or none if that takes over effort steps for each mark.
@@ -22,7 +26,7 @@ pub fn best_grouping(cluster: Cluster, effort: Size) -> List<Size>? {
   }
 
   for mark in 0..cluster.marks.size {
-    search.steps_left += effort
+    search.steps_left = min(search.steps_left + effort, i128(effort) * most_saved)
     search.pass(cluster, mark) catch TooHard(_) { return none }
   }
 

@@ -1,18 +1,28 @@
 // Adds up what the annotators disagree on, once their spans are in groups.
 
 import ./costs { Cost, Weights, miss_cost }
-import ./groups { Group, Member }
+import ./groups { Group }
 import ./studies { Mark, Sheet }
 
-// Ceiling is what the cost would be if every span were left alone.
-pub data Disagreement { cost: Cost, ceiling: Int }
+pub data Disagreement {
+  cost: Cost,
+  // What the cost would be if every span were left alone.
+  ceiling: Int,
+  // If this is false, the search ran out of effort somewhere, and a cheaper grouping may exist.
+  is_lowest: Bool,
+}
 
 // The disagreement from 0, for none, to 1, where no two spans could be paired.
 pub fn Disagreement.rate(self) -> F64 {
   if @ceiling == 0 { 0.0 } else { F64(@cost.total()) / F64(@ceiling) }
 }
 
-pub fn measure(sheets: [Sheet], weights: Weights, groups: [Group]) -> Disagreement {
+pub fn measure(
+  sheets: [Sheet],
+  weights: Weights,
+  groups: [Group],
+  is_lowest: Bool,
+) -> Disagreement {
   var cost = Cost {}, ceiling = 0
   for group in groups {
     marks = marks_of(sheets, group)
@@ -20,7 +30,7 @@ pub fn measure(sheets: [Sheet], weights: Weights, groups: [Group]) -> Disagreeme
     for at in 0..marks.size { ceiling += existence_cost(sheets, marks[at..at + 1]) }
   }
 
-  Disagreement { cost, ceiling }
+  Disagreement { cost, ceiling, is_lowest }
 }
 
 pub fn marks_of(sheets: [Sheet], group: Group) -> List<Mark> {
