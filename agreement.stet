@@ -2,6 +2,7 @@
 
 pub module
 
+import ./src/combining
 import ./src/costs { Weights }
 import ./src/groups
 import ./src/measures
@@ -16,6 +17,8 @@ pub type Problem = studies.Problem
 pub type Weight = costs.Weight
 pub type Group = groups.Group
 pub type Member = groups.Member
+pub type Support = combining.Support
+pub type Combined = combining.Combined
 pub type Cost = costs.Cost
 pub type Disagreement = measures.Disagreement
 
@@ -29,6 +32,8 @@ pub data Options {
   boundary_weight: Weight = 50,
   // The charge for labels that differ.
   label_weight: Weight = 50,
+  // What a span needs to be in the combined annotation.
+  support: Support = :majority,
   // How many steps to spend on each span in looking for the cheapest grouping, before settling for
   // one that no single annotator's spans can be moved to improve.
   effort: Size = 2000,
@@ -38,6 +43,8 @@ pub data Report {
   // In the order that they start in.
   groups: List<Group>,
   observed: Disagreement,
+  // The proposed annotation, in the order of the groups.
+  combined: List<Combined>,
 }
 
 // Compares the annotators' work on a text or timeline whose positions run from 0 to length.
@@ -51,11 +58,20 @@ pub fn compare(length: Int, annotators: [Annotator], options: Options = Options 
     every group in result.groups { groups.has_one_span_each(group) }
   }
 
+  // A combined span appears only with the required support.
+  claim if succeeds {
+    every one in result.combined {
+      combining.is_supported(one, annotators, result.groups, options.support)
+    }
+  }
+
   study = Study.new(length, annotators)
   weights = Weights { boundary: options.boundary_weight, label: options.label_weight }
   plan = search.find_plan(study.sheets, weights, options.effort)
   found = groups.collect(plan)
-  Report { groups: found, observed: measures.measure(study.sheets, weights, found, plan.is_best) }
+  observed = measures.measure(study.sheets, weights, found, plan.is_best)
+  combined = combining.combine(annotators, study.sheets, found, options.support)
+  Report { groups: found, observed, combined }
 }
 
 pub spec fn is_partition(all: [Group], annotators: [Annotator]) -> Bool {

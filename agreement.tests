@@ -132,3 +132,61 @@ test "a large panel that nearly agrees needs no search" {
   report = compare(200, panel, Options { effort: 0 })
   expect report.groups.size == 2 and report.observed.is_lowest
 }
+
+fn combined_spans(annotators: [Annotator], support: Support = :majority) -> List<Span> {
+  compare(200, annotators, Options { support }).combined.map(one => one.span)
+}
+
+test "a combined span appears only with the required support" {
+  (all, two, one) = (span(0, 10), span(50, 60), span(100, 110))
+  annotators = [person("Ann", [all, two, one]), person("Bo", [all, two]), person("Cy", [all])]
+  expect combined_spans(annotators) == [all, two]
+  expect combined_spans(annotators, :everyone) == [all]
+  expect combined_spans(annotators, :at_least(1)) == [all, two, one]
+  expect combined_spans(annotators, :at_least(3)) == [all]
+  expect combined_spans(annotators, :at_least(4)).is_empty()
+}
+
+test "only those who chose its label support a span, or shape it" {
+  ann = person("Ann", [span(10, 30, "y")])
+  bo = person("Bo", [span(5, 40, "x")])
+  cy = person("Cy", [span(12, 32, "y")])
+  supporters: List<Member> = [Member { annotator: 0, index: 0 }, Member { annotator: 2, index: 0 }]
+  expect compare(200, [ann, bo, cy]).combined
+    == [Combined { span: span(10, 32, "y"), group: 0, supporters, reviewers: 3 }]
+  expect combined_spans([ann, bo, cy], :everyone).is_empty()
+}
+
+test "half isn't a majority, and a tie that's let through goes to the label that sorts first" {
+  pair = [person("Ann", [span(10, 30, "y")]), person("Bo", [span(11, 30, "x")])]
+  expect combined_spans(pair).is_empty()
+  expect combined_spans(pair, :at_least(1)) == [span(11, 30, "x")]
+}
+
+test "someone who didn't review most of a span has no vote against it" {
+  ann = person("Ann", [span(100, 110)])
+  support = each(Support.majority, :everyone)
+  expect combined_spans([ann, person_within("Bo", 0, each(50, 105), [])], support) == ann.spans
+  expect combined_spans([ann, person_within("Bo", 0, 106, [])], support).is_empty()
+}
+
+test "identical annotations combine to themselves" (seed: u32) {
+  var rng = random.new(seed)
+  original = crowd(edit rng, 1, 8)[0]
+  copies = ["Ann", "Bo", "Cy"].map(name => Annotator { ..original, name })
+  expect in_order(combined_spans(copies, :everyone)) == in_order(original.spans)
+}
+
+fn in_order(spans: [Span]) -> List<Span> { spans.sorted_by(one => (one.start, one.end, one.label)) }
+
+test "a combined span's edges are ones that its supporters chose" (seed: u32) {
+  var rng = random.new(seed)
+  annotators = crowd(edit rng, 6, 4)
+  report = compare(crowded_length, annotators, Options { support: :at_least(1) })
+  expect report.combined.size == report.groups.size
+  for one in report.combined {
+    spans = one.supporters.map(member => annotators[member.annotator].spans[member.index])
+    expect spans.any(own => own.start == one.span.start)
+      and spans.any(own => own.end == one.span.end)
+  }
+}
