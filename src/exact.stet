@@ -110,6 +110,7 @@ fn Search.grow(
       }
     }
 
+    // allow(may-not-terminate): Each level holds one more of the 64 bits, and fails if none is left.
     @grow(cluster, members + [mark], larger, wider, edit found)
   }
 }
