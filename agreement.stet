@@ -4,6 +4,7 @@ pub module
 
 import ./src/combining
 import ./src/costs { Weights }
+import ./src/disputes
 import ./src/groups
 import ./src/measures
 import ./src/search
@@ -19,6 +20,8 @@ pub type Group = groups.Group
 pub type Member = groups.Member
 pub type Support = combining.Support
 pub type Combined = combining.Combined
+pub type Dispute = disputes.Dispute
+pub type Topic = disputes.Topic
 pub type Cost = costs.Cost
 pub type Disagreement = measures.Disagreement
 
@@ -45,6 +48,8 @@ pub data Report {
   observed: Disagreement,
   // The proposed annotation, in the order of the groups.
   combined: List<Combined>,
+  // One for each group that costs anything, worst first.
+  disputes: List<Dispute>,
 }
 
 // Compares the annotators' work on a text or timeline whose positions run from 0 to length.
@@ -65,13 +70,17 @@ pub fn compare(length: Int, annotators: [Annotator], options: Options = Options 
     }
   }
 
+  // The worst disputes come first.
+  claim if succeeds { disputes.is_worst_first(result.disputes) }
+
   study = Study.new(length, annotators)
   weights = Weights { boundary: options.boundary_weight, label: options.label_weight }
   plan = search.find_plan(study.sheets, weights, options.effort)
   found = groups.collect(plan)
   observed = measures.measure(study.sheets, weights, found, plan.is_best)
   combined = combining.combine(annotators, study.sheets, found, options.support)
-  Report { groups: found, observed, combined }
+  disputed = disputes.find_disputes(study.sheets, weights, found)
+  Report { groups: found, observed, combined, disputes: disputed }
 }
 
 pub spec fn is_partition(all: [Group], annotators: [Annotator]) -> Bool {

@@ -190,3 +190,46 @@ test "a combined span's edges are ones that its supporters chose" (seed: u32) {
       and spans.any(own => own.end == one.span.end)
   }
 }
+
+test "the disputed places come worst first, each with what it's about" {
+  agreed = span(180, 190)
+  ann = person("Ann", [span(0, 10), span(50, 60), span(100, 110), agreed])
+  bo = person("Bo", [span(5, 15), span(50, 60, "y"), span(100, 110), agreed])
+  cy = person("Cy", [span(0, 10), agreed])
+  found = compare(200, [ann, bo, cy]).disputes
+  expect found.map(one => (one.place, one.group, one.severity(), one.topic())) == [
+    (stretch(50, 60), 1, 3.0, :existence),
+    (stretch(100, 110), 2, 2.0, :existence),
+    (stretch(0, 15), 0, 0.5, :boundary),
+  ]
+
+  expect found[0].cost == Cost { label: one_miss, existence: 2 * one_miss }
+  expect found[0].missed_by == [2] and found[2].missed_by.is_empty()
+}
+
+test "disputes that are equally severe are in the text's order" {
+  ann = person("Ann", [span(100, 110), span(50, 60), span(0, 10)])
+  found = compare(200, [ann, person("Bo", [span(50, 60, "y")])]).disputes
+  expect found.map(one => (one.place.start, one.topic()))
+    == [(0, :existence), (50, :label), (100, :existence)]
+}
+
+test "nobody is said to have missed what they never reviewed" {
+  ann = person("Ann", [span(100, 110)])
+  bo = person_within("Bo", 0, 100, [])
+  expect compare(200, [ann, bo]).disputes.is_empty()
+  expect compare(200, [ann, bo, person("Cy", [])]).disputes.map(one => one.missed_by) == [[2]]
+}
+
+test "the disputes account for all of the disagreement" (seed: u32) {
+  var rng = random.new(seed)
+  report = compare(crowded_length, crowd(edit rng, 4, 4))
+  var total = Cost {}
+  for one in report.disputes {
+    expect one.severity() > 0.0
+    expect one.missed_by.is_empty() == (one.cost.existence == 0)
+    total = total.plus(one.cost)
+  }
+
+  expect total == report.observed.cost
+}

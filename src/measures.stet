@@ -53,14 +53,12 @@ pub fn group_cost(sheets: [Sheet], weights: Weights, marks: [Mark]) -> Cost {
 
 fn existence_cost(sheets: [Sheet], marks: [Mark]) -> Int {
   var total = 0
-  for annotator, sheet in sheets {
-    if has_mark_by(marks, annotator) { continue }
-    for mark in marks { total += miss_cost(sheet.coverage, mark.extent) }
-  }
-
+  for annotator in 0..sheets.size { total += absence_cost(sheets, marks, annotator) }
   total
 }
 
-pub fn has_mark_by(marks: [Mark], annotator: Int) -> Bool {
-  marks.any(mark => mark.annotator == annotator)
+// What one annotator is charged for having no mark in a group.
+pub fn absence_cost(sheets: [Sheet], marks: [Mark], annotator: Size) -> Int {
+  if marks.any(mark => mark.annotator == annotator) { return 0 }
+  marks.sum(mark => miss_cost(sheets[annotator].coverage, mark.extent))
 }

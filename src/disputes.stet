@@ -1,0 +1,78 @@
+// Lists the places where the annotators disagree, worst first.
+
+import ./costs { Cost, Weights, one_miss }
+import ./groups { Group }
+import ./measures { absence_cost, group_cost, marks_of }
+import ./stretches { Stretch }
+import ./studies { Mark, Sheet }
+
+pub data Dispute {
+  // From the earliest start in the group to the latest end.
+  place: Stretch,
+  // An index into the report's groups.
+  group: Size,
+  cost: Cost,
+  // Those who reviewed some of the place and have no span in the group, as indexes.
+  missed_by: List<Size>,
+}
+
+pub type Topic = existence | label | boundary
+
+// The cost, where 1 is one person's leaving out one span.
+pub fn Dispute.severity(self) -> F64 { F64(@cost.total()) / F64(one_miss) }
+
+// What the largest part of the cost is about. A tie goes to existence, and then to the label.
+pub fn Dispute.topic(self) -> Topic {
+  if @cost.existence >= max(@cost.label, @cost.boundary) { return :existence }
+  if @cost.label >= @cost.boundary { :label } else { :boundary }
+}
+
+// Disputes that are equally severe stay in the order of their groups.
+pub fn find_disputes(sheets: [Sheet], weights: Weights, groups: [Group]) -> List<Dispute> {
+  claim is_worst_first(result)
+
+  var disputes = List<Dispute>()
+  for number, group in groups {
+    marks = marks_of(sheets, group)
+    cost = group_cost(sheets, weights, marks)
+    if cost.total() == 0 { continue }
+    missed_by = absentees(sheets, marks)
+    disputes.push(Dispute { place: hull(marks), group: number, cost, missed_by })
+  }
+
+  worst_first(disputes)
+}
+
+fn worst_first(take disputes: List<Dispute>) -> List<Dispute> {
+  claim is_worst_first(result), is_permutation(result, old disputes)
+
+  disputes.sort_by(one => -(i128(one.cost.boundary) + one.cost.label + one.cost.existence))
+  disputes
+}
+
+fn hull(marks: [Mark]) -> Stretch {
+  var start = marks[0].extent.start, end = marks[0].extent.end
+  for mark in marks {
+    start = min(start, mark.extent.start)
+    end = max(end, mark.extent.end)
+  }
+
+  Stretch { start, end }
+}
+
+fn absentees(sheets: [Sheet], marks: [Mark]) -> List<Size> {
+  var found = List<Size>()
+  for annotator in 0..sheets.size {
+    if absence_cost(sheets, marks, annotator) > 0 { found.push(annotator) }
+  }
+
+  found
+}
+
+pub spec fn is_worst_first(disputes: [Dispute]) -> Bool {
+  every at, dispute in disputes {
+    every earlier in 0..at { sum_of(disputes[earlier].cost) >= sum_of(dispute.cost) }
+  }
+}
+
+spec fn sum_of(cost: Cost) -> Int { cost.boundary + cost.label + cost.existence }
