@@ -42,18 +42,18 @@ pub data Options {
   effort: Size = 2000,
 }
 
-pub data Report {
+pub data Alignment {
   // In the order that they start in.
   groups: List<Group>,
-  observed: Disagreement,
+  disagreement: Disagreement,
   // The proposed annotation, in the order of the groups.
   combined: List<Combined>,
   // One for each group that costs anything, worst first.
   disputes: List<Dispute>,
 }
 
-// Compares the annotators' work on a text or timeline whose positions run from 0 to length.
-pub fn compare(length: Int, annotators: [Annotator], options: Options = Options {}) -> Report
+// Groups the annotators' spans on a text or timeline whose positions run from 0 to length.
+pub fn align(length: Int, annotators: [Annotator], options: Options = Options {}) -> Alignment
     fails Problem {
   // Every span is in a group, and in only one, and the groups hold nothing else.
   claim if succeeds { is_partition(result.groups, annotators) }
@@ -80,7 +80,7 @@ pub fn compare(length: Int, annotators: [Annotator], options: Options = Options 
   observed = measures.measure(study.sheets, weights, found, plan.is_best)
   combined = combining.combine(annotators, study.sheets, found, options.support)
   disputed = disputes.find_disputes(study.sheets, weights, found)
-  Report { groups: found, observed, combined, disputes: disputed }
+  Alignment { groups: found, disagreement: observed, combined, disputes: disputed }
 }
 
 pub spec fn is_partition(all: [Group], annotators: [Annotator]) -> Bool {

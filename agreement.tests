@@ -3,7 +3,7 @@ import ./src/samples { crowd, crowded_length, person, person_within, span, stret
 
 // Writes each group as its members' names and indexes, such as "Ann0 Bo1".
 fn groups_of(annotators: [Annotator], options: Options = Options {}) -> List<Text> {
-  compare(200, annotators, options).groups.map(group => {
+  align(200, annotators, options).groups.map(group => {
     group.members.map(member => "{annotators[member.annotator].name}{member.index}").join(" ")
   })
 }
@@ -46,11 +46,11 @@ test "pieces from two separate reviews are grouped only through a span that cove
 test "every span is in one group, with no other span of its annotator" (seed: u32) {
   var rng = random.new(seed)
   annotators = crowd(edit rng, rng.below(7), 6)
-  report = compare(crowded_length, annotators)
-  members = report.groups.flat_map(group => group.members)
+  alignment = align(crowded_length, annotators)
+  members = alignment.groups.flat_map(group => group.members)
   expect members.size == annotators.sum(annotator => annotator.spans.size)
   expect Set.of(members).size == members.size
-  for group in report.groups {
+  for group in alignment.groups {
     expect Set.of(group.members.map(member => member.annotator)).size == group.members.size > 0
   }
 }
@@ -58,15 +58,15 @@ test "every span is in one group, with no other span of its annotator" (seed: u3
 test "the disagreement is split into boundaries, labels and existence" {
   ann = person("Ann", [span(0, 10), span(50, 60), span(100, 110)])
   bo = person("Bo", [span(5, 15), span(50, 60, "y")])
-  observed = compare(200, [ann, bo]).observed
+  observed = align(200, [ann, bo]).disagreement
   expect observed.cost == Cost { boundary: one_miss / 4, label: one_miss, existence: one_miss }
   expect observed.ceiling == 5 * one_miss
   expect observed.rate() == 0.45
 }
 
 test "the rate is 1 when nothing can be paired, and 0 when nothing is marked" {
-  expect compare(200, [person("Ann", [span(0, 10)]), person("Bo", [])]).observed.rate() == 1.0
-  expect compare(200, [person("Ann", []), person("Bo", [])]).observed.rate() == 0.0
+  expect align(200, [person("Ann", [span(0, 10)]), person("Bo", [])]).disagreement.rate() == 1.0
+  expect align(200, [person("Ann", []), person("Bo", [])]).disagreement.rate() == 0.0
 }
 
 test "identical annotations have zero disagreement, in any order and with repeats" (seed: u32) {
@@ -82,14 +82,14 @@ test "identical annotations have zero disagreement, in any order and with repeat
     }
   })
 
-  expect compare(crowded_length, annotators).observed.cost == Cost {}
+  expect align(crowded_length, annotators).disagreement.cost == Cost {}
 }
 
 test "stopping early isn't a disagreement, even in the middle of a span" {
   ann = person("Ann", [span(10, 30), span(90, 120), span(150, 160)])
   spans: List<Span> = [span(10, 30), span(90, 100)]
-  expect compare(200, [ann, person_within("Bo", 0, 100, spans)]).observed.cost == Cost {}
-  expect compare(200, [ann, person("Bo", spans)]).observed.cost
+  expect align(200, [ann, person_within("Bo", 0, 100, spans)]).disagreement.cost == Cost {}
+  expect align(200, [ann, person("Bo", spans)]).disagreement.cost
     == Cost { boundary: one_miss / 4, existence: one_miss }
 }
 
@@ -101,7 +101,7 @@ test "what's marked where nobody else looked changes nothing" (seed: u32) {
   first.reviewed = (first.reviewed else []) + [stretch(crowded_length, 40)]
   first.spans.push(span(crowded_length, rng.between(crowded_length + 1, 40)))
   more.push(Annotator { name: "absent", spans: [], reviewed: [] })
-  expect compare(40, more).observed == compare(40, annotators).observed
+  expect align(40, more).disagreement == align(40, annotators).disagreement
 }
 
 test "of two pieces on either side of a gap in a review, one is left alone" {
@@ -112,29 +112,29 @@ test "of two pieces on either side of a gap in a review, one is left alone" {
   }
 
   annotators = [person("Ann", [span(20, 70)]), bo]
-  expect compare(200, annotators).groups.size == 2
-  expect compare(200, annotators).observed.cost == Cost { existence: one_miss }
+  expect align(200, annotators).groups.size == 2
+  expect align(200, annotators).disagreement.cost == Cost { existence: one_miss }
 }
 
-test "the report says when a cheaper grouping may exist" {
+test "the alignment says when a cheaper grouping may exist" {
   annotators = [
     person("Ann", [span(0, 10)]),
     person("Bo", [span(6, 16), span(0, 4)]),
     person("Cy", [span(0, 10), span(8, 18)]),
   ]
 
-  expect not compare(200, annotators, Options { effort: 0 }).observed.is_lowest
-  expect compare(200, annotators).observed.is_lowest
+  expect not align(200, annotators, Options { effort: 0 }).disagreement.is_lowest
+  expect align(200, annotators).disagreement.is_lowest
 }
 
 test "a large panel that nearly agrees needs no search" {
   panel = List.filled_by(40, at => person("{at}", [span(at % 5, 50), span(60, 90 + at % 7)]))
-  report = compare(200, panel, Options { effort: 0 })
-  expect report.groups.size == 2 and report.observed.is_lowest
+  alignment = align(200, panel, Options { effort: 0 })
+  expect alignment.groups.size == 2 and alignment.disagreement.is_lowest
 }
 
 fn combined_spans(annotators: [Annotator], support: Support = :majority) -> List<Span> {
-  compare(200, annotators, Options { support }).combined.map(one => one.span)
+  align(200, annotators, Options { support }).combined.map(one => one.span)
 }
 
 test "a combined span appears only with the required support" {
@@ -152,7 +152,7 @@ test "only those who chose its label support a span, or shape it" {
   bo = person("Bo", [span(5, 40, "x")])
   cy = person("Cy", [span(12, 32, "y")])
   supporters: List<Member> = [Member { annotator: 0, index: 0 }, Member { annotator: 2, index: 0 }]
-  expect compare(200, [ann, bo, cy]).combined
+  expect align(200, [ann, bo, cy]).combined
     == [Combined { span: span(10, 32, "y"), group: 0, supporters, reviewers: 3 }]
   expect combined_spans([ann, bo, cy], :everyone).is_empty()
 }
@@ -182,9 +182,9 @@ fn in_order(spans: [Span]) -> List<Span> { spans.sorted_by(one => (one.start, on
 test "a combined span's edges are ones that its supporters chose" (seed: u32) {
   var rng = random.new(seed)
   annotators = crowd(edit rng, 6, 4)
-  report = compare(crowded_length, annotators, Options { support: :at_least(1) })
-  expect report.combined.size == report.groups.size
-  for one in report.combined {
+  alignment = align(crowded_length, annotators, Options { support: :at_least(1) })
+  expect alignment.combined.size == alignment.groups.size
+  for one in alignment.combined {
     spans = one.supporters.map(member => annotators[member.annotator].spans[member.index])
     expect spans.any(own => own.start == one.span.start)
       and spans.any(own => own.end == one.span.end)
@@ -196,7 +196,7 @@ test "the disputed places come worst first, each with what it's about" {
   ann = person("Ann", [span(0, 10), span(50, 60), span(100, 110), agreed])
   bo = person("Bo", [span(5, 15), span(50, 60, "y"), span(100, 110), agreed])
   cy = person("Cy", [span(0, 10), agreed])
-  found = compare(200, [ann, bo, cy]).disputes
+  found = align(200, [ann, bo, cy]).disputes
   expect found.map(one => (one.place, one.group, one.severity(), one.topic())) == [
     (stretch(50, 60), 1, 3.0, :existence),
     (stretch(100, 110), 2, 2.0, :existence),
@@ -209,7 +209,7 @@ test "the disputed places come worst first, each with what it's about" {
 
 test "disputes that are equally severe are in the text's order" {
   ann = person("Ann", [span(100, 110), span(50, 60), span(0, 10)])
-  found = compare(200, [ann, person("Bo", [span(50, 60, "y")])]).disputes
+  found = align(200, [ann, person("Bo", [span(50, 60, "y")])]).disputes
   expect found.map(one => (one.place.start, one.topic()))
     == [(0, :existence), (50, :label), (100, :existence)]
 }
@@ -217,19 +217,19 @@ test "disputes that are equally severe are in the text's order" {
 test "nobody is said to have missed what they never reviewed" {
   ann = person("Ann", [span(100, 110)])
   bo = person_within("Bo", 0, 100, [])
-  expect compare(200, [ann, bo]).disputes.is_empty()
-  expect compare(200, [ann, bo, person("Cy", [])]).disputes.map(one => one.missed_by) == [[2]]
+  expect align(200, [ann, bo]).disputes.is_empty()
+  expect align(200, [ann, bo, person("Cy", [])]).disputes.map(one => one.missed_by) == [[2]]
 }
 
 test "the disputes account for all of the disagreement" (seed: u32) {
   var rng = random.new(seed)
-  report = compare(crowded_length, crowd(edit rng, 4, 4))
+  alignment = align(crowded_length, crowd(edit rng, 4, 4))
   var total = Cost {}
-  for one in report.disputes {
+  for one in alignment.disputes {
     expect one.severity() > 0.0
     expect one.missed_by.is_empty() == (one.cost.existence == 0)
     total = total.plus(one.cost)
   }
 
-  expect total == report.observed.cost
+  expect total == alignment.disagreement.cost
 }

@@ -12,7 +12,7 @@ pub type Support = majority | everyone | at_least(Size)
 
 pub data Combined {
   span: Span,
-  // The group that it comes from, as an index into the report's groups.
+  // The group that it comes from, as an index into the alignment's groups.
   group: Size,
   // The members of that group that have its label.
   supporters: List<Member>,

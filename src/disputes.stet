@@ -9,7 +9,7 @@ import ./studies { Mark, Sheet }
 pub data Dispute {
   // From the earliest start in the group to the latest end.
   place: Stretch,
-  // An index into the report's groups.
+  // An index into the alignment's groups.
   group: Size,
   cost: Cost,
   // Those who reviewed some of the place and have no span in the group, as indexes.

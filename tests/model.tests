@@ -91,12 +91,15 @@ test "the groups are the cheapest there are, and cost what the model says" (seed
   }
 
   model = Model { annotators: crowd(edit rng, people, most_spans), options }
-  report = agreement.compare(crowded_length, model.annotators, options)
-  groups = report.groups.map(group => group.members)
+  alignment = agreement.align(crowded_length, model.annotators, options)
+  groups = alignment.groups.map(group => group.members)
   members = groups.flat_map(group => group)
   cost = model.cost(groups) else panic("a group holds a pair that costs too much")
-  expect report.observed.is_lowest
-  expect is_near(report.observed.cost.total(), cost)
-  expect is_near(report.observed.cost.total(), model.lowest_cost([], members))
-  expect is_near(report.observed.ceiling, model.cost(members.map(member => [member])) else -1.0)
+  expect alignment.disagreement.is_lowest
+  expect is_near(alignment.disagreement.cost.total(), cost)
+  expect is_near(alignment.disagreement.cost.total(), model.lowest_cost([], members))
+  expect is_near(
+    alignment.disagreement.ceiling,
+    model.cost(members.map(member => [member])) else -1.0,
+  )
 }
