@@ -16,6 +16,7 @@ pub type Problem =
   | bad_region(name: Text, index: Int)
   | bad_span(name: Text, index: Int)
   | unreviewed_span(name: Text, index: Int)
+  | bad_random_number(number: Int, limit: Int)
 
 Problem is Shown {
   fn text(self) -> Text {
@@ -25,6 +26,7 @@ Problem is Shown {
       :bad_region(name, index) => "{name}'s reviewed region {index} is backward or out of bounds"
       :bad_span(name, index) => "{name}'s span {index} is empty, backward or out of bounds"
       :unreviewed_span(name, index) => "{name}'s span {index} isn't inside what {name} reviewed"
+      :bad_random_number(number, limit) => "a random number below {limit} can't be {number}"
     }
   }
 }

@@ -1,0 +1,66 @@
+// Moves each person's marks to a random place, to show how well they'd agree by chance.
+//
+// The marks go round as on a wheel, so they keep their number, lengths, labels and spacing. Each
+// stretch that a person reviewed along with someone else is a wheel of its own. So marks never
+// drift into or out of a part that's left out of the comparison.
+
+import ./stretches { Coverage, Extent, Stretch, length_of, overlap }
+import ./studies { Mark, Problem, Sheet }
+
+pub fn shifted(sheets: [Sheet], random_below: fn(Int) -> Int) -> List<Sheet> fails Problem {
+  common = reviewed_twice(sheets)
+  sheets.map(sheet => shifted_sheet(sheet, common, random_below))
+}
+
+// The positions that two or more people reviewed.
+fn reviewed_twice(sheets: [Sheet]) -> Coverage {
+  var common = List<Extent>(), furthest = 0
+  for region in sheets.flat_map(sheet => sheet.coverage.regions).sorted_by(one => one.start) {
+    end = min(region.end, furthest)
+    if region.start < end { common.push(Stretch { start: region.start, end }) }
+    furthest = max(furthest, region.end)
+  }
+
+  Coverage.new(common)
+}
+
+fn shifted_sheet(sheet: Sheet, common: Coverage, random_below: fn(Int) -> Int) -> Sheet
+    fails Problem {
+  // The numbers are drawn in the text's order, so that the order of the spans doesn't matter.
+  var offsets = Map<Int, Int>()
+  for wheel in sheet.marks.filter_map(mark => wheel_of(mark, common)).sorted_by(one => one.start) {
+    if offsets.has(wheel.start) { continue }
+    offset = random_below(length_of(wheel))
+    if not (0 <= offset < length_of(wheel)) { fail :bad_random_number(offset, length_of(wheel)) }
+    offsets[wheel.start] = offset
+  }
+
+  marks = sheet.marks.map(mark => {
+    wheel = wheel_of(mark, common) else return mark
+    offset = offsets.get(wheel.start) else panic("each wheel has an offset")
+    Mark { ..mark, extent: turned(mark.extent, wheel, offset) }
+  })
+
+  Sheet { coverage: sheet.coverage, marks }
+}
+
+// A mark that reaches where nobody else looked has no wheel, and stays while the others move.
+fn wheel_of(mark: Mark, common: Coverage) -> Extent? {
+  overlap(mark.region, common.regions[try common.find_region(mark.extent)])
+}
+
+// An extent that would be cut in two by the wheel's end is kept whole, on the side that has more
+// of it.
+fn turned(extent: Extent, wheel: Extent, offset: Int) -> Extent {
+  require wheel.start <= extent.start, extent.end <= wheel.end, 0 <= offset < length_of(wheel)
+
+  claim result.end - result.start == extent.end - extent.start
+  claim wheel.start <= result.start and result.end <= wheel.end
+
+  length = length_of(extent)
+  to_end = wheel.end - extent.start
+  landing = if offset < to_end { extent.start + offset } else { wheel.start + (offset - to_end) }
+  room = wheel.end - landing
+  start = if room >= length - room { min(landing, wheel.end - length) } else { wheel.start }
+  Stretch { start, end: start + length }
+}
