@@ -2,6 +2,7 @@
 
 pub module
 
+import ./src/chance
 import ./src/combining
 import ./src/costs { Weights }
 import ./src/disputes
@@ -40,6 +41,19 @@ pub data Options {
   // How many steps to spend on each span in looking for the cheapest grouping, before settling for
   // one that no single annotator's spans can be moved to improve.
   effort: Size = 2000,
+  // How many times compare shifts the marks to estimate chance.
+  trials: Trials = 30,
+}
+
+pub type Trials = Int where it >= 1
+
+pub data Report {
+  // 1 is full agreement, 0 is what chance would give, and less is worse than chance. It's none if
+  // no span lies where a second person looked, or if the shifted marks always agree too.
+  score: F64?,
+  alignment: Alignment,
+  // The disagreement of the shifted marks, added up over all the trials.
+  by_chance: Disagreement,
 }
 
 pub data Alignment {
@@ -50,6 +64,28 @@ pub data Alignment {
   combined: List<Combined>,
   // One for each group that costs anything, worst first.
   disputes: List<Dispute>,
+}
+
+// Aligns the annotators' spans, and scores their agreement against chance. Given a limit,
+// random_below has to return a number from 0 to limit - 1, each as likely as the others.
+pub fn compare(
+  length: Int,
+  annotators: [Annotator],
+  random_below: fn(Int) -> Int,
+  options: Options = Options {},
+) -> Report fails Problem {
+  alignment = align(length, annotators, options)
+  study = Study.new(length, annotators)
+  weights = options.weights()
+  var by_chance = Disagreement { cost: Cost {}, ceiling: 0, is_lowest: true }
+  for _ in 0..options.trials {
+    sheets = chance.shifted(study.sheets, random_below)
+    plan = search.find_plan(sheets, weights, options.effort)
+    by_chance =
+      by_chance.plus(measures.measure(sheets, weights, groups.collect(plan), plan.is_best))
+  }
+
+  Report { score: measures.score(alignment.disagreement, by_chance), alignment, by_chance }
 }
 
 // Groups the annotators' spans on a text or timeline whose positions run from 0 to length.
@@ -74,7 +110,7 @@ pub fn align(length: Int, annotators: [Annotator], options: Options = Options {}
   claim if succeeds { disputes.is_worst_first(result.disputes) }
 
   study = Study.new(length, annotators)
-  weights = Weights { boundary: options.boundary_weight, label: options.label_weight }
+  weights = options.weights()
   plan = search.find_plan(study.sheets, weights, options.effort)
   found = groups.collect(plan)
   observed = measures.measure(study.sheets, weights, found, plan.is_best)
@@ -82,6 +118,8 @@ pub fn align(length: Int, annotators: [Annotator], options: Options = Options {}
   disputed = disputes.find_disputes(study.sheets, weights, found)
   Alignment { groups: found, disagreement: observed, combined, disputes: disputed }
 }
+
+fn Options.weights(self) -> Weights { Weights { boundary: @boundary_weight, label: @label_weight } }
 
 pub spec fn is_partition(all: [Group], annotators: [Annotator]) -> Bool {
   (every annotator, work in annotators {

@@ -17,6 +17,20 @@ pub fn Disagreement.rate(self) -> F64 {
   if @ceiling == 0 { 0.0 } else { F64(@cost.total()) / F64(@ceiling) }
 }
 
+pub fn Disagreement.plus(self, other: Disagreement) -> Disagreement {
+  Disagreement {
+    cost: @cost.plus(other.cost),
+    ceiling: @ceiling + other.ceiling,
+    is_lowest: @is_lowest and other.is_lowest,
+  }
+}
+
+// The share of chance's disagreement that the annotators avoided.
+pub fn score(observed: Disagreement, by_chance: Disagreement) -> F64? {
+  if observed.ceiling == 0 or by_chance.cost.total() == 0 { return none }
+  1.0 - observed.rate() / by_chance.rate()
+}
+
 pub fn measure(
   sheets: [Sheet],
   weights: Weights,
