@@ -17,6 +17,7 @@ pub type Span = studies.Span
 pub type Stretch = stretches.Stretch
 pub type Problem = studies.Problem
 pub type Weight = costs.Weight
+pub type LabelPair = costs.LabelPair
 pub type Group = groups.Group
 pub type Member = groups.Member
 pub type Support = combining.Support
@@ -36,6 +37,8 @@ pub data Options {
   boundary_weight: Weight = 50,
   // The charge for labels that differ.
   label_weight: Weight = 50,
+  // Other charges, for particular labels.
+  label_pairs: List<LabelPair> = [],
   // What a span needs to be in the combined annotation.
   support: Support = :majority,
   // How many steps to spend on each span in looking for the cheapest grouping, before settling for
@@ -76,7 +79,7 @@ pub fn compare(
 ) -> Report fails Problem {
   alignment = align(length, annotators, options)
   study = Study.new(length, annotators)
-  weights = options.weights()
+  weights = options.weights(study)
   var by_chance = Disagreement { cost: Cost {}, ceiling: 0, is_lowest: true }
   for _ in 0..options.trials {
     sheets = chance.shifted(study.sheets, random_below)
@@ -110,7 +113,7 @@ pub fn align(length: Int, annotators: [Annotator], options: Options = Options {}
   claim if succeeds { disputes.is_worst_first(result.disputes) }
 
   study = Study.new(length, annotators)
-  weights = options.weights()
+  weights = options.weights(study)
   plan = search.find_plan(study.sheets, weights, options.effort)
   found = groups.collect(plan)
   observed = measures.measure(study.sheets, weights, found, plan.is_best)
@@ -119,7 +122,10 @@ pub fn align(length: Int, annotators: [Annotator], options: Options = Options {}
   Alignment { groups: found, disagreement: observed, combined, disputes: disputed }
 }
 
-fn Options.weights(self) -> Weights { Weights { boundary: @boundary_weight, label: @label_weight } }
+fn Options.weights(self, study: Study) -> Weights fails Problem {
+  pairs = costs.number_pairs(study.labels, @label_pairs)
+  Weights { boundary: @boundary_weight, label: @label_weight, pairs }
+}
 
 pub spec fn is_partition(all: [Group], annotators: [Annotator]) -> Bool {
   (every annotator, work in annotators {

@@ -233,3 +233,18 @@ test "the disputes account for all of the disagreement" (seed: u32) {
 
   expect total == alignment.disagreement.cost
 }
+
+test "a span goes with the label that's closer to its own" {
+  ann = person("Ann", [span(0, 10, "worry")])
+  bo = person("Bo", [span(0, 10, "hope"), span(1, 11, "fear")])
+  near = LabelPair { a: "worry", b: "fear", weight: 10 }
+  unused = LabelPair { a: "joy", b: "hope", weight: 5 }
+  expect groups_of([ann, bo]) == ["Ann0 Bo0", "Bo1"]
+  expect groups_of([ann, bo], Options { label_pairs: [near, unused, near] }) == ["Bo0", "Ann0 Bo1"]
+}
+
+test "a pair of labels that contradicts another, or names one label twice, is refused" {
+  first = LabelPair { a: "x", b: "y", weight: 10 }
+  second = each(LabelPair { a: "y", b: "x", weight: 20 }, LabelPair { a: "z", b: "z", weight: 20 })
+  expect align(9, [], Options { label_pairs: [first, second] }) fails :bad_label_pair(1)
+}

@@ -4,7 +4,7 @@
 // difference is too small to count.
 
 import ./stretches { Coverage, Extent, length_of, overlap }
-import ./studies { Mark, Sheet }
+import ./studies { Mark, Problem, Sheet }
 
 // The cost of one person's leaving out one span, all of which they reviewed.
 pub const one_miss = 1_000_000
@@ -26,8 +26,30 @@ pub fn Cost.plus(self, other: Cost) -> Cost {
 pub type Weight = Int where it >= 1
 
 // What a pair is charged for edges that are as far apart as those of two spans that just touch,
-// and for labels that differ.
-pub data Weights { boundary: Weight, label: Weight }
+// and for labels that differ. Pairs has the exceptions, by the labels' numbers, lower first.
+pub data Weights { boundary: Weight, label: Weight, pairs: Map<(Size, Size), Weight> = Map() }
+
+// Two labels that are closer to each other, or further apart, than labels usually are.
+pub data LabelPair { a: Text, b: Text, weight: Weight }
+
+// Looks up the pairs' labels in a study's. A label that nobody used is fine, since one list of
+// pairs may serve many texts.
+pub fn number_pairs(labels: [Text], pairs: [LabelPair]) -> Map<(Size, Size), Weight> fails Problem {
+  var given = Map<(Text, Text), Weight>(), numbered = Map<(Size, Size), Weight>()
+  for index, LabelPair { a, b, weight } in pairs {
+    key: (Text, Text) = if a < b { (a, b) } else { (b, a) }
+    if a == b or given.get_or_insert(key, weight) != weight { fail :bad_label_pair(index) }
+    if labels.find(key.0) is some(low) and labels.find(key.1) is some(high) {
+      numbered[(low, high)] = weight
+    }
+  }
+
+  numbered
+}
+
+fn Weights.between_labels(self, a: Size, b: Size) -> Int {
+  if a == b { 0 } else { @pairs.get((min(a, b), max(a, b))) else @label }
+}
 
 // At the lowest weight, a pair costs too much once its edges are off by this many times its length.
 const widest_offset = 10
@@ -58,7 +80,7 @@ pub fn pair_cost(sheets: [Sheet], weights: Weights, a: Mark, b: Mark) -> Cost? {
   (a_seen, b_seen) = shared_view(a, b) else return Cost { boundary: apart }
   distance = try edge_distance(a_seen, b_seen)
   boundary = divide_up(i128(apart) * distance * weights.boundary, 100 * one_miss)
-  label = if a.label == b.label { 0 } else { divide_up(i128(apart) * weights.label, 100) }
+  label = divide_up(i128(apart) * weights.between_labels(a.label, b.label), 100)
   if boundary + label >= apart { return none }
   Cost { boundary: Int(boundary), label: Int(label) }
 }

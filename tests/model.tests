@@ -1,7 +1,7 @@
 // Compares the package with a slow model, which works in floats, counts positions one at a time and
 // tries every grouping. It calls none of the package's code.
 
-import agreement { Annotator, Member, Options, Span }
+import agreement { Annotator, LabelPair, Member, Options, Span }
 import random
 import ../src/samples { crowd, crowded_length }
 
@@ -39,7 +39,11 @@ fn Model.charge(self, one: Member, other: Member) -> F64? {
   if a.start >= a.end or b.start >= b.end { return 1.0 }
   offset = (a.start - b.start).abs() + (a.end - b.end).abs()
   lengths = a.end - a.start + b.end - b.start
-  label_weight = if a.label == b.label { 0 } else { @options.label_weight }
+  listed = @options.label_pairs.first_where(pair => {
+    (pair.a == a.label and pair.b == b.label) or (pair.a == b.label and pair.b == a.label)
+  })
+
+  label_weight = if a.label == b.label { 0 } else { listed?.weight else @options.label_weight }
   percent =
     F64(@options.boundary_weight * offset * offset) / F64(lengths * lengths) + F64(label_weight)
   if percent < 100.0 { percent / 100.0 } else { none }
@@ -88,6 +92,7 @@ test "the groups are the cheapest there are, and cost what the model says" (seed
   options = Options {
     boundary_weight: [10, 50, 50, 150][rng.below(4)],
     label_weight: [20, 50, 100][rng.below(3)],
+    label_pairs: if rng.chance(0.5) { [] } else { [LabelPair { a: "z", b: "x", weight: 10 }] },
   }
 
   model = Model { annotators: crowd(edit rng, people, most_spans), options }
