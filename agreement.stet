@@ -109,6 +109,16 @@ pub fn align(length: Int, annotators: [Annotator], options: Options = Options {}
     }
   }
 
+  // Nobody is said to have missed a place that they never reviewed.
+  claim if succeeds {
+    every dispute in result.disputes {
+      every annotator in dispute.missed_by {
+        annotator < annotators.size
+          and not studies.never_reviewed(annotators[annotator], dispute.place)
+      }
+    }
+  }
+
   // The worst disputes come first.
   claim if succeeds { disputes.is_worst_first(result.disputes) }
 

@@ -3,7 +3,7 @@
 import ./costs { Cost, Weights, one_miss }
 import ./groups { Group }
 import ./measures { absence_cost, group_cost, marks_of }
-import ./stretches { Stretch }
+import ./stretches { Extent, Stretch }
 import ./studies { Mark, Sheet }
 
 pub data Dispute {
@@ -30,6 +30,7 @@ pub fn Dispute.topic(self) -> Topic {
 // Disputes that are equally severe stay in the order of their groups.
 pub fn find_disputes(sheets: [Sheet], weights: Weights, groups: [Group]) -> List<Dispute> {
   claim is_worst_first(result)
+  claim every one in result { is_fair(one, sheets) }
 
   var disputes = List<Dispute>()
   for number, group in groups {
@@ -50,7 +51,11 @@ fn worst_first(take disputes: List<Dispute>) -> List<Dispute> {
   disputes
 }
 
-fn hull(marks: [Mark]) -> Stretch {
+fn hull(marks: [Mark]) -> Extent {
+  claim every mark in marks {
+    result.start <= mark.extent.start and mark.extent.end <= result.end
+  }
+
   var start = marks[0].extent.start, end = marks[0].extent.end
   for mark in marks {
     start = min(start, mark.extent.start)
@@ -61,12 +66,24 @@ fn hull(marks: [Mark]) -> Stretch {
 }
 
 fn absentees(sheets: [Sheet], marks: [Mark]) -> List<Size> {
+  claim every annotator in result {
+    annotator < sheets.size
+      and any mark in marks { not sheets[annotator].coverage.misses(mark.extent) }
+  }
+
   var found = List<Size>()
   for annotator in 0..sheets.size {
     if absence_cost(sheets, marks, annotator) > 0 { found.push(annotator) }
   }
 
   found
+}
+
+// Whether all who are said to have missed the place reviewed some of it.
+pub spec fn is_fair(dispute: Dispute, sheets: [Sheet]) -> Bool {
+  0 <= dispute.place.start < dispute.place.end and every annotator in dispute.missed_by {
+    annotator < sheets.size and not sheets[annotator].coverage.misses(dispute.place)
+  }
 }
 
 pub spec fn is_worst_first(disputes: [Dispute]) -> Bool {

@@ -73,6 +73,12 @@ fn existence_cost(sheets: [Sheet], marks: [Mark]) -> Int {
 
 // What one annotator is charged for having no mark in a group.
 pub fn absence_cost(sheets: [Sheet], marks: [Mark], annotator: Size) -> Int {
+  // Nobody is charged for spans in a region that they never reviewed.
+  claim if annotator < sheets.size
+      and (every mark in marks { sheets[annotator].coverage.misses(mark.extent) }) {
+    result == 0
+  }
+
   if marks.any(mark => mark.annotator == annotator) { return 0 }
   marks.sum(mark => miss_cost(sheets[annotator].coverage, mark.extent))
 }

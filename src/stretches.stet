@@ -20,8 +20,18 @@ pub type Coverage { pub readonly regions: List<Extent> }
 
 // Takes regions in any order, and joins those that overlap or touch.
 pub fn Coverage.new(reviewed: [Extent]) -> Coverage {
+  claim every place: Extent {
+    if (every region in reviewed { is_apart(region, place) }) { result.misses(place) }
+  }
+
   var regions = List<Extent>()
   for next in reviewed.sorted_by(region => region.start) {
+    invariant every place: Extent {
+      if (every region in reviewed { is_apart(region, place) }) {
+        every region in regions { is_apart(region, place) }
+      }
+    }
+
     if regions.last() is some(last) and next.start <= last.end {
       regions[regions.size - 1] = Stretch { start: last.start, end: max(last.end, next.end) }
     } else {
@@ -58,8 +68,10 @@ pub fn Coverage.seen(self, extent: Extent) -> Int {
 
 // Whether none of an extent was reviewed.
 pub spec fn Coverage.misses(self, extent: Extent) -> Bool {
-  every region in @regions { region.end <= extent.start or extent.end <= region.start }
+  every region in @regions { is_apart(region, extent) }
 }
+
+pub spec fn is_apart(a: Stretch, b: Stretch) -> Bool { a.end <= b.start or b.end <= a.start }
 
 fn Coverage.first_ending_after(self, position: Int) -> Size {
   @regions.partition_point(region => region.end <= position)

@@ -1,6 +1,6 @@
 // What the caller passes in, and the checked form of it that the rest of the package works on.
 
-import ./stretches { Coverage, Extent, Stretch }
+import ./stretches { Coverage, Extent, Stretch, is_apart }
 
 // A label on the positions from start up to, but not including, end.
 pub data Span { start: Int, end: Int, label: Text }
@@ -49,6 +49,10 @@ pub fn Study.new(length: Int, annotators: [Annotator]) -> Study fails Problem {
       and every at, sheet in result.sheets { sheet.marks.size == annotators[at].spans.size }
   }
 
+  claim if succeeds {
+    every at, sheet in result.sheets { is_faithful(sheet.coverage, annotators[at]) }
+  }
+
   if length < 0 { fail :negative_length(length) }
 
   // Someone who was passed twice would agree with themselves, and raise the score.
@@ -75,6 +79,7 @@ fn sorted_labels(annotators: [Annotator]) -> List<Text> {
 
 fn read_sheet(length: Int, labels: [Text], at: Size, annotator: Annotator) -> Sheet fails Problem {
   claim if succeeds { result.marks.size == annotator.spans.size }
+  claim if succeeds { is_faithful(result.coverage, annotator) }
 
   coverage = read_coverage(length, annotator)
   var marks = List<Mark>()
@@ -92,12 +97,32 @@ fn read_sheet(length: Int, labels: [Text], at: Size, annotator: Annotator) -> Sh
 }
 
 fn read_coverage(length: Int, annotator: Annotator) -> Coverage fails Problem {
+  claim if succeeds { is_faithful(result, annotator) }
+
   everything: List<Stretch> = [Stretch { start: 0, end: length }]
   var regions = List<Extent>()
   for index, region in annotator.reviewed else everything {
+    invariant every place: Extent {
+      if never_reviewed(annotator, place) {
+        every kept in regions { is_apart(kept, place) }
+      }
+    }
+
     if not (0 <= region.start <= region.end <= length) { fail :bad_region(annotator.name, index) }
     if region.start < region.end { regions.push(region) }
   }
 
   Coverage.new(regions)
+}
+
+pub spec fn never_reviewed(annotator: Annotator, place: Stretch) -> Bool {
+  annotator.reviewed is some(regions)
+    and every region in regions { region.start == region.end or is_apart(region, place) }
+}
+
+// Whether a coverage leaves out all that the annotator did.
+pub spec fn is_faithful(coverage: Coverage, annotator: Annotator) -> Bool {
+  every place: Extent {
+    if never_reviewed(annotator, place) { coverage.misses(place) }
+  }
 }
