@@ -76,6 +76,8 @@ pub fn shared_view(a: Mark, b: Mark) -> (Extent, Extent)? {
 // Marks that can't be compared neither gain nor lose by it, so a third that spans both can join
 // them.
 pub fn pair_cost(sheets: [Sheet], weights: Weights, a: Mark, b: Mark) -> Cost? {
+  claim if are_alike(a, b) and result is some(cost) { cost == Cost {} }
+
   apart = cost_apart(sheets, a, b)
   (a_seen, b_seen) = shared_view(a, b) else return Cost { boundary: apart }
   distance = try edge_distance(a_seen, b_seen)
@@ -83,6 +85,16 @@ pub fn pair_cost(sheets: [Sheet], weights: Weights, a: Mark, b: Mark) -> Cost? {
   label = divide_up(i128(apart) * weights.between_labels(a.label, b.label), 100)
   if boundary + label >= apart { return none }
   Cost { boundary: Int(boundary), label: Int(label) }
+}
+
+// Whether two marks have the same edges and label, and each lies in what the other's annotator saw.
+pub spec fn are_alike(a: Mark, b: Mark) -> Bool {
+  a.extent == b.extent
+    and a.label == b.label
+    and a.region.start <= b.extent.start
+    and b.extent.end <= a.region.end
+    and b.region.start <= a.extent.start
+    and a.extent.end <= b.region.end
 }
 
 // How far a mark's pull extends on each side. Two marks gain nothing by being paired unless they

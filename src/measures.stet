@@ -54,6 +54,14 @@ pub fn marks_of(sheets: [Sheet], group: Group) -> List<Mark> {
 // Every two marks of a group are compared, and everyone who's absent from it is charged for what
 // they saw of each.
 pub fn group_cost(sheets: [Sheet], weights: Weights, marks: [Mark]) -> Cost {
+  // If everyone marked the same thing, there's no disagreement.
+  claim if has_everyone(sheets, marks)
+      and (every a in marks {
+        every b in marks { costs.are_alike(a, b) }
+      }) {
+    result == Cost {}
+  }
+
   var cost = Cost { existence: existence_cost(sheets, marks) }
   for at, a in marks {
     for b in marks[..at] {
@@ -66,6 +74,8 @@ pub fn group_cost(sheets: [Sheet], weights: Weights, marks: [Mark]) -> Cost {
 }
 
 fn existence_cost(sheets: [Sheet], marks: [Mark]) -> Int {
+  claim if has_everyone(sheets, marks) { result == 0 }
+
   var total = 0
   for annotator in 0..sheets.size { total += absence_cost(sheets, marks, annotator) }
   total
@@ -81,4 +91,10 @@ pub fn absence_cost(sheets: [Sheet], marks: [Mark], annotator: Size) -> Int {
 
   if marks.any(mark => mark.annotator == annotator) { return 0 }
   marks.sum(mark => miss_cost(sheets[annotator].coverage, mark.extent))
+}
+
+pub spec fn has_everyone(sheets: [Sheet], marks: [Mark]) -> Bool {
+  every annotator in 0..sheets.size {
+    any mark in marks { mark.annotator == annotator }
+  }
 }
