@@ -15,3 +15,17 @@
 7. Every disputed place is listed, and the worst come first.
 
 ## Other rules
+- A span has to lie inside what its own annotator reviewed. Reviewed regions may overlap or touch, and are joined. An empty one is ignored, and an empty list means that nothing was reviewed.
+- Two annotators can't have the same name. Fewer than two annotators is allowed, and gives no score.
+- Labels and names are compared exactly, with no folding of case.
+- A label pair is refused if it names one label twice, or gives an earlier pair another weight.
+- Costs are rounded up to a millionth, so an edge that's off by one position is a dispute, though a slight one.
+- Two spans can't be compared if one lies wholly outside the reviewed region that holds the other. They neither gain nor lose by sharing a group, and share one only if other spans connect them.
+- Someone outside a group counts as a reviewer of its combined span only if they reviewed more than half of that span.
+- A tie for a combined span's label goes to the one that sorts first. Only `:at_least` can let a tie through.
+- A tie for a combined span's edge goes to the wider span. Someone whose edge is where their review stopped is taken to side with those who went further.
+- Groups are in the order of their starts, and combined spans and equally severe disputes are in the order of their groups. Combined spans may overlap.
+- A tie for a dispute's topic goes to existence, and then to the label.
+- Where several groupings cost the same, the order of the annotators and of their spans may decide which is returned.
+- In a trial, a span that the wheel's end would cut in two is kept whole, on the side that has more of it. A span that reaches where nobody else looked isn't moved.
+- A random number that's negative or isn't below its limit is refused.

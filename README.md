@@ -1,2 +1,99 @@
 # agreement
-A Stet package that aligns the spans that several annotators marked on one text or timeline. SPEC.md says what it's to do.
+A Stet package that aligns the spans that several annotators marked on one text or timeline. It returns an agreement score that's corrected for chance, a combined annotation, and the disputed places, worst first. It uses no ports.
+
+Add it with `stet add DIR team/agreement`, where DIR is this folder.
+
+```stet
+import random
+import team/agreement { Annotator, Span, Stretch }
+
+fn main() {
+  ann = Annotator {
+    name: "Ann",
+    spans: [
+      Span { start: 10, end: 40, label: "fear" },
+      Span { start: 60, end: 80, label: "hope" },
+      Span { start: 150, end: 170, label: "hope" },
+    ],
+  }
+
+  // Bo stopped halfway, so Ann's last span doesn't count against him.
+  bo = Annotator {
+    name: "Bo",
+    spans: [Span { start: 12, end: 45, label: "fear" }],
+    reviewed: [Stretch { start: 0, end: 100 }],
+  }
+
+  var rng = random.new(1)
+  report = agreement.compare(200, [ann, bo], limit => rng.below(limit))
+  if report.score is some(score) { Console.print("score {score.to_fixed(2)}") }
+  for one in report.alignment.combined {
+    Console.print("keep {one.span.label} at {one.span.start}..{one.span.end}")
+  }
+
+  for dispute in report.alignment.disputes {
+    Console.print("discuss {dispute.topic().name} at {dispute.place.start}..{dispute.place.end}")
+  }
+}
+```
+```text
+score 0.39
+keep fear at 10..45
+keep hope at 150..170
+discuss existence at 60..80
+discuss boundary at 10..45
+```
+demo/main.stet is a longer example, in which three people highlight an interview.
+
+## The two calls
+Positions are whole numbers from 0 to `length`, in any unit: bytes, words or milliseconds. A span includes its start and not its end. One person's spans may overlap, and may come in any order.
+
+`align(length, annotators, options)` returns:
+
+| Field | What it holds |
+|-|-|
+| `groups` | The spans that are taken to mark the same thing. A member stands for `annotators[member.annotator].spans[member.index]`. |
+| `disagreement` | Its `cost` in three parts, `boundary`, `label` and `existence`, and a `rate()` from 0 to 1. |
+| `combined` | A span for each group with enough support. It has the commonest label, and the median edges of those who chose that label. |
+| `disputes` | Each group that costs anything, with its `place`, `cost`, `severity()`, main `topic()`, and who it was `missed_by`. |
+
+`compare(length, annotators, random_below, options)` returns that `alignment`, the disagreement `by_chance`, and the `score`. A score of 1 is full agreement, 0 is what chance would give, and less is worse than chance. It's none if no span lies where a second person looked, or if chance can't disagree, as when everyone marks the whole text.
+
+Both fail with a `Problem` that says what's wrong, such as a span that's empty, out of bounds or outside what its own annotator reviewed.
+
+| Option | Default | What it sets |
+|-|-|-|
+| `boundary_weight` | 50 | The charge for edges that differ. Lower it to pair short events that are near but don't overlap. |
+| `label_weight` | 50 | The charge for labels that differ. At 100 they're never paired. |
+| `label_pairs` | `[]` | Other charges for particular labels, as in `LabelPair { a: "fear", b: "worry", weight: 10 }`. |
+| `support` | `:majority` | Who has to back a combined span: a `:majority` or `:everyone` of those who reviewed it, or `:at_least(n)` people. |
+| `trials` | 30 | How many times the marks are shifted. Use some hundreds if there are only a few spans. |
+| `effort` | 2000 | How many steps for each span go into finding the cheapest grouping. |
+
+## How it measures
+**Costs.** Each span is set against each other annotator. If they have no span in its group, that costs 1 (`one_miss`, in a `Cost`'s whole numbers), times the share of it that they reviewed. If they have one, it costs only this percentage of that:
+
+    boundary_weight × ((start difference + end difference) / sum of both lengths)²  +  label_weight, if the labels differ
+
+The two spans are first cut down to where both people were looking. If the percentage reaches 100, they can't be in one group. The rate is the total cost, divided by what it would be with every span alone.
+
+**Groups.** It looks for the grouping that costs least. It always finds that for two annotators, and nearly always for three or four. Where the search runs out of `effort`, it settles for a quick grouping that still keeps every rule below, and the disagreement's `is_lowest` is false.
+
+**Chance.** In each trial, each person's marks are turned as on a wheel by one of your random numbers, within each stretch that someone else reviewed too, and are aligned afresh. The score is 1 − the real rate / the trials' rate.
+
+**Speed.** On one core, three people's 100,000 spans take about 0.2 s to align, and 2 to 5 s with 30 trials. Twenty people's 10,000 take about 2 s with the trials. Spans that all overlap each other are far slower: 1,500 of them take 5 s for each trial. bench/main.stet times these.
+
+## What's proved
+Of every alignment that `align` returns:
+- Every span is in exactly one group, and the groups hold nothing else.
+- A combined span appears only with the required support, and its supporters are just those of its group who chose its label. Counting the reviewers outside the group is only tested.
+- Nobody is said to have missed a place that they never reviewed.
+- The disputes come worst first. That none is left out is only tested.
+
+Of two steps inside it:
+- A group costs nothing if everyone has a span in it, with the same edges and label. That the search finds those groups for identical annotations is only tested.
+- A shifted span keeps its length, and stays on its wheel.
+
+**Checked on every call,** with a panic if the search were ever wrong: no group holds two spans from the same annotator, or two that cost too much together.
+
+**Only tested:** the costs and that the grouping is the cheapest, against a slow model that tries every grouping; that what's marked where nobody else looked changes neither the disagreement nor the score; the combined edges; and the score.
