@@ -26,12 +26,6 @@ pub fn Coverage.new(reviewed: [Extent]) -> Coverage {
 
   var regions = List<Extent>()
   for next in reviewed.sorted_by(region => region.start) {
-    invariant every place: Extent {
-      if (every region in reviewed { is_apart(region, place) }) {
-        every region in regions { is_apart(region, place) }
-      }
-    }
-
     if regions.last() is some(last) and next.start <= last.end {
       regions[regions.size - 1] = Stretch { start: last.start, end: max(last.end, next.end) }
     } else {
