@@ -1,7 +1,7 @@
 // Compares the package with a slow model, which works in floats, counts positions one at a time and
 // tries every grouping. It calls none of the package's code.
 
-import agreement { Annotator, LabelPair, Member, Options, Span }
+import agreement { Annotator, Combined, LabelPair, Member, Options, Span, Stretch, Support }
 import random
 import ../src/samples { crowd, crowded_length }
 
@@ -107,4 +107,165 @@ test "the groups are the cheapest there are, and cost what the model says" (seed
     alignment.disagreement.ceiling,
     model.cost(members.map(member => [member])) else -1.0,
   )
+}
+
+// The upper median, where step is 1 for ends and -1 for starts. An edge comes with whether its
+// annotator read on past it. One who didn't sides with those who chose to go further.
+fn median_edge(edges: [(Int, Bool)], step: Int) -> Int {
+  outward = edges.sorted_by(edge => edge.0 * step)
+  var votes = List<Int>()
+  for (edge, read_on) in outward {
+    further = outward.filter(other => other.1 and other.0 * step > edge * step)
+    stand_in = further.get(further.size / 2) else outward[outward.size - 1]
+    votes.push(if read_on { edge } else { stand_in.0 })
+  }
+
+  votes.sorted_by(edge => edge * step)[votes.size / 2]
+}
+
+fn Model.combined(self, number: Size, group: [Member]) -> Combined? {
+  var label: Text = "", supporters = List<Member>()
+  for choice in ["x", "y", "z"] {
+    backers = group.filter(member => @span_of(member).label == choice)
+    if backers.size > supporters.size {
+      label = choice
+      supporters = backers
+    }
+  }
+
+  var starts = List<(Int, Bool)>(), ends = List<(Int, Bool)>()
+  for member in supporters {
+    own = @span_of(member)
+    starts.push((own.start, has_seen(@annotators[member.annotator], own.start - 1)))
+    ends.push((own.end, has_seen(@annotators[member.annotator], own.end)))
+  }
+
+  span = Span { start: median_edge(starts, -1), end: median_edge(ends, 1), label }
+  var reviewers = 0
+  for at, annotator in @annotators {
+    if group.any(member => member.annotator == at) or share_seen(annotator, span) > 0.5 {
+      reviewers += 1
+    }
+  }
+
+  needed = match @options.support {
+    :majority => reviewers / 2 + 1
+    :everyone => reviewers
+    :at_least(count) => count
+  }
+
+  if supporters.size < needed { return none }
+  Combined { span, group: number, supporters, reviewers }
+}
+
+test "the combined spans are the model's, with none left out" (seed: u32) {
+  var rng = random.new(seed)
+  support = [Support.majority, :everyone, :at_least(rng.below(4))][rng.below(3)]
+  model = Model { annotators: crowd(edit rng, rng.between(1, 7), 3), options: Options { support } }
+  alignment = agreement.align(crowded_length, model.annotators, model.options)
+  var expected = List<Combined>()
+  for number, group in alignment.groups {
+    if model.combined(number, group.members) is some(one) { expected.push(one) }
+  }
+
+  expect alignment.combined == expected
+}
+
+test "each group that the model charges for is a dispute, with its place and absentees" (
+  seed: u32,
+) {
+  var rng = random.new(seed)
+  model = Model { annotators: crowd(edit rng, rng.between(1, 5), 3), options: Options {} }
+  alignment = agreement.align(crowded_length, model.annotators)
+  for number, group in alignment.groups {
+    cost = model.cost([group.members]) else panic("a group holds a pair that costs too much")
+    listed = alignment.disputes.filter(dispute => dispute.group == number)
+    expect listed.size == if cost > 0.0 { 1 } else { 0 }
+    dispute = listed.first() else continue
+    spans = group.members.map(member => model.span_of(member))
+    expect is_near(dispute.cost.total(), cost)
+    expect dispute.place.start == spans.map(span => span.start).min()
+    expect dispute.place.end == spans.map(span => span.end).max()
+    for at, annotator in model.annotators {
+      is_absent = not group.members.any(member => member.annotator == at)
+      saw_some = spans.any(span => share_seen(annotator, span) > 0.0)
+      expect dispute.missed_by.count(other => other == at) == Int(is_absent and saw_some)
+    }
+  }
+}
+
+// The longest stretches that one person read along with anybody else.
+fn Model.wheels(self, annotator: Annotator) -> List<Stretch> {
+  var wheels = List<Stretch>()
+  for position in 0..crowded_length {
+    readers = @annotators.count(other => has_seen(other, position))
+    if readers < 2 or not has_seen(annotator, position) { continue }
+    if wheels.last()?.end != position { wheels.push(Stretch { start: position, end: position }) }
+    wheels[wheels.size - 1].end += 1
+  }
+
+  wheels
+}
+
+fn Model.shifted(self, edit rng: random.Rng) -> Model {
+  var annotators = copy @annotators
+  for edit annotator in annotators {
+    for wheel in @wheels(annotator) {
+      if not annotator.spans.any(span => is_on(wheel, span)) { continue }
+      offset = rng.below(wheel.end - wheel.start)
+      for edit span in annotator.spans {
+        if is_on(wheel, span) { span = turned(span, wheel, offset) }
+      }
+    }
+  }
+
+  Model { annotators, options: @options }
+}
+
+fn is_on(wheel: Stretch, span: Span) -> Bool { wheel.start <= span.start and span.end <= wheel.end }
+
+fn turned(span: Span, wheel: Stretch, offset: Int) -> Span {
+  length = span.end - span.start
+  var start = wheel.start + (span.start - wheel.start + offset) % (wheel.end - wheel.start)
+  cut_off = start + length - wheel.end
+  if cut_off > 0 {
+    start = if 2 * cut_off > length { wheel.start } else { start - cut_off }
+  }
+
+  Span { ..span, start, end: start + length }
+}
+
+// The lowest cost, and the cost with every span alone.
+fn Model.cost_and_ceiling(self) -> (F64, F64) {
+  var members = List<Member>()
+  for annotator, work in @annotators {
+    for index in 0..work.spans.size { members.push(Member { annotator, index }) }
+  }
+
+  (@lowest_cost([], members), @cost(members.map(member => [member])) else -1.0)
+}
+
+test "the score is what the model gets from the same random numbers" (seed: u32) {
+  var rng = random.new(seed)
+  options = Options { trials: rng.between(1, 3), label_weight: [20, 50][rng.below(2)] }
+  model = Model { annotators: crowd(edit rng, rng.between(2, 3), 2), options }
+  var same_rng = copy rng
+  report = agreement.compare(crowded_length, model.annotators, limit => rng.below(limit), options)
+  var chance_cost = 0.0, chance_ceiling = 0.0
+  for _ in 0..options.trials {
+    trial = model.shifted(edit same_rng).cost_and_ceiling()
+    chance_cost += trial.0
+    chance_ceiling += trial.1
+  }
+
+  expect is_near(report.by_chance.cost.total(), chance_cost)
+  expect is_near(report.by_chance.ceiling, chance_ceiling)
+  (cost, ceiling) = model.cost_and_ceiling()
+  expect (report.score is none) == (ceiling == 0.0 or chance_cost == 0.0)
+
+  // Rounding matters more as the chance cost gets smaller, so the two sides are multiplied by it.
+  if report.score is some(score) {
+    expected = cost / ceiling * chance_ceiling
+    expect ((1.0 - score) * chance_cost - expected).abs() < 3e-4 * (2.0 - score)
+  }
 }
