@@ -94,6 +94,10 @@ pub fn compare(
 // Groups the annotators' spans on a text or timeline whose positions run from 0 to length.
 pub fn align(length: Int, annotators: [Annotator], options: Options = Options {}) -> Alignment
     fails Problem {
+  // Sound input is always accepted, and nothing else is.
+  claim succeeds
+    == (studies.is_valid(length, annotators) and costs.are_consistent(options.label_pairs))
+
   // Every span is in a group, and in only one, and the groups hold nothing else.
   claim if succeeds { is_partition(result.groups, annotators) }
 

@@ -35,8 +35,19 @@ pub data LabelPair { a: Text, b: Text, weight: Weight }
 // Looks up the pairs' labels in a study's. A label that nobody used is fine, since one list of
 // pairs may serve many texts.
 pub fn number_pairs(labels: [Text], pairs: [LabelPair]) -> Map<(Size, Size), Weight> fails Problem {
+  claim succeeds == are_consistent(pairs)
+
   var given = Map<(Text, Text), Weight>(), numbered = Map<(Size, Size), Weight>()
   for index, LabelPair { a, b, weight } in pairs {
+    invariant are_consistent(pairs[..index])
+    invariant every earlier in 0..index {
+      given.get(key_of(pairs[earlier])) == pairs[earlier].weight
+    }
+
+    invariant every names, _ in given {
+      any earlier in 0..index { key_of(pairs[earlier]) == names }
+    }
+
     key: (Text, Text) = if a < b { (a, b) } else { (b, a) }
     if a == b or given.get_or_insert(key, weight) != weight { fail :bad_label_pair(index) }
     if labels.find(key.0) is some(low) and labels.find(key.1) is some(high) {
@@ -45,6 +56,23 @@ pub fn number_pairs(labels: [Text], pairs: [LabelPair]) -> Map<(Size, Size), Wei
   }
 
   numbered
+}
+
+spec fn key_of(pair: LabelPair) -> (Text, Text) {
+  if pair.a < pair.b { (pair.a, pair.b) } else { (pair.b, pair.a) }
+}
+
+// Whether each pair names two labels, and no two give the same labels different weights.
+pub spec fn are_consistent(pairs: [LabelPair]) -> Bool {
+  every at, pair in pairs {
+    pair.a != pair.b and every earlier in 0..at {
+      not pairs[earlier].is_for(pair.a, pair.b) or pairs[earlier].weight == pair.weight
+    }
+  }
+}
+
+spec fn LabelPair.is_for(self, a: Text, b: Text) -> Bool {
+  (@a == a and @b == b) or (@a == b and @b == a)
 }
 
 fn Weights.between_labels(self, a: Size, b: Size) -> Int {

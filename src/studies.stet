@@ -1,6 +1,6 @@
 // What the caller passes in, and the checked form of it that the rest of the package works on.
 
-import ./stretches { Coverage, Extent, Stretch, is_apart }
+import ./stretches { Coverage, Extent, Stretch, is_apart, is_covered, is_within }
 
 // A label on the positions from start up to, but not including, end.
 pub data Span { start: Int, end: Int, label: Text }
@@ -41,23 +41,29 @@ pub data Mark { annotator: Size, index: Size, extent: Extent, region: Extent, la
 pub data Sheet { coverage: Coverage, marks: List<Mark> }
 
 // There is a sheet for each annotator, in the caller's order. The labels are sorted.
-pub data Study { sheets: List<Sheet>, labels: List<Text> }
+pub data Study { length: Int, sheets: List<Sheet>, labels: List<Text> }
 
 pub fn Study.new(length: Int, annotators: [Annotator]) -> Study fails Problem {
+  claim succeeds == is_valid(length, annotators)
+  claim if succeeds { result.length == length and result.is_of(annotators) }
+  claim if succeeds { are_sound(result.sheets) }
   claim if succeeds {
-    result.sheets.size == annotators.size
-      and every at, sheet in result.sheets { sheet.marks.size == annotators[at].spans.size }
-  }
-
-  claim if succeeds {
-    every at, sheet in result.sheets { is_faithful(sheet.coverage, annotators[at]) }
+    every at, sheet in result.sheets {
+      every place: Extent {
+        if never_reviewed(annotators[at], place) { sheet.coverage.misses(place) }
+      }
+    }
   }
 
   if length < 0 { fail :negative_length(length) }
 
   // Someone who was passed twice would agree with themselves, and raise the score.
   var names = Set<Text>()
-  for annotator in annotators {
+  for at, annotator in annotators {
+    invariant every name: Text {
+      names.has(name) == any earlier in 0..at { annotators[earlier].name == name }
+    }
+
     if names.has(annotator.name) { fail :repeated_name(annotator.name) }
     names.add(annotator.name)
   }
@@ -65,12 +71,29 @@ pub fn Study.new(length: Int, annotators: [Annotator]) -> Study fails Problem {
   labels = sorted_labels(annotators)
   var sheets = List<Sheet>()
   for at, annotator in annotators { sheets.push(read_sheet(length, labels, at, annotator)) }
-  Study { sheets, labels }
+  prove every at, sheet in sheets {
+    every place: Extent {
+      if never_reviewed(annotators[at], place) { sheet.coverage.misses(place) }
+    }
+  } by {
+    leaves_out_unreviewed(sheet.coverage, length, annotators[at])
+  }
+
+  Study { length, sheets, labels }
 }
 
 fn sorted_labels(annotators: [Annotator]) -> List<Text> {
+  claim result.is_sorted()
+  claim every annotator in annotators {
+    every span in annotator.spans { result.has(span.label) }
+  }
+
   var labels = Set<Text>()
-  for annotator in annotators {
+  for at, annotator in annotators {
+    invariant every earlier in 0..at {
+      every span in annotators[earlier].spans { labels.has(span.label) }
+    }
+
     for span in annotator.spans { labels.add(span.label) }
   }
 
@@ -78,8 +101,13 @@ fn sorted_labels(annotators: [Annotator]) -> List<Text> {
 }
 
 fn read_sheet(length: Int, labels: [Text], at: Size, annotator: Annotator) -> Sheet fails Problem {
-  claim if succeeds { result.marks.size == annotator.spans.size }
-  claim if succeeds { is_faithful(result.coverage, annotator) }
+  proved require length >= 0, labels.is_sorted()
+  proved require every span in annotator.spans { labels.has(span.label) }
+
+  claim succeeds == is_valid_work(length, annotator)
+  claim if succeeds {
+    is_sheet_of(result, length, labels, annotator) and is_sound(result, at)
+  }
 
   coverage = read_coverage(length, annotator)
   var marks = List<Mark>()
@@ -97,16 +125,20 @@ fn read_sheet(length: Int, labels: [Text], at: Size, annotator: Annotator) -> Sh
 }
 
 fn read_coverage(length: Int, annotator: Annotator) -> Coverage fails Problem {
-  claim if succeeds { is_faithful(result, annotator) }
+  proved require length >= 0
+
+  claim succeeds == has_valid_regions(length, annotator)
+  claim if succeeds { is_faithful(result, length, annotator) }
 
   everything: List<Stretch> = [Stretch { start: 0, end: length }]
+  given = annotator.reviewed else everything
   var regions = List<Extent>()
-  for index, region in annotator.reviewed else everything {
-    invariant every place: Extent {
-      if never_reviewed(annotator, place) {
-        every kept in regions { is_apart(kept, place) }
-      }
+  for index, region in given {
+    invariant every position: Int {
+      is_covered(regions, position) == is_covered(given[..index], position)
     }
+
+    invariant every kept in regions { kept.end <= length }
 
     if not (0 <= region.start <= region.end <= length) { fail :bad_region(annotator.name, index) }
     if region.start < region.end { regions.push(region) }
@@ -120,9 +152,78 @@ pub spec fn never_reviewed(annotator: Annotator, place: Stretch) -> Bool {
     and every region in regions { region.start == region.end or is_apart(region, place) }
 }
 
-// Whether a coverage leaves out all that the annotator did.
-pub spec fn is_faithful(coverage: Coverage, annotator: Annotator) -> Bool {
-  every place: Extent {
+pub spec fn has_reviewed(annotator: Annotator, position: Int) -> Bool {
+  regions = annotator.reviewed else return true
+  is_covered(regions, position)
+}
+
+// Whether the input has to be accepted.
+pub spec fn is_valid(length: Int, annotators: [Annotator]) -> Bool {
+  length >= 0 and every at, annotator in annotators {
+    is_valid_work(length, annotator)
+      and every earlier in 0..at { annotators[earlier].name != annotator.name }
+  }
+}
+
+spec fn is_valid_work(length: Int, annotator: Annotator) -> Bool {
+  has_valid_regions(length, annotator) and every span in annotator.spans {
+    0 <= span.start < span.end <= length
+      and every position in span.start..span.end { has_reviewed(annotator, position) }
+  }
+}
+
+spec fn has_valid_regions(length: Int, annotator: Annotator) -> Bool {
+  regions = annotator.reviewed else return true
+  every region in regions { 0 <= region.start <= region.end <= length }
+}
+
+// Whether a study says just what the annotators did.
+pub spec fn Study.is_of(self, annotators: [Annotator]) -> Bool {
+  @sheets.size == annotators.size
+    and every at, sheet in @sheets { is_sheet_of(sheet, @length, @labels, annotators[at]) }
+}
+
+spec fn is_sheet_of(sheet: Sheet, length: Int, labels: [Text], annotator: Annotator) -> Bool {
+  is_faithful(sheet.coverage, length, annotator)
+    and sheet.marks.size == annotator.spans.size
+    and every index, mark in sheet.marks {
+      mark.extent.start == annotator.spans[index].start
+        and mark.extent.end == annotator.spans[index].end
+        and mark.extent.end <= length
+        and labels.find(annotator.spans[index].label) == mark.label
+    }
+}
+
+spec fn is_faithful(coverage: Coverage, length: Int, annotator: Annotator) -> Bool {
+  every position: Int {
+    coverage.has(position) == (0 <= position < length and has_reviewed(annotator, position))
+  }
+}
+
+// Whether each mark knows where it's kept, and lies in the reviewed region that it names.
+pub spec fn are_sound(sheets: [Sheet]) -> Bool {
+  every at, sheet in sheets { is_sound(sheet, at) }
+}
+
+pub spec fn is_sound(sheet: Sheet, annotator: Int) -> Bool {
+  every index, mark in sheet.marks {
+    mark.annotator == annotator
+      and mark.index == index
+      and is_within(mark.extent, mark.region)
+      and sheet.coverage.regions.has(mark.region)
+  }
+}
+
+proof fn leaves_out_unreviewed(coverage: Coverage, length: Int, annotator: Annotator) {
+  require is_faithful(coverage, length, annotator)
+
+  claim every place: Extent {
     if never_reviewed(annotator, place) { coverage.misses(place) }
+  }
+
+  prove every place: Extent {
+    every region in coverage.regions {
+      is_apart(region, place) or coverage.has(max(region.start, place.start))
+    }
   }
 }
