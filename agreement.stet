@@ -109,8 +109,15 @@ pub fn align(length: Int, annotators: [Annotator], options: Options = Options {}
   // A combined span appears only with the required support.
   claim if succeeds {
     every one in result.combined {
-      combining.is_supported(one, annotators, result.groups, options.support)
+      combining.is_proposal(one, annotators, result.groups)
+        and combining.has_support(one, options.support)
     }
+  }
+
+  // Each group that has that support is combined, once.
+  claim if succeeds {
+    combining.has_all_supported(result.combined, annotators, result.groups, options.support)
+      and combining.is_in_order(result.combined)
   }
 
   // Nobody is said to have missed a place that they never reviewed.
@@ -131,7 +138,7 @@ pub fn align(length: Int, annotators: [Annotator], options: Options = Options {}
   plan = search.find_plan(study.sheets, weights, options.effort)
   found = groups.collect(plan)
   observed = measures.measure(study.sheets, weights, found, plan.is_best)
-  combined = combining.combine(annotators, study.sheets, found, options.support)
+  combined = combining.combine(annotators, study, found, options.support)
   disputed = disputes.find_disputes(study.sheets, weights, found)
   Alignment { groups: found, disagreement: observed, combined, disputes: disputed }
 }

@@ -1,10 +1,10 @@
 // Proposes one span for each group that has enough support.
 
 import ./edges { typical_extent }
-import ./groups { Group, Member }
+import ./groups { Group, Member, span_of }
 import ./measures { marks_of }
-import ./stretches { Extent, length_of }
-import ./studies { Annotator, Sheet, Span }
+import ./stretches { Extent, Stretch, length_of, region_is_whole }
+import ./studies { Annotator, Mark, Span, Study, are_sound, has_reviewed, reviewed_count }
 
 // How many people have to have marked a place, with the same label. Majority and everyone are out
 // of those who reviewed it.
@@ -22,15 +22,29 @@ pub data Combined {
 
 pub fn combine(
   annotators: [Annotator],
-  sheets: [Sheet],
+  study: Study,
   groups: [Group],
   support: Support,
 ) -> List<Combined> {
-  claim every one in result { is_supported(one, annotators, groups, support) }
+  proved require study.is_of(annotators), are_sound(study.sheets)
+  proved require every group in groups { group.is_from(annotators) }
+
+  claim every one in result {
+    is_proposal(one, annotators, groups) and has_support(one, support)
+  }
+
+  claim has_all_supported(result, annotators, groups, support)
+  claim is_in_order(result)
 
   var combined = List<Combined>()
   for number, group in groups {
-    proposal = propose(annotators, sheets, group, number)
+    invariant every one in combined { one.group < number }
+    invariant every earlier in 0..number {
+      is_settled(earlier, combined, annotators, groups, support)
+    }
+
+    proposal = propose(annotators, study, group, number)
+    prove is_proposal(proposal, annotators, groups)
     if is_enough(support, proposal.supporters.size, proposal.reviewers) { combined.push(proposal) }
   }
 
@@ -45,19 +59,32 @@ fn is_enough(support: Support, supporters: Size, reviewers: Size) -> Bool {
   }
 }
 
-fn propose(annotators: [Annotator], sheets: [Sheet], group: Group, number: Size) -> Combined {
-  claim result.group == number and result.reviewers >= group.members.size
-  claim is_backed_by(result, annotators, group)
+fn propose(annotators: [Annotator], study: Study, group: Group, number: Size) -> Combined {
+  proved require study.is_of(annotators), are_sound(study.sheets)
+  proved require group.is_from(annotators)
 
-  label = commonest(group.members.map(member => label_of(annotators, member)))
+  claim result.group == number and result.reviewers >= group.members.size
+  claim has_commonest_label(result, annotators, group)
+  claim has_median_edges(result.span, annotators, result.supporters)
+  claim result.reviewers == reviewer_count(result.span, annotators, group)
+
+  labels = group.members.map(member => label_of(annotators, member))
+  label = commonest(labels)
+  proof labels_count_alike(annotators, group.members, labels)
   supporters = group.members.filter(member => label_of(annotators, member) == label)
-  extent = typical_extent(marks_of(sheets, Group { members: supporters }))
-  Combined {
-    span: Span { start: extent.start, end: extent.end, label },
-    group: number,
-    supporters,
-    reviewers: count_reviewers(sheets, group, extent),
+  prove supporters == group.members.filter(member => span_of(annotators, member).label == label)
+  prove supporters.size == labels.count(other => other == label)
+  prove every at, rival in group.members {
+    group.members.count(
+      member => span_of(annotators, member).label == span_of(annotators, rival).label
+    ) <= supporters.size
+  } by {
+    prove labels[at] == span_of(annotators, rival).label
   }
+
+  span = typical_span(proof_only(annotators), study, supporters, label)
+  reviewers = count_reviewers(proof_only(annotators), study, group, span)
+  Combined { span, group: number, supporters, reviewers }
 }
 
 fn label_of(annotators: [Annotator], member: Member) -> Text {
@@ -66,15 +93,56 @@ fn label_of(annotators: [Annotator], member: Member) -> Text {
 
 // A tie goes to the label that sorts first, so that the annotators' order doesn't decide it.
 fn commonest(labels: [Text]) -> Text {
+  claim labels.has(result)
+  claim every label in labels {
+    labels.count(other => other == label) <= labels.count(other => other == result)
+  }
+
   labels.min_by(label => (-labels.count(other => other == label), label[..]))
     else panic("a group has a member")
 }
 
-fn count_reviewers(sheets: [Sheet], group: Group, extent: Extent) -> Size {
-  claim result >= group.members.size
+fn typical_span(
+  annotators: ProofOnly<[Annotator]>,
+  study: Study,
+  supporters: [Member],
+  label: Str,
+) -> Span {
+  proved require study.is_of(annotators), are_sound(study.sheets)
+  proved require supporters.size > 0, Group { members: supporters }.is_from(annotators)
 
+  claim result.label == label and 0 <= result.start < result.end <= study.length
+  claim has_median_edges(result, annotators, supporters)
+
+  marks = marks_of(study.sheets, Group { members: supporters })
+  extent = typical_extent(marks)
+  span = Span { start: extent.start, end: extent.end, label }
+  prove every at, member in supporters { has_edges_of(marks[at], span, annotators, member) } by {
+    region_is_whole(study.sheets[member.annotator].coverage, marks[at].region)
+  }
+
+  proof edges_count_alike(span, annotators, supporters, marks)
+  span
+}
+
+fn count_reviewers(
+  annotators: ProofOnly<[Annotator]>,
+  study: Study,
+  group: Group,
+  span: Span,
+) -> Size {
+  proved require study.is_of(annotators), 0 <= span.start < span.end <= study.length
+
+  claim result == reviewer_count(span, annotators, group)
+
+  extent: Extent = Stretch { start: span.start, end: span.end }
   var count = group.members.size
-  for annotator, sheet in sheets {
+  for annotator, sheet in study.sheets {
+    invariant count
+      == group.members.size + range_list(0, annotator)
+        .count(other => is_silent_reviewer(span, annotators, group, other))
+
+    proof studies.counts_reviewed(study, annotators, annotator, span)
     is_absent = not group.members.any(member => member.annotator == annotator)
     if is_absent and sheet.coverage.seen(extent) > length_of(extent) / 2 { count += 1 }
   }
@@ -82,30 +150,137 @@ fn count_reviewers(sheets: [Sheet], group: Group, extent: Extent) -> Size {
   count
 }
 
-// The rule, in the terms of the caller's input.
-pub spec fn is_supported(
-  one: Combined,
+// The rules, in the terms of the caller's input.
+
+pub spec fn has_support(one: Combined, support: Support) -> Bool {
+  match support {
+    :majority => one.supporters.size > one.reviewers - one.supporters.size
+    :everyone => one.supporters.size >= one.reviewers
+    :at_least(count) => one.supporters.size >= count
+  }
+}
+
+// Whether a span has its group's label, edges, supporters and reviewers, be they enough or not.
+pub spec fn is_proposal(one: Combined, annotators: [Annotator], groups: [Group]) -> Bool {
+  one.group < groups.size
+    and has_commonest_label(one, annotators, groups[one.group])
+    and has_median_edges(one.span, annotators, one.supporters)
+    and one.reviewers == reviewer_count(one.span, annotators, groups[one.group])
+}
+
+// Whether the supporters are just those of the group who chose the span's label, and no other label
+// has more.
+spec fn has_commonest_label(one: Combined, annotators: [Annotator], group: Group) -> Bool {
+  one.supporters
+      == group.members.filter(member => span_of(annotators, member).label == one.span.label)
+    and every rival in group.members {
+      group.members.count(
+        member => span_of(annotators, member).label == span_of(annotators, rival).label
+      ) <= one.supporters.size
+    }
+}
+
+// Whether each edge is one that a supporter chose, most of them went no further, and at most half
+// stopped short of it when they could have gone on.
+spec fn has_median_edges(span: Span, annotators: [Annotator], supporters: [Member]) -> Bool {
+  opaque
+
+  span.start < span.end
+    and (any member in supporters { span_of(annotators, member).start == span.start })
+    and (any member in supporters { span_of(annotators, member).end == span.end })
+    and 2 * supporters.count(member => span_of(annotators, member).start >= span.start)
+      > supporters.size
+    and 2 * supporters.count(member => span_of(annotators, member).end <= span.end)
+      > supporters.size
+    and 2 * supporters.count(member => starts_short(span, annotators, member)) <= supporters.size
+    and 2 * supporters.count(member => ends_short(span, annotators, member)) <= supporters.size
+}
+
+spec fn starts_short(span: Span, annotators: [Annotator], member: Member) -> Bool {
+  start = span_of(annotators, member).start
+  span.start < start
+    and annotators.get(member.annotator) is some(work)
+    and has_reviewed(work, start - 1)
+}
+
+spec fn ends_short(span: Span, annotators: [Annotator], member: Member) -> Bool {
+  end = span_of(annotators, member).end
+  end < span.end and annotators.get(member.annotator) is some(work) and has_reviewed(work, end)
+}
+
+spec fn reviewer_count(span: Span, annotators: [Annotator], group: Group) -> Int {
+  group.members.size + range_list(0, annotators.size)
+    .count(annotator => is_silent_reviewer(span, annotators, group, annotator))
+}
+
+// Whether someone has no span in the group, though they reviewed more than half of the span.
+spec fn is_silent_reviewer(
+  span: Span,
+  annotators: [Annotator],
+  group: Group,
+  annotator: Int,
+) -> Bool {
+  not group.has_annotator(annotator)
+    and annotators.get(annotator) is some(work)
+    and 2 * reviewed_count(work, span) > span.end - span.start
+}
+
+// Whether a group is left out only if what it would propose lacks the support.
+pub spec fn has_all_supported(
+  combined: [Combined],
   annotators: [Annotator],
   groups: [Group],
   support: Support,
 ) -> Bool {
-  one.group < groups.size
-    and is_backed_by(one, annotators, groups[one.group])
-    and one.reviewers >= groups[one.group].members.size
-    and match support {
-      :majority => one.supporters.size > one.reviewers - one.supporters.size
-      :everyone => one.supporters.size >= one.reviewers
-      :at_least(count) => one.supporters.size >= count
-    }
+  every number in 0..groups.size { is_settled(number, combined, annotators, groups, support) }
 }
 
-// Whether the supporters are just those of the group who chose the span's label.
-spec fn is_backed_by(one: Combined, annotators: [Annotator], group: Group) -> Bool {
-  one.supporters == group.members.filter(member => has_label(annotators, member, one.span.label))
+spec fn is_settled(
+  number: Int,
+  combined: [Combined],
+  annotators: [Annotator],
+  groups: [Group],
+  support: Support,
+) -> Bool {
+  (any one in combined { one.group == number }) or any one: Combined {
+    one.group == number and is_proposal(one, annotators, groups) and not has_support(one, support)
+  }
 }
 
-spec fn has_label(annotators: [Annotator], member: Member, label: Str) -> Bool {
-  member.annotator < annotators.size
-    and member.index < annotators[member.annotator].spans.size
-    and annotators[member.annotator].spans[member.index].label == label
+// Whether the spans are in the order of their groups, with no group used twice.
+pub spec fn is_in_order(combined: [Combined]) -> Bool {
+  every at, one in combined {
+    every earlier in 0..at { combined[earlier].group < one.group }
+  }
+}
+
+proof fn labels_count_alike(annotators: [Annotator], members: [Member], labels: [Text]) {
+  require labels.size == members.size
+  require every at, member in members { labels[at] == span_of(annotators, member).label }
+
+  claim every label in labels {
+    labels.count(other => other == label)
+      == members.count(member => span_of(annotators, member).label == label)
+  }
+}
+
+spec fn has_edges_of(mark: Mark, span: Span, annotators: [Annotator], member: Member) -> Bool {
+  mark.extent.start == span_of(annotators, member).start
+    and mark.extent.end == span_of(annotators, member).end
+    and (not starts_short(span, annotators, member) or mark.region.start < mark.extent.start)
+    and (not ends_short(span, annotators, member) or mark.extent.end < mark.region.end)
+}
+
+proof fn edges_count_alike(span: Span, annotators: [Annotator], members: [Member], marks: [Mark]) {
+  require marks.size == members.size
+  require every at, member in members { has_edges_of(marks[at], span, annotators, member) }
+
+  claim members.count(member => span_of(annotators, member).start >= span.start)
+    == marks.count(mark => mark.extent.start >= span.start)
+  claim members.count(member => span_of(annotators, member).end <= span.end)
+    == marks.count(mark => mark.extent.end <= span.end)
+  claim members.count(member => starts_short(span, annotators, member))
+    <= marks.count(mark => max(span.start, mark.region.start) < mark.extent.start)
+  claim members.count(member => ends_short(span, annotators, member))
+    <= marks.count(mark => mark.extent.end < min(span.end, mark.region.end))
 }

@@ -1,6 +1,7 @@
 // Turns the search's plan into groups that keep the rules, whatever the search did.
 
 import ./search { Plan }
+import ./studies { Annotator, Span }
 
 // Stands for annotators[annotator].spans[index].
 pub data Member { annotator: Size, index: Size }
@@ -47,4 +48,21 @@ pub spec fn has_one_span_each(group: Group) -> Bool {
   every at, member in group.members {
     every earlier in 0..at { group.members[earlier].annotator < member.annotator }
   }
+}
+
+pub spec fn Group.has_annotator(self, annotator: Int) -> Bool {
+  any member in @members { member.annotator == annotator }
+}
+
+// Whether each member stands for a span that the caller gave.
+pub spec fn Group.is_from(self, annotators: [Annotator]) -> Bool {
+  every member in @members {
+    member.annotator < annotators.size and member.index < annotators[member.annotator].spans.size
+  }
+}
+
+// The span that a member stands for, or an empty one if there's none.
+pub spec fn span_of(annotators: [Annotator], member: Member) -> Span {
+  annotators.get(member.annotator)?.spans.get(member.index)
+    else Span { start: 0, end: 0, label: "" }
 }

@@ -119,6 +119,14 @@ pub spec fn is_covered(regions: [Stretch], position: Int) -> Bool {
   any region in regions { holds(region, position) }
 }
 
+// A region goes as far as the review did.
+pub proof fn region_is_whole(coverage: Coverage, region: Extent) {
+  require coverage.regions.has(region)
+
+  claim not coverage.has(region.start - 1) and not coverage.has(region.end)
+  claim every position in region.start..region.end { coverage.has(position) }
+}
+
 pub spec fn Coverage.has(self, position: Int) -> Bool { is_covered(@regions, position) }
 
 // Whether none of an extent was reviewed.

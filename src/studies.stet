@@ -157,6 +157,11 @@ pub spec fn has_reviewed(annotator: Annotator, position: Int) -> Bool {
   is_covered(regions, position)
 }
 
+// How many of a span's positions someone reviewed.
+pub spec fn reviewed_count(annotator: Annotator, span: Span) -> Int {
+  range_list(span.start, span.end).count(position => has_reviewed(annotator, position))
+}
+
 // Whether the input has to be accepted.
 pub spec fn is_valid(length: Int, annotators: [Annotator]) -> Bool {
   length >= 0 and every at, annotator in annotators {
@@ -226,4 +231,13 @@ proof fn leaves_out_unreviewed(coverage: Coverage, length: Int, annotator: Annot
       is_apart(region, place) or coverage.has(max(region.start, place.start))
     }
   }
+}
+
+// A study's coverage counts what the annotator reviewed.
+pub proof fn counts_reviewed(study: Study, annotators: [Annotator], annotator: Int, span: Span) {
+  require study.is_of(annotators), 0 <= annotator < annotators.size
+  require 0 <= span.start, span.end <= study.length
+
+  claim study.sheets[annotator].coverage.count_between(span.start, span.end)
+    == reviewed_count(annotators[annotator], span)
 }
