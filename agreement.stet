@@ -3,6 +3,7 @@
 pub module
 
 import ./src/chance
+import ./src/charges
 import ./src/combining
 import ./src/costs { Weights }
 import ./src/disputes
@@ -104,6 +105,13 @@ pub fn align(length: Int, annotators: [Annotator], options: Options = Options {}
   // No group holds two spans from the same annotator.
   claim if succeeds {
     every group in result.groups { groups.has_one_span_each(group) }
+  }
+
+  // The disagreement is just what those groups should be charged.
+  claim if succeeds {
+    Study.new(length, annotators) returns study
+      and options.weights(study) returns weights
+      and measures.is_measure_of(result.disagreement, study.sheets, weights, result.groups)
   }
 
   // A combined span appears only with the required support.

@@ -3,6 +3,7 @@
 // Costs are whole numbers, so that they add up exactly. They're always rounded up, so that no
 // difference is too small to count.
 
+import ./charges
 import ./stretches { Coverage, Extent, length_of, overlap }
 import ./studies { Mark, Problem, Sheet }
 
@@ -76,6 +77,8 @@ spec fn LabelPair.is_for(self, a: Text, b: Text) -> Bool {
 }
 
 fn Weights.between_labels(self, a: Size, b: Size) -> Int {
+  claim result == charges.label_weight(self, a, b)
+
   if a == b { 0 } else { @pairs.get((min(a, b), max(a, b))) else @label }
 }
 
@@ -85,12 +88,18 @@ const widest_offset = 10
 // What someone is charged for not marking an extent. They answer only for the share that they saw.
 pub fn miss_cost(coverage: Coverage, extent: Extent) -> Int {
   claim if coverage.misses(extent) { result == 0 }
+  claim 0 <= result <= one_miss
+  claim result == (coverage.count_between(extent.start, extent.end) * one_miss).ceil_div(
+    extent.end - extent.start
+  )
 
   Int(divide_up(i128(coverage.seen(extent)) * one_miss, length_of(extent)))
 }
 
 // What two marks cost their two annotators if they aren't paired.
 pub fn cost_apart(sheets: [Sheet], a: Mark, b: Mark) -> Int {
+  claim result == charges.apart_charge(sheets, a, b)
+
   miss_cost(sheets[b.annotator].coverage, a.extent)
     + miss_cost(sheets[a.annotator].coverage, b.extent)
 }
@@ -105,6 +114,12 @@ pub fn shared_view(a: Mark, b: Mark) -> (Extent, Extent)? {
 // them.
 pub fn pair_cost(sheets: [Sheet], weights: Weights, a: Mark, b: Mark) -> Cost? {
   claim if are_alike(a, b) and result is some(cost) { cost == Cost {} }
+  claim (result is not none) == charges.is_worth_pairing(sheets, weights, a, b)
+  claim if result is some(cost) {
+    cost.boundary == charges.boundary_charge(sheets, weights, a, b)
+      and cost.label == charges.label_charge(sheets, weights, a, b)
+      and cost.existence == 0
+  }
 
   apart = cost_apart(sheets, a, b)
   (a_seen, b_seen) = shared_view(a, b) else return Cost { boundary: apart }
@@ -136,12 +151,25 @@ pub fn reach(weights: Weights, extent: Extent) -> i128 {
 // How far the edges are off, relative to the two lengths, squared. It's one_miss for extents that
 // just touch, and none for those that no weight would pair.
 fn edge_distance(a: Extent, b: Extent) -> Int? {
+  spec exact = charges.distance_of(charges.offset_of(a, b), charges.lengths_of(a, b))
+
   claim if a == b { result == 0 }
+  claim if result is some(distance) {
+    distance == exact <= 100 * one_miss
+  } else {
+    exact >= 100 * one_miss
+  }
 
   offset = i128((a.start - b.start).abs()) + (a.end - b.end).abs()
   lengths = i128(length_of(a)) + length_of(b)
+  proof charges.far_apart(offset, lengths)
   if offset >= widest_offset * lengths { return none }
   ratio = Int(divide_up(offset * one_miss, lengths))
+  prove offset == charges.offset_of(a, b) and lengths == charges.lengths_of(a, b)
+  prove exact == (ratio * ratio).ceil_div(one_miss) by {
+    unfold charges.distance_of(offset, lengths)
+  }
+
   (ratio * ratio).ceil_div(one_miss)
 }
 

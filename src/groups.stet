@@ -1,7 +1,8 @@
 // Turns the search's plan into groups that keep the rules, whatever the search did.
 
 import ./search { Plan }
-import ./studies { Annotator, Span }
+import ./stretches { Stretch }
+import ./studies { Annotator, Mark, Sheet, Span }
 
 // Stands for annotators[annotator].spans[index].
 pub data Member { annotator: Size, index: Size }
@@ -65,4 +66,15 @@ pub spec fn Group.is_from(self, annotators: [Annotator]) -> Bool {
 pub spec fn span_of(annotators: [Annotator], member: Member) -> Span {
   annotators.get(member.annotator)?.spans.get(member.index)
     else Span { start: 0, end: 0, label: "" }
+}
+
+// The mark that a member stands for, or an arbitrary one if there's none.
+pub spec fn mark_of(sheets: [Sheet], member: Member) -> Mark {
+  first = Stretch { start: 0, end: 1 }
+  sheets.get(member.annotator)?.marks.get(member.index)
+    else Mark { annotator: 0, index: 0, extent: first, region: first, label: 0 }
+}
+
+pub spec fn marks_in(sheets: [Sheet], group: Group) -> [Mark] {
+  group.members.map(member => mark_of(sheets, member))
 }

@@ -1,7 +1,11 @@
 // Adds up what the annotators disagree on, once their spans are in groups.
 
+import ./charges {
+  absence_charge, boundary_charges, existence_charge, ceiling_of, group_charge, label_charges,
+  total_charge,
+}
 import ./costs { Cost, Weights, miss_cost }
-import ./groups { Group }
+import ./groups { Group, marks_in }
 import ./studies { Mark, Sheet }
 
 pub data Disagreement {
@@ -37,23 +41,55 @@ pub fn measure(
   groups: [Group],
   is_lowest: Bool,
 ) -> Disagreement {
+  claim is_measure_of(result, sheets, weights, groups)
+  claim result.is_lowest == is_lowest
+
   var cost = Cost {}, ceiling = 0
   for group in groups {
     marks = marks_of(sheets, group)
     cost = cost.plus(group_cost(sheets, weights, marks))
-    for at in 0..marks.size { ceiling += existence_cost(sheets, marks[at..at + 1]) }
+    ceiling += cost_alone(sheets, marks)
   }
 
   Disagreement { cost, ceiling, is_lowest }
 }
 
+pub spec fn is_measure_of(
+  found: Disagreement,
+  sheets: [Sheet],
+  weights: Weights,
+  groups: [Group],
+) -> Bool {
+  total_charge(sheets, weights, groups).is_paid_by(found.cost)
+    and found.ceiling == groups.sum(group => ceiling_of(sheets, marks_in(sheets, group)))
+}
+
+// What some marks would cost if each were left alone.
+fn cost_alone(sheets: [Sheet], marks: [Mark]) -> Int {
+  claim result == ceiling_of(sheets, marks)
+
+  var total = 0
+  for at in 0..marks.size {
+    invariant total == ceiling_of(sheets, marks[..at])
+
+    prove marks[at..at + 1] == [marks[at]]
+    total += existence_cost(sheets, marks[at..at + 1])
+  }
+
+  total
+}
+
 pub fn marks_of(sheets: [Sheet], group: Group) -> List<Mark> {
+  claim result == marks_in(sheets, group)
+
   group.members.map(member => sheets[member.annotator].marks[member.index])
 }
 
 // Every two marks of a group are compared, and everyone who's absent from it is charged for what
 // they saw of each.
 pub fn group_cost(sheets: [Sheet], weights: Weights, marks: [Mark]) -> Cost {
+  claim group_charge(sheets, weights, marks).is_paid_by(result)
+
   // If everyone marked the same thing, there's no disagreement.
   claim if has_everyone(sheets, marks)
       and (every a in marks {
@@ -64,7 +100,20 @@ pub fn group_cost(sheets: [Sheet], weights: Weights, marks: [Mark]) -> Cost {
 
   var cost = Cost { existence: existence_cost(sheets, marks) }
   for at, a in marks {
-    for b in marks[..at] {
+    invariant cost.existence == existence_charge(sheets, marks)
+    invariant cost.boundary == boundary_charges(sheets, weights, marks[..at])
+    invariant cost.label == label_charges(sheets, weights, marks[..at])
+
+    spec before = cost
+    for done, b in marks[..at] {
+      invariant cost.existence == before.existence
+      invariant cost.boundary
+        == before.boundary
+          + marks[..done].sum(other => charges.boundary_charge(sheets, weights, a, other))
+      invariant cost.label
+        == before.label
+          + marks[..done].sum(other => charges.label_charge(sheets, weights, a, other))
+
       pair = costs.pair_cost(sheets, weights, a, b) else panic("a pair costs more than it saves")
       cost = cost.plus(pair)
     }
@@ -74,6 +123,7 @@ pub fn group_cost(sheets: [Sheet], weights: Weights, marks: [Mark]) -> Cost {
 }
 
 fn existence_cost(sheets: [Sheet], marks: [Mark]) -> Int {
+  claim result == existence_charge(sheets, marks)
   claim if has_everyone(sheets, marks) { result == 0 }
 
   var total = 0
@@ -83,6 +133,8 @@ fn existence_cost(sheets: [Sheet], marks: [Mark]) -> Int {
 
 // What one annotator is charged for having no mark in a group.
 pub fn absence_cost(sheets: [Sheet], marks: [Mark], annotator: Size) -> Int {
+  claim result == absence_charge(sheets, marks, annotator)
+
   // Nobody is charged for spans in a region that they never reviewed.
   claim if annotator < sheets.size
       and (every mark in marks { sheets[annotator].coverage.misses(mark.extent) }) {
