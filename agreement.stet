@@ -7,6 +7,7 @@ import ./src/charges
 import ./src/combining
 import ./src/costs { Weights }
 import ./src/disputes
+import ./src/fairness
 import ./src/groups
 import ./src/measures
 import ./src/search
@@ -107,11 +108,13 @@ pub fn align(length: Int, annotators: [Annotator], options: Options = Options {}
     every group in result.groups { groups.has_one_span_each(group) }
   }
 
-  // The disagreement is just what those groups should be charged.
+  // The disagreement is just what those groups should be charged, and each that should be charged
+  // anything is listed as a dispute, once.
   claim if succeeds {
     Study.new(length, annotators) returns study
       and options.weights(study) returns weights
       and measures.is_measure_of(result.disagreement, study.sheets, weights, result.groups)
+      and disputes.are_disputes_of(result.disputes, study.sheets, weights, result.groups)
   }
 
   // A combined span appears only with the required support.
@@ -138,6 +141,18 @@ pub fn align(length: Int, annotators: [Annotator], options: Options = Options {}
     }
   }
 
+  // A group is disputed if someone who reviewed it left it out, and never over what lies outside
+  // somebody's review.
+  claim if succeeds {
+    fairness.are_fair(result.disputes, result.groups, annotators)
+  }
+
+  // Nor does that add to the disagreement.
+  claim if succeeds
+      and (every group in result.groups { fairness.is_uncontested(group, annotators) }) {
+    result.disagreement.cost == Cost {}
+  }
+
   // The worst disputes come first.
   claim if succeeds { disputes.is_worst_first(result.disputes) }
 
@@ -148,6 +163,8 @@ pub fn align(length: Int, annotators: [Annotator], options: Options = Options {}
   observed = measures.measure(study.sheets, weights, found, plan.is_best)
   combined = combining.combine(annotators, study, found, options.support)
   disputed = disputes.find_disputes(study.sheets, weights, found)
+  proof fairness.disputes_are_fair(study, annotators, weights, found, disputed)
+  proof fairness.nothing_contested_is_free(study, annotators, weights, found, observed)
   Alignment { groups: found, disagreement: observed, combined, disputes: disputed }
 }
 

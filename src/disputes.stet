@@ -1,9 +1,10 @@
 // Lists the places where the annotators disagree, worst first.
 
+import ./charges { absence_charge, group_charge }
 import ./costs { Cost, Weights, one_miss }
-import ./groups { Group }
+import ./groups { Group, marks_in }
 import ./measures { absence_cost, group_cost, marks_of }
-import ./stretches { Extent, Stretch }
+import ./stretches { Extent, Stretch, is_within }
 import ./studies { Mark, Sheet }
 
 pub data Dispute {
@@ -31,9 +32,20 @@ pub fn Dispute.topic(self) -> Topic {
 pub fn find_disputes(sheets: [Sheet], weights: Weights, groups: [Group]) -> List<Dispute> {
   claim is_worst_first(result)
   claim every one in result { is_fair(one, sheets) }
+  claim are_disputes_of(result, sheets, weights, groups)
 
   var disputes = List<Dispute>()
   for number, group in groups {
+    invariant every one in disputes {
+      one.group < number and is_dispute_of(one, sheets, weights, groups)
+    }
+
+    invariant disputes.all_distinct(one => one.group)
+    invariant every earlier in 0..number {
+      is_listed(earlier, disputes)
+        or group_charge(sheets, weights, marks_in(sheets, groups[earlier])).total() == 0
+    }
+
     marks = marks_of(sheets, group)
     cost = group_cost(sheets, weights, marks)
     if cost.total() == 0 { continue }
@@ -52,9 +64,7 @@ fn worst_first(take disputes: List<Dispute>) -> List<Dispute> {
 }
 
 fn hull(marks: [Mark]) -> Extent {
-  claim every mark in marks {
-    result.start <= mark.extent.start and mark.extent.end <= result.end
-  }
+  claim is_hull(result, marks)
 
   var start = marks[0].extent.start, end = marks[0].extent.end
   for mark in marks {
@@ -71,12 +81,58 @@ fn absentees(sheets: [Sheet], marks: [Mark]) -> List<Size> {
       and any mark in marks { not sheets[annotator].coverage.misses(mark.extent) }
   }
 
+  claim are_absentees(result, sheets, marks)
+
   var found = List<Size>()
   for annotator in 0..sheets.size {
     if absence_cost(sheets, marks, annotator) > 0 { found.push(annotator) }
   }
 
   found
+}
+
+// Whether there's one dispute for each group that should be charged anything, and no other.
+pub spec fn are_disputes_of(
+  disputes: [Dispute],
+  sheets: [Sheet],
+  weights: Weights,
+  groups: [Group],
+) -> Bool {
+  (every one in disputes { is_dispute_of(one, sheets, weights, groups) })
+    and disputes.all_distinct(one => one.group)
+    and every number, group in groups {
+      is_listed(number, disputes)
+        or group_charge(sheets, weights, marks_in(sheets, group)).total() == 0
+    }
+}
+
+pub spec fn is_listed(group: Int, disputes: [Dispute]) -> Bool {
+  any one in disputes { one.group == group }
+}
+
+pub spec fn is_dispute_of(
+  one: Dispute,
+  sheets: [Sheet],
+  weights: Weights,
+  groups: [Group],
+) -> Bool {
+  group = groups.get(one.group) else return false
+  marks = marks_in(sheets, group)
+  group_charge(sheets, weights, marks).is_paid_by(one.cost)
+    and sum_of(one.cost) > 0
+    and is_hull(one.place, marks)
+    and are_absentees(one.missed_by, sheets, marks)
+}
+
+spec fn is_hull(place: Stretch, marks: [Mark]) -> Bool {
+  (every mark in marks { is_within(mark.extent, place) })
+    and (any mark in marks { mark.extent.start == place.start })
+    and any mark in marks { mark.extent.end == place.end }
+}
+
+spec fn are_absentees(absent: [Size], sheets: [Sheet], marks: [Mark]) -> Bool {
+  absent
+    == range_list(0, sheets.size).filter(annotator => absence_charge(sheets, marks, annotator) > 0)
 }
 
 // Whether all who are said to have missed the place reviewed some of it.
