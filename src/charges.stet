@@ -103,6 +103,19 @@ pub spec fn is_worth_pairing(sheets: [Sheet], weights: Weights, a: Mark, b: Mark
       < apart_charge(sheets, a, b)
 }
 
+// Whether two marks may be in one group.
+pub spec fn can_share(sheets: [Sheet], weights: Weights, a: Mark, b: Mark) -> Bool {
+  opaque
+
+  a.annotator != b.annotator
+    and is_worth_pairing(sheets, weights, a, b)
+    and is_worth_pairing(sheets, weights, b, a)
+}
+
+pub proof fn either_way_round(sheets: [Sheet], weights: Weights, a: Mark, b: Mark) {
+  claim is_worth_pairing(sheets, weights, a, b) == is_worth_pairing(sheets, weights, b, a)
+}
+
 pub spec data Charge { boundary: Int, label: Int, existence: Int }
 
 pub spec fn Charge.total(self) -> Int { @boundary + @label + @existence }

@@ -20,7 +20,7 @@ pub fn find_plan(sheets: [Sheet], weights: Weights, effort: Size) -> Plan {
     if not is_cluster_best { is_best = false }
 
     // Marks that can't be compared stay together only while a third one connects them.
-    firsts = clusters.connect(cluster.links, (a, b) => group_of[a] == group_of[b])
+    firsts = clusters.connect(cluster.links, group_of)
     base = placed.size
     for at, mark in cluster.marks { placed.push(Placed { mark, key: base + firsts[at] }) }
   }

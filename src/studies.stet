@@ -210,6 +210,12 @@ pub spec fn are_sound(sheets: [Sheet]) -> Bool {
   every at, sheet in sheets { is_sound(sheet, at) }
 }
 
+pub spec fn is_kept_in(sheets: [Sheet], mark: Mark) -> Bool {
+  mark.annotator < sheets.size
+    and mark.index < sheets[mark.annotator].marks.size
+    and sheets[mark.annotator].marks[mark.index] == mark
+}
+
 pub spec fn is_sound(sheet: Sheet, annotator: Int) -> Bool {
   every index, mark in sheet.marks {
     mark.annotator == annotator
