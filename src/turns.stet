@@ -7,6 +7,8 @@ import ./matching { Offer, best_matching }
 
 // Returns a group's number for each mark. Some numbers may go unused.
 pub fn group_by_turns(cluster: Cluster) -> List<Size> {
+  claim cluster.allows_grouping(result)
+
   var state = Groups {
     group_of: List.filled_by(cluster.marks.size, mark => mark),
     members: List.filled_by(cluster.marks.size, mark => [mark]),
@@ -16,6 +18,8 @@ pub fn group_by_turns(cluster: Cluster) -> List<Size> {
   // all alike could gather in two groups that no single turn would merge.
   hands = marks_by_annotator(cluster)
   for hand in hands {
+    invariant state.is_sound(cluster)
+
     annotator = cluster.marks[hand[0]].annotator
     _ = state.take_turn(cluster, hand, other => cluster.marks[other].annotator < annotator)
   }
@@ -23,6 +27,8 @@ pub fn group_by_turns(cluster: Cluster) -> List<Size> {
   // The last annotator has just had a full turn, and with only two, that settles the other as well.
   var settled = if hands.size == 2 { 2 } else { 1 }, next = 0
   while settled < hands.size {
+    invariant state.is_sound(cluster) and 0 <= next <= max(hands.size - 1, 0) and settled >= 1
+
     settled = if state.take_turn(cluster, hands[next], _ => true) { 1 } else { settled + 1 }
     next = (next + 1) % hands.size
   }
@@ -32,38 +38,106 @@ pub fn group_by_turns(cluster: Cluster) -> List<Size> {
 
 // The marks of each annotator who has any in the cluster, in the annotators' order.
 fn marks_by_annotator(cluster: Cluster) -> List<List<Size>> {
+  claim every hand in result { is_hand(hand, cluster) }
+
   var hands = Map<Size, List<Size>>()
-  for at, mark in cluster.marks { hands.get_or_insert(mark.annotator, []).push(at) }
+  for at, mark in cluster.marks {
+    invariant every annotator, hand in hands {
+      is_hand(hand, cluster)
+        and cluster.marks[hand[0]].annotator == annotator
+        and every own in hand { own < at }
+    }
+
+    hands.get_or_insert(mark.annotator, []).push(at)
+  }
+
   hands.values().sorted_by(hand => cluster.marks[hand[0]].annotator)
+}
+
+// Whether some marks are all one annotator's, with none repeated.
+spec fn is_hand(hand: [Size], cluster: Cluster) -> Bool {
+  hand.size > 0 and (every mark in hand { mark < cluster.marks.size }) and every at, mark in hand {
+    cluster.marks[mark].annotator == cluster.marks[hand[0]].annotator
+      and every earlier in 0..at { hand[earlier] != mark }
+  }
 }
 
 type Groups { group_of: List<Size>, members: List<List<Size>> }
 
+spec fn Groups.is_sound(self, cluster: Cluster) -> Bool { @is_sound_without([], cluster) }
+
+// Whether the groups are allowed, and list all of their marks but those that have been pulled out.
+spec fn Groups.is_sound_without(self, pulled: [Size], cluster: Cluster) -> Bool {
+  cluster.allows_grouping(@group_of)
+    and (every members in @members {
+      every mark in members { mark < cluster.marks.size }
+    })
+    and every mark, group in @group_of {
+      group < @members.size and (pulled.has(mark) or @members[group].has(mark))
+    }
+}
+
 // Moves one annotator's marks to the best places, and returns whether that gained anything.
 fn Groups.take_turn(edit self, cluster: Cluster, hand: [Size], may_join: fn(Size) -> Bool) -> Bool {
+  proved require @is_sound(cluster), is_hand(hand, cluster)
+
+  claim @is_sound(cluster)
+
   var old_gain = 0
   for mark in hand {
-    edit others = @members[@group_of[mark]]
-    others.retain(other => other != mark)
-    old_gain += cluster.gain_of_joining(mark, others) else panic("a group's marks are compatible")
-  }
+    invariant @is_sound_without(hand, cluster)
 
-  choices = best_matching(hand.map(mark => @offers(cluster, mark, may_join)), @members.size)
-  is_better = choices.sum(choice => choice?.gain else 0) > old_gain
-  if is_better {
-    for at, mark in hand {
-      @group_of[mark] = choices[at]?.column else @empty_group_for(mark)
+    @members[@group_of[mark]].retain(other => other != mark)
+    for link in cluster.links[mark] {
+      if @group_of[link.to] == @group_of[mark] { old_gain += link.gain }
     }
   }
 
-  for mark in hand { @members[@group_of[mark]].push(mark) }
+  var offers = List<List<Offer>>()
+  for at, mark in hand {
+    invariant offers.size == at
+    invariant every row, own in offers {
+      every offer in own { @has_room(offer.column, hand[row], cluster) }
+    }
+
+    offers.push(@offers(cluster, mark, may_join, proof_only(hand)))
+  }
+
+  choices = best_matching(offers, @members.size)
+  is_better = choices.sum(choice => choice?.gain else 0) > old_gain
+  if is_better { @move_hand(hand, choices, proof_only(cluster)) }
+  for at, mark in hand {
+    invariant @is_sound_without(hand[at..], cluster)
+
+    @members[@group_of[mark]].push(mark)
+  }
+
   is_better
 }
 
+// Whether a group has members, and a mark may be with each of them.
+spec fn Groups.has_room(self, group: Size, mark: Size, cluster: Cluster) -> Bool {
+  group < @members.size
+    and @members[group].size > 0
+    and every other in @members[group] { cluster.allows(mark, other) }
+}
+
 // The groups that a mark has a link to and is compatible with.
-fn Groups.offers(self, cluster: Cluster, mark: Size, may_join: fn(Size) -> Bool) -> List<Offer> {
+fn Groups.offers(
+  self,
+  cluster: Cluster,
+  mark: Size,
+  may_join: fn(Size) -> Bool,
+  hand: ProofOnly<[Size]>,
+) -> List<Offer> {
+  proved require @is_sound_without(hand, cluster), is_hand(hand, cluster), hand.has(mark)
+
+  claim every offer in result { @has_room(offer.column, mark, cluster) }
+
   var groups = List<Size>()
   for link in cluster.links[mark] {
+    invariant every group in groups { group < @members.size and @members[group].size > 0 }
+
     if may_join(link.to) { groups.push(@group_of[link.to]) }
   }
 
@@ -72,6 +146,51 @@ fn Groups.offers(self, cluster: Cluster, mark: Size, may_join: fn(Size) -> Bool)
   groups.filter_map(group => {
     Offer { column: group, gain: try cluster.gain_of_joining(mark, @members[group]) }
   })
+}
+
+// Gives each mark of a hand the group that it chose, or else an empty one.
+fn Groups.move_hand(edit self, hand: [Size], choices: [Offer?], cluster: ProofOnly<Cluster>) {
+  proved require @is_sound_without(hand, cluster), is_hand(hand, cluster), choices.size == hand.size
+  proved require every at, choice in choices {
+    if choice is some(offer) {
+      @has_room(offer.column, hand[at], cluster)
+        and every other, rival in choices { other == at or rival?.column != offer.column }
+    }
+  }
+
+  claim @is_sound_without(hand, cluster)
+
+  spec before = self
+  for at, mark in hand {
+    invariant @group_of.size == before.group_of.size and @members.size >= before.members.size
+    invariant every group, members in @members {
+      if group < before.members.size { members == before.members[group] } else { members.size == 0 }
+    }
+
+    invariant every other, group in @group_of {
+      group < @members.size and (hand.has(other) or group == before.group_of[other])
+    }
+
+    invariant every later in at..hand.size {
+      @group_of[hand[later]] == before.group_of[hand[later]]
+    }
+
+    invariant every done in 0..at {
+      if choices[done] is some(offer) {
+        @group_of[hand[done]] == offer.column
+      } else {
+        @members[@group_of[hand[done]]].size == 0
+          and (@group_of[hand[done]] == before.group_of[hand[done]]
+            or @group_of[hand[done]] >= before.members.size)
+      }
+    }
+
+    invariant every done in 0..at {
+      every earlier in 0..done { @group_of[hand[earlier]] != @group_of[hand[done]] }
+    }
+
+    @group_of[mark] = choices[at]?.column else @empty_group_for(mark)
+  }
 }
 
 fn Groups.empty_group_for(edit self, mark: Size) -> Size {
