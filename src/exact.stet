@@ -19,6 +19,8 @@ data TooHard {}
 
 // Returns a group's number for each mark, or none if that takes over effort steps for each mark.
 pub fn best_grouping(cluster: Cluster, effort: Size) -> List<Size>? {
+  claim if result is some(group_of) { cluster.allows_grouping(group_of) }
+
   var search = Search {
     steps_left: i128(effort) * head_start,
     bit_of: List.filled(cluster.marks.size, u64(0)),
@@ -26,11 +28,13 @@ pub fn best_grouping(cluster: Cluster, effort: Size) -> List<Size>? {
   }
 
   for mark in 0..cluster.marks.size {
+    invariant search.is_sound(cluster)
+
     search.steps_left = min(search.steps_left + effort, i128(effort) * most_saved)
     search.pass(cluster, mark) catch TooHard(_) { return none }
   }
 
-  search.retrace()
+  search.retrace(proof_only(cluster))
 }
 
 // A set of marks is a u64. A mark is lent a bit when a group first wants it, and gives it back when
@@ -44,61 +48,140 @@ type Search {
   picks: List<Pick> = [],
 }
 
+spec fn Search.is_sound(self, cluster: Cluster) -> Bool {
+  @bit_of.size == cluster.marks.size
+    and @paths.has(0)
+    and (every _, path in @paths { is_before(path.last, @picks.size) })
+    and every at, pick in @picks {
+      is_before(pick.previous, at) and is_group(pick.members, cluster)
+    }
+}
+
+spec fn is_before(pick: Size?, limit: Int) -> Bool {
+  if pick is some(at) { at < limit }
+}
+
+spec fn is_group(members: [Size], cluster: Cluster) -> Bool {
+  every a in members {
+    a < cluster.marks.size and every b in members { a == b or cluster.allows(a, b) }
+  }
+}
+
 // A way to group the marks that have been passed. Last is an index into the picks.
 data Path { gain: Int, last: Size? }
 
 // A group on some path, and the pick that came before it there.
-data Pick { first: Size, others: u64, previous: Size? }
+data Pick { members: Frozen<List<Size>>, previous: Size? }
 
-// A group that the current mark could start.
-data Candidate { others: u64, gain: Int }
+// A group that the current mark could start. That mark is its first member, and others has the
+// bits of the rest.
+data Candidate { members: Frozen<List<Size>>, others: u64, gain: Int }
 
-// A path, with the marks that it would put with the current one.
-data Extension { path: Path, others: u64 }
+// A path, with the index of the candidate that it would use for the current mark.
+data Extension { path: Path, candidate: Size }
 
 fn Search.pass(edit self, cluster: Cluster, mark: Size) {
-  var candidates: List<Candidate> = [Candidate { others: 0, gain: 0 }]
+  proved require @is_sound(cluster), mark < cluster.marks.size
+
+  claim if succeeds { @is_sound(cluster) }
+
+  alone = Candidate { members: Frozen.of([mark]), others: 0, gain: 0 }
+  var candidates: List<Candidate> = [alone]
   neighbors = cluster.links[mark].map(link => link.to).filter(other => other > mark)
-  @grow(cluster, [mark], candidates[0], neighbors, edit candidates)
+  @grow(cluster, alone, neighbors, edit candidates)
 
   own_bit = @bit_of[mark]
-  var best = Map<u64, Extension>()
-  for taken, path in @paths {
-    choices = if (taken & own_bit) == 0 { candidates[..] } else { candidates[..1] }
-    spend(edit @steps_left, choices.size)
-    for Candidate { others, gain } in choices {
-      if (taken & others) != 0 { continue }
-      extension = Extension { path: Path { gain: path.gain + gain, last: path.last }, others }
-      edit rival = best.get_or_insert((taken | others) & ~own_bit, extension)
-      if extension.path.gain > rival.path.gain { rival = extension }
-    }
-  }
-
+  best = best_extensions(@paths, candidates, own_bit, edit @steps_left, proof_only(@picks.size))
   @lent_bits &= ~own_bit
   @paths.clear()
-  for taken, Extension { path, others } in best {
-    if others != 0 {
-      @picks.push(Pick { first: mark, others, previous: path.last })
+  for taken, Extension { path, candidate } in best {
+    invariant @picks.size >= (old @picks).size
+    invariant _rest.has(0) or @paths.has(0)
+    invariant every _, kept in @paths { is_before(kept.last, @picks.size) }
+    invariant every at, pick in @picks {
+      is_before(pick.previous, at) and is_group(pick.members, cluster)
     }
 
-    @paths[taken] = if others == 0 { path } else { Path { ..path, last: @picks.size - 1 } }
+    if candidate > 0 {
+      @picks.push(Pick { members: candidates[candidate].members, previous: path.last })
+    }
+
+    @paths[taken] = if candidate == 0 { path } else { Path { ..path, last: @picks.size - 1 } }
   }
 }
 
-// Lists, once each, the groups that can be made by adding marks from the frontier to the members,
-// and then marks that are linked to those.
+// The best way to reach each set of later marks. The first candidate leaves the current mark alone.
+fn best_extensions(
+  paths: Map<u64, Path>,
+  candidates: [Candidate],
+  own_bit: u64,
+  edit steps_left: i128,
+  pick_count: ProofOnly<Int>,
+) -> Map<u64, Extension> {
+  proved require candidates.size > 0 and candidates[0].others == 0, paths.has(0)
+  proved require every _, path in paths { is_before(path.last, pick_count) }
+
+  claim if succeeds {
+    result.has(0) and every _, one in result {
+      one.candidate < candidates.size and is_before(one.path.last, pick_count)
+    }
+  }
+
+  var best = Map<u64, Extension>()
+  for taken, path in paths {
+    invariant _rest.has(0) or best.has(0)
+    invariant every _, one in best {
+      one.candidate < candidates.size and is_before(one.path.last, pick_count)
+    }
+
+    choices = if (taken & own_bit) == 0 { candidates.size } else { 1 }
+    spend(edit steps_left, choices)
+    spec had_none_taken = best.has(0)
+    for candidate in 0..choices {
+      invariant best.has(0) or (not had_none_taken and (taken != 0 or candidate == 0))
+      invariant every _, one in best {
+        one.candidate < candidates.size and is_before(one.path.last, pick_count)
+      }
+
+      others = candidates[candidate].others
+      if (taken & others) != 0 { continue }
+      gain = path.gain + candidates[candidate].gain
+      extension = Extension { path: Path { gain, last: path.last }, candidate }
+      edit rival = best.get_or_insert((taken | others) & ~own_bit, extension)
+      if gain > rival.path.gain { rival = extension }
+    }
+  }
+
+  best
+}
+
+// Lists, once each, the groups that can be made by adding marks from the frontier to a group, and
+// then marks that are linked to those.
 fn Search.grow(
   edit self,
   cluster: Cluster,
-  members: [Size],
   group: Candidate,
   frontier: [Size],
   edit found: List<Candidate>,
 ) {
+  proved require @bit_of.size == cluster.marks.size,
+    every mark in frontier { mark < cluster.marks.size }
+  proved require group.members.size > 0, is_group(group.members, cluster)
+  proved require found.size > 0, every one in found { is_group(one.members, cluster) }
+
+  claim @bit_of.size == cluster.marks.size
+    and identical(@paths, old @paths)
+    and identical(@picks, old @picks)
+  claim found.size > 0 and found[0].others == (old found)[0].others
+  claim every one in found { is_group(one.members, cluster) }
+
+  members = group.members[..]
   for at, mark in frontier {
     spend(edit @steps_left, members.size)
     gain = cluster.gain_of_joining(mark, members) else continue
-    larger = Candidate { others: group.others | @lend_bit(mark), gain: group.gain + gain }
+    others = group.others | @lend_bit(mark)
+    larger = Candidate { members: Frozen.of(members + [mark]), others, gain: group.gain + gain }
+    prove is_group(larger.members, cluster)
     found.push(larger)
 
     // A mark that's linked to an earlier member has been on the frontier already.
@@ -111,7 +194,7 @@ fn Search.grow(
     }
 
     // allow(may-not-terminate): Each level holds one more of the 64 bits, and fails if none is left.
-    @grow(cluster, members + [mark], larger, wider, edit found)
+    @grow(cluster, larger, wider, edit found)
   }
 }
 
@@ -130,22 +213,34 @@ fn spend(edit steps_left: i128, steps: Size) {
   if steps_left < 0 { fail TooHard {} }
 }
 
-// Follows the best path back. In a pick, a bit stands for the first later mark that was lent it.
-fn Search.retrace(self) -> List<Size> {
-  var group_of: List<Size> = List.filled_by(@bit_of.size, mark => mark)
-  var last = (@paths.get(0) else panic("no mark is taken after the last")).last
-  var holders = Map<u64, Size>()
-  for mark in reverse 0..@bit_of.size {
-    if last is some(at) and @picks[at].first == mark {
-      for bit, holder in holders {
-        if (@picks[at].others & bit) != 0 { group_of[holder] = mark }
-      }
+// Follows the best path back. The groups that it picked are numbered after the marks that are
+// alone.
+fn Search.retrace(self, cluster: ProofOnly<Cluster>) -> List<Size> {
+  proved require @is_sound(cluster)
 
-      last = @picks[at].previous
+  claim cluster.allows_grouping(result)
+
+  count = @bit_of.size
+  var group_of: List<Size> = List.filled_by(count, mark => mark)
+  var last = (@paths.get(0) else panic("no mark is taken after the last")).last
+  while last is some(at) {
+    invariant is_before(last, @picks.size) and @explains(group_of)
+
+    for mark in @picks[at].members[..] {
+      invariant @explains(group_of)
+
+      group_of[mark] = count + at
     }
 
-    holders[@bit_of[mark]] = mark
+    last = @picks[at].previous
   }
 
   group_of
+}
+
+// Whether each mark is alone, or has the number of a pick that it's in.
+spec fn Search.explains(self, group_of: [Size]) -> Bool {
+  group_of.size == @bit_of.size and every mark, group in group_of {
+    group == mark or (@picks.get(group - group_of.size) is some(pick) and pick.members.has(mark))
+  }
 }
