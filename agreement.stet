@@ -86,8 +86,8 @@ pub fn compare(
   for _ in 0..options.trials {
     sheets = chance.shifted(study.sheets, random_below)
     plan = search.find_plan(sheets, weights, options.effort)
-    by_chance =
-      by_chance.plus(measures.measure(sheets, weights, groups.collect(plan), plan.is_best))
+    found = groups.groups_for(plan, proof_only(sheets), proof_only(weights))
+    by_chance = by_chance.plus(measures.measure(sheets, weights, found, plan.is_best))
   }
 
   Report { score: measures.score(alignment.disagreement, by_chance), alignment, by_chance }
@@ -106,6 +106,13 @@ pub fn align(length: Int, annotators: [Annotator], options: Options = Options {}
   // No group holds two spans from the same annotator.
   claim if succeeds {
     every group in result.groups { groups.has_one_span_each(group) }
+  }
+
+  // No group is empty, or holds two spans that cost too much together.
+  claim if succeeds {
+    Study.new(length, annotators) returns study
+      and options.weights(study) returns weights
+      and every group in result.groups { groups.is_allowed(group, study.sheets, weights) }
   }
 
   // The disagreement is just what those groups should be charged, and each that should be charged
@@ -159,7 +166,7 @@ pub fn align(length: Int, annotators: [Annotator], options: Options = Options {}
   study = Study.new(length, annotators)
   weights = options.weights(study)
   plan = search.find_plan(study.sheets, weights, options.effort)
-  found = groups.collect(plan)
+  found = groups.groups_for(plan, proof_only(study.sheets), proof_only(weights))
   observed = measures.measure(study.sheets, weights, found, plan.is_best)
   combined = combining.combine(annotators, study, found, options.support)
   disputed = disputes.find_disputes(study.sheets, weights, found)

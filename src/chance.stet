@@ -4,10 +4,16 @@
 // stretch that a person reviewed along with someone else is a wheel of its own. So marks never
 // drift into or out of a part that's left out of the comparison.
 
-import ./stretches { Coverage, Extent, Stretch, length_of, overlap }
-import ./studies { Mark, Problem, Sheet }
+import ./stretches { Coverage, Extent, Stretch, is_within, length_of, overlap }
+import ./studies { Mark, Problem, Sheet, are_sound }
 
 pub fn shifted(sheets: [Sheet], random_below: fn(Int) -> Int) -> List<Sheet> fails Problem {
+  claim if succeeds {
+    result.size == sheets.size and every at, sheet in result { is_shift_of(sheet, sheets[at]) }
+  }
+
+  claim if succeeds and are_sound(sheets) { are_sound(result) }
+
   common = reviewed_twice(sheets)
   sheets.map(sheet => shifted_sheet(sheet, common, random_below))
 }
@@ -26,6 +32,8 @@ fn reviewed_twice(sheets: [Sheet]) -> Coverage {
 
 fn shifted_sheet(sheet: Sheet, common: Coverage, random_below: fn(Int) -> Int) -> Sheet
     fails Problem {
+  claim if succeeds { is_shift_of(result, sheet) }
+
   // The numbers are drawn in the text's order, so that the order of the spans doesn't matter.
   var offsets = Map<Int, Int>()
   for wheel in sheet.marks.filter_map(mark => wheel_of(mark, common)).sorted_by(one => one.start) {
@@ -42,6 +50,18 @@ fn shifted_sheet(sheet: Sheet, common: Coverage, random_below: fn(Int) -> Int) -
   })
 
   Sheet { coverage: sheet.coverage, marks }
+}
+
+// Whether each mark has only been moved, and is still inside the region that it was in.
+spec fn is_shift_of(moved: Sheet, sheet: Sheet) -> Bool {
+  moved.coverage.regions == sheet.coverage.regions
+    and moved.marks.size == sheet.marks.size
+    and every at, mark in sheet.marks {
+      after = moved.marks[at]
+      after == Mark { ..mark, extent: after.extent }
+        and after.extent.end - after.extent.start == mark.extent.end - mark.extent.start
+        and (after == mark or is_within(after.extent, mark.region))
+    }
 }
 
 // A mark that reaches where nobody else looked has no wheel, and stays while the others move.

@@ -1,8 +1,10 @@
-// Turns the search's plan into groups that keep the rules, whatever the search did.
+// Turns the search's plan into groups.
 
+import ./charges { can_share }
+import ./costs { Weights }
 import ./search { Plan }
 import ./stretches { Stretch }
-import ./studies { Annotator, Mark, Sheet, Span }
+import ./studies { Annotator, Mark, Sheet, Span, are_sound, is_kept_in }
 
 // Stands for annotators[annotator].spans[index].
 pub data Member { annotator: Size, index: Size }
@@ -11,32 +13,84 @@ pub data Member { annotator: Size, index: Size }
 pub data Group { members: List<Member> }
 
 pub fn collect(plan: Plan) -> List<Group> {
-  claim result.size == plan.group_count
-  claim every annotator, numbers in plan.group_of {
-    every index, number in numbers {
-      number < result.size and result[number].members.has(Member { annotator, index })
-    }
+  proved require every numbers in plan.group_of {
+    numbers.all_distinct(number => number) and every number in numbers { number < plan.group_count }
   }
 
-  claim every number, group in result {
-    every member in group.members { is_planned(plan, member, number) }
-  }
-
+  claim are_planned(result, plan)
   claim every group in result { has_one_span_each(group) }
 
   var groups = List.filled(plan.group_count, Group { members: [] })
   for annotator, numbers in plan.group_of {
     for index, number in numbers {
-      edit members = groups[number].members
-      if members.last() is some(last) and last.annotator >= annotator {
-        panic("the search put two of an annotator's spans in one group")
+      invariant every group in groups {
+        has_one_span_each(group) and every member in group.members {
+          member.annotator < annotator or (member.annotator == annotator and member.index < index)
+        }
       }
 
-      members.push(Member { annotator, index })
+      groups[number].members.push(Member { annotator, index })
     }
   }
 
   groups
+}
+
+// The groups of a plan that the search made.
+pub fn groups_for(
+  plan: Plan,
+  sheets: ProofOnly<[Sheet]>,
+  weights: ProofOnly<Weights>,
+) -> List<Group> {
+  proved require are_sound(sheets), plan.covers(sheets), plan.is_fair(sheets, weights)
+
+  claim are_planned(result, plan)
+  claim every group in result { is_allowed(group, sheets, weights) }
+
+  prove every annotator, numbers in plan.group_of {
+    every a in 0..numbers.size {
+      every b in 0..a { numbers[a] != numbers[b] }
+    }
+  } by {
+    prove is_kept_in(sheets, sheets[annotator].marks[a])
+      and is_kept_in(sheets, sheets[annotator].marks[b])
+    prove not can_share(sheets, weights, sheets[annotator].marks[a], sheets[annotator].marks[b])
+  }
+
+  groups = collect(plan)
+  prove every number, group in groups { is_allowed(group, sheets, weights) } by {
+    prove plan.is_used(number)
+    prove every member in group.members {
+      is_kept_in(sheets, mark_of(sheets, member))
+        and plan.number_of(mark_of(sheets, member)) == number
+    }
+  }
+
+  groups
+}
+
+// Whether each span is in the group that the plan names, and no other.
+pub spec fn are_planned(groups: [Group], plan: Plan) -> Bool {
+  groups.size == plan.group_count
+    and (every annotator, numbers in plan.group_of {
+      every index, number in numbers {
+        number < groups.size and groups[number].members.has(Member { annotator, index })
+      }
+    })
+    and every number, group in groups {
+      every member in group.members { is_planned(plan, member, number) }
+    }
+}
+
+// Whether a group has some of the sheets' marks, and no two that mustn't be together.
+pub spec fn is_allowed(group: Group, sheets: [Sheet], weights: Weights) -> Bool {
+  group.members.size > 0 and has_one_span_each(group) and every at, member in group.members {
+    member.annotator < sheets.size
+      and member.index < sheets[member.annotator].marks.size
+      and every earlier in 0..at {
+        can_share(sheets, weights, mark_of(sheets, member), mark_of(sheets, group.members[earlier]))
+      }
+  }
 }
 
 pub spec fn is_planned(plan: Plan, member: Member, number: Int) -> Bool {
