@@ -5,6 +5,7 @@ pub module
 import ./src/chance
 import ./src/charges
 import ./src/combining
+import ./src/copies
 import ./src/costs { Weights }
 import ./src/disputes
 import ./src/fairness
@@ -124,6 +125,11 @@ pub fn align(length: Int, annotators: [Annotator], options: Options = Options {}
       and disputes.are_disputes_of(result.disputes, study.sheets, weights, result.groups)
   }
 
+  // Identical annotations have zero disagreement.
+  claim if succeeds and copies.are_identical(annotators) {
+    result.disagreement.cost == Cost {} and result.disputes.is_empty()
+  }
+
   // A combined span appears only with the required support.
   claim if succeeds {
     every one in result.combined {
@@ -165,14 +171,39 @@ pub fn align(length: Int, annotators: [Annotator], options: Options = Options {}
 
   study = Study.new(length, annotators)
   weights = options.weights(study)
-  plan = search.find_plan(study.sheets, weights, options.effort)
-  found = groups.groups_for(plan, proof_only(study.sheets), proof_only(weights))
-  observed = measures.measure(study.sheets, weights, found, plan.is_best)
+  (found, is_lowest) = find_groups(annotators, study, weights, options.effort)
+  observed = measures.measure(study.sheets, weights, found, is_lowest)
   combined = combining.combine(annotators, study, found, options.support)
   disputed = disputes.find_disputes(study.sheets, weights, found)
   proof fairness.disputes_are_fair(study, annotators, weights, found, disputed)
   proof fairness.nothing_contested_is_free(study, annotators, weights, found, observed)
   Alignment { groups: found, disagreement: observed, combined, disputes: disputed }
+}
+
+// Returns the groups, and whether they're known to be the cheapest.
+fn find_groups(
+  annotators: [Annotator],
+  study: Study,
+  weights: Weights,
+  effort: Size,
+) -> (List<Group>, Bool) {
+  proved require study.is_of(annotators), studies.are_sound(study.sheets)
+
+  claim is_partition(result.0, annotators)
+  claim every group in result.0 { groups.is_allowed(group, study.sheets, weights) }
+  claim if copies.are_identical(annotators) {
+    every group in result.0 { fairness.is_uncontested(group, annotators) }
+  }
+
+  if copies.plan_for(annotators) is some(plan) {
+    proof copies.plan_is_fair(plan, study, annotators, weights)
+    found = groups.groups_for(plan, proof_only(study.sheets), proof_only(weights))
+    proof copies.nothing_is_contested(found, plan, annotators)
+    return (found, plan.is_best)
+  }
+
+  plan = search.find_plan(study.sheets, weights, effort)
+  (groups.groups_for(plan, proof_only(study.sheets), proof_only(weights)), plan.is_best)
 }
 
 fn Options.weights(self, study: Study) -> Weights fails Problem {

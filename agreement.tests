@@ -55,6 +55,17 @@ test "every span is in one group, with no other span of its annotator" (seed: u3
   }
 }
 
+test "the groups are in the order of their starts" (seed: u32) {
+  var rng = random.new(seed)
+  annotators = crowd(edit rng, rng.between(1, 4), 6)
+  starts = align(crowded_length, annotators).groups.map(group => {
+    group.members.map(member => annotators[member.annotator].spans[member.index].start).min()
+      else -1
+  })
+
+  expect starts.is_sorted()
+}
+
 test "the disagreement is split into boundaries, labels and existence" {
   ann = person("Ann", [span(0, 10), span(50, 60), span(100, 110)])
   bo = person("Bo", [span(5, 15), span(50, 60, "y")])

@@ -1,0 +1,222 @@
+// Groups identical annotations without a search, so that their agreement doesn't depend on it.
+
+import ./charges { boundary_charge, can_share, label_charge, seen_by }
+import ./costs { Weights }
+import ./fairness { is_uncontested }
+import ./groups { Group, Member, are_planned, span_of }
+import ./search { Plan }
+import ./stretches { region_is_whole }
+import ./studies { Annotator, Mark, Span, Study, are_sound, is_kept_in }
+
+// Whether everyone has the same spans, in any order. What else they reviewed may differ.
+pub spec fn are_identical(annotators: [Annotator]) -> Bool {
+  every annotator in annotators { is_permutation(annotator.spans, annotators[0].spans) }
+}
+
+// A plan that puts each span with its copies, if everyone has the same spans.
+pub fn plan_for(annotators: [Annotator]) -> Plan? {
+  claim if are_identical(annotators) { result is not none }
+  claim if result is some(plan) { joins_copies(plan, annotators) }
+
+  first = annotators.first() else return Plan { group_of: [], group_count: 0, is_best: true }
+  if annotators.any(other => other.spans.size != first.spans.size) { return none }
+  order = order_of(first.spans)
+  spec common = in_order(first.spans, order)
+  var group_of = List<List<Size>>()
+  for at, annotator in annotators {
+    invariant group_of.size == at
+    invariant every earlier, ranks in group_of {
+      are_ranks(ranks, annotators[earlier].spans, common)
+    }
+
+    group_of.push(try ranks_among(annotator.spans, first.spans, order))
+  }
+
+  Plan { group_of, group_count: order.size, is_best: true }
+}
+
+// Where each span comes in the order of some others, if they're the same spans.
+fn ranks_among(spans: [Span], others: [Span], other_order: [Size]) -> List<Size>? {
+  proved require spans.size == others.size, is_order_of(other_order, others)
+
+  claim if is_permutation(spans, others) { result is not none }
+  claim if result is some(ranks) { are_ranks(ranks, spans, in_order(others, other_order)) }
+
+  order = order_of(spans)
+  proof one_order(spans, order, others, other_order)
+  for rank, index in order {
+    invariant every done in 0..rank {
+      span_at(spans, order[done]) == span_at(others, other_order[done])
+    }
+
+    prove in_order(spans, order)[rank] == span_at(spans, index)
+    if spans[index] != others[other_order[rank]] { return none }
+  }
+
+  inverse(order)
+}
+
+// The spans' indexes, in the order of the spans.
+fn order_of(spans: [Span]) -> List<Size> {
+  claim is_order_of(result, spans)
+
+  var order: List<Size> = List.filled_by(spans.size, index => index)
+  prove order == range_list(0, spans.size)
+  order.sort_by(index => (spans[index].start, spans[index].end, spans[index].label[..]))
+  order
+}
+
+fn inverse(order: [Size]) -> List<Size> {
+  proved require is_permutation(order, range_list(0, order.size))
+
+  claim result.size == order.size and result.all_distinct(rank => rank)
+  claim every index, rank in result { rank < order.size and order[rank] == index }
+  claim every rank, index in order { index < order.size and result[index] == rank }
+
+  prove order.all_distinct(index => index)
+  var ranks = List<Size>.filled(order.size, 0)
+  for rank, index in order {
+    invariant ranks.size == order.size and every done in 0..rank { ranks[order[done]] == done }
+
+    ranks[index] = rank
+  }
+
+  prove every index in 0..order.size { order.has(index) } by {
+    prove range_list(0, order.size)[index] == index
+  }
+
+  ranks
+}
+
+spec fn is_order_of(order: [Size], spans: [Span]) -> Bool {
+  is_permutation(order, range_list(0, spans.size)) and every at in 1..order.size {
+    not comes_before(span_at(spans, order[at]), span_at(spans, order[at - 1]))
+  }
+}
+
+spec fn span_at(spans: [Span], index: Int) -> Span {
+  spans.get(index) else Span { start: 0, end: 0, label: "" }
+}
+
+spec fn in_order(spans: [Span], order: [Size]) -> [Span] {
+  order.map(index => span_at(spans, index))
+}
+
+spec fn comes_before(a: Span, b: Span) -> Bool {
+  a.start < b.start
+    or (a.start == b.start and (a.end < b.end or (a.end == b.end and a.label < b.label)))
+}
+
+// The same spans have just one order.
+proof fn one_order(spans: [Span], order: [Size], others: [Span], other_order: [Size]) {
+  require is_order_of(order, spans), is_order_of(other_order, others)
+
+  claim if is_permutation(spans, others) { in_order(spans, order) == in_order(others, other_order) }
+
+  only_reorders(spans, order)
+  only_reorders(others, other_order)
+  if is_permutation(spans, others) {
+    permutation_sorted(in_order(spans, order), in_order(others, other_order), comes_before)
+  }
+}
+
+proof fn only_reorders(spans: [Span], order: [Size]) {
+  require is_permutation(order, range_list(0, spans.size))
+
+  claim is_permutation(in_order(spans, order), spans)
+
+  prove range_list(0, spans.size).map(index => span_at(spans, index)) == spans
+}
+
+// Whether each of the common spans is the rank of just one span, which equals it.
+spec fn are_ranks(ranks: [Size], spans: [Span], common: [Span]) -> Bool {
+  ranks.size == spans.size
+    and ranks.all_distinct(rank => rank)
+    and (every index, rank in ranks { common.get(rank) == spans[index] })
+    and every rank in 0..common.size {
+      any own in ranks { own == rank }
+    }
+}
+
+// Whether each of a plan's groups has one span of everyone's, and they're all equal.
+pub spec fn joins_copies(plan: Plan, annotators: [Annotator]) -> Bool {
+  plan.group_of.size == annotators.size
+    and (annotators.size > 0 or plan.group_count == 0)
+    and (every annotator, numbers in plan.group_of {
+      numbers.size == annotators[annotator].spans.size
+        and numbers.all_distinct(number => number)
+        and (every number in numbers { number < plan.group_count })
+        and every number in 0..plan.group_count {
+          any own in numbers { own == number }
+        }
+    })
+    and every a, numbers in plan.group_of {
+      every i, number in numbers {
+        every b, others in plan.group_of {
+          every j, other in others {
+            number != other or annotators[a].spans[i] == annotators[b].spans[j]
+          }
+        }
+      }
+    }
+}
+
+pub proof fn plan_is_fair(plan: Plan, study: Study, annotators: [Annotator], weights: Weights) {
+  require study.is_of(annotators), are_sound(study.sheets), joins_copies(plan, annotators)
+
+  claim plan.covers(study.sheets), plan.is_fair(study.sheets, weights)
+
+  sheets = study.sheets
+  prove every number in 0..plan.group_count { plan.is_used(number) } by {
+    prove any own in plan.group_of[0] { own == number }
+  }
+
+  prove every a: Mark {
+    every b: Mark {
+      if is_kept_in(sheets, a)
+          and is_kept_in(sheets, b)
+          and a != b
+          and plan.number_of(a) == plan.number_of(b) {
+        can_share(sheets, weights, a, b)
+      }
+    }
+  } by {
+    prove annotators[a.annotator].spans[a.index] == annotators[b.annotator].spans[b.index]
+    prove a.annotator != b.annotator
+    copies_can_share(sheets, weights, a, b)
+  }
+}
+
+proof fn copies_can_share(sheets: [studies.Sheet], weights: Weights, a: Mark, b: Mark) {
+  require are_sound(sheets), is_kept_in(sheets, a), is_kept_in(sheets, b)
+  require a.annotator != b.annotator, a.extent == b.extent, a.label == b.label
+
+  claim can_share(sheets, weights, a, b)
+
+  region_is_whole(sheets[a.annotator].coverage, a.region)
+  prove sheets[a.annotator].coverage.has(b.extent.start)
+  prove seen_by(sheets, a.annotator, b.extent) > 0
+  prove boundary_charge(sheets, weights, a, b) == 0 and label_charge(sheets, weights, a, b) == 0
+  charges.either_way_round(sheets, weights, a, b)
+}
+
+pub proof fn nothing_is_contested(groups: [Group], plan: Plan, annotators: [Annotator]) {
+  require joins_copies(plan, annotators), are_planned(groups, plan)
+
+  claim every group in groups { is_uncontested(group, annotators) }
+
+  prove every number, group in groups {
+    every member in group.members {
+      every annotator in 0..annotators.size {
+        any peer in group.members {
+          peer.annotator == annotator and span_of(annotators, peer) == span_of(annotators, member)
+        }
+      }
+    }
+  } by {
+    if plan.group_of[annotator].find_where(own => own == number) is some(index) {
+      prove group.members.has(Member { annotator, index })
+      prove span_of(annotators, Member { annotator, index }) == span_of(annotators, member)
+    }
+  }
+}
