@@ -80,18 +80,56 @@ pub fn compare(
   random_below: fn(Int) -> Int,
   options: Options = Options {},
 ) -> Report fails Problem {
+  // The report has the alignment that align returns, so all of its claims hold here too.
+  claim if succeeds {
+    align(length, annotators, options) returns aligned and result.alignment == aligned
+  }
+
+  // Sound input is refused only over a bad random number.
+  claim if studies.is_valid(length, annotators) and costs.are_consistent(options.label_pairs) {
+    succeeds or fails :bad_random_number(_, _)
+  }
+
+  // Chance is measured as many times as was asked, and the score sets the two against each other.
+  claim if succeeds { run_trial.calls.size == options.trials }
+  claim if succeeds { result.by_chance.is_in_range() }
+  claim if succeeds {
+    measures.is_score_of(result.score, result.alignment.disagreement, result.by_chance)
+  }
+
+  // Identical annotations get full marks, if they can be scored at all.
+  claim if succeeds and copies.are_identical(annotators) and result.score is some(score) {
+    score == 1.0
+  }
+
   alignment = align(length, annotators, options)
   study = Study.new(length, annotators)
   weights = options.weights(study)
   var by_chance = Disagreement { cost: Cost {}, ceiling: 0, is_lowest: true }
-  for _ in 0..options.trials {
-    sheets = chance.shifted(study.sheets, random_below)
-    plan = search.find_plan(sheets, weights, options.effort)
-    found = groups.groups_for(plan, proof_only(sheets), proof_only(weights))
-    by_chance = by_chance.plus(measures.measure(sheets, weights, found, plan.is_best))
+  for done in 0..options.trials {
+    invariant by_chance.is_in_range() and run_trial.calls.size == done
+
+    by_chance = by_chance.plus(run_trial(study, weights, options.effort, random_below))
   }
 
   Report { score: measures.score(alignment.disagreement, by_chance), alignment, by_chance }
+}
+
+// Shifts everyone's marks once, and measures how they disagree then.
+fn run_trial(
+  study: Study,
+  weights: Weights,
+  effort: Size,
+  random_below: fn(Int) -> Int,
+) -> Disagreement fails Problem {
+  proved require studies.are_sound(study.sheets)
+
+  claim if succeeds { result.is_in_range() } else { fails :bad_random_number(_, _) }
+
+  sheets = chance.shifted(study.sheets, random_below)
+  plan = search.find_plan(sheets, weights, effort)
+  found = groups.groups_for(plan, proof_only(sheets), proof_only(weights))
+  measures.measure(sheets, weights, found, plan.is_best)
 }
 
 // Groups the annotators' spans on a text or timeline whose positions run from 0 to length.
@@ -124,6 +162,9 @@ pub fn align(length: Int, annotators: [Annotator], options: Options = Options {}
       and measures.is_measure_of(result.disagreement, study.sheets, weights, result.groups)
       and disputes.are_disputes_of(result.disputes, study.sheets, weights, result.groups)
   }
+
+  // Grouping never makes the disagreement worse than leaving every span alone.
+  claim if succeeds { result.disagreement.is_in_range() }
 
   // Identical annotations have zero disagreement.
   claim if succeeds and copies.are_identical(annotators) {

@@ -177,3 +177,107 @@ pub spec fn ceiling_of(sheets: [Sheet], marks: [Mark]) -> Int {
 
   marks.sum(mark => existence_charge(sheets, [mark]))
 }
+
+// Whether each two marks may be in one group.
+pub spec fn can_all_share(sheets: [Sheet], weights: Weights, marks: [Mark]) -> Bool {
+  every at, mark in marks {
+    mark.annotator < sheets.size
+      and every earlier in 0..at { can_share(sheets, weights, mark, marks[earlier]) }
+  }
+}
+
+// A group never costs more than its marks would alone.
+pub proof fn grouping_never_costs_more(sheets: [Sheet], weights: Weights, marks: [Mark]) {
+  require can_all_share(sheets, weights, marks)
+
+  claim group_charge(sheets, weights, marks).total() <= ceiling_of(sheets, marks)
+
+  if marks.last() is some(last) {
+    others = marks[..marks.size - 1]
+    grouping_never_costs_more(sheets, weights, others)
+    prove marks == others + [last]
+    prove others.all_distinct(mark => mark.annotator)
+      and every other in others { other.annotator != last.annotator }
+    joining_saves(sheets, others, last)
+    prove every other in others {
+      boundary_charge(sheets, weights, last, other) + label_charge(sheets, weights, last, other)
+        <= apart_charge(sheets, last, other)
+    }
+
+    prove others.sum(other => boundary_charge(sheets, weights, last, other))
+        + others.sum(other => label_charge(sheets, weights, last, other))
+      <= others.sum(other => apart_charge(sheets, last, other))
+  }
+}
+
+// A mark that joins a group is no longer missed by its members, nor theirs by its annotator.
+proof fn joining_saves(sheets: [Sheet], marks: [Mark], mark: Mark) {
+  require mark.annotator < sheets.size, marks.all_distinct(other => other.annotator)
+  require every other in marks {
+    other.annotator < sheets.size and other.annotator != mark.annotator
+  }
+
+  claim existence_charge(sheets, marks + [mark])
+      + marks.sum(other => apart_charge(sheets, mark, other))
+    == existence_charge(sheets, marks) + existence_charge(sheets, [mark])
+
+  everyone = range_list(0, sheets.size)
+  prove every annotator in everyone {
+    absence_charge(sheets, marks + [mark], annotator) + saving(sheets, marks, mark, annotator)
+      == absence_charge(sheets, marks, annotator) + absence_charge(sheets, [mark], annotator)
+  } by {
+    saving_of_one(sheets, marks, mark, annotator)
+  }
+
+  prove every other in marks {
+    apart_charge(sheets, mark, other)
+      == everyone.sum(annotator => share_of(sheets, mark, other, annotator))
+  } by {
+    shares_add_up(sheets, mark, other, sheets.size)
+  }
+
+  sum_by_rows_or_columns(
+    marks,
+    everyone,
+    (other, annotator) => share_of(sheets, mark, other, annotator),
+    other => apart_charge(sheets, mark, other),
+    annotator => saving(sheets, marks, mark, annotator),
+  )
+}
+
+// What one annotator pays of the charge for leaving two marks apart.
+spec fn share_of(sheets: [Sheet], a: Mark, b: Mark, annotator: Int) -> Int {
+  (if annotator == b.annotator { miss_charge(sheets, annotator, a.extent) } else { 0 })
+    + if annotator == a.annotator { miss_charge(sheets, annotator, b.extent) } else { 0 }
+}
+
+spec fn saving(sheets: [Sheet], marks: [Mark], mark: Mark, annotator: Int) -> Int {
+  marks.sum(other => share_of(sheets, mark, other, annotator))
+}
+
+proof fn shares_add_up(sheets: [Sheet], a: Mark, b: Mark, count: Int) {
+  require count >= 0
+
+  claim range_list(0, count).sum(annotator => share_of(sheets, a, b, annotator))
+    == (if b.annotator < count { miss_charge(sheets, b.annotator, a.extent) } else { 0 })
+      + if a.annotator < count { miss_charge(sheets, a.annotator, b.extent) } else { 0 }
+}
+
+proof fn saving_of_one(sheets: [Sheet], marks: [Mark], mark: Mark, annotator: Int) {
+  require marks.all_distinct(other => other.annotator)
+  require every other in marks { other.annotator != mark.annotator }
+
+  claim absence_charge(sheets, marks + [mark], annotator) + saving(sheets, marks, mark, annotator)
+    == absence_charge(sheets, marks, annotator) + absence_charge(sheets, [mark], annotator)
+
+  if annotator == mark.annotator {
+    prove saving(sheets, marks, mark, annotator)
+      == marks.sum(other => miss_charge(sheets, annotator, other.extent))
+    prove (marks + [mark])[marks.size].annotator == annotator
+  } else if marks.find_where(other => other.annotator == annotator) is some(at) {
+    sum_differs_at(marks, at, other => share_of(sheets, mark, other, annotator), _ => 0)
+    prove (marks + [mark])[at].annotator == annotator
+  } else {
+    prove saving(sheets, marks, mark, annotator) == 0
+  }
+}

@@ -15,6 +15,8 @@ pub data Cost { boundary: Int = 0, label: Int = 0, existence: Int = 0 }
 
 pub fn Cost.total(self) -> Int { @boundary + @label + @existence }
 
+pub spec fn Cost.exact_total(self) -> Int { @boundary + @label + @existence }
+
 pub fn Cost.plus(self, other: Cost) -> Cost {
   Cost {
     boundary: @boundary + other.boundary,

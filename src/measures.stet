@@ -5,8 +5,8 @@ import ./charges {
   total_charge,
 }
 import ./costs { Cost, Weights, miss_cost }
-import ./groups { Group, marks_in }
-import ./studies { Mark, Sheet }
+import ./groups { Group, is_allowed, marks_in }
+import ./studies { Mark, Sheet, are_sound }
 
 pub data Disagreement {
   cost: Cost,
@@ -16,8 +16,17 @@ pub data Disagreement {
   is_lowest: Bool,
 }
 
+// Whether no part of the cost is negative, and it's no more than the ceiling.
+pub spec fn Disagreement.is_in_range(self) -> Bool {
+  min(@cost.boundary, min(@cost.label, @cost.existence)) >= 0 and @cost.exact_total() <= @ceiling
+}
+
 // The disagreement from 0, for none, to 1, where no two spans could be paired.
 pub fn Disagreement.rate(self) -> F64 {
+  claim if @is_in_range() {
+    0.0 <= result <= 1.0 and (result == 0.0) == (@cost == Cost {})
+  }
+
   if @ceiling == 0 { 0.0 } else { F64(@cost.total()) / F64(@ceiling) }
 }
 
@@ -31,8 +40,28 @@ pub fn Disagreement.plus(self, other: Disagreement) -> Disagreement {
 
 // The share of chance's disagreement that the annotators avoided.
 pub fn score(observed: Disagreement, by_chance: Disagreement) -> F64? {
+  proved require observed.is_in_range(), by_chance.is_in_range()
+
+  claim is_score_of(result, observed, by_chance)
+
   if observed.ceiling == 0 or by_chance.cost.total() == 0 { return none }
   1.0 - observed.rate() / by_chance.rate()
+}
+
+// Whether a score is there just when there's something to compare, follows the formula, is never
+// over 1, and is 1 if nothing is disputed.
+pub spec fn is_score_of(found: F64?, observed: Disagreement, by_chance: Disagreement) -> Bool {
+  value = found else return observed.ceiling == 0 or by_chance.cost == Cost {}
+  observed.ceiling > 0
+    and by_chance.cost != Cost {}
+    and value == 1.0 - exact_rate(observed) / exact_rate(by_chance)
+    and value.is_finite()
+    and value <= 1.0
+    and (observed.cost != Cost {} or value == 1.0)
+}
+
+spec fn exact_rate(found: Disagreement) -> F64 {
+  F64(found.cost.exact_total()) / F64(found.ceiling)
 }
 
 pub fn measure(
@@ -41,12 +70,17 @@ pub fn measure(
   groups: [Group],
   is_lowest: Bool,
 ) -> Disagreement {
+  proved require are_sound(sheets), every group in groups { is_allowed(group, sheets, weights) }
+
   claim is_measure_of(result, sheets, weights, groups)
-  claim result.is_lowest == is_lowest
+  claim result.is_lowest == is_lowest and result.is_in_range()
 
   var cost = Cost {}, ceiling = 0
   for group in groups {
+    invariant Disagreement { cost, ceiling, is_lowest }.is_in_range()
+
     marks = marks_of(sheets, group)
+    proof charges.grouping_never_costs_more(sheets, weights, marks)
     cost = cost.plus(group_cost(sheets, weights, marks))
     ceiling += cost_alone(sheets, marks)
   }

@@ -1,0 +1,34 @@
+// This file is only here for its proofs. compare takes a function, so its claims are proved for the
+// ones that are passed to it, and these stand for any that a caller could pass.
+
+import ./agreement { Annotator, Options, Problem, Report }
+import ./src/costs
+import ./src/studies
+
+// Draws whatever numbers it's given, in range or not.
+pub fn compare_with_any_numbers(
+  length: Int,
+  annotators: [Annotator],
+  take numbers: List<Int>,
+  options: Options,
+) -> Report fails Problem {
+  agreement.compare(length, annotators, _ => numbers.pop() else 0, options)
+}
+
+// Draws any numbers that are below their limits.
+pub fn compare_with_good_numbers(
+  length: Int,
+  annotators: [Annotator],
+  take numbers: List<Int>,
+  options: Options,
+) -> Report fails Problem {
+  claim succeeds
+    == (studies.is_valid(length, annotators) and costs.are_consistent(options.label_pairs))
+
+  agreement.compare(
+    length,
+    annotators,
+    limit => (numbers.pop() else 0).clamp(0, limit - 1),
+    options,
+  )
+}
