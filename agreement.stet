@@ -248,6 +248,12 @@ fn find_groups(
 }
 
 fn Options.weights(self, study: Study) -> Weights fails Problem {
+  claim if succeeds {
+    result.boundary == @boundary_weight
+      and result.label == @label_weight
+      and costs.are_numbered(result.pairs, study.labels, @label_pairs)
+  }
+
   pairs = costs.number_pairs(study.labels, @label_pairs)
   Weights { boundary: @boundary_weight, label: @label_weight, pairs }
 }

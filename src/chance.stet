@@ -77,6 +77,12 @@ fn turned(extent: Extent, wheel: Extent, offset: Int) -> Extent {
   claim result.end - result.start == extent.end - extent.start
   claim wheel.start <= result.start and result.end <= wheel.end
 
+  // Unless the wheel's end cuts it, it goes just as far as the offset says.
+  claim if extent.end + offset <= wheel.end { result.start == extent.start + offset }
+  claim if extent.start + offset >= wheel.end {
+    result.start == extent.start + offset - (wheel.end - wheel.start)
+  }
+
   length = length_of(extent)
   to_end = wheel.end - extent.start
   landing = if offset < to_end { extent.start + offset } else { wheel.start + (offset - to_end) }

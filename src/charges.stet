@@ -112,6 +112,43 @@ pub spec fn can_share(sheets: [Sheet], weights: Weights, a: Mark, b: Mark) -> Bo
     and is_worth_pairing(sheets, weights, b, a)
 }
 
+// Rounding never lets through a pair whose charges come to 100 percent by the README's formula.
+pub proof fn paired_only_under_100(sheets: [Sheet], weights: Weights, a: Mark, b: Mark) {
+  require can_share(sheets, weights, a, b), are_comparable(a, b)
+
+  spec offset = offset_of(view(a, b), view(b, a))
+  spec lengths = lengths_of(view(a, b), view(b, a))
+
+  claim weights.boundary * offset * offset
+    < (100 - label_weight(weights, a.label, b.label)) * lengths * lengths
+
+  (apart, label) = (apart_charge(sheets, a, b), label_weight(weights, a.label, b.label))
+  distance = distance_of(offset, lengths)
+  prove 100 * one_miss * boundary_charge(sheets, weights, a, b)
+    >= apart * distance * weights.boundary
+  prove 100 * label_charge(sheets, weights, a, b) >= apart * label
+  prove apart * distance * weights.boundary < apart * (100 - label) * one_miss
+  prove distance * weights.boundary < (100 - label) * one_miss
+  distance_rounds_up(offset, lengths)
+  prove weights.boundary * offset * offset * one_miss
+    <= weights.boundary * distance * lengths * lengths
+  prove weights.boundary * distance * lengths * lengths
+    < (100 - label) * one_miss * lengths * lengths
+}
+
+proof fn distance_rounds_up(offset: Int, lengths: Int) {
+  require offset >= 0, lengths > 0
+
+  claim offset * offset * one_miss <= distance_of(offset, lengths) * lengths * lengths
+
+  ratio = (offset * one_miss).ceil_div(lengths)
+  prove offset * one_miss <= ratio * lengths
+  prove (offset * one_miss) * (offset * one_miss) <= (ratio * lengths) * (ratio * lengths)
+  prove ratio * ratio <= distance_of(offset, lengths) * one_miss
+  prove ratio * ratio * lengths * lengths
+    <= distance_of(offset, lengths) * one_miss * lengths * lengths
+}
+
 pub proof fn either_way_round(sheets: [Sheet], weights: Weights, a: Mark, b: Mark) {
   claim is_worth_pairing(sheets, weights, a, b) == is_worth_pairing(sheets, weights, b, a)
 }

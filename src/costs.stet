@@ -39,6 +39,7 @@ pub data LabelPair { a: Text, b: Text, weight: Weight }
 // pairs may serve many texts.
 pub fn number_pairs(labels: [Text], pairs: [LabelPair]) -> Map<(Size, Size), Weight> fails Problem {
   claim succeeds == are_consistent(pairs)
+  claim if succeeds { are_numbered(result, labels, pairs) }
 
   var given = Map<(Text, Text), Weight>(), numbered = Map<(Size, Size), Weight>()
   for index, LabelPair { a, b, weight } in pairs {
@@ -51,14 +52,36 @@ pub fn number_pairs(labels: [Text], pairs: [LabelPair]) -> Map<(Size, Size), Wei
       any earlier in 0..index { key_of(pairs[earlier]) == names }
     }
 
+    invariant are_numbered(numbered, labels, pairs[..index])
+
     key: (Text, Text) = if a < b { (a, b) } else { (b, a) }
     if a == b or given.get_or_insert(key, weight) != weight { fail :bad_label_pair(index) }
-    if labels.find(key.0) is some(low) and labels.find(key.1) is some(high) {
-      numbered[(low, high)] = weight
+    if labels.find(a) is some(one) and labels.find(b) is some(other) {
+      numbered[(min(one, other), max(one, other))] = weight
     }
   }
 
   numbered
+}
+
+// Whether a map has the weight of each pair whose labels are in use, and nothing else.
+pub spec fn are_numbered(
+  numbered: Map<(Size, Size), Weight>,
+  labels: [Text],
+  pairs: [LabelPair],
+) -> Bool {
+  (every pair in pairs {
+    if numbers_of(pair, labels) is some(key) { numbered.get(key) == pair.weight }
+  })
+    and every key, _ in numbered {
+      any pair in pairs { numbers_of(pair, labels) == key }
+    }
+}
+
+spec fn numbers_of(pair: LabelPair, labels: [Text]) -> (Size, Size)? {
+  a = labels.find(pair.a) else return none
+  b = labels.find(pair.b) else return none
+  if a < b { (a, b) } else { (b, a) }
 }
 
 spec fn key_of(pair: LabelPair) -> (Text, Text) {
