@@ -14,6 +14,7 @@ import ./src/measures
 import ./src/search
 import ./src/stretches
 import ./src/studies { Study }
+import ./src/totals
 
 pub type Annotator = studies.Annotator
 pub type Span = studies.Span
@@ -80,6 +81,8 @@ pub fn compare(
   random_below: fn(Int) -> Int,
   options: Options = Options {},
 ) -> Report fails Problem {
+  claim never panics except [totals.too_large, "deep recursion"]
+
   // The report has the alignment that align returns, so all of its claims hold here too.
   claim if succeeds {
     align(length, annotators, options) returns aligned and result.alignment == aligned
@@ -135,6 +138,8 @@ fn run_trial(
 // Groups the annotators' spans on a text or timeline whose positions run from 0 to length.
 pub fn align(length: Int, annotators: [Annotator], options: Options = Options {}) -> Alignment
     fails Problem {
+  claim never panics except [totals.too_large, "deep recursion"]
+
   // Sound input is always accepted, and nothing else is.
   claim succeeds
     == (studies.is_valid(length, annotators) and costs.are_consistent(options.label_pairs))

@@ -8,11 +8,14 @@ import ./stretches { Coverage, Extent, Stretch, is_within, length_of, overlap }
 import ./studies { Mark, Problem, Sheet, are_sound }
 
 pub fn shifted(sheets: [Sheet], random_below: fn(Int) -> Int) -> List<Sheet> fails Problem {
+  proved require are_sound(sheets)
+
+  claim never panics
   claim if succeeds {
     result.size == sheets.size and every at, sheet in result { is_shift_of(sheet, sheets[at]) }
   }
 
-  claim if succeeds and are_sound(sheets) { are_sound(result) }
+  claim if succeeds { are_sound(result) }
 
   common = reviewed_twice(sheets)
   sheets.map(sheet => shifted_sheet(sheet, common, random_below))
@@ -32,20 +35,26 @@ fn reviewed_twice(sheets: [Sheet]) -> Coverage {
 
 fn shifted_sheet(sheet: Sheet, common: Coverage, random_below: fn(Int) -> Int) -> Sheet
     fails Problem {
+  proved require every mark in sheet.marks { is_within(mark.extent, mark.region) }
+
   claim if succeeds { is_shift_of(result, sheet) }
 
   // The numbers are drawn in the text's order, so that the order of the spans doesn't matter.
-  var offsets = Map<Int, Int>()
-  for wheel in sheet.marks.filter_map(mark => wheel_of(mark, common)).sorted_by(one => one.start) {
-    if offsets.has(wheel.start) { continue }
+  var offsets = Map<Extent, Int>()
+  wheels = sheet.marks.filter_map(mark => wheel_of(mark, common)).sorted_by(one => one.start)
+  for at, wheel in wheels {
+    invariant every earlier in 0..at { offsets.has(wheels[earlier]) }
+    invariant every turning, offset in offsets { 0 <= offset < turning.end - turning.start }
+
+    if offsets.has(wheel) { continue }
     offset = random_below(length_of(wheel))
     if not (0 <= offset < length_of(wheel)) { fail :bad_random_number(offset, length_of(wheel)) }
-    offsets[wheel.start] = offset
+    offsets[wheel] = offset
   }
 
   marks = sheet.marks.map(mark => {
     wheel = wheel_of(mark, common) else return mark
-    offset = offsets.get(wheel.start) else panic("each wheel has an offset")
+    offset = offsets.get(wheel) else panic("each wheel has an offset")
     Mark { ..mark, extent: turned(mark.extent, wheel, offset) }
   })
 

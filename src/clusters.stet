@@ -5,6 +5,7 @@ import graph
 import ./charges { are_comparable, can_share }
 import ./costs { Weights }
 import ./studies { Mark, Sheet, are_sound, is_kept_in }
+import ./totals
 
 // Another mark of the cluster, and how much cheaper the two are together than apart.
 pub data Link { to: Size, gain: Int }
@@ -65,13 +66,14 @@ pub fn Cluster.gain_of_joining(self, mark: Size, others: [Size]) -> Int? {
   claim result is none or every other in others { @allows(mark, other) }
 
   var total = 0
-  for other in others { total += try @gain(mark, other) }
+  for other in others { total = totals.add(total, try @gain(mark, other)) }
   total
 }
 
 pub fn find_clusters(sheets: [Sheet], weights: Weights) -> List<Cluster> {
   proved require are_sound(sheets)
 
+  claim never panics except [totals.too_large]
   claim every cluster in result {
     are_fair_links(cluster.links, cluster.marks, sheets, weights)
   }
@@ -155,11 +157,12 @@ fn find_links(sheets: [Sheet], weights: Weights, marks: [Mark]) -> List<List<Lin
 
   claim are_fair_links(result, marks, sheets, weights), go_both_ways(result)
 
-  var windows = List.filled_by(marks.size, mark => {
-    extent = marks[mark].extent
+  var windows = List<Window>()
+  windows.reserve(marks.size)
+  for mark, Mark { extent, .. } in marks {
     reach = costs.reach(weights, extent)
-    Window { mark, start: extent.start - reach, end: extent.end + reach }
-  })
+    windows.push(Window { mark, start: extent.start - reach, end: extent.end + reach })
+  }
 
   windows.sort_by(window => window.start)
   var links = List.filled(marks.size, List<Link>()), open = List<Window>()
@@ -224,6 +227,7 @@ pub fn connect(links: [List<Link>], group_of: [Size]) -> List<Size> {
     }
   }
 
+  if links.size > 1 << 32 { totals.too_large() }  // A UnionFind has no room for more.
   var sets = graph.UnionFind.new()
   for mark, own in links {
     invariant keeps_groups_apart(sets, group_of)

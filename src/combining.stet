@@ -27,8 +27,9 @@ pub fn combine(
   support: Support,
 ) -> List<Combined> {
   proved require study.is_of(annotators), are_sound(study.sheets)
-  proved require every group in groups { group.is_from(annotators) }
+  proved require every group in groups { group.members.size > 0 and group.is_from(annotators) }
 
+  claim never panics
   claim every one in result {
     is_proposal(one, annotators, groups) and has_support(one, support)
   }
@@ -61,7 +62,7 @@ fn is_enough(support: Support, supporters: Size, reviewers: Size) -> Bool {
 
 fn propose(annotators: [Annotator], study: Study, group: Group, number: Size) -> Combined {
   proved require study.is_of(annotators), are_sound(study.sheets)
-  proved require group.is_from(annotators)
+  proved require group.members.size > 0, group.is_from(annotators)
 
   claim result.group == number and result.reviewers >= group.members.size
   claim has_commonest_label(result, annotators, group)

@@ -15,6 +15,7 @@ pub spec fn are_identical(annotators: [Annotator]) -> Bool {
 
 // A plan that puts each span with its copies, if everyone has the same spans.
 pub fn plan_for(annotators: [Annotator]) -> Plan? {
+  claim never panics
   claim if are_identical(annotators) { result is not none }
   claim if result is some(plan) { joins_copies(plan, annotators) }
 

@@ -6,6 +6,7 @@
 import ./charges
 import ./stretches { Coverage, Extent, length_of, overlap }
 import ./studies { Mark, Problem, Sheet }
+import ./totals
 
 // The cost of one person's leaving out one span, all of which they reviewed.
 pub const one_miss = 1_000_000
@@ -13,15 +14,15 @@ pub const one_miss = 1_000_000
 // A disagreement, split by what it's about.
 pub data Cost { boundary: Int = 0, label: Int = 0, existence: Int = 0 }
 
-pub fn Cost.total(self) -> Int { @boundary + @label + @existence }
+pub fn Cost.total(self) -> Int { totals.add(totals.add(@boundary, @label), @existence) }
 
 pub spec fn Cost.exact_total(self) -> Int { @boundary + @label + @existence }
 
 pub fn Cost.plus(self, other: Cost) -> Cost {
   Cost {
-    boundary: @boundary + other.boundary,
-    label: @label + other.label,
-    existence: @existence + other.existence,
+    boundary: totals.add(@boundary, other.boundary),
+    label: totals.add(@label, other.label),
+    existence: totals.add(@existence, other.existence),
   }
 }
 
@@ -123,7 +124,9 @@ pub fn miss_cost(coverage: Coverage, extent: Extent) -> Int {
 
 // What two marks cost their two annotators if they aren't paired.
 pub fn cost_apart(sheets: [Sheet], a: Mark, b: Mark) -> Int {
-  claim result == charges.apart_charge(sheets, a, b)
+  proved require a.annotator < sheets.size, b.annotator < sheets.size
+
+  claim result == charges.apart_charge(sheets, a, b) and 0 <= result <= 2 * one_miss
 
   miss_cost(sheets[b.annotator].coverage, a.extent)
     + miss_cost(sheets[a.annotator].coverage, b.extent)
@@ -138,6 +141,9 @@ pub fn shared_view(a: Mark, b: Mark) -> (Extent, Extent)? {
 // Marks that can't be compared neither gain nor lose by it, so a third that spans both can join
 // them.
 pub fn pair_cost(sheets: [Sheet], weights: Weights, a: Mark, b: Mark) -> Cost? {
+  proved require a.annotator < sheets.size, b.annotator < sheets.size
+
+  claim never panics
   claim if are_alike(a, b) and result is some(cost) { cost == Cost {} }
   claim (result is not none) == charges.is_worth_pairing(sheets, weights, a, b)
   claim if result is some(cost) {
@@ -149,6 +155,8 @@ pub fn pair_cost(sheets: [Sheet], weights: Weights, a: Mark, b: Mark) -> Cost? {
   apart = cost_apart(sheets, a, b)
   (a_seen, b_seen) = shared_view(a, b) else return Cost { boundary: apart }
   distance = try edge_distance(a_seen, b_seen)
+  prove 0 <= apart * distance <= 200 * one_miss * one_miss
+  prove apart * distance * weights.boundary <= 200 * one_miss * one_miss * Int.max_value()
   boundary = divide_up(i128(apart) * distance * weights.boundary, 100 * one_miss)
   label = divide_up(i128(apart) * weights.between_labels(a.label, b.label), 100)
   if boundary + label >= apart { return none }

@@ -2,10 +2,11 @@
 
 import ./charges { absence_charge, group_charge }
 import ./costs { Cost, Weights, one_miss }
-import ./groups { Group, marks_in }
+import ./groups { Group, is_allowed, marks_in }
 import ./measures { absence_cost, group_cost, marks_of }
 import ./stretches { Extent, Stretch, is_within }
-import ./studies { Mark, Sheet }
+import ./studies { Mark, Sheet, are_sound }
+import ./totals
 
 pub data Dispute {
   // From the earliest start in the group to the latest end.
@@ -30,6 +31,9 @@ pub fn Dispute.topic(self) -> Topic {
 
 // Disputes that are equally severe stay in the order of their groups.
 pub fn find_disputes(sheets: [Sheet], weights: Weights, groups: [Group]) -> List<Dispute> {
+  proved require are_sound(sheets), every group in groups { is_allowed(group, sheets, weights) }
+
+  claim never panics except [totals.too_large]
   claim is_worst_first(result)
   claim every one in result { is_fair(one, sheets) }
   claim are_disputes_of(result, sheets, weights, groups)
@@ -64,6 +68,9 @@ fn worst_first(take disputes: List<Dispute>) -> List<Dispute> {
 }
 
 fn hull(marks: [Mark]) -> Extent {
+  proved require marks.size > 0
+
+  claim never panics
   claim is_hull(result, marks)
 
   var start = marks[0].extent.start, end = marks[0].extent.end

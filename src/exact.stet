@@ -6,6 +6,7 @@
 // are taken, so it keeps only the best way to reach each such set.
 
 import ./clusters { Cluster }
+import ./totals
 
 // The search may run this many marks ahead of its allowance. So it gets through a hard spot at the
 // start, but doesn't spend a long cluster's whole allowance before giving up.
@@ -17,8 +18,12 @@ const most_saved = 1024
 
 data TooHard {}
 
+// The most that can be saved up, since effort is a Size.
+type Steps = i128 where 0 <= it <= i128(most_saved) << 56
+
 // Returns a group's number for each mark, or none if that takes over effort steps for each mark.
 pub fn best_grouping(cluster: Cluster, effort: Size) -> List<Size>? {
+  claim never panics except [totals.too_large, "deep recursion"]
   claim if result is some(group_of) { cluster.allows_grouping(group_of) }
 
   var search = Search {
@@ -40,7 +45,7 @@ pub fn best_grouping(cluster: Cluster, effort: Size) -> List<Size>? {
 // A set of marks is a u64. A mark is lent a bit when a group first wants it, and gives it back when
 // the search passes it.
 type Search {
-  steps_left: i128,
+  steps_left: Steps,
   bit_of: List<u64>,
   lent_bits: u64 = 0,
   // The best path so far for each set of later marks that are taken.
@@ -115,7 +120,7 @@ fn best_extensions(
   paths: Map<u64, Path>,
   candidates: [Candidate],
   own_bit: u64,
-  edit steps_left: i128,
+  edit steps_left: Steps,
   pick_count: ProofOnly<Int>,
 ) -> Map<u64, Extension> {
   proved require candidates.size > 0 and candidates[0].others == 0, paths.has(0)
@@ -145,7 +150,7 @@ fn best_extensions(
 
       others = candidates[candidate].others
       if (taken & others) != 0 { continue }
-      gain = path.gain + candidates[candidate].gain
+      gain = totals.add(path.gain, candidates[candidate].gain)
       extension = Extension { path: Path { gain, last: path.last }, candidate }
       edit rival = best.get_or_insert((taken | others) & ~own_bit, extension)
       if gain > rival.path.gain { rival = extension }
@@ -180,7 +185,12 @@ fn Search.grow(
     spend(edit @steps_left, members.size)
     gain = cluster.gain_of_joining(mark, members) else continue
     others = group.others | @lend_bit(mark)
-    larger = Candidate { members: Frozen.of(members + [mark]), others, gain: group.gain + gain }
+    larger = Candidate {
+      members: Frozen.of(members + [mark]),
+      others,
+      gain: totals.add(group.gain, gain),
+    }
+
     prove is_group(larger.members, cluster)
     found.push(larger)
 
@@ -208,9 +218,9 @@ fn Search.lend_bit(edit self, mark: Size) -> u64 {
   @bit_of[mark]
 }
 
-fn spend(edit steps_left: i128, steps: Size) {
+fn spend(edit steps_left: Steps, steps: Size) {
+  if steps > steps_left { fail TooHard {} }
   steps_left -= steps
-  if steps_left < 0 { fail TooHard {} }
 }
 
 // Follows the best path back. The groups that it picked are numbered after the marks that are

@@ -3,6 +3,8 @@
 // This is the Hungarian method with shortest augmenting paths. graph.min_cost_assignment needs a
 // cost for every row and column, which is too many for a long text.
 
+import ./totals
+
 // A column that a row could take, and what that would be worth.
 pub data Offer { column: Size, gain: Int }
 
@@ -11,6 +13,7 @@ pub data Offer { column: Size, gain: Int }
 pub fn best_matching(offers: [List<Offer>], column_count: Size) -> List<Offer?> {
   proved require are_within(offers, column_count)
 
+  claim never panics except [totals.too_large]
   claim is_matching(result, offers)
 
   var market = Market {
@@ -50,11 +53,17 @@ data Column { price: Int = 0, holder: Size? = none }
 
 // A row's giving up what it has for an offer, or for nothing. The loss is that of the whole chain
 // of moves that leads here from the row that's being admitted.
-data Move { row: Size, offer: Offer?, loss: Int, evictions_before: ProofOnly<Int> }
+data Move {
+  row: Size,
+  offer: Offer?,
+  loss: Int,
+  ends_chain: Bool,
+  evictions_before: ProofOnly<Int>,
+}
 
 // Of two equal moves, one that ends the chain comes first, which keeps the search short.
-fn Market.is_better(self, a: Move, b: Move) -> Bool {
-  a.loss < b.loss or (a.loss == b.loss and @evicted_by(a) is none and @evicted_by(b) is not none)
+fn is_better(a: Move, b: Move) -> Bool {
+  a.loss < b.loss or (a.loss == b.loss and a.ends_chain and not b.ends_chain)
 }
 
 fn Market.evicted_by(self, move: Move) -> Size? { @columns[(try move.offer).column].holder }
@@ -72,18 +81,18 @@ fn Market.admit(edit self, offers: [List<Offer>], new_row: Size) {
     invariant every move in queue.items() { follows(move, evictions, offers, new_row) }
     invariant @are_evictions(evictions, offers, new_row)
 
-    move = queue.pop((a, b) => @is_better(a, b)) else panic("a row can always take nothing")
+    move = queue.pop(is_better) else panic("a row can always take nothing")
     evicted =
       @evicted_by(move) else return @apply(move, evictions, proof_only(offers), proof_only(new_row))
     if evictions.has(evicted) { continue }
     evictions[evicted] = move
     held = @taken[evicted] else panic("a column's holder has taken it")
-    profit = held.gain - @columns[held.column].price
+    profit = totals.subtract(held.gain, @columns[held.column].price)
     @queue_moves(
       edit queue,
       offers[evicted],
       evicted,
-      move.loss + profit,
+      totals.add(move.loss, profit),
       proof_only(evictions.size),
     )
   }
@@ -108,13 +117,14 @@ fn Market.queue_moves(
         and if move.offer is some(offer) { offers.has(offer) })
   }
 
-  queue.push(Move { row, offer: none, loss, evictions_before }, (a, b) => @is_better(a, b))
+  queue.push(Move { row, offer: none, loss, ends_chain: true, evictions_before }, is_better)
   for offer in offers {
-    profit = offer.gain - @columns[offer.column].price
+    profit = totals.subtract(offer.gain, @columns[offer.column].price)
     if profit > 0 {
+      ends_chain = @columns[offer.column].holder is none
       queue.push(
-        Move { row, offer, loss: loss - profit, evictions_before },
-        (a, b) => @is_better(a, b),
+        Move { row, offer, loss: totals.subtract(loss, profit), ends_chain, evictions_before },
+        is_better,
       )
     }
   }
@@ -139,7 +149,10 @@ fn Market.apply(
     invariant @columns.size == (old @columns).size
     invariant every at, column in @columns { column.holder == (old @columns)[at].holder }
 
-    if move.offer is some(offer) { @columns[offer.column].price += last.loss - move.loss }
+    if move.offer is some(offer) {
+      edit price = @columns[offer.column].price
+      price = totals.add(price, totals.subtract(last.loss, move.loss))
+    }
   }
 
   var move = last

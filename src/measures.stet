@@ -7,6 +7,7 @@ import ./charges {
 import ./costs { Cost, Weights, miss_cost }
 import ./groups { Group, is_allowed, marks_in }
 import ./studies { Mark, Sheet, are_sound }
+import ./totals
 
 pub data Disagreement {
   cost: Cost,
@@ -33,7 +34,7 @@ pub fn Disagreement.rate(self) -> F64 {
 pub fn Disagreement.plus(self, other: Disagreement) -> Disagreement {
   Disagreement {
     cost: @cost.plus(other.cost),
-    ceiling: @ceiling + other.ceiling,
+    ceiling: totals.add(@ceiling, other.ceiling),
     is_lowest: @is_lowest and other.is_lowest,
   }
 }
@@ -72,6 +73,7 @@ pub fn measure(
 ) -> Disagreement {
   proved require are_sound(sheets), every group in groups { is_allowed(group, sheets, weights) }
 
+  claim never panics except [totals.too_large]
   claim is_measure_of(result, sheets, weights, groups)
   claim result.is_lowest == is_lowest and result.is_in_range()
 
@@ -82,7 +84,7 @@ pub fn measure(
     marks = marks_of(sheets, group)
     proof charges.grouping_never_costs_more(sheets, weights, marks)
     cost = cost.plus(group_cost(sheets, weights, marks))
-    ceiling += cost_alone(sheets, marks)
+    ceiling = totals.add(ceiling, cost_alone(sheets, marks))
   }
 
   Disagreement { cost, ceiling, is_lowest }
@@ -107,13 +109,18 @@ fn cost_alone(sheets: [Sheet], marks: [Mark]) -> Int {
     invariant total == ceiling_of(sheets, marks[..at])
 
     prove marks[at..at + 1] == [marks[at]]
-    total += existence_cost(sheets, marks[at..at + 1])
+    total = totals.add(total, existence_cost(sheets, marks[at..at + 1]))
   }
 
   total
 }
 
 pub fn marks_of(sheets: [Sheet], group: Group) -> List<Mark> {
+  proved require every member in group.members {
+    member.annotator < sheets.size and member.index < sheets[member.annotator].marks.size
+  }
+
+  claim never panics
   claim result == marks_in(sheets, group)
 
   group.members.map(member => sheets[member.annotator].marks[member.index])
@@ -122,6 +129,9 @@ pub fn marks_of(sheets: [Sheet], group: Group) -> List<Mark> {
 // Every two marks of a group are compared, and everyone who's absent from it is charged for what
 // they saw of each.
 pub fn group_cost(sheets: [Sheet], weights: Weights, marks: [Mark]) -> Cost {
+  proved require charges.can_all_share(sheets, weights, marks)
+
+  claim never panics except [totals.too_large]
   claim group_charge(sheets, weights, marks).is_paid_by(result)
 
   // If everyone marked the same thing, there's no disagreement.
@@ -161,12 +171,17 @@ fn existence_cost(sheets: [Sheet], marks: [Mark]) -> Int {
   claim if has_everyone(sheets, marks) { result == 0 }
 
   var total = 0
-  for annotator in 0..sheets.size { total += absence_cost(sheets, marks, annotator) }
+  for annotator in 0..sheets.size {
+    total = totals.add(total, absence_cost(sheets, marks, annotator))
+  }
+
   total
 }
 
 // What one annotator is charged for having no mark in a group.
 pub fn absence_cost(sheets: [Sheet], marks: [Mark], annotator: Size) -> Int {
+  proved require annotator < sheets.size
+
   claim result == absence_charge(sheets, marks, annotator)
 
   // Nobody is charged for spans in a region that they never reviewed.
@@ -176,7 +191,12 @@ pub fn absence_cost(sheets: [Sheet], marks: [Mark], annotator: Size) -> Int {
   }
 
   if marks.any(mark => mark.annotator == annotator) { return 0 }
-  marks.sum(mark => miss_cost(sheets[annotator].coverage, mark.extent))
+  var total = 0
+  for mark in marks {
+    total = totals.add(total, miss_cost(sheets[annotator].coverage, mark.extent))
+  }
+
+  total
 }
 
 pub spec fn has_everyone(sheets: [Sheet], marks: [Mark]) -> Bool {

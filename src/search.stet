@@ -6,6 +6,7 @@ import ./costs { Weights }
 import ./exact
 import ./studies { Mark, Sheet, are_sound, is_kept_in }
 import ./turns
+import ./totals
 
 // A group's number for each annotator's marks. The groups are numbered in the order that they
 // start in. If is_best is false, a cheaper plan may exist.
@@ -51,6 +52,7 @@ data Placed { mark: Mark, key: Int }
 pub fn find_plan(sheets: [Sheet], weights: Weights, effort: Size) -> Plan {
   proved require are_sound(sheets)
 
+  claim never panics except [totals.too_large, "deep recursion"]
   claim result.covers(sheets), result.is_fair(sheets, weights)
 
   var placed = List<Placed>(), is_best = true

@@ -44,6 +44,7 @@ pub data Sheet { coverage: Coverage, marks: List<Mark> }
 pub data Study { length: Int, sheets: List<Sheet>, labels: List<Text> }
 
 pub fn Study.new(length: Int, annotators: [Annotator]) -> Study fails Problem {
+  claim never panics
   claim succeeds == is_valid(length, annotators)
   claim if succeeds { result.length == length and result.is_of(annotators) }
   claim if succeeds { are_sound(result.sheets) }

@@ -4,9 +4,12 @@
 
 import ./clusters { Cluster }
 import ./matching { Offer, best_matching }
+import ./studies { Mark }
+import ./totals
 
 // Returns a group's number for each mark. Some numbers may go unused.
 pub fn group_by_turns(cluster: Cluster) -> List<Size> {
+  claim never panics except [totals.too_large]
   claim cluster.allows_grouping(result)
 
   var state = Groups {
@@ -21,7 +24,7 @@ pub fn group_by_turns(cluster: Cluster) -> List<Size> {
     invariant state.is_sound(cluster)
 
     annotator = cluster.marks[hand[0]].annotator
-    _ = state.take_turn(cluster, hand, other => cluster.marks[other].annotator < annotator)
+    _ = state.take_turn(cluster, hand, other => other.annotator < annotator)
   }
 
   // The last annotator has just had a full turn, and with only two, that settles the other as well.
@@ -78,7 +81,7 @@ spec fn Groups.is_sound_without(self, pulled: [Size], cluster: Cluster) -> Bool 
 }
 
 // Moves one annotator's marks to the best places, and returns whether that gained anything.
-fn Groups.take_turn(edit self, cluster: Cluster, hand: [Size], may_join: fn(Size) -> Bool) -> Bool {
+fn Groups.take_turn(edit self, cluster: Cluster, hand: [Size], may_join: fn(Mark) -> Bool) -> Bool {
   proved require @is_sound(cluster), is_hand(hand, cluster)
 
   claim @is_sound(cluster)
@@ -89,7 +92,7 @@ fn Groups.take_turn(edit self, cluster: Cluster, hand: [Size], may_join: fn(Size
 
     @members[@group_of[mark]].retain(other => other != mark)
     for link in cluster.links[mark] {
-      if @group_of[link.to] == @group_of[mark] { old_gain += link.gain }
+      if @group_of[link.to] == @group_of[mark] { old_gain = totals.add(old_gain, link.gain) }
     }
   }
 
@@ -104,7 +107,9 @@ fn Groups.take_turn(edit self, cluster: Cluster, hand: [Size], may_join: fn(Size
   }
 
   choices = best_matching(offers, @members.size)
-  is_better = choices.sum(choice => choice?.gain else 0) > old_gain
+  var new_gain = 0
+  for choice in choices { new_gain = totals.add(new_gain, choice?.gain else 0) }
+  is_better = new_gain > old_gain
   if is_better { @move_hand(hand, choices, proof_only(cluster)) }
   for at, mark in hand {
     invariant @is_sound_without(hand[at..], cluster)
@@ -127,7 +132,7 @@ fn Groups.offers(
   self,
   cluster: Cluster,
   mark: Size,
-  may_join: fn(Size) -> Bool,
+  may_join: fn(Mark) -> Bool,
   hand: ProofOnly<[Size]>,
 ) -> List<Offer> {
   proved require @is_sound_without(hand, cluster), is_hand(hand, cluster), hand.has(mark)
@@ -138,7 +143,7 @@ fn Groups.offers(
   for link in cluster.links[mark] {
     invariant every group in groups { group < @members.size and @members[group].size > 0 }
 
-    if may_join(link.to) { groups.push(@group_of[link.to]) }
+    if may_join(cluster.marks[link.to]) { groups.push(@group_of[link.to]) }
   }
 
   groups.sort()

@@ -1,0 +1,8 @@
+// Arithmetic on totals of costs and gains. It's kept here so that the proofs can rule out every
+// other panic. A total would need over nine million million misses to get this far.
+
+pub fn add(a: Int, b: Int) -> Int { a.checked_add(b) else too_large() }
+
+pub fn subtract(a: Int, b: Int) -> Int { a.checked_sub(b) else too_large() }
+
+pub fn too_large() -> never { panic("a total of costs doesn't fit in 64 bits") }
