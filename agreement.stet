@@ -2,6 +2,8 @@
 
 pub module
 
+must only panic explicitly
+
 import ./src/chance
 import ./src/charges
 import ./src/combining

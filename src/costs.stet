@@ -208,6 +208,7 @@ fn edge_distance(a: Extent, b: Extent) -> Int? {
 
 fn divide_up(amount: i128, divisor: i128) -> i128 {
   require amount >= 0, divisor > 0
+  proved require amount + divisor <= i128.max_value()
 
   (amount + divisor - 1) / divisor
 }
