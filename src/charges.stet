@@ -66,8 +66,6 @@ pub proof fn far_apart(offset: Int, lengths: Int) {
   ratio = (offset * one_miss).ceil_div(lengths)
   prove if offset >= 10 * lengths { ratio >= 10 * one_miss }
   prove if ratio >= 10 * one_miss { ratio * ratio >= 100 * one_miss * one_miss }
-  prove if offset < 10 * lengths { 0 <= ratio <= 10 * one_miss }
-  prove if ratio <= 10 * one_miss { ratio * ratio <= 100 * one_miss * one_miss }
 }
 
 pub spec fn boundary_charge(sheets: [Sheet], weights: Weights, a: Mark, b: Mark) -> Int {
@@ -128,12 +126,9 @@ pub proof fn paired_only_under_100(sheets: [Sheet], weights: Weights, a: Mark, b
     >= apart * distance * weights.boundary
   prove 100 * label_charge(sheets, weights, a, b) >= apart * label
   prove apart * distance * weights.boundary < apart * (100 - label) * one_miss
-  prove distance * weights.boundary < (100 - label) * one_miss
   distance_rounds_up(offset, lengths)
   prove weights.boundary * offset * offset * one_miss
     <= weights.boundary * distance * lengths * lengths
-  prove weights.boundary * distance * lengths * lengths
-    < (100 - label) * one_miss * lengths * lengths
 }
 
 proof fn distance_rounds_up(offset: Int, lengths: Int) {
@@ -145,8 +140,6 @@ proof fn distance_rounds_up(offset: Int, lengths: Int) {
   prove offset * one_miss <= ratio * lengths
   prove (offset * one_miss) * (offset * one_miss) <= (ratio * lengths) * (ratio * lengths)
   prove ratio * ratio <= distance_of(offset, lengths) * one_miss
-  prove ratio * ratio * lengths * lengths
-    <= distance_of(offset, lengths) * one_miss * lengths * lengths
 }
 
 pub proof fn either_way_round(sheets: [Sheet], weights: Weights, a: Mark, b: Mark) {
@@ -232,9 +225,6 @@ pub proof fn grouping_never_costs_more(sheets: [Sheet], weights: Weights, marks:
   if marks.last() is some(last) {
     others = marks[..marks.size - 1]
     grouping_never_costs_more(sheets, weights, others)
-    prove marks == others + [last]
-    prove others.all_distinct(mark => mark.annotator)
-      and every other in others { other.annotator != last.annotator }
     joining_saves(sheets, others, last)
     prove every other in others {
       boundary_charge(sheets, weights, last, other) + label_charge(sheets, weights, last, other)
@@ -262,8 +252,6 @@ proof fn joining_saves(sheets: [Sheet], marks: [Mark], mark: Mark) {
   prove every annotator in everyone {
     absence_charge(sheets, marks + [mark], annotator) + saving(sheets, marks, mark, annotator)
       == absence_charge(sheets, marks, annotator) + absence_charge(sheets, [mark], annotator)
-  } by {
-    saving_of_one(sheets, marks, mark, annotator)
   }
 
   prove every other in marks {
@@ -298,23 +286,4 @@ proof fn shares_add_up(sheets: [Sheet], a: Mark, b: Mark, count: Int) {
   claim range_list(0, count).sum(annotator => share_of(sheets, a, b, annotator))
     == (if b.annotator < count { miss_charge(sheets, b.annotator, a.extent) } else { 0 })
       + if a.annotator < count { miss_charge(sheets, a.annotator, b.extent) } else { 0 }
-}
-
-proof fn saving_of_one(sheets: [Sheet], marks: [Mark], mark: Mark, annotator: Int) {
-  require marks.all_distinct(other => other.annotator)
-  require every other in marks { other.annotator != mark.annotator }
-
-  claim absence_charge(sheets, marks + [mark], annotator) + saving(sheets, marks, mark, annotator)
-    == absence_charge(sheets, marks, annotator) + absence_charge(sheets, [mark], annotator)
-
-  if annotator == mark.annotator {
-    prove saving(sheets, marks, mark, annotator)
-      == marks.sum(other => miss_charge(sheets, annotator, other.extent))
-    prove (marks + [mark])[marks.size].annotator == annotator
-  } else if marks.find_where(other => other.annotator == annotator) is some(at) {
-    sum_differs_at(marks, at, other => share_of(sheets, mark, other, annotator), _ => 0)
-    prove (marks + [mark])[at].annotator == annotator
-  } else {
-    prove saving(sheets, marks, mark, annotator) == 0
-  }
 }

@@ -103,16 +103,7 @@ fn all_marks(sheets: [Sheet]) -> List<Mark> {
   claim result.all_distinct(mark => mark)
 
   var marks = List<Mark>()
-  for at, sheet in sheets {
-    invariant every mark in marks { is_kept_in(sheets, mark) and mark.annotator < at }
-    invariant every earlier in 0..at {
-      every mark in sheets[earlier].marks { marks.has(mark) }
-    }
-
-    invariant marks.all_distinct(mark => mark)
-
-    marks.extend(sheet.marks)
-  }
+  for sheet in sheets { marks.extend(sheet.marks) }
 
   marks.sort_by(mark => (mark.extent.end, mark.extent.start, mark.label))
   marks
@@ -230,13 +221,10 @@ pub fn connect(links: [List<Link>], group_of: [Size]) -> List<Size> {
   if links.size > 1 << 32 { totals.too_large() }  // A UnionFind has no room for more.
   var sets = graph.UnionFind.new()
   for mark, own in links {
-    invariant keeps_groups_apart(sets, group_of)
     invariant every earlier in 0..mark { are_followed(sets, group_of, earlier, links[earlier]) }
 
-    for at, link in own {
+    for link in own {
       invariant keeps_groups_apart(sets, group_of)
-      invariant every earlier in 0..mark { are_followed(sets, group_of, earlier, links[earlier]) }
-      invariant are_followed(sets, group_of, mark, own[..at])
 
       if link.to < mark and group_of[link.to] == group_of[mark] { _ = sets.union(mark, link.to) }
     }
@@ -298,10 +286,6 @@ fn lay_out(links: [List<Link>]) -> Layout {
     layout.parts[at].push(mark)
   }
 
-  prove every mark, own in links {
-    every link in own { link.to < links.size and firsts[link.to] == firsts[mark] }
-  }
-
   layout
 }
 
@@ -335,10 +319,6 @@ fn split(
     }
 
     clusters.push(extract(marks, links, part, layout.new_number, sheets, weights))
-  }
-
-  prove every at, mark in marks {
-    clusters[layout.part_of[at]].marks[layout.new_number[at]] == mark
   }
 
   clusters

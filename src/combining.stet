@@ -40,12 +40,8 @@ pub fn combine(
   var combined = List<Combined>()
   for number, group in groups {
     invariant every one in combined { one.group < number }
-    invariant every earlier in 0..number {
-      is_settled(earlier, combined, annotators, groups, support)
-    }
 
     proposal = propose(annotators, study, group, number)
-    prove is_proposal(proposal, annotators, groups)
     if is_enough(support, proposal.supporters.size, proposal.reviewers) { combined.push(proposal) }
   }
 
@@ -143,7 +139,6 @@ fn count_reviewers(
       == group.members.size + range_list(0, annotator)
         .count(other => is_silent_reviewer(span, annotators, group, other))
 
-    proof studies.counts_reviewed(study, annotators, annotator, span)
     is_absent = not group.members.any(member => member.annotator == annotator)
     if is_absent and sheet.coverage.seen(extent) > length_of(extent) / 2 { count += 1 }
   }

@@ -74,16 +74,11 @@ fn inverse(order: [Size]) -> List<Size> {
   claim every index, rank in result { rank < order.size and order[rank] == index }
   claim every rank, index in order { index < order.size and result[index] == rank }
 
-  prove order.all_distinct(index => index)
   var ranks = List<Size>.filled(order.size, 0)
   for rank, index in order {
     invariant ranks.size == order.size and every done in 0..rank { ranks[order[done]] == done }
 
     ranks[index] = rank
-  }
-
-  prove every index in 0..order.size { order.has(index) } by {
-    prove range_list(0, order.size)[index] == index
   }
 
   ranks
@@ -114,7 +109,6 @@ proof fn one_order(spans: [Span], order: [Size], others: [Span], other_order: [S
 
   claim if is_permutation(spans, others) { in_order(spans, order) == in_order(others, other_order) }
 
-  only_reorders(spans, order)
   only_reorders(others, other_order)
   if is_permutation(spans, others) {
     permutation_sorted(in_order(spans, order), in_order(others, other_order), comes_before)
@@ -168,9 +162,6 @@ pub proof fn plan_is_fair(plan: Plan, study: Study, annotators: [Annotator], wei
   claim plan.covers(study.sheets), plan.is_fair(study.sheets, weights)
 
   sheets = study.sheets
-  prove every number in 0..plan.group_count { plan.is_used(number) } by {
-    prove any own in plan.group_of[0] { own == number }
-  }
 
   prove every a: Mark {
     every b: Mark {
@@ -182,8 +173,6 @@ pub proof fn plan_is_fair(plan: Plan, study: Study, annotators: [Annotator], wei
       }
     }
   } by {
-    prove annotators[a.annotator].spans[a.index] == annotators[b.annotator].spans[b.index]
-    prove a.annotator != b.annotator
     copies_can_share(sheets, weights, a, b)
   }
 }
@@ -195,10 +184,6 @@ proof fn copies_can_share(sheets: [studies.Sheet], weights: Weights, a: Mark, b:
   claim can_share(sheets, weights, a, b)
 
   region_is_whole(sheets[a.annotator].coverage, a.region)
-  prove sheets[a.annotator].coverage.has(b.extent.start)
-  prove seen_by(sheets, a.annotator, b.extent) > 0
-  prove boundary_charge(sheets, weights, a, b) == 0 and label_charge(sheets, weights, a, b) == 0
-  charges.either_way_round(sheets, weights, a, b)
 }
 
 pub proof fn nothing_is_contested(groups: [Group], plan: Plan, annotators: [Annotator]) {
@@ -217,7 +202,6 @@ pub proof fn nothing_is_contested(groups: [Group], plan: Plan, annotators: [Anno
   } by {
     if plan.group_of[annotator].find_where(own => own == number) is some(index) {
       prove group.members.has(Member { annotator, index })
-      prove span_of(annotators, Member { annotator, index }) == span_of(annotators, member)
     }
   }
 }

@@ -44,7 +44,6 @@ pub fn number_pairs(labels: [Text], pairs: [LabelPair]) -> Map<(Size, Size), Wei
 
   var given = Map<(Text, Text), Weight>(), numbered = Map<(Size, Size), Weight>()
   for index, LabelPair { a, b, weight } in pairs {
-    invariant are_consistent(pairs[..index])
     invariant every earlier in 0..index {
       given.get(key_of(pairs[earlier])) == pairs[earlier].weight
     }
@@ -155,8 +154,6 @@ pub fn pair_cost(sheets: [Sheet], weights: Weights, a: Mark, b: Mark) -> Cost? {
   apart = cost_apart(sheets, a, b)
   (a_seen, b_seen) = shared_view(a, b) else return Cost { boundary: apart }
   distance = try edge_distance(a_seen, b_seen)
-  prove 0 <= apart * distance <= 200 * one_miss * one_miss
-  prove apart * distance * weights.boundary <= 200 * one_miss * one_miss * Int.max_value()
   boundary = divide_up(i128(apart) * distance * weights.boundary, 100 * one_miss)
   label = divide_up(i128(apart) * weights.between_labels(a.label, b.label), 100)
   if boundary + label >= apart { return none }

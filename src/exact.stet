@@ -33,8 +33,6 @@ pub fn best_grouping(cluster: Cluster, effort: Size) -> List<Size>? {
   }
 
   for mark in 0..cluster.marks.size {
-    invariant search.is_sound(cluster)
-
     search.steps_left = min(search.steps_left + effort, i128(effort) * most_saved)
     search.pass(cluster, mark) catch TooHard(_) { return none }
   }
@@ -100,12 +98,7 @@ fn Search.pass(edit self, cluster: Cluster, mark: Size) {
   @lent_bits &= ~own_bit
   @paths.clear()
   for taken, Extension { path, candidate } in best {
-    invariant @picks.size >= (old @picks).size
-    invariant _rest.has(0) or @paths.has(0)
     invariant every _, kept in @paths { is_before(kept.last, @picks.size) }
-    invariant every at, pick in @picks {
-      is_before(pick.previous, at) and is_group(pick.members, cluster)
-    }
 
     if candidate > 0 {
       @picks.push(Pick { members: candidates[candidate].members, previous: path.last })
@@ -236,11 +229,7 @@ fn Search.retrace(self, cluster: ProofOnly<Cluster>) -> List<Size> {
   while last is some(at) {
     invariant is_before(last, @picks.size) and @explains(group_of)
 
-    for mark in @picks[at].members[..] {
-      invariant @explains(group_of)
-
-      group_of[mark] = count + at
-    }
+    for mark in @picks[at].members[..] { group_of[mark] = count + at }
 
     last = @picks[at].previous
   }

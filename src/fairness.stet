@@ -75,9 +75,6 @@ pub proof fn disputes_are_fair(
     every annotator in 0..annotators.size {
       if has_missed(annotator, group, annotators) { is_listed(number, disputes) }
     }
-  } by {
-    charged_only_if_missed(study, annotators, group, annotator)
-    prove charges.existence_charge(study.sheets, marks_in(study.sheets, group)) > 0
   }
 
   prove every one in disputes {
@@ -128,19 +125,8 @@ proof fn charged_only_if_missed(
       marks[at].annotator == member.annotator
         and seen_by(study.sheets, annotator, marks[at].extent)
           == reviewed_count(annotators[annotator], span_of(annotators, member))
-    } by {
-      studies.counts_reviewed(study, annotators, annotator, span_of(annotators, member))
     }
-
-    charged_for_some(study.sheets, marks, annotator)
-  } else {
-    charged_for_some(study.sheets, marks, annotator)
   }
-}
-
-proof fn charged_for_some(sheets: [Sheet], marks: [Mark], annotator: Int) {
-  claim (marks.sum(mark => miss_charge(sheets, annotator, mark.extent)) > 0)
-    == any mark in marks { seen_by(sheets, annotator, mark.extent) > 0 }
 }
 
 proof fn uncontested_is_free(
@@ -158,24 +144,16 @@ proof fn uncontested_is_free(
   marks = marks_in(sheets, group)
   prove every annotator in 0..sheets.size { absence_charge(sheets, marks, annotator) == 0 } by {
     charged_only_if_missed(study, annotators, group, annotator)
-    nobody_missed(annotators, group, annotator)
   }
 
   prove every i in 0..marks.size {
     every j in 0..marks.size { is_free(sheets, weights, marks[i], marks[j]) }
   } by {
     peers_agree(study, annotators, group, group.members[i], group.members[j])
-    peers_agree(study, annotators, group, group.members[j], group.members[i])
     agreeing_pair_is_free(sheets, weights, marks[i], marks[j])
   }
 
   free_pairs_add_up(sheets, weights, marks)
-}
-
-proof fn nobody_missed(annotators: [Annotator], group: Group, annotator: Int) {
-  require is_uncontested(group, annotators)
-
-  claim not has_missed(annotator, group, annotators)
 }
 
 // Whether b has each position of a that b's annotator reviewed, under the same label.
@@ -194,15 +172,6 @@ proof fn peers_agree(study: Study, annotators: [Annotator], group: Group, a: Mem
   require group.members.has(a), group.members.has(b)
 
   claim goes_along(study.sheets, mark_of(study.sheets, a), mark_of(study.sheets, b))
-
-  coverage = study.sheets[b.annotator].coverage
-  (own, other) = (span_of(annotators, a), span_of(annotators, b))
-  region_is_whole(coverage, mark_of(study.sheets, b).region)
-  prove every peer in group.members { peer.annotator != b.annotator or peer == b }
-  prove every position in own.start..own.end {
-    not has_reviewed(annotators[b.annotator], position)
-      or (other.start <= position < other.end and own.label == other.label)
-  }
 }
 
 spec fn is_free(sheets: [Sheet], weights: Weights, a: Mark, b: Mark) -> Bool {
@@ -220,7 +189,6 @@ proof fn agreeing_pair_is_free(sheets: [Sheet], weights: Weights, a: Mark, b: Ma
       and sheets[b.annotator].coverage.has(of_a.end - 1)
     prove sheets[a.annotator].coverage.has(of_b.start)
       and sheets[a.annotator].coverage.has(of_b.end - 1)
-    prove of_a == of_b and a.label == b.label
   } else {
     prove every position in a.extent.start..a.extent.end {
       not sheets[b.annotator].coverage.has(position)
@@ -229,9 +197,6 @@ proof fn agreeing_pair_is_free(sheets: [Sheet], weights: Weights, a: Mark, b: Ma
     prove every position in b.extent.start..b.extent.end {
       not sheets[a.annotator].coverage.has(position)
     }
-
-    prove seen_by(sheets, b.annotator, a.extent) == 0
-      and seen_by(sheets, a.annotator, b.extent) == 0
   }
 }
 

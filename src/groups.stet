@@ -54,17 +54,9 @@ pub fn groups_for(
   } by {
     prove is_kept_in(sheets, sheets[annotator].marks[a])
       and is_kept_in(sheets, sheets[annotator].marks[b])
-    prove not can_share(sheets, weights, sheets[annotator].marks[a], sheets[annotator].marks[b])
   }
 
   groups = collect(plan)
-  prove every number, group in groups { is_allowed(group, sheets, weights) } by {
-    prove plan.is_used(number)
-    prove every member in group.members {
-      is_kept_in(sheets, mark_of(sheets, member))
-        and plan.number_of(mark_of(sheets, member)) == number
-    }
-  }
 
   groups
 }

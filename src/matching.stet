@@ -21,11 +21,7 @@ pub fn best_matching(offers: [List<Offer>], column_count: Size) -> List<Offer?> 
     columns: List.filled(column_count, Column {}),
   }
 
-  for row in 0..offers.size {
-    invariant market.is_settled(offers, row) and market.columns.size == column_count
-
-    market.admit(offers, row)
-  }
+  for row in 0..offers.size { market.admit(offers, row) }
 
   market.taken
 }
@@ -147,7 +143,6 @@ fn Market.apply(
 
   for _, move in evictions {
     invariant @columns.size == (old @columns).size
-    invariant every at, column in @columns { column.holder == (old @columns)[at].holder }
 
     if move.offer is some(offer) {
       edit price = @columns[offer.column].price

@@ -79,8 +79,6 @@ pub fn measure(
 
   var cost = Cost {}, ceiling = 0
   for group in groups {
-    invariant Disagreement { cost, ceiling, is_lowest }.is_in_range()
-
     marks = marks_of(sheets, group)
     proof charges.grouping_never_costs_more(sheets, weights, marks)
     cost = cost.plus(group_cost(sheets, weights, marks))
@@ -106,9 +104,6 @@ fn cost_alone(sheets: [Sheet], marks: [Mark]) -> Int {
 
   var total = 0
   for at in 0..marks.size {
-    invariant total == ceiling_of(sheets, marks[..at])
-
-    prove marks[at..at + 1] == [marks[at]]
     total = totals.add(total, existence_cost(sheets, marks[at..at + 1]))
   }
 
@@ -150,7 +145,6 @@ pub fn group_cost(sheets: [Sheet], weights: Weights, marks: [Mark]) -> Cost {
 
     spec before = cost
     for done, b in marks[..at] {
-      invariant cost.existence == before.existence
       invariant cost.boundary
         == before.boundary
           + marks[..done].sum(other => charges.boundary_charge(sheets, weights, a, other))

@@ -111,8 +111,6 @@ fn place(
 
     placed.push(Placed { mark, key: base + firsts[at] })
   }
-
-  prove every at, mark in marks { placed[base + at].mark == mark }
 }
 
 // Returns a group's number for each mark, and whether that's known to be the best grouping.
@@ -158,7 +156,6 @@ fn number_groups(sheets: [Sheet], take placed: List<Placed>, is_best: Bool) -> P
   }
 
   placed.sort_by(one => (one.mark.extent.start, one.mark.extent.end))
-  prove is_placement(placed, sheets)
   var numbers = List<Size?>.filled(placed.size, none)
   var plan = Plan {
     group_of: sheets.map(sheet => List.filled(sheet.marks.size, 0)),
@@ -167,10 +164,6 @@ fn number_groups(sheets: [Sheet], take placed: List<Placed>, is_best: Bool) -> P
   }
 
   for at, Placed { mark, key } in placed {
-    invariant numbers.size == placed.size
-      and plan.group_count <= at
-      and plan.group_of.size == sheets.size
-    invariant every annotator, own in plan.group_of { own.size == sheets[annotator].marks.size }
     invariant every done in 0..at {
       numbers[placed[done].key] is not none
         and plan.number_of(placed[done].mark) == numbers[placed[done].key]

@@ -36,7 +36,6 @@ pub fn Coverage.new(reviewed: [Extent]) -> Coverage {
   var regions = List<Extent>()
   sorted = reviewed.sorted_by(region => region.start)
   for at, next in sorted {
-    invariant are_in_order(regions)
     invariant every region in regions {
       every later in at..sorted.size { region.start <= sorted[later].start }
     }
@@ -77,12 +76,8 @@ pub fn Coverage.seen(self, extent: Extent) -> Int {
   var total = 0
   spec var reached = extent.start
   for at in @first_ending_after(extent.start)..@regions.size {
-    invariant extent.start <= reached <= extent.end
     invariant total == @count_between(extent.start, reached)
     invariant every earlier in 0..at { min(@regions[earlier].end, extent.end) <= reached }
-    invariant every later in at..@regions.size {
-      reached <= max(@regions[later].start, extent.start)
-    }
 
     part = overlap(@regions[at], extent) else break
     proof count_on(self, extent.start, reached, part.start, false)

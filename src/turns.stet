@@ -21,8 +21,6 @@ pub fn group_by_turns(cluster: Cluster) -> List<Size> {
   // all alike could gather in two groups that no single turn would merge.
   hands = marks_by_annotator(cluster)
   for hand in hands {
-    invariant state.is_sound(cluster)
-
     annotator = cluster.marks[hand[0]].annotator
     _ = state.take_turn(cluster, hand, other => other.annotator < annotator)
   }
@@ -30,8 +28,6 @@ pub fn group_by_turns(cluster: Cluster) -> List<Size> {
   // The last annotator has just had a full turn, and with only two, that settles the other as well.
   var settled = if hands.size == 2 { 2 } else { 1 }, next = 0
   while settled < hands.size {
-    invariant state.is_sound(cluster) and 0 <= next <= max(hands.size - 1, 0) and settled >= 1
-
     settled = if state.take_turn(cluster, hands[next], _ => true) { 1 } else { settled + 1 }
     next = (next + 1) % hands.size
   }
@@ -88,8 +84,6 @@ fn Groups.take_turn(edit self, cluster: Cluster, hand: [Size], may_join: fn(Mark
 
   var old_gain = 0
   for mark in hand {
-    invariant @is_sound_without(hand, cluster)
-
     @members[@group_of[mark]].retain(other => other != mark)
     for link in cluster.links[mark] {
       if @group_of[link.to] == @group_of[mark] { old_gain = totals.add(old_gain, link.gain) }
@@ -167,11 +161,6 @@ fn Groups.move_hand(edit self, hand: [Size], choices: [Offer?], cluster: ProofOn
 
   spec before = self
   for at, mark in hand {
-    invariant @group_of.size == before.group_of.size and @members.size >= before.members.size
-    invariant every group, members in @members {
-      if group < before.members.size { members == before.members[group] } else { members.size == 0 }
-    }
-
     invariant every other, group in @group_of {
       group < @members.size and (hand.has(other) or group == before.group_of[other])
     }
