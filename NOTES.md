@@ -3,7 +3,7 @@
 ## Open questions
 - **Which measure?** SPEC.md names none. Two annotators' spans are compared as in Mathet, Widlöcher and Métivier's γ (2015). With more annotators, every pair of them is compared and the costs are added, which lets a pair leave out what one of them never reviewed. So scores won't match other tools' γ digit for digit.
 - **What is the required support?** The caller chooses. The default is a majority of those who reviewed the place, and only those who chose the same label support a span.
-- **What about a span that runs across a gap in someone else's review?** That person can only mark the pieces on either side, and a group holds just one span of theirs. So one piece joins the group, and the other is reported as a dispute over existence. This is the one way in which a gap can add to the disagreement.
+- **What about a span that runs across a gap in someone else's review?** That person can only mark the pieces on either side, and a group holds just one span of theirs. So one piece joins the group, and the other is reported as a dispute over existence. With the cheapest grouping, this is the one known way in which a gap can add to the disagreement.
 
 ## Rules that must always hold
 1. Every span belongs to exactly one group.
@@ -26,6 +26,7 @@
 - A tie for a combined span's edge goes to the wider span. Someone whose edge is where their review stopped is taken to side with those who went further.
 - Groups are in the order of their starts, and combined spans and equally severe disputes are in the order of their groups. Combined spans may overlap.
 - A tie for a dispute's topic goes to existence, and then to the label.
+- Gaps can make different spans look alike. If the search runs out of `effort` there, it may match the wrong ones, and report a slight dispute between people who agree on all that they saw. `is_lowest` is then false.
 - Where several groupings cost the same, the order of the annotators and of their spans may decide which is returned.
 - In a trial, a span that the wheel's end would cut in two is kept whole, on the side that has more of it. A span that reaches where nobody else looked isn't moved.
 - A random number that's negative or isn't below its limit is refused.

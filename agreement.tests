@@ -115,6 +115,53 @@ test "what's marked where nobody else looked changes nothing" (seed: u32) {
   expect align(40, more).disagreement == align(40, annotators).disagreement
 }
 
+// Someone who marked just what the truth has, as far as they could see it. It's none if the part
+// that they skipped would cut a span in two.
+fn reader_who_skips(name: Str, truth: [Span], gap: Stretch) -> Annotator? {
+  var spans = List<Span>()
+  for one in truth {
+    before = Span { ..one, end: min(one.end, gap.start) }
+    after = Span { ..one, start: max(one.start, gap.end) }
+    pieces = [before, after].filter(piece => piece.start < piece.end)
+    if pieces.size == 2 { return none }
+    spans += pieces
+  }
+
+  Annotator { name, spans, reviewed: [stretch(0, gap.start), stretch(gap.end, crowded_length)] }
+}
+
+test "people who agree on all that they saw have no dispute, whatever they skipped" (seed: u32) {
+  var rng = random.new(seed)
+  truth = crowd(edit rng, 1, 4)[0].spans
+  var annotators = List<Annotator>()
+  if rng.chance(0.5) { annotators.push(person("thorough", truth)) }
+  for at in 0..4 {
+    start = rng.below(crowded_length)
+    gap = stretch(start, rng.between(start + 1, crowded_length))
+    if reader_who_skips("{at}", truth, gap) is some(reader) { annotators.push(reader) }
+  }
+
+  alignment = align(crowded_length, annotators, Options { effort: 1_000_000 })
+  expect alignment.disputes.is_empty() and alignment.disagreement.cost == Cost {}
+}
+
+// Ann couldn't see which of two spans starts first, and Bo and Di which ends last. Sorting that out
+// means moving two people's spans at once, which only the exact search does.
+test "a search that runs out of effort can mismatch spans that gaps made alike, and says so" {
+  cut_short: List<Span> = [span(7, 14), span(5, 14), span(7, 9), span(6, 14)]
+  annotators = [
+    person_within("Ann", 7, 24, [span(7, 19), span(7, 21), span(7, 9), span(7, 17)]),
+    person_within("Bo", 0, 14, cut_short),
+    person_within("Cy", 0, 20, [span(7, 19), span(5, 20), span(7, 9), span(6, 17)]),
+    person_within("Di", 0, 14, cut_short),
+  ]
+
+  hurried = align(24, annotators).disagreement
+  expect not hurried.is_lowest and hurried.cost == Cost { boundary: 14_716 }
+  patient = align(24, annotators, Options { effort: 20_000 }).disagreement
+  expect patient.is_lowest and patient.cost == Cost {}
+}
+
 test "of two pieces on either side of a gap in a review, one is left alone" {
   bo = Annotator {
     name: "Bo",
