@@ -1,6 +1,8 @@
 // What things should cost, in exact numbers. Only claims use this, and it shares no code with the
 // functions that work the costs out.
 
+part proofs/charges
+
 import ./costs { Cost, Weights, one_miss }
 import ./groups { Group, marks_in }
 import ./stretches { Extent, Stretch }
@@ -57,17 +59,6 @@ pub spec fn distance_of(offset: Int, lengths: Int) -> Int {
   (ratio * ratio).ceil_div(one_miss)
 }
 
-pub proof fn far_apart(offset: Int, lengths: Int) {
-  require offset >= 0, lengths > 0
-
-  claim if offset >= 10 * lengths { distance_of(offset, lengths) >= 100 * one_miss }
-  claim if offset < 10 * lengths { distance_of(offset, lengths) <= 100 * one_miss }
-
-  ratio = (offset * one_miss).ceil_div(lengths)
-  prove if offset >= 10 * lengths { ratio >= 10 * one_miss }
-  prove if ratio >= 10 * one_miss { ratio * ratio >= 100 * one_miss * one_miss }
-}
-
 pub spec fn boundary_charge(sheets: [Sheet], weights: Weights, a: Mark, b: Mark) -> Int {
   opaque
 
@@ -108,42 +99,6 @@ pub spec fn can_share(sheets: [Sheet], weights: Weights, a: Mark, b: Mark) -> Bo
   a.annotator != b.annotator
     and is_worth_pairing(sheets, weights, a, b)
     and is_worth_pairing(sheets, weights, b, a)
-}
-
-// Rounding never lets through a pair whose charges come to 100 percent by the README's formula.
-pub proof fn paired_only_under_100(sheets: [Sheet], weights: Weights, a: Mark, b: Mark) {
-  require can_share(sheets, weights, a, b), are_comparable(a, b)
-
-  spec offset = offset_of(view(a, b), view(b, a))
-  spec lengths = lengths_of(view(a, b), view(b, a))
-
-  claim weights.boundary * offset * offset
-    < (100 - label_weight(weights, a.label, b.label)) * lengths * lengths
-
-  (apart, label) = (apart_charge(sheets, a, b), label_weight(weights, a.label, b.label))
-  distance = distance_of(offset, lengths)
-  prove 100 * one_miss * boundary_charge(sheets, weights, a, b)
-    >= apart * distance * weights.boundary
-  prove 100 * label_charge(sheets, weights, a, b) >= apart * label
-  prove apart * distance * weights.boundary < apart * (100 - label) * one_miss
-  distance_rounds_up(offset, lengths)
-  prove weights.boundary * offset * offset * one_miss
-    <= weights.boundary * distance * lengths * lengths
-}
-
-proof fn distance_rounds_up(offset: Int, lengths: Int) {
-  require offset >= 0, lengths > 0
-
-  claim offset * offset * one_miss <= distance_of(offset, lengths) * lengths * lengths
-
-  ratio = (offset * one_miss).ceil_div(lengths)
-  prove offset * one_miss <= ratio * lengths
-  prove (offset * one_miss) * (offset * one_miss) <= (ratio * lengths) * (ratio * lengths)
-  prove ratio * ratio <= distance_of(offset, lengths) * one_miss
-}
-
-pub proof fn either_way_round(sheets: [Sheet], weights: Weights, a: Mark, b: Mark) {
-  claim is_worth_pairing(sheets, weights, a, b) == is_worth_pairing(sheets, weights, b, a)
 }
 
 pub spec data Charge { boundary: Int, label: Int, existence: Int }
@@ -214,76 +169,4 @@ pub spec fn can_all_share(sheets: [Sheet], weights: Weights, marks: [Mark]) -> B
     mark.annotator < sheets.size
       and every earlier in 0..at { can_share(sheets, weights, mark, marks[earlier]) }
   }
-}
-
-// A group never costs more than its marks would alone.
-pub proof fn grouping_never_costs_more(sheets: [Sheet], weights: Weights, marks: [Mark]) {
-  require can_all_share(sheets, weights, marks)
-
-  claim group_charge(sheets, weights, marks).total() <= ceiling_of(sheets, marks)
-
-  if marks.last() is some(last) {
-    others = marks[..marks.size - 1]
-    grouping_never_costs_more(sheets, weights, others)
-    joining_saves(sheets, others, last)
-    prove every other in others {
-      boundary_charge(sheets, weights, last, other) + label_charge(sheets, weights, last, other)
-        <= apart_charge(sheets, last, other)
-    }
-
-    prove others.sum(other => boundary_charge(sheets, weights, last, other))
-        + others.sum(other => label_charge(sheets, weights, last, other))
-      <= others.sum(other => apart_charge(sheets, last, other))
-  }
-}
-
-// A mark that joins a group is no longer missed by its members, nor theirs by its annotator.
-proof fn joining_saves(sheets: [Sheet], marks: [Mark], mark: Mark) {
-  require mark.annotator < sheets.size, marks.all_distinct(other => other.annotator)
-  require every other in marks {
-    other.annotator < sheets.size and other.annotator != mark.annotator
-  }
-
-  claim existence_charge(sheets, marks + [mark])
-      + marks.sum(other => apart_charge(sheets, mark, other))
-    == existence_charge(sheets, marks) + existence_charge(sheets, [mark])
-
-  everyone = range_list(0, sheets.size)
-  prove every annotator in everyone {
-    absence_charge(sheets, marks + [mark], annotator) + saving(sheets, marks, mark, annotator)
-      == absence_charge(sheets, marks, annotator) + absence_charge(sheets, [mark], annotator)
-  }
-
-  prove every other in marks {
-    apart_charge(sheets, mark, other)
-      == everyone.sum(annotator => share_of(sheets, mark, other, annotator))
-  } by {
-    shares_add_up(sheets, mark, other, sheets.size)
-  }
-
-  sum_by_rows_or_columns(
-    marks,
-    everyone,
-    (other, annotator) => share_of(sheets, mark, other, annotator),
-    other => apart_charge(sheets, mark, other),
-    annotator => saving(sheets, marks, mark, annotator),
-  )
-}
-
-// What one annotator pays of the charge for leaving two marks apart.
-spec fn share_of(sheets: [Sheet], a: Mark, b: Mark, annotator: Int) -> Int {
-  (if annotator == b.annotator { miss_charge(sheets, annotator, a.extent) } else { 0 })
-    + if annotator == a.annotator { miss_charge(sheets, annotator, b.extent) } else { 0 }
-}
-
-spec fn saving(sheets: [Sheet], marks: [Mark], mark: Mark, annotator: Int) -> Int {
-  marks.sum(other => share_of(sheets, mark, other, annotator))
-}
-
-proof fn shares_add_up(sheets: [Sheet], a: Mark, b: Mark, count: Int) {
-  require count >= 0
-
-  claim range_list(0, count).sum(annotator => share_of(sheets, a, b, annotator))
-    == (if b.annotator < count { miss_charge(sheets, b.annotator, a.extent) } else { 0 })
-      + if a.annotator < count { miss_charge(sheets, a.annotator, b.extent) } else { 0 }
 }

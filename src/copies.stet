@@ -1,12 +1,14 @@
 // Groups identical annotations without a search, so that their agreement doesn't depend on it.
 
+part proofs/copies
+
 import ./charges { boundary_charge, can_share, label_charge, seen_by }
 import ./costs { Weights }
 import ./fairness { is_uncontested }
 import ./groups { Group, Member, are_planned, span_of }
 import ./search { Plan }
 import ./stretches { region_is_whole }
-import ./studies { Annotator, Mark, Span, Study, are_sound, is_kept_in }
+import ./studies { Annotator, Mark, Sheet, Span, Study, are_sound, is_kept_in }
 
 // Whether everyone has the same spans, in any order. What else they reviewed may differ.
 pub spec fn are_identical(annotators: [Annotator]) -> Bool {
@@ -103,26 +105,6 @@ spec fn comes_before(a: Span, b: Span) -> Bool {
     or (a.start == b.start and (a.end < b.end or (a.end == b.end and a.label < b.label)))
 }
 
-// The same spans have just one order.
-proof fn one_order(spans: [Span], order: [Size], others: [Span], other_order: [Size]) {
-  require is_order_of(order, spans), is_order_of(other_order, others)
-
-  claim if is_permutation(spans, others) { in_order(spans, order) == in_order(others, other_order) }
-
-  only_reorders(others, other_order)
-  if is_permutation(spans, others) {
-    permutation_sorted(in_order(spans, order), in_order(others, other_order), comes_before)
-  }
-}
-
-proof fn only_reorders(spans: [Span], order: [Size]) {
-  require is_permutation(order, range_list(0, spans.size))
-
-  claim is_permutation(in_order(spans, order), spans)
-
-  prove range_list(0, spans.size).map(index => span_at(spans, index)) == spans
-}
-
 // Whether each of the common spans is the rank of just one span, which equals it.
 spec fn are_ranks(ranks: [Size], spans: [Span], common: [Span]) -> Bool {
   ranks.size == spans.size
@@ -154,54 +136,4 @@ pub spec fn joins_copies(plan: Plan, annotators: [Annotator]) -> Bool {
         }
       }
     }
-}
-
-pub proof fn plan_is_fair(plan: Plan, study: Study, annotators: [Annotator], weights: Weights) {
-  require study.is_of(annotators), are_sound(study.sheets), joins_copies(plan, annotators)
-
-  claim plan.covers(study.sheets), plan.is_fair(study.sheets, weights)
-
-  sheets = study.sheets
-
-  prove every a: Mark {
-    every b: Mark {
-      if is_kept_in(sheets, a)
-          and is_kept_in(sheets, b)
-          and a != b
-          and plan.number_of(a) == plan.number_of(b) {
-        can_share(sheets, weights, a, b)
-      }
-    }
-  } by {
-    copies_can_share(sheets, weights, a, b)
-  }
-}
-
-proof fn copies_can_share(sheets: [studies.Sheet], weights: Weights, a: Mark, b: Mark) {
-  require are_sound(sheets), is_kept_in(sheets, a), is_kept_in(sheets, b)
-  require a.annotator != b.annotator, a.extent == b.extent, a.label == b.label
-
-  claim can_share(sheets, weights, a, b)
-
-  region_is_whole(sheets[a.annotator].coverage, a.region)
-}
-
-pub proof fn nothing_is_contested(groups: [Group], plan: Plan, annotators: [Annotator]) {
-  require joins_copies(plan, annotators), are_planned(groups, plan)
-
-  claim every group in groups { is_uncontested(group, annotators) }
-
-  prove every number, group in groups {
-    every member in group.members {
-      every annotator in 0..annotators.size {
-        any peer in group.members {
-          peer.annotator == annotator and span_of(annotators, peer) == span_of(annotators, member)
-        }
-      }
-    }
-  } by {
-    if plan.group_of[annotator].find_where(own => own == number) is some(index) {
-      prove group.members.has(Member { annotator, index })
-    }
-  }
 }

@@ -119,6 +119,9 @@ fn read_sheet(length: Int, labels: [Text], at: Size, annotator: Annotator) -> Sh
     // Either the span or the regions are wrong, and a guess at which would change the score.
     region = coverage.find_region(extent) else fail :unreviewed_span(annotator.name, index)
     label = labels.partition_point(other => other < span.label)
+
+    // This step makes the proof much quicker.
+    prove labels.find(span.label) == label
     marks.push(Mark { annotator: at, index, extent, region: coverage.regions[region], label })
   }
 
