@@ -49,17 +49,18 @@ data Column { price: Int = 0, holder: Size? = none }
 
 // A row's giving up what it has for an offer, or for nothing. The loss is that of the whole chain
 // of moves that leads here from the row that's being admitted.
-data Move {
-  row: Size,
-  offer: Offer?,
-  loss: Int,
-  ends_chain: Bool,
-  evictions_before: ProofOnly<Int>,
-}
+data Move { row: Size, offer: Offer?, loss: Int, evictions_before: ProofOnly<Int> }
 
 // Of two equal moves, one that ends the chain comes first, which keeps the search short.
-fn is_better(a: Move, b: Move) -> Bool {
-  a.loss < b.loss or (a.loss == b.loss and a.ends_chain and not b.ends_chain)
+fn Market.is_better(self, a: Move, b: Move) -> Bool {
+  a.loss < b.loss or (a.loss == b.loss and @ends_chain(a) and not @ends_chain(b))
+}
+
+// A queued move's column is proved to exist, but nothing tells the prover that a heap compares only
+// its own items. Keeping this answer in the move made dense spans a quarter slower.
+fn Market.ends_chain(self, move: Move) -> Bool {
+  offer = move.offer else return true
+  @columns.get(offer.column)?.holder is none
 }
 
 fn Market.evicted_by(self, move: Move) -> Size? { @columns[(try move.offer).column].holder }
@@ -77,7 +78,7 @@ fn Market.admit(edit self, offers: [List<Offer>], new_row: Size) {
     invariant every move in queue.items() { follows(move, evictions, offers, new_row) }
     invariant @are_evictions(evictions, offers, new_row)
 
-    move = queue.pop(is_better) else panic("a row can always take nothing")
+    move = queue.pop((a, b) => @is_better(a, b)) else panic("a row can always take nothing")
     evicted =
       @evicted_by(move) else return @apply(move, evictions, proof_only(offers), proof_only(new_row))
     if evictions.has(evicted) { continue }
@@ -113,14 +114,13 @@ fn Market.queue_moves(
         and if move.offer is some(offer) { offers.has(offer) })
   }
 
-  queue.push(Move { row, offer: none, loss, ends_chain: true, evictions_before }, is_better)
+  queue.push(Move { row, offer: none, loss, evictions_before }, (a, b) => @is_better(a, b))
   for offer in offers {
     profit = totals.subtract(offer.gain, @columns[offer.column].price)
     if profit > 0 {
-      ends_chain = @columns[offer.column].holder is none
       queue.push(
-        Move { row, offer, loss: totals.subtract(loss, profit), ends_chain, evictions_before },
-        is_better,
+        Move { row, offer, loss: totals.subtract(loss, profit), evictions_before },
+        (a, b) => @is_better(a, b),
       )
     }
   }
