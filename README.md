@@ -84,16 +84,28 @@ The two spans are first cut down to where both people were looking. If the perce
 **Speed.** On one core, three people's 100,000 spans take about 0.2 s to align, and 2 to 5 s with 30 trials. Twenty people's 10,000 take about 2 s with the trials. Spans that all overlap each other are far slower: 1,500 of them take 5 s for each trial. bench/main.stet times these.
 
 ## What's proved
-Of every alignment that `align` returns:
-- Every span is in exactly one group, and the groups hold nothing else.
-- A combined span appears only with the required support, and its supporters are just those of its group who chose its label. Counting the reviewers outside the group is only tested.
-- Nobody is said to have missed a place that they never reviewed.
-- The disputes come worst first. That none is left out is only tested.
+Of `align`, for every input and all options:
+- **Input.** It accepts all sound input, and refuses the rest. Which `Problem` it names is only tested.
+- **Groups.** Every span is in exactly one group, and no group is empty or holds anything else. No group holds two spans from the same annotator, or two whose percentage reaches 100. Two spans that can't be compared, since one lies outside the reviewed region that holds the other, have no percentage and may share a group.
+- **Identical annotations** have zero disagreement and no disputes. They're identical if everyone has the same spans, in any order, whatever else each reviewed. Those are grouped by sorting, so this says nothing about the search.
+- **Costs.** The disagreement is exactly what its groups cost by the formula above, rounded up as src/charges.stet says. Its rate is from 0 to 1.
+- **Unreviewed regions.** Someone with no span in a group is charged only for the share of its spans that they reviewed, and `missed_by` names just those who reviewed some. A group isn't disputed if everyone who reviewed any position of it has that position in their span there, under one label. If all the groups are like that, the disagreement is zero. This is about the groups that were returned, and NOTES.md has two ways in which a gap can lead to worse ones.
+- **Combined spans.** A group is combined, once, if it has the required support, and otherwise isn't. The supporters are just those of the group who chose the span's label, and no other label has more. The reviewers are the group's members and everyone else who reviewed more than half of the span. Each edge is one that a supporter chose, and is their median. Where a supporter's review stopped at their edge, it may lie further out. Which edge that gives, and which of two tied labels wins, is only tested.
+- **Disputes.** Each group that costs anything is listed once, with its cost and its place, and the worst come first.
 
-Of two steps inside it:
-- A group costs nothing if everyone has a span in it, with the same edges and label. That the search finds those groups for identical annotations is only tested.
-- A shifted span keeps its length, and stays on its wheel.
+Of `compare`, whatever numbers `random_below` returns:
+- Its alignment is the one that `align` returns.
+- It accepts all sound input, if those numbers are in range.
+- It runs as many trials as were asked for, and a shifted span keeps its length and label, and stays in the reviewed region that it was in.
+- The score is 1 − the real rate / `by_chance`'s rate. It's finite, at most 1, and 1 for identical annotations. It's none just when the real ceiling or the cost by chance is zero.
 
-**Checked on every call,** with a panic if the search were ever wrong: no group holds two spans from the same annotator, or two that cost too much together.
+**Neither call panics,** unless a total of costs overflows 64 bits, which takes some nine million million misses, or there are more than 2³² spans. That leaves out a panic in your `random_below`, and running out of memory or stack. The one recursion is at most about 64 calls deep, which isn't proved. Nor is it proved that the search ends, and the other proofs are about calls that do. They all take the claims of Stet's libraries on trust.
 
-**Only tested:** the costs and that the grouping is the cheapest, against a slow model that tries every grouping; that what's marked where nobody else looked changes neither the disagreement nor the score; the combined edges; and the score.
+**Only tested,** against a slow model that tries every grouping:
+- that the grouping is the cheapest when `is_lowest` says so
+- that `by_chance` adds up the trials, with each span moved to where its random number says
+
+**Only tested,** on examples and generated input:
+- that people who agree on all that they saw have no dispute, given enough `effort` and no span that runs across a gap
+- that what's marked where nobody else looked changes neither the disagreement nor the score
+- the order of the groups and of equally severe disputes, and a dispute's `topic()` and `severity()`

@@ -52,13 +52,17 @@ fn shifted_sheet(sheet: Sheet, common: Coverage, random_below: fn(Int) -> Int) -
     offsets[wheel] = offset
   }
 
-  marks = sheet.marks.map(mark => {
-    wheel = wheel_of(mark, common) else return mark
-    offset = offsets.get(wheel) else panic("each wheel has an offset")
-    Mark { ..mark, extent: turned(mark.extent, wheel, offset) }
-  })
-
+  marks = sheet.marks.map(mark => shifted_mark(mark, common, offsets))
   Sheet { coverage: sheet.coverage, marks }
+}
+
+fn shifted_mark(mark: Mark, common: Coverage, offsets: Map<Extent, Int>) -> Mark {
+  proved require is_within(mark.extent, mark.region)
+  proved require every wheel, offset in offsets { 0 <= offset < wheel.end - wheel.start }
+
+  wheel = wheel_of(mark, common) else return mark
+  offset = offsets.get(wheel) else panic("each wheel has an offset")
+  Mark { ..mark, extent: turned(mark.extent, wheel, offset) }
 }
 
 // Whether each mark has only been moved, and is still inside the region that it was in.

@@ -202,6 +202,8 @@ fn Search.grow(
 }
 
 fn Search.lend_bit(edit self, mark: Size) -> u64 {
+  proved require mark < @bit_of.size
+
   if @bit_of[mark] == 0 {
     if @lent_bits == u64.max_value() { fail TooHard {} }
     @bit_of[mark] = ~@lent_bits & (@lent_bits + 1)

@@ -63,7 +63,11 @@ fn Market.ends_chain(self, move: Move) -> Bool {
   @columns.get(offer.column)?.holder is none
 }
 
-fn Market.evicted_by(self, move: Move) -> Size? { @columns[(try move.offer).column].holder }
+fn Market.evicted_by(self, move: Move) -> Size? {
+  proved require if move.offer is some(offer) { offer.column < @columns.size }
+
+  @columns[(try move.offer).column].holder
+}
 
 // Adds a row, by the cheapest chain of moves in which each row evicts the next.
 fn Market.admit(edit self, offers: [List<Offer>], new_row: Size) {

@@ -5,4 +5,4 @@ pub fn add(a: Int, b: Int) -> Int { a.checked_add(b) else too_large() }
 
 pub fn subtract(a: Int, b: Int) -> Int { a.checked_sub(b) else too_large() }
 
-pub fn too_large() -> never { panic("a total of costs doesn't fit in 64 bits") }
+pub fn too_large() -> never { panic("there are too many spans or trials to count") }

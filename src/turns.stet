@@ -188,6 +188,8 @@ fn Groups.move_hand(edit self, hand: [Size], choices: [Offer?], cluster: ProofOn
 }
 
 fn Groups.empty_group_for(edit self, mark: Size) -> Size {
+  proved require mark < @group_of.size and @group_of[mark] < @members.size
+
   if @members[@group_of[mark]].is_empty() { return @group_of[mark] }
   @members.push([])
   @members.size - 1
