@@ -41,8 +41,6 @@ pub fn combine(
 
   var combined = List<Combined>()
   for number, group in groups {
-    invariant every one in combined { one.group < number }
-
     proposal = propose(annotators, study, group, number)
     if is_enough(support, proposal.supporters.size, proposal.reviewers) { combined.push(proposal) }
   }

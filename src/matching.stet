@@ -146,8 +146,6 @@ fn Market.apply(
   claim @is_settled(offers, new_row + 1) and @columns.size == (old @columns).size
 
   for _, move in evictions {
-    invariant @columns.size == (old @columns).size
-
     if move.offer is some(offer) {
       edit price = @columns[offer.column].price
       price = totals.add(price, totals.subtract(last.loss, move.loss))

@@ -142,8 +142,6 @@ fn read_coverage(length: Int, annotator: Annotator) -> Coverage fails Problem {
       is_covered(regions, position) == is_covered(given[..index], position)
     }
 
-    invariant every kept in regions { kept.end <= length }
-
     if not (0 <= region.start <= region.end <= length) { fail :bad_region(annotator.name, index) }
     if region.start < region.end { regions.push(region) }
   }

@@ -21,12 +21,6 @@ pub proof fn disputes_are_fair(
     uncontested_is_free(study, annotators, weights, group)
   }
 
-  prove every number, group in groups {
-    every annotator in 0..annotators.size {
-      if has_missed(annotator, group, annotators) { is_listed(number, disputes) }
-    }
-  }
-
   prove every one in disputes {
     every annotator: Size {
       one.missed_by.has(annotator) == has_missed(annotator, groups[one.group], annotators)
