@@ -174,6 +174,17 @@ test "of two pieces on either side of a gap in a review, one is left alone" {
   expect align(200, annotators).disagreement.cost == Cost { existence: one_miss }
 }
 
+test "what someone read after a gap, and didn't mark, is disputed" {
+  ann = person("Ann", [span(0, 150)])
+  bo = Annotator { ..person("Bo", [span(0, 50)]), reviewed: [stretch(0, 50), stretch(100, 200)] }
+  alignment = align(200, [ann, bo])
+  expect alignment.disputes.map(one => (one.place, one.topic())) == [(stretch(0, 150), :boundary)]
+
+  // That's just what they'd be charged if the gap were cut out of the text.
+  without_gap = align(150, [person("Ann", [span(0, 100)]), person("Bo", [span(0, 50)])])
+  expect (alignment.disagreement.rate() - without_gap.disagreement.rate()).abs() < 1e-6
+}
+
 test "the alignment says when a cheaper grouping may exist" {
   annotators = [
     person("Ann", [span(0, 10)]),
