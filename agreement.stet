@@ -214,6 +214,12 @@ pub fn align(length: Int, annotators: [Annotator], options: Options = Options {}
     result.disagreement.cost == Cost {}
   }
 
+  // A group is disputed if someone reviewed any position of a span in it, and didn't give that
+  // position the span's label.
+  claim if succeeds {
+    fairness.hide_nothing(result.disputes, result.groups, annotators)
+  }
+
   // The worst disputes come first.
   claim if succeeds { disputes.is_worst_first(result.disputes) }
 

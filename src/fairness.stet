@@ -11,7 +11,9 @@ import ./disputes { Dispute, are_disputes_of, is_listed }
 import ./groups { Group, Member, has_one_span_each, mark_of, marks_in, span_of }
 import ./measures { Disagreement, is_measure_of }
 import ./stretches { holds, is_within, region_is_whole }
-import ./studies { Annotator, Mark, Sheet, Study, are_sound, has_reviewed, reviewed_count }
+import ./studies {
+  Annotator, Mark, Sheet, Study, are_sound, has_left_out, has_reviewed, reviewed_count,
+}
 
 // Whether everyone who reviewed a position that the group covers has it in a span of the group, and
 // under one label. What anybody did or didn't mark elsewhere makes no difference.
@@ -52,4 +54,20 @@ pub spec fn are_fair(disputes: [Dispute], groups: [Group], annotators: [Annotato
         one.missed_by.has(annotator) == has_missed(annotator, groups[one.group], annotators)
       }
     }
+}
+
+// Whether a group goes without a dispute only if nobody left out any position of its spans.
+pub spec fn hide_nothing(disputes: [Dispute], groups: [Group], annotators: [Annotator]) -> Bool {
+  every number, group in groups {
+    is_listed(number, disputes) or is_borne_out(group, annotators)
+  }
+}
+
+spec fn is_borne_out(group: Group, annotators: [Annotator]) -> Bool {
+  every member in group.members {
+    span = span_of(annotators, member)
+    every work in annotators {
+      every position in span.start..span.end { not has_left_out(work, span.label, position) }
+    }
+  }
 }

@@ -159,6 +159,13 @@ pub spec fn has_reviewed(annotator: Annotator, position: Int) -> Bool {
   is_covered(regions, position)
 }
 
+// Whether someone reviewed a position, and has no span there with the label.
+pub spec fn has_left_out(annotator: Annotator, label: Str, position: Int) -> Bool {
+  has_reviewed(annotator, position) and not any span in annotator.spans {
+    span.label == label and span.start <= position < span.end
+  }
+}
+
 // How many of a span's positions someone reviewed.
 pub spec fn reviewed_count(annotator: Annotator, span: Span) -> Int {
   range_list(span.start, span.end).count(position => has_reviewed(annotator, position))
