@@ -75,7 +75,7 @@ Both fail with a `Problem` that says what's wrong, such as a span that's empty, 
 
     boundary_weight × ((start difference + end difference) / sum of both lengths)²  +  label_weight, if the labels differ
 
-The two spans are first cut down to where both people were looking. If the percentage reaches 100, they can't be in one group. The rate is the total cost, divided by what it would be with every span alone.
+The two spans are first cut down to where both people were looking without a break. If one goes on across a gap in the other person's review, each position there that they read and didn't give their span's label adds 1 to the differences, and 1 to the lengths. If the percentage reaches 100, they can't be in one group. The rate is the total cost, divided by what it would be with every span alone.
 
 **Groups.** It looks for the grouping that costs least. It always finds that for two annotators, and nearly always for three or four. Where the search runs out of `effort`, it settles for a quick grouping that still keeps every rule below, and the disagreement's `is_lowest` is false.
 
@@ -91,7 +91,7 @@ Of `align`, for every input and all options:
 - **Costs.** The disagreement is exactly what its groups cost by the formula above, rounded up as src/charges.stet says. Its rate is from 0 to 1.
 - **Unreviewed regions.** Someone with no span in a group is charged only for the share of its spans that they reviewed, and `missed_by` names just those who reviewed some. A group isn't disputed if everyone who reviewed any position of it has that position in their span there, under one label. If all the groups are like that, the disagreement is zero. This is about the groups that were returned, and NOTES.md has two ways in which a gap can lead to worse ones.
 - **Combined spans.** A group is combined, once, if it has the required support, and otherwise isn't. The supporters are just those of the group who chose the span's label, and no other label has more. The reviewers are the group's members and everyone else who reviewed more than half of the span. Each edge is one that a supporter chose, and is their median. Where a supporter's review stopped at their edge, it may lie further out. Which edge that gives, and which of two tied labels wins, is only tested.
-- **Disputes.** Each group that costs anything is listed once, with its cost and its place, and the worst come first.
+- **Disputes.** Each group that costs anything is listed once, with its cost and its place, and the worst come first. If someone reviewed any position of a span, and has no span there with that label, its group is one of them.
 
 Of `compare`, whatever numbers `random_below` returns:
 - Its alignment is the one that `align` returns.

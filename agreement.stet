@@ -230,6 +230,7 @@ pub fn align(length: Int, annotators: [Annotator], options: Options = Options {}
   combined = combining.combine(annotators, study, found, options.support)
   disputed = disputes.find_disputes(study.sheets, weights, found)
   proof fairness.disputes_are_fair(study, annotators, weights, found, disputed)
+  proof fairness.nothing_is_hidden(study, annotators, weights, found, disputed)
   proof fairness.nothing_contested_is_free(study, annotators, weights, found, observed)
   Alignment { groups: found, disagreement: observed, combined, disputes: disputed }
 }

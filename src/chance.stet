@@ -53,7 +53,7 @@ fn shifted_sheet(sheet: Sheet, common: Coverage, random_below: fn(Int) -> Int) -
   }
 
   marks = sheet.marks.map(mark => shifted_mark(mark, common, offsets))
-  Sheet { coverage: sheet.coverage, marks }
+  Sheet.new(sheet.coverage, marks)
 }
 
 fn shifted_mark(mark: Mark, common: Coverage, offsets: Map<Extent, Int>) -> Mark {

@@ -41,6 +41,25 @@ pub spec fn are_comparable(a: Mark, b: Mark) -> Bool {
   view(a, b).start < view(a, b).end and view(b, a).start < view(b, a).end
 }
 
+// How many positions of a mark lie beyond a gap from another mark, and were reviewed by that one's
+// annotator but not given its label.
+pub spec fn unanswered(sheets: [Sheet], mark: Mark, other: Mark) -> Int {
+  claim result >= 0
+
+  sheet = sheets.get(other.annotator) else return 0
+  sheet.count_left_out(other.label, mark.extent.start, min(mark.extent.end, other.region.start))
+    + sheet.count_left_out(other.label, max(mark.extent.start, other.region.end), mark.extent.end)
+}
+
+// How far two marks' edges are off, and the sum of their lengths.
+pub spec fn pair_offset(sheets: [Sheet], a: Mark, b: Mark) -> Int {
+  offset_of(view(a, b), view(b, a)) + unanswered(sheets, a, b) + unanswered(sheets, b, a)
+}
+
+pub spec fn pair_lengths(sheets: [Sheet], a: Mark, b: Mark) -> Int {
+  lengths_of(view(a, b), view(b, a)) + unanswered(sheets, a, b) + unanswered(sheets, b, a)
+}
+
 pub spec fn offset_of(a: Stretch, b: Stretch) -> Int {
   (a.start - b.start).abs() + (a.end - b.end).abs()
 }
@@ -65,7 +84,7 @@ pub spec fn boundary_charge(sheets: [Sheet], weights: Weights, a: Mark, b: Mark)
   claim result >= 0
 
   if not are_comparable(a, b) { return apart_charge(sheets, a, b) }
-  distance = distance_of(offset_of(view(a, b), view(b, a)), lengths_of(view(a, b), view(b, a)))
+  distance = distance_of(pair_offset(sheets, a, b), pair_lengths(sheets, a, b))
   (apart_charge(sheets, a, b) * distance * weights.boundary).ceil_div(100 * one_miss)
 }
 

@@ -4,7 +4,7 @@
 // difference is too small to count.
 
 import ./charges
-import ./stretches { Coverage, Extent, length_of, overlap }
+import ./stretches { Coverage, Extent, Stretch, length_of, overlap }
 import ./studies { Mark, Problem, Sheet }
 import ./totals
 
@@ -131,9 +131,23 @@ pub fn cost_apart(sheets: [Sheet], a: Mark, b: Mark) -> Int {
     + miss_cost(sheets[a.annotator].coverage, b.extent)
 }
 
-// The parts of two marks that lie where the other's annotator was looking, if both have one.
+// The part of each mark that lies in the reviewed region which holds the other, if both have one.
 pub fn shared_view(a: Mark, b: Mark) -> (Extent, Extent)? {
   (try overlap(a.extent, b.region), try overlap(b.extent, a.region))
+}
+
+// How much of a mark lies beyond a gap from another, where that one's annotator read on and didn't
+// carry their mark on.
+fn unanswered(sheets: [Sheet], mark: Mark, other: Mark) -> i128 {
+  proved require other.annotator < sheets.size
+
+  claim result == charges.unanswered(sheets, mark, other)
+  claim 0 <= result <= mark.extent.end - mark.extent.start
+
+  sheet = sheets[other.annotator]
+  before = Stretch { start: mark.extent.start, end: min(mark.extent.end, other.region.start) }
+  after = Stretch { start: max(mark.extent.start, other.region.end), end: mark.extent.end }
+  i128(sheet.left_out(other.label, before)) + sheet.left_out(other.label, after)
 }
 
 // What two marks cost in the same group, or none if that's no cheaper than leaving them apart.
@@ -153,7 +167,12 @@ pub fn pair_cost(sheets: [Sheet], weights: Weights, a: Mark, b: Mark) -> Cost? {
 
   apart = cost_apart(sheets, a, b)
   (a_seen, b_seen) = shared_view(a, b) else return Cost { boundary: apart }
-  distance = try edge_distance(a_seen, b_seen)
+  beyond = unanswered(sheets, a, b) + unanswered(sheets, b, a)
+  offset = beyond + (a_seen.start - b_seen.start).abs() + (a_seen.end - b_seen.end).abs()
+  lengths = beyond + length_of(a_seen) + length_of(b_seen)
+  prove offset == charges.pair_offset(sheets, a, b)
+    and lengths == charges.pair_lengths(sheets, a, b)
+  distance = try edge_distance(offset, lengths)
   boundary = divide_up(i128(apart) * distance * weights.boundary, 100 * one_miss)
   label = divide_up(i128(apart) * weights.between_labels(a.label, b.label), 100)
   if boundary + label >= apart { return none }
@@ -180,22 +199,21 @@ pub fn reach(weights: Weights, extent: Extent) -> i128 {
 
 // How far the edges are off, relative to the two lengths, squared. It's one_miss for extents that
 // just touch, and none for those that no weight would pair.
-fn edge_distance(a: Extent, b: Extent) -> Int? {
-  spec exact = charges.distance_of(charges.offset_of(a, b), charges.lengths_of(a, b))
+fn edge_distance(offset: i128, lengths: i128) -> Int? {
+  proved require 0 <= offset <= 1 << 66, 0 < lengths <= 1 << 66
 
-  claim if a == b { result == 0 }
+  spec exact = charges.distance_of(offset, lengths)
+
+  claim if offset == 0 { result == 0 }
   claim if result is some(distance) {
     distance == exact <= 100 * one_miss
   } else {
     exact >= 100 * one_miss
   }
 
-  offset = i128((a.start - b.start).abs()) + (a.end - b.end).abs()
-  lengths = i128(length_of(a)) + length_of(b)
   proof charges.far_apart(offset, lengths)
   if offset >= widest_offset * lengths { return none }
   ratio = Int(divide_up(offset * one_miss, lengths))
-  prove offset == charges.offset_of(a, b) and lengths == charges.lengths_of(a, b)
   prove exact == (ratio * ratio).ceil_div(one_miss) by {
     unfold charges.distance_of(offset, lengths)
   }

@@ -46,6 +46,33 @@ pub fn crowd(edit rng: random.Rng, people: Size, most_spans: Size) -> List<Annot
   })
 }
 
+// People who skipped many short parts of the text, and mark pieces of the same few passages. They
+// leave some pieces out, and cut some short.
+pub fn patchy_crowd(edit rng: random.Rng, people: Size, most_spans: Size) -> List<Annotator> {
+  passages = List.filled_by(2, _ => {
+    span(rng.below(10), rng.between(12, crowded_length), ["x", "y"][rng.below(2)])
+  })
+
+  List.filled_by(people, at => {
+    var reviewed = List<Stretch>(), spans = List<Span>(), from = 0
+    while from < crowded_length {
+      to = min(from + rng.between(2, 16), crowded_length)
+      reviewed.push(stretch(from, to))
+      for passage in passages {
+        start = max(passage.start, from) + Int(rng.chance(0.2))
+        end = min(passage.end, to) - Int(rng.chance(0.2))
+        if start < end and rng.chance(0.7) { spans.push(span(start, end, passage.label)) }
+      }
+
+      from = to + rng.between(1, 3)
+    }
+
+    rng.shuffle(edit spans)
+    spans.truncate(most_spans)
+    Annotator { name: "person {at}", spans, reviewed }
+  })
+}
+
 pub const even_weights = Weights { boundary: 50, label: 50 }
 
 pub fn clusters_of(annotators: [Annotator]) -> List<Cluster> {

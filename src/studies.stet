@@ -1,6 +1,6 @@
 // What the caller passes in, and the checked form of it that the rest of the package works on.
 
-import ./stretches { Coverage, Extent, Stretch, is_apart, is_covered, is_within }
+import ./stretches { Coverage, Extent, Stretch, holds, is_apart, is_covered, is_within }
 
 // A label on the positions from start up to, but not including, end.
 pub data Span { start: Int, end: Int, label: Text }
@@ -38,7 +38,87 @@ Problem is Shown {
 pub data Mark { annotator: Size, index: Size, extent: Extent, region: Extent, label: Size }
 
 // One annotator's checked work, with a mark for each span, in the caller's order.
-pub data Sheet { coverage: Coverage, marks: List<Mark> }
+pub type Sheet {
+  pub readonly coverage: Coverage,
+  pub readonly marks: List<Mark>,
+  // The positions that have each label.
+  marked: Map<Size, Coverage>,
+}
+  claim every label: Size {
+    every position: Int {
+      (@marked.get(label) is some(own) and own.has(position)) == is_marked(@marks, label, position)
+    }
+  }
+  claim are_covered(@marks, @coverage)
+
+pub fn Sheet.new(take coverage: Coverage, take marks: List<Mark>) -> Sheet {
+  proved require are_covered(marks, coverage)
+
+  claim result.coverage.regions == (old coverage).regions and result.marks == old marks
+
+  var extents = Map<Size, List<Extent>>()
+  for at, mark in marks {
+    invariant every label: Size {
+      every position: Int {
+        (extents.get(label) is some(own) and is_covered(own, position))
+          == is_marked(marks[..at], label, position)
+      }
+    }
+
+    extents.get_or_insert(mark.label, []).push(mark.extent)
+  }
+
+  var marked = Map<Size, Coverage>()
+  for label, own in extents {
+    invariant every done: Size {
+      every position: Int {
+        (marked.get(done) is some(one) and one.has(position))
+          == (not _rest.has(done) and is_marked(marks, done, position))
+      }
+    }
+
+    marked[label] = Coverage.new(own)
+  }
+
+  Sheet { coverage, marks, marked }
+}
+
+// How many of a stretch's positions were reviewed, and not given the label.
+pub fn Sheet.left_out(self, label: Size, stretch: Stretch) -> Int {
+  proved require stretch.start >= 0
+
+  claim result == @count_left_out(label, stretch.start, stretch.end)
+  claim 0 <= result <= max(stretch.end - stretch.start, 0)
+
+  if stretch.start >= stretch.end { return 0 }
+  extent: Extent = stretch
+  proof counts_apart(self, label, extent.start, extent.end)
+  @coverage.seen(extent) - (@marked.get(label)?.seen(extent) else 0)
+}
+
+pub spec fn Sheet.count_left_out(self, label: Size, start: Int, end: Int) -> Int {
+  range_list(start, end).count(position => @has_left_out(label, position))
+}
+
+pub spec fn Sheet.has_left_out(self, label: Size, position: Int) -> Bool {
+  @coverage.has(position) and not is_marked(@marks, label, position)
+}
+
+pub spec fn is_marked(marks: [Mark], label: Size, position: Int) -> Bool {
+  any mark in marks { mark.label == label and holds(mark.extent, position) }
+}
+
+pub spec fn are_covered(marks: [Mark], coverage: Coverage) -> Bool {
+  every mark in marks {
+    is_within(mark.extent, mark.region) and coverage.regions.has(mark.region)
+  }
+}
+
+proof fn counts_apart(sheet: Sheet, label: Size, start: Int, end: Int) {
+  claim sheet.count_left_out(label, start, end)
+    == sheet.coverage.count_between(start, end)
+      - (sheet.marked.get(label)?.count_between(start, end) else 0)
+}
 
 // There is a sheet for each annotator, in the caller's order. The labels are sorted.
 pub data Study { length: Int, sheets: List<Sheet>, labels: List<Text> }
@@ -125,7 +205,7 @@ fn read_sheet(length: Int, labels: [Text], at: Size, annotator: Annotator) -> Sh
     marks.push(Mark { annotator: at, index, extent, region: coverage.regions[region], label })
   }
 
-  Sheet { coverage, marks }
+  Sheet.new(coverage, marks)
 }
 
 fn read_coverage(length: Int, annotator: Annotator) -> Coverage fails Problem {
@@ -255,4 +335,20 @@ pub proof fn counts_reviewed(study: Study, annotators: [Annotator], annotator: I
 
   claim study.sheets[annotator].coverage.count_between(span.start, span.end)
     == reviewed_count(annotators[annotator], span)
+}
+
+// A sheet leaves out what its annotator did.
+pub proof fn leaves_out_alike(
+  study: Study,
+  annotators: [Annotator],
+  annotator: Int,
+  label: Str,
+  number: Size,
+  position: Int,
+) {
+  require study.is_of(annotators), 0 <= annotator < annotators.size
+  require study.labels.find(label) == number, 0 <= position < study.length
+
+  claim study.sheets[annotator].has_left_out(number, position)
+    == has_left_out(annotators[annotator], label, position)
 }

@@ -3,7 +3,12 @@
 
 import agreement { Annotator, Combined, LabelPair, Member, Options, Span, Stretch, Support }
 import random
-import ../src/samples { crowd, crowded_length }
+import ../src/samples { crowd, crowded_length, patchy_crowd }
+
+fn either_crowd(edit rng: random.Rng, people: Size, most_spans: Size) -> List<Annotator> {
+  if rng.chance(0.5) { return patchy_crowd(edit rng, people, most_spans) }
+  crowd(edit rng, people, most_spans)
+}
 
 fn has_seen(annotator: Annotator, position: Int) -> Bool {
   regions = annotator.reviewed else return 0 <= position < crowded_length
@@ -27,6 +32,21 @@ fn as_seen_by(viewer: Annotator, own: Span, span: Span) -> Span {
   Span { ..span, start: max(span.start, from), end: min(span.end, to) }
 }
 
+// How many positions of a span the viewer read after a break, and didn't give their own span's
+// label.
+fn left_out_beyond(viewer: Annotator, own: Span, span: Span) -> Int {
+  near = as_seen_by(viewer, own, span)
+  var count = 0
+  for position in span.start..span.end {
+    is_marked = viewer.spans.any(one => one.label == own.label and one.start <= position < one.end)
+    if has_seen(viewer, position) and not is_marked and not (near.start <= position < near.end) {
+      count += 1
+    }
+  }
+
+  count
+}
+
 data Model { annotators: List<Annotator>, options: Options }
 
 fn Model.span_of(self, member: Member) -> Span { @annotators[member.annotator].spans[member.index] }
@@ -37,8 +57,10 @@ fn Model.charge(self, one: Member, other: Member) -> F64? {
   a = as_seen_by(@annotators[other.annotator], @span_of(other), @span_of(one))
   b = as_seen_by(@annotators[one.annotator], @span_of(one), @span_of(other))
   if a.start >= a.end or b.start >= b.end { return 1.0 }
-  offset = (a.start - b.start).abs() + (a.end - b.end).abs()
-  lengths = a.end - a.start + b.end - b.start
+  beyond = left_out_beyond(@annotators[other.annotator], @span_of(other), @span_of(one))
+    + left_out_beyond(@annotators[one.annotator], @span_of(one), @span_of(other))
+  offset = (a.start - b.start).abs() + (a.end - b.end).abs() + beyond
+  lengths = a.end - a.start + b.end - b.start + beyond
   listed = @options.label_pairs.first_where(pair => {
     (pair.a == a.label and pair.b == b.label) or (pair.a == b.label and pair.b == a.label)
   })
@@ -95,7 +117,7 @@ test "the groups are the cheapest there are, and cost what the model says" (seed
     label_pairs: if rng.chance(0.5) { [] } else { [LabelPair { a: "z", b: "x", weight: 10 }] },
   }
 
-  model = Model { annotators: crowd(edit rng, people, most_spans), options }
+  model = Model { annotators: either_crowd(edit rng, people, most_spans), options }
   alignment = agreement.align(crowded_length, model.annotators, options)
   groups = alignment.groups.map(group => group.members)
   members = groups.flat_map(group => group)
@@ -161,7 +183,11 @@ fn Model.combined(self, number: Size, group: [Member]) -> Combined? {
 test "the combined spans are the model's, with none left out" (seed: u32) {
   var rng = random.new(seed)
   support = [Support.majority, :everyone, :at_least(rng.below(4))][rng.below(3)]
-  model = Model { annotators: crowd(edit rng, rng.between(1, 7), 3), options: Options { support } }
+  model = Model {
+    annotators: either_crowd(edit rng, rng.between(1, 7), 3),
+    options: Options { support },
+  }
+
   alignment = agreement.align(crowded_length, model.annotators, model.options)
   var expected = List<Combined>()
   for number, group in alignment.groups {
@@ -175,7 +201,7 @@ test "each group that the model charges for is a dispute, with its place and abs
   seed: u32,
 ) {
   var rng = random.new(seed)
-  model = Model { annotators: crowd(edit rng, rng.between(1, 5), 3), options: Options {} }
+  model = Model { annotators: either_crowd(edit rng, rng.between(1, 5), 3), options: Options {} }
   alignment = agreement.align(crowded_length, model.annotators)
   for number, group in alignment.groups {
     cost = model.cost([group.members]) else panic("a group holds a pair that costs too much")
@@ -248,7 +274,7 @@ fn Model.cost_and_ceiling(self) -> (F64, F64) {
 test "the score is what the model gets from the same random numbers" (seed: u32) {
   var rng = random.new(seed)
   options = Options { trials: rng.between(1, 3), label_weight: [20, 50][rng.below(2)] }
-  model = Model { annotators: crowd(edit rng, rng.between(2, 3), 2), options }
+  model = Model { annotators: either_crowd(edit rng, rng.between(2, 3), 2), options }
   var same_rng = copy rng
   report = agreement.compare(crowded_length, model.annotators, limit => rng.below(limit), options)
   var chance_cost = 0.0, chance_ceiling = 0.0

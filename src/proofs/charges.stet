@@ -17,8 +17,8 @@ pub proof fn far_apart(offset: Int, lengths: Int) {
 pub proof fn paired_only_under_100(sheets: [Sheet], weights: Weights, a: Mark, b: Mark) {
   require can_share(sheets, weights, a, b), are_comparable(a, b)
 
-  spec offset = offset_of(view(a, b), view(b, a))
-  spec lengths = lengths_of(view(a, b), view(b, a))
+  spec offset = pair_offset(sheets, a, b)
+  spec lengths = pair_lengths(sheets, a, b)
 
   claim weights.boundary * offset * offset
     < (100 - label_weight(weights, a.label, b.label)) * lengths * lengths

@@ -30,6 +30,132 @@ pub proof fn disputes_are_fair(
   }
 }
 
+pub proof fn nothing_is_hidden(
+  study: Study,
+  annotators: [Annotator],
+  weights: Weights,
+  groups: [Group],
+  disputes: [Dispute],
+) {
+  require study.is_of(annotators), are_sound(study.sheets)
+  require every group in groups { group.is_from(annotators) and has_one_span_each(group) }
+  require are_disputes_of(disputes, study.sheets, weights, groups)
+
+  claim hide_nothing(disputes, groups, annotators)
+
+  prove every group in groups {
+    if group_charge(study.sheets, weights, marks_in(study.sheets, group)).total() == 0 {
+      is_borne_out(group, annotators)
+    }
+  } by {
+    free_is_borne_out(study, annotators, weights, group)
+  }
+}
+
+proof fn free_is_borne_out(study: Study, annotators: [Annotator], weights: Weights, group: Group) {
+  require study.is_of(annotators), are_sound(study.sheets), group.is_from(annotators)
+  require group_charge(study.sheets, weights, marks_in(study.sheets, group)).total() == 0
+
+  claim is_borne_out(group, annotators)
+
+  marks = marks_in(study.sheets, group)
+  prove every at, member in group.members {
+    every annotator, work in annotators {
+      every position in span_of(annotators, member).start..span_of(annotators, member).end {
+        not has_left_out(work, span_of(annotators, member).label, position)
+      }
+    }
+  } by {
+    nothing_left_out(study.sheets, weights, marks, at, annotator, position)
+    leaves_out_alike(
+      study,
+      annotators,
+      annotator,
+      span_of(annotators, member).label,
+      marks[at].label,
+      position,
+    )
+  }
+}
+
+proof fn nothing_left_out(
+  sheets: [Sheet],
+  weights: Weights,
+  marks: [Mark],
+  at: Int,
+  annotator: Int,
+  position: Int,
+) {
+  require every mark in marks { is_kept_in(sheets, mark) }
+  require group_charge(sheets, weights, marks).total() == 0
+  require 0 <= at < marks.size, 0 <= annotator < sheets.size, holds(marks[at].extent, position)
+
+  claim not sheets[annotator].has_left_out(marks[at].label, position)
+
+  sheet = sheets[annotator]
+  if marks.find_where(mark => mark.annotator == annotator) is some(peer) {
+    if peer != at {
+      each_pair_is_free(sheets, weights, marks, max(at, peer), min(at, peer))
+      free_pair_agrees(sheets, weights, marks[at], marks[peer], position)
+    }
+  } else {
+    prove existence_charge(sheets, marks) == 0
+    prove range_list(0, sheets.size)[annotator] == annotator
+    prove absence_charge(sheets, marks, annotator) == 0
+    prove miss_charge(sheets, annotator, marks[at].extent) == 0
+    counted(marks[at].extent.start, marks[at].extent.end, position, one => sheet.coverage.has(one))
+  }
+}
+
+proof fn each_pair_is_free(sheets: [Sheet], weights: Weights, marks: [Mark], i: Int, j: Int) {
+  require boundary_charges(sheets, weights, marks) == 0, label_charges(sheets, weights, marks) == 0
+  require 0 <= j < i < marks.size
+
+  claim is_free(sheets, weights, marks[i], marks[j])
+
+  if i < marks.size - 1 {
+    each_pair_is_free(sheets, weights, marks[..marks.size - 1], i, j)
+  }
+}
+
+proof fn free_pair_agrees(sheets: [Sheet], weights: Weights, a: Mark, b: Mark, position: Int) {
+  require is_free(sheets, weights, a, b) or is_free(sheets, weights, b, a)
+  require is_kept_in(sheets, b), holds(a.extent, position)
+
+  claim not sheets[b.annotator].has_left_out(a.label, position)
+
+  sheet = sheets[b.annotator]
+  if sheet.coverage.has(position) {
+    counted(a.extent.start, a.extent.end, position, one => sheet.coverage.has(one))
+    prove seen_by(sheets, b.annotator, a.extent) > 0
+    prove apart_charge(sheets, a, b) > 0
+    prove are_comparable(a, b)
+    prove a.label == b.label
+    prove pair_offset(sheets, a, b) == 0
+    prove unanswered(sheets, a, b) == 0
+    counted(
+      a.extent.start,
+      min(a.extent.end, b.region.start),
+      position,
+      one => sheet.has_left_out(b.label, one),
+    )
+    counted(
+      max(a.extent.start, b.region.end),
+      a.extent.end,
+      position,
+      one => sheet.has_left_out(b.label, one),
+    )
+    prove if holds(b.region, position) { holds(b.extent, position) }
+    prove is_marked(sheet.marks, b.label, position)
+  }
+}
+
+proof fn counted(start: Int, end: Int, position: Int, counts: fn(Int) -> Bool) {
+  claim if start <= position < end and counts(position) { range_list(start, end).count(counts) > 0 }
+
+  if start <= position < end { prove range_list(start, end)[position - start] == position }
+}
+
 pub proof fn nothing_contested_is_free(
   study: Study,
   annotators: [Annotator],
@@ -103,6 +229,7 @@ proof fn uncontested_is_free(
 // Whether b has each position of a that b's annotator reviewed, under the same label.
 spec fn goes_along(sheets: [Sheet], a: Mark, b: Mark) -> Bool {
   sheets.get(b.annotator) is some(sheet)
+    and is_kept_in(sheets, b)
     and is_within(b.extent, b.region)
     and (every position in b.region.start..b.region.end { sheet.coverage.has(position) })
     and every position in a.extent.start..a.extent.end {
@@ -133,6 +260,7 @@ proof fn agreeing_pair_is_free(sheets: [Sheet], weights: Weights, a: Mark, b: Ma
       and sheets[b.annotator].coverage.has(of_a.end - 1)
     prove sheets[a.annotator].coverage.has(of_b.start)
       and sheets[a.annotator].coverage.has(of_b.end - 1)
+    prove unanswered(sheets, a, b) == 0 and unanswered(sheets, b, a) == 0
   } else {
     prove every position in a.extent.start..a.extent.end {
       not sheets[b.annotator].coverage.has(position)
