@@ -239,6 +239,28 @@ test "someone who didn't review most of a span has no vote against it" {
   expect combined_spans([ann, person_within("Bo", 0, 106, [])], support).is_empty()
 }
 
+test "those who stopped early don't decide how far a combined span goes" {
+  stopped = ["Di", "Ed"].map(name => person_within(name, 0, 50, [span(10, 50)]))
+  far = each(199, 200)
+  (short, long) = ([span(10, 60)], [span(10, far)])
+  expect combined_spans([person("Ann", short), person("Bo", long), person("Cy", long)] + stopped)
+    == long
+}
+
+test "nor do they outvote people who read on, and chose to stop" {
+  stopped = ["Di", "Ed"].map(name => person_within(name, 0, 70, [span(10, 70)]))
+  (short, long) = ([span(10, 60)], [span(10, 150)])
+  expect combined_spans([person("Ann", short), person("Bo", short), person("Cy", long)] + stopped)
+    == [span(10, 70)]
+}
+
+test "a combined span doesn't go on over what most of its supporters read after a gap, and left out" {
+  ann = person("Ann", [span(10, 190)])
+  reviewed: List<Stretch> = [stretch(0, 50), stretch(52, 200)]
+  brief = ["Bo", "Cy"].map(name => Annotator { name, spans: [span(10, 50)], reviewed })
+  expect combined_spans([ann] + brief) == [span(10, 52)]
+}
+
 test "identical annotations combine to themselves" (seed: u32) {
   var rng = random.new(seed)
   original = crowd(edit rng, 1, 8)[0]
