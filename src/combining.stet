@@ -6,7 +6,9 @@ import ./edges { typical_extent }
 import ./groups { Group, Member, span_of }
 import ./measures { marks_of }
 import ./stretches { Extent, Stretch, length_of, region_is_whole }
-import ./studies { Annotator, Mark, Span, Study, are_sound, has_reviewed, reviewed_count }
+import ./studies {
+  Annotator, Mark, Span, Study, are_sound, has_left_out, has_reviewed, reviewed_count,
+}
 
 // How many people have to have marked a place, with the same label. Majority and everyone are out
 // of those who reviewed it.
@@ -63,6 +65,7 @@ fn propose(annotators: [Annotator], study: Study, group: Group, number: Size) ->
   claim result.group == number and result.reviewers >= group.members.size
   claim has_commonest_label(result, annotators, group)
   claim has_median_edges(result.span, annotators, result.supporters)
+  claim has_backed_edges(result.span, annotators, result.supporters)
   claim result.reviewers == reviewer_count(result.span, annotators, group)
 
   labels = group.members.map(member => label_of(annotators, member))
@@ -110,6 +113,7 @@ fn typical_span(
 
   claim result.label == label and 0 <= result.start < result.end <= study.length
   claim has_median_edges(result, annotators, supporters)
+  claim has_backed_edges(result, annotators, supporters)
 
   marks = marks_of(study.sheets, Group { members: supporters })
   extent = typical_extent(marks)
@@ -161,6 +165,7 @@ pub spec fn is_proposal(one: Combined, annotators: [Annotator], groups: [Group])
   one.group < groups.size
     and has_commonest_label(one, annotators, groups[one.group])
     and has_median_edges(one.span, annotators, one.supporters)
+    and has_backed_edges(one.span, annotators, one.supporters)
     and one.reviewers == reviewer_count(one.span, annotators, groups[one.group])
 }
 
@@ -202,6 +207,45 @@ spec fn starts_short(span: Span, annotators: [Annotator], member: Member) -> Boo
 spec fn ends_short(span: Span, annotators: [Annotator], member: Member) -> Bool {
   end = span_of(annotators, member).end
   end < span.end and annotators.get(member.annotator) is some(work) and has_reviewed(work, end)
+}
+
+// Whether the span goes just as far each way as its supporters back it.
+spec fn has_backed_edges(span: Span, annotators: [Annotator], supporters: [Member]) -> Bool {
+  opaque
+
+  may_start_at(span.start, annotators, supporters)
+    and not may_start_at(span.start - 1, annotators, supporters)
+    and may_end_at(span.end, annotators, supporters)
+    and not may_end_at(span.end + 1, annotators, supporters)
+}
+
+// Whether someone went that far, and they aren't outnumbered by those who turned it down. Anyone
+// who couldn't tell has no say.
+spec fn may_start_at(start: Int, annotators: [Annotator], supporters: [Member]) -> Bool {
+  supporters.count(member => span_of(annotators, member).start <= start)
+    >= max(1, supporters.count(member => turns_down_start(start, annotators, member)))
+}
+
+spec fn may_end_at(end: Int, annotators: [Annotator], supporters: [Member]) -> Bool {
+  supporters.count(member => span_of(annotators, member).end >= end)
+    >= max(1, supporters.count(member => turns_down_end(end, annotators, member)))
+}
+
+// Whether someone chose to stop short of an edge, or met a gap and left something out beyond it.
+spec fn turns_down_start(start: Int, annotators: [Annotator], member: Member) -> Bool {
+  own = span_of(annotators, member)
+  start < own.start
+    and annotators.get(member.annotator) is some(work)
+    and (has_reviewed(work, own.start - 1)
+      or any position in start..own.start { has_left_out(work, own.label, position) })
+}
+
+spec fn turns_down_end(end: Int, annotators: [Annotator], member: Member) -> Bool {
+  own = span_of(annotators, member)
+  own.end < end
+    and annotators.get(member.annotator) is some(work)
+    and (has_reviewed(work, own.end)
+      or any position in own.end..end { has_left_out(work, own.label, position) })
 }
 
 spec fn reviewer_count(span: Span, annotators: [Annotator], group: Group) -> Int {
