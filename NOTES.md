@@ -23,7 +23,7 @@
 - Two spans can't be compared if one lies wholly outside the reviewed region that holds the other. They neither gain nor lose by sharing a group, and share one only if other spans connect them.
 - Someone outside a group counts as a reviewer of its combined span only if they reviewed more than half of that span.
 - A tie for a combined span's label goes to the one that sorts first. Only `:at_least` can let a tie through.
-- A tie for a combined span's edge goes to the wider span. Someone whose edge is where their review stopped is taken to side with those who went further.
+- A tie for a combined span's edge goes to the wider span. Past a gap in a supporter's review, the edge may be where they read on, or where a later span of theirs ends.
 - Groups are in the order of their starts, and combined spans and equally severe disputes are in the order of their groups. Combined spans may overlap.
 - A tie for a dispute's topic goes to existence, and then to the label.
 - Gaps can make different spans look alike. If the search runs out of `effort` there, it may match the wrong ones, and report a slight dispute between people who agree on all that they saw. `is_lowest` is then false.

@@ -90,7 +90,7 @@ Of `align`, for every input and all options:
 - **Identical annotations** have zero disagreement and no disputes. They're identical if everyone has the same spans, in any order, whatever else each reviewed. Those are grouped by sorting, so this says nothing about the search.
 - **Costs.** The disagreement is exactly what its groups cost by the formula above, rounded up as src/charges.stet says. Its rate is from 0 to 1.
 - **Unreviewed regions.** Someone with no span in a group is charged only for the share of its spans that they reviewed, and `missed_by` names just those who reviewed some. A group isn't disputed if everyone who reviewed any position of it has that position in their span there, under one label. If all the groups are like that, the disagreement is zero. This is about the groups that were returned, and NOTES.md has two ways in which a gap can lead to worse ones.
-- **Combined spans.** A group is combined, once, if it has the required support, and otherwise isn't. The supporters are just those of the group who chose the span's label, and no other label has more. The reviewers are the group's members and everyone else who reviewed more than half of the span. Each edge is one that a supporter chose, and is their median. Where a supporter's review stopped at their edge, it may lie further out. Which edge that gives, and which of two tied labels wins, is only tested.
+- **Combined spans.** A group is combined, once, if it has the required support, and otherwise isn't. The supporters are just those of the group who chose the span's label, and no other label has more. The reviewers are the group's members and everyone else who reviewed more than half of the span. Each edge goes just as far as the supporters who went that far aren't outnumbered by those who stopped short, which is their median. Someone whose span meets a gap in their review has no say beyond it, up to the next position that they read and didn't give the label. Which of two tied labels wins is only tested.
 - **Disputes.** Each group that costs anything is listed once, with its cost and its place, and the worst come first. If someone reviewed any position of a span, and has no span there with that label, its group is one of them.
 
 Of `compare`, whatever numbers `random_below` returns:

@@ -270,15 +270,36 @@ test "identical annotations combine to themselves" (seed: u32) {
 
 fn in_order(spans: [Span]) -> List<Span> { spans.sorted_by(one => (one.start, one.end, one.label)) }
 
+// The ends that someone can be taken to have chosen. If a span stops at a gap, those include where
+// they read on, and the ends of their later spans with that label.
+fn ends_of(work: Annotator, own: Span) -> List<Int> {
+  [before, after] = (work.reviewed else []) else panic("a crowd's people have two regions")
+  if own.end != before.end or before.end == after.start { return [own.end] }
+  later = work.spans.filter(one => one.label == own.label and one.start >= after.start)
+  [own.end, after.start] + later.map(one => one.end)
+}
+
+fn starts_of(work: Annotator, own: Span) -> List<Int> {
+  [before, after] = (work.reviewed else []) else panic("a crowd's people have two regions")
+  if own.start != after.start or before.end == after.start { return [own.start] }
+  earlier = work.spans.filter(one => one.label == own.label and one.end <= before.end)
+  [own.start, before.end] + earlier.map(one => one.start)
+}
+
 test "a combined span's edges are ones that its supporters chose" (seed: u32) {
   var rng = random.new(seed)
   annotators = crowd(edit rng, 6, 4)
   alignment = align(crowded_length, annotators, Options { support: :at_least(1) })
   expect alignment.combined.size == alignment.groups.size
   for one in alignment.combined {
-    spans = one.supporters.map(member => annotators[member.annotator].spans[member.index])
-    expect spans.any(own => own.start == one.span.start)
-      and spans.any(own => own.end == one.span.end)
+    var starts = List<Int>(), ends = List<Int>()
+    for Member { annotator, index } in one.supporters {
+      work = annotators[annotator]
+      starts += starts_of(work, work.spans[index])
+      ends += ends_of(work, work.spans[index])
+    }
+
+    expect starts.has(one.span.start) and ends.has(one.span.end)
   }
 }
 

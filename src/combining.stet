@@ -2,12 +2,13 @@
 
 part proofs/combining
 
-import ./edges { typical_extent }
-import ./groups { Group, Member, span_of }
-import ./measures { marks_of }
-import ./stretches { Extent, Stretch, length_of, region_is_whole }
+import ./edges { Opinion, is_typical, opinion_of, typical_extent }
+import ./groups { Group, Member, mark_of, span_of }
+import ./measures { hull, marks_of }
+import ./stretches { Extent, Stretch, is_within, length_of, region_is_whole }
 import ./studies {
-  Annotator, Mark, Span, Study, are_sound, has_left_out, has_reviewed, reviewed_count,
+  Annotator, Mark, Span, Study, are_sound, has_left_out, has_reviewed, leaves_out_alike,
+  reviewed_count,
 }
 
 // How many people have to have marked a place, with the same label. Majority and everyone are out
@@ -64,7 +65,6 @@ fn propose(annotators: [Annotator], study: Study, group: Group, number: Size) ->
 
   claim result.group == number and result.reviewers >= group.members.size
   claim has_commonest_label(result, annotators, group)
-  claim has_median_edges(result.span, annotators, result.supporters)
   claim has_backed_edges(result.span, annotators, result.supporters)
   claim result.reviewers == reviewer_count(result.span, annotators, group)
 
@@ -112,17 +112,20 @@ fn typical_span(
   proved require supporters.size > 0, Group { members: supporters }.is_from(annotators)
 
   claim result.label == label and 0 <= result.start < result.end <= study.length
-  claim has_median_edges(result, annotators, supporters)
   claim has_backed_edges(result, annotators, supporters)
 
   marks = marks_of(study.sheets, Group { members: supporters })
-  extent = typical_extent(marks)
+  bounds = hull(marks)
+  opinions = marks.map(mark => opinion_of(study.sheets[mark.annotator], mark, bounds))
+  extent = typical_extent(opinions)
   span = Span { start: extent.start, end: extent.end, label }
-  prove every at, member in supporters { has_edges_of(marks[at], span, annotators, member) } by {
-    region_is_whole(study.sheets[member.annotator].coverage, marks[at].region)
+  prove every at, member in supporters {
+    is_opinion_of(opinions[at], bounds, annotators, member)
+  } by {
+    opinion_is_faithful(study, annotators, member, bounds, opinions[at])
   }
 
-  proof edges_count_alike(span, annotators, supporters, marks)
+  proof edges_are_backed(span, bounds, annotators, supporters, opinions)
   span
 }
 
@@ -164,7 +167,6 @@ pub spec fn has_support(one: Combined, support: Support) -> Bool {
 pub spec fn is_proposal(one: Combined, annotators: [Annotator], groups: [Group]) -> Bool {
   one.group < groups.size
     and has_commonest_label(one, annotators, groups[one.group])
-    and has_median_edges(one.span, annotators, one.supporters)
     and has_backed_edges(one.span, annotators, one.supporters)
     and one.reviewers == reviewer_count(one.span, annotators, groups[one.group])
 }
@@ -181,39 +183,12 @@ spec fn has_commonest_label(one: Combined, annotators: [Annotator], group: Group
     }
 }
 
-// Whether each edge is one that a supporter chose, most of them went no further, and at most half
-// stopped short of it when they could have gone on.
-spec fn has_median_edges(span: Span, annotators: [Annotator], supporters: [Member]) -> Bool {
-  opaque
-
-  span.start < span.end
-    and (any member in supporters { span_of(annotators, member).start == span.start })
-    and (any member in supporters { span_of(annotators, member).end == span.end })
-    and 2 * supporters.count(member => span_of(annotators, member).start >= span.start)
-      > supporters.size
-    and 2 * supporters.count(member => span_of(annotators, member).end <= span.end)
-      > supporters.size
-    and 2 * supporters.count(member => starts_short(span, annotators, member)) <= supporters.size
-    and 2 * supporters.count(member => ends_short(span, annotators, member)) <= supporters.size
-}
-
-spec fn starts_short(span: Span, annotators: [Annotator], member: Member) -> Bool {
-  start = span_of(annotators, member).start
-  span.start < start
-    and annotators.get(member.annotator) is some(work)
-    and has_reviewed(work, start - 1)
-}
-
-spec fn ends_short(span: Span, annotators: [Annotator], member: Member) -> Bool {
-  end = span_of(annotators, member).end
-  end < span.end and annotators.get(member.annotator) is some(work) and has_reviewed(work, end)
-}
-
 // Whether the span goes just as far each way as its supporters back it.
 spec fn has_backed_edges(span: Span, annotators: [Annotator], supporters: [Member]) -> Bool {
   opaque
 
-  may_start_at(span.start, annotators, supporters)
+  span.start < span.end
+    and may_start_at(span.start, annotators, supporters)
     and not may_start_at(span.start - 1, annotators, supporters)
     and may_end_at(span.end, annotators, supporters)
     and not may_end_at(span.end + 1, annotators, supporters)

@@ -3,8 +3,8 @@
 import ./charges { absence_charge, group_charge }
 import ./costs { Cost, Weights, one_miss }
 import ./groups { Group, is_allowed, marks_in }
-import ./measures { absence_cost, group_cost, marks_of }
-import ./stretches { Extent, Stretch, is_within }
+import ./measures { absence_cost, group_cost, hull, is_hull, marks_of }
+import ./stretches { Stretch }
 import ./studies { Mark, Sheet, are_sound }
 import ./totals
 
@@ -67,21 +67,6 @@ fn worst_first(take disputes: List<Dispute>) -> List<Dispute> {
   disputes
 }
 
-fn hull(marks: [Mark]) -> Extent {
-  proved require marks.size > 0
-
-  claim never panics
-  claim is_hull(result, marks)
-
-  var start = marks[0].extent.start, end = marks[0].extent.end
-  for mark in marks {
-    start = min(start, mark.extent.start)
-    end = max(end, mark.extent.end)
-  }
-
-  Stretch { start, end }
-}
-
 fn absentees(sheets: [Sheet], marks: [Mark]) -> List<Size> {
   claim every annotator in result {
     annotator < sheets.size
@@ -129,12 +114,6 @@ pub spec fn is_dispute_of(
     and sum_of(one.cost) > 0
     and is_hull(one.place, marks)
     and are_absentees(one.missed_by, sheets, marks)
-}
-
-spec fn is_hull(place: Stretch, marks: [Mark]) -> Bool {
-  (every mark in marks { is_within(mark.extent, place) })
-    and (any mark in marks { mark.extent.start == place.start })
-    and any mark in marks { mark.extent.end == place.end }
 }
 
 spec fn are_absentees(absent: [Size], sheets: [Sheet], marks: [Mark]) -> Bool {

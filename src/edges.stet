@@ -1,55 +1,133 @@
 // Chooses the edges of a combined span.
 
-import ./stretches { Extent, Stretch }
-import ./studies { Mark }
+import ./stretches { Extent, Stretch, is_within }
+import ./studies { Mark, Sheet }
 
-// The median start and the median end. Between two middle values it takes the outer one, so that
-// each edge is one that somebody chose, and doesn't fall inside a word.
-pub fn typical_extent(marks: [Mark]) -> Extent {
-  require not marks.is_empty()
+// What someone marked, and the widest extent that they might have meant. The two differ only on a
+// side where the mark meets a gap in their review.
+pub data Opinion { marked: Extent, widest: Extent }
 
-  claim any mark in marks { mark.extent.start == result.start }
-  claim any mark in marks { mark.extent.end == result.end }
-  claim 2 * marks.count(mark => mark.extent.start >= result.start) > marks.size
-  claim 2 * marks.count(mark => mark.extent.end <= result.end) > marks.size
-  claim 2 * marks.count(mark => max(result.start, mark.region.start) < mark.extent.start)
-    <= marks.size
-  claim 2 * marks.count(mark => mark.extent.end < min(result.end, mark.region.end)) <= marks.size
+// Where a mark meets a gap, it may go on up to the next position that its annotator left out.
+pub fn opinion_of(sheet: Sheet, mark: Mark, bounds: Extent) -> Opinion {
+  proved require is_within(mark.extent, bounds)
 
-  starts = marks.map(mark => Edge { at: -mark.extent.start, limit: -mark.region.start })
-  ends = marks.map(mark => Edge { at: mark.extent.end, limit: mark.region.end })
+  claim result.is_of(sheet, mark, bounds)
+
+  Stretch { start, end } = mark.extent
+  widest = Stretch {
+    start: if mark.region.start < start {
+      start
+    } else {
+      go_back(sheet, mark.label, start, bounds.start)
+    },
+    end: if end < mark.region.end { end } else { go_on(sheet, mark.label, end, bounds.end) },
+  }
+
+  Opinion { marked: mark.extent, widest }
+}
+
+pub spec fn Opinion.is_of(self, sheet: Sheet, mark: Mark, bounds: Extent) -> Bool {
+  Stretch { start, end } = mark.extent
+  @marked == mark.extent
+    and is_within(@marked, @widest)
+    and is_within(@widest, bounds)
+    and (every edge in bounds.start..start {
+      (edge < @widest.start)
+        == (mark.region.start < start or sheet.leaves_out_any(mark.label, edge, start))
+    })
+    and every edge in end + 1..=bounds.end {
+      (@widest.end < edge) == (end < mark.region.end or sheet.leaves_out_any(mark.label, end, edge))
+    }
+}
+
+// How far a start can move toward a limit without taking in a position that was left out.
+fn go_back(sheet: Sheet, label: Size, start: Int, limit: Int) -> Int {
+  proved require 0 <= limit <= start
+
+  claim limit <= result <= start and not sheet.leaves_out_any(label, result, start)
+  claim result == limit or sheet.leaves_out_any(label, result - 1, start)
+
+  var near = start, far = limit
+  while far < near {
+    invariant limit <= far <= near <= start and not sheet.leaves_out_any(label, near, start)
+    invariant far == limit or sheet.leaves_out_any(label, far - 1, start)
+
+    middle = far + (near - far) / 2
+    if sheet.left_out(label, Stretch { start: middle, end: start }) == 0 {
+      near = middle
+    } else {
+      far = middle + 1
+    }
+  }
+
+  near
+}
+
+// The same for an end.
+fn go_on(sheet: Sheet, label: Size, end: Int, limit: Int) -> Int {
+  proved require 0 <= end <= limit
+
+  claim end <= result <= limit and not sheet.leaves_out_any(label, end, result)
+  claim result == limit or sheet.leaves_out_any(label, end, result + 1)
+
+  var near = end, far = limit
+  while near < far {
+    invariant end <= near <= far <= limit and not sheet.leaves_out_any(label, end, near)
+    invariant far == limit or sheet.leaves_out_any(label, end, far + 1)
+
+    middle = far - (far - near) / 2
+    if sheet.left_out(label, Stretch { start: end, end: middle }) == 0 {
+      near = middle
+    } else {
+      far = middle - 1
+    }
+  }
+
+  near
+}
+
+// The median start and the median end. Everyone has two votes, for what they marked and the widest
+// that they might have meant. Between those, the votes cancel out.
+pub fn typical_extent(opinions: [Opinion]) -> Extent {
+  proved require opinions.size > 0, every one in opinions { is_within(one.marked, one.widest) }
+
+  claim any one in opinions { one.widest.start <= result.start }
+  claim any one in opinions { result.end <= one.widest.end }
+  claim is_typical(result, opinions)
+
+  starts = opinions.map(one => Edge { at: -one.marked.start, limit: -one.widest.start })
+  ends = opinions.map(one => Edge { at: one.marked.end, limit: one.widest.end })
   Stretch { start: -typical_edge(starts), end: typical_edge(ends) }
 }
 
-// A position, counted so that higher is further out, and how far its annotator was able to go.
-data Edge { at: Int, limit: Int }
-
-fn typical_edge(edges: [Edge]) -> Int {
-  proved require edges.size > 0
-
-  claim any edge in edges { edge.at == result }
-  claim 2 * edges.count(edge => edge.at <= result) > edges.size
-  claim 2 * edges.count(edge => edge.at < min(result, edge.limit)) <= edges.size
-
-  chosen = edges.filter(edge => edge.at < edge.limit).map(edge => edge.at)
-  outermost = edges.map(edge => edge.at).max() else panic("there is an edge")
-  votes = edges.map(edge => vote(edge, chosen, outermost))
-  median = upper_median(votes)
-  proof votes_bound_edges(edges, votes, median)
-  median
+// Whether as many went as far as each edge as turned it down, and fewer one position further out.
+pub spec fn is_typical(extent: Stretch, opinions: [Opinion]) -> Bool {
+  Stretch { start, end } = extent
+  opinions.count(one => one.marked.start <= start)
+      >= opinions.count(one => start < one.widest.start)
+    and opinions.count(one => one.marked.start <= start - 1)
+      < opinions.count(one => start - 1 < one.widest.start)
+    and opinions.count(one => one.marked.end >= end) >= opinions.count(one => one.widest.end < end)
+    and opinions.count(one => one.marked.end >= end + 1)
+      < opinions.count(one => one.widest.end < end + 1)
 }
 
-// Someone whose review stopped at their edge is taken to side with those who went further.
-fn vote(edge: Edge, chosen: [Int], outermost: Int) -> Int {
-  claim if edge.at < edge.limit {
-    result == edge.at
-  } else {
-    result == outermost or (chosen.has(result) and result > edge.at)
-  }
+// A position, counted so that higher is further out, and how far out it might have been meant.
+data Edge { at: Int, limit: Int }
 
-  if edge.at < edge.limit { return edge.at }
-  further = chosen.filter(at => at > edge.at)
-  if further.is_empty() { outermost } else { upper_median(further) }
+// Of the two middle votes it takes the outer one, so that a tie goes to the wider span.
+fn typical_edge(edges: [Edge]) -> Int {
+  proved require edges.size > 0, every edge in edges { edge.at <= edge.limit }
+
+  claim any edge in edges { edge.at == result or edge.limit == result }
+  claim 2 * edges.count(edge => edge.at <= result) > edges.size
+  claim edges.count(edge => edge.at >= result) >= edges.count(edge => edge.limit < result)
+  claim edges.count(edge => edge.at > result) < edges.count(edge => edge.limit <= result)
+
+  votes = edges.map(edge => edge.at) + edges.map(edge => edge.limit)
+  median = upper_median(votes)
+  proof votes_add_up(edges, votes, median)
+  median
 }
 
 fn upper_median(values: [Int]) -> Int {
@@ -62,11 +140,15 @@ fn upper_median(values: [Int]) -> Int {
   values.sorted()[values.size / 2]
 }
 
-proof fn votes_bound_edges(edges: [Edge], votes: [Int], median: Int) {
-  require votes.size == edges.size
-  require every at, edge in edges { votes[at] == edge.at or (edge.limit <= edge.at < votes[at]) }
+proof fn votes_add_up(edges: [Edge], votes: [Int], median: Int) {
+  require votes == edges.map(edge => edge.at) + edges.map(edge => edge.limit)
+  require every edge in edges { edge.at <= edge.limit }
 
-  claim votes.count(value => value <= median) <= edges.count(edge => edge.at <= median)
-  claim edges.count(edge => edge.at < min(median, edge.limit))
-    <= votes.count(value => value < median)
+  claim votes.count(value => value <= median)
+    == edges.count(edge => edge.at <= median) + edges.count(edge => edge.limit <= median)
+  claim votes.count(value => value < median)
+    == edges.count(edge => edge.at < median) + edges.count(edge => edge.limit < median)
+  claim edges.count(edge => edge.at < median) + edges.count(edge => edge.at >= median) == edges.size
+  claim edges.count(edge => edge.at <= median) + edges.count(edge => edge.at > median) == edges.size
+  claim edges.count(edge => edge.limit <= median) <= edges.count(edge => edge.at <= median)
 }

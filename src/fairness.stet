@@ -11,7 +11,7 @@ import ./costs { Cost, Weights }
 import ./disputes { Dispute, are_disputes_of, is_listed }
 import ./groups { Group, Member, has_one_span_each, mark_of, marks_in, span_of }
 import ./measures { Disagreement, is_measure_of }
-import ./stretches { holds, is_within, region_is_whole }
+import ./stretches { counted, holds, is_within, region_is_whole }
 import ./studies {
   Annotator, Mark, Sheet, Study, are_sound, is_kept_in, is_marked, leaves_out_alike, has_left_out,
   has_reviewed, reviewed_count,

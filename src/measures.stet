@@ -6,6 +6,7 @@ import ./charges {
 }
 import ./costs { Cost, Weights, miss_cost }
 import ./groups { Group, is_allowed, marks_in }
+import ./stretches { Extent, Stretch, is_within }
 import ./studies { Mark, Sheet, are_sound }
 import ./totals
 
@@ -119,6 +120,28 @@ pub fn marks_of(sheets: [Sheet], group: Group) -> List<Mark> {
   claim result == marks_in(sheets, group)
 
   group.members.map(member => sheets[member.annotator].marks[member.index])
+}
+
+// From the earliest start to the latest end.
+pub fn hull(marks: [Mark]) -> Extent {
+  proved require marks.size > 0
+
+  claim never panics
+  claim is_hull(result, marks)
+
+  var start = marks[0].extent.start, end = marks[0].extent.end
+  for mark in marks {
+    start = min(start, mark.extent.start)
+    end = max(end, mark.extent.end)
+  }
+
+  Stretch { start, end }
+}
+
+pub spec fn is_hull(place: Stretch, marks: [Mark]) -> Bool {
+  (every mark in marks { is_within(mark.extent, place) })
+    and (any mark in marks { mark.extent.start == place.start })
+    and any mark in marks { mark.extent.end == place.end }
 }
 
 // Every two marks of a group are compared, and everyone who's absent from it is charged for what

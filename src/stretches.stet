@@ -102,6 +102,13 @@ proof fn count_on(coverage: Coverage, start: Int, from: Int, to: Int, is_reviewe
     == coverage.count_between(start, from) + if is_reviewed { to - from } else { 0 }
 }
 
+// A position that passes a test is in the count of those that do.
+pub proof fn counted(start: Int, end: Int, position: Int, counts: fn(Int) -> Bool) {
+  claim if start <= position < end and counts(position) { range_list(start, end).count(counts) > 0 }
+
+  if start <= position < end { prove range_list(start, end)[position - start] == position }
+}
+
 pub spec fn holds(stretch: Stretch, position: Int) -> Bool {
   stretch.start <= position < stretch.end
 }

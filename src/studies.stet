@@ -1,6 +1,6 @@
 // What the caller passes in, and the checked form of it that the rest of the package works on.
 
-import ./stretches { Coverage, Extent, Stretch, holds, is_apart, is_covered, is_within }
+import ./stretches { Coverage, Extent, Stretch, counted, holds, is_apart, is_covered, is_within }
 
 // A label on the positions from start up to, but not including, end.
 pub data Span { start: Int, end: Int, label: Text }
@@ -89,15 +89,26 @@ pub fn Sheet.left_out(self, label: Size, stretch: Stretch) -> Int {
 
   claim result == @count_left_out(label, stretch.start, stretch.end)
   claim 0 <= result <= max(stretch.end - stretch.start, 0)
+  claim (result > 0) == @leaves_out_any(label, stretch.start, stretch.end)
 
   if stretch.start >= stretch.end { return 0 }
   extent: Extent = stretch
   proof counts_apart(self, label, extent.start, extent.end)
+  prove every position in extent.start..extent.end {
+    if @has_left_out(label, position) { @count_left_out(label, extent.start, extent.end) > 0 }
+  } by {
+    counted(extent.start, extent.end, position, one => @has_left_out(label, one))
+  }
+
   @coverage.seen(extent) - (@marked.get(label)?.seen(extent) else 0)
 }
 
 pub spec fn Sheet.count_left_out(self, label: Size, start: Int, end: Int) -> Int {
   range_list(start, end).count(position => @has_left_out(label, position))
+}
+
+pub spec fn Sheet.leaves_out_any(self, label: Size, start: Int, end: Int) -> Bool {
+  any position in start..end { @has_left_out(label, position) }
 }
 
 pub spec fn Sheet.has_left_out(self, label: Size, position: Int) -> Bool {

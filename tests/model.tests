@@ -131,18 +131,31 @@ test "the groups are the cheapest there are, and cost what the model says" (seed
   )
 }
 
-// The upper median, where step is 1 for ends and -1 for starts. An edge comes with whether its
-// annotator read on past it. One who didn't sides with those who chose to go further.
-fn median_edge(edges: [(Int, Bool)], step: Int) -> Int {
-  outward = edges.sorted_by(edge => edge.0 * step)
-  var votes = List<Int>()
-  for (edge, read_on) in outward {
-    further = outward.filter(other => other.1 and other.0 * step > edge * step)
-    stand_in = further.get(further.size / 2) else outward[outward.size - 1]
-    votes.push(if read_on { edge } else { stand_in.0 })
-  }
+// Walks outward from the innermost edge, where step is 1 for ends and -1 for starts, for as long as
+// those who have gone that far aren't outnumbered by those who are known to have stopped.
+fn Model.edge(self, supporters: [Member], step: Int) -> Int {
+  // The first position outside each one's span.
+  outside =
+    supporters.map(one => if step > 0 { @span_of(one).end } else { @span_of(one).start - 1 })
+  var position = outside.min_by(at => at * step) else panic("a span has a supporter")
+  var stopped = Set<Size>()
+  loop {
+    for at, member in supporters {
+      work = @annotators[member.annotator]
+      is_marked = work.spans.any(
+        one => one.label == @span_of(member).label and one.start <= position < one.end
+      )
+      has_stopped =
+        position == outside[at] or (position * step > outside[at] * step and not is_marked)
+      if has_stopped and has_seen(work, position) { stopped.add(at) }
+    }
 
-  votes.sorted_by(edge => edge * step)[votes.size / 2]
+    if outside.count(at => at * step > position * step) < max(stopped.size, 1) {
+      return if step > 0 { position } else { position + 1 }
+    }
+
+    position += step
+  }
 }
 
 fn Model.combined(self, number: Size, group: [Member]) -> Combined? {
@@ -155,14 +168,7 @@ fn Model.combined(self, number: Size, group: [Member]) -> Combined? {
     }
   }
 
-  var starts = List<(Int, Bool)>(), ends = List<(Int, Bool)>()
-  for member in supporters {
-    own = @span_of(member)
-    starts.push((own.start, has_seen(@annotators[member.annotator], own.start - 1)))
-    ends.push((own.end, has_seen(@annotators[member.annotator], own.end)))
-  }
-
-  span = Span { start: median_edge(starts, -1), end: median_edge(ends, 1), label }
+  span = Span { start: @edge(supporters, -1), end: @edge(supporters, 1), label }
   var reviewers = 0
   for at, annotator in @annotators {
     if group.any(member => member.annotator == at) or share_seen(annotator, span) > 0.5 {

@@ -12,23 +12,101 @@ proof fn labels_count_alike(annotators: [Annotator], members: [Member], labels: 
   }
 }
 
-spec fn has_edges_of(mark: Mark, span: Span, annotators: [Annotator], member: Member) -> Bool {
-  mark.extent.start == span_of(annotators, member).start
-    and mark.extent.end == span_of(annotators, member).end
-    and (not starts_short(span, annotators, member) or mark.region.start < mark.extent.start)
-    and (not ends_short(span, annotators, member) or mark.extent.end < mark.region.end)
+// Whether an opinion has a member's edges, and leaves out just those that the member turns down.
+spec fn is_opinion_of(
+  one: Opinion,
+  bounds: Extent,
+  annotators: [Annotator],
+  member: Member,
+) -> Bool {
+  one.marked.start == span_of(annotators, member).start
+    and one.marked.end == span_of(annotators, member).end
+    and is_within(one.marked, one.widest)
+    and is_within(one.widest, bounds)
+    and every edge in bounds.start..=bounds.end {
+      turns_down_start(edge, annotators, member) == (edge < one.widest.start)
+        and turns_down_end(edge, annotators, member) == (one.widest.end < edge)
+    }
 }
 
-proof fn edges_count_alike(span: Span, annotators: [Annotator], members: [Member], marks: [Mark]) {
-  require marks.size == members.size
-  require every at, member in members { has_edges_of(marks[at], span, annotators, member) }
+proof fn opinion_is_faithful(
+  study: Study,
+  annotators: [Annotator],
+  member: Member,
+  bounds: Extent,
+  one: Opinion,
+) {
+  require study.is_of(annotators), are_sound(study.sheets), bounds.end <= study.length
+  require Group { members: [member] }.is_from(annotators)
+  require one.is_of(study.sheets[member.annotator], mark_of(study.sheets, member), bounds)
 
-  claim members.count(member => span_of(annotators, member).start >= span.start)
-    == marks.count(mark => mark.extent.start >= span.start)
-  claim members.count(member => span_of(annotators, member).end <= span.end)
-    == marks.count(mark => mark.extent.end <= span.end)
-  claim members.count(member => starts_short(span, annotators, member))
-    <= marks.count(mark => max(span.start, mark.region.start) < mark.extent.start)
-  claim members.count(member => ends_short(span, annotators, member))
-    <= marks.count(mark => mark.extent.end < min(span.end, mark.region.end))
+  claim is_opinion_of(one, bounds, annotators, member)
+
+  (sheet, mark) = (study.sheets[member.annotator], mark_of(study.sheets, member))
+  label = span_of(annotators, member).label
+  region_is_whole(sheet.coverage, mark.region)
+  prove every position in bounds.start..bounds.end {
+    sheet.has_left_out(mark.label, position)
+      == has_left_out(annotators[member.annotator], label, position)
+  } by {
+    leaves_out_alike(study, annotators, member.annotator, label, mark.label, position)
+  }
+}
+
+proof fn edges_are_backed(
+  span: Span,
+  bounds: Extent,
+  annotators: [Annotator],
+  members: [Member],
+  opinions: [Opinion],
+) {
+  require opinions.size == members.size
+  require every at, member in members { is_opinion_of(opinions[at], bounds, annotators, member) }
+  require bounds.start <= span.start < span.end <= bounds.end
+  require any one in opinions { one.marked.start == bounds.start }
+  require any one in opinions { one.marked.end == bounds.end }
+  require is_typical(Stretch { start: span.start, end: span.end }, opinions)
+
+  claim has_backed_edges(span, annotators, members)
+
+  counts_alike(span.start, bounds, annotators, members, opinions)
+  counts_alike(span.start - 1, bounds, annotators, members, opinions)
+  counts_alike(span.end, bounds, annotators, members, opinions)
+  counts_alike(span.end + 1, bounds, annotators, members, opinions)
+  prove opinions.count(one => one.marked.start <= span.start) > 0
+  prove opinions.count(one => one.marked.end >= span.end) > 0
+  prove opinions.count(one => one.marked.start <= bounds.start - 1) == 0
+  prove opinions.count(one => one.marked.end >= bounds.end + 1) == 0
+  prove may_start_at(span.start, annotators, members)
+  prove may_end_at(span.end, annotators, members)
+  prove not may_start_at(span.start - 1, annotators, members) by {
+    cases span.start == bounds.start
+  }
+
+  prove not may_end_at(span.end + 1, annotators, members) by { cases span.end == bounds.end }
+}
+
+proof fn counts_alike(
+  edge: Int,
+  bounds: Extent,
+  annotators: [Annotator],
+  members: [Member],
+  opinions: [Opinion],
+) {
+  require opinions.size == members.size
+  require every at, member in members { is_opinion_of(opinions[at], bounds, annotators, member) }
+
+  claim members.count(member => span_of(annotators, member).start <= edge)
+    == opinions.count(one => one.marked.start <= edge)
+  claim members.count(member => span_of(annotators, member).end >= edge)
+    == opinions.count(one => one.marked.end >= edge)
+  claim if bounds.start <= edge <= bounds.end {
+    members.count(member => turns_down_start(edge, annotators, member))
+      == opinions.count(one => edge < one.widest.start)
+  }
+
+  claim if bounds.start <= edge <= bounds.end {
+    members.count(member => turns_down_end(edge, annotators, member))
+      == opinions.count(one => one.widest.end < edge)
+  }
 }

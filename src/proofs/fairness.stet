@@ -150,12 +150,6 @@ proof fn free_pair_agrees(sheets: [Sheet], weights: Weights, a: Mark, b: Mark, p
   }
 }
 
-proof fn counted(start: Int, end: Int, position: Int, counts: fn(Int) -> Bool) {
-  claim if start <= position < end and counts(position) { range_list(start, end).count(counts) > 0 }
-
-  if start <= position < end { prove range_list(start, end)[position - start] == position }
-}
-
 pub proof fn nothing_contested_is_free(
   study: Study,
   annotators: [Annotator],
