@@ -1,6 +1,7 @@
-// Checks that the time to compare grows about as fast as the input does. test/growth.sh runs it.
+// Checks that the time to compare grows about as fast as the input does, whichever part of it
+// grows, so long as each span has only a few others near it. test/growth.sh runs it.
 
-import agreement { Annotator, Options, Span, Stretch }
+import agreement { Annotator, LabelPair, Options, Span, Stretch }
 import random
 
 // With this many times the input, a time that goes with its square would be 256 times as long.
@@ -11,13 +12,28 @@ const small_size = 4000
 
 data Input { length: Int, annotators: List<Annotator>, options: Options = Options { trials: 1 } }
 
-type Shape = shared_work
+type Shape = long_text | shared_work | scattered_work | many_regions | many_labels
 
 // An input of about that many spans.
 fn Shape.input(self, size: Size) -> Input {
   match self {
+    :long_text => long_text(size)
     :shared_work => shared_work(size)
+    :scattered_work => scattered_work(size)
+    :many_regions => many_regions(size)
+    :many_labels => many_labels(size)
   }
+}
+
+fn long_text(size: Size) -> Input {
+  annotators = List.filled_by(3, person => {
+    Annotator {
+      name: "{person}",
+      spans: List.filled_by(size / 3, at => span_at(at * 100 + person)),
+    }
+  })
+
+  Input { length: size * 40, annotators }
 }
 
 // Each person marks 30 spans in a window, which overlaps those of the people before and after.
@@ -29,6 +45,45 @@ fn shared_work(size: Size) -> Input {
   })
 
   Input { length: annotators.size * 1000 + 2000, annotators }
+}
+
+// Each person is handed 20 passages at random, and marks a span in each.
+fn scattered_work(size: Size) -> Input {
+  var rng = random.new(1)
+  passages = size / 3
+  annotators = List.filled_by(size / 20, person => {
+    starts = List.filled_by(20, _ => rng.below(passages) * 200)
+    Annotator {
+      name: "{person}",
+      spans: starts.map(start => span_at(start + rng.below(20))),
+      reviewed: starts.map(start => Stretch { start, end: start + 100 }),
+    }
+  })
+
+  Input { length: passages * 200, annotators }
+}
+
+// One person marks the whole text, and the other a span in each of many separate regions.
+fn many_regions(size: Size) -> Input {
+  length = size * 100
+  whole = Annotator { name: "whole", spans: [Span { start: 0, end: length, label: "x" }] }
+  pieces = Annotator {
+    name: "pieces",
+    spans: List.filled_by(size, at => span_at(at * 100)),
+    reviewed: List.filled_by(size, at => Stretch { start: at * 100, end: at * 100 + 90 }),
+  }
+
+  Input { length, annotators: [whole, pieces] }
+}
+
+// Each span has a label of its own, which is close to that of the other person's span there.
+fn many_labels(size: Size) -> Input {
+  annotators = ["a", "b"].map(name => {
+    Annotator { name, spans: List.filled_by(size / 2, at => span_at(at * 100, "{name}{at}")) }
+  })
+
+  label_pairs = List.filled_by(size / 2, at => LabelPair { a: "a{at}", b: "b{at}", weight: 10 })
+  Input { length: size * 50, annotators, options: Options { label_pairs, trials: 1 } }
 }
 
 fn span_at(start: Int, label: Str = "x") -> Span { Span { start, end: start + 60, label } }
