@@ -5,6 +5,7 @@ part proofs/combining
 import ./edges { Opinion, is_typical, opinion_of, typical_extent }
 import ./groups { Group, Member, mark_of, span_of }
 import ./measures { hull, marks_of }
+import ./onlookers { Lookout, has_looked }
 import ./stretches { Extent, Stretch, is_within, length_of, region_is_whole }
 import ./studies {
   Annotator, Mark, Span, Study, are_sound, has_left_out, has_reviewed, leaves_out_alike,
@@ -42,9 +43,11 @@ pub fn combine(
   claim has_all_supported(result, annotators, groups, support)
   claim is_in_order(result)
 
-  var combined = List<Combined>()
+  var combined = List<Combined>(), lookout = Lookout.new(study.sheets)
   for number, group in groups {
-    proposal = propose(annotators, study, group, number)
+    invariant lookout.is_of(study.sheets)
+
+    proposal = propose(annotators, study, group, number, edit lookout)
     if is_enough(support, proposal.supporters.size, proposal.reviewers) { combined.push(proposal) }
   }
 
@@ -59,10 +62,17 @@ fn is_enough(support: Support, supporters: Size, reviewers: Size) -> Bool {
   }
 }
 
-fn propose(annotators: [Annotator], study: Study, group: Group, number: Size) -> Combined {
-  proved require study.is_of(annotators), are_sound(study.sheets)
+fn propose(
+  annotators: [Annotator],
+  study: Study,
+  group: Group,
+  number: Size,
+  edit lookout: Lookout,
+) -> Combined {
+  proved require study.is_of(annotators), are_sound(study.sheets), lookout.is_of(study.sheets)
   proved require group.members.size > 0, group.is_from(annotators)
 
+  claim lookout.is_of(study.sheets)
   claim result.group == number and result.reviewers >= group.members.size
   claim has_commonest_label(result, annotators, group)
   claim has_backed_edges(result.span, annotators, result.supporters)
@@ -83,7 +93,7 @@ fn propose(annotators: [Annotator], study: Study, group: Group, number: Size) ->
   }
 
   span = typical_span(proof_only(annotators), study, supporters, label)
-  reviewers = count_reviewers(proof_only(annotators), study, group, span)
+  reviewers = count_reviewers(proof_only(annotators), study, group, span, edit lookout)
   Combined { span, group: number, supporters, reviewers }
 }
 
@@ -134,21 +144,46 @@ fn count_reviewers(
   study: Study,
   group: Group,
   span: Span,
+  edit lookout: Lookout,
 ) -> Size {
   proved require study.is_of(annotators), 0 <= span.start < span.end <= study.length
+  proved require lookout.is_of(study.sheets)
 
   claim result == reviewer_count(span, annotators, group)
+  claim lookout.is_of(study.sheets)
 
   extent: Extent = Stretch { start: span.start, end: span.end }
   var count = group.members.size
-  for annotator, sheet in study.sheets {
+  nearby = lookout.near(study.sheets, extent)
+  for at, annotator in nearby.people {
     invariant count
-      == group.members.size + range_list(0, annotator)
-        .count(other => is_silent_reviewer(span, annotators, group, other))
+      == group.members.size
+        + nearby.people[..at].count(other => is_silent_reviewer(span, annotators, group, other))
 
     is_absent = not group.members.any(member => member.annotator == annotator)
-    if is_absent and sheet.coverage.seen(extent) > length_of(extent) / 2 { count += 1 }
+    if is_absent and study.sheets[annotator].coverage.seen(extent) > length_of(extent) / 2 {
+      count += 1
+    }
   }
+
+  prove every annotator in 0..study.sheets.size {
+    has_looked(study.sheets, annotator, nearby.area)
+      or not is_silent_reviewer(span, annotators, group, annotator)
+  } by {
+    studies.counts_reviewed(study, annotators, annotator, span)
+    prove if not has_looked(study.sheets, annotator, nearby.area) {
+      every position in span.start..span.end { not study.sheets[annotator].coverage.has(position) }
+    }
+
+    prove has_looked(study.sheets, annotator, nearby.area)
+      or study.sheets[annotator].coverage.count_between(span.start, span.end) == 0
+  }
+
+  proof onlookers.same_without_others(
+    study.sheets,
+    nearby,
+    other => is_silent_reviewer(span, annotators, group, other),
+  )
 
   count
 }

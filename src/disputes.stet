@@ -3,7 +3,8 @@
 import ./charges { absence_charge, group_charge }
 import ./costs { Cost, Weights, one_miss }
 import ./groups { Group, is_allowed, marks_in }
-import ./measures { absence_cost, group_cost, hull, is_hull, marks_of }
+import ./measures { absence_cost, are_near, group_cost, hull, is_hull, marks_of }
+import ./onlookers { Lookout, Onlookers }
 import ./stretches { Stretch }
 import ./studies { Mark, Sheet, are_sound }
 import ./totals
@@ -38,8 +39,9 @@ pub fn find_disputes(sheets: [Sheet], weights: Weights, groups: [Group]) -> List
   claim every one in result { is_fair(one, sheets) }
   claim are_disputes_of(result, sheets, weights, groups)
 
-  var disputes = List<Dispute>()
+  var disputes = List<Dispute>(), lookout = Lookout.new(sheets)
   for number, group in groups {
+    invariant lookout.is_of(sheets)
     invariant every one in disputes {
       one.group < number and is_dispute_of(one, sheets, weights, groups)
     }
@@ -51,10 +53,12 @@ pub fn find_disputes(sheets: [Sheet], weights: Weights, groups: [Group]) -> List
     }
 
     marks = marks_of(sheets, group)
-    cost = group_cost(sheets, weights, marks)
+    place = hull(marks)
+    nearby = lookout.near(sheets, place)
+    cost = group_cost(sheets, weights, marks, nearby)
     if cost.total() == 0 { continue }
-    missed_by = absentees(sheets, marks)
-    disputes.push(Dispute { place: hull(marks), group: number, cost, missed_by })
+    missed_by = absentees(sheets, marks, nearby)
+    disputes.push(Dispute { place, group: number, cost, missed_by })
   }
 
   worst_first(disputes)
@@ -67,7 +71,9 @@ fn worst_first(take disputes: List<Dispute>) -> List<Dispute> {
   disputes
 }
 
-fn absentees(sheets: [Sheet], marks: [Mark]) -> List<Size> {
+fn absentees(sheets: [Sheet], marks: [Mark], nearby: Onlookers) -> List<Size> {
+  proved require are_near(nearby, sheets, marks)
+
   claim every annotator in result {
     annotator < sheets.size
       and any mark in marks { not sheets[annotator].coverage.misses(mark.extent) }
@@ -76,10 +82,13 @@ fn absentees(sheets: [Sheet], marks: [Mark]) -> List<Size> {
   claim are_absentees(result, sheets, marks)
 
   var found = List<Size>()
-  for annotator in 0..sheets.size {
+  for at, annotator in nearby.people {
+    invariant found == nearby.people[..at].filter(other => absence_charge(sheets, marks, other) > 0)
+
     if absence_cost(sheets, marks, annotator) > 0 { found.push(annotator) }
   }
 
+  proof measures.only_onlookers_miss(sheets, marks, nearby)
   found
 }
 

@@ -6,6 +6,7 @@ import ./charges {
 }
 import ./costs { Cost, Weights, miss_cost }
 import ./groups { Group, is_allowed, marks_in }
+import ./onlookers { Lookout, Onlookers, has_looked }
 import ./stretches { Extent, Stretch, is_within }
 import ./studies { Mark, Sheet, are_sound }
 import ./totals
@@ -78,12 +79,15 @@ pub fn measure(
   claim is_measure_of(result, sheets, weights, groups)
   claim result.is_lowest == is_lowest and result.is_in_range()
 
-  var cost = Cost {}, ceiling = 0
+  var cost = Cost {}, ceiling = 0, lookout = Lookout.new(sheets)
   for group in groups {
+    invariant lookout.is_of(sheets)
+
     marks = marks_of(sheets, group)
+    nearby = lookout.near(sheets, hull(marks))
     proof charges.grouping_never_costs_more(sheets, weights, marks)
-    cost = cost.plus(group_cost(sheets, weights, marks))
-    ceiling = totals.add(ceiling, cost_alone(sheets, marks))
+    cost = cost.plus(group_cost(sheets, weights, marks, nearby))
+    ceiling = totals.add(ceiling, cost_alone(sheets, marks, nearby))
   }
 
   Disagreement { cost, ceiling, is_lowest }
@@ -100,12 +104,14 @@ pub spec fn is_measure_of(
 }
 
 // What some marks would cost if each were left alone.
-fn cost_alone(sheets: [Sheet], marks: [Mark]) -> Int {
+fn cost_alone(sheets: [Sheet], marks: [Mark], nearby: Onlookers) -> Int {
+  proved require are_near(nearby, sheets, marks)
+
   claim result == ceiling_of(sheets, marks)
 
   var total = 0
   for at in 0..marks.size {
-    total = totals.add(total, existence_cost(sheets, marks[at..at + 1]))
+    total = totals.add(total, existence_cost(sheets, marks[at..at + 1], nearby))
   }
 
   total
@@ -146,8 +152,8 @@ pub spec fn is_hull(place: Stretch, marks: [Mark]) -> Bool {
 
 // Every two marks of a group are compared, and everyone who's absent from it is charged for what
 // they saw of each.
-pub fn group_cost(sheets: [Sheet], weights: Weights, marks: [Mark]) -> Cost {
-  proved require charges.can_all_share(sheets, weights, marks)
+pub fn group_cost(sheets: [Sheet], weights: Weights, marks: [Mark], nearby: Onlookers) -> Cost {
+  proved require charges.can_all_share(sheets, weights, marks), are_near(nearby, sheets, marks)
 
   claim never panics except [totals.too_large]
   claim group_charge(sheets, weights, marks).is_paid_by(result)
@@ -160,7 +166,7 @@ pub fn group_cost(sheets: [Sheet], weights: Weights, marks: [Mark]) -> Cost {
     result == Cost {}
   }
 
-  var cost = Cost { existence: existence_cost(sheets, marks) }
+  var cost = Cost { existence: existence_cost(sheets, marks, nearby) }
   for at, a in marks {
     invariant cost.existence == existence_charge(sheets, marks)
     invariant cost.boundary == boundary_charges(sheets, weights, marks[..at])
@@ -183,15 +189,20 @@ pub fn group_cost(sheets: [Sheet], weights: Weights, marks: [Mark]) -> Cost {
   cost
 }
 
-fn existence_cost(sheets: [Sheet], marks: [Mark]) -> Int {
+fn existence_cost(sheets: [Sheet], marks: [Mark], nearby: Onlookers) -> Int {
+  proved require are_near(nearby, sheets, marks)
+
   claim result == existence_charge(sheets, marks)
   claim if has_everyone(sheets, marks) { result == 0 }
 
   var total = 0
-  for annotator in 0..sheets.size {
+  for at, annotator in nearby.people {
+    invariant total == nearby.people[..at].sum(other => absence_charge(sheets, marks, other))
+
     total = totals.add(total, absence_cost(sheets, marks, annotator))
   }
 
+  proof only_onlookers_miss(sheets, marks, nearby)
   total
 }
 
@@ -220,4 +231,39 @@ pub spec fn has_everyone(sheets: [Sheet], marks: [Mark]) -> Bool {
   every annotator in 0..sheets.size {
     any mark in marks { mark.annotator == annotator }
   }
+}
+
+pub spec fn are_near(nearby: Onlookers, sheets: [Sheet], marks: [Mark]) -> Bool {
+  nearby.is_of(sheets) and every mark in marks { is_within(mark.extent, nearby.area) }
+}
+
+pub proof fn only_onlookers_miss(sheets: [Sheet], marks: [Mark], nearby: Onlookers) {
+  require are_near(nearby, sheets, marks)
+
+  spec everyone = range_list(0, sheets.size)
+
+  claim nearby.people.sum(other => absence_charge(sheets, marks, other))
+    == existence_charge(sheets, marks)
+  claim nearby.people.filter(other => absence_charge(sheets, marks, other) > 0)
+    == everyone.filter(other => absence_charge(sheets, marks, other) > 0)
+
+  prove every annotator in everyone {
+    has_looked(sheets, annotator, nearby.area) or absence_charge(sheets, marks, annotator) == 0
+  }
+
+  onlookers.same_without_others(sheets, nearby, other => absence_charge(sheets, marks, other) > 0)
+  filter_sum(
+    everyone,
+    other => has_looked(sheets, other, nearby.area),
+    other => absence_charge(sheets, marks, other),
+  )
+  sum_same(
+    everyone,
+    other => if has_looked(sheets, other, nearby.area) {
+      absence_charge(sheets, marks, other)
+    } else {
+      0
+    },
+    other => absence_charge(sheets, marks, other),
+  )
 }

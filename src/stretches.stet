@@ -67,6 +67,13 @@ pub fn Coverage.find_region(self, extent: Extent) -> Size? {
   if region.start <= extent.start and extent.end <= region.end { at } else { none }
 }
 
+// Whether any of an extent was reviewed.
+pub fn Coverage.meets(self, extent: Extent) -> Bool {
+  claim result == not @misses(extent)
+
+  @regions.get(@first_ending_after(extent.start)) is some(region) and region.start < extent.end
+}
+
 // How many of an extent's positions were reviewed.
 pub fn Coverage.seen(self, extent: Extent) -> Int {
   claim result == @count_between(extent.start, extent.end)
