@@ -16,12 +16,23 @@ pub fn overlap(a: Extent, b: Extent) -> Extent? {
 }
 
 // What one person reviewed, as regions in order with a gap between each two.
-pub type Coverage { pub readonly regions: List<Extent> }
+pub type Coverage {
+  pub readonly regions: List<Extent>,
+  // How many positions there are in each region and those before it.
+  totals: List<Int>,
+}
   claim are_in_order(@regions)
+  claim are_totals_of(@totals, @regions)
 
 spec fn are_in_order(regions: [Extent]) -> Bool {
   every at, region in regions {
     every earlier in 0..at { regions[earlier].end < region.start }
+  }
+}
+
+spec fn are_totals_of(totals: [Int], regions: [Extent]) -> Bool {
+  totals.size == regions.size and every at, total in totals {
+    0 <= total <= regions[at].end and total == count_covered(regions, 0, regions[at].end)
   }
 }
 
@@ -51,7 +62,32 @@ pub fn Coverage.new(reviewed: [Extent]) -> Coverage {
     }
   }
 
-  Coverage { regions }
+  totals = running_totals(regions)
+  Coverage { regions, totals }
+}
+
+fn running_totals(regions: [Extent]) -> List<Int> {
+  proved require are_in_order(regions)
+
+  claim are_totals_of(result, regions)
+
+  var totals = List<Int>(), total = 0
+  spec var reached = 0
+  for at, region in regions {
+    invariant totals.size == at and reached == if at == 0 { 0 } else { regions[at - 1].end }
+    invariant 0 <= total <= reached and total == count_covered(regions, 0, reached)
+    invariant every done, own in totals {
+      0 <= own <= regions[done].end and own == count_covered(regions, 0, regions[done].end)
+    }
+
+    proof count_on(regions, 0, reached, region.start, false)
+    proof count_on(regions, 0, region.start, region.end, true)
+    total += length_of(region)
+    totals.push(total)
+    spec reached = region.end
+  }
+
+  totals
 }
 
 // The index of the region that holds all of an extent, if one does.
@@ -80,33 +116,40 @@ pub fn Coverage.seen(self, extent: Extent) -> Int {
   claim 0 <= result <= extent.end - extent.start
   claim if @misses(extent) { result == 0 }
 
-  var total = 0
-  spec var reached = extent.start
-  for at in @first_ending_after(extent.start)..@regions.size {
-    invariant total == @count_between(extent.start, reached)
-    invariant every earlier in 0..at { min(@regions[earlier].end, extent.end) <= reached }
+  proof range_list_join(0, extent.start, extent.end)
+  prove @count_between(0, extent.end)
+    == @count_between(0, extent.start) + @count_between(extent.start, extent.end)
+  @seen_before(extent.end) - @seen_before(extent.start)
+}
 
-    part = overlap(@regions[at], extent) else break
-    proof count_on(self, extent.start, reached, part.start, false)
-    proof count_on(self, extent.start, part.start, part.end, true)
-    total += length_of(part)
-    spec reached = part.end
-  }
+fn Coverage.seen_before(self, position: Int) -> Int {
+  proved require position >= 0
 
-  proof count_on(self, extent.start, reached, extent.end, false)
-  total
+  claim 0 <= result <= position and result == @count_between(0, position)
+
+  at = @first_ending_after(position)
+  passed = if at == 0 { 0 } else { @totals[at - 1] }
+  start = min(@regions.get(at)?.start else position, position)
+  proof count_on(@regions, 0, if at == 0 { 0 } else { @regions[at - 1].end }, start, false)
+  proof count_on(@regions, 0, start, position, true)
+  passed + (position - start)
 }
 
 pub spec fn Coverage.count_between(self, start: Int, end: Int) -> Int {
   range_list(start, end).count(position => @has(position))
 }
 
-// Extends a count over positions that were all reviewed, or all not.
-proof fn count_on(coverage: Coverage, start: Int, from: Int, to: Int, is_reviewed: Bool) {
-  require start <= from <= to, every position in from..to { coverage.has(position) == is_reviewed }
+spec fn count_covered(regions: [Extent], start: Int, end: Int) -> Int {
+  range_list(start, end).count(position => is_covered(regions, position))
+}
 
-  claim coverage.count_between(start, to)
-    == coverage.count_between(start, from) + if is_reviewed { to - from } else { 0 }
+// Extends a count over positions that were all reviewed, or all not.
+proof fn count_on(regions: [Extent], start: Int, from: Int, to: Int, is_reviewed: Bool) {
+  require start <= from <= to,
+    every position in from..to { is_covered(regions, position) == is_reviewed }
+
+  claim count_covered(regions, start, to)
+    == count_covered(regions, start, from) + if is_reviewed { to - from } else { 0 }
 }
 
 // A position that passes a test is in the count of those that do.
