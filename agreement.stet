@@ -262,6 +262,8 @@ fn find_groups(
 }
 
 fn Options.weights(self, study: Study) -> Weights fails Problem {
+  proved require study.labels.is_sorted()
+
   claim if succeeds {
     result.boundary == @boundary_weight
       and result.label == @label_weight

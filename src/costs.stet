@@ -5,7 +5,7 @@
 
 import ./charges
 import ./stretches { Coverage, Extent, Stretch, length_of, overlap }
-import ./studies { Mark, Problem, Sheet }
+import ./studies { Mark, Problem, Sheet, find_label }
 import ./totals
 
 // The cost of one person's leaving out one span, all of which they reviewed.
@@ -39,6 +39,8 @@ pub data LabelPair { a: Text, b: Text, weight: Weight }
 // Looks up the pairs' labels in a study's. A label that nobody used is fine, since one list of
 // pairs may serve many texts.
 pub fn number_pairs(labels: [Text], pairs: [LabelPair]) -> Map<(Size, Size), Weight> fails Problem {
+  proved require labels.is_sorted()
+
   claim succeeds == are_consistent(pairs)
   claim if succeeds { are_numbered(result, labels, pairs) }
 
@@ -56,7 +58,7 @@ pub fn number_pairs(labels: [Text], pairs: [LabelPair]) -> Map<(Size, Size), Wei
 
     key: (Text, Text) = if a < b { (a, b) } else { (b, a) }
     if a == b or given.get_or_insert(key, weight) != weight { fail :bad_label_pair(index) }
-    if labels.find(a) is some(one) and labels.find(b) is some(other) {
+    if find_label(labels, a) is some(one) and find_label(labels, b) is some(other) {
       numbered[(min(one, other), max(one, other))] = weight
     }
   }

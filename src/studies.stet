@@ -138,7 +138,7 @@ pub fn Study.new(length: Int, annotators: [Annotator]) -> Study fails Problem {
   claim never panics
   claim succeeds == is_valid(length, annotators)
   claim if succeeds { result.length == length and result.is_of(annotators) }
-  claim if succeeds { are_sound(result.sheets) }
+  claim if succeeds { are_sound(result.sheets) and result.labels.is_sorted() }
   claim if succeeds {
     every at, sheet in result.sheets {
       every place: Extent {
@@ -192,6 +192,15 @@ fn sorted_labels(annotators: [Annotator]) -> List<Text> {
   labels.keys().sorted()
 }
 
+pub fn find_label(labels: [Text], label: Str) -> Size? {
+  proved require labels.is_sorted()
+
+  claim result == labels.find(label)
+
+  at = labels.partition_point(other => other < label)
+  if at < labels.size and labels[at] == label { at } else { none }
+}
+
 fn read_sheet(length: Int, labels: [Text], at: Size, annotator: Annotator) -> Sheet fails Problem {
   proved require length >= 0, labels.is_sorted()
   proved require every span in annotator.spans { labels.has(span.label) }
@@ -209,10 +218,7 @@ fn read_sheet(length: Int, labels: [Text], at: Size, annotator: Annotator) -> Sh
 
     // Either the span or the regions are wrong, and a guess at which would change the score.
     region = coverage.find_region(extent) else fail :unreviewed_span(annotator.name, index)
-    label = labels.partition_point(other => other < span.label)
-
-    // This step makes the proof much quicker.
-    prove labels.find(span.label) == label
+    label = find_label(labels, span.label) else panic("the labels are those of the spans")
     marks.push(Mark { annotator: at, index, extent, region: coverage.regions[region], label })
   }
 
