@@ -45,8 +45,6 @@ pub fn combine(
 
   var combined = List<Combined>(), lookout = Lookout.new(study.sheets)
   for number, group in groups {
-    invariant lookout.is_of(study.sheets)
-
     proposal = propose(annotators, study, group, number, edit lookout)
     if is_enough(support, proposal.supporters.size, proposal.reviewers) { combined.push(proposal) }
   }
@@ -82,7 +80,6 @@ fn propose(
   label = commonest(labels)
   proof labels_count_alike(annotators, group.members, labels)
   supporters = group.members.filter(member => label_of(annotators, member) == label)
-  prove supporters == group.members.filter(member => span_of(annotators, member).label == label)
   prove supporters.size == labels.count(other => other == label)
   prove every at, rival in group.members {
     group.members.count(
@@ -178,12 +175,6 @@ fn count_reviewers(
     prove has_looked(study.sheets, annotator, nearby.area)
       or study.sheets[annotator].coverage.count_between(span.start, span.end) == 0
   }
-
-  proof onlookers.same_without_others(
-    study.sheets,
-    nearby,
-    other => is_silent_reviewer(span, annotators, group, other),
-  )
 
   count
 }

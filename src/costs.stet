@@ -216,9 +216,7 @@ fn edge_distance(offset: i128, lengths: i128) -> Int? {
   proof charges.far_apart(offset, lengths)
   if offset >= widest_offset * lengths { return none }
   ratio = Int(divide_up(offset * one_miss, lengths))
-  prove exact == (ratio * ratio).ceil_div(one_miss) by {
-    unfold charges.distance_of(offset, lengths)
-  }
+  prove exact == (ratio * ratio).ceil_div(one_miss)
 
   (ratio * ratio).ceil_div(one_miss)
 }

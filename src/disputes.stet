@@ -41,16 +41,11 @@ pub fn find_disputes(sheets: [Sheet], weights: Weights, groups: [Group]) -> List
 
   var disputes = List<Dispute>(), lookout = Lookout.new(sheets)
   for number, group in groups {
-    invariant lookout.is_of(sheets)
     invariant every one in disputes {
       one.group < number and is_dispute_of(one, sheets, weights, groups)
     }
 
     invariant disputes.all_distinct(one => one.group)
-    invariant every earlier in 0..number {
-      is_listed(earlier, disputes)
-        or group_charge(sheets, weights, marks_in(sheets, groups[earlier])).total() == 0
-    }
 
     marks = marks_of(sheets, group)
     place = hull(marks)

@@ -50,7 +50,10 @@ fn go_back(sheet: Sheet, label: Size, start: Int, limit: Int) -> Int {
   var near = start, far = limit
   while far < near {
     invariant limit <= far <= near <= start and not sheet.leaves_out_any(label, near, start)
+
+    // The answer stays between near, which is clear, and far, beyond which nothing is.
     invariant far == limit or sheet.leaves_out_any(label, far - 1, start)
+    decreases near - far
 
     middle = far + (near - far) / 2
     if sheet.left_out(label, Stretch { start: middle, end: start }) == 0 {
@@ -74,6 +77,7 @@ fn go_on(sheet: Sheet, label: Size, end: Int, limit: Int) -> Int {
   while near < far {
     invariant end <= near <= far <= limit and not sheet.leaves_out_any(label, end, near)
     invariant far == limit or sheet.leaves_out_any(label, end, far + 1)
+    decreases far - near
 
     middle = far - (far - near) / 2
     if sheet.left_out(label, Stretch { start: end, end: middle }) == 0 {

@@ -1,11 +1,11 @@
-// Says, in the terms of the caller's input, that only what people reviewed can count against them.
+// Says, in the terms of the caller's input, that what people reviewed counts, and nothing else
+// does.
 
 part proofs/fairness
 
 import ./charges {
-  apart_charge, pair_offset, unanswered, absence_charge, existence_charge, are_comparable,
-  boundary_charge, boundary_charges, group_charge, label_charge, label_charges, miss_charge,
-  seen_by, view,
+  absence_charge, apart_charge, are_comparable, boundary_charge, boundary_charges, existence_charge,
+  group_charge, label_charge, label_charges, miss_charge, pair_offset, seen_by, unanswered, view,
 }
 import ./costs { Cost, Weights }
 import ./disputes { Dispute, are_disputes_of, is_listed }
@@ -13,8 +13,8 @@ import ./groups { Group, Member, has_one_span_each, mark_of, marks_in, span_of }
 import ./measures { Disagreement, is_measure_of }
 import ./stretches { counted, holds, is_within, region_is_whole }
 import ./studies {
-  Annotator, Mark, Sheet, Study, are_sound, is_kept_in, is_marked, leaves_out_alike, has_left_out,
-  has_reviewed, reviewed_count,
+  Annotator, Mark, Sheet, Study, are_sound, has_left_out, has_reviewed, is_kept_in,
+  leaves_out_alike, reviewed_count,
 }
 
 // Whether everyone who reviewed a position that the group covers has it in a span of the group, and

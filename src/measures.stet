@@ -81,8 +81,6 @@ pub fn measure(
 
   var cost = Cost {}, ceiling = 0, lookout = Lookout.new(sheets)
   for group in groups {
-    invariant lookout.is_of(sheets)
-
     marks = marks_of(sheets, group)
     nearby = lookout.near(sheets, hull(marks))
     proof charges.grouping_never_costs_more(sheets, weights, marks)

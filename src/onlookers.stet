@@ -109,7 +109,6 @@ pub proof fn same_without_others(sheets: [Sheet], nearby: Onlookers, passes: fn(
   }
 
   claim nearby.people.filter(one => passes(one)) == range_list(0, sheets.size).filter(passes)
-  claim nearby.people.count(one => passes(one)) == range_list(0, sheets.size).count(passes)
 
   filter_twice(
     range_list(0, sheets.size),

@@ -76,9 +76,6 @@ fn running_totals(regions: [Extent]) -> List<Int> {
   for at, region in regions {
     invariant totals.size == at and reached == if at == 0 { 0 } else { regions[at - 1].end }
     invariant 0 <= total <= reached and total == count_covered(regions, 0, reached)
-    invariant every done, own in totals {
-      0 <= own <= regions[done].end and own == count_covered(regions, 0, regions[done].end)
-    }
 
     proof count_on(regions, 0, reached, region.start, false)
     proof count_on(regions, 0, region.start, region.end, true)
@@ -116,9 +113,6 @@ pub fn Coverage.seen(self, extent: Extent) -> Int {
   claim 0 <= result <= extent.end - extent.start
   claim if @misses(extent) { result == 0 }
 
-  proof range_list_join(0, extent.start, extent.end)
-  prove @count_between(0, extent.end)
-    == @count_between(0, extent.start) + @count_between(extent.start, extent.end)
   @seen_before(extent.end) - @seen_before(extent.start)
 }
 
@@ -155,8 +149,6 @@ proof fn count_on(regions: [Extent], start: Int, from: Int, to: Int, is_reviewed
 // A position that passes a test is in the count of those that do.
 pub proof fn counted(start: Int, end: Int, position: Int, counts: fn(Int) -> Bool) {
   claim if start <= position < end and counts(position) { range_list(start, end).count(counts) > 0 }
-
-  if start <= position < end { prove range_list(start, end)[position - start] == position }
 }
 
 pub spec fn holds(stretch: Stretch, position: Int) -> Bool {

@@ -115,7 +115,7 @@ pub spec fn Sheet.has_left_out(self, label: Size, position: Int) -> Bool {
   @coverage.has(position) and not is_marked(@marks, label, position)
 }
 
-pub spec fn is_marked(marks: [Mark], label: Size, position: Int) -> Bool {
+spec fn is_marked(marks: [Mark], label: Size, position: Int) -> Bool {
   any mark in marks { mark.label == label and holds(mark.extent, position) }
 }
 

@@ -48,8 +48,6 @@ proof fn opinion_is_faithful(
   prove every position in bounds.start..bounds.end {
     sheet.has_left_out(mark.label, position)
       == has_left_out(annotators[member.annotator], label, position)
-  } by {
-    leaves_out_alike(study, annotators, member.annotator, label, mark.label, position)
   }
 }
 

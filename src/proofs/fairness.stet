@@ -101,7 +101,6 @@ proof fn nothing_left_out(
   } else {
     prove existence_charge(sheets, marks) == 0
     prove range_list(0, sheets.size)[annotator] == annotator
-    prove absence_charge(sheets, marks, annotator) == 0
     prove miss_charge(sheets, annotator, marks[at].extent) == 0
     counted(marks[at].extent.start, marks[at].extent.end, position, one => sheet.coverage.has(one))
   }
@@ -132,7 +131,6 @@ proof fn free_pair_agrees(sheets: [Sheet], weights: Weights, a: Mark, b: Mark, p
     prove are_comparable(a, b)
     prove a.label == b.label
     prove pair_offset(sheets, a, b) == 0
-    prove unanswered(sheets, a, b) == 0
     counted(
       a.extent.start,
       min(a.extent.end, b.region.start),
@@ -145,8 +143,6 @@ proof fn free_pair_agrees(sheets: [Sheet], weights: Weights, a: Mark, b: Mark, p
       position,
       one => sheet.has_left_out(b.label, one),
     )
-    prove if holds(b.region, position) { holds(b.extent, position) }
-    prove is_marked(sheet.marks, b.label, position)
   }
 }
 
