@@ -48,6 +48,8 @@ demo/main.stet is a longer example, in which three people highlight an interview
 ## The two calls
 Positions are whole numbers from 0 to `length`, in any unit: bytes, words or milliseconds. A span includes its start and not its end. One person's spans may overlap, and may come in any order.
 
+Leave a gap in `reviewed` only for what was really skipped, and not for the blanks between paragraphs. A span has to be cut in two at a gap, and then one of its pieces is reported as a dispute (NOTES.md).
+
 `align(length, annotators, options)` returns:
 
 | Field | What it holds |
@@ -77,11 +79,11 @@ Both fail with a `Problem` that says what's wrong, such as a span that's empty, 
 
 The two spans are first cut down to where both people were looking without a break. If one goes on across a gap in the other person's review, each position there that they read and didn't give their span's label adds 1 to the differences, and 1 to the lengths. If the percentage reaches 100, they can't be in one group. The rate is the total cost, divided by what it would be with every span alone.
 
-**Groups.** It looks for the grouping that costs least. It always finds that for two annotators, and nearly always for three or four. Where the search runs out of `effort`, it settles for a quick grouping that still keeps every rule below, and the disagreement's `is_lowest` is false.
+**Groups.** It looks for the grouping that costs least. It always finds that for two annotators, and nearly always for three or four unless each person's own spans overlap a lot. Where the search runs out of `effort`, it settles for a quick grouping that still keeps every rule below, and the disagreement's `is_lowest` is false.
 
 **Chance.** In each trial, each person's marks are turned as on a wheel by one of your random numbers, within each stretch that someone else reviewed too, and are aligned afresh. The score is 1 − the real rate / the trials' rate.
 
-**Speed.** On one core, three people's 100,000 spans take about 0.2 s to align, and 2 to 5 s with 30 trials. Twenty people's 10,000 take about 2 s with the trials. Spans that all overlap each other are far slower: 1,500 of them take 5 s for each trial. bench/main.stet times these.
+**Speed.** On one core, three people's 100,000 spans take about 0.2 s to align, and 2 to 5 s with 30 trials. Twenty people's 10,000 take about 2 s with the trials. Thousands of people who each review a small part are about as quick, span for span. A thousand who all mark the same ten passages take 2 s for each trial. Spans that all overlap each other are slower still: 1,500 of them take 5 s for each trial. bench/main.stet times most of these.
 
 ## What's proved
 Of `align`, for every input and all options:
@@ -108,4 +110,5 @@ Of `compare`, whatever numbers `random_below` returns:
 **Only tested,** on examples and generated input:
 - that people who agree on all that they saw have no dispute, given enough `effort` and no span that runs across a gap
 - that what's marked where nobody else looked changes neither the disagreement nor the score
+- that the time grows about as fast as the input, if each span has only a few others near it
 - the order of the groups and of equally severe disputes, and a dispute's `topic()` and `severity()`
