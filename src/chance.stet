@@ -15,7 +15,7 @@ pub fn shifted(sheets: [Sheet], random_below: fn(Int) -> Int) -> List<Sheet> fai
     result.size == sheets.size and every at, sheet in result { is_shift_of(sheet, sheets[at]) }
   }
 
-  claim if succeeds { are_sound(result) }
+  claim if succeeds { are_sound(result) } else { fails :bad_random_number(_, _) }
 
   common = reviewed_twice(sheets)
   sheets.map(sheet => shifted_sheet(sheet, common, random_below))
@@ -37,7 +37,7 @@ fn shifted_sheet(sheet: Sheet, common: Coverage, random_below: fn(Int) -> Int) -
     fails Problem {
   proved require every mark in sheet.marks { is_within(mark.extent, mark.region) }
 
-  claim if succeeds { is_shift_of(result, sheet) }
+  claim if succeeds { is_shift_of(result, sheet) } else { fails :bad_random_number(_, _) }
 
   // The numbers are drawn in the text's order, so that the order of the spans doesn't matter.
   var offsets = Map<Extent, Int>()

@@ -80,6 +80,7 @@ fn propose(
   label = commonest(labels)
   proof labels_count_alike(annotators, group.members, labels)
   supporters = group.members.filter(member => label_of(annotators, member) == label)
+  prove supporters == group.members.filter(member => span_of(annotators, member).label == label)
   prove supporters.size == labels.count(other => other == label)
   prove every at, rival in group.members {
     group.members.count(
@@ -95,11 +96,16 @@ fn propose(
 }
 
 fn label_of(annotators: [Annotator], member: Member) -> Text {
+  proved require member.annotator < annotators.size,
+    member.index < annotators[member.annotator].spans.size
+
   annotators[member.annotator].spans[member.index].label
 }
 
 // A tie goes to the label that sorts first, so that the annotators' order doesn't decide it.
 fn commonest(labels: [Text]) -> Text {
+  proved require labels.size > 0
+
   claim labels.has(result)
   claim every label in labels {
     labels.count(other => other == label) <= labels.count(other => other == result)

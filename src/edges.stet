@@ -101,7 +101,18 @@ pub fn typical_extent(opinions: [Opinion]) -> Extent {
 
   starts = opinions.map(one => Edge { at: -one.marked.start, limit: -one.widest.start })
   ends = opinions.map(one => Edge { at: one.marked.end, limit: one.widest.end })
-  Stretch { start: -typical_edge(starts), end: typical_edge(ends) }
+  (start, end) = (-typical_edge(starts), typical_edge(ends))
+
+  // An importer's proof, which has fewer facts to go on, needs these steps (test/importer.sh).
+  proof starts_count_alike(opinions, starts, start)
+  proof ends_count_alike(opinions, ends, end)
+
+  // Most start no earlier, and most end no later, so somebody's span lies between the two.
+  prove 2 * opinions.count(one => one.marked.start >= start) > opinions.size
+  prove 2 * opinions.count(one => one.marked.end <= end) > opinions.size
+  proof counts_overlap(opinions, one => one.marked.start >= start, one => one.marked.end <= end)
+  prove 0 <= start < end
+  Stretch { start, end }
 }
 
 // Whether as many went as far as each edge as turned it down, and fewer one position further out.
@@ -155,4 +166,32 @@ proof fn votes_add_up(edges: [Edge], votes: [Int], median: Int) {
   claim edges.count(edge => edge.at < median) + edges.count(edge => edge.at >= median) == edges.size
   claim edges.count(edge => edge.at <= median) + edges.count(edge => edge.at > median) == edges.size
   claim edges.count(edge => edge.limit <= median) <= edges.count(edge => edge.at <= median)
+}
+
+proof fn starts_count_alike(opinions: [Opinion], edges: [Edge], start: Int) {
+  require edges.size == opinions.size
+  require every at, one in opinions {
+    edges[at].at == -one.marked.start and edges[at].limit == -one.widest.start
+  }
+
+  claim edges.count(edge => edge.at <= -start) == opinions.count(one => one.marked.start >= start)
+  claim edges.count(edge => edge.at >= -start) == opinions.count(one => one.marked.start <= start)
+  claim edges.count(edge => edge.at > -start)
+    == opinions.count(one => one.marked.start <= start - 1)
+  claim edges.count(edge => edge.limit < -start) == opinions.count(one => start < one.widest.start)
+  claim edges.count(edge => edge.limit <= -start)
+    == opinions.count(one => start - 1 < one.widest.start)
+}
+
+proof fn ends_count_alike(opinions: [Opinion], edges: [Edge], end: Int) {
+  require edges.size == opinions.size
+  require every at, one in opinions {
+    edges[at].at == one.marked.end and edges[at].limit == one.widest.end
+  }
+
+  claim edges.count(edge => edge.at <= end) == opinions.count(one => one.marked.end <= end)
+  claim edges.count(edge => edge.at >= end) == opinions.count(one => one.marked.end >= end)
+  claim edges.count(edge => edge.at > end) == opinions.count(one => one.marked.end >= end + 1)
+  claim edges.count(edge => edge.limit < end) == opinions.count(one => one.widest.end < end)
+  claim edges.count(edge => edge.limit <= end) == opinions.count(one => one.widest.end < end + 1)
 }

@@ -218,8 +218,13 @@ pub fn absence_cost(sheets: [Sheet], marks: [Mark], annotator: Size) -> Int {
 
   if marks.any(mark => mark.annotator == annotator) { return 0 }
   var total = 0
-  for mark in marks {
-    total = totals.add(total, miss_cost(sheets[annotator].coverage, mark.extent))
+  for at, mark in marks {
+    // An importer's proof needs these steps (test/importer.sh).
+    invariant total == marks[..at].sum(one => charges.miss_charge(sheets, annotator, one.extent))
+
+    cost = miss_cost(sheets[annotator].coverage, mark.extent)
+    prove cost == charges.miss_charge(sheets, annotator, mark.extent)
+    total = totals.add(total, cost)
   }
 
   total

@@ -110,11 +110,16 @@ pub proof fn same_without_others(sheets: [Sheet], nearby: Onlookers, passes: fn(
 
   claim nearby.people.filter(one => passes(one)) == range_list(0, sheets.size).filter(passes)
 
+  // An importer's proof needs these steps (test/importer.sh).
+  spec looked =
+    range_list(0, sheets.size).filter(annotator => has_looked(sheets, annotator, nearby.area))
   filter_twice(
     range_list(0, sheets.size),
     annotator => has_looked(sheets, annotator, nearby.area),
     passes,
   )
+  prove looked.filter(passes) == range_list(0, sheets.size).filter(passes)
+  filters_alike(nearby.people, looked, passes)
 }
 
 proof fn filter_twice(values: [Int], first: fn(Int) -> Bool, second: fn(Int) -> Bool) {
@@ -123,4 +128,14 @@ proof fn filter_twice(values: [Int], first: fn(Int) -> Bool, second: fn(Int) -> 
   claim values.filter(first).filter(second) == values.filter(second)
 
   if values.size > 0 { filter_twice(values[..values.size - 1], first, second) }
+}
+
+proof fn filters_alike(people: [Size], numbers: [Int], passes: fn(Int) -> Bool) {
+  require people == numbers
+
+  claim people.filter(one => passes(one)) == numbers.filter(passes)
+
+  if people.size > 0 {
+    filters_alike(people[..people.size - 1], numbers[..numbers.size - 1], passes)
+  }
 }
