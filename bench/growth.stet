@@ -89,23 +89,32 @@ fn many_labels(size: Size) -> Input {
 fn span_at(start: Int, label: Str = "x") -> Span { Span { start, end: start + 60, label } }
 
 // The quickest of a few runs, since other work on the machine can only add to a time.
-fn micros_for(input: Input) -> Int {
+fn micros_for(input: Input, repeats: Size) -> Int {
   var quickest = Int.max_value()
   for _ in 0..3 {
     var rng = random.new(1)
     start = Clock.monotonic()
-    _ = agreement.compare(input.length, input.annotators, limit => rng.below(limit), input.options)
+    for _ in 0..repeats {
+      _ = agreement.compare(
+        input.length,
+        input.annotators,
+        limit => rng.below(limit),
+        input.options,
+      )
+    }
+
     quickest = min(quickest, (Clock.monotonic() - start).micros())
   }
 
-  quickest
+  quickest / repeats
 }
 
 fn main() -> u8 {
   var is_too_slow = false
   for shape in Shape.all {
-    small = micros_for(shape.input(small_size))
-    large = micros_for(shape.input(small_size * growth))
+    // The small input is repeated, so that a busy machine holds both runs up alike.
+    small = micros_for(shape.input(small_size), repeats: growth)
+    large = micros_for(shape.input(small_size * growth), repeats: 1)
     Console.print(
       "{shape.name}: {growth} times the input takes {large / small} times as long, {large / 1000} ms"
     )
