@@ -103,7 +103,7 @@ pub fn typical_extent(opinions: [Opinion]) -> Extent {
   ends = opinions.map(one => Edge { at: one.marked.end, limit: one.widest.end })
   (start, end) = (-typical_edge(starts), typical_edge(ends))
 
-  // An importer's proof, which has fewer facts to go on, needs these steps (test/importer.sh).
+  // An importer's proof, which has fewer facts to go on, needs these steps (slow/importer.sh).
   proof starts_count_alike(opinions, starts, start)
   proof ends_count_alike(opinions, ends, end)
 

@@ -219,7 +219,7 @@ pub fn absence_cost(sheets: [Sheet], marks: [Mark], annotator: Size) -> Int {
   if marks.any(mark => mark.annotator == annotator) { return 0 }
   var total = 0
   for at, mark in marks {
-    // An importer's proof needs these steps (test/importer.sh).
+    // An importer's proof needs these steps (slow/importer.sh).
     invariant total == marks[..at].sum(one => charges.miss_charge(sheets, annotator, one.extent))
 
     cost = miss_cost(sheets[annotator].coverage, mark.extent)

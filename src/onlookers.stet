@@ -110,7 +110,7 @@ pub proof fn same_without_others(sheets: [Sheet], nearby: Onlookers, passes: fn(
 
   claim nearby.people.filter(one => passes(one)) == range_list(0, sheets.size).filter(passes)
 
-  // An importer's proof needs these steps (test/importer.sh).
+  // An importer's proof needs these steps (slow/importer.sh).
   spec looked =
     range_list(0, sheets.size).filter(annotator => has_looked(sheets, annotator, nearby.area))
   filter_twice(

@@ -1,6 +1,7 @@
 #!/bin/sh
 # Runs the README's example from a project of its own, and proves that project. An importer has to
 # prove this package's guards with fewer facts than our own proof has, so it can fail where ours passes.
+# It takes about three minutes with nothing cached, so the gate leaves it out. Run it after a change.
 set -eu
 package=$PWD
 user=$(mktemp -d)
