@@ -71,10 +71,7 @@ fn propose(
   proved require group.members.size > 0, group.is_from(annotators)
 
   claim lookout.is_of(study.sheets)
-  claim result.group == number and result.reviewers >= group.members.size
-  claim has_commonest_label(result, annotators, group)
-  claim has_backed_edges(result.span, annotators, result.supporters)
-  claim result.reviewers == reviewer_count(result.span, annotators, group)
+  claim result.group == number and is_proposal_of(result, annotators, group)
 
   labels = group.members.map(member => label_of(annotators, member))
   label = commonest(labels)
@@ -152,34 +149,16 @@ fn count_reviewers(
   proved require study.is_of(annotators), 0 <= span.start < span.end <= study.length
   proved require lookout.is_of(study.sheets)
 
-  claim result == reviewer_count(span, annotators, group)
   claim lookout.is_of(study.sheets)
 
   extent: Extent = Stretch { start: span.start, end: span.end }
   var count = group.members.size
   nearby = lookout.near(study.sheets, extent)
-  for at, annotator in nearby.people {
-    invariant count
-      == group.members.size
-        + nearby.people[..at].count(other => is_silent_reviewer(span, annotators, group, other))
-
+  for annotator in nearby.people {
     is_absent = not group.members.any(member => member.annotator == annotator)
     if is_absent and study.sheets[annotator].coverage.seen(extent) > length_of(extent) / 2 {
       count += 1
     }
-  }
-
-  prove every annotator in 0..study.sheets.size {
-    has_looked(study.sheets, annotator, nearby.area)
-      or not is_silent_reviewer(span, annotators, group, annotator)
-  } by {
-    studies.counts_reviewed(study, annotators, annotator, span)
-    prove if not has_looked(study.sheets, annotator, nearby.area) {
-      every position in span.start..span.end { not study.sheets[annotator].coverage.has(position) }
-    }
-
-    prove has_looked(study.sheets, annotator, nearby.area)
-      or study.sheets[annotator].coverage.count_between(span.start, span.end) == 0
   }
 
   count
@@ -197,22 +176,28 @@ pub spec fn has_support(one: Combined, support: Support) -> Bool {
 
 // Whether a span has its group's label, edges, supporters and reviewers, be they enough or not.
 pub spec fn is_proposal(one: Combined, annotators: [Annotator], groups: [Group]) -> Bool {
-  one.group < groups.size
-    and has_commonest_label(one, annotators, groups[one.group])
-    and has_backed_edges(one.span, annotators, one.supporters)
-    and one.reviewers == reviewer_count(one.span, annotators, groups[one.group])
+  one.group < groups.size and is_proposal_of(one, annotators, groups[one.group])
 }
 
-// Whether the supporters are just those of the group who chose the span's label, and no other label
-// has more.
-spec fn has_commonest_label(one: Combined, annotators: [Annotator], group: Group) -> Bool {
-  one.supporters
-      == group.members.filter(member => span_of(annotators, member).label == one.span.label)
-    and every rival in group.members {
-      group.members.count(
-        member => span_of(annotators, member).label == span_of(annotators, rival).label
-      ) <= one.supporters.size
-    }
+// All who chose the label shape the edges, but only those with a vote count toward the span.
+spec fn is_proposal_of(one: Combined, annotators: [Annotator], group: Group) -> Bool {
+  choosers = group.members.filter(member => span_of(annotators, member).label == one.span.label)
+  is_commonest(choosers, annotators, group)
+    and has_backed_edges(one.span, annotators, choosers)
+    and one.supporters.size > 0
+    and one.supporters
+      == choosers.filter(member => has_a_vote(member.annotator, one.span, annotators, choosers))
+    and one.reviewers == range_list(0, annotators.size)
+      .count(annotator => has_a_vote(annotator, one.span, annotators, choosers))
+}
+
+// Whether no label in a group was chosen by more people.
+spec fn is_commonest(choosers: [Member], annotators: [Annotator], group: Group) -> Bool {
+  every rival in group.members {
+    group.members.count(
+      member => span_of(annotators, member).label == span_of(annotators, rival).label
+    ) <= choosers.size
+  }
 }
 
 // Whether the span goes just as far each way as its supporters back it.
@@ -255,21 +240,16 @@ spec fn turns_down_end(end: Int, annotators: [Annotator], member: Member) -> Boo
       or any position in own.end..end { has_left_out(work, own.label, position) })
 }
 
-spec fn reviewer_count(span: Span, annotators: [Annotator], group: Group) -> Int {
-  group.members.size + range_list(0, annotators.size)
-    .count(annotator => is_silent_reviewer(span, annotators, group, annotator))
+// Whether someone reviewed more than half as much of a span as each of those who chose it.
+spec fn has_a_vote(annotator: Int, span: Span, annotators: [Annotator], choosers: [Member]) -> Bool {
+  every member in choosers {
+    2 * read_by(annotator, span, annotators) > read_by(member.annotator, span, annotators)
+  }
 }
 
-// Whether someone has no span in the group, though they reviewed more than half of the span.
-spec fn is_silent_reviewer(
-  span: Span,
-  annotators: [Annotator],
-  group: Group,
-  annotator: Int,
-) -> Bool {
-  not group.has_annotator(annotator)
-    and annotators.get(annotator) is some(work)
-    and 2 * reviewed_count(work, span) > span.end - span.start
+spec fn read_by(annotator: Int, span: Span, annotators: [Annotator]) -> Int {
+  work = annotators.get(annotator) else return 0
+  reviewed_count(work, span)
 }
 
 // Whether a group is left out only if what it would propose lacks the support.

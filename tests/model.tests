@@ -15,13 +15,17 @@ fn has_seen(annotator: Annotator, position: Int) -> Bool {
   regions.any(region => region.start <= position < region.end)
 }
 
-fn share_seen(annotator: Annotator, span: Span) -> F64 {
+fn count_seen(annotator: Annotator, span: Span) -> Int {
   var seen = 0
   for position in span.start..span.end {
     if has_seen(annotator, position) { seen += 1 }
   }
 
-  F64(seen) / F64(span.end - span.start)
+  seen
+}
+
+fn share_seen(annotator: Annotator, span: Span) -> F64 {
+  F64(count_seen(annotator, span)) / F64(span.end - span.start)
 }
 
 // Cuts a span down to what the viewer read without a break, on either side of their own span.
@@ -169,13 +173,10 @@ fn Model.combined(self, number: Size, group: [Member]) -> Combined? {
   }
 
   span = Span { start: @edge(supporters, -1), end: @edge(supporters, 1), label }
-  var reviewers = 0
-  for at, annotator in @annotators {
-    if group.any(member => member.annotator == at) or share_seen(annotator, span) > 0.5 {
-      reviewers += 1
-    }
-  }
-
+  seen = @annotators.map(annotator => count_seen(annotator, span))
+  most = supporters.map(member => seen[member.annotator]).max() else panic("a span has a supporter")
+  supporters.retain(member => 2 * seen[member.annotator] > most)
+  reviewers = seen.count(count => 2 * count > most)
   needed = match @options.support {
     :majority => reviewers / 2 + 1
     :everyone => reviewers
