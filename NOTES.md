@@ -5,7 +5,6 @@
 - **What is the required support?** The caller chooses. The default is a majority of those who reviewed the place, and only those who chose the same label support a span.
 - **May a group hold two pieces of one person's span, if a gap in their review cut it?** Today it can't, as SPEC.md says, so one piece joins the group and the other is a dispute over existence. That breaks the spirit of rule 6. If Ann marks 50..1000, and Bo skipped 100..102 and marks both sides, they score 0.31 and Ann is said to have missed 50..100. Two people who agree on 300 spans score 0.67 if one has a gap after each paragraph. If most people share the gap, the spare piece is also combined a second time. The alternative is to join such pieces before aligning, which bends rule 2.
 - **Should a search that runs out of `effort` be allowed to blame a gap?** Gaps can make different spans look alike, and the quick grouping may then match the wrong ones. People who agree on all that they saw get a dispute, with `is_lowest` false. That was seen in 3 of 4,000 generated inputs with many nested spans. The alternative is a higher default `effort`, which is slower and only makes it rarer.
-- **Should someone who saw only a sliver of a span have a full vote on it?** Today every member of a group does. If Ann marks 10..1000, two people read it all and mark nothing, and two who stopped at 11 mark 10..11, then 10..1000 is combined, by 3 of 5. One such person with another label can also block a span. The alternative is to count only members who reviewed more than half of it, as for everyone else.
 - **Should spans that don't overlap be combined?** At the default `boundary_weight`, 0..100 and 135..235 are paired. They're disputed, but also combined as 0..235 with everyone's support, though nobody marked 100..135. A weight of 100 or more pairs only spans that overlap, and could be the default.
 - **Should a gap narrow the chance trials?** Marks are shifted only within a stretch that was reviewed without a break, so even a tiny gap changes what chance gives. Ann's 50..1000 against Bo's 50..100 scores 0.38, but 0.11 if Bo skipped 100..102. The alternative is to shift across gaps, which would cut spans.
 
@@ -14,7 +13,7 @@
 2. No group holds two spans from the same annotator.
 3. A span is left alone when pairing it would cost too much.
 4. Identical annotations have zero disagreement.
-5. A combined span appears only with the required support.
+5. A combined span appears only with the required support, among those who count toward it.
 6. Regions that someone never reviewed don't count against them.
 7. Every disputed place is listed, and the worst come first.
 
@@ -25,9 +24,9 @@
 - A label pair is refused if it names one label twice, or gives an earlier pair another weight.
 - Costs are rounded up to a millionth, so an edge that's off by one position is a dispute, though a slight one.
 - Two spans can't be compared if one lies wholly outside the reviewed region that holds the other. They neither gain nor lose by sharing a group, and share one only if other spans connect them.
-- Someone outside a group counts as a reviewer of its combined span only if they reviewed more than half of that span.
+- Someone who read too little of a combined span to count toward it still helps to choose its label and its edges, and stays in its group.
 - A tie for a combined span's label goes to the one that sorts first. Only `:at_least` can let a tie through.
-- A tie for a combined span's edge goes to the wider span. Past a gap in a supporter's review, the edge may be where they read on, or where a later span of theirs ends.
+- A tie for a combined span's edge goes to the wider span. Past a gap in the review of someone who chose its label, the edge may be where they read on, or where a later span of theirs ends.
 - Groups are in the order of their starts, and combined spans and equally severe disputes are in the order of their groups. Combined spans may overlap.
 - A tie for a dispute's topic goes to existence, and then to the label.
 - Where several groupings cost the same, the order of the annotators and of their spans may decide which is returned.

@@ -68,7 +68,7 @@ Both fail with a `Problem` that says what's wrong, such as a span that's empty, 
 | `boundary_weight` | 50 | The charge for edges that differ. Lower it to pair short events that are near but don't overlap. |
 | `label_weight` | 50 | The charge for labels that differ. At 100 they're never paired. |
 | `label_pairs` | `[]` | Other charges for particular labels, as in `LabelPair { a: "fear", b: "worry", weight: 10 }`. |
-| `support` | `:majority` | Who has to back a combined span: a `:majority` or `:everyone` of those who reviewed it, or `:at_least(n)` people. |
+| `support` | `:majority` | Who has to back a combined span: a `:majority` or `:everyone` of its reviewers, or `:at_least(n)` of them. |
 | `trials` | 30 | How many times the marks are shifted. Use some hundreds if there are only a few spans. |
 | `effort` | 2000 | How many steps for each span go into finding the cheapest grouping. |
 
@@ -81,6 +81,8 @@ The two spans are first cut down to where both people were looking without a bre
 
 **Groups.** It looks for the grouping that costs least. It always finds that for two annotators, and nearly always for three or four unless each person's own spans overlap a lot. Where the search runs out of `effort`, it settles for a quick grouping that still keeps every rule below, and the disagreement's `is_lowest` is false.
 
+**Support.** Once a span's label and edges are chosen, its `reviewers` are those who reviewed more than half as much of it as anyone in its group who chose that label. Its `supporters` are those of them who chose it. So someone who saw only a sliver can't carry a span.
+
 **Chance.** In each trial, each person's marks are turned as on a wheel by one of your random numbers, within each stretch that someone else reviewed too, and are aligned afresh. The score is 1 − the real rate / the trials' rate.
 
 **Speed.** On one core, three people's 100,000 spans take about 0.2 s to align, and 2 to 5 s with 30 trials. Twenty people's 10,000 take about 2 s with the trials. Thousands of people who each review a small part are about as quick, span for span. A thousand who all mark the same ten passages take 2 s for each trial. Spans that all overlap each other are slower still: 1,500 of them take 5 s for each trial. bench/main.stet times most of these.
@@ -92,7 +94,7 @@ Of `align`, for every input and all options:
 - **Identical annotations** have zero disagreement and no disputes. They're identical if everyone has the same spans, in any order, whatever else each reviewed. Those are grouped by sorting, so this says nothing about the search.
 - **Costs.** The disagreement is exactly what its groups cost by the formula above, rounded up as src/charges.stet says. Its rate is from 0 to 1.
 - **Unreviewed regions.** Someone with no span in a group is charged only for the share of its spans that they reviewed, and `missed_by` names just those who reviewed some. A group isn't disputed if everyone who reviewed any position of it has that position in their span there, under one label. If all the groups are like that, the disagreement is zero. This is about the groups that were returned, and NOTES.md has two ways in which a gap can lead to worse ones.
-- **Combined spans.** A group is combined, once, if it has the required support, and otherwise isn't. The supporters are just those of the group who chose the span's label, and no other label has more. The reviewers are the group's members and everyone else who reviewed more than half of the span. Each edge goes just as far as the supporters who went that far aren't outnumbered by those who stopped short, which is their median. Someone whose span meets a gap in their review has no say beyond it, up to the next position that they read and didn't give the label. Which of two tied labels wins is only tested.
+- **Combined spans.** A group is combined, once, if it has the required support, and otherwise isn't. No other label was chosen by more of the group. The supporters and reviewers are just as described above, and there's always a supporter. Among those who chose the label, each edge goes just as far as the ones who went that far aren't outnumbered by those who stopped short, which is their median. Someone whose span meets a gap in their review has no say beyond it, up to the next position that they read and didn't give the label. Which of two tied labels wins is only tested.
 - **Disputes.** Each group that costs anything is listed once, with its cost and its place, and the worst come first. If someone reviewed any position of a span, and has no span there with that label, its group is one of them.
 
 Of `compare`, whatever numbers `random_below` returns:

@@ -286,15 +286,16 @@ fn starts_of(work: Annotator, own: Span) -> List<Int> {
   [own.start, before.end] + earlier.map(one => one.start)
 }
 
-test "a combined span's edges are ones that its supporters chose" (seed: u32) {
+test "a combined span's edges are ones that were marked with its label" (seed: u32) {
   var rng = random.new(seed)
   annotators = crowd(edit rng, 6, 4)
   alignment = align(crowded_length, annotators, Options { support: :at_least(1) })
   expect alignment.combined.size == alignment.groups.size
   for one in alignment.combined {
     var starts = List<Int>(), ends = List<Int>()
-    for Member { annotator, index } in one.supporters {
+    for Member { annotator, index } in alignment.groups[one.group].members {
       work = annotators[annotator]
+      if work.spans[index].label != one.span.label { continue }
       starts += starts_of(work, work.spans[index])
       ends += ends_of(work, work.spans[index])
     }

@@ -6,23 +6,23 @@ import ./edges { Opinion, is_typical, opinion_of, typical_extent }
 import ./groups { Group, Member, mark_of, span_of }
 import ./measures { hull, marks_of }
 import ./onlookers { Lookout, has_looked }
-import ./stretches { Extent, Stretch, is_within, length_of, region_is_whole }
+import ./stretches { Extent, Stretch, counted, is_within, region_is_whole }
 import ./studies {
   Annotator, Mark, Span, Study, are_sound, has_left_out, has_reviewed, leaves_out_alike,
   reviewed_count,
 }
 
 // How many people have to have marked a place, with the same label. Majority and everyone are out
-// of those who reviewed it.
+// of its reviewers.
 pub type Support = majority | everyone | at_least(Size)
 
 pub data Combined {
   span: Span,
   // The group that it comes from, as an index into the alignment's groups.
   group: Size,
-  // The members of that group that have its label.
+  // The members of that group that have its label, and are among its reviewers.
   supporters: List<Member>,
-  // How many people are in the group, or reviewed more than half of the span.
+  // How many people reviewed more than half as much of the span as any supporter did.
   reviewers: Size,
 }
 
@@ -55,7 +55,7 @@ pub fn combine(
 fn is_enough(support: Support, supporters: Size, reviewers: Size) -> Bool {
   match support {
     :majority => supporters > reviewers / 2
-    :everyone => supporters == reviewers
+    :everyone => supporters >= reviewers
     :at_least(count) => supporters >= count
   }
 }
@@ -76,19 +76,19 @@ fn propose(
   labels = group.members.map(member => label_of(annotators, member))
   label = commonest(labels)
   proof labels_count_alike(annotators, group.members, labels)
-  supporters = group.members.filter(member => label_of(annotators, member) == label)
-  prove supporters == group.members.filter(member => span_of(annotators, member).label == label)
-  prove supporters.size == labels.count(other => other == label)
+  choosers = group.members.filter(member => label_of(annotators, member) == label)
+  prove choosers == group.members.filter(member => span_of(annotators, member).label == label)
+  prove choosers.size == labels.count(other => other == label)
   prove every at, rival in group.members {
     group.members.count(
       member => span_of(annotators, member).label == span_of(annotators, rival).label
-    ) <= supporters.size
+    ) <= choosers.size
   } by {
     prove labels[at] == span_of(annotators, rival).label
   }
 
-  span = typical_span(proof_only(annotators), study, supporters, label)
-  reviewers = count_reviewers(proof_only(annotators), study, group, span, edit lookout)
+  span = typical_span(proof_only(annotators), study, choosers, label)
+  (supporters, reviewers) = take_vote(proof_only(annotators), study, choosers, span, edit lookout)
   Combined { span, group: number, supporters, reviewers }
 }
 
@@ -115,53 +115,93 @@ fn commonest(labels: [Text]) -> Text {
 fn typical_span(
   annotators: ProofOnly<[Annotator]>,
   study: Study,
-  supporters: [Member],
+  choosers: [Member],
   label: Str,
 ) -> Span {
   proved require study.is_of(annotators), are_sound(study.sheets)
-  proved require supporters.size > 0, Group { members: supporters }.is_from(annotators)
+  proved require choosers.size > 0, Group { members: choosers }.is_from(annotators)
 
   claim result.label == label and 0 <= result.start < result.end <= study.length
-  claim has_backed_edges(result, annotators, supporters)
+  claim has_backed_edges(result, annotators, choosers)
+  claim any member in choosers { read_by(member.annotator, result, annotators) > 0 }
 
-  marks = marks_of(study.sheets, Group { members: supporters })
+  marks = marks_of(study.sheets, Group { members: choosers })
   bounds = hull(marks)
   opinions = marks.map(mark => opinion_of(study.sheets[mark.annotator], mark, bounds))
   extent = typical_extent(opinions)
   span = Span { start: extent.start, end: extent.end, label }
-  prove every at, member in supporters {
+  prove every at, member in choosers {
     is_opinion_of(opinions[at], bounds, annotators, member)
   } by {
     opinion_is_faithful(study, annotators, member, bounds, opinions[at])
   }
 
-  proof edges_are_backed(span, bounds, annotators, supporters, opinions)
+  prove every one in opinions { is_within(one.widest, bounds) }
+  prove is_within(extent, bounds) and bounds.end <= study.length
+  proof edges_are_backed(span, bounds, annotators, choosers, opinions)
+  proof somebody_read_it(study, annotators, choosers, span)
   span
 }
 
-fn count_reviewers(
+// Returns those of the choosers who count toward a span, and how many people do in all.
+fn take_vote(
   annotators: ProofOnly<[Annotator]>,
   study: Study,
-  group: Group,
+  choosers: [Member],
   span: Span,
   edit lookout: Lookout,
-) -> Size {
+) -> (List<Member>, Size) {
   proved require study.is_of(annotators), 0 <= span.start < span.end <= study.length
-  proved require lookout.is_of(study.sheets)
+  proved require lookout.is_of(study.sheets), Group { members: choosers }.is_from(annotators)
+  proved require any member in choosers { read_by(member.annotator, span, annotators) > 0 }
 
-  claim lookout.is_of(study.sheets)
+  claim lookout.is_of(study.sheets) and result.0.size > 0
+  claim result.0
+    == choosers.filter(member => has_a_vote(member.annotator, span, annotators, choosers))
+  claim result.1 == range_list(0, annotators.size)
+    .count(annotator => has_a_vote(annotator, span, annotators, choosers))
 
+  sheets = study.sheets
   extent: Extent = Stretch { start: span.start, end: span.end }
-  var count = group.members.size
-  nearby = lookout.near(study.sheets, extent)
-  for annotator in nearby.people {
-    is_absent = not group.members.any(member => member.annotator == annotator)
-    if is_absent and study.sheets[annotator].coverage.seen(extent) > length_of(extent) / 2 {
-      count += 1
-    }
+  most = choosers.map(member => sheets[member.annotator].coverage.seen(extent)).max()
+    else panic("somebody chose the label")
+  prove every annotator in 0..sheets.size {
+    sheets[annotator].coverage.count_between(span.start, span.end)
+      == read_by(annotator, span, annotators)
+  } by {
+    studies.counts_reviewed(study, annotators, annotator, span)
   }
 
-  count
+  prove any member in choosers { read_by(member.annotator, span, annotators) == most }
+  prove every member in choosers { read_by(member.annotator, span, annotators) <= most }
+  prove every annotator in 0..sheets.size {
+    has_a_vote(annotator, span, annotators, choosers)
+      == (sheets[annotator].coverage.count_between(span.start, span.end) > most / 2)
+  }
+
+  supporters = choosers.filter(member => sheets[member.annotator].coverage.seen(extent) > most / 2)
+  nearby = lookout.near(sheets, extent)
+  reviewers = nearby.people.count(annotator => sheets[annotator].coverage.seen(extent) > most / 2)
+  prove reviewers
+    == nearby.people.count(annotator => has_a_vote(annotator, span, annotators, choosers))
+  prove every annotator in 0..sheets.size {
+    has_looked(sheets, annotator, nearby.area)
+      or not has_a_vote(annotator, span, annotators, choosers)
+  } by {
+    prove if not has_looked(sheets, annotator, nearby.area) {
+      every position in span.start..span.end { not sheets[annotator].coverage.has(position) }
+    }
+
+    prove has_looked(sheets, annotator, nearby.area)
+      or sheets[annotator].coverage.count_between(span.start, span.end) == 0
+  }
+
+  proof onlookers.same_without_others(
+    sheets,
+    nearby,
+    annotator => has_a_vote(annotator, span, annotators, choosers),
+  )
+  (supporters, reviewers)
 }
 
 // The rules, in the terms of the caller's input.
@@ -200,27 +240,27 @@ spec fn is_commonest(choosers: [Member], annotators: [Annotator], group: Group) 
   }
 }
 
-// Whether the span goes just as far each way as its supporters back it.
-spec fn has_backed_edges(span: Span, annotators: [Annotator], supporters: [Member]) -> Bool {
+// Whether the span goes just as far each way as those who chose its label back it.
+spec fn has_backed_edges(span: Span, annotators: [Annotator], choosers: [Member]) -> Bool {
   opaque
 
   span.start < span.end
-    and may_start_at(span.start, annotators, supporters)
-    and not may_start_at(span.start - 1, annotators, supporters)
-    and may_end_at(span.end, annotators, supporters)
-    and not may_end_at(span.end + 1, annotators, supporters)
+    and may_start_at(span.start, annotators, choosers)
+    and not may_start_at(span.start - 1, annotators, choosers)
+    and may_end_at(span.end, annotators, choosers)
+    and not may_end_at(span.end + 1, annotators, choosers)
 }
 
 // Whether someone went that far, and they aren't outnumbered by those who turned it down. Anyone
 // who couldn't tell has no say.
-spec fn may_start_at(start: Int, annotators: [Annotator], supporters: [Member]) -> Bool {
-  supporters.count(member => span_of(annotators, member).start <= start)
-    >= max(1, supporters.count(member => turns_down_start(start, annotators, member)))
+spec fn may_start_at(start: Int, annotators: [Annotator], choosers: [Member]) -> Bool {
+  choosers.count(member => span_of(annotators, member).start <= start)
+    >= max(1, choosers.count(member => turns_down_start(start, annotators, member)))
 }
 
-spec fn may_end_at(end: Int, annotators: [Annotator], supporters: [Member]) -> Bool {
-  supporters.count(member => span_of(annotators, member).end >= end)
-    >= max(1, supporters.count(member => turns_down_end(end, annotators, member)))
+spec fn may_end_at(end: Int, annotators: [Annotator], choosers: [Member]) -> Bool {
+  choosers.count(member => span_of(annotators, member).end >= end)
+    >= max(1, choosers.count(member => turns_down_end(end, annotators, member)))
 }
 
 // Whether someone chose to stop short of an edge, or met a gap and left something out beyond it.
@@ -241,7 +281,12 @@ spec fn turns_down_end(end: Int, annotators: [Annotator], member: Member) -> Boo
 }
 
 // Whether someone reviewed more than half as much of a span as each of those who chose it.
-spec fn has_a_vote(annotator: Int, span: Span, annotators: [Annotator], choosers: [Member]) -> Bool {
+spec fn has_a_vote(
+  annotator: Int,
+  span: Span,
+  annotators: [Annotator],
+  choosers: [Member],
+) -> Bool {
   every member in choosers {
     2 * read_by(annotator, span, annotators) > read_by(member.annotator, span, annotators)
   }

@@ -97,6 +97,7 @@ pub fn typical_extent(opinions: [Opinion]) -> Extent {
 
   claim any one in opinions { one.widest.start <= result.start }
   claim any one in opinions { result.end <= one.widest.end }
+  claim any one in opinions { is_within(one.marked, result) }
   claim is_typical(result, opinions)
 
   starts = opinions.map(one => Edge { at: -one.marked.start, limit: -one.widest.start })

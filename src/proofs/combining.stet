@@ -108,3 +108,22 @@ proof fn counts_alike(
       == opinions.count(one => one.widest.end < edge)
   }
 }
+
+proof fn somebody_read_it(study: Study, annotators: [Annotator], members: [Member], span: Span) {
+  require study.is_of(annotators), are_sound(study.sheets), Group { members }.is_from(annotators)
+  require any member in members {
+    span.start <= span_of(annotators, member).start and span_of(annotators, member).end <= span.end
+  }
+
+  claim any member in members { read_by(member.annotator, span, annotators) > 0 }
+
+  prove every member in members {
+    if span.start <= span_of(annotators, member).start < span.end {
+      read_by(member.annotator, span, annotators) > 0
+    }
+  } by {
+    (work, mark) = (annotators[member.annotator], mark_of(study.sheets, member))
+    prove study.sheets[member.annotator].coverage.has(mark.extent.start)
+    counted(span.start, span.end, mark.extent.start, position => has_reviewed(work, position))
+  }
+}
