@@ -162,7 +162,7 @@ test "a search that runs out of effort can mismatch spans that gaps made alike, 
   expect patient.is_lowest and patient.cost == Cost {}
 }
 
-test "of two pieces on either side of a gap in a review, one is left alone" {
+test "of two pieces on either side of a gap in a review, one is left over, at no cost" {
   bo = Annotator {
     name: "Bo",
     spans: [span(20, 40), span(60, 70)],
@@ -171,7 +171,7 @@ test "of two pieces on either side of a gap in a review, one is left alone" {
 
   annotators = [person("Ann", [span(20, 70)]), bo]
   expect align(200, annotators).groups.size == 2
-  expect align(200, annotators).disagreement.cost == Cost { existence: one_miss }
+  expect align(200, annotators).disagreement.cost == Cost {}
 }
 
 test "what someone read after a gap, and didn't mark, is disputed" {

@@ -1,7 +1,8 @@
 // What happens around the parts of a text that somebody didn't review.
 
-import agreement { Alignment, Annotator, Cost, Member, Options, Span, one_miss }
-import ../src/samples { person, person_within, span }
+import agreement { Alignment, Annotator, Cost, Member, Options, Span, Stretch, one_miss }
+import random
+import ../src/samples { person, person_within, span, stretch }
 
 const length = 2000
 
@@ -45,4 +46,94 @@ test "a vote takes more than half as much as the best-read supporter reviewed, i
   (start, reviewers) = each((524, 3), (525, 2))
   cy = person_within("Cy", start, length, [])
   expect agreement.align(length, [ann, bo, cy], options).votes() == [(span(400, 600), 2, reviewers)]
+}
+
+// Someone who skipped some stretches, given in order, and marked all that they read of the spans.
+fn skipper(name: Str, gaps: [Stretch], spans: [Span]) -> Annotator {
+  var reviewed = List<Stretch>(), from = 0
+  for gap in gaps {
+    reviewed.push(stretch(from, gap.start))
+    from = gap.end
+  }
+
+  reviewed.push(stretch(from, length))
+  pieces = spans.flat_map(whole => {
+    reviewed.map(one => span(max(whole.start, one.start), min(whole.end, one.end), whole.label))
+  })
+
+  Annotator { name, spans: pieces.filter(piece => piece.start < piece.end), reviewed }
+}
+
+// Someone who marked 50..1000, but for the two positions that they skipped.
+fn skipper_at(name: Str, gap: Int) -> Annotator {
+  skipper(name, [stretch(gap, gap + 2)], [span(50, 1000)])
+}
+
+fn Alignment.is_undisputed(self) -> Bool { @disputes.is_empty() and @disagreement.cost == Cost {} }
+
+test "a passage that a gap cuts in two isn't missed by someone who marked it whole" {
+  var rng = random.new(1)
+  annotators = [person("Ann", [span(50, 1000)]), skipper_at("Bo", 100)]
+  report = agreement.compare(length, annotators, limit => rng.below(limit))
+  expect report.alignment.groups.size == 2 and report.alignment.is_undisputed()
+  expect report.score == 1.0
+  expect report.alignment.votes() == [(span(50, 1000), 2, 2)]
+}
+
+test "nor if a third person's gap cuts it too, there or elsewhere" {
+  cy = skipper_at("Cy", each(100, 500))
+  annotators = [person("Ann", [span(50, 1000)]), skipper_at("Bo", 100), cy]
+  expect agreement.align(length, annotators).is_undisputed()
+}
+
+test "a passage may have many pieces" {
+  bo = skipper("Bo", [stretch(30, 32), stretch(60, 62)], [span(10, 90)])
+  alignment = agreement.align(length, [person("Ann", [span(10, 90)]), bo])
+  expect alignment.groups.size == 3 and alignment.is_undisputed()
+  expect alignment.votes() == [(span(10, 90), 2, 2)]
+}
+
+test "two people who each bridge the other's gap agree, and their passage is combined" {
+  var rng = random.new(1)
+  annotators = [skipper_at("Bo", 100), skipper_at("Cy", 500)]
+  report = agreement.compare(length, annotators, limit => rng.below(limit))
+  expect report.alignment.is_undisputed() and report.score == 1.0
+  expect report.alignment.votes() == [(span(50, 1000), 2, 2)]
+}
+
+test "what's left out of a bridged piece is a difference of edges, against the whole passage" {
+  alignment = agreement.align(length, [person("Ann", [span(55, 1000)]), skipper_at("Bo", 100)])
+  [dispute] = alignment.disputes else panic("there should be one dispute")
+  expect dispute.topic() == :boundary and dispute.missed_by.is_empty()
+
+  // That's 50% of (5 / (948 + 943))², rounded up.
+  expect alignment.disagreement.cost == Cost { boundary: 4 }
+  expect alignment.combined.map(one => one.span.end) == [1000]
+}
+
+test "the piece that's grouped with its bridge is charged as any pair is" {
+  alignment = agreement.align(length, [person("Ann", [span(50, 1500)]), skipper_at("Bo", 100)])
+
+  // That's 50% of (500 / (1398 + 898))², of nearly two misses.
+  expect alignment.disputes.map(one => one.cost) == [Cost { boundary: 47_393 }]
+}
+
+test "a span that stops at the gap bridges nothing" {
+  alignment = agreement.align(length, [person("Ann", [span(50, 100)]), skipper_at("Bo", 100)])
+  expect alignment.disputes.map(one => (one.place, one.cost, one.missed_by))
+    == [(stretch(102, 1000), Cost { existence: one_miss }, [0])]
+  expect alignment.votes() == [(span(50, 100), 2, 2)]
+}
+
+test "nor does one with another label" {
+  ann = person("Ann", [span(50, 1000, "y")])
+  disputes = agreement.align(length, [ann, skipper_at("Bo", 100)]).disputes
+  expect disputes.any(one => one.missed_by == [0] and one.cost == Cost { existence: one_miss })
+}
+
+test "pieces that nobody bridges stay separate spans" {
+  ann = person("Ann", [span(50, 100), span(102, 1000)])
+  alignment = agreement.align(length, [ann, skipper_at("Bo", 100)])
+  expect alignment.is_undisputed()
+  expect alignment.votes() == [(span(50, 100), 2, 2), (span(102, 1000), 2, 2)]
 }
