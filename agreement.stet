@@ -203,7 +203,7 @@ pub fn align(length: Int, annotators: [Annotator], options: Options = Options {}
   }
 
   // A group is disputed if someone who reviewed it left it out, and never over what lies outside
-  // somebody's review.
+  // somebody's review, or over a piece that they bridged and gave its label to all they read of.
   claim if succeeds {
     fairness.are_fair(result.disputes, result.groups, annotators)
   }

@@ -11,34 +11,62 @@ import ./costs { Cost, Weights }
 import ./disputes { Dispute, are_disputes_of, is_listed }
 import ./groups { Group, Member, has_one_span_each, mark_of, marks_in, span_of }
 import ./measures { Disagreement, is_measure_of }
+import ./pieces { is_bridge }
 import ./stretches { counted, holds, is_within, region_is_whole }
 import ./studies {
   Annotator, Mark, Sheet, Study, are_sound, has_left_out, has_reviewed, is_kept_in,
   leaves_out_alike, reviewed_count,
 }
 
-// Whether everyone who reviewed a position that the group covers has it in a span of the group, and
-// under one label. What anybody did or didn't mark elsewhere makes no difference.
+// Whether everyone goes along with each span of a group, or has it as a piece that they've covered.
+// What anybody did or didn't mark elsewhere makes no difference.
 pub spec fn is_uncontested(group: Group, annotators: [Annotator]) -> Bool {
   every member in group.members {
-    span = span_of(annotators, member)
-    every annotator, work in annotators {
-      every position in span.start..span.end {
-        not has_reviewed(work, position) or any peer in group.members {
-          peer.annotator == annotator
-            and span_of(annotators, peer).start <= position < span_of(annotators, peer).end
-            and span_of(annotators, peer).label == span.label
-        }
-      }
+    every annotator in 0..annotators.size {
+      has_matched(annotator, member, group, annotators)
+        or (has_covered(annotator, member, annotators) and every peer in group.members {
+          peer.annotator != annotator or has_covered(member.annotator, peer, annotators)
+        })
     }
   }
 }
 
-// Whether someone has no span in a group, though they reviewed some of one that's there.
+// Whether someone has each position that they reviewed of a span in their own span of the group,
+// and under the same label.
+spec fn has_matched(annotator: Int, member: Member, group: Group, annotators: [Annotator]) -> Bool {
+  span = span_of(annotators, member)
+  annotators.get(annotator) is some(work) and every position in span.start..span.end {
+    not has_reviewed(work, position) or any peer in group.members {
+      peer.annotator == annotator
+        and span_of(annotators, peer).start <= position < span_of(annotators, peer).end
+        and span_of(annotators, peer).label == span.label
+    }
+  }
+}
+
+// Whether someone bridged a piece, and gave its label to all that they read of it.
+spec fn has_covered(annotator: Int, piece: Member, annotators: [Annotator]) -> Bool {
+  span = span_of(annotators, piece)
+  has_bridged(annotator, piece, annotators)
+    and annotators.get(annotator) is some(work)
+    and every position in span.start..span.end { not has_left_out(work, span.label, position) }
+}
+
+spec fn has_bridged(annotator: Int, piece: Member, annotators: [Annotator]) -> Bool {
+  annotators.get(annotator) is some(work)
+    and annotators.get(piece.annotator) is some(owner)
+    and any span in work.spans { is_bridge(span, span_of(annotators, piece), owner) }
+}
+
+// Whether someone has no span in a group, though they reviewed some of one that's there, and didn't
+// bridge it.
 pub spec fn has_missed(annotator: Int, group: Group, annotators: [Annotator]) -> Bool {
   not group.has_annotator(annotator)
     and annotators.get(annotator) is some(work)
-    and any member in group.members { reviewed_count(work, span_of(annotators, member)) > 0 }
+    and any member in group.members {
+      reviewed_count(work, span_of(annotators, member)) > 0
+        and not has_bridged(annotator, member, annotators)
+    }
 }
 
 // Whether a group is disputed if someone missed it, and never if it's uncontested, and each dispute

@@ -137,3 +137,29 @@ test "pieces that nobody bridges stay separate spans" {
   expect alignment.is_undisputed()
   expect alignment.votes() == [(span(50, 100), 2, 2), (span(102, 1000), 2, 2)]
 }
+
+// Passages that may overlap or nest, with edges that often meet those of the gaps.
+fn any_passages(edit rng: random.Rng) -> List<Span> {
+  List.filled_by(rng.between(1, 4), _ => {
+    start = rng.below(40)
+    span(start, rng.between(start + 1, 40), ["x", "x", "y"][rng.below(3)])
+  })
+}
+
+fn any_gaps(edit rng: random.Rng) -> List<Stretch> {
+  var gaps = List<Stretch>(), from = rng.below(12)
+  while from < 40 {
+    gaps.push(stretch(from, from + rng.between(1, 4)))
+    from = gaps[gaps.size - 1].end + rng.between(1, 16)
+  }
+
+  gaps
+}
+
+test "two people who mark the same passages have no dispute, however gaps cut them" (seed: u32) {
+  var rng = random.new(seed)
+  passages = any_passages(edit rng)
+  ann = skipper("Ann", if rng.chance(0.3) { [] } else { any_gaps(edit rng) }, passages)
+  bo = skipper("Bo", any_gaps(edit rng), passages)
+  expect agreement.align(length, [ann, bo]).is_undisputed()
+}
