@@ -1,7 +1,7 @@
 // Finds who reviewed anything near a place, so that work which is shared among thousands of people
 // doesn't set each span against all of them.
 
-import ./stretches { Extent, Stretch, is_within, length_of }
+import ./stretches { Extent, Stretch, contains, is_within, length_of }
 import ./studies { Sheet }
 
 // Everyone who reviewed some of an area, as indexes, in order.
@@ -86,10 +86,6 @@ fn half_that_holds(area: Extent, place: Extent) -> Extent? {
   middle = area.start + length_of(area) / 2
   if place.end <= middle { return Stretch { start: area.start, end: middle } }
   if area.start < middle <= place.start { Stretch { start: middle, end: area.end } } else { none }
-}
-
-fn contains(area: Extent, place: Extent) -> Bool {
-  area.start <= place.start and place.end <= area.end
 }
 
 proof fn narrowing(sheets: [Sheet], level: Onlookers, area: Extent) {

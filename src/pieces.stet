@@ -1,7 +1,94 @@
 // A span can't cross a gap in its own annotator's review, so a passage that does is marked in
 // pieces. Someone else's span bridges two of them if it has their label and overlaps both.
 
-import ./studies { Annotator, Span, has_reviewed }
+import ./stretches { Extent, Stretch, contains, is_apart, is_within }
+import ./studies { Annotator, Mark, Sheet, Span, has_reviewed }
+
+// Whether a mark bridges a piece and the one before or after it.
+pub fn bridges(sheets: [Sheet], mark: Mark, piece: Mark) -> Bool {
+  proved require piece.annotator < sheets.size
+
+  claim result == is_bridged_by_mark(sheets, piece, mark)
+
+  sheet = sheets[piece.annotator]
+  mark.label == piece.label
+    and ((seam_before(sheet, piece) is some(seam) and contains(mark.extent, seam))
+      or (seam_after(sheet, piece) is some(seam) and contains(mark.extent, seam)))
+}
+
+// Whether any of someone's marks does.
+pub fn has_bridged(sheets: [Sheet], annotator: Size, piece: Mark) -> Bool {
+  proved require annotator < sheets.size, piece.annotator < sheets.size
+
+  claim result == is_bridged_by(sheets, piece, annotator)
+
+  sheet = sheets[piece.annotator]
+  other = sheets[annotator]
+  (seam_before(sheet, piece) is some(seam) and other.has_mark_around(piece.label, seam))
+    or (seam_after(sheet, piece) is some(seam) and other.has_mark_around(piece.label, seam))
+}
+
+// A seam is the gap between two pieces, and a position of each. A mark overlaps both pieces just if
+// it holds their seam.
+fn seam_before(sheet: Sheet, piece: Mark) -> Extent? {
+  claim every extent: Extent {
+    (result is some(seam) and is_within(seam, extent)) == goes_back(sheet, piece, extent)
+  }
+
+  stopped = try sheet.coverage.gap_start(piece.extent.start)
+  if not sheet.has_mark_around(piece.label, Stretch { start: stopped - 1, end: stopped }) {
+    return none
+  }
+
+  Stretch { start: stopped - 1, end: piece.extent.start + 1 }
+}
+
+fn seam_after(sheet: Sheet, piece: Mark) -> Extent? {
+  claim every extent: Extent {
+    (result is some(seam) and is_within(seam, extent)) == goes_on(sheet, piece, extent)
+  }
+
+  resumed = try sheet.coverage.gap_end(piece.extent.end)
+  if not sheet.has_mark_around(piece.label, Stretch { start: resumed, end: resumed + 1 }) {
+    return none
+  }
+
+  Stretch { start: piece.extent.end - 1, end: resumed + 1 }
+}
+
+pub spec fn is_bridged_by(sheets: [Sheet], piece: Mark, annotator: Int) -> Bool {
+  opaque
+
+  sheets.get(annotator) is some(sheet)
+    and any mark in sheet.marks { is_bridged_by_mark(sheets, piece, mark) }
+}
+
+pub spec fn is_bridged_by_mark(sheets: [Sheet], piece: Mark, mark: Mark) -> Bool {
+  opaque
+
+  claim if result { mark.label == piece.label }
+
+  mark.label == piece.label
+    and sheets.get(piece.annotator) is some(sheet)
+    and (goes_back(sheet, piece, mark.extent) or goes_on(sheet, piece, mark.extent))
+}
+
+// Whether an extent overlaps a piece and the one before it.
+spec fn goes_back(sheet: Sheet, piece: Mark, extent: Extent) -> Bool {
+  not is_apart(extent, piece.extent) and any other in sheet.marks {
+    other.label == piece.label
+      and sheet.coverage.has_gap(other.extent.end, piece.extent.start)
+      and not is_apart(extent, other.extent)
+  }
+}
+
+spec fn goes_on(sheet: Sheet, piece: Mark, extent: Extent) -> Bool {
+  not is_apart(extent, piece.extent) and any other in sheet.marks {
+    other.label == piece.label
+      and sheet.coverage.has_gap(piece.extent.end, other.extent.start)
+      and not is_apart(extent, other.extent)
+  }
+}
 
 // The rules, in the terms of the caller's input.
 

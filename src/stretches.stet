@@ -8,6 +8,10 @@ pub type Extent = Stretch where 0 <= it.start < it.end
 
 pub fn length_of(extent: Extent) -> Int { extent.end - extent.start }
 
+pub fn contains(outer: Extent, inner: Extent) -> Bool {
+  outer.start <= inner.start and inner.end <= outer.end
+}
+
 // The part that two extents have in common, if there is one.
 pub fn overlap(a: Extent, b: Extent) -> Extent? {
   start = max(a.start, b.start)
@@ -105,6 +109,29 @@ pub fn Coverage.meets(self, extent: Extent) -> Bool {
   claim result == not @misses(extent)
 
   @regions.get(@first_ending_after(extent.start)) is some(region) and region.start < extent.end
+}
+
+// Where the review goes on, if a gap between two regions starts at a position.
+pub fn Coverage.gap_end(self, start: Int) -> Int? {
+  claim every end: Int { (result == end) == @has_gap(start, end) }
+
+  at = @first_ending_after(start)
+  if 0 < at < @regions.size and @regions[at - 1].end == start { @regions[at].start } else { none }
+}
+
+// Where it broke off, if such a gap ends at a position.
+pub fn Coverage.gap_start(self, end: Int) -> Int? {
+  claim every start: Int { (result == start) == @has_gap(start, end) }
+
+  at = @first_ending_after(end)
+  if 0 < at < @regions.size and @regions[at].start == end { @regions[at - 1].end } else { none }
+}
+
+pub spec fn Coverage.has_gap(self, start: Int, end: Int) -> Bool {
+  start < end
+    and @has(start - 1)
+    and @has(end)
+    and every position in start..end { not @has(position) }
 }
 
 // How many of an extent's positions were reviewed.

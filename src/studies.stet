@@ -1,5 +1,7 @@
 // What the caller passes in, and the checked form of it that the rest of the package works on.
 
+import ./outermost { Outermost, is_inside_one }
+import ./passages { Passages }
 import ./stretches { Coverage, Extent, Stretch, counted, holds, is_apart, is_covered, is_within }
 
 // A label on the positions from start up to, but not including, end.
@@ -43,10 +45,18 @@ pub type Sheet {
   pub readonly marks: List<Mark>,
   // The positions that have each label.
   marked: Map<Size, Coverage>,
+  outermost: Map<Size, Outermost>,
+  pub readonly passages: Passages,
 }
   claim every label: Size {
     every position: Int {
       (@marked.get(label) is some(own) and own.has(position)) == is_marked(@marks, label, position)
+    }
+  }
+  claim every label: Size {
+    every inner: Extent {
+      (@outermost.get(label) is some(own) and is_inside_one(own.extents, inner))
+        == is_inside_a_mark(@marks, label, inner)
     }
   }
   claim are_covered(@marks, @coverage)
@@ -65,10 +75,17 @@ pub fn Sheet.new(take coverage: Coverage, take marks: List<Mark>) -> Sheet {
       }
     }
 
+    invariant every label: Size {
+      every inner: Extent {
+        (extents.get(label) is some(own) and is_inside_one(own, inner))
+          == is_inside_a_mark(marks[..at], label, inner)
+      }
+    }
+
     extents.get_or_insert(mark.label, []).push(mark.extent)
   }
 
-  var marked = Map<Size, Coverage>()
+  var marked = Map<Size, Coverage>(), outermost = Map<Size, Outermost>()
   for label, own in extents {
     invariant every done: Size {
       every position: Int {
@@ -77,10 +94,30 @@ pub fn Sheet.new(take coverage: Coverage, take marks: List<Mark>) -> Sheet {
       }
     }
 
+    invariant every done: Size {
+      every inner: Extent {
+        (outermost.get(done) is some(one) and is_inside_one(one.extents, inner))
+          == (not _rest.has(done) and is_inside_a_mark(marks, done, inner))
+      }
+    }
+
     marked[label] = Coverage.new(own)
+    outermost[label] = Outermost.new(own)
   }
 
-  Sheet { coverage, marks, marked }
+  passages = Passages.new(coverage, marks)
+  Sheet { coverage, marks, marked, outermost, passages }
+}
+
+// Whether a single mark with the label holds all of an extent.
+pub fn Sheet.has_mark_around(self, label: Size, inner: Extent) -> Bool {
+  claim result == is_inside_a_mark(@marks, label, inner)
+
+  @outermost.get(label) is some(own) and own.has_one_around(inner)
+}
+
+pub spec fn is_inside_a_mark(marks: [Mark], label: Size, inner: Extent) -> Bool {
+  any mark in marks { mark.label == label and is_within(inner, mark.extent) }
 }
 
 // How many of a stretch's positions were reviewed, and not given the label.
