@@ -48,7 +48,7 @@ demo/main.stet is a longer example, in which three people highlight an interview
 ## The two calls
 Positions are whole numbers from 0 to `length`, in any unit: bytes, words or milliseconds. A span includes its start and not its end. One person's spans may overlap, and may come in any order.
 
-Leave a gap in `reviewed` only for what was really skipped, and not for the blanks between paragraphs. A span has to be cut in two at a gap, and then one of its pieces is reported as a dispute (NOTES.md).
+Leave a gap in `reviewed` only for what was really skipped, and not for the blanks between paragraphs. A span has to be cut in two at a gap, and its pieces are taken as one passage only if someone else's span bridges them (see Pieces, below).
 
 `align(length, annotators, options)` returns:
 
@@ -77,7 +77,15 @@ Both fail with a `Problem` that says what's wrong, such as a span that's empty, 
 
     boundary_weight × ((start difference + end difference) / sum of both lengths)²  +  label_weight, if the labels differ
 
-The two spans are first cut down to where both people were looking without a break. If one goes on across a gap in the other person's review, each position there that they read and didn't give their span's label adds 1 to the differences, and 1 to the lengths. If the percentage reaches 100, they can't be in one group. The rate is the total cost, divided by what it would be with every span alone.
+The two spans are first cut down to where both people were looking without a break. If one goes on across a gap in the other person's review, each position there that they read and didn't give their span's label adds 1 to the differences, and 1 to the lengths. If the percentage reaches 100, they can't be in one group. The rate is the total cost, divided by its `ceiling`, which is what it would be if everyone else had missed each span.
+
+**Pieces.** Two spans of one person are *pieces* of one passage if they have one label, one ends where a gap in that person's review starts, and the other starts where the gap ends. Someone else's span *bridges* them if it has their label and overlaps both. A group holds just one of the pieces, and the rest are *left over*, in other groups. Whoever bridged a left-over piece hasn't missed it. In place of a miss, it costs this percentage of one, at most 100, as a difference of boundaries:
+
+    boundary_weight × (left out / (2 × passage − left out))²
+
+*Left out* is how many positions of the piece they read and didn't give its label, and *passage* is the total length of all the pieces. That's so even if the piece is grouped with some other span of theirs, unless the two don't differ at all, or the piece bridges that span. Those pairs, and a piece that's with its bridge, are charged as any pair is, but never more than the two would cost apart.
+
+Pieces that nobody bridges stay separate spans, since there's no telling whether they were meant as one. Someone who didn't bridge a piece, and has no span in its group, is charged a miss for it as for any span.
 
 **Groups.** It looks for the grouping that costs least. It always finds that for two annotators, and nearly always for three or four unless each person's own spans overlap a lot. Where the search runs out of `effort`, it settles for a quick grouping that still keeps every rule below, and the disagreement's `is_lowest` is false.
 
@@ -92,8 +100,9 @@ Of `align`, for every input and all options:
 - **Input.** It accepts all sound input, and refuses the rest. Which `Problem` it names is only tested.
 - **Groups.** Every span is in exactly one group, and no group is empty or holds anything else. No group holds two spans from the same annotator, or two whose percentage reaches 100. Two spans that can't be compared, since one lies outside the reviewed region that holds the other, have no percentage and may share a group.
 - **Identical annotations** have zero disagreement and no disputes. They're identical if everyone has the same spans, in any order, whatever else each reviewed. Those are grouped by sorting, so this says nothing about the search.
-- **Costs.** The disagreement is exactly what its groups cost by the formula above, rounded up as src/charges.stet says. Its rate is from 0 to 1.
-- **Unreviewed regions.** Someone with no span in a group is charged only for the share of its spans that they reviewed, and `missed_by` names just those who reviewed some. A group isn't disputed if everyone who reviewed any position of it has that position in their span there, under one label. If all the groups are like that, the disagreement is zero. This is about the groups that were returned, and NOTES.md has two ways in which a gap can lead to worse ones.
+- **Costs.** The disagreement is exactly what its groups cost by the formulas above, rounded up as src/charges.stet says. Its rate is from 0 to 1. Adding up the length of a passage is only tested.
+- **Unreviewed regions.** Someone with no span in a group is charged only for the share of its spans that they reviewed, and `missed_by` names just those who reviewed some of one and didn't bridge it. A group isn't disputed if everyone who reviewed any position of it has that position in their span there, under one label. If all the groups are like that, the disagreement is zero. This is about the groups that were returned.
+- **Pieces.** The same goes for a group with left-over pieces, if those who bridged them gave their label to all that they read of them, and have no span in the group. If they have one, the pair costs no more than their own span would if it were left alone.
 - **Combined spans.** A group is combined, once, if it has the required support, and otherwise isn't. No other label was chosen by more of the group. The supporters and reviewers are just as described above, and there's always a supporter. Among those who chose the label, each edge goes just as far as the ones who went that far aren't outnumbered by those who stopped short, which is their median. Someone whose span meets a gap in their review has no say beyond it, up to the next position that they read and didn't give the label. Which of two tied labels wins is only tested.
 - **Disputes.** Each group that costs anything is listed once, with its cost and its place, and the worst come first. If someone reviewed any position of a span, and has no span there with that label, its group is one of them.
 

@@ -4,10 +4,11 @@
 import graph
 import ./charges { are_comparable, can_share }
 import ./costs { Weights }
+import ./pieces { bridges }
 import ./studies { Mark, Sheet, are_sound, is_kept_in }
 import ./totals
 
-// Another mark of the cluster, and how much cheaper the two are together than apart.
+// Another mark of the cluster, and what the two gain by being together (pair_gain).
 pub data Link { to: Size, gain: Int }
 
 // Marks that are connected by links, in the order of their ends. Elsewhere, a mark of a cluster is
@@ -167,8 +168,7 @@ fn find_links(sheets: [Sheet], weights: Weights, marks: [Mark]) -> List<List<Lin
 
       (a, b) = (marks[earlier.mark], marks[window.mark])
       if a.annotator == b.annotator { continue }
-      cost = costs.pair_cost(sheets, weights, a, b) else continue
-      gain = costs.cost_apart(sheets, a, b) - cost.total()
+      gain = pair_gain(sheets, weights, a, b) else continue
       if gain == 0 { continue }
       proof charges.either_way_round(sheets, weights, a, b)
       prove can_share(sheets, weights, a, b) and can_share(sheets, weights, b, a)
@@ -180,6 +180,25 @@ fn find_links(sheets: [Sheet], weights: Weights, marks: [Mark]) -> List<List<Lin
 
   sort_links(edit links)
   links
+}
+
+// A gain is a saving in cost times this, which leaves room for the gains that only break ties.
+const gain_scale = 1000
+
+// What two marks gain by being in one group, or none if they mustn't be.
+fn pair_gain(sheets: [Sheet], weights: Weights, a: Mark, b: Mark) -> Int? {
+  proved require a.annotator < sheets.size, b.annotator < sheets.size
+
+  claim (result is not none) == charges.is_worth_pairing(sheets, weights, a, b)
+
+  cost = try costs.pair_cost(sheets, weights, a, b)
+  saving = costs.cost_apart(sheets, weights, a, b).total() - cost.total()
+  if saving > 0 or costs.shared_view(a, b) is none { return saving * gain_scale }
+
+  // Two people who bridge each other's gaps may save nothing, but unless their pieces are grouped,
+  // the passage isn't combined. A pair that bridges both ways counts for more than two that don't,
+  // since it covers as much in one span.
+  if bridges(sheets, a, b) and bridges(sheets, b, a) { 3 } else { 1 }
 }
 
 fn join(edit links: List<List<Link>>, a: Size, b: Size, gain: Int) {

@@ -8,9 +8,9 @@ test "spans are in one cluster only if a chain of worthwhile pairs connects them
   clusters = find_clusters(Study.new(99, [ann, bo]).sheets, Weights { boundary: 50, label: 50 })
   expect clusters.map(cluster => cluster.marks.map(mark => mark.extent.start))
     == [[0, 5, 10], [50], [90]]
-  expect clusters[0].gain(0, 1) == 1_750_000
+  expect clusters[0].gain(0, 1) == 1_750_000 * gain_scale
   expect clusters[0].gain(0, 2) is none
-  expect clusters[0].gain_of_joining(1, [2]) == 1_750_000
+  expect clusters[0].gain_of_joining(1, [2]) == 1_750_000 * gain_scale
 }
 
 test "the sweep finds what comparing every two marks would" (seed: u32) {
@@ -34,5 +34,5 @@ test "the sweep finds what comparing every two marks would" (seed: u32) {
 
 fn plain_gain(sheets: [Sheet], weights: Weights, a: Mark, b: Mark) -> Int? {
   if a.annotator == b.annotator { return none }
-  costs.cost_apart(sheets, a, b) - (try costs.pair_cost(sheets, weights, a, b)).total()
+  pair_gain(sheets, weights, a, b)
 }

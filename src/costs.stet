@@ -4,6 +4,7 @@
 // difference is too small to count.
 
 import ./charges
+import ./pieces { bridges, has_bridged }
 import ./stretches { Coverage, Extent, Stretch, length_of, overlap }
 import ./studies { Mark, Problem, Sheet, find_label }
 import ./totals
@@ -120,17 +121,42 @@ pub fn miss_cost(coverage: Coverage, extent: Extent) -> Int {
     extent.end - extent.start
   )
 
-  Int(divide_up(i128(coverage.seen(extent)) * one_miss, length_of(extent)))
+  seen = coverage.seen(extent)
+  if seen == length_of(extent) { return one_miss }  // That's usual, and dividing is slow.
+  Int(divide_up(i128(seen) * one_miss, length_of(extent)))
+}
+
+// What a mark costs against someone who has none in its group. If it's a piece that they bridged,
+// they haven't missed it, and only what they left out of it counts.
+pub fn unmatched_cost(sheets: [Sheet], weights: Weights, annotator: Size, mark: Mark) -> Cost {
+  proved require annotator < sheets.size, mark.annotator < sheets.size
+
+  claim result.existence == charges.omission_charge(sheets, annotator, mark)
+  claim result.boundary == charges.leftover_charge(sheets, weights, annotator, mark)
+  claim result.label == 0 and 0 <= result.existence <= one_miss and 0 <= result.boundary <= one_miss
+
+  miss = miss_cost(sheets[annotator].coverage, mark.extent)
+  if not has_bridged(sheets, annotator, mark) { return Cost { existence: miss } }
+  left_out = sheets[annotator].left_out(mark.label, mark.extent)
+  passage = sheets[mark.annotator].passages.length_around(mark)
+  distance = edge_distance(left_out, 2 * i128(passage) - left_out)
+    else panic("what's left out of a passage is no longer than it")
+  boundary = divide_up(i128(miss) * distance * weights.boundary, 100 * one_miss)
+  Cost { boundary: Int(min(boundary, miss)) }
 }
 
 // What two marks cost their two annotators if they aren't paired.
-pub fn cost_apart(sheets: [Sheet], a: Mark, b: Mark) -> Int {
+pub fn cost_apart(sheets: [Sheet], weights: Weights, a: Mark, b: Mark) -> Cost {
   proved require a.annotator < sheets.size, b.annotator < sheets.size
 
-  claim result == charges.apart_charge(sheets, a, b) and 0 <= result <= 2 * one_miss
+  claim result.existence
+    == charges.omission_charge(sheets, b.annotator, a)
+      + charges.omission_charge(sheets, a.annotator, b)
+  claim result.exact_total() == charges.apart_charge(sheets, weights, a, b) and result.label == 0
+  claim 0 <= result.existence <= 2 * one_miss and 0 <= result.boundary <= 2 * one_miss
 
-  miss_cost(sheets[b.annotator].coverage, a.extent)
-    + miss_cost(sheets[a.annotator].coverage, b.extent)
+  unmatched_cost(sheets, weights, b.annotator, a)
+    .plus(unmatched_cost(sheets, weights, a.annotator, b))
 }
 
 // The part of each mark that lies in the reviewed region which holds the other, if both have one.
@@ -152,14 +178,18 @@ fn unanswered(sheets: [Sheet], mark: Mark, other: Mark) -> i128 {
   i128(sheet.left_out(other.label, before)) + sheet.left_out(other.label, after)
 }
 
-// What two marks cost in the same group, or none if that's no cheaper than leaving them apart.
-// Marks that can't be compared neither gain nor lose by it, so a third that spans both can join
-// them.
+// What two marks cost in the same group, or none if they're too unlike to share one. It's never
+// more than they cost apart. Marks that can't be compared neither gain nor lose by it, so a third
+// that spans both can join them.
 pub fn pair_cost(sheets: [Sheet], weights: Weights, a: Mark, b: Mark) -> Cost? {
   proved require a.annotator < sheets.size, b.annotator < sheets.size
 
   claim never panics
   claim if are_alike(a, b) and result is some(cost) { cost == Cost {} }
+  claim if result is some(cost) {
+    cost.exact_total() <= charges.apart_charge(sheets, weights, a, b)
+  }
+
   claim (result is not none) == charges.is_worth_pairing(sheets, weights, a, b)
   claim if result is some(cost) {
     cost.boundary == charges.boundary_charge(sheets, weights, a, b)
@@ -167,18 +197,35 @@ pub fn pair_cost(sheets: [Sheet], weights: Weights, a: Mark, b: Mark) -> Cost? {
       and cost.existence == 0
   }
 
-  apart = cost_apart(sheets, a, b)
-  (a_seen, b_seen) = shared_view(a, b) else return Cost { boundary: apart }
+  (a_seen, b_seen) = shared_view(a, b)
+    else return Cost { boundary: cost_apart(sheets, weights, a, b).total() }
   beyond = unanswered(sheets, a, b) + unanswered(sheets, b, a)
   offset = beyond + (a_seen.start - b_seen.start).abs() + (a_seen.end - b_seen.end).abs()
   lengths = beyond + length_of(a_seen) + length_of(b_seen)
   prove offset == charges.pair_offset(sheets, a, b)
     and lengths == charges.pair_lengths(sheets, a, b)
   distance = try edge_distance(offset, lengths)
-  boundary = divide_up(i128(apart) * distance * weights.boundary, 100 * one_miss)
-  label = divide_up(i128(apart) * weights.between_labels(a.label, b.label), 100)
-  if boundary + label >= apart { return none }
-  Cost { boundary: Int(boundary), label: Int(label) }
+  apart = cost_apart(sheets, weights, a, b)
+
+  // A piece that's with its bridge, or its like, isn't left over, so all of it is at stake.
+  are_kin = a.label == b.label and (offset == 0 or bridges(sheets, a, b) or bridges(sheets, b, a))
+  stake = if are_kin { both_missed(sheets, a, b) } else { apart.existence }
+  prove 0 <= stake <= 2 * one_miss and 0 <= distance <= 100 * one_miss
+  prove 0 <= stake * distance <= 200 * one_miss * one_miss
+  edges = divide_up(i128(stake) * distance * weights.boundary, 100 * one_miss)
+  label = divide_up(i128(stake) * weights.between_labels(a.label, b.label), 100)
+  if edges + label >= stake { return none }
+  boundary = if are_kin { min(Int(edges), apart.total()) } else { Int(edges) + apart.boundary }
+  Cost { boundary, label: Int(label) }
+}
+
+fn both_missed(sheets: [Sheet], a: Mark, b: Mark) -> Int {
+  proved require a.annotator < sheets.size, b.annotator < sheets.size
+
+  claim result == charges.both_missed(sheets, a, b) and 0 <= result <= 2 * one_miss
+
+  miss_cost(sheets[b.annotator].coverage, a.extent)
+    + miss_cost(sheets[a.annotator].coverage, b.extent)
 }
 
 // Whether two marks have the same edges and label, and each lies in what the other's annotator saw.
@@ -207,6 +254,7 @@ fn edge_distance(offset: i128, lengths: i128) -> Int? {
   spec exact = charges.distance_of(offset, lengths)
 
   claim if offset == 0 { result == 0 }
+  claim (result is not none) == (offset < widest_offset * lengths)
   claim if result is some(distance) {
     distance == exact <= 100 * one_miss
   } else {

@@ -15,7 +15,8 @@ pub data Dispute {
   // An index into the alignment's groups.
   group: Size,
   cost: Cost,
-  // Those who reviewed some of the place and have no span in the group, as indexes.
+  // Those who have no span in the group, though they reviewed some of one that's there and didn't
+  // bridge it, as indexes.
   missed_by: List<Size>,
 }
 
@@ -52,7 +53,7 @@ pub fn find_disputes(sheets: [Sheet], weights: Weights, groups: [Group]) -> List
     nearby = lookout.near(sheets, place)
     cost = group_cost(sheets, weights, marks, nearby)
     if cost.total() == 0 { continue }
-    missed_by = absentees(sheets, marks, nearby)
+    missed_by = absentees(sheets, weights, marks, nearby)
     disputes.push(Dispute { place, group: number, cost, missed_by })
   }
 
@@ -66,7 +67,7 @@ fn worst_first(take disputes: List<Dispute>) -> List<Dispute> {
   disputes
 }
 
-fn absentees(sheets: [Sheet], marks: [Mark], nearby: Onlookers) -> List<Size> {
+fn absentees(sheets: [Sheet], weights: Weights, marks: [Mark], nearby: Onlookers) -> List<Size> {
   proved require are_near(nearby, sheets, marks)
 
   claim every annotator in result {
@@ -80,10 +81,10 @@ fn absentees(sheets: [Sheet], marks: [Mark], nearby: Onlookers) -> List<Size> {
   for at, annotator in nearby.people {
     invariant found == nearby.people[..at].filter(other => absence_charge(sheets, marks, other) > 0)
 
-    if absence_cost(sheets, marks, annotator) > 0 { found.push(annotator) }
+    if absence_cost(sheets, weights, marks, annotator).existence > 0 { found.push(annotator) }
   }
 
-  proof measures.only_onlookers_miss(sheets, marks, nearby)
+  proof measures.only_onlookers_pay(sheets, weights, marks, nearby)
   found
 }
 

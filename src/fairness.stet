@@ -5,13 +5,14 @@ part proofs/fairness
 
 import ./charges {
   absence_charge, apart_charge, are_comparable, boundary_charge, boundary_charges, existence_charge,
-  group_charge, label_charge, label_charges, miss_charge, pair_offset, seen_by, unanswered, view,
+  bridger_charge, group_charge, label_charge, label_charges, leftover_charges, miss_charge,
+  only_left_out_counts, pair_offset, seen_by, stake_of, unanswered, unmatched_charge, view,
 }
 import ./costs { Cost, Weights }
 import ./disputes { Dispute, are_disputes_of, is_listed }
 import ./groups { Group, Member, has_one_span_each, mark_of, marks_in, span_of }
 import ./measures { Disagreement, is_measure_of }
-import ./pieces { is_bridge }
+import ./pieces { bridges_alike, is_bridge, is_bridged_by, is_bridged_by_mark }
 import ./stretches { counted, holds, is_within, region_is_whole }
 import ./studies {
   Annotator, Mark, Sheet, Study, are_sound, has_left_out, has_reviewed, is_kept_in,

@@ -1,10 +1,10 @@
 // Adds up what the annotators disagree on, once their spans are in groups.
 
 import ./charges {
-  absence_charge, boundary_charges, existence_charge, ceiling_of, group_charge, label_charges,
-  total_charge,
+  absence_charge, boundary_charges, bridger_charge, existence_charge, ceiling_of, full_charge,
+  group_charge, label_charges, leftover_charges, total_charge,
 }
-import ./costs { Cost, Weights, miss_cost }
+import ./costs { Cost, Weights, miss_cost, unmatched_cost }
 import ./groups { Group, is_allowed, marks_in }
 import ./onlookers { Lookout, Onlookers, has_looked }
 import ./stretches { Extent, Stretch, is_within }
@@ -13,7 +13,7 @@ import ./totals
 
 pub data Disagreement {
   cost: Cost,
-  // What the cost would be if every span were left alone.
+  // What the cost would be if everyone else had missed each span.
   ceiling: Int,
   // If this is false, the search ran out of effort somewhere, and a cheaper grouping may exist.
   is_lowest: Bool,
@@ -85,7 +85,7 @@ pub fn measure(
     nearby = lookout.near(sheets, hull(marks))
     proof charges.grouping_never_costs_more(sheets, weights, marks)
     cost = cost.plus(group_cost(sheets, weights, marks, nearby))
-    ceiling = totals.add(ceiling, cost_alone(sheets, marks, nearby))
+    ceiling = totals.add(ceiling, cost_if_missed(sheets, marks, nearby))
   }
 
   Disagreement { cost, ceiling, is_lowest }
@@ -101,15 +101,32 @@ pub spec fn is_measure_of(
     and found.ceiling == groups.sum(group => ceiling_of(sheets, marks_in(sheets, group)))
 }
 
-// What some marks would cost if each were left alone.
-fn cost_alone(sheets: [Sheet], marks: [Mark], nearby: Onlookers) -> Int {
+// What some marks would cost if everyone else had missed each one.
+fn cost_if_missed(sheets: [Sheet], marks: [Mark], nearby: Onlookers) -> Int {
   proved require are_near(nearby, sheets, marks)
 
   claim result == ceiling_of(sheets, marks)
 
   var total = 0
-  for at in 0..marks.size {
-    total = totals.add(total, existence_cost(sheets, marks[at..at + 1], nearby))
+  for at, mark in marks {
+    invariant total == ceiling_of(sheets, marks[..at])
+
+    spec before = total
+    for done, annotator in nearby.people {
+      invariant total
+        == before + nearby.people[..done].sum(other => full_charge(sheets, [mark], other))
+
+      if annotator == mark.annotator { continue }
+      total = totals.add(total, miss_cost(sheets[annotator].coverage, mark.extent))
+    }
+
+    prove every other in 0..sheets.size {
+      has_looked(sheets, other, nearby.area) or full_charge(sheets, [mark], other) == 0
+    } by {
+      only_onlookers_see(sheets, other, mark.extent, nearby.area)
+    }
+
+    proof onlookers.sum_without_others(sheets, nearby, other => full_charge(sheets, [mark], other))
   }
 
   total
@@ -164,10 +181,11 @@ pub fn group_cost(sheets: [Sheet], weights: Weights, marks: [Mark], nearby: Onlo
     result == Cost {}
   }
 
-  var cost = Cost { existence: existence_cost(sheets, marks, nearby) }
+  var cost = absences_cost(sheets, weights, marks, nearby)
   for at, a in marks {
     invariant cost.existence == existence_charge(sheets, marks)
-    invariant cost.boundary == boundary_charges(sheets, weights, marks[..at])
+    invariant cost.boundary
+      == leftover_charges(sheets, weights, marks) + boundary_charges(sheets, weights, marks[..at])
     invariant cost.label == label_charges(sheets, weights, marks[..at])
 
     spec before = cost
@@ -187,44 +205,50 @@ pub fn group_cost(sheets: [Sheet], weights: Weights, marks: [Mark], nearby: Onlo
   cost
 }
 
-fn existence_cost(sheets: [Sheet], marks: [Mark], nearby: Onlookers) -> Int {
+fn absences_cost(sheets: [Sheet], weights: Weights, marks: [Mark], nearby: Onlookers) -> Cost {
   proved require are_near(nearby, sheets, marks)
 
-  claim result == existence_charge(sheets, marks)
-  claim if has_everyone(sheets, marks) { result == 0 }
+  claim result.existence == existence_charge(sheets, marks) and result.label == 0
+  claim result.boundary == leftover_charges(sheets, weights, marks)
+  claim if has_everyone(sheets, marks) { result == Cost {} }
 
-  var total = 0
+  var total = Cost {}
   for at, annotator in nearby.people {
-    invariant total == nearby.people[..at].sum(other => absence_charge(sheets, marks, other))
+    invariant total.existence
+      == nearby.people[..at].sum(other => absence_charge(sheets, marks, other))
+    invariant total.boundary
+      == nearby.people[..at].sum(other => bridger_charge(sheets, weights, marks, other))
 
-    total = totals.add(total, absence_cost(sheets, marks, annotator))
+    total = total.plus(absence_cost(sheets, weights, marks, annotator))
   }
 
-  proof only_onlookers_miss(sheets, marks, nearby)
+  proof only_onlookers_pay(sheets, weights, marks, nearby)
   total
 }
 
 // What one annotator is charged for having no mark in a group.
-pub fn absence_cost(sheets: [Sheet], marks: [Mark], annotator: Size) -> Int {
-  proved require annotator < sheets.size
+pub fn absence_cost(sheets: [Sheet], weights: Weights, marks: [Mark], annotator: Size) -> Cost {
+  proved require annotator < sheets.size, every mark in marks { mark.annotator < sheets.size }
 
-  claim result == absence_charge(sheets, marks, annotator)
+  claim result.existence == absence_charge(sheets, marks, annotator) and result.label == 0
+  claim result.boundary == bridger_charge(sheets, weights, marks, annotator)
 
   // Nobody is charged for spans in a region that they never reviewed.
   claim if annotator < sheets.size
       and (every mark in marks { sheets[annotator].coverage.misses(mark.extent) }) {
-    result == 0
+    result == Cost {}
   }
 
-  if marks.any(mark => mark.annotator == annotator) { return 0 }
-  var total = 0
+  if marks.any(mark => mark.annotator == annotator) { return Cost {} }
+  var total = Cost {}
   for at, mark in marks {
     // An importer's proof needs these steps (slow/importer.sh).
-    invariant total == marks[..at].sum(one => charges.miss_charge(sheets, annotator, one.extent))
+    invariant total.existence
+      == marks[..at].sum(one => charges.omission_charge(sheets, annotator, one))
+    invariant total.boundary
+      == marks[..at].sum(one => charges.leftover_charge(sheets, weights, annotator, one))
 
-    cost = miss_cost(sheets[annotator].coverage, mark.extent)
-    prove cost == charges.miss_charge(sheets, annotator, mark.extent)
-    total = totals.add(total, cost)
+    total = total.plus(unmatched_cost(sheets, weights, annotator, mark))
   }
 
   total
@@ -237,36 +261,50 @@ pub spec fn has_everyone(sheets: [Sheet], marks: [Mark]) -> Bool {
 }
 
 pub spec fn are_near(nearby: Onlookers, sheets: [Sheet], marks: [Mark]) -> Bool {
-  nearby.is_of(sheets) and every mark in marks { is_within(mark.extent, nearby.area) }
+  nearby.is_of(sheets) and every mark in marks {
+    mark.annotator < sheets.size and is_within(mark.extent, nearby.area)
+  }
 }
 
-pub proof fn only_onlookers_miss(sheets: [Sheet], marks: [Mark], nearby: Onlookers) {
+pub proof fn only_onlookers_pay(
+  sheets: [Sheet],
+  weights: Weights,
+  marks: [Mark],
+  nearby: Onlookers,
+) {
   require are_near(nearby, sheets, marks)
 
   spec everyone = range_list(0, sheets.size)
 
   claim nearby.people.sum(other => absence_charge(sheets, marks, other))
     == existence_charge(sheets, marks)
+  claim nearby.people.sum(other => bridger_charge(sheets, weights, marks, other))
+    == leftover_charges(sheets, weights, marks)
   claim nearby.people.filter(other => absence_charge(sheets, marks, other) > 0)
     == everyone.filter(other => absence_charge(sheets, marks, other) > 0)
 
   prove every annotator in everyone {
-    has_looked(sheets, annotator, nearby.area) or absence_charge(sheets, marks, annotator) == 0
+    has_looked(sheets, annotator, nearby.area) or full_charge(sheets, marks, annotator) == 0
+  }
+
+  prove every annotator in everyone {
+    absence_charge(sheets, marks, annotator) + bridger_charge(sheets, weights, marks, annotator)
+      <= full_charge(sheets, marks, annotator)
+  } by {
+    charges.bridging_never_costs_more(sheets, weights, marks, annotator)
   }
 
   onlookers.same_without_others(sheets, nearby, other => absence_charge(sheets, marks, other) > 0)
-  filter_sum(
-    everyone,
-    other => has_looked(sheets, other, nearby.area),
-    other => absence_charge(sheets, marks, other),
+  onlookers.sum_without_others(sheets, nearby, other => absence_charge(sheets, marks, other))
+  onlookers.sum_without_others(
+    sheets,
+    nearby,
+    other => bridger_charge(sheets, weights, marks, other),
   )
-  sum_same(
-    everyone,
-    other => if has_looked(sheets, other, nearby.area) {
-      absence_charge(sheets, marks, other)
-    } else {
-      0
-    },
-    other => absence_charge(sheets, marks, other),
-  )
+}
+
+proof fn only_onlookers_see(sheets: [Sheet], annotator: Int, extent: Extent, area: Extent) {
+  require is_within(extent, area)
+
+  claim has_looked(sheets, annotator, area) or charges.seen_by(sheets, annotator, extent) == 0
 }

@@ -118,6 +118,24 @@ pub proof fn same_without_others(sheets: [Sheet], nearby: Onlookers, passes: fn(
   filters_alike(nearby.people, looked, passes)
 }
 
+// Likewise if only onlookers add anything to a sum.
+pub proof fn sum_without_others(sheets: [Sheet], nearby: Onlookers, amount: fn(Int) -> Int) {
+  require nearby.is_of(sheets)
+  require every annotator in 0..sheets.size {
+    has_looked(sheets, annotator, nearby.area) or amount(annotator) == 0
+  }
+
+  claim nearby.people.sum(one => amount(one)) == range_list(0, sheets.size).sum(amount)
+
+  everyone = range_list(0, sheets.size)
+  filter_sum(everyone, other => has_looked(sheets, other, nearby.area), amount)
+  sum_same(
+    everyone,
+    other => if has_looked(sheets, other, nearby.area) { amount(other) } else { 0 },
+    amount,
+  )
+}
+
 proof fn filter_twice(values: [Int], first: fn(Int) -> Bool, second: fn(Int) -> Bool) {
   require every value in values { first(value) or not second(value) }
 

@@ -1,8 +1,11 @@
 // A span can't cross a gap in its own annotator's review, so a passage that does is marked in
 // pieces. Someone else's span bridges two of them if it has their label and overlaps both.
 
+part proofs/pieces
+
+import ./groups { Group, Member, mark_of, span_of }
 import ./stretches { Extent, Stretch, contains, is_apart, is_within }
-import ./studies { Annotator, Mark, Sheet, Span, has_reviewed }
+import ./studies { Annotator, Mark, Sheet, Span, Study, are_sound, has_reviewed }
 
 // Whether a mark bridges a piece and the one before or after it.
 pub fn bridges(sheets: [Sheet], mark: Mark, piece: Mark) -> Bool {
@@ -11,7 +14,8 @@ pub fn bridges(sheets: [Sheet], mark: Mark, piece: Mark) -> Bool {
   claim result == is_bridged_by_mark(sheets, piece, mark)
 
   sheet = sheets[piece.annotator]
-  mark.label == piece.label
+  sheet.coverage.has_gaps()
+    and mark.label == piece.label
     and ((seam_before(sheet, piece) is some(seam) and contains(mark.extent, seam))
       or (seam_after(sheet, piece) is some(seam) and contains(mark.extent, seam)))
 }
@@ -23,6 +27,7 @@ pub fn has_bridged(sheets: [Sheet], annotator: Size, piece: Mark) -> Bool {
   claim result == is_bridged_by(sheets, piece, annotator)
 
   sheet = sheets[piece.annotator]
+  if not sheet.coverage.has_gaps() { return false }
   other = sheets[annotator]
   (seam_before(sheet, piece) is some(seam) and other.has_mark_around(piece.label, seam))
     or (seam_after(sheet, piece) is some(seam) and other.has_mark_around(piece.label, seam))

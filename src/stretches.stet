@@ -111,6 +111,14 @@ pub fn Coverage.meets(self, extent: Extent) -> Bool {
   @regions.get(@first_ending_after(extent.start)) is some(region) and region.start < extent.end
 }
 
+pub fn Coverage.has_gaps(self) -> Bool {
+  claim result or every start: Int {
+    every end: Int { not @has_gap(start, end) }
+  }
+
+  @regions.size > 1
+}
+
 // Where the review goes on, if a gap between two regions starts at a position.
 pub fn Coverage.gap_end(self, start: Int) -> Int? {
   claim every end: Int { (result == end) == @has_gap(start, end) }

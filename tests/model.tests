@@ -55,12 +55,82 @@ data Model { annotators: List<Annotator>, options: Options }
 
 fn Model.span_of(self, member: Member) -> Span { @annotators[member.annotator].spans[member.index] }
 
-// The share of their cost apart that two spans cost together, or none if they can't be together.
-fn Model.charge(self, one: Member, other: Member) -> F64? {
+// Whether one span ends where a gap starts, and another with its label starts where that ends.
+fn leads_to(owner: Annotator, first: Span, next: Span) -> Bool {
+  first.label == next.label
+    and first.end < next.start
+    and count_seen(owner, Span { ..first, start: first.end, end: next.start }) == 0
+}
+
+// The longest run of pieces on one side of a span.
+fn run_beyond(owner: Annotator, piece: Span, is_forward: Bool) -> Int {
+  var longest = 0
+  for other in owner.spans {
+    if if is_forward { leads_to(owner, piece, other) } else { leads_to(owner, other, piece) } {
+      longest = max(longest, other.end - other.start + run_beyond(owner, other, is_forward))
+    }
+  }
+
+  longest
+}
+
+fn Model.bridges(self, span: Span, member: Member) -> Bool {
+  (owner, piece) = (@annotators[member.annotator], @span_of(member))
+  owner.spans.any(other => {
+    (leads_to(owner, piece, other) or leads_to(owner, other, piece))
+      and span.label == piece.label
+      and [piece, other].all(one => one.start < span.end and span.start < one.end)
+  })
+}
+
+fn Model.has_bridged(self, annotator: Annotator, piece: Member) -> Bool {
+  annotator.spans.any(span => @bridges(span, piece))
+}
+
+// What a span costs against someone who has none in its group.
+fn Model.unmatched(self, member: Member, annotator: Annotator) -> F64 {
+  (owner, piece) = (@annotators[member.annotator], @span_of(member))
+  if not @has_bridged(annotator, member) { return share_seen(annotator, piece) }
+  var left_out = 0
+  for position in piece.start..piece.end {
+    is_marked =
+      annotator.spans.any(one => one.label == piece.label and one.start <= position < one.end)
+    if has_seen(annotator, position) and not is_marked { left_out += 1 }
+  }
+
+  passage =
+    run_beyond(owner, piece, false) + piece.end - piece.start + run_beyond(owner, piece, true)
+  ratio = F64(left_out) / F64(2 * passage - left_out)
+  share_seen(annotator, piece) * min(F64(@options.boundary_weight) / 100.0 * ratio * ratio, 1.0)
+}
+
+// What two spans cost together, or none if they can't be together.
+fn Model.pair_cost(self, one: Member, other: Member) -> F64? {
   if one.annotator == other.annotator { return none }
+  sides = [(one, other), (other, one)]
+  apart = sides.sum(((own, peer)) => @unmatched(own, @annotators[peer.annotator]))
+  share = @share(one, other) else return apart
+  if share >= 1.0 { return none }
+  are_kin = share == 0.0 or sides.any(((own, peer)) => @bridges(@span_of(peer), own))
+  var total = 0.0, left_over = 0
+  for (own, peer) in sides {
+    annotator = @annotators[peer.annotator]
+    if not are_kin and @has_bridged(annotator, own) {
+      total += @unmatched(own, annotator)
+      left_over += 1
+    } else {
+      total += share * share_seen(annotator, @span_of(own))
+    }
+  }
+
+  if left_over == 2 { none } else { min(total, apart) }
+}
+
+// How unlike two spans are, as a share of a miss, or none if they can't be compared.
+fn Model.share(self, one: Member, other: Member) -> F64? {
   a = as_seen_by(@annotators[other.annotator], @span_of(other), @span_of(one))
   b = as_seen_by(@annotators[one.annotator], @span_of(one), @span_of(other))
-  if a.start >= a.end or b.start >= b.end { return 1.0 }
+  if a.start >= a.end or b.start >= b.end { return none }
   beyond = left_out_beyond(@annotators[other.annotator], @span_of(other), @span_of(one))
     + left_out_beyond(@annotators[one.annotator], @span_of(one), @span_of(other))
   offset = (a.start - b.start).abs() + (a.end - b.end).abs() + beyond
@@ -72,20 +142,31 @@ fn Model.charge(self, one: Member, other: Member) -> F64? {
   label_weight = if a.label == b.label { 0 } else { listed?.weight else @options.label_weight }
   percent =
     F64(@options.boundary_weight * offset * offset) / F64(lengths * lengths) + F64(label_weight)
-  if percent < 100.0 { percent / 100.0 } else { none }
+  percent / 100.0
 }
 
 // Each span is set against each other annotator.
 fn Model.cost(self, groups: [List<Member>]) -> F64? {
   var total = 0.0
   for group in groups {
-    for member in group {
-      if group.count(other => other.annotator == member.annotator) > 1 { return none }
+    for place, member in group {
+      for other in group[..place] { total += try @pair_cost(member, other) }
       for at, annotator in @annotators {
-        if at == member.annotator { continue }
-        partner = group.first_where(other => other.annotator == at)
-        charge = if partner is some(other) { try @charge(member, other) } else { 1.0 }
-        total += charge * share_seen(annotator, @span_of(member))
+        if group.all(other => other.annotator != at) { total += @unmatched(member, annotator) }
+      }
+    }
+  }
+
+  total
+}
+
+// The cost if everyone else had missed each span.
+fn Model.ceiling(self) -> F64 {
+  var total = 0.0
+  for owner in @annotators {
+    for span in owner.spans {
+      for other in @annotators {
+        if other.name != owner.name { total += share_seen(other, span) }
       }
     }
   }
@@ -129,10 +210,7 @@ test "the groups are the cheapest there are, and cost what the model says" (seed
   expect alignment.disagreement.is_lowest
   expect is_near(alignment.disagreement.cost.total(), cost)
   expect is_near(alignment.disagreement.cost.total(), model.lowest_cost([], members))
-  expect is_near(
-    alignment.disagreement.ceiling,
-    model.cost(members.map(member => [member])) else -1.0,
-  )
+  expect is_near(alignment.disagreement.ceiling, model.ceiling())
 }
 
 // Walks outward from the innermost edge, where step is 1 for ends and -1 for starts, for as long as
@@ -221,8 +299,12 @@ test "each group that the model charges for is a dispute, with its place and abs
     expect dispute.place.end == spans.map(span => span.end).max()
     for at, annotator in model.annotators {
       is_absent = not group.members.any(member => member.annotator == at)
-      saw_some = spans.any(span => share_seen(annotator, span) > 0.0)
-      expect dispute.missed_by.count(other => other == at) == Int(is_absent and saw_some)
+      missed_some = group.members.any(member => {
+        count_seen(annotator, model.span_of(member)) > 0
+          and not model.has_bridged(annotator, member)
+      })
+
+      expect dispute.missed_by.count(other => other == at) == Int(is_absent and missed_some)
     }
   }
 }
@@ -268,14 +350,13 @@ fn turned(span: Span, wheel: Stretch, offset: Int) -> Span {
   Span { ..span, start, end: start + length }
 }
 
-// The lowest cost, and the cost with every span alone.
 fn Model.cost_and_ceiling(self) -> (F64, F64) {
   var members = List<Member>()
   for annotator, work in @annotators {
     for index in 0..work.spans.size { members.push(Member { annotator, index }) }
   }
 
-  (@lowest_cost([], members), @cost(members.map(member => [member])) else -1.0)
+  (@lowest_cost([], members), @ceiling())
 }
 
 test "the score is what the model gets from the same random numbers" (seed: u32) {

@@ -23,12 +23,11 @@ pub proof fn paired_only_under_100(sheets: [Sheet], weights: Weights, a: Mark, b
   claim weights.boundary * offset * offset
     < (100 - label_weight(weights, a.label, b.label)) * lengths * lengths
 
-  (apart, label) = (apart_charge(sheets, a, b), label_weight(weights, a.label, b.label))
+  (stake, label) = (stake_of(sheets, a, b), label_weight(weights, a.label, b.label))
   distance = distance_of(offset, lengths)
-  prove 100 * one_miss * boundary_charge(sheets, weights, a, b)
-    >= apart * distance * weights.boundary
-  prove 100 * label_charge(sheets, weights, a, b) >= apart * label
-  prove apart * distance * weights.boundary < apart * (100 - label) * one_miss
+  prove 100 * one_miss * edge_charge(sheets, weights, a, b) >= stake * distance * weights.boundary
+  prove 100 * label_charge(sheets, weights, a, b) >= stake * label
+  prove stake * distance * weights.boundary < stake * (100 - label) * one_miss
   distance_rounds_up(offset, lengths)
   prove weights.boundary * offset * offset * one_miss
     <= weights.boundary * distance * lengths * lengths
@@ -49,24 +48,65 @@ pub proof fn either_way_round(sheets: [Sheet], weights: Weights, a: Mark, b: Mar
   claim is_worth_pairing(sheets, weights, a, b) == is_worth_pairing(sheets, weights, b, a)
 }
 
-// A group never costs more than its marks would alone.
+// Being bridged never makes a mark cost more.
+pub proof fn bridging_never_costs_more(
+  sheets: [Sheet],
+  weights: Weights,
+  marks: [Mark],
+  annotator: Int,
+) {
+  claim absence_charge(sheets, marks, annotator) + bridger_charge(sheets, weights, marks, annotator)
+    <= full_charge(sheets, marks, annotator)
+}
+
+// Nor does being paired. So a piece that's free when it's left over adds nothing to a pair.
+pub proof fn pairing_never_costs_more(sheets: [Sheet], weights: Weights, a: Mark, b: Mark) {
+  require is_worth_pairing(sheets, weights, a, b)
+
+  claim boundary_charge(sheets, weights, a, b) + label_charge(sheets, weights, a, b)
+    <= apart_charge(sheets, weights, a, b)
+}
+
+// A group never costs more than its marks would if they were all missed.
 pub proof fn grouping_never_costs_more(sheets: [Sheet], weights: Weights, marks: [Mark]) {
   require can_all_share(sheets, weights, marks)
 
   claim group_charge(sheets, weights, marks).total() <= ceiling_of(sheets, marks)
 
+  pairs_stay_under_ceiling(sheets, weights, marks)
+  prove every annotator in range_list(0, sheets.size) {
+    absence_charge(sheets, marks, annotator) + bridger_charge(sheets, weights, marks, annotator)
+      <= full_charge(sheets, marks, annotator)
+  } by {
+    bridging_never_costs_more(sheets, weights, marks, annotator)
+  }
+
+  prove existence_charge(sheets, marks) + leftover_charges(sheets, weights, marks)
+    <= full_charges(sheets, marks)
+}
+
+proof fn pairs_stay_under_ceiling(sheets: [Sheet], weights: Weights, marks: [Mark]) {
+  require can_all_share(sheets, weights, marks)
+
+  claim boundary_charges(sheets, weights, marks)
+      + label_charges(sheets, weights, marks)
+      + full_charges(sheets, marks)
+    <= ceiling_of(sheets, marks)
+
   if marks.last() is some(last) {
     others = marks[..marks.size - 1]
-    grouping_never_costs_more(sheets, weights, others)
+    pairs_stay_under_ceiling(sheets, weights, others)
     joining_saves(sheets, others, last)
     prove every other in others {
       boundary_charge(sheets, weights, last, other) + label_charge(sheets, weights, last, other)
-        <= apart_charge(sheets, last, other)
+        <= both_missed(sheets, last, other)
+    } by {
+      pairing_never_costs_more(sheets, weights, last, other)
     }
 
     prove others.sum(other => boundary_charge(sheets, weights, last, other))
         + others.sum(other => label_charge(sheets, weights, last, other))
-      <= others.sum(other => apart_charge(sheets, last, other))
+      <= others.sum(other => both_missed(sheets, last, other))
   }
 }
 
@@ -77,18 +117,17 @@ proof fn joining_saves(sheets: [Sheet], marks: [Mark], mark: Mark) {
     other.annotator < sheets.size and other.annotator != mark.annotator
   }
 
-  claim existence_charge(sheets, marks + [mark])
-      + marks.sum(other => apart_charge(sheets, mark, other))
-    == existence_charge(sheets, marks) + existence_charge(sheets, [mark])
+  claim full_charges(sheets, marks + [mark]) + marks.sum(other => both_missed(sheets, mark, other))
+    == full_charges(sheets, marks) + full_charges(sheets, [mark])
 
   everyone = range_list(0, sheets.size)
   prove every annotator in everyone {
-    absence_charge(sheets, marks + [mark], annotator) + saving(sheets, marks, mark, annotator)
-      == absence_charge(sheets, marks, annotator) + absence_charge(sheets, [mark], annotator)
+    full_charge(sheets, marks + [mark], annotator) + saving(sheets, marks, mark, annotator)
+      == full_charge(sheets, marks, annotator) + full_charge(sheets, [mark], annotator)
   }
 
   prove every other in marks {
-    apart_charge(sheets, mark, other)
+    both_missed(sheets, mark, other)
       == everyone.sum(annotator => share_of(sheets, mark, other, annotator))
   } by {
     shares_add_up(sheets, mark, other, sheets.size)
@@ -98,12 +137,12 @@ proof fn joining_saves(sheets: [Sheet], marks: [Mark], mark: Mark) {
     marks,
     everyone,
     (other, annotator) => share_of(sheets, mark, other, annotator),
-    other => apart_charge(sheets, mark, other),
+    other => both_missed(sheets, mark, other),
     annotator => saving(sheets, marks, mark, annotator),
   )
 }
 
-// What one annotator pays of the charge for leaving two marks apart.
+// What one annotator pays of the charge if each misses the other's mark.
 spec fn share_of(sheets: [Sheet], a: Mark, b: Mark, annotator: Int) -> Int {
   (if annotator == b.annotator { miss_charge(sheets, annotator, a.extent) } else { 0 })
     + if annotator == a.annotator { miss_charge(sheets, annotator, b.extent) } else { 0 }
@@ -119,4 +158,34 @@ proof fn shares_add_up(sheets: [Sheet], a: Mark, b: Mark, count: Int) {
   claim range_list(0, count).sum(annotator => share_of(sheets, a, b, annotator))
     == (if b.annotator < count { miss_charge(sheets, b.annotator, a.extent) } else { 0 })
       + if a.annotator < count { miss_charge(sheets, a.annotator, b.extent) } else { 0 }
+}
+
+// A mark costs something against someone who left any of it out, and if they bridged it, only then.
+pub proof fn only_left_out_counts(sheets: [Sheet], weights: Weights, annotator: Int, mark: Mark) {
+  require 0 <= annotator < sheets.size, mark.annotator < sheets.size
+
+  spec is_left_out =
+    sheets[annotator].leaves_out_any(mark.label, mark.extent.start, mark.extent.end)
+
+  claim if is_left_out { miss_charge(sheets, annotator, mark.extent) > 0 }
+  claim if is_left_out or is_bridged_by(sheets, mark, annotator) {
+    (unmatched_charge(sheets, weights, annotator, mark) > 0) == is_left_out
+  }
+
+  sheet = sheets[annotator]
+  prove every position in mark.extent.start..mark.extent.end {
+    if sheet.has_left_out(mark.label, position) {
+      left_out_by(sheets, annotator, mark) > 0 and seen_by(sheets, annotator, mark.extent) > 0
+    }
+  } by {
+    counted(mark.extent.start, mark.extent.end, position, one => sheet.coverage.has(one))
+    counted(
+      mark.extent.start,
+      mark.extent.end,
+      position,
+      one => sheet.has_left_out(mark.label, one),
+    )
+  }
+
+  prove (left_out_by(sheets, annotator, mark) > 0) == is_left_out
 }

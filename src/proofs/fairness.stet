@@ -92,7 +92,6 @@ proof fn nothing_left_out(
 
   claim not sheets[annotator].has_left_out(marks[at].label, position)
 
-  sheet = sheets[annotator]
   if marks.find_where(mark => mark.annotator == annotator) is some(peer) {
     if peer != at {
       each_pair_is_free(sheets, weights, marks, max(at, peer), min(at, peer))
@@ -101,8 +100,11 @@ proof fn nothing_left_out(
   } else {
     prove existence_charge(sheets, marks) == 0
     prove range_list(0, sheets.size)[annotator] == annotator
-    prove miss_charge(sheets, annotator, marks[at].extent) == 0
-    counted(marks[at].extent.start, marks[at].extent.end, position, one => sheet.coverage.has(one))
+    prove absence_charge(sheets, marks, annotator) == 0
+    prove leftover_charges(sheets, weights, marks) == 0
+    prove bridger_charge(sheets, weights, marks, annotator) == 0
+    prove unmatched_charge(sheets, weights, annotator, marks[at]) == 0
+    only_left_out_counts(sheets, weights, annotator, marks[at])
   }
 }
 
@@ -119,16 +121,18 @@ proof fn each_pair_is_free(sheets: [Sheet], weights: Weights, marks: [Mark], i: 
 
 proof fn free_pair_agrees(sheets: [Sheet], weights: Weights, a: Mark, b: Mark, position: Int) {
   require is_free(sheets, weights, a, b) or is_free(sheets, weights, b, a)
-  require is_kept_in(sheets, b), holds(a.extent, position)
+  require is_kept_in(sheets, a), is_kept_in(sheets, b), holds(a.extent, position)
 
   claim not sheets[b.annotator].has_left_out(a.label, position)
 
   sheet = sheets[b.annotator]
-  if sheet.coverage.has(position) {
-    counted(a.extent.start, a.extent.end, position, one => sheet.coverage.has(one))
-    prove seen_by(sheets, b.annotator, a.extent) > 0
-    prove apart_charge(sheets, a, b) > 0
+  if sheet.has_left_out(a.label, position) {
+    only_left_out_counts(sheets, weights, b.annotator, a)
+    prove unmatched_charge(sheets, weights, b.annotator, a) > 0
+    prove apart_charge(sheets, weights, a, b) > 0 and apart_charge(sheets, weights, b, a) > 0
     prove are_comparable(a, b)
+    prove stake_of(sheets, a, b) == stake_of(sheets, b, a)
+    prove stake_of(sheets, a, b) > 0
     prove a.label == b.label
     prove pair_offset(sheets, a, b) == 0
     counted(
@@ -186,7 +190,68 @@ proof fn charged_only_if_missed(
         and seen_by(study.sheets, annotator, marks[at].extent)
           == reviewed_count(annotators[annotator], span_of(annotators, member))
     }
+
+    prove every at, member in group.members {
+      is_bridged_by(study.sheets, marks[at], annotator)
+        == has_bridged(annotator, member, annotators)
+    } by {
+      bridged_alike(study, annotators, annotator, member)
+    }
+
+    prove every at, member in group.members {
+      (charges.omission_charge(study.sheets, annotator, marks[at]) > 0)
+        == (reviewed_count(annotators[annotator], span_of(annotators, member)) > 0
+          and not has_bridged(annotator, member, annotators))
+    }
   }
+}
+
+proof fn bridged_alike(study: Study, annotators: [Annotator], annotator: Size, piece: Member) {
+  require study.is_of(annotators), are_sound(study.sheets), annotator < annotators.size
+  require Group { members: [piece] }.is_from(annotators)
+
+  claim is_bridged_by(study.sheets, mark_of(study.sheets, piece), annotator)
+    == has_bridged(annotator, piece, annotators)
+
+  prove every index, mark in study.sheets[annotator].marks {
+    is_bridged_by_mark(study.sheets, mark_of(study.sheets, piece), mark) == is_bridge(
+      annotators[annotator].spans[index],
+      span_of(annotators, piece),
+      annotators[piece.annotator],
+    )
+  } by {
+    bridges_alike(study, annotators, Member { annotator, index }, piece)
+  }
+}
+
+proof fn covered_is_free(
+  study: Study,
+  annotators: [Annotator],
+  weights: Weights,
+  annotator: Size,
+  piece: Member,
+) {
+  require study.is_of(annotators), are_sound(study.sheets), annotator < annotators.size
+  require Group { members: [piece] }.is_from(annotators), has_covered(annotator, piece, annotators)
+
+  claim unmatched_charge(study.sheets, weights, annotator, mark_of(study.sheets, piece)) == 0
+
+  mark = mark_of(study.sheets, piece)
+  bridged_alike(study, annotators, annotator, piece)
+  prove every position in mark.extent.start..mark.extent.end {
+    not study.sheets[annotator].has_left_out(mark.label, position)
+  } by {
+    leaves_out_alike(
+      study,
+      annotators,
+      annotator,
+      span_of(annotators, piece).label,
+      mark.label,
+      position,
+    )
+  }
+
+  only_left_out_counts(study.sheets, weights, annotator, mark)
 }
 
 proof fn uncontested_is_free(
@@ -202,18 +267,92 @@ proof fn uncontested_is_free(
 
   sheets = study.sheets
   marks = marks_in(sheets, group)
-  prove every annotator in 0..sheets.size { absence_charge(sheets, marks, annotator) == 0 } by {
-    charged_only_if_missed(study, annotators, group, annotator)
+  prove every annotator in 0..sheets.size {
+    absence_charge(sheets, marks, annotator) == 0
+      and bridger_charge(sheets, weights, marks, annotator) == 0
+  } by {
+    absence_is_free(study, annotators, weights, group, annotator)
   }
+
+  prove existence_charge(sheets, marks) == 0 and leftover_charges(sheets, weights, marks) == 0
 
   prove every i in 0..marks.size {
     every j in 0..marks.size { is_free(sheets, weights, marks[i], marks[j]) }
   } by {
-    peers_agree(study, annotators, group, group.members[i], group.members[j])
-    agreeing_pair_is_free(sheets, weights, marks[i], marks[j])
+    peers_are_free(study, annotators, weights, group, group.members[i], group.members[j])
   }
 
   free_pairs_add_up(sheets, weights, marks)
+}
+
+proof fn absence_is_free(
+  study: Study,
+  annotators: [Annotator],
+  weights: Weights,
+  group: Group,
+  annotator: Size,
+) {
+  require study.is_of(annotators), are_sound(study.sheets), annotator < annotators.size
+  require group.is_from(annotators), is_uncontested(group, annotators)
+
+  spec marks = marks_in(study.sheets, group)
+
+  claim absence_charge(study.sheets, marks, annotator) == 0
+  claim bridger_charge(study.sheets, weights, marks, annotator) == 0
+
+  prove every at, member in group.members { marks[at].annotator == member.annotator }
+  if not group.has_annotator(annotator) {
+    prove every at, member in group.members {
+      unmatched_charge(study.sheets, weights, annotator, marks[at]) == 0
+    } by {
+      if has_covered(annotator, member, annotators) {
+        covered_is_free(study, annotators, weights, annotator, member)
+      } else {
+        prove has_matched(annotator, member, group, annotators)
+        prove every position in marks[at].extent.start..marks[at].extent.end {
+          not study.sheets[annotator].coverage.has(position)
+        }
+
+        prove seen_by(study.sheets, annotator, marks[at].extent) == 0
+      }
+    }
+  }
+}
+
+proof fn peers_are_free(
+  study: Study,
+  annotators: [Annotator],
+  weights: Weights,
+  group: Group,
+  a: Member,
+  b: Member,
+) {
+  require study.is_of(annotators), are_sound(study.sheets)
+  require group.is_from(annotators), has_one_span_each(group), is_uncontested(group, annotators)
+  require group.members.has(a), group.members.has(b)
+
+  claim is_free(study.sheets, weights, mark_of(study.sheets, a), mark_of(study.sheets, b))
+
+  (one, other) = (mark_of(study.sheets, a), mark_of(study.sheets, b))
+  prove one.annotator == a.annotator and other.annotator == b.annotator
+  if has_covered(b.annotator, a, annotators) and has_covered(a.annotator, b, annotators) {
+    covered_is_free(study, annotators, weights, b.annotator, a)
+    covered_is_free(study, annotators, weights, a.annotator, b)
+    prove apart_charge(study.sheets, weights, one, other) == 0
+    free_apart_is_free_together(study.sheets, weights, one, other)
+  } else {
+    peers_agree(study, annotators, group, a, b)
+    peers_agree(study, annotators, group, b, a)
+    agreeing_pair_is_free(study.sheets, weights, one, other)
+  }
+}
+
+proof fn free_apart_is_free_together(sheets: [Sheet], weights: Weights, a: Mark, b: Mark) {
+  require apart_charge(sheets, weights, a, b) == 0
+
+  claim is_free(sheets, weights, a, b)
+
+  prove charges.are_kin(sheets, a, b) or stake_of(sheets, a, b) == 0
 }
 
 // Whether b has each position of a that b's annotator reviewed, under the same label.
@@ -229,8 +368,8 @@ spec fn goes_along(sheets: [Sheet], a: Mark, b: Mark) -> Bool {
 
 proof fn peers_agree(study: Study, annotators: [Annotator], group: Group, a: Member, b: Member) {
   require study.is_of(annotators), are_sound(study.sheets)
-  require group.is_from(annotators), has_one_span_each(group), is_uncontested(group, annotators)
-  require group.members.has(a), group.members.has(b)
+  require group.is_from(annotators), has_one_span_each(group)
+  require group.members.has(a), group.members.has(b), has_matched(b.annotator, a, group, annotators)
 
   claim goes_along(study.sheets, mark_of(study.sheets, a), mark_of(study.sheets, b))
 }
