@@ -1,6 +1,6 @@
 // What happens around the parts of a text that somebody didn't review.
 
-import agreement { Alignment, Annotator, Cost, Member, Options, Span, Stretch, one_miss }
+import agreement { Alignment, Annotator, Cost, Member, Options, Span, Stretch, Support, one_miss }
 import random
 import ../src/samples { person, person_within, span, stretch }
 
@@ -162,4 +162,32 @@ test "two people who mark the same passages have no dispute, however gaps cut th
   ann = skipper("Ann", if rng.chance(0.3) { [] } else { any_gaps(edit rng) }, passages)
   bo = skipper("Bo", any_gaps(edit rng), passages)
   expect agreement.align(length, [ann, bo]).is_undisputed()
+}
+
+test "left-over pieces aren't combined a second time" {
+  ann = person("Ann", [span(50, 1000)])
+  (gap, support) = (each(100, 500), each(Support.majority, :at_least(1)))
+  annotators = [ann, skipper_at("Bo", 100), skipper_at("Cy", gap)]
+  expect agreement.align(length, annotators, Options { support }).votes()
+    == [(span(50, 1000), 3, 3)]
+}
+
+test "nor if they come before their bridge, or it's a piece itself" {
+  ann = each(person("Ann", [span(55, 1000)]), skipper_at("Ann", 900))
+  alignment = agreement.align(length, [ann, skipper_at("Bo", 100), skipper_at("Cy", 100)])
+  expect alignment.combined.map(one => (one.span.end, one.supporters.size)) == [(1000, 3)]
+}
+
+test "they are combined if their bridge supports nothing that is" {
+  // Ann's span is outvoted by another label, which leaves out the start of the passage.
+  others = ["Di", "Ed", "Flo", "Gus"].map(name => person(name, [span(102, 1000, "y")]))
+  annotators = [person("Ann", [span(50, 1000)]), skipper_at("Bo", 100), skipper_at("Cy", 100)]
+  alignment = agreement.align(length, annotators + others, Options { support: :at_least(2) })
+  expect alignment.combined.map(one => one.span) == [span(50, 100), span(102, 1000, "y")]
+}
+
+test "or if someone with no gap there marked just that piece" {
+  di = person("Di", [span(50, 100), span(102, 1000)])
+  annotators = [person("Ann", [span(50, 1000)]), skipper_at("Bo", 100), di]
+  expect agreement.align(length, annotators).combined.size == 2
 }
