@@ -13,6 +13,7 @@ import ./src/disputes
 import ./src/fairness
 import ./src/groups
 import ./src/measures
+import ./src/repeats
 import ./src/search
 import ./src/stretches
 import ./src/studies { Study }
@@ -186,11 +187,15 @@ pub fn align(length: Int, annotators: [Annotator], options: Options = Options {}
     }
   }
 
-  // Each group that has that support is combined, once.
+  // Each group that has that support is combined, once, unless it's of left-over pieces, and a span
+  // that bridges them supports a combined span.
   claim if succeeds {
     combining.has_all_supported(result.combined, annotators, result.groups, options.support)
       and combining.is_in_order(result.combined)
   }
+
+  // Those pieces aren't combined again.
+  claim if succeeds { repeats.has_no_repeats(result.combined, annotators, result.groups) }
 
   // Nobody is said to have missed a place that they never reviewed.
   claim if succeeds {

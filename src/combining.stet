@@ -6,6 +6,7 @@ import ./edges { Opinion, is_typical, opinion_of, typical_extent }
 import ./groups { Group, Member, mark_of, span_of }
 import ./measures { hull, marks_of }
 import ./onlookers { Lookout, has_looked }
+import ./repeats { has_no_repeats, is_repeat_of }
 import ./stretches { Extent, Stretch, counted, is_within, region_is_whole }
 import ./studies {
   Annotator, Mark, Span, Study, are_sound, has_left_out, has_reviewed, leaves_out_alike,
@@ -42,6 +43,7 @@ pub fn combine(
 
   claim has_all_supported(result, annotators, groups, support)
   claim is_in_order(result)
+  claim has_no_repeats(result, annotators, groups)
 
   var combined = List<Combined>(), lookout = Lookout.new(study.sheets)
   for number, group in groups {
@@ -297,7 +299,8 @@ spec fn read_by(annotator: Int, span: Span, annotators: [Annotator]) -> Int {
   reviewed_count(work, span)
 }
 
-// Whether a group is left out only if what it would propose lacks the support.
+// Whether a group is left out only if what it would propose lacks the support, or repeats a span
+// that was combined.
 pub spec fn has_all_supported(
   combined: [Combined],
   annotators: [Annotator],
@@ -315,7 +318,10 @@ spec fn is_settled(
   support: Support,
 ) -> Bool {
   (any one in combined { one.group == number }) or any one: Combined {
-    one.group == number and is_proposal(one, annotators, groups) and not has_support(one, support)
+    one.group == number
+      and is_proposal(one, annotators, groups)
+      and (not has_support(one, support)
+        or any whole in combined { is_repeat_of(one, whole, annotators) })
   }
 }
 

@@ -104,6 +104,10 @@ pub spec fn is_bridge(span: Span, piece: Span, owner: Annotator) -> Bool {
   }
 }
 
+pub spec fn is_piece(span: Span, owner: Annotator) -> Bool {
+  any other in owner.spans { leads_to(span, other, owner) or leads_to(other, span, owner) }
+}
+
 // Whether two spans have one label, and nothing but a gap in the review between them.
 spec fn leads_to(first: Span, next: Span, owner: Annotator) -> Bool {
   first.label == next.label

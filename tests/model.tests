@@ -265,6 +265,30 @@ fn Model.combined(self, number: Size, group: [Member]) -> Combined? {
   Combined { span, group: number, supporters, reviewers }
 }
 
+fn Model.is_piece(self, member: Member) -> Bool {
+  (owner, span) = (@annotators[member.annotator], @span_of(member))
+  run_beyond(owner, span, false) + run_beyond(owner, span, true) > 0
+}
+
+// Takes the groups in turn, those made of pieces last and the largest of them first, and skips any
+// that's bridged by a supporter of one that it has taken.
+fn Model.all_combined(self, groups: [List<Member>]) -> List<Combined> {
+  var supported = List<Combined>(), taken = List<Combined>()
+  for number, group in groups {
+    if @combined(number, group) is some(one) { supported.push(one) }
+  }
+
+  supported.sort_by(
+    one => (one.supporters.all(member => @is_piece(member)), -groups[one.group].size)
+  )
+  for one in supported {
+    spans = taken.flat_map(whole => whole.supporters).map(member => @span_of(member))
+    if not spans.any(span => one.supporters.all(piece => @bridges(span, piece))) { taken.push(one) }
+  }
+
+  taken.sorted_by(one => one.group)
+}
+
 test "the combined spans are the model's, with none left out" (seed: u32) {
   var rng = random.new(seed)
   support = [Support.majority, :everyone, :at_least(rng.below(4))][rng.below(3)]
@@ -274,12 +298,7 @@ test "the combined spans are the model's, with none left out" (seed: u32) {
   }
 
   alignment = agreement.align(crowded_length, model.annotators, model.options)
-  var expected = List<Combined>()
-  for number, group in alignment.groups {
-    if model.combined(number, group.members) is some(one) { expected.push(one) }
-  }
-
-  expect alignment.combined == expected
+  expect alignment.combined == model.all_combined(alignment.groups.map(group => group.members))
 }
 
 test "each group that the model charges for is a dispute, with its place and absentees" (
