@@ -56,7 +56,7 @@ Leave a gap in `reviewed` only for what was really skipped, and not for the blan
 |-|-|
 | `groups` | The spans that are taken to mark the same thing. A member stands for `annotators[member.annotator].spans[member.index]`. |
 | `disagreement` | Its `cost` in three parts, `boundary`, `label` and `existence`, and a `rate()` from 0 to 1. |
-| `combined` | A span for each group with enough support. It has the commonest label, and the median edges of those who chose that label. |
+| `combined` | A span for each group with enough support, unless it would only repeat part of another (see Pieces). It has the commonest label, and the median edges of those who chose that label. |
 | `disputes` | Each group that costs anything, with its `place`, `cost`, `severity()`, main `topic()`, and who it was `missed_by`. |
 
 `compare(length, annotators, random_below, options)` returns that `alignment`, the disagreement `by_chance`, and the `score`. A score of 1 is full agreement, 0 is what chance would give, and less is worse than chance. It's none if no span lies where a second person looked, or if chance can't disagree, as when everyone marks the whole text.
@@ -85,6 +85,8 @@ The two spans are first cut down to where both people were looking without a bre
 
 *Left out* is how many positions of the piece they read and didn't give its label, and *passage* is the total length of all the pieces. That's so even if the piece is grouped with some other span of theirs, unless the two don't differ at all, or the piece bridges that span. Those pairs, and a piece that's with its bridge, are charged as any pair is, but never more than the two would cost apart.
 
+A group isn't combined if a span that supports a combined span bridges all of the group's supporters. Groups of pieces can bridge each other, so those are taken last, the largest first, and one that has been taken stays.
+
 Pieces that nobody bridges stay separate spans, since there's no telling whether they were meant as one. Someone who didn't bridge a piece, and has no span in its group, is charged a miss for it as for any span.
 
 **Groups.** It looks for the grouping that costs least. It always finds that for two annotators, and nearly always for three or four unless each person's own spans overlap a lot. Where the search runs out of `effort`, it settles for a quick grouping that still keeps every rule below, and the disagreement's `is_lowest` is false.
@@ -103,7 +105,7 @@ Of `align`, for every input and all options:
 - **Costs.** The disagreement is exactly what its groups cost by the formulas above, rounded up as src/charges.stet says. Its rate is from 0 to 1. Adding up the length of a passage is only tested.
 - **Unreviewed regions.** Someone with no span in a group is charged only for the share of its spans that they reviewed, and `missed_by` names just those who reviewed some of one and didn't bridge it. A group isn't disputed if everyone who reviewed any position of it has that position in their span there, under one label. If all the groups are like that, the disagreement is zero. This is about the groups that were returned.
 - **Pieces.** The same goes for a group with left-over pieces, if those who bridged them gave their label to all that they read of them, and have no span in the group. If they have one, the pair costs no more than their own span would if it were left alone.
-- **Combined spans.** A group is combined, once, if it has the required support, and otherwise isn't. No other label was chosen by more of the group. The supporters and reviewers are just as described above, and there's always a supporter. Among those who chose the label, each edge goes just as far as the ones who went that far aren't outnumbered by those who stopped short, which is their median. Someone whose span meets a gap in their review has no say beyond it, up to the next position that they read and didn't give the label. Which of two tied labels wins is only tested.
+- **Combined spans.** A group is combined only if it has the required support. Then it is, once, unless a supporter of a combined span bridges all of its supporters. In that case it isn't, except perhaps where that span's supporters are all pieces too, and its group is no larger. No other label was chosen by more of the group. The supporters and reviewers are just as described above, and there's always a supporter. Among those who chose the label, each edge goes just as far as the ones who went that far aren't outnumbered by those who stopped short, which is their median. Someone whose span meets a gap in their review has no say beyond it, up to the next position that they read and didn't give the label. Which of two tied labels wins is only tested.
 - **Disputes.** Each group that costs anything is listed once, with its cost and its place, and the worst come first. If someone reviewed any position of a span, and has no span there with that label, its group is one of them.
 
 Of `compare`, whatever numbers `random_below` returns:

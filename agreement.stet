@@ -195,7 +195,9 @@ pub fn align(length: Int, annotators: [Annotator], options: Options = Options {}
   }
 
   // Those pieces aren't combined again.
-  claim if succeeds { repeats.has_no_repeats(result.combined, annotators, result.groups) }
+  claim if succeeds {
+    repeats.has_no_repeats(result.combined, annotators, result.groups)
+  }
 
   // Nobody is said to have missed a place that they never reviewed.
   claim if succeeds {

@@ -286,11 +286,27 @@ fn starts_of(work: Annotator, own: Span) -> List<Int> {
   [own.start, before.end] + earlier.map(one => one.start)
 }
 
+fn is_piece(work: Annotator, own: Span) -> Bool {
+  [before, after] = (work.reviewed else []) else panic("a crowd's people have two regions")
+  gap = (before.end, after.start)
+  before.end < after.start and work.spans.any(other => {
+    other.label == own.label and ((own.end, other.start) == gap or (other.end, own.start) == gap)
+  })
+}
+
 test "a combined span's edges are ones that were marked with its label" (seed: u32) {
   var rng = random.new(seed)
   annotators = crowd(edit rng, 6, 4)
   alignment = align(crowded_length, annotators, Options { support: :at_least(1) })
-  expect alignment.combined.size == alignment.groups.size
+  for number, group in alignment.groups {
+    has_piece = group.members.any(member => {
+      work = annotators[member.annotator]
+      is_piece(work, work.spans[member.index])
+    })
+
+    expect has_piece or alignment.combined.any(one => one.group == number)
+  }
+
   for one in alignment.combined {
     var starts = List<Int>(), ends = List<Int>()
     for Member { annotator, index } in alignment.groups[one.group].members {

@@ -6,7 +6,7 @@ import ./edges { Opinion, is_typical, opinion_of, typical_extent }
 import ./groups { Group, Member, mark_of, span_of }
 import ./measures { hull, marks_of }
 import ./onlookers { Lookout, has_looked }
-import ./repeats { has_no_repeats, is_repeat_of }
+import ./repeats { has_no_repeats, is_repeat_of, without_repeats }
 import ./stretches { Extent, Stretch, counted, is_within, region_is_whole }
 import ./studies {
   Annotator, Mark, Span, Study, are_sound, has_left_out, has_reviewed, leaves_out_alike,
@@ -45,13 +45,36 @@ pub fn combine(
   claim is_in_order(result)
   claim has_no_repeats(result, annotators, groups)
 
-  var combined = List<Combined>(), lookout = Lookout.new(study.sheets)
-  for number, group in groups {
-    proposal = propose(annotators, study, group, number, edit lookout)
-    if is_enough(support, proposal.supporters.size, proposal.reviewers) { combined.push(proposal) }
+  supported = supported_proposals(annotators, study, groups, support)
+  without_repeats(proof_only(annotators), study, groups, supported)
+}
+
+fn supported_proposals(
+  annotators: [Annotator],
+  study: Study,
+  groups: [Group],
+  support: Support,
+) -> List<Combined> {
+  proved require study.is_of(annotators), are_sound(study.sheets)
+  proved require every group in groups { group.members.size > 0 and group.is_from(annotators) }
+
+  claim every one in result {
+    is_proposal(one, annotators, groups) and has_support(one, support)
   }
 
-  combined
+  claim every number in 0..groups.size {
+    is_listed(number, result) or lacks_support(number, annotators, groups, support)
+  }
+
+  claim is_in_order(result)
+
+  var supported = List<Combined>(), lookout = Lookout.new(study.sheets)
+  for number, group in groups {
+    proposal = propose(annotators, study, group, number, edit lookout)
+    if is_enough(support, proposal.supporters.size, proposal.reviewers) { supported.push(proposal) }
+  }
+
+  supported
 }
 
 fn is_enough(support: Support, supporters: Size, reviewers: Size) -> Bool {
@@ -307,21 +330,29 @@ pub spec fn has_all_supported(
   groups: [Group],
   support: Support,
 ) -> Bool {
-  every number in 0..groups.size { is_settled(number, combined, annotators, groups, support) }
+  every number in 0..groups.size {
+    is_listed(number, combined)
+      or lacks_support(number, annotators, groups, support)
+      or any one: Combined {
+        one.group == number
+          and is_proposal(one, annotators, groups)
+          and any whole in combined { is_repeat_of(one, whole, annotators) }
+      }
+  }
 }
 
-spec fn is_settled(
+spec fn is_listed(number: Int, combined: [Combined]) -> Bool {
+  any one in combined { one.group == number }
+}
+
+spec fn lacks_support(
   number: Int,
-  combined: [Combined],
   annotators: [Annotator],
   groups: [Group],
   support: Support,
 ) -> Bool {
-  (any one in combined { one.group == number }) or any one: Combined {
-    one.group == number
-      and is_proposal(one, annotators, groups)
-      and (not has_support(one, support)
-        or any whole in combined { is_repeat_of(one, whole, annotators) })
+  any one: Combined {
+    one.group == number and is_proposal(one, annotators, groups) and not has_support(one, support)
   }
 }
 

@@ -33,11 +33,25 @@ pub fn has_bridged(sheets: [Sheet], annotator: Size, piece: Mark) -> Bool {
     or (seam_after(sheet, piece) is some(seam) and other.has_mark_around(piece.label, seam))
 }
 
+// Whether a mark is a piece at all.
+pub fn has_neighbor(sheets: [Sheet], mark: Mark) -> Bool {
+  proved require mark.annotator < sheets.size
+
+  claim result == is_piece_in(sheets, mark)
+
+  sheet = sheets[mark.annotator]
+  seam_before(sheet, mark) is not none or seam_after(sheet, mark) is not none
+}
+
 // A seam is the gap between two pieces, and a position of each. A mark overlaps both pieces just if
 // it holds their seam.
 fn seam_before(sheet: Sheet, piece: Mark) -> Extent? {
   claim every extent: Extent {
     (result is some(seam) and is_within(seam, extent)) == goes_back(sheet, piece, extent)
+  }
+
+  claim (result is not none) == any other in sheet.marks {
+    other.label == piece.label and sheet.coverage.has_gap(other.extent.end, piece.extent.start)
   }
 
   stopped = try sheet.coverage.gap_start(piece.extent.start)
@@ -53,12 +67,24 @@ fn seam_after(sheet: Sheet, piece: Mark) -> Extent? {
     (result is some(seam) and is_within(seam, extent)) == goes_on(sheet, piece, extent)
   }
 
+  claim (result is not none) == any other in sheet.marks {
+    other.label == piece.label and sheet.coverage.has_gap(piece.extent.end, other.extent.start)
+  }
+
   resumed = try sheet.coverage.gap_end(piece.extent.end)
   if not sheet.has_mark_around(piece.label, Stretch { start: resumed, end: resumed + 1 }) {
     return none
   }
 
   Stretch { start: piece.extent.end - 1, end: resumed + 1 }
+}
+
+pub spec fn is_piece_in(sheets: [Sheet], mark: Mark) -> Bool {
+  sheets.get(mark.annotator) is some(sheet) and any other in sheet.marks {
+    other.label == mark.label
+      and (sheet.coverage.has_gap(other.extent.end, mark.extent.start)
+        or sheet.coverage.has_gap(mark.extent.end, other.extent.start))
+  }
 }
 
 pub spec fn is_bridged_by(sheets: [Sheet], piece: Mark, annotator: Int) -> Bool {

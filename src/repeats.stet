@@ -1,9 +1,243 @@
 // Keeps left-over pieces from being combined again, when the span that bridges them has been.
 
-import ./combining { Combined }
-import ./groups { Group, span_of }
-import ./pieces { is_bridge, is_piece }
-import ./studies { Annotator }
+part proofs/repeats
+
+import ./combining { Combined, is_in_order }
+import ./groups { Group, Member, mark_of, span_of }
+import ./pieces { bridges, has_neighbor, is_bridge, is_piece }
+import ./studies { Annotator, Mark, Study, are_sound }
+
+// Takes the proposals in turn, and skips each that repeats one which has been taken.
+pub fn without_repeats(
+  annotators: ProofOnly<[Annotator]>,
+  study: Study,
+  groups: [Group],
+  take proposals: List<Combined>,
+) -> List<Combined> {
+  proved require are_from(proposals, study, annotators), is_in_order(proposals)
+  proved require every one in proposals { one.group < groups.size }
+
+  claim is_in_order(result) and every one in result { (old proposals).has(one) }
+  claim every one in old proposals {
+    result.has(one) or any whole in result { is_repeat_of(one, whole, annotators) }
+  }
+
+  claim has_no_repeats(result, annotators, groups)
+
+  ranks = proposals.map(one => rank_of(annotators, study, groups, one))
+  order = highest_first(ranks)
+  edges = edges_of(annotators, study, proposals, ranks)
+  var is_taken = List.filled(proposals.size, false), is_repeat = List.filled(proposals.size, false)
+  for turn, at in order {
+    invariant is_taken.size == proposals.size and is_repeat.size == proposals.size
+    invariant every spare, one in proposals {
+      is_repeat[spare] == any whole, other in proposals {
+        is_taken[whole] and is_repeat_of(one, other, annotators)
+      }
+    }
+
+    invariant every done in 0..turn { is_taken[order[done]] or is_repeat[order[done]] }
+    invariant every whole, rank in ranks {
+      not is_taken[whole] or every later in turn..order.size { ranks[order[later]] <= rank }
+    }
+
+    invariant every spare, one in proposals {
+      every whole, other in proposals {
+        if is_taken[spare] and is_taken[whole] and is_repeat_of(one, other, annotators) {
+          ranks[whole] <= ranks[spare]
+        }
+      }
+    }
+
+    if is_repeat[at] { continue }
+    is_taken[at] = true
+    flag_repeats(annotators, study, proposals, edges, proposals[at], edit is_repeat)
+  }
+
+  those_taken(proposals, is_taken)
+}
+
+// A proposal that isn't made of pieces can't be a repeat, so it goes before all that are.
+const top_rank = Int.max_value()
+
+fn rank_of(
+  annotators: ProofOnly<[Annotator]>,
+  study: Study,
+  groups: [Group],
+  one: Combined,
+) -> Int {
+  proved require are_from([one], study, annotators), one.group < groups.size
+
+  claim result == if is_made_of_pieces(one, annotators) { size_of(one, groups) } else { top_rank }
+
+  prove every member in one.supporters {
+    pieces.is_piece_in(study.sheets, mark_of(study.sheets, member))
+      == is_piece(span_of(annotators, member), annotators[member.annotator])
+  } by {
+    pieces.pieces_alike(study, annotators, member)
+  }
+
+  is_all_pieces = one.supporters.all(member => has_neighbor(study.sheets, mark_for(study, member)))
+  if is_all_pieces { groups[one.group].members.size } else { top_rank }
+}
+
+// Equal ranks stay in the order of their groups.
+fn highest_first(ranks: [Int]) -> List<Size> {
+  claim every at in result { at < ranks.size }
+  claim every at in 0..ranks.size { result.has(at) }
+  claim every turn, at in result {
+    every later in turn..result.size { ranks[result[later]] <= ranks[at] }
+  }
+
+  var order: List<Size> = List.filled_by(ranks.size, at => at)
+  prove order == range_list(0, ranks.size)
+  order.sort_by(at => -i128(ranks[at]))
+  order
+}
+
+// The first or last position of a proposal's first supporter. A bridge has to hold one of the two.
+data Edge { position: Int, proposal: Size }
+
+// The edges of the proposals that are made of pieces, in order.
+fn edges_of(
+  annotators: ProofOnly<[Annotator]>,
+  study: Study,
+  proposals: [Combined],
+  ranks: [Int],
+) -> List<Edge> {
+  proved require are_from(proposals, study, annotators), ranks.size == proposals.size
+  proved require every at, one in proposals {
+    ranks[at] < top_rank or not is_made_of_pieces(one, annotators)
+  }
+
+  claim are_edges_of(result, proposals, annotators)
+
+  var edges = List<Edge>()
+  for proposal, one in proposals {
+    invariant every edge in edges { edge.proposal < proposal }
+    invariant every done in 0..proposal { has_edges(edges, done, proposals[done], annotators) }
+
+    if ranks[proposal] == top_rank { continue }
+    extent = mark_for(study, one.supporters[0]).extent
+    edges.push(Edge { position: extent.start, proposal })
+    edges.push(Edge { position: extent.end - 1, proposal })
+  }
+
+  edges.sort_by(edge => edge.position)
+  edges
+}
+
+// Flags each proposal whose supporters are all bridged by one of whole's.
+fn flag_repeats(
+  annotators: ProofOnly<[Annotator]>,
+  study: Study,
+  proposals: [Combined],
+  edges: [Edge],
+  whole: Combined,
+  edit is_repeat: List<Bool>,
+) {
+  proved require are_from(proposals, study, annotators), proposals.has(whole)
+  proved require are_edges_of(edges, proposals, annotators), is_repeat.size == proposals.size
+
+  claim is_repeat.size == proposals.size and every at, spare in proposals {
+    is_repeat[at] == ((old is_repeat)[at] or is_repeat_of(spare, whole, annotators))
+  }
+
+  for done, bridge in whole.supporters {
+    invariant is_repeat.size == proposals.size and every at, spare in proposals {
+      is_repeat[at]
+        == ((old is_repeat)[at]
+          or any earlier in 0..done { bridges_all(whole.supporters[earlier], spare, annotators) })
+    }
+
+    flag_bridged(annotators, study, proposals, edges, bridge, edit is_repeat)
+  }
+}
+
+fn flag_bridged(
+  annotators: ProofOnly<[Annotator]>,
+  study: Study,
+  proposals: [Combined],
+  edges: [Edge],
+  bridge: Member,
+  edit is_repeat: List<Bool>,
+) {
+  proved require are_from(proposals, study, annotators),
+    Group { members: [bridge] }.is_from(annotators)
+  proved require are_edges_of(edges, proposals, annotators), is_repeat.size == proposals.size
+
+  claim is_repeat.size == proposals.size and every at, spare in proposals {
+    is_repeat[at] == ((old is_repeat)[at] or bridges_all(bridge, spare, annotators))
+  }
+
+  mark = mark_for(study, bridge)
+  first = edges.partition_point(edge => edge.position < mark.extent.start)
+  past = edges.partition_point(edge => edge.position < mark.extent.end)
+  for next in first..past {
+    invariant is_repeat.size == proposals.size and every at, spare in proposals {
+      is_repeat[at]
+        == ((old is_repeat)[at]
+          or (bridges_all(bridge, spare, annotators)
+            and any done in first..next { edges[done].proposal == at }))
+    }
+
+    at = edges[next].proposal
+    supporters = proposals[at].supporters
+    prove every piece in supporters {
+      pieces.is_bridged_by_mark(study.sheets, mark_of(study.sheets, piece), mark) == is_bridge(
+        span_of(annotators, bridge),
+        span_of(annotators, piece),
+        annotators[piece.annotator],
+      )
+    } by {
+      pieces.bridges_alike(study, annotators, bridge, piece)
+    }
+
+    if supporters.all(piece => bridges(study.sheets, mark, mark_for(study, piece))) {
+      is_repeat[at] = true
+    }
+  }
+
+  prove every at, spare in proposals {
+    if bridges_all(bridge, spare, annotators) {
+      any done in first..past { edges[done].proposal == at }
+    }
+  } by {
+    bridge_holds_an_edge(edges, at, spare, bridge, annotators)
+  }
+}
+
+fn those_taken(take proposals: List<Combined>, is_taken: [Bool]) -> List<Combined> {
+  proved require is_in_order(proposals), is_taken.size == proposals.size
+
+  claim is_in_order(result)
+  claim every one in result {
+    any at, given in old proposals { is_taken[at] and given == one }
+  }
+
+  claim every at, given in old proposals { not is_taken[at] or result.has(given) }
+
+  var taken = List<Combined>()
+  for at, one in take proposals {
+    invariant is_in_order(taken)
+    invariant every kept in taken {
+      any done in 0..at { is_taken[done] and (old proposals)[done] == kept }
+    }
+
+    invariant every done in 0..at { not is_taken[done] or taken.has((old proposals)[done]) }
+
+    if is_taken[at] { taken.push(one) }
+  }
+
+  taken
+}
+
+fn mark_for(study: Study, member: Member) -> Mark {
+  proved require member.annotator < study.sheets.size,
+    member.index < study.sheets[member.annotator].marks.size
+
+  study.sheets[member.annotator].marks[member.index]
+}
 
 // The rules, in the terms of the caller's input.
 
@@ -11,11 +245,19 @@ import ./studies { Annotator }
 pub spec fn is_repeat_of(spare: Combined, whole: Combined, annotators: [Annotator]) -> Bool {
   opaque
 
-  any bridge in whole.supporters {
-    every piece in spare.supporters {
-      annotators.get(piece.annotator) is some(owner)
-        and is_bridge(span_of(annotators, bridge), span_of(annotators, piece), owner)
-    }
+  claim if result { is_made_of_pieces(spare, annotators) }
+
+  any bridge in whole.supporters { bridges_all(bridge, spare, annotators) }
+}
+
+spec fn bridges_all(bridge: Member, spare: Combined, annotators: [Annotator]) -> Bool {
+  opaque
+
+  claim if result { is_made_of_pieces(spare, annotators) }
+
+  every piece in spare.supporters {
+    annotators.get(piece.annotator) is some(owner)
+      and is_bridge(span_of(annotators, bridge), span_of(annotators, piece), owner)
   }
 }
 
@@ -40,4 +282,6 @@ spec fn is_made_of_pieces(one: Combined, annotators: [Annotator]) -> Bool {
   }
 }
 
-spec fn size_of(one: Combined, groups: [Group]) -> Int { groups.get(one.group)?.members.size else 0 }
+spec fn size_of(one: Combined, groups: [Group]) -> Int {
+  groups.get(one.group)?.members.size else 0
+}

@@ -40,6 +40,27 @@ pub proof fn bridges_alike(study: Study, annotators: [Annotator], bridge: Member
   }
 }
 
+pub proof fn pieces_alike(study: Study, annotators: [Annotator], member: Member) {
+  require study.is_of(annotators), are_sound(study.sheets)
+  require Group { members: [member] }.is_from(annotators)
+
+  claim is_piece_in(study.sheets, mark_of(study.sheets, member))
+    == is_piece(span_of(annotators, member), annotators[member.annotator])
+
+  (sheet, owner) = (study.sheets[member.annotator], annotators[member.annotator])
+  own = mark_of(study.sheets, member)
+  prove own.annotator == member.annotator
+  prove every index, other in sheet.marks {
+    (other.label == own.label and sheet.coverage.has_gap(own.extent.end, other.extent.start))
+        == leads_to(owner.spans[member.index], owner.spans[index], owner)
+      and (other.label == own.label and sheet.coverage.has_gap(other.extent.end, own.extent.start))
+        == leads_to(owner.spans[index], owner.spans[member.index], owner)
+  } by {
+    leads_alike(study, annotators, member.annotator, member.index, index)
+    leads_alike(study, annotators, member.annotator, index, member.index)
+  }
+}
+
 proof fn leads_alike(study: Study, annotators: [Annotator], annotator: Int, first: Int, next: Int) {
   require study.is_of(annotators), 0 <= annotator < annotators.size
   require 0 <= first < annotators[annotator].spans.size,

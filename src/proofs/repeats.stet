@@ -1,0 +1,43 @@
+// Why it's enough to look at the edges that a bridge holds.
+
+part of repeats
+
+spec fn are_from(proposals: [Combined], study: Study, annotators: [Annotator]) -> Bool {
+  study.is_of(annotators) and are_sound(study.sheets) and every one in proposals {
+    one.supporters.size > 0 and Group { members: one.supporters }.is_from(annotators)
+  }
+}
+
+spec fn are_edges_of(edges: [Edge], proposals: [Combined], annotators: [Annotator]) -> Bool {
+  (every at, edge in edges {
+    edge.proposal < proposals.size
+      and every earlier in 0..at { edges[earlier].position <= edge.position }
+  }) and every at, one in proposals { has_edges(edges, at, one, annotators) }
+}
+
+spec fn has_edges(edges: [Edge], at: Int, one: Combined, annotators: [Annotator]) -> Bool {
+  first = one.supporters.first() else return false
+  span = span_of(annotators, first)
+  not is_made_of_pieces(one, annotators)
+    or ((any edge in edges { edge.proposal == at and edge.position == span.start })
+      and any edge in edges { edge.proposal == at and edge.position == span.end - 1 })
+}
+
+proof fn bridge_holds_an_edge(
+  edges: [Edge],
+  at: Int,
+  spare: Combined,
+  bridge: Member,
+  annotators: [Annotator],
+) {
+  require has_edges(edges, at, spare, annotators), bridges_all(bridge, spare, annotators)
+
+  spec span = span_of(annotators, bridge)
+
+  claim any edge in edges {
+    edge.proposal == at and span.start <= edge.position < span.end
+  }
+
+  piece = span_of(annotators, spare.supporters[0])
+  prove span.start <= piece.start < span.end or span.start < piece.end <= span.end
+}
