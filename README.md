@@ -123,5 +123,5 @@ Of `compare`, whatever numbers `random_below` returns:
 **Only tested,** on examples and generated input:
 - that people who agree on all that they saw have no dispute, given enough `effort` and no span that runs across a gap
 - that what's marked where nobody else looked changes neither the disagreement nor the score
-- that the time grows about as fast as the input, if each span has only a few others near it
+- that the time grows about as fast as the input, if each span has only a few others near it, and however many pieces a passage has
 - the order of the groups and of equally severe disputes, and a dispute's `topic()` and `severity()`

@@ -12,7 +12,16 @@ const small_size = 4000
 
 data Input { length: Int, annotators: List<Annotator>, options: Options = Options { trials: 1 } }
 
-type Shape = long_text | shared_work | scattered_work | many_regions | many_labels
+type Shape =
+  | long_text
+  | shared_work
+  | scattered_work
+  | many_regions
+  | many_labels
+  | bridged_pieces
+  | briefly_bridged_pieces
+  | staggered_pieces
+  | bridged_staggered_pieces
 
 // An input of about that many spans.
 fn Shape.input(self, size: Size) -> Input {
@@ -22,6 +31,10 @@ fn Shape.input(self, size: Size) -> Input {
     :scattered_work => scattered_work(size)
     :many_regions => many_regions(size)
     :many_labels => many_labels(size)
+    :bridged_pieces => one_passage(size, [0, 0], [whole_passage(size)])
+    :briefly_bridged_pieces => one_passage(size, [0, 0], [brief_bridges(size)])
+    :staggered_pieces => one_passage(size, [0, 50], [])
+    :bridged_staggered_pieces => one_passage(size, [0, 30, 60], [whole_passage(size)])
   }
 }
 
@@ -84,6 +97,30 @@ fn many_labels(size: Size) -> Input {
 
   label_pairs = List.filled_by(size / 2, at => LabelPair { a: "a{at}", b: "b{at}", weight: 10 })
   Input { length: size * 50, annotators, options: Options { label_pairs, trials: 1 } }
+}
+
+// Some people mark all that they read, and skip a little in every 100 positions, each from their
+// own offset. The others read everything.
+fn one_passage(size: Size, offsets: [Int], others: [Annotator]) -> Input {
+  skippers = List.filled_by(offsets.size, person => {
+    reviewed = List.filled_by(size / 3, at => {
+      Stretch { start: at * 100 + offsets[person], end: at * 100 + offsets[person] + 98 }
+    })
+
+    spans = reviewed.map(one => Span { start: one.start, end: one.end, label: "x" })
+    Annotator { name: "{person}", spans, reviewed }
+  })
+
+  Input { length: size * 40, annotators: skippers + others }
+}
+
+fn whole_passage(size: Size) -> Annotator {
+  Annotator { name: "whole", spans: [Span { start: 5, end: size / 3 * 100, label: "x" }] }
+}
+
+// A short span across each gap, which leaves out some of every piece.
+fn brief_bridges(size: Size) -> Annotator {
+  Annotator { name: "brief", spans: List.filled_by(size / 3, at => span_at(at * 100 + 70)) }
 }
 
 fn span_at(start: Int, label: Str = "x") -> Span { Span { start, end: start + 60, label } }
