@@ -1,11 +1,8 @@
 # Notes
 
 ## Open questions
-- **Which measure?** SPEC.md names none. Two annotators' spans are compared as in Mathet, Widlöcher and Métivier's γ (2015). With more annotators, every pair of them is compared and the costs are added, which lets a pair leave out what one of them never reviewed. So scores won't match other tools' γ digit for digit.
-- **What is the required support?** The caller chooses. The default is a majority of those who reviewed the place, and only those who chose the same label support a span.
-- **Should a search that runs out of `effort` be allowed to blame a gap?** Gaps can make different spans look alike, and the quick grouping may then match the wrong ones. People who agree on all that they saw get a dispute, with `is_lowest` false. That was seen in 3 of 4,000 generated inputs with many nested spans. The alternative is a higher default `effort`, which is slower and only makes it rarer.
-- **Should spans that don't overlap be combined?** At the default `boundary_weight`, 0..100 and 135..235 are paired. They're disputed, but also combined as 0..235 with everyone's support, though nobody marked 100..135. A weight of 100 or more pairs only spans that overlap, and could be the default.
-- **Should a gap narrow the chance trials?** Marks are shifted only within a stretch that was reviewed without a break, so even a tiny gap changes what chance gives. Ann's 50..1000 against Bo's 50..100 scores 0.38, but 0.11 if Bo skipped 100..102. The alternative is to shift across gaps, which would cut spans.
+- **Should left-over pieces be dropped even where the combined span doesn't reach them?** Today they are, as the ticket says. If Ann marks 50..110, and Bo and Cy both skipped 100..102 and mark the rest of 50..1000, only 50..110 is combined. Two of the three marked 110..1000, and it's now only among the disputes. With three people who agreed exactly, and each had their own gaps, 2 of 500 generated inputs lost the end of a passage this way. The alternative is to drop only a group that the combined span covers, or to carry that span's edges on through its supporters' pieces.
+- **Should a sliver help to choose the label?** Today it does, as the ticket says. If Ann marks 50..1000 "x", and Di stopped at 51 and marks 50..51 "a", the tie goes to "a", and nothing is combined. The alternative is to choose the label again among those who count.
 
 ## Rules that must always hold
 1. Every span belongs to exactly one group.
@@ -28,7 +25,8 @@
 - Someone who read too little of a combined span to count toward it still helps to choose its label and its edges, and stays in its group.
 - A bridged piece counts as left over even if its bridge is grouped with no other piece of the passage.
 - If several of one person's spans with one label end at a gap, or start after it, each is a piece. A piece's passage is the longest run of pieces through it.
-- Two left-over pieces that would save nothing by being grouped stay apart. A piece and its bridge are grouped even if that saves nothing, and so are two spans that don't differ, so that they can be combined.
+- Two left-over pieces that would save nothing by being grouped stay apart. A piece and its bridge are grouped even if that saves nothing, and so are two spans that don't differ, so that they can be combined. The search gives up at most 3 millionths of a miss for each thousand such pairs.
+- Of two equally large groups of pieces that bridge each other, the earlier one is combined.
 - A tie for a combined span's label goes to the one that sorts first. Only `:at_least` can let a tie through.
 - A tie for a combined span's edge goes to the wider span. Past a gap in the review of someone who chose its label, the edge may be where they read on, or where a later span of theirs ends.
 - Groups are in the order of their starts, and combined spans and equally severe disputes are in the order of their groups. Combined spans may overlap.

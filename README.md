@@ -95,7 +95,14 @@ Pieces that nobody bridges stay separate spans, since there's no telling whether
 
 **Chance.** In each trial, each person's marks are turned as on a wheel by one of your random numbers, within each stretch that someone else reviewed too, and are aligned afresh. The score is 1 − the real rate / the trials' rate.
 
-**Speed.** On one core, three people's 100,000 spans take about 0.2 s to align, and 2 to 5 s with 30 trials. Twenty people's 10,000 take about 2 s with the trials. Thousands of people who each review a small part are about as quick, span for span. A thousand who all mark the same ten passages take 2 s for each trial. Spans that all overlap each other are slower still: 1,500 of them take 5 s for each trial. bench/main.stet times most of these.
+**Speed.** On one core, three people's 100,000 spans take about 0.2 s to align, and 2 to 5 s with 30 trials. Twenty people's 10,000 take about 2 s with the trials. Thousands of people who each review a small part are about as quick, span for span. A thousand who all mark the same ten passages take 2 s for each trial. Spans that are all pieces of bridged passages take longer: three people's 100,000 take over a second for each trial. Spans that all overlap each other are slower still: 1,500 of them take 5 s for each trial. bench/main.stet times most of these.
+
+## Limits
+- **A search that runs out of `effort` may blame a gap.** Gaps can make different spans look alike, and the quick grouping may then match the wrong ones, so that people who agree on all that they saw get a dispute. `is_lowest` is then false, and a higher `effort` makes it rarer.
+- **Paired spans that don't overlap are still combined, and disputed.** By default, 0..100 and 135..235 are combined as 0..235, though nobody marked 100..135. A `boundary_weight` of 100 prevents that.
+- **A gap narrows the chance trials.** Marks are shifted only within a stretch that was reviewed without a break, so even a tiny gap moves the score. In a text of 2000, Ann's 50..1000 against Bo's 50..100 scores about 0.4, but 0.1 if Bo skipped 100..102.
+- **Only pieces are excused.** If Cy stopped reading at Bo's gap and Di began after it, their spans aren't pieces, and only one of Bo's can share a group with a span that covers it all. So somebody is still said to have missed something.
+- **A passage that everyone marked in pieces may be combined as several spans,** which overlap if their gaps differ.
 
 ## What's proved
 Of `align`, for every input and all options:
@@ -114,14 +121,15 @@ Of `compare`, whatever numbers `random_below` returns:
 - It runs as many trials as were asked for, and a shifted span keeps its length and label, and stays in the reviewed region that it was in.
 - The score is 1 − the real rate / `by_chance`'s rate. It's finite, at most 1, and 1 for identical annotations. It's none just when the real ceiling or the cost by chance is zero.
 
-**Neither call panics,** unless a total of costs overflows 64 bits, which takes some nine million million misses, or there are more than 2³² spans. That leaves out a panic in your `random_below`, and running out of memory or stack. The one recursion is at most about 64 calls deep, which isn't proved. Nor is it proved that the search ends, and the other proofs are about calls that do. They all take the claims of Stet's libraries on trust.
+**Neither call panics,** unless a total of costs overflows 64 bits, which takes at least nine thousand million misses, or there are more than 2³² spans. That leaves out a panic in your `random_below`, and running out of memory or stack. The one recursion is at most about 64 calls deep, which isn't proved. Nor is it proved that the search ends, and the other proofs are about calls that do. They all take the claims of Stet's libraries on trust.
 
 **Only tested,** against a slow model that tries every grouping:
 - that the grouping is the cheapest when `is_lowest` says so
+- which is combined, of two groups of pieces that bridge each other
 - that `by_chance` adds up the trials, with each span moved to where its random number says
 
 **Only tested,** on examples and generated input:
-- that people who agree on all that they saw have no dispute, given enough `effort` and no span that runs across a gap
-- that what's marked where nobody else looked changes neither the disagreement nor the score
+- that people who agree on all that they saw have no dispute, if there are two of them, or else given enough `effort` and no span that runs across a gap
+- that what's marked where nobody else looked changes neither the disagreement nor the score, unless it lengthens a passage that's bridged elsewhere
 - that the time grows about as fast as the input, if each span has only a few others near it, and however many pieces a passage has
 - the order of the groups and of equally severe disputes, and a dispute's `topic()` and `severity()`

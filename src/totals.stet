@@ -1,5 +1,5 @@
 // Arithmetic on totals of costs and gains. It's kept here so that the proofs can rule out every
-// other panic. A total would need over nine million million misses to get this far.
+// other panic. A total would need over nine thousand million misses to get this far.
 
 pub fn add(a: Int, b: Int) -> Int { a.checked_add(b) else too_large() }
 

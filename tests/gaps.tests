@@ -30,7 +30,7 @@ test "people who saw only a sliver of a span don't carry it" {
   }
 }
 
-test "nor can one of them block it with another label" {
+test "nor does one of them count against it by choosing a label that loses" {
   alignment = agreement.align(length, [person("Ann", [span(10, 1000)]), glancer("Di", "y")])
   expect alignment.groups.size == 1
   expect alignment.votes() == [(span(10, 1000), 1, 1)]
