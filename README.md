@@ -91,7 +91,7 @@ Pieces that nobody bridges stay separate spans, since there's no telling whether
 
 **Groups.** It looks for the grouping that costs least. It always finds that for two annotators, and nearly always for three or four unless each person's own spans overlap a lot. Where the search runs out of `effort`, it settles for a quick grouping that still keeps every rule below, and the disagreement's `is_lowest` is false.
 
-**Support.** Once a span's label and edges are chosen, its `reviewers` are those who reviewed more than half as much of it as anyone in its group who chose that label. Its `supporters` are those of them who chose it. So someone who saw only a sliver can't carry a span.
+**Support.** Once a span's label and edges are chosen, its `reviewers` are those who reviewed more than half as much of it as the supporter who reviewed the most. Its `supporters` are those of them who have a span in its group with that label. So someone who saw only a sliver can't carry a span.
 
 **Chance.** In each trial, each person's marks are turned as on a wheel by one of your random numbers, within each stretch that someone else reviewed too, and are aligned afresh. The score is 1 − the real rate / the trials' rate.
 

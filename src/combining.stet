@@ -23,7 +23,7 @@ pub data Combined {
   group: Size,
   // The members of that group that have its label, and are among its reviewers.
   supporters: List<Member>,
-  // How many people reviewed more than half as much of the span as any supporter did.
+  // How many people reviewed more than half as much of the span as its best-read supporter.
   reviewers: Size,
 }
 
@@ -194,11 +194,10 @@ fn take_vote(
     sheets[annotator].coverage.count_between(span.start, span.end)
       == read_by(annotator, span, annotators)
   } by {
+    // The sheets count just what the caller said was reviewed.
     studies.counts_reviewed(study, annotators, annotator, span)
   }
 
-  prove any member in choosers { read_by(member.annotator, span, annotators) == most }
-  prove every member in choosers { read_by(member.annotator, span, annotators) <= most }
   prove every annotator in 0..sheets.size {
     has_a_vote(annotator, span, annotators, choosers)
       == (sheets[annotator].coverage.count_between(span.start, span.end) > most / 2)
@@ -207,8 +206,6 @@ fn take_vote(
   supporters = choosers.filter(member => sheets[member.annotator].coverage.seen(extent) > most / 2)
   nearby = lookout.near(sheets, extent)
   reviewers = nearby.people.count(annotator => sheets[annotator].coverage.seen(extent) > most / 2)
-  prove reviewers
-    == nearby.people.count(annotator => has_a_vote(annotator, span, annotators, choosers))
   prove every annotator in 0..sheets.size {
     has_looked(sheets, annotator, nearby.area)
       or not has_a_vote(annotator, span, annotators, choosers)

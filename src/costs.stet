@@ -211,7 +211,6 @@ pub fn pair_cost(sheets: [Sheet], weights: Weights, a: Mark, b: Mark) -> Cost? {
   are_kin = a.label == b.label and (offset == 0 or bridges(sheets, a, b) or bridges(sheets, b, a))
   stake = if are_kin { both_missed(sheets, a, b) } else { apart.existence }
   prove 0 <= stake <= 2 * one_miss and 0 <= distance <= 100 * one_miss
-  prove 0 <= stake * distance <= 200 * one_miss * one_miss
   edges = divide_up(i128(stake) * distance * weights.boundary, 100 * one_miss)
   label = divide_up(i128(stake) * weights.between_labels(a.label, b.label), 100)
   if edges + label >= stake { return none }

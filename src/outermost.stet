@@ -23,7 +23,6 @@ pub fn Outermost.new(all: [Extent]) -> Outermost {
   var extents = List<Extent>()
   sorted = all.sorted_by(extent => extent.start)
   for at, next in sorted {
-    invariant are_in_order(extents)
     invariant every extent in extents { sorted[..at].has(extent) }
     invariant every earlier in 0..at { is_inside_one(extents, sorted[earlier]) }
 

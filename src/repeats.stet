@@ -29,7 +29,6 @@ pub fn without_repeats(
   edges = edges_of(annotators, study, proposals, ranks)
   var is_taken = List.filled(proposals.size, false), is_repeat = List.filled(proposals.size, false)
   for turn, at in order {
-    invariant is_taken.size == proposals.size and is_repeat.size == proposals.size
     invariant every spare, one in proposals {
       is_repeat[spare] == any whole, other in proposals {
         is_taken[whole] and is_repeat_of(one, other, annotators)
@@ -90,7 +89,6 @@ fn highest_first(ranks: [Int]) -> List<Size> {
   }
 
   var order: List<Size> = List.filled_by(ranks.size, at => at)
-  prove order == range_list(0, ranks.size)
   order.sort_by(at => -i128(ranks[at]))
   order
 }
@@ -115,7 +113,6 @@ fn edges_of(
   var edges = List<Edge>()
   for proposal, one in proposals {
     invariant every edge in edges { edge.proposal < proposal }
-    invariant every done in 0..proposal { has_edges(edges, done, proposals[done], annotators) }
 
     if ranks[proposal] == top_rank { continue }
     extent = mark_for(study, one.supporters[0]).extent
@@ -143,13 +140,7 @@ fn flag_repeats(
     is_repeat[at] == ((old is_repeat)[at] or is_repeat_of(spare, whole, annotators))
   }
 
-  for done, bridge in whole.supporters {
-    invariant is_repeat.size == proposals.size and every at, spare in proposals {
-      is_repeat[at]
-        == ((old is_repeat)[at]
-          or any earlier in 0..done { bridges_all(whole.supporters[earlier], spare, annotators) })
-    }
-
+  for bridge in whole.supporters {
     flag_bridged(annotators, study, proposals, edges, bridge, edit is_repeat)
   }
 }
@@ -202,8 +193,6 @@ fn flag_bridged(
     if bridges_all(bridge, spare, annotators) {
       any done in first..past { edges[done].proposal == at }
     }
-  } by {
-    bridge_holds_an_edge(edges, at, spare, bridge, annotators)
   }
 }
 
@@ -219,13 +208,6 @@ fn those_taken(take proposals: List<Combined>, is_taken: [Bool]) -> List<Combine
 
   var taken = List<Combined>()
   for at, one in take proposals {
-    invariant is_in_order(taken)
-    invariant every kept in taken {
-      any done in 0..at { is_taken[done] and (old proposals)[done] == kept }
-    }
-
-    invariant every done in 0..at { not is_taken[done] or taken.has((old proposals)[done]) }
-
     if is_taken[at] { taken.push(one) }
   }
 

@@ -74,12 +74,6 @@ pub proof fn grouping_never_costs_more(sheets: [Sheet], weights: Weights, marks:
   claim group_charge(sheets, weights, marks).total() <= ceiling_of(sheets, marks)
 
   pairs_stay_under_ceiling(sheets, weights, marks)
-  prove every annotator in range_list(0, sheets.size) {
-    absence_charge(sheets, marks, annotator) + bridger_charge(sheets, weights, marks, annotator)
-      <= full_charge(sheets, marks, annotator)
-  } by {
-    bridging_never_costs_more(sheets, weights, marks, annotator)
-  }
 
   prove existence_charge(sheets, marks) + leftover_charges(sheets, weights, marks)
     <= full_charges(sheets, marks)
@@ -178,7 +172,6 @@ pub proof fn only_left_out_counts(sheets: [Sheet], weights: Weights, annotator: 
       left_out_by(sheets, annotator, mark) > 0 and seen_by(sheets, annotator, mark.extent) > 0
     }
   } by {
-    counted(mark.extent.start, mark.extent.end, position, one => sheet.coverage.has(one))
     counted(
       mark.extent.start,
       mark.extent.end,
@@ -186,6 +179,4 @@ pub proof fn only_left_out_counts(sheets: [Sheet], weights: Weights, annotator: 
       one => sheet.has_left_out(mark.label, one),
     )
   }
-
-  prove (left_out_by(sheets, annotator, mark) > 0) == is_left_out
 }

@@ -98,12 +98,9 @@ proof fn nothing_left_out(
       free_pair_agrees(sheets, weights, marks[at], marks[peer], position)
     }
   } else {
-    prove existence_charge(sheets, marks) == 0
     prove range_list(0, sheets.size)[annotator] == annotator
     prove absence_charge(sheets, marks, annotator) == 0
-    prove leftover_charges(sheets, weights, marks) == 0
     prove bridger_charge(sheets, weights, marks, annotator) == 0
-    prove unmatched_charge(sheets, weights, annotator, marks[at]) == 0
     only_left_out_counts(sheets, weights, annotator, marks[at])
   }
 }
@@ -197,12 +194,6 @@ proof fn charged_only_if_missed(
     } by {
       bridged_alike(study, annotators, annotator, member)
     }
-
-    prove every at, member in group.members {
-      (charges.omission_charge(study.sheets, annotator, marks[at]) > 0)
-        == (reviewed_count(annotators[annotator], span_of(annotators, member)) > 0
-          and not has_bridged(annotator, member, annotators))
-    }
   }
 }
 
@@ -240,18 +231,7 @@ proof fn covered_is_free(
   bridged_alike(study, annotators, annotator, piece)
   prove every position in mark.extent.start..mark.extent.end {
     not study.sheets[annotator].has_left_out(mark.label, position)
-  } by {
-    leaves_out_alike(
-      study,
-      annotators,
-      annotator,
-      span_of(annotators, piece).label,
-      mark.label,
-      position,
-    )
   }
-
-  only_left_out_counts(study.sheets, weights, annotator, mark)
 }
 
 proof fn uncontested_is_free(
@@ -273,8 +253,6 @@ proof fn uncontested_is_free(
   } by {
     absence_is_free(study, annotators, weights, group, annotator)
   }
-
-  prove existence_charge(sheets, marks) == 0 and leftover_charges(sheets, weights, marks) == 0
 
   prove every i in 0..marks.size {
     every j in 0..marks.size { is_free(sheets, weights, marks[i], marks[j]) }
@@ -300,7 +278,6 @@ proof fn absence_is_free(
   claim absence_charge(study.sheets, marks, annotator) == 0
   claim bridger_charge(study.sheets, weights, marks, annotator) == 0
 
-  prove every at, member in group.members { marks[at].annotator == member.annotator }
   if not group.has_annotator(annotator) {
     prove every at, member in group.members {
       unmatched_charge(study.sheets, weights, annotator, marks[at]) == 0
@@ -308,12 +285,9 @@ proof fn absence_is_free(
       if has_covered(annotator, member, annotators) {
         covered_is_free(study, annotators, weights, annotator, member)
       } else {
-        prove has_matched(annotator, member, group, annotators)
         prove every position in marks[at].extent.start..marks[at].extent.end {
           not study.sheets[annotator].coverage.has(position)
         }
-
-        prove seen_by(study.sheets, annotator, marks[at].extent) == 0
       }
     }
   }
@@ -334,15 +308,12 @@ proof fn peers_are_free(
   claim is_free(study.sheets, weights, mark_of(study.sheets, a), mark_of(study.sheets, b))
 
   (one, other) = (mark_of(study.sheets, a), mark_of(study.sheets, b))
-  prove one.annotator == a.annotator and other.annotator == b.annotator
   if has_covered(b.annotator, a, annotators) and has_covered(a.annotator, b, annotators) {
     covered_is_free(study, annotators, weights, b.annotator, a)
     covered_is_free(study, annotators, weights, a.annotator, b)
-    prove apart_charge(study.sheets, weights, one, other) == 0
     free_apart_is_free_together(study.sheets, weights, one, other)
   } else {
     peers_agree(study, annotators, group, a, b)
-    peers_agree(study, annotators, group, b, a)
     agreeing_pair_is_free(study.sheets, weights, one, other)
   }
 }
@@ -351,8 +322,6 @@ proof fn free_apart_is_free_together(sheets: [Sheet], weights: Weights, a: Mark,
   require apart_charge(sheets, weights, a, b) == 0
 
   claim is_free(sheets, weights, a, b)
-
-  prove charges.are_kin(sheets, a, b) or stake_of(sheets, a, b) == 0
 }
 
 // Whether b has each position of a that b's annotator reviewed, under the same label.

@@ -22,22 +22,3 @@ spec fn has_edges(edges: [Edge], at: Int, one: Combined, annotators: [Annotator]
     or ((any edge in edges { edge.proposal == at and edge.position == span.start })
       and any edge in edges { edge.proposal == at and edge.position == span.end - 1 })
 }
-
-proof fn bridge_holds_an_edge(
-  edges: [Edge],
-  at: Int,
-  spare: Combined,
-  bridge: Member,
-  annotators: [Annotator],
-) {
-  require has_edges(edges, at, spare, annotators), bridges_all(bridge, spare, annotators)
-
-  spec span = span_of(annotators, bridge)
-
-  claim any edge in edges {
-    edge.proposal == at and span.start <= edge.position < span.end
-  }
-
-  piece = span_of(annotators, spare.supporters[0])
-  prove span.start <= piece.start < span.end or span.start < piece.end <= span.end
-}
