@@ -1,8 +1,7 @@
 # Notes
 
 ## Open questions
-- **Should left-over pieces be dropped even where the combined span doesn't reach them?** Today they are, as the ticket says. If Ann marks 50..110, and Bo and Cy both skipped 100..102 and mark the rest of 50..1000, only 50..110 is combined. Two of the three marked 110..1000, and it's now only among the disputes. With three people who agreed exactly, and each had their own gaps, 2 of 500 generated inputs lost the end of a passage this way. The alternative is to drop only a group that the combined span covers, or to carry that span's edges on through its supporters' pieces.
-- **Should a sliver help to choose the label?** Today it does, as the ticket says. If Ann marks 50..1000 "x", and Di stopped at 51 and marks 50..51 "a", the tie goes to "a", and nothing is combined. The alternative is to choose the label again among those who count.
+None.
 
 ## Rules that must always hold
 1. Every span belongs to exactly one group.

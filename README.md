@@ -103,6 +103,8 @@ Pieces that nobody bridges stay separate spans, since there's no telling whether
 - **A gap narrows the chance trials.** Marks are shifted only within a stretch that was reviewed without a break, so even a tiny gap moves the score. In a text of 2000, Ann's 50..1000 against Bo's 50..100 scores about 0.4, but 0.1 if Bo skipped 100..102.
 - **Only pieces are excused.** If Cy stopped reading at Bo's gap and Di began after it, their spans aren't pieces, and only one of Bo's can share a group with a span that covers it all. So somebody is still said to have missed something.
 - **A passage that everyone marked in pieces may be combined as several spans,** which overlap if their gaps differ.
+- **Dropping left-over pieces can lose text that a majority marked.** This is a known fault. If Ann marks 50..110, and Bo and Cy both skipped 100..102 and mark the rest of 50..1000, only 50..110 is combined, and 110..1000 is only among the disputes. With three people who agreed exactly, and each had their own gaps, 2 of 500 generated inputs lost the end of a passage this way.
+- **A sliver helps to choose the label.** If Ann marks 50..1000 "x", and Di stopped at 51 and marks 50..51 "a", the tie goes to "a", and nothing is combined.
 
 ## What's proved
 Of `align`, for every input and all options:
