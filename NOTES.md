@@ -13,11 +13,15 @@ None.
 7. Every disputed place is listed, and the worst come first.
 8. A left-over piece never counts against someone who bridged it and gave its label to all that they read of it.
 9. No position that someone read and left out is hidden.
+10. In a study, the labels' rows add up to exactly the whole, and the people's to exactly twice it, in each part of the cost and in the ceiling, real and by chance.
+11. No row's cost exceeds its ceiling.
+12. A text or a stretch that someone didn't review never counts against them, in the whole or in any row.
+13. Each text's alignment in a study is the one it has alone, and each of its disputes is in the study's list once.
 
 ## Other rules
 - A span has to lie inside what its own annotator reviewed. Reviewed regions may overlap or touch, and are joined. An empty one is ignored, and an empty list means that nothing was reviewed.
 - Two annotators can't have the same name. Fewer than two annotators is allowed, and gives no score.
-- Labels and names are compared exactly, with no folding of case.
+- Labels and names, of people and of texts, are compared exactly, with no folding of case. They're ordered by their bytes, so "Zoe" comes before "ann".
 - A label pair is refused if it names one label twice, or gives an earlier pair another weight.
 - Costs are rounded up to a millionth, so an edge that's off by one position is a dispute, though a slight one.
 - Two spans can't be compared if one lies wholly outside the reviewed region that holds the other. They neither gain nor lose by sharing a group, and share one only if other spans connect them.
@@ -33,3 +37,8 @@ None.
 - Where several groupings cost the same, the order of the annotators and of their spans may decide which is returned.
 - In a trial, a span that the wheel's end would cut in two is kept whole, on the side that has more of it. A span that reaches where nobody else looked isn't moved.
 - A random number that's negative or isn't below its limit is refused.
+- All of a study's input is checked before any random number is drawn. If several things are wrong, the refusal is for the first text with a problem, or else a repeated text name, or else the label pairs. A bad random number names the text that it was drawn for.
+- Where two labels are paired, they divide the cost in proportion to what each span had at stake, which is what the other person would be charged for missing it. A left-over piece has nothing at stake, and bears only its own charge for what was left out of it.
+- Two spans that share a group but can't be compared aren't a confusion of their labels, since they aren't charged for that.
+- What a person missed themselves is given for the real marks only.
+- A row is known to be lowest if every text that has its label, or lists its person, is.
