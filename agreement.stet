@@ -1,4 +1,5 @@
-// Measures how well several annotators agree on the spans that they marked on one text or timeline.
+// Measures how well several annotators agree on the spans that they marked on one text or timeline,
+// or on a study of many.
 
 pub module
 
@@ -12,6 +13,7 @@ import ./src/costs { Weights }
 import ./src/disputes
 import ./src/fairness
 import ./src/groups
+import ./src/inputs
 import ./src/measures
 import ./src/repeats
 import ./src/search
@@ -33,6 +35,8 @@ pub type Dispute = disputes.Dispute
 pub type Topic = disputes.Topic
 pub type Cost = costs.Cost
 pub type Disagreement = measures.Disagreement
+pub type AnnotatedText = inputs.AnnotatedText
+pub type StudyProblem = inputs.StudyProblem
 
 // The unit of a Cost: what it costs when one person leaves out one span that they reviewed.
 pub const one_miss = costs.one_miss
@@ -76,6 +80,37 @@ pub data Alignment {
   disputes: List<Dispute>,
 }
 
+pub data StudyReport {
+  // As in a Report, but from the totals of all the texts, even those with no score of their own.
+  score: F64?,
+  disagreement: Disagreement,
+  by_chance: Disagreement,
+  // One for each text, in the caller's order.
+  reports: List<Report>,
+}
+
+// Compares the annotators on each text in turn, with one source of random numbers, and scores the
+// study as a whole. One name is one person throughout.
+pub fn compare_study(
+  texts: [AnnotatedText],
+  random_below: fn(Int) -> Int,
+  options: Options = Options {},
+) -> StudyReport fails StudyProblem {
+  inputs.check(texts, options.label_pairs)
+  var reports = List<Report>(), disagreement = measures.nothing, by_chance = measures.nothing
+  for text in texts {
+    report = compare(text.length, text.annotators, random_below, options) catch problem {
+      fail :bad_text(text.name, problem)
+    }
+
+    disagreement = disagreement.plus(report.alignment.disagreement)
+    by_chance = by_chance.plus(report.by_chance)
+    reports.push(report)
+  }
+
+  StudyReport { score: measures.score(disagreement, by_chance), disagreement, by_chance, reports }
+}
+
 // Aligns the annotators' spans, and scores their agreement against chance. Given a limit,
 // random_below has to return a number from 0 to limit - 1, each as likely as the others.
 pub fn compare(
@@ -111,7 +146,7 @@ pub fn compare(
   alignment = align(length, annotators, options)
   study = Study.new(length, annotators)
   weights = options.weights(study)
-  var by_chance = Disagreement { cost: Cost {}, ceiling: 0, is_lowest: true }
+  var by_chance = measures.nothing
   for done in 0..options.trials {
     invariant by_chance.is_in_range() and run_trial.calls.size == done
 

@@ -19,6 +19,9 @@ pub data Disagreement {
   is_lowest: Bool,
 }
 
+// What a total starts from.
+pub const nothing = Disagreement { cost: Cost {}, ceiling: 0, is_lowest: true }
+
 // Whether no part of the cost is negative, and it's no more than the ceiling.
 pub spec fn Disagreement.is_in_range(self) -> Bool {
   min(@cost.boundary, min(@cost.label, @cost.existence)) >= 0 and @cost.exact_total() <= @ceiling

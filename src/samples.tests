@@ -3,6 +3,7 @@
 import random
 import ./clusters { Cluster, find_clusters }
 import ./costs { Weights }
+import ./inputs { AnnotatedText }
 import ./stretches { Stretch }
 import ./studies { Annotator, Span, Study }
 
@@ -70,6 +71,23 @@ pub fn patchy_crowd(edit rng: random.Rng, people: Size, most_spans: Size) -> Lis
     rng.shuffle(edit spans)
     spans.truncate(most_spans)
     Annotator { name: "person {at}", spans, reviewed }
+  })
+}
+
+// Crowded texts, each read by a few of a team of five, who are listed in any order.
+pub fn crowded_study(edit rng: random.Rng, text_count: Size) -> List<AnnotatedText> {
+  List.filled_by(text_count, at => {
+    var team: List<Text> = ["Ann", "Bo", "Cy", "Di", "Ed"]
+    rng.shuffle(edit team)
+    people = rng.below(5)
+    var annotators = if rng.chance(0.5) {
+      crowd(edit rng, people, 3)
+    } else {
+      patchy_crowd(edit rng, people, 4)
+    }
+
+    for place in 0..people { annotators[place].name = team[place] }
+    AnnotatedText { name: "text {at}", length: crowded_length, annotators }
   })
 }
 

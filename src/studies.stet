@@ -168,7 +168,8 @@ proof fn counts_apart(sheet: Sheet, label: Size, start: Int, end: Int) {
       - (sheet.marked.get(label)?.count_between(start, end) else 0)
 }
 
-// There is a sheet for each annotator, in the caller's order. The labels are sorted.
+// The work on one text, and not on all of a study's. There is a sheet for each annotator, in the
+// caller's order. The labels are sorted.
 pub data Study { length: Int, sheets: List<Sheet>, labels: List<Text> }
 
 pub fn Study.new(length: Int, annotators: [Annotator]) -> Study fails Problem {

@@ -1,0 +1,161 @@
+// Scores whole studies. The numbered cases are the ticket's.
+
+import agreement {
+  AnnotatedText, Annotator, Cost, Disagreement, LabelPair, Options, StudyReport, one_miss,
+}
+import random
+import ../src/samples { crowded_study, person, person_within, span, stretch }
+
+fn text(name: Str, annotators: [Annotator], length: Int = 100) -> AnnotatedText {
+  AnnotatedText { name, length, annotators }
+}
+
+fn two_texts() -> List<AnnotatedText> {
+  [
+    text("a", [
+      person("Ann", [span(10, 20, "fear"), span(30, 40, "hope")]),
+      person("Bo", [span(10, 20, "fear"), span(30, 40, "joy")]),
+    ]),
+    text("b", [person("Ann", [span(10, 20, "fear")]), person("Cy", [])]),
+  ]
+}
+
+// Runs one trial, whose random numbers are 0, then 50, and then always 0.
+fn scored(texts: [AnnotatedText]) -> StudyReport {
+  var drawn = 0
+  agreement.compare_study(
+    texts,
+    _ => {
+      drawn += 1
+      if drawn == 2 { 50 } else { 0 }
+    },
+    Options { trials: 1 },
+  )
+}
+
+fn scored_by(seed: Int, texts: [AnnotatedText], options: Options) -> StudyReport {
+  var rng = random.new(seed)
+  agreement.compare_study(texts, limit => rng.below(limit), options)
+}
+
+fn misses(cost: Int) -> F64 { F64(cost) / F64(one_miss) }
+
+// Such as "2 of 5", for a cost of two misses and a ceiling of five.
+fn shown(found: Disagreement) -> Text { "{misses(found.cost.total())} of {misses(found.ceiling)}" }
+
+fn shown_score(score: F64?) -> Text { score?.to_fixed(6) else "none" }
+
+test "case 1: the texts' costs and ceilings are added up" {
+  study = scored(two_texts())
+  expect shown(study.disagreement) == "2 of 5"
+  expect study.disagreement.cost == Cost { label: one_miss, existence: one_miss }
+}
+
+test "case 2: the score comes from the sums" {
+  study = scored(two_texts())
+  expect shown(study.by_chance) == "5 of 5"
+  expect study.score == 0.6
+  expect study.reports.map(report => report.score) == [0.75, 0.0]
+}
+
+test "case 3: a text with no score still counts" {
+  calm = text("c", ["Ann", "Bo"].map(name => person(name, [span(0, 100, "calm")])))
+  study = scored(two_texts() + [calm])
+  expect study.reports[2].score is none
+  expect shown(study.disagreement) == "2 of 7" and shown(study.by_chance) == "5 of 7"
+  expect shown_score(study.score) == "0.600000"
+}
+
+test "case 4: what only one person reviewed, or someone didn't, changes no cost" {
+  var texts = two_texts() + [text("d", [person("Di", [span(5, 9, "fear")])])]
+  texts[1].annotators.push(Annotator { name: "Bo", spans: [], reviewed: [] })
+  (study, before) = (scored(texts), scored(two_texts()))
+  expect study.disagreement == before.disagreement and study.by_chance == before.by_chance
+  expect study.score == before.score
+  expect study.reports.map(report => report.score) == [0.75, 0.0, none]
+}
+
+test "case 8: a study with no texts has no score" {
+  study = scored([])
+  expect study.score is none
+  expect shown(study.disagreement) == "0 of 0" and shown(study.by_chance) == "0 of 0"
+  expect study.reports.is_empty()
+}
+
+fn contradictory() -> Options {
+  Options {
+    label_pairs: [
+      LabelPair { a: "fear", b: "hope", weight: 10 },
+      LabelPair { a: "hope", b: "fear", weight: 20 },
+    ],
+  }
+}
+
+test "case 8: contradictory label pairs are refused, with or without texts" {
+  texts = two_texts()
+  expect scored_by(1, texts[..each(0, 2)], contradictory()) fails :bad_options(:bad_label_pair(1))
+}
+
+test "case 8: two texts can't have one name" {
+  expect scored([text("a", []), text("b", []), text("a", [])]) fails :repeated_text("a")
+}
+
+test "case 8: a refusal names the first text with a problem, and says what compare says" {
+  too_long: List<Annotator> = [person("Ann", [span(0, 5), span(90, 101)])]
+  texts = [text("a", []), text("b", too_long), text("c", too_long)]
+  expect agreement.compare(100, too_long, _ => 0) fails :bad_span("Ann", 1)
+  expect scored(texts) fails :bad_text("b", :bad_span("Ann", 1))
+  expect "{agreement.StudyProblem.bad_text("b", :bad_span("Ann", 1))}"
+    == "in text b, Ann's span 1 is empty, backward or out of bounds"
+}
+
+test "a text's problem comes before any other, and before any number is drawn" {
+  texts = two_texts() + [text("a", []), text("last", [], length: -1)]
+  expect agreement.compare_study(
+    texts,
+    _ => panic("a number was drawn"),
+    contradictory(),
+  ) fails :bad_text("last", :negative_length(-1))
+}
+
+test "a bad random number is refused, with the text that it was drawn for" {
+  expect agreement.compare_study([text("empty", [])] + two_texts(), limit => limit) fails :bad_text(
+    "a",
+    :bad_random_number(100, 100),
+  )
+}
+
+test "each text's report is compare's, and the whole is their sum" (seed: u32) {
+  var rng = random.new(seed)
+  texts = crowded_study(edit rng, rng.below(5))
+  options = Options {
+    trials: rng.between(1, 3),
+    effort: [0, 2000][rng.below(2)],
+    label_pairs: [LabelPair { a: "x", b: "y", weight: rng.between(1, 100) }],
+  }
+
+  var same_rng = copy rng
+  study = agreement.compare_study(texts, limit => rng.below(limit), options)
+  reports = texts.map(one => {
+    agreement.compare(one.length, one.annotators, limit => same_rng.below(limit), options)
+  })
+
+  expect study.reports == reports
+  expect rng.below(1 << 40) == same_rng.below(1 << 40)
+  expect study.disagreement == sum_of(reports.map(report => report.alignment.disagreement))
+  expect study.by_chance == sum_of(reports.map(report => report.by_chance))
+}
+
+fn sum_of(parts: [Disagreement]) -> Disagreement {
+  cost = Cost {
+    boundary: parts.sum(one => one.cost.boundary),
+    label: parts.sum(one => one.cost.label),
+    existence: parts.sum(one => one.cost.existence),
+  }
+
+  Disagreement {
+    cost,
+    ceiling: parts.sum(one => one.ceiling),
+    is_lowest: parts.all(one => one.is_lowest),
+  }
+}
