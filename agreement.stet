@@ -5,6 +5,7 @@ pub module
 
 must only panic explicitly
 
+import ./src/agenda
 import ./src/chance
 import ./src/charges
 import ./src/combining
@@ -36,6 +37,7 @@ pub type Topic = disputes.Topic
 pub type Cost = costs.Cost
 pub type Disagreement = measures.Disagreement
 pub type AnnotatedText = inputs.AnnotatedText
+pub type StudyDispute = agenda.StudyDispute
 pub type StudyProblem = inputs.StudyProblem
 
 // The unit of a Cost: what it costs when one person leaves out one span that they reviewed.
@@ -87,6 +89,8 @@ pub data StudyReport {
   by_chance: Disagreement,
   // One for each text, in the caller's order.
   reports: List<Report>,
+  // Those of all the texts, worst first.
+  disputes: List<StudyDispute>,
 }
 
 // Compares the annotators on each text in turn, with one source of random numbers, and scores the
@@ -108,7 +112,14 @@ pub fn compare_study(
     reports.push(report)
   }
 
-  StudyReport { score: measures.score(disagreement, by_chance), disagreement, by_chance, reports }
+  disputed = agenda.merge(reports.map(report => report.alignment.disputes))
+  StudyReport {
+    score: measures.score(disagreement, by_chance),
+    disagreement,
+    by_chance,
+    reports,
+    disputes: disputed,
+  }
 }
 
 // Aligns the annotators' spans, and scores their agreement against chance. Given a limit,

@@ -51,6 +51,12 @@ test "case 1: the texts' costs and ceilings are added up" {
   expect study.disagreement.cost == Cost { label: one_miss, existence: one_miss }
 }
 
+test "case 1: disputes that cost the same are in the order of their texts" {
+  disputes = scored(two_texts()).disputes
+  expect disputes.map(one => (one.text, one.dispute.place, one.dispute.severity()))
+    == [(0, stretch(30, 40), 1.0), (1, stretch(10, 20), 1.0)]
+}
+
 test "case 2: the score comes from the sums" {
   study = scored(two_texts())
   expect shown(study.by_chance) == "5 of 5"
@@ -79,7 +85,7 @@ test "case 8: a study with no texts has no score" {
   study = scored([])
   expect study.score is none
   expect shown(study.disagreement) == "0 of 0" and shown(study.by_chance) == "0 of 0"
-  expect study.reports.is_empty()
+  expect study.reports.is_empty() and study.disputes.is_empty()
 }
 
 fn contradictory() -> Options {
@@ -144,6 +150,18 @@ test "each text's report is compare's, and the whole is their sum" (seed: u32) {
   expect rng.below(1 << 40) == same_rng.below(1 << 40)
   expect study.disagreement == sum_of(reports.map(report => report.alignment.disagreement))
   expect study.by_chance == sum_of(reports.map(report => report.by_chance))
+}
+
+test "each dispute is listed once, worst first, then by text, and then as in its text" (seed: u32) {
+  var rng = random.new(seed)
+  study = scored_by(seed, crowded_study(edit rng, rng.below(12)), Options { trials: 1 })
+  for at, report in study.reports {
+    own = study.disputes.filter(one => one.text == at)
+    expect own.map(one => one.dispute) == report.alignment.disputes
+  }
+
+  expect study.disputes.all(one => one.text < study.reports.size)
+  expect study.disputes.map(one => (-one.dispute.cost.total(), one.text)).is_sorted()
 }
 
 fn sum_of(parts: [Disagreement]) -> Disagreement {
