@@ -15,11 +15,13 @@ import ./src/disputes
 import ./src/fairness
 import ./src/groups
 import ./src/inputs
+import ./src/ledgers { Ledger }
 import ./src/measures
 import ./src/repeats
 import ./src/search
 import ./src/stretches
-import ./src/studies { Study }
+import ./src/studies { Sheet, Study }
+import ./src/tables { Tables }
 import ./src/totals
 
 pub type Annotator = studies.Annotator
@@ -37,6 +39,7 @@ pub type Topic = disputes.Topic
 pub type Cost = costs.Cost
 pub type Disagreement = measures.Disagreement
 pub type AnnotatedText = inputs.AnnotatedText
+pub type LabelRow = tables.LabelRow
 pub type StudyDispute = agenda.StudyDispute
 pub type StudyProblem = inputs.StudyProblem
 
@@ -89,6 +92,8 @@ pub data StudyReport {
   by_chance: Disagreement,
   // One for each text, in the caller's order.
   reports: List<Report>,
+  // One for each label that a span has, in the order of their names.
+  labels: List<LabelRow>,
   // Those of all the texts, worst first.
   disputes: List<StudyDispute>,
 }
@@ -101,25 +106,48 @@ pub fn compare_study(
   options: Options = Options {},
 ) -> StudyReport fails StudyProblem {
   inputs.check(texts, options.label_pairs)
-  var reports = List<Report>(), disagreement = measures.nothing, by_chance = measures.nothing
+  var reports = List<Report>(), sums = Tables.new()
   for text in texts {
-    report = compare(text.length, text.annotators, random_below, options) catch problem {
+    report = compare_text(text, random_below, options, edit sums) catch problem {
       fail :bad_text(text.name, problem)
     }
 
-    disagreement = disagreement.plus(report.alignment.disagreement)
-    by_chance = by_chance.plus(report.by_chance)
     reports.push(report)
   }
 
   disputed = agenda.merge(reports.map(report => report.alignment.disputes))
   StudyReport {
-    score: measures.score(disagreement, by_chance),
-    disagreement,
-    by_chance,
+    score: measures.score(sums.disagreement, sums.by_chance),
+    disagreement: sums.disagreement,
+    by_chance: sums.by_chance,
     reports,
+    labels: sums.label_rows(),
     disputes: disputed,
   }
+}
+
+// Does what compare does, and adds the text to a study's sums. A ledger takes the place of
+// measuring each trial, so that compare doesn't pay for the rows, and a study doesn't pay twice for
+// the whole.
+fn compare_text(
+  text: AnnotatedText,
+  random_below: fn(Int) -> Int,
+  options: Options,
+  edit sums: Tables,
+) -> Report fails Problem {
+  alignment = align(text.length, text.annotators, options)
+  study = Study.new(text.length, text.annotators)
+  weights = options.weights(study)
+  var real = Ledger.new(study), shifted = Ledger.new(study)
+  real.add(study.sheets, weights, alignment.groups, alignment.disagreement.is_lowest)
+  for _ in 0..options.trials {
+    trial = shift_and_group(study, weights, options.effort, random_below)
+    shifted.add(trial.sheets, weights, trial.groups, trial.is_lowest)
+  }
+
+  sums.add(study, real, shifted)
+  by_chance = shifted.whole
+  Report { score: measures.score(alignment.disagreement, by_chance), alignment, by_chance }
 }
 
 // Aligns the annotators' spans, and scores their agreement against chance. Given a limit,
@@ -178,10 +206,24 @@ fn run_trial(
 
   claim if succeeds { result.is_in_range() } else { fails :bad_random_number(_, _) }
 
+  trial = shift_and_group(study, weights, effort, random_below)
+  measures.measure(trial.sheets, weights, trial.groups, trial.is_lowest)
+}
+
+data Trial { sheets: List<Sheet>, groups: List<Group>, is_lowest: Bool }
+
+fn shift_and_group(
+  study: Study,
+  weights: Weights,
+  effort: Size,
+  random_below: fn(Int) -> Int,
+) -> Trial fails Problem {
+  proved require studies.are_sound(study.sheets)
+
   sheets = chance.shifted(study.sheets, random_below)
   plan = search.find_plan(sheets, weights, effort)
   found = groups.groups_for(plan, proof_only(sheets), proof_only(weights))
-  measures.measure(sheets, weights, found, plan.is_best)
+  Trial { sheets, groups: found, is_lowest: plan.is_best }
 }
 
 // Groups the annotators' spans on a text or timeline whose positions run from 0 to length.

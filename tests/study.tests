@@ -1,7 +1,7 @@
 // Scores whole studies. The numbered cases are the ticket's.
 
 import agreement {
-  AnnotatedText, Annotator, Cost, Disagreement, LabelPair, Options, StudyReport, one_miss,
+  AnnotatedText, Annotator, Cost, Disagreement, LabelPair, LabelRow, Options, StudyReport, one_miss,
 }
 import random
 import ../src/samples { crowded_study, person, person_within, span, stretch }
@@ -45,10 +45,15 @@ fn shown(found: Disagreement) -> Text { "{misses(found.cost.total())} of {misses
 
 fn shown_score(score: F64?) -> Text { score?.to_fixed(6) else "none" }
 
+fn labels_of(study: StudyReport) -> List<Text> {
+  study.labels.map(row => "{row.name} ({row.spans}) {shown(row.disagreement)}")
+}
+
 test "case 1: the texts' costs and ceilings are added up" {
   study = scored(two_texts())
   expect shown(study.disagreement) == "2 of 5"
   expect study.disagreement.cost == Cost { label: one_miss, existence: one_miss }
+  expect labels_of(study) == ["fear (3) 1 of 3", "hope (1) 0.5 of 1", "joy (1) 0.5 of 1"]
 }
 
 test "case 1: disputes that cost the same are in the order of their texts" {
@@ -62,6 +67,7 @@ test "case 2: the score comes from the sums" {
   expect shown(study.by_chance) == "5 of 5"
   expect study.score == 0.6
   expect study.reports.map(report => report.score) == [0.75, 0.0]
+  expect study.labels.map(row => shown_score(row.score)) == ["0.666667", "0.500000", "0.500000"]
 }
 
 test "case 3: a text with no score still counts" {
@@ -70,6 +76,7 @@ test "case 3: a text with no score still counts" {
   expect study.reports[2].score is none
   expect shown(study.disagreement) == "2 of 7" and shown(study.by_chance) == "5 of 7"
   expect shown_score(study.score) == "0.600000"
+  expect labels_of(study)[0] == "calm (2) 0 of 2" and study.labels[0].score is none
 }
 
 test "case 4: what only one person reviewed, or someone didn't, changes no cost" {
@@ -79,13 +86,60 @@ test "case 4: what only one person reviewed, or someone didn't, changes no cost"
   expect study.disagreement == before.disagreement and study.by_chance == before.by_chance
   expect study.score == before.score
   expect study.reports.map(report => report.score) == [0.75, 0.0, none]
+  expect study.labels == [LabelRow { ..before.labels[0], spans: 4 }] + before.labels[1..]
+}
+
+test "case 5: two labels each bear their own span's part" {
+  ann = person("Ann", [span(0, 40, "fear")])
+  bo = person_within("Bo", 0, 20, [span(0, 20, "hope")])
+  study = scored([text("a", each([ann, bo], [bo, ann]))])
+  expect shown(study.disagreement) == "0.75 of 1.5"
+  expect study.disagreement.cost == Cost { label: 750_000 }
+  expect labels_of(study) == ["fear (1) 0.25 of 0.5", "hope (1) 0.5 of 1"]
+}
+
+test "case 6: each span of a group is set against each other person" {
+  study = scored([
+    text("a", [
+      person("Ann", [span(10, 20, "fear")]),
+      person("Bo", [span(10, 20, "fear")]),
+      person("Cy", [span(10, 20, "hope")]),
+      person("Di", []),
+    ]),
+  ])
+
+  expect shown(study.disagreement) == "5 of 9"
+  expect labels_of(study) == ["fear (2) 3 of 6", "hope (1) 2 of 3"]
+}
+
+test "case 7: a bridged piece is a difference of boundaries in every row" {
+  bo = Annotator {
+    name: "Bo",
+    spans: [span(50, 100), span(102, 1000)],
+    reviewed: [stretch(0, 100), stretch(102, 2000)],
+  }
+
+  study = scored([text("a", [person("Ann", [span(55, 1000)]), bo], length: 2000)])
+  whole = study.disagreement
+  expect whole.cost.total() == whole.cost.boundary > 0
+  expect study.labels.map(row => (row.name[..], row.disagreement)) == [("x", whole)]
+}
+
+test "rounding doesn't put a label over its ceiling, however little of its span was read" {
+  length = each(300_000, 999_999, 5_000_000)
+  ann = person("Ann", [span(0, length, "fear")])
+  bo = person_within("Bo", 0, 3, [span(0, each(1, 2, 3), "hope")])
+  texts: List<AnnotatedText> = [text("a", each([ann, bo], [bo, ann]), length)]
+  study = scored_by(1, texts, Options { label_weight: each(1, 50, 87, 99), trials: 1 })
+  expect study.labels.all(row => row.disagreement.cost.total() <= row.disagreement.ceiling)
+  expect sum_of(study.labels.map(row => row.disagreement)) == study.disagreement
 }
 
 test "case 8: a study with no texts has no score" {
   study = scored([])
   expect study.score is none
   expect shown(study.disagreement) == "0 of 0" and shown(study.by_chance) == "0 of 0"
-  expect study.reports.is_empty() and study.disputes.is_empty()
+  expect study.reports.is_empty() and study.disputes.is_empty() and study.labels.is_empty()
 }
 
 fn contradictory() -> Options {
@@ -162,6 +216,20 @@ test "each dispute is listed once, worst first, then by text, and then as in its
 
   expect study.disputes.all(one => one.text < study.reports.size)
   expect study.disputes.map(one => (-one.dispute.cost.total(), one.text)).is_sorted()
+}
+
+test "the labels' rows add up to the whole, and none is over its ceiling" (seed: u32) {
+  var rng = random.new(seed)
+  options = Options { trials: 2, label_weight: rng.between(1, 99) }
+  study = scored_by(seed, crowded_study(edit rng, rng.below(5)), options)
+  expect sum_of(study.labels.map(row => row.disagreement)) == study.disagreement
+  expect sum_of(study.labels.map(row => row.by_chance)) == study.by_chance
+  expect study.labels.all(row => is_in_range(row.disagreement) and is_in_range(row.by_chance))
+}
+
+fn is_in_range(found: Disagreement) -> Bool {
+  Cost { boundary, label, existence } = found.cost
+  min(boundary, min(label, existence)) >= 0 and found.cost.total() <= found.ceiling
 }
 
 fn sum_of(parts: [Disagreement]) -> Disagreement {
