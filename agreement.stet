@@ -40,6 +40,7 @@ pub type Cost = costs.Cost
 pub type Disagreement = measures.Disagreement
 pub type AnnotatedText = inputs.AnnotatedText
 pub type LabelRow = tables.LabelRow
+pub type PersonRow = tables.PersonRow
 pub type StudyDispute = agenda.StudyDispute
 pub type StudyProblem = inputs.StudyProblem
 
@@ -94,6 +95,8 @@ pub data StudyReport {
   reports: List<Report>,
   // One for each label that a span has, in the order of their names.
   labels: List<LabelRow>,
+  // One for each person who's listed for any text, likewise.
+  people: List<PersonRow>,
   // Those of all the texts, worst first.
   disputes: List<StudyDispute>,
 }
@@ -122,6 +125,7 @@ pub fn compare_study(
     by_chance: sums.by_chance,
     reports,
     labels: sums.label_rows(),
+    people: sums.person_rows(),
     disputes: disputed,
   }
 }
@@ -145,7 +149,7 @@ fn compare_text(
     shifted.add(trial.sheets, weights, trial.groups, trial.is_lowest)
   }
 
-  sums.add(study, real, shifted)
+  sums.add(text.annotators, study, real, shifted)
   by_chance = shifted.whole
   Report { score: measures.score(alignment.disagreement, by_chance), alignment, by_chance }
 }

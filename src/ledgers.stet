@@ -1,5 +1,5 @@
-// Divides up what one text's groups cost, by label. It makes the charges that measures.stet does,
-// but one at a time, so that each can be entered in its rows.
+// Divides up what one text's groups cost, by label and by person. It makes the charges that
+// measures.stet does, but one at a time, so that each can be entered in its rows.
 
 import ./costs { Cost, Weights, miss_cost, unmatched_cost }
 import ./groups { Group }
@@ -7,12 +7,24 @@ import ./measures { Disagreement, hull, marks_of }
 import ./onlookers { Lookout, Onlookers }
 import ./shares
 import ./studies { Mark, Sheet, Study }
+import ./totals
 
-// The labels go by their numbers in the text. Only the whole says whether it's lowest.
-pub type Ledger { pub readonly whole: Disagreement, pub readonly labels: List<Disagreement> }
+// Labels and people go by their numbers in the text. Only the whole says whether it's lowest.
+pub type Ledger {
+  pub readonly whole: Disagreement,
+  pub readonly labels: List<Disagreement>,
+  pub readonly people: List<Disagreement>,
+  // The part of each person's existence cost that's for spans which they missed.
+  pub readonly missed: List<Int>,
+}
 
 pub fn Ledger.new(study: Study) -> Ledger {
-  Ledger { whole: measures.nothing, labels: List.filled(study.labels.size, measures.nothing) }
+  Ledger {
+    whole: measures.nothing,
+    labels: List.filled(study.labels.size, measures.nothing),
+    people: List.filled(study.sheets.size, measures.nothing),
+    missed: List.filled(study.sheets.size, 0),
+  }
 }
 
 // Adds one grouping of the text's marks, which may be the real ones or a trial's.
@@ -58,4 +70,7 @@ fn Ledger.charge(edit self, sheets: [Sheet], mark: Mark, other: Size, cost: Cost
   entry = Disagreement { cost, ceiling, is_lowest: true }
   @whole = @whole.plus(entry)
   @labels[mark.label] = @labels[mark.label].plus(entry)
+  @people[mark.annotator] = @people[mark.annotator].plus(entry)
+  @people[other] = @people[other].plus(entry)
+  @missed[other] = totals.add(@missed[other], cost.existence)
 }

@@ -4,7 +4,7 @@ import agreement {
   AnnotatedText, Annotator, Cost, Disagreement, LabelPair, LabelRow, Options, StudyReport, one_miss,
 }
 import random
-import ../src/samples { crowded_study, person, person_within, span, stretch }
+import ../src/samples { crowd, crowded_length, crowded_study, person, person_within, span, stretch }
 
 fn text(name: Str, annotators: [Annotator], length: Int = 100) -> AnnotatedText {
   AnnotatedText { name, length, annotators }
@@ -49,11 +49,19 @@ fn labels_of(study: StudyReport) -> List<Text> {
   study.labels.map(row => "{row.name} ({row.spans}) {shown(row.disagreement)}")
 }
 
+fn people_of(study: StudyReport) -> List<Text> {
+  study.people.map(row => {
+    "{row.name} ({row.spans}) {shown(row.disagreement)}, missed {misses(row.missed)}"
+  })
+}
+
 test "case 1: the texts' costs and ceilings are added up" {
   study = scored(two_texts())
   expect shown(study.disagreement) == "2 of 5"
   expect study.disagreement.cost == Cost { label: one_miss, existence: one_miss }
   expect labels_of(study) == ["fear (3) 1 of 3", "hope (1) 0.5 of 1", "joy (1) 0.5 of 1"]
+  expect people_of(study)
+    == ["Ann (3) 2 of 5, missed 0", "Bo (2) 1 of 4, missed 0", "Cy (0) 1 of 1, missed 1"]
 }
 
 test "case 1: disputes that cost the same are in the order of their texts" {
@@ -68,6 +76,7 @@ test "case 2: the score comes from the sums" {
   expect study.score == 0.6
   expect study.reports.map(report => report.score) == [0.75, 0.0]
   expect study.labels.map(row => shown_score(row.score)) == ["0.666667", "0.500000", "0.500000"]
+  expect study.people.map(row => row.score) == [0.6, 0.75, 0.0]
 }
 
 test "case 3: a text with no score still counts" {
@@ -77,6 +86,7 @@ test "case 3: a text with no score still counts" {
   expect shown(study.disagreement) == "2 of 7" and shown(study.by_chance) == "5 of 7"
   expect shown_score(study.score) == "0.600000"
   expect labels_of(study)[0] == "calm (2) 0 of 2" and study.labels[0].score is none
+  expect people_of(study)[1] == "Bo (3) 1 of 6, missed 0"
 }
 
 test "case 4: what only one person reviewed, or someone didn't, changes no cost" {
@@ -87,6 +97,8 @@ test "case 4: what only one person reviewed, or someone didn't, changes no cost"
   expect study.score == before.score
   expect study.reports.map(report => report.score) == [0.75, 0.0, none]
   expect study.labels == [LabelRow { ..before.labels[0], spans: 4 }] + before.labels[1..]
+  expect study.people[..3] == before.people
+  expect people_of(study)[3..] == ["Di (1) 0 of 0, missed 0"] and study.people[3].score is none
 }
 
 test "case 5: two labels each bear their own span's part" {
@@ -96,6 +108,8 @@ test "case 5: two labels each bear their own span's part" {
   expect shown(study.disagreement) == "0.75 of 1.5"
   expect study.disagreement.cost == Cost { label: 750_000 }
   expect labels_of(study) == ["fear (1) 0.25 of 0.5", "hope (1) 0.5 of 1"]
+  expect people_of(study) == ["Ann (1) 0.75 of 1.5, missed 0", "Bo (1) 0.75 of 1.5, missed 0"]
+  expect study.people.all(row => row.disagreement == study.disagreement)
 }
 
 test "case 6: each span of a group is set against each other person" {
@@ -110,6 +124,12 @@ test "case 6: each span of a group is set against each other person" {
 
   expect shown(study.disagreement) == "5 of 9"
   expect labels_of(study) == ["fear (2) 3 of 6", "hope (1) 2 of 3"]
+  expect people_of(study) == [
+    "Ann (1) 2 of 5, missed 0",
+    "Bo (1) 2 of 5, missed 0",
+    "Cy (1) 3 of 5, missed 0",
+    "Di (0) 3 of 3, missed 3",
+  ]
 }
 
 test "case 7: a bridged piece is a difference of boundaries in every row" {
@@ -123,6 +143,7 @@ test "case 7: a bridged piece is a difference of boundaries in every row" {
   whole = study.disagreement
   expect whole.cost.total() == whole.cost.boundary > 0
   expect study.labels.map(row => (row.name[..], row.disagreement)) == [("x", whole)]
+  expect study.people.map(row => (row.disagreement, row.missed)) == [(whole, 0), (whole, 0)]
 }
 
 test "rounding doesn't put a label over its ceiling, however little of its span was read" {
@@ -139,7 +160,8 @@ test "case 8: a study with no texts has no score" {
   study = scored([])
   expect study.score is none
   expect shown(study.disagreement) == "0 of 0" and shown(study.by_chance) == "0 of 0"
-  expect study.reports.is_empty() and study.disputes.is_empty() and study.labels.is_empty()
+  expect study.reports.is_empty() and study.disputes.is_empty()
+  expect study.labels.is_empty() and study.people.is_empty()
 }
 
 fn contradictory() -> Options {
@@ -218,13 +240,58 @@ test "each dispute is listed once, worst first, then by text, and then as in its
   expect study.disputes.map(one => (-one.dispute.cost.total(), one.text)).is_sorted()
 }
 
-test "the labels' rows add up to the whole, and none is over its ceiling" (seed: u32) {
+test "the labels add up to the whole and the people to twice it, and no row is over its ceiling" (
+  seed: u32,
+) {
   var rng = random.new(seed)
   options = Options { trials: 2, label_weight: rng.between(1, 99) }
   study = scored_by(seed, crowded_study(edit rng, rng.below(5)), options)
   expect sum_of(study.labels.map(row => row.disagreement)) == study.disagreement
   expect sum_of(study.labels.map(row => row.by_chance)) == study.by_chance
   expect study.labels.all(row => is_in_range(row.disagreement) and is_in_range(row.by_chance))
+  expect sum_of(study.people.map(row => row.disagreement)) == sum_of([study.disagreement; 2])
+  expect sum_of(study.people.map(row => row.by_chance)) == sum_of([study.by_chance; 2])
+  expect study.people.all(row => is_in_range(row.disagreement) and is_in_range(row.by_chance))
+  expect study.people.sum(row => row.missed) == study.disagreement.cost.existence
+}
+
+test "a text that someone didn't review leaves their row as it was, listed or not" (seed: u32) {
+  var rng = random.new(seed)
+  texts = crowded_study(edit rng, 3)
+  var annotators = crowd(edit rng, 3, 3)
+  if rng.chance(0.5) {
+    annotators.push(Annotator { name: "Bo", spans: [], reviewed: [] })
+  }
+
+  before = scored_by(seed, texts, Options { trials: 2 })
+  after = scored_by(seed, texts + [text("more", annotators, crowded_length)], Options { trials: 2 })
+  expect before.people.all(row => after.people.has(row))
+}
+
+test "what others mark in a stretch that someone didn't review adds nothing to their cost" {
+  ann = person("Ann", [span(10, 20), span(60, 70), span(80, 90, "y")])
+  bo = person_within("Bo", 0, 50, [span(10, 20)])
+  cy = person("Cy", [span(10, 20), span(60, 70, "y")])
+  study = scored_by(1, [text("a", [ann, bo, cy])], Options {})
+  expect people_of(study)
+    == ["Ann (3) 2 of 7, missed 0", "Bo (1) 0 of 4, missed 0", "Cy (2) 2 of 7, missed 1"]
+}
+
+test "the whole, and a row, are known to be lowest only if all of their texts are" {
+  var rng = random.new(1)
+  hard = text("hard", crowd(edit rng, 6, 6), crowded_length)
+  easy = text("easy", [person("Ann", [span(0, 5, "calm")]), person("Bo", [])])
+  study = scored_by(1, each([hard, easy], [easy, hard]), Options { effort: 0, trials: 2 })
+  expect not study.disagreement.is_lowest and not study.by_chance.is_lowest
+  for row in study.labels {
+    is_easy = row.name == "calm"
+    expect row.disagreement.is_lowest == is_easy and row.by_chance.is_lowest == is_easy
+  }
+
+  for row in study.people {
+    is_easy = row.name is "Ann" | "Bo"
+    expect row.disagreement.is_lowest == is_easy and row.by_chance.is_lowest == is_easy
+  }
 }
 
 fn is_in_range(found: Disagreement) -> Bool {
