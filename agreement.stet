@@ -9,6 +9,7 @@ import ./src/agenda
 import ./src/chance
 import ./src/charges
 import ./src/combining
+import ./src/confusions { Confusions }
 import ./src/copies
 import ./src/costs { Weights }
 import ./src/disputes
@@ -41,6 +42,7 @@ pub type Disagreement = measures.Disagreement
 pub type AnnotatedText = inputs.AnnotatedText
 pub type LabelRow = tables.LabelRow
 pub type PersonRow = tables.PersonRow
+pub type Confusion = confusions.Confusion
 pub type StudyDispute = agenda.StudyDispute
 pub type StudyProblem = inputs.StudyProblem
 
@@ -97,6 +99,8 @@ pub data StudyReport {
   labels: List<LabelRow>,
   // One for each person who's listed for any text, likewise.
   people: List<PersonRow>,
+  // The labels that were given to the same things, commonest first.
+  confusions: List<Confusion>,
   // Those of all the texts, worst first.
   disputes: List<StudyDispute>,
 }
@@ -109,9 +113,9 @@ pub fn compare_study(
   options: Options = Options {},
 ) -> StudyReport fails StudyProblem {
   inputs.check(texts, options.label_pairs)
-  var reports = List<Report>(), sums = Tables.new()
+  var reports = List<Report>(), sums = Tables.new(), confused = Confusions.new()
   for text in texts {
-    report = compare_text(text, random_below, options, edit sums) catch problem {
+    report = compare_text(text, random_below, options, edit sums, edit confused) catch problem {
       fail :bad_text(text.name, problem)
     }
 
@@ -126,6 +130,7 @@ pub fn compare_study(
     reports,
     labels: sums.label_rows(),
     people: sums.person_rows(),
+    confusions: confused.commonest_first(),
     disputes: disputed,
   }
 }
@@ -138,6 +143,7 @@ fn compare_text(
   random_below: fn(Int) -> Int,
   options: Options,
   edit sums: Tables,
+  edit confused: Confusions,
 ) -> Report fails Problem {
   alignment = align(text.length, text.annotators, options)
   study = Study.new(text.length, text.annotators)
@@ -150,6 +156,7 @@ fn compare_text(
   }
 
   sums.add(text.annotators, study, real, shifted)
+  confused.add(study, weights, alignment.groups)
   by_chance = shifted.whole
   Report { score: measures.score(alignment.disagreement, by_chance), alignment, by_chance }
 }

@@ -55,6 +55,10 @@ fn people_of(study: StudyReport) -> List<Text> {
   })
 }
 
+fn confusions_of(study: StudyReport) -> List<Text> {
+  study.confusions.map(one => "{one.a}/{one.b} ({one.pairs}) {misses(one.cost)}")
+}
+
 test "case 1: the texts' costs and ceilings are added up" {
   study = scored(two_texts())
   expect shown(study.disagreement) == "2 of 5"
@@ -62,6 +66,7 @@ test "case 1: the texts' costs and ceilings are added up" {
   expect labels_of(study) == ["fear (3) 1 of 3", "hope (1) 0.5 of 1", "joy (1) 0.5 of 1"]
   expect people_of(study)
     == ["Ann (3) 2 of 5, missed 0", "Bo (2) 1 of 4, missed 0", "Cy (0) 1 of 1, missed 1"]
+  expect confusions_of(study) == ["hope/joy (1) 1"]
 }
 
 test "case 1: disputes that cost the same are in the order of their texts" {
@@ -130,6 +135,7 @@ test "case 6: each span of a group is set against each other person" {
     "Cy (1) 3 of 5, missed 0",
     "Di (0) 3 of 3, missed 3",
   ]
+  expect confusions_of(study) == ["fear/hope (2) 2"]
 }
 
 test "case 7: a bridged piece is a difference of boundaries in every row" {
@@ -144,6 +150,37 @@ test "case 7: a bridged piece is a difference of boundaries in every row" {
   expect whole.cost.total() == whole.cost.boundary > 0
   expect study.labels.map(row => (row.name[..], row.disagreement)) == [("x", whole)]
   expect study.people.map(row => (row.disagreement, row.missed)) == [(whole, 0), (whole, 0)]
+  expect study.confusions.is_empty()
+}
+
+// A text in which two people give the same place these labels.
+fn labeled(name: Str, one: Str, other: Str) -> AnnotatedText {
+  text(name, [person("Ann", [span(10, 20, one)]), person("Bo", [span(10, 20, other)])])
+}
+
+test "the commonest confusions come first, whatever they cost, and ties go by the labels" {
+  texts = [
+    labeled("1", "c", "b"),
+    labeled("2", "z", "y"),
+    labeled("3", "a", "d"),
+    labeled("4", "y", "z"),
+    labeled("5", "c", "a"),
+    labeled("6", "a", "a"),
+  ]
+
+  options = Options { label_pairs: [LabelPair { a: "z", b: "y", weight: 10 }] }
+  expect confusions_of(scored_by(1, texts, options))
+    == ["y/z (2) 0.4", "a/c (1) 1", "a/d (1) 1", "b/c (1) 1"]
+}
+
+test "labels aren't confused if their spans aren't paired, or can't be compared" {
+  expect scored_by(1, [labeled("a", "x", "y")], Options { label_weight: 100 }).confusions.is_empty()
+
+  bo = person_within("Bo", 0, 45, [span(40, 45, "x")])
+  cy = person_within("Cy", 55, 100, [span(55, 60, "y")])
+  study = scored_by(1, [text("a", [bo, cy, person("Ann", [span(40, 60, "z")])])], Options {})
+  expect study.reports[0].alignment.groups.size == 1
+  expect confusions_of(study) == ["x/z (1) 0.625", "y/z (1) 0.625"]
 }
 
 test "rounding doesn't put a label over its ceiling, however little of its span was read" {
@@ -161,7 +198,7 @@ test "case 8: a study with no texts has no score" {
   expect study.score is none
   expect shown(study.disagreement) == "0 of 0" and shown(study.by_chance) == "0 of 0"
   expect study.reports.is_empty() and study.disputes.is_empty()
-  expect study.labels.is_empty() and study.people.is_empty()
+  expect study.labels.is_empty() and study.people.is_empty() and study.confusions.is_empty()
 }
 
 fn contradictory() -> Options {
@@ -253,6 +290,7 @@ test "the labels add up to the whole and the people to twice it, and no row is o
   expect sum_of(study.people.map(row => row.by_chance)) == sum_of([study.by_chance; 2])
   expect study.people.all(row => is_in_range(row.disagreement) and is_in_range(row.by_chance))
   expect study.people.sum(row => row.missed) == study.disagreement.cost.existence
+  expect study.confusions.sum(one => one.cost) == study.disagreement.cost.label
 }
 
 test "a text that someone didn't review leaves their row as it was, listed or not" (seed: u32) {
