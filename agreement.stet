@@ -17,12 +17,12 @@ import ./src/fairness
 import ./src/groups
 import ./src/inputs
 import ./src/ledgers { Ledger }
-import ./src/measures
+import ./src/measures { add_up }
 import ./src/repeats
 import ./src/search
 import ./src/stretches
 import ./src/studies { Sheet, Study }
-import ./src/tables { Tables }
+import ./src/tables { Tables, is_scored }
 import ./src/totals
 
 pub type Annotator = studies.Annotator
@@ -112,13 +112,74 @@ pub fn compare_study(
   random_below: fn(Int) -> Int,
   options: Options = Options {},
 ) -> StudyReport fails StudyProblem {
+  claim never panics except [totals.too_large, "deep recursion"]
+
+  // A sound study is refused only over a bad random number, and no other is accepted.
+  claim if inputs.is_valid(texts, options.label_pairs) {
+    succeeds or fails :bad_text(_, :bad_random_number(_, _))
+  } else {
+    fails
+  }
+
+  claim if inputs.first_unsound(texts) is some(text) {
+    fails :bad_text(name, _) and name == text.name
+  }
+
+  // Each text has the alignment that it has alone, so all of align's claims hold of it.
+  claim if succeeds { result.reports.size == texts.size }
+  claim if succeeds {
+    every at, report in result.reports {
+      align(texts[at].length, texts[at].annotators, options) returns aligned
+        and report.alignment == aligned
+        and is_scored(report.score, report.alignment.disagreement, report.by_chance)
+    }
+  }
+
+  // The whole is the sum of the texts, and is scored as they are.
+  claim if succeeds {
+    is_sum_of(result.disagreement, result.by_chance, result.reports)
+      and is_scored(result.score, result.disagreement, result.by_chance)
+  }
+
+  // The labels' rows add up to the whole, and the people's to twice it.
+  claim if succeeds {
+    add_up(result.labels, row => row.disagreement, 1, result.disagreement)
+      and add_up(result.labels, row => row.by_chance, 1, result.by_chance)
+      and add_up(result.people, row => row.disagreement, 2, result.disagreement)
+      and add_up(result.people, row => row.by_chance, 2, result.by_chance)
+  }
+
+  // No row's cost exceeds its ceiling, and each is scored as the whole is.
+  claim if succeeds {
+    (every row in result.labels { is_scored(row.score, row.disagreement, row.by_chance) })
+      and every row in result.people { is_scored(row.score, row.disagreement, row.by_chance) }
+  }
+
+  // Each miss is one person's own, and each charge for labels is one confusion's.
+  claim if succeeds {
+    result.people.sum(row => row.missed) == result.disagreement.cost.existence
+      and (every row in result.people { 0 <= row.missed <= row.disagreement.cost.existence })
+      and result.confusions.sum(one => one.cost) == result.disagreement.cost.label
+  }
+
+  // Each of the texts' disputes is listed once, and the worst come first.
+  claim if succeeds {
+    agenda.has_each_once(result.disputes, result.reports.map(report => report.alignment.disputes))
+      and agenda.is_worst_first(result.disputes)
+  }
+
   inputs.check(texts, options.label_pairs)
   var reports = List<Report>(), sums = Tables.new(), confused = Confusions.new()
-  for text in texts {
+  for done, text in texts {
+    invariant reports.size == done and is_sum_of(sums.disagreement, sums.by_chance, reports)
+    invariant confused.cost() == sums.disagreement.cost.label
+
+    spec before = sums
     report = compare_text(text, random_below, options, edit sums, edit confused) catch problem {
       fail :bad_text(text.name, problem)
     }
 
+    proof one_more_report(before, sums, reports, report)
     reports.push(report)
   }
 
@@ -135,6 +196,29 @@ pub fn compare_study(
   }
 }
 
+pub spec fn is_sum_of(
+  disagreement: Disagreement,
+  by_chance: Disagreement,
+  reports: [Report],
+) -> Bool {
+  add_up(reports, report => report.alignment.disagreement, 1, disagreement)
+    and add_up(reports, report => report.by_chance, 1, by_chance)
+    and disagreement.is_lowest == reports.all(report => report.alignment.disagreement.is_lowest)
+    and by_chance.is_lowest == reports.all(report => report.by_chance.is_lowest)
+}
+
+proof fn one_more_report(before: Tables, after: Tables, reports: [Report], report: Report) {
+  require is_sum_of(before.disagreement, before.by_chance, reports),
+    adds_report(before, after, report)
+
+  claim is_sum_of(after.disagreement, after.by_chance, reports + [report])
+}
+
+spec fn adds_report(before: Tables, after: Tables, report: Report) -> Bool {
+  after.disagreement.is_total_of(before.disagreement, report.alignment.disagreement)
+    and after.by_chance.is_total_of(before.by_chance, report.by_chance)
+}
+
 // Does what compare does, and adds the text to a study's sums. A ledger takes the place of
 // measuring each trial, so that compare doesn't pay for the rows, and a study doesn't pay twice for
 // the whole.
@@ -145,12 +229,33 @@ fn compare_text(
   edit sums: Tables,
   edit confused: Confusions,
 ) -> Report fails Problem {
+  proved require studies.is_valid(text.length, text.annotators)
+  proved require costs.are_consistent(options.label_pairs)
+
+  claim succeeds or fails :bad_random_number(_, _)
+  claim if succeeds {
+    align(text.length, text.annotators, options) returns aligned and result.alignment == aligned
+  }
+
+  claim if succeeds { result.alignment.disputes.all_distinct(one => one.group) }
+  claim if succeeds { shift_and_group.calls.size == options.trials }
+  claim if succeeds {
+    is_scored(result.score, result.alignment.disagreement, result.by_chance)
+  }
+
+  claim if succeeds {
+    adds_report(old sums, sums, result)
+      and confused.cost() == (old confused).cost() + result.alignment.disagreement.cost.label
+  }
+
   alignment = align(text.length, text.annotators, options)
   study = Study.new(text.length, text.annotators)
   weights = options.weights(study)
   var real = Ledger.new(study), shifted = Ledger.new(study)
   real.add(study.sheets, weights, alignment.groups, alignment.disagreement.is_lowest)
-  for _ in 0..options.trials {
+  for done in 0..options.trials {
+    invariant shifted.is_for(study) and shift_and_group.calls.size == done
+
     trial = shift_and_group(study, weights, options.effort, random_below)
     shifted.add(trial.sheets, weights, trial.groups, trial.is_lowest)
   }
@@ -230,6 +335,17 @@ fn shift_and_group(
   random_below: fn(Int) -> Int,
 ) -> Trial fails Problem {
   proved require studies.are_sound(study.sheets)
+
+  claim succeeds or fails :bad_random_number(_, _)
+  claim if succeeds {
+    studies.are_sound(result.sheets)
+      and result.sheets.size == study.sheets.size
+      and every group in result.groups { groups.is_allowed(group, result.sheets, weights) }
+  }
+
+  claim if succeeds and studies.have_labels(study.sheets, study.labels.size) {
+    studies.have_labels(result.sheets, study.labels.size)
+  }
 
   sheets = chance.shifted(study.sheets, random_below)
   plan = search.find_plan(sheets, weights, effort)

@@ -1,8 +1,10 @@
-// This file is only here for its proofs. compare takes a function, so its claims are proved for the
-// ones that are passed to it, and these stand for any that a caller could pass.
+// This file is only here for its proofs. compare and compare_study take a function, so their claims
+// are proved for the ones that are passed to them, and these stand for any that a caller could
+// pass.
 
-import ./agreement { Annotator, Options, Problem, Report }
+import ./agreement { AnnotatedText, Annotator, Options, Problem, Report, StudyProblem, StudyReport }
 import ./src/costs
+import ./src/inputs
 import ./src/studies
 
 // Draws whatever numbers it's given, in range or not.
@@ -31,4 +33,22 @@ pub fn compare_with_good_numbers(
     limit => (numbers.pop() else 0).clamp(0, limit - 1),
     options,
   )
+}
+
+pub fn compare_study_with_any_numbers(
+  texts: [AnnotatedText],
+  take numbers: List<Int>,
+  options: Options,
+) -> StudyReport fails StudyProblem {
+  agreement.compare_study(texts, _ => numbers.pop() else 0, options)
+}
+
+pub fn compare_study_with_good_numbers(
+  texts: [AnnotatedText],
+  take numbers: List<Int>,
+  options: Options,
+) -> StudyReport fails StudyProblem {
+  claim succeeds == inputs.is_valid(texts, options.label_pairs)
+
+  agreement.compare_study(texts, limit => (numbers.pop() else 0).clamp(0, limit - 1), options)
 }

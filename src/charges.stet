@@ -273,6 +273,13 @@ pub spec fn ceiling_of(sheets: [Sheet], marks: [Mark]) -> Int {
   marks.sum(mark => full_charges(sheets, [mark]))
 }
 
+// What would be charged if those who have a mark in a group had each missed the others'.
+pub spec fn pairs_missed(sheets: [Sheet], marks: [Mark]) -> Int {
+  last = marks.last() else return 0
+  others = marks[..marks.size - 1]
+  pairs_missed(sheets, others) + others.sum(other => both_missed(sheets, last, other))
+}
+
 // What would be charged if all who have no mark in a group had missed all of it.
 pub spec fn full_charges(sheets: [Sheet], marks: [Mark]) -> Int {
   claim result >= 0

@@ -1,9 +1,10 @@
 // Counts how often each two labels were given to spans that mark the same thing.
 
+import ./charges { can_all_share, label_charge, label_charges }
 import ./costs { Weights, pair_cost }
-import ./groups { Group }
+import ./groups { Group, is_allowed }
 import ./measures { marks_of }
-import ./studies { Study }
+import ./studies { Mark, Study, are_sound, have_labels }
 import ./totals
 
 // How many pairs of real spans were charged for having these two labels, and their label cost.
@@ -12,26 +13,56 @@ pub data Confusion { a: Text, b: Text, pairs: Int, cost: Int }
 
 pub type Confusions { found: Map<(Text, Text), Confusion> }
 
-pub fn Confusions.new() -> Confusions { Confusions { found: Map() } }
+pub fn Confusions.new() -> Confusions {
+  claim result.cost() == 0
+
+  Confusions { found: Map() }
+}
+
+pub spec fn Confusions.cost(self) -> Int { @found.values().sum(one => one.cost) }
 
 // Adds the real groups of one text.
 pub fn Confusions.add(edit self, study: Study, weights: Weights, groups: [Group]) {
-  for group in groups {
-    marks = marks_of(study.sheets, group)
-    for at, a in marks {
-      for b in marks[..at] {
-        if a.label == b.label { continue }
-        pair = pair_cost(study.sheets, weights, a, b) else panic("a pair costs more than it saves")
+  proved require are_sound(study.sheets), have_labels(study.sheets, study.labels.size)
+  proved require every group in groups { is_allowed(group, study.sheets, weights) }
 
-        // Spans that can't be compared may share a group, but aren't charged for their labels.
-        if pair.label == 0 { continue }
-        @count(study.labels[min(a.label, b.label)], study.labels[max(a.label, b.label)], pair.label)
-      }
+  claim @cost() == (old self).cost() + charges.total_charge(study.sheets, weights, groups).label
+
+  for at, group in groups {
+    invariant @cost()
+      == (old self).cost() + charges.total_charge(study.sheets, weights, groups[..at]).label
+
+    @add_pairs(study, weights, marks_of(study.sheets, group))
+  }
+}
+
+fn Confusions.add_pairs(edit self, study: Study, weights: Weights, marks: [Mark]) {
+  proved require can_all_share(study.sheets, weights, marks)
+  proved require every mark in marks { mark.label < study.labels.size }
+
+  claim @cost() == (old self).cost() + label_charges(study.sheets, weights, marks)
+
+  for at, a in marks {
+    invariant @cost() == (old self).cost() + label_charges(study.sheets, weights, marks[..at])
+
+    spec before = @cost()
+    for done, b in marks[..at] {
+      invariant @cost()
+        == before + marks[..done].sum(other => label_charge(study.sheets, weights, a, other))
+
+      if a.label == b.label { continue }
+      pair = pair_cost(study.sheets, weights, a, b) else panic("a pair costs more than it saves")
+
+      // Spans that can't be compared may share a group, but aren't charged for their labels.
+      if pair.label == 0 { continue }
+      @count(study.labels[min(a.label, b.label)], study.labels[max(a.label, b.label)], pair.label)
     }
   }
 }
 
 fn Confusions.count(edit self, a: Str, b: Str, cost: Int) {
+  claim @cost() == (old self).cost() + cost
+
   edit one = @found.get_or_insert((a, b), Confusion { a, b, pairs: 0, cost: 0 })
   one.pairs = totals.add(one.pairs, 1)
   one.cost = totals.add(one.cost, cost)
@@ -39,6 +70,8 @@ fn Confusions.count(edit self, a: Str, b: Str, cost: Int) {
 
 // Ties go by the labels.
 pub fn Confusions.commonest_first(self) -> List<Confusion> {
+  claim result.sum(one => one.cost) == @cost()
+
   var all = @found.values()
   all.sort_by(one => (-i128(one.pairs), one.a[..], one.b[..]))
   all

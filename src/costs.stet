@@ -19,6 +19,11 @@ pub fn Cost.total(self) -> Int { totals.add(totals.add(@boundary, @label), @exis
 
 pub spec fn Cost.exact_total(self) -> Int { @boundary + @label + @existence }
 
+// Whether no part is negative, and they come to no more than a limit.
+pub spec fn Cost.is_at_most(self, limit: Int) -> Bool {
+  min(@boundary, min(@label, @existence)) >= 0 and @exact_total() <= limit
+}
+
 pub fn Cost.plus(self, other: Cost) -> Cost {
   Cost {
     boundary: totals.add(@boundary, other.boundary),

@@ -25,15 +25,36 @@ StudyProblem is Shown {
 // Checks a whole study at once, so that a slip in its last text doesn't wait for the others'
 // trials.
 pub fn check(texts: [AnnotatedText], label_pairs: [LabelPair]) fails StudyProblem {
+  claim never panics
+  claim succeeds == is_valid(texts, label_pairs)
+  claim if first_unsound(texts) is some(text) { fails :bad_text(name, _) and name == text.name }
+
   for text in texts {
     _ = Study.new(text.length, text.annotators) catch problem { fail :bad_text(text.name, problem) }
   }
 
   var names = Set<Text>()
-  for text in texts {
+  for at, text in texts {
+    invariant every name: Text {
+      names.has(name) == any earlier in 0..at { texts[earlier].name == name }
+    }
+
     if names.has(text.name) { fail :repeated_text(text.name) }
     names.add(text.name)
   }
 
   _ = costs.number_pairs([], label_pairs) catch problem { fail :bad_options(problem) }
+}
+
+// Whether a study has to be accepted.
+pub spec fn is_valid(texts: [AnnotatedText], label_pairs: [LabelPair]) -> Bool {
+  costs.are_consistent(label_pairs) and every at, text in texts {
+    studies.is_valid(text.length, text.annotators)
+      and every earlier in 0..at { texts[earlier].name != text.name }
+  }
+}
+
+pub spec fn first_unsound(texts: [AnnotatedText]) -> AnnotatedText? {
+  at = texts.find_where(text => not studies.is_valid(text.length, text.annotators)) else return none
+  texts[at]
 }

@@ -44,6 +44,27 @@ pub fn Disagreement.plus(self, other: Disagreement) -> Disagreement {
   }
 }
 
+pub spec fn Disagreement.is_total_of(self, a: Disagreement, b: Disagreement) -> Bool {
+  @cost.boundary == a.cost.boundary + b.cost.boundary
+    and @cost.label == a.cost.label + b.cost.label
+    and @cost.existence == a.cost.existence + b.cost.existence
+    and @ceiling == a.ceiling + b.ceiling
+    and @is_lowest == (a.is_lowest and b.is_lowest)
+}
+
+// Whether some rows come to that many times a whole, in each part of the cost and in the ceiling.
+pub spec fn add_up<Row: Exact>(
+  rows: [Row],
+  part_of: fn(Row) -> Disagreement,
+  times: Int,
+  whole: Disagreement,
+) -> Bool {
+  rows.sum(row => part_of(row).cost.boundary) == times * whole.cost.boundary
+    and rows.sum(row => part_of(row).cost.label) == times * whole.cost.label
+    and rows.sum(row => part_of(row).cost.existence) == times * whole.cost.existence
+    and rows.sum(row => part_of(row).ceiling) == times * whole.ceiling
+}
+
 // The share of chance's disagreement that the annotators avoided.
 pub fn score(observed: Disagreement, by_chance: Disagreement) -> F64? {
   proved require observed.is_in_range(), by_chance.is_in_range()
@@ -304,6 +325,19 @@ pub proof fn only_onlookers_pay(
     nearby,
     other => bridger_charge(sheets, weights, marks, other),
   )
+}
+
+pub proof fn only_onlookers_could_miss(sheets: [Sheet], marks: [Mark], nearby: Onlookers) {
+  require are_near(nearby, sheets, marks)
+
+  claim nearby.people.sum(other => full_charge(sheets, marks, other))
+    == charges.full_charges(sheets, marks)
+
+  prove every annotator in range_list(0, sheets.size) {
+    has_looked(sheets, annotator, nearby.area) or full_charge(sheets, marks, annotator) == 0
+  }
+
+  onlookers.sum_without_others(sheets, nearby, other => full_charge(sheets, marks, other))
 }
 
 proof fn only_onlookers_see(sheets: [Sheet], annotator: Int, extent: Extent, area: Extent) {

@@ -354,6 +354,13 @@ pub spec fn are_sound(sheets: [Sheet]) -> Bool {
   every at, sheet in sheets { is_sound(sheet, at) }
 }
 
+// Whether each mark's label is one of that many.
+pub spec fn have_labels(sheets: [Sheet], count: Int) -> Bool {
+  every sheet in sheets {
+    every mark in sheet.marks { mark.label < count }
+  }
+}
+
 pub spec fn is_kept_in(sheets: [Sheet], mark: Mark) -> Bool {
   mark.annotator < sheets.size
     and mark.index < sheets[mark.annotator].marks.size

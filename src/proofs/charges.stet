@@ -104,6 +104,19 @@ proof fn pairs_stay_under_ceiling(sheets: [Sheet], weights: Weights, marks: [Mar
   }
 }
 
+// A group's ceiling is what's at stake in its pairs, and against those who are absent from it.
+pub proof fn ceiling_by_pairs(sheets: [Sheet], weights: Weights, marks: [Mark]) {
+  require can_all_share(sheets, weights, marks)
+
+  claim pairs_missed(sheets, marks) + full_charges(sheets, marks) == ceiling_of(sheets, marks)
+
+  if marks.last() is some(last) {
+    others = marks[..marks.size - 1]
+    ceiling_by_pairs(sheets, weights, others)
+    joining_saves(sheets, others, last)
+  }
+}
+
 // A mark that joins a group is no longer missed by its members, nor theirs by its annotator.
 proof fn joining_saves(sheets: [Sheet], marks: [Mark], mark: Mark) {
   require mark.annotator < sheets.size, marks.all_distinct(other => other.annotator)
