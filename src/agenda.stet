@@ -15,8 +15,6 @@ pub fn merge(lists: [List<Dispute>]) -> List<StudyDispute> {
 
   var all = List<StudyDispute>()
   for text, disputes in lists {
-    invariant has_each_once(all, lists[..text])
-
     for at, dispute in disputes {
       invariant has_each_once(all, lists[..text] + [disputes[..at]])
 

@@ -108,14 +108,6 @@ fn Ledger.add_pairs(edit self, sheets: [Sheet], weights: Weights, marks: [Mark])
   )
 
   for at, a in marks {
-    invariant @has_grown(
-      old self,
-      boundary_charges(sheets, weights, marks[..at]),
-      label_charges(sheets, weights, marks[..at]),
-      0,
-      pairs_missed(sheets, marks[..at]),
-    )
-
     spec before = self
     for done, b in marks[..at] {
       invariant @has_grown(

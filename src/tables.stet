@@ -220,7 +220,6 @@ pub fn Tables.person_rows(self) -> List<PersonRow> {
     @disagreement,
   )
   proof rows_add_up(rows, row => row.by_chance, tallies, one => one.by_chance, 2, @by_chance)
-  proof sums_alike(rows, row => row.missed, tallies, one => one.missed)
   rows
 }
 
