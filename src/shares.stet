@@ -54,5 +54,17 @@ fn part_of(pair: Cost, own: Cost, other: Cost) -> Cost {
   // If edges and label were each rounded, the other mark's part could go over what it had at stake.
   total = rest * own.existence / stake
   label = pair.label * own.existence / stake
+
+  // An importer's proof needs this step (slow/importer.sh).
+  proof neither_overpays(rest, own.existence, stake)
   Cost { boundary: own.boundary + total - label, label }
+}
+
+proof fn neither_overpays(amount: Int, own: Int, stake: Int) {
+  require 0 <= amount <= stake, 0 < own <= stake
+
+  claim amount - (stake - own) <= amount * own / stake <= own
+
+  prove (stake - amount) * (stake - own) >= 0
+  prove (amount - (stake - own)) * stake <= amount * own
 }
