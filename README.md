@@ -1,5 +1,5 @@
 # agreement
-A Stet package that aligns the spans that several annotators marked on one text or timeline. It returns an agreement score that's corrected for chance, a combined annotation, and the disputed places, worst first. It uses no ports.
+A Stet package that aligns the spans that several annotators marked on one text or timeline. It returns an agreement score that's corrected for chance, a combined annotation, and the disputed places, worst first. It also scores a whole study of many texts, by label and by person. It uses no ports.
 
 Add it with `stet add DIR team/agreement`, where DIR is this folder.
 
@@ -45,7 +45,7 @@ discuss boundary at 10..45
 ```
 demo/main.stet is a longer example, in which three people highlight an interview.
 
-## The two calls
+## One text
 Positions are whole numbers from 0 to `length`, in any unit: bytes, words or milliseconds. A span includes its start and not its end. One person's spans may overlap, and may come in any order.
 
 Leave a gap in `reviewed` only for what was really skipped, and not for the blanks between paragraphs. A span has to be cut in two at a gap, and its pieces are taken as one passage only if someone else's span bridges them (see Pieces, below).
@@ -72,6 +72,81 @@ Both fail with a `Problem` that says what's wrong, such as a span that's empty, 
 | `trials` | 30 | How many times the marks are shifted. Use some hundreds if there are only a few spans. |
 | `effort` | 2000 | How many steps for each span go into finding the cheapest grouping. |
 
+## A whole study
+```stet
+import random
+import team/agreement { AnnotatedText, Annotator, Disagreement, Span }
+
+fn span(start: Int, end: Int, label: Str) -> Span { Span { start, end, label } }
+
+fn show(name: Str, found: Disagreement, score: F64?) {
+  (cost, ceiling) = (misses(found.cost.total()), misses(found.ceiling))
+  Console.print("{name}: {cost} of {ceiling}, score {score?.to_fixed(2) else "none"}")
+}
+
+fn misses(cost: Int) -> F64 { F64(cost) / F64(agreement.one_miss) }
+
+fn main() {
+  first = AnnotatedText {
+    name: "first interview",
+    length: 100,
+    annotators: [
+      Annotator { name: "Ann", spans: [span(10, 20, "fear"), span(30, 40, "hope")] },
+      Annotator { name: "Bo", spans: [span(10, 20, "fear"), span(30, 40, "joy")] },
+    ],
+  }
+
+  // Bo isn't listed, so he didn't review this one. Cy did, and marked nothing.
+  second = AnnotatedText {
+    name: "second interview",
+    length: 100,
+    annotators: [
+      Annotator { name: "Ann", spans: [span(10, 20, "fear")] },
+      Annotator { name: "Cy", spans: [] },
+    ],
+  }
+
+  texts = [first, second]
+  var rng = random.new(1)
+  study = agreement.compare_study(texts, limit => rng.below(limit))
+  show("study", study.disagreement, study.score)
+  for row in study.labels { show(row.name, row.disagreement, row.score) }
+  for row in study.people { show(row.name, row.disagreement, row.score) }
+  for one in study.confusions { Console.print("{one.a} or {one.b}: {one.pairs} confused") }
+  for one in study.disputes {
+    place = one.dispute.place
+    Console.print("discuss {place.start}..{place.end} in the {texts[one.text].name}")
+  }
+}
+```
+```text
+study: 2 of 5, score 0.51
+fear: 1 of 3, score 0.58
+hope: 0.5 of 1, score 0.41
+joy: 0.5 of 1, score 0.39
+Ann: 2 of 5, score 0.51
+Bo: 1 of 4, score 0.67
+Cy: 1 of 1, score 0.00
+hope or joy: 1 confused
+discuss 30..40 in the first interview
+discuss 10..20 in the second interview
+```
+`compare_study(texts, random_below, options)` takes texts that each have a `name`, a `length` and their `annotators`. One name is one person throughout, and someone who isn't listed for a text didn't review it. Marks are shifted only within their own text, so people get no credit for agreeing on which texts have which labels, only on where they go.
+
+| Field | What it holds |
+|-|-|
+| `reports` | Each text's, just as `compare` gives it if it's run on them in order with the same `random_below`. |
+| `disagreement`, `by_chance` | The costs and ceilings of all the texts, added up. Each `is_lowest` only if every text's is. |
+| `score` | From those sums, as for one text. A text with no score of its own still counts. |
+| `labels` | A row for each label that a span has. It has what that label's spans are charged, each set against each other person. Where two labels are paired, each bears its own span's part, to within a millionth. |
+| `people` | A row for each person who's listed. It has all the charges between them and anyone else, so the rows add up to twice the whole. `missed` is how much of its existence cost they missed themselves. |
+| `confusions` | Two labels `a` and `b`, in order, with how many `pairs` of real spans were charged for that difference, and their label `cost`. The commonest come first, and ties go by the labels. |
+| `disputes` | Each `dispute`, with the index of its `text`, worst first. Ties go by the order of the texts, and then as in the text. |
+
+A row has a `name`, its number of `spans`, its `disagreement`, the same `by_chance`, and a `score`. Rows are in the order of their names. They divide up the same groups and the same trials, and nothing is aligned again for one.
+
+A study may have no texts. It fails with a `StudyProblem`, which is `:bad_text(name, problem)` for the first text that has a `Problem`, `:repeated_text(name)`, or `:bad_options(problem)` for contradictory label pairs.
+
 ## How it measures
 **Costs.** Each span is set against each other annotator. If they have no span in its group, that costs 1 (`one_miss`, in a `Cost`'s whole numbers), times the share of it that they reviewed. If they have one, it costs only this percentage of that:
 
@@ -95,7 +170,7 @@ Pieces that nobody bridges stay separate spans, since there's no telling whether
 
 **Chance.** In each trial, each person's marks are turned as on a wheel by one of your random numbers, within each stretch that someone else reviewed too, and are aligned afresh. The score is 1 − the real rate / the trials' rate.
 
-**Speed.** On one core, three people's 100,000 spans take about 0.2 s to align, and 2 to 5 s with 30 trials. Twenty people's 10,000 take about 2 s with the trials. Thousands of people who each review a small part are about as quick, span for span. A thousand who all mark the same ten passages take 2 s for each trial. Spans that are all pieces of bridged passages take longer: three people's 100,000 take over a second for each trial. Spans that all overlap each other are slower still: 1,500 of them take 5 s for each trial. bench/main.stet times most of these.
+**Speed.** On one core, three people's 100,000 spans take about 0.2 s to align, and 2 to 5 s with 30 trials. Twenty people's 10,000 take about 2 s with the trials. Thousands of people who each review a small part are about as quick, span for span. A thousand who all mark the same ten passages take 2 s for each trial. Spans that are all pieces of bridged passages take longer: three people's 100,000 take over a second for each trial. Spans that all overlap each other are slower still: 1,500 of them take 5 s for each trial. bench/main.stet times most of these. A study takes about 1.2 times as long as `compare` on each of its texts, or 1.4 with only one trial, even with 20,000 people and labels (bench/study.stet).
 
 ## Limits
 - **A search that runs out of `effort` may blame a gap.** Gaps can make different spans look alike, and the quick grouping may then match the wrong ones, so that people who agree on all that they saw get a dispute. `is_lowest` is then false, and a higher `effort` makes it rarer.
@@ -105,6 +180,7 @@ Pieces that nobody bridges stay separate spans, since there's no telling whether
 - **A passage that everyone marked in pieces may be combined as several spans,** which overlap if their gaps differ.
 - **Dropping left-over pieces can lose text that a majority marked.** This is a known fault. If Ann marks 50..110, and Bo and Cy both skipped 100..102 and mark the rest of 50..1000, only 50..110 is combined, and 110..1000 is only among the disputes. With three people who agreed exactly, and each had their own gaps, 2 of 500 generated inputs lost the end of a passage this way.
 - **A sliver helps to choose the label.** If Ann marks 50..1000 "x", and Di stopped at 51 and marks 50..51 "a", the tie goes to "a", and nothing is combined.
+- **A person's row depends on who they read with.** Someone who shares their texts with a careless reader gets a low score too, so look at `missed` as well. And a span in a stretch that they skipped may be shifted into one that they read, which adds nothing to their real cost, but changes their cost by chance.
 
 ## What's proved
 Of `align`, for every input and all options:
@@ -123,15 +199,26 @@ Of `compare`, whatever numbers `random_below` returns:
 - It runs as many trials as were asked for, and a shifted span keeps its length and label, and stays in the reviewed region that it was in.
 - The score is 1 − the real rate / `by_chance`'s rate. It's finite, at most 1, and 1 for identical annotations. It's none just when the real ceiling or the cost by chance is zero.
 
-**Neither call panics,** unless a total of costs overflows 64 bits, which takes at least nine thousand million misses, or there are more than 2³² spans. That leaves out a panic in your `random_below`, and running out of memory or stack. The one recursion is at most about 64 calls deep, which isn't proved. Nor is it proved that the search ends, and the other proofs are about calls that do. They all take the claims of Stet's libraries on trust.
+Of `compare_study`, likewise:
+- **Input.** It accepts every sound study, if those numbers are in range, and refuses the rest. If any text is unsound, the refusal names the first. Which problem it gives is only tested.
+- **Texts.** Each text's alignment is the one that `align` returns, and it gets as many trials as were asked for. That the trials are the very ones that `compare` would run is only tested.
+- **The whole** is the sum of the texts' reports, real and by chance, and is lowest just if they all are.
+- **Rows.** The labels' rows add up to exactly the whole, and the people's to exactly twice it, in each part of the cost and in the ceiling, real and by chance. No part of a row's cost is negative, and it never exceeds its ceiling. Every score follows from its own costs and ceilings, as above.
+- **Unreviewed texts and regions.** A text leaves the rows of those who aren't listed for it as they were. Each charge in a row is for one span against one other person, and is at most the share of it that they reviewed. If they reviewed none of it, it changes no row, not even a ceiling. That each charge reaches the rows with the right names, and how two paired labels divide one, are only tested.
+- **Misses and confusions.** What people missed themselves adds up to the whole's existence cost, and is within each one's own. The confusions' costs add up to the whole's label cost.
+- **Disputes.** Each text's disputes are in the list once, with their text, and it has nothing else. The worst come first.
+
+**No call panics,** unless a total of costs overflows 64 bits, which takes at least nine thousand million misses, or there are more than 2³² spans. That leaves out a panic in your `random_below`, and running out of memory or stack. The one recursion is at most about 64 calls deep, which isn't proved. Nor is it proved that the search ends, and the other proofs are about calls that do. They all take the claims of Stet's libraries on trust.
 
 **Only tested,** against a slow model that tries every grouping:
 - that the grouping is the cheapest when `is_lowest` says so
 - which is combined, of two groups of pieces that bridge each other
 - that `by_chance` adds up the trials, with each span moved to where its random number says
+- which rows and confusions a study has, their order, and what each one holds, given the package's groups
 
 **Only tested,** on examples and generated input:
 - that people who agree on all that they saw have no dispute, if there are two of them, or else given enough `effort` and no span that runs across a gap
 - that what's marked where nobody else looked changes neither the disagreement nor the score, unless it lengthens a passage that's bridged elsewhere
 - that the time grows about as fast as the input, if each span has only a few others near it, and however many pieces a passage has
+- that a study takes about as long as its texts do, however many people and labels it has
 - the order of the groups and of equally severe disputes, and a dispute's `topic()` and `severity()`

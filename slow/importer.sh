@@ -1,5 +1,5 @@
 #!/bin/sh
-# Runs the README's example from a project of its own, and proves that project. An importer has to
+# Runs the README's examples from a project of their own, and proves that project. An importer has to
 # prove this package's guards with fewer facts than our own proof has, so it can fail where ours passes.
 # It takes about three minutes with nothing cached, so the gate leaves it out. Run it after a change.
 set -eu
@@ -7,13 +7,24 @@ package=$PWD
 user=$(mktemp -d)
 trap 'rm -rf "$user"' EXIT
 
-block() { sed -n "/^\`\`\`$1\$/,/^\`\`\`\$/p" "$package/README.md" | grep -v '^```'; }
+# Prints the README's nth block in a language.
+block() {
+  awk -v fence='```'"$1" -v nth="$2" '
+    /^```/ { is_inside = $0 == fence && ++seen == nth; next }
+    is_inside' "$package/README.md"
+}
+
+run_example() {
+  block stet "$1" > "$2"
+  block text "$1" > expected.txt
+  stet run "$2" > printed.txt
+  diff expected.txt printed.txt
+}
 
 cd "$user"
 stet new . tool empty
 stet add "$package" team/agreement
-block stet > src/main.stet
-block text > expected.txt
-stet run src/main.stet > printed.txt
-diff expected.txt printed.txt
+mkdir src/study
+run_example 1 src/main.stet
+run_example 2 src/study/main.stet
 stet prove --thorough
