@@ -170,7 +170,7 @@ Pieces that nobody bridges stay separate spans, since there's no telling whether
 
 **Chance.** In each trial, each person's marks are turned as on a wheel by one of your random numbers, within each stretch that someone else reviewed too, and are aligned afresh. The score is 1 − the real rate / the trials' rate.
 
-**Speed.** On one core, three people's 100,000 spans take about 0.2 s to align, and 2 to 5 s with 30 trials. Twenty people's 10,000 take about 2 s with the trials. Thousands of people who each review a small part are about as quick, span for span. A thousand who all mark the same ten passages take 2 s for each trial. Spans that are all pieces of bridged passages take longer: three people's 100,000 take over a second for each trial. Spans that all overlap each other are slower still: 1,500 of them take 5 s for each trial. bench/main.stet times most of these. A study takes about 1.2 times as long as `compare` on each of its texts, or 1.4 with only one trial, even with 20,000 people and labels (bench/study.stet).
+**Speed.** On one core, three people's 100,000 spans take about 0.2 s to align, and 2 to 5 s with 30 trials. Twenty people's 10,000 take about 2 s with the trials. Thousands of people who each review a small part are about as quick, span for span. A thousand who all mark the same ten passages take 2 s for each trial. Spans that are all pieces of bridged passages take longer: three people's 100,000 take over a second for each trial. Spans that all overlap each other are slower still: 1,500 of them take 5 s for each trial. bench/main.stet times most of these. A study takes about 1.2 times as long as `compare` on each of its texts, even with 20,000 people and labels, or 1.4 times with only one trial or a thousand readers of one text (bench/study.stet). Ten thousand texts with a million spans take about 20 s.
 
 ## Limits
 - **A search that runs out of `effort` may blame a gap.** Gaps can make different spans look alike, and the quick grouping may then match the wrong ones, so that people who agree on all that they saw get a dispute. `is_lowest` is then false, and a higher `effort` makes it rarer.
