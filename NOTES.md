@@ -1,7 +1,7 @@
 # Notes
 
 ## Open questions
-None.
+- **What should joining do at a gap in someone's review?** The ticket joins any near spans, but a span across a gap would mark what its person never read, and scoring would refuse it. So spans with a gap between them stay as they are. The catch: if Ann and Bo both mark 100..149 and 151..200, and Bo skipped 149..150, then a distance of 2 joins only Ann's, and they now have a dispute. Stretching Bo's spans to the gap's edges would make them pieces and mend that, but wherever someone read a little between two gaps, it would add a span that they never marked.
 
 ## Rules that must always hold
 1. Every span belongs to exactly one group.
@@ -12,11 +12,14 @@ None.
 6. Regions that someone never reviewed don't count against them.
 7. Every disputed place is listed, and the worst come first.
 8. A left-over piece never counts against someone who bridged it and gave its label to all that they read of it.
-9. No position that someone read and left out is hidden.
+9. No position that someone read and left out is hidden, except between near spans that the caller chose to join first. Scoring never joins any.
 10. In a study, the labels' rows add up to exactly the whole, and the people's to exactly twice it, in each part of the cost and in the ceiling, real and by chance.
 11. No row's cost exceeds its ceiling.
 12. A text or a stretch that someone didn't review never counts against them, in the whole or in any row.
 13. Each text's alignment in a study is the one it has alone, and each of its disputes is in the study's list once.
+14. Each span that someone marked lies inside one of their joined spans, with its label.
+15. Joining again with the same distance changes nothing.
+16. Joined spans can always be scored, so none covers a position that its person didn't review.
 
 ## Other rules
 - A span has to lie inside what its own annotator reviewed. Reviewed regions may overlap or touch, and are joined. An empty one is ignored, and an empty list means that nothing was reviewed.
@@ -42,3 +45,4 @@ None.
 - Two spans that share a group but can't be compared aren't a confusion of their labels, since they aren't charged for that.
 - What a person missed themselves is given for the real marks only.
 - A row is known to be lowest if every text that has its label, or lists its person, is.
+- Joining refuses a text with the problem that `align` gives. A negative distance is the caller's mistake, which its type rules out as it does a negative weight, and isn't a `Problem`.
