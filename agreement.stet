@@ -16,6 +16,7 @@ import ./src/disputes
 import ./src/fairness
 import ./src/groups
 import ./src/inputs
+import ./src/joining
 import ./src/ledgers { Ledger }
 import ./src/measures { add_up }
 import ./src/repeats
@@ -45,6 +46,7 @@ pub type PersonRow = tables.PersonRow
 pub type Confusion = confusions.Confusion
 pub type StudyDispute = agenda.StudyDispute
 pub type StudyProblem = inputs.StudyProblem
+pub type Distance = joining.Distance
 
 // The unit of a Cost: what it costs when one person leaves out one span that they reviewed.
 pub const one_miss = costs.one_miss
@@ -103,6 +105,17 @@ pub data StudyReport {
   confusions: List<Confusion>,
   // Those of all the texts, worst first.
   disputes: List<StudyDispute>,
+}
+
+// Returns the annotators with their near spans joined, ready to be scored. Two spans of one person
+// are near if they have the same label, and at most distance positions lie between them.
+pub fn join_near_spans(length: Int, annotators: [Annotator], distance: Distance) -> List<Annotator>
+    fails Problem {
+  // This comes first, since joining would renumber a bad span, or swallow it.
+  _ = Study.new(length, annotators)
+  annotators.map(annotator => {
+    Annotator { ..annotator, spans: joining.join(annotator.spans, distance) }
+  })
 }
 
 // Compares the annotators on each text in turn, with one source of random numbers, and scores the
