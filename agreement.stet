@@ -108,14 +108,19 @@ pub data StudyReport {
 }
 
 // Returns the annotators with their near spans joined, ready to be scored. Two spans of one person
-// are near if they have the same label, and at most distance positions lie between them.
+// are near if they have the same label, and at most distance positions lie between them. They stay
+// apart if that person didn't review all of those positions.
 pub fn join_near_spans(length: Int, annotators: [Annotator], distance: Distance) -> List<Annotator>
     fails Problem {
   // This comes first, since joining would renumber a bad span, or swallow it.
-  _ = Study.new(length, annotators)
-  annotators.map(annotator => {
-    Annotator { ..annotator, spans: joining.join(annotator.spans, distance) }
-  })
+  study = Study.new(length, annotators)
+  var joined = List<Annotator>()
+  for at, annotator in annotators {
+    spans = joining.join(annotator.spans, study.sheets[at].coverage, distance)
+    joined.push(Annotator { name: annotator.name, spans, reviewed: annotator.reviewed })
+  }
+
+  joined
 }
 
 // Compares the annotators on each text in turn, with one source of random numbers, and scores the

@@ -1,7 +1,7 @@
 // Joins near spans before scoring. The numbered cases are the ticket's.
 
 import agreement { Annotator, Cost, Distance, Span, join_near_spans }
-import ../src/samples { person, person_within, span }
+import ../src/samples { person, person_within, span, stretch }
 
 // What becomes of the spans of someone who reviewed everything.
 fn joined(spans: [Span], distance: Distance) -> List<Span> {
@@ -82,3 +82,35 @@ test "spans with one start are in the order of their ends, and then of their lab
 }
 
 test "a distance can't be negative" { expect Distance.of(-1) is none and Distance.of(0) == 0 }
+
+// Someone who reviewed all but the positions from start to end.
+fn skipper(name: Str, start: Int, end: Int, spans: [Span]) -> Annotator {
+  Annotator { name, spans, reviewed: [stretch(0, start), stretch(end, 300)] }
+}
+
+test "spans aren't joined across a gap in their person's review, so they're still pieces" {
+  ann = person("Ann", [span(100, 200)])
+  bo = skipper("Bo", 149, 151, [span(100, 120), span(122, 149), span(151, 170), span(172, 200)])
+  annotators = join_near_spans(300, [ann, bo], each(2, Int.max_value()))
+  expect annotators == [ann, skipper("Bo", 149, 151, [span(100, 149), span(151, 200)])]
+  expect agreement.align(300, annotators).disputes.is_empty()
+}
+
+test "one skipped position keeps two spans apart, wherever it lies between them" {
+  skipped = each(20..23)
+  bo = skipper("Bo", skipped, skipped + 1, [span(10, 20), span(23, 30)])
+  expect join_near_spans(300, [bo], 5) == [bo]
+}
+
+test "regions that touch or overlap have no gap, and come back as they were given" {
+  reviewed = [stretch(21, 300), stretch(5, 5), stretch(0, each(21, 25))]
+  bo = Annotator { name: "Bo", spans: [span(10, 20), span(22, 30)], reviewed }
+  expect join_near_spans(300, [bo], 2) == [Annotator { ..bo, spans: [span(10, 30)] }]
+}
+
+test "someone else's gap makes no difference" {
+  spans = [span(100, 149), span(151, 200)]
+  bo = skipper("Bo", 149, 150, spans)
+  expect join_near_spans(300, [bo, person("Ann", spans)], 2)
+    == [bo, person("Ann", [span(100, 200)])]
+}
