@@ -36,3 +36,11 @@ test "the largest positions, weights and random numbers give a sound report" (se
   expect 0.0 <= report.by_chance.rate() <= 1.0
   if report.score is some(score) { expect score.is_finite() and score <= 1.0 }
 }
+
+test "spans at the two ends of the longest text are joined only at a distance that reaches" {
+  spans = [Span { start: 0, end: 1, label: "x" }, Span { start: top - 1, end: top, label: "x" }]
+  ann = Annotator { name: "Ann", spans }
+  expect agreement.join_near_spans(top, [ann], top - 3) == [ann]
+  expect agreement.join_near_spans(top, [ann], each(top - 2, top))[0].spans
+    == [Span { start: 0, end: top, label: "x" }]
+}

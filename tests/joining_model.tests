@@ -1,0 +1,104 @@
+// Compares joining with a slow model, which joins any two near spans until there are none left. The
+// model calls none of the package's code.
+
+import agreement { Annotator, Span, join_near_spans }
+import random
+import ../src/samples { crowd, crowded_length, patchy_crowd, span }
+
+fn has_seen(annotator: Annotator, position: Int) -> Bool {
+  regions = annotator.reviewed else return true
+  regions.any(region => region.start <= position < region.end)
+}
+
+fn can_join(annotator: Annotator, a: Span, b: Span, distance: Int) -> Bool {
+  var between = 0
+  for position in min(a.end, b.end)..max(a.start, b.start) {
+    if not has_seen(annotator, position) { return false }
+    between += 1
+  }
+
+  a.label == b.label and between <= distance
+}
+
+fn slowly_joined(annotator: Annotator, distance: Int) -> Annotator {
+  for i, a in annotator.spans {
+    for j, b in annotator.spans[..i] {
+      if not can_join(annotator, a, b, distance) { continue }
+      var fewer = annotator
+      fewer.spans[j] = span(min(a.start, b.start), max(a.end, b.end), a.label)
+      _ = fewer.spans.remove(i)
+      return slowly_joined(fewer, distance)
+    }
+  }
+
+  Annotator {
+    ..annotator,
+    spans: annotator.spans.sorted_by(one => (one.start, one.end, one.label)),
+  }
+}
+
+// Half of the crowds have their spans cut short, so that there's often something between them.
+fn any_crowd(edit rng: random.Rng) -> List<Annotator> {
+  people = rng.below(4)
+  var annotators = if rng.chance(0.5) {
+    crowd(edit rng, people, 12)
+  } else {
+    patchy_crowd(edit rng, people, 8)
+  }
+
+  if rng.chance(0.5) {
+    for edit annotator in annotators {
+      for edit one in annotator.spans { one.end = min(one.end, one.start + rng.between(1, 3)) }
+    }
+  }
+
+  annotators
+}
+
+fn distances() -> List<Int> { [0, 1, 2, 3, 5, 9, Int.max_value()] }
+
+test "joining gives what the model does" (seed: u32) {
+  var rng = random.new(seed)
+  annotators = any_crowd(edit rng)
+  for distance in distances() {
+    expect join_near_spans(crowded_length, annotators, distance)
+      == annotators.map(annotator => slowly_joined(annotator, distance))
+  }
+}
+
+test "joining loses no span, can be scored, and changes nothing a second time" (seed: u32) {
+  var rng = random.new(seed)
+  annotators = any_crowd(edit rng)
+  for distance in distances() {
+    joined = join_near_spans(crowded_length, annotators, distance)
+    for at, annotator in annotators {
+      for one in annotator.spans {
+        expect joined[at].spans.any(whole => {
+          whole.label == one.label and whole.start <= one.start and one.end <= whole.end
+        })
+      }
+    }
+
+    _ = agreement.align(crowded_length, joined)
+    expect join_near_spans(crowded_length, joined, distance) == joined
+  }
+}
+
+test "a damaged text is refused just as align refuses it" (seed: u32) {
+  var rng = random.new(seed)
+  var annotators = any_crowd(edit rng)
+  for edit annotator in annotators {
+    if rng.chance(0.1) { annotator.name = "person 0" }
+    for edit one in annotator.spans {
+      if rng.chance(0.1) { one.end = rng.between(-1, crowded_length + 1) }
+    }
+  }
+
+  length = if rng.chance(0.1) { rng.between(-1, crowded_length) } else { crowded_length }
+  _ = agreement.align(length, annotators) catch problem {
+    expect join_near_spans(length, annotators, 2) fails refusal and refusal == problem
+    return
+  }
+
+  expect join_near_spans(length, annotators, 2).size == annotators.size
+}
