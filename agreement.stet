@@ -112,15 +112,70 @@ pub data StudyReport {
 // apart if that person didn't review all of those positions.
 pub fn join_near_spans(length: Int, annotators: [Annotator], distance: Distance) -> List<Annotator>
     fails Problem {
+  claim never panics
+
+  // A text is refused just as it is for scoring, and otherwise what comes back can be scored.
+  claim succeeds == studies.is_valid(length, annotators)
+  claim if Study.new(length, annotators) fails problem { fails refusal and refusal == problem }
+  claim if succeeds { studies.is_valid(length, result) }
+
+  // The annotators keep their order, their names and what they reviewed.
+  claim if succeeds { result.size == annotators.size }
+  claim if succeeds {
+    every at, one in result {
+      one.name == annotators[at].name and one.reviewed == annotators[at].reviewed
+    }
+  }
+
+  // Each span that someone marked lies inside one of their new spans, with its label.
+  claim if succeeds {
+    every at, one in result { joining.are_all_inside(annotators[at].spans, one.spans) }
+  }
+
+  // Nothing is added but what lay between near spans.
+  claim if succeeds {
+    every at, one in result {
+      every span in one.spans { joining.adds_only_between(span, annotators[at], distance) }
+    }
+  }
+
+  // The new spans are in order, and no two are near. Spans that are like that already don't change.
+  claim if succeeds {
+    every one in result { joining.are_settled(one.spans, one, distance) }
+  }
+
+  claim if succeeds
+      and (every one in annotators { joining.are_settled(one.spans, one, distance) }) {
+    result == annotators
+  }
+
   // This comes first, since joining would renumber a bad span, or swallow it.
   study = Study.new(length, annotators)
   var joined = List<Annotator>()
   for at, annotator in annotators {
-    spans = joining.join(annotator.spans, study.sheets[at].coverage, distance)
+    invariant joined.size == at
+    invariant every done, one in joined {
+      one.name == annotators[done].name and one.reviewed == annotators[done].reviewed
+    }
+
+    invariant every one in joined { studies.is_valid_work(length, one) }
+    invariant every one in joined { joining.are_settled(one.spans, one, distance) }
+
+    spans = joining.join(annotator, study.sheets[at].coverage, distance, proof_only(length))
     joined.push(Annotator { name: annotator.name, spans, reviewed: annotator.reviewed })
   }
 
   joined
+}
+
+pub proof fn joining_again_changes_nothing(
+  length: Int,
+  annotators: [Annotator],
+  distance: Distance,
+) {
+  claim if join_near_spans(length, annotators, distance) returns joined {
+    join_near_spans(length, joined, distance) == joined
+  }
 }
 
 // Compares the annotators on each text in turn, with one source of random numbers, and scores the

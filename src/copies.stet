@@ -100,7 +100,7 @@ spec fn in_order(spans: [Span], order: [Size]) -> [Span] {
   order.map(index => span_at(spans, index))
 }
 
-spec fn comes_before(a: Span, b: Span) -> Bool {
+pub spec fn comes_before(a: Span, b: Span) -> Bool {
   a.start < b.start
     or (a.start == b.start and (a.end < b.end or (a.end == b.end and a.label < b.label)))
 }

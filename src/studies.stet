@@ -314,7 +314,7 @@ pub spec fn is_valid(length: Int, annotators: [Annotator]) -> Bool {
   }
 }
 
-spec fn is_valid_work(length: Int, annotator: Annotator) -> Bool {
+pub spec fn is_valid_work(length: Int, annotator: Annotator) -> Bool {
   has_valid_regions(length, annotator) and every span in annotator.spans {
     0 <= span.start < span.end <= length
       and every position in span.start..span.end { has_reviewed(annotator, position) }
@@ -343,7 +343,7 @@ spec fn is_sheet_of(sheet: Sheet, length: Int, labels: [Text], annotator: Annota
     }
 }
 
-spec fn is_faithful(coverage: Coverage, length: Int, annotator: Annotator) -> Bool {
+pub spec fn is_faithful(coverage: Coverage, length: Int, annotator: Annotator) -> Bool {
   every position: Int {
     coverage.has(position) == (0 <= position < length and has_reviewed(annotator, position))
   }
