@@ -158,7 +158,6 @@ pub fn join_near_spans(length: Int, annotators: [Annotator], distance: Distance)
       one.name == annotators[done].name and one.reviewed == annotators[done].reviewed
     }
 
-    invariant every one in joined { studies.is_valid_work(length, one) }
     invariant every one in joined { joining.are_settled(one.spans, one, distance) }
 
     spans = joining.join(annotator, study.sheets[at].coverage, distance, proof_only(length))

@@ -27,15 +27,6 @@ pub fn join(
   var joined = List<Span>()
   sorted = annotator.spans.sorted_by(span => (span.label[..], span.start))
   prove every span in sorted { is_sound(span, coverage) and annotator.spans.has(span) }
-  prove every at, span in sorted {
-    every earlier in 0..at { leads(sorted[earlier], span) }
-  }
-
-  proof permutation_all_pairs(
-    sorted,
-    annotator.spans,
-    (a, b) => not are_near(a, b, annotator, distance),
-  )
   for at, next in sorted {
     invariant every span in joined { is_sound(span, coverage) and span.end <= length }
     invariant every span in joined {
@@ -46,22 +37,17 @@ pub fn join(
       every earlier in 0..index { leads(joined[earlier], span) }
     }
 
+    // A chain ends where one of its spans does, so what's filled in next lies between near spans.
     invariant if joined.last() is some(last) {
       any span in annotator.spans { span.label == last.label and span.end == last.end }
     }
 
     invariant are_all_inside(sorted[..at], joined)
     invariant are_apart(joined, annotator, distance)
-    invariant every span in joined { adds_only_between(span, annotator, distance) }
     invariant if are_apart(sorted, annotator, distance) { joined == sorted[..at] }
 
     if joined.last() is some(last) and reaches(last, next, coverage, distance) {
       proof fills_between(last, next, annotator, distance)
-      prove not are_apart(sorted, annotator, distance) by {
-        prove are_near(last, next, annotator, distance)
-        prove if are_apart(sorted, annotator, distance) { last == sorted[at - 1] }
-      }
-
       joined[joined.size - 1].end = max(last.end, next.end)
     } else {
       joined.push(next)

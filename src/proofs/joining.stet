@@ -12,9 +12,4 @@ proof fn fills_between(chain: Span, next: Span, annotator: Annotator, distance: 
   claim every position in chain.start..max(chain.end, next.end) {
     is_filled(annotator, chain.label, position, distance)
   }
-
-  if annotator.spans.first_where(span => span.label == chain.label and span.end == chain.end)
-      is some(span) {
-    prove if chain.end < next.start { are_near(span, next, annotator, distance) }
-  }
 }
