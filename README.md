@@ -1,5 +1,5 @@
 # agreement
-A Stet package that aligns the spans that several annotators marked on one text or timeline. It returns an agreement score that's corrected for chance, a combined annotation, and the disputed places, worst first. It also scores a whole study of many texts, by label and by person. It uses no ports.
+A Stet package that aligns the spans that several annotators marked on one text or timeline. It returns an agreement score that's corrected for chance, a combined annotation, and the disputed places, worst first. It also scores a whole study of many texts, by label and by person, and can first join each person's near spans. It uses no ports.
 
 Add it with `stet add DIR team/agreement`, where DIR is this folder.
 
@@ -147,6 +147,39 @@ A row has a `name`, its number of `spans`, its `disagreement`, the same `by_chan
 
 A study may have no texts. It fails with a `StudyProblem`, which is `:bad_text(name, problem)` for the first text that has a `Problem`, `:repeated_text(name)`, or `:bad_options(problem)` for contradictory label pairs.
 
+## Joining near spans
+Some people highlight a passage in one sweep, and others sentence by sentence, so the one who swept is said to have missed the extra spans. To prevent that, join each text's spans before you score it.
+
+```stet
+import team/agreement { Annotator, Span }
+
+fn span(start: Int, end: Int) -> Span { Span { start, end, label: "hope" } }
+
+fn main() {
+  marked = [
+    Annotator { name: "Ann", spans: [span(100, 200)] },
+    Annotator { name: "Bo", spans: [span(100, 149), span(151, 200)] },
+  ]
+
+  joined = agreement.join_near_spans(300, marked, distance: 2)
+  for one in joined[1].spans { Console.print("Bo has {one.start}..{one.end}") }
+  Console.print("disputes as marked: {agreement.align(300, marked).disputes.size}")
+  Console.print("disputes once joined: {agreement.align(300, joined).disputes.size}")
+}
+```
+```text
+Bo has 100..200
+disputes as marked: 2
+disputes once joined: 0
+```
+`join_near_spans(length, annotators, distance)` returns annotators to pass to `align` or `compare`, or to put in a study's text. Those calls never join anything themselves, and their indexes are then into the joined spans.
+
+Two spans of one person are *near* if they have the same label, and at most `distance` positions lie between them, all of which that person reviewed. Near spans become one, from the earliest start to the latest end, and so on along a chain. A distance of 0 joins just those that touch or overlap. Spans with other labels make no difference.
+
+The annotators keep their order, their names and their `reviewed` regions. Each one's spans come back in order of start, then end, then label. A text that `align` refuses is refused with the same `Problem`, which points at the span as you gave it.
+
+A `Distance` can't be negative, and passing a negative Int panics, so check a number from outside with `Distance.of`.
+
 ## How it measures
 **Costs.** Each span is set against each other annotator. If they have no span in its group, that costs 1 (`one_miss`, in a `Cost`'s whole numbers), times the share of it that they reviewed. If they have one, it costs only this percentage of that:
 
@@ -170,7 +203,7 @@ Pieces that nobody bridges stay separate spans, since there's no telling whether
 
 **Chance.** In each trial, each person's marks are turned as on a wheel by one of your random numbers, within each stretch that someone else reviewed too, and are aligned afresh. The score is 1 − the real rate / the trials' rate.
 
-**Speed.** On one core, three people's 100,000 spans take about 0.2 s to align, and 2 to 5 s with 30 trials. Twenty people's 10,000 take about 2 s with the trials. Thousands of people who each review a small part are about as quick, span for span. A thousand who all mark the same ten passages take 2 s for each trial. Spans that are all pieces of bridged passages take longer: three people's 100,000 take over a second for each trial. Spans that all overlap each other are slower still: 1,500 of them take 5 s for each trial. bench/main.stet times most of these. A study takes about 1.2 times as long as `compare` on each of its texts, even with 20,000 people and labels, or 1.4 times with only one trial or a thousand readers of one text (bench/study.stet). Ten thousand texts with a million spans take about 20 s.
+**Speed.** On one core, three people's 100,000 spans take about 0.2 s to align, and 2 to 5 s with 30 trials. Twenty people's 10,000 take about 2 s with the trials. Thousands of people who each review a small part are about as quick, span for span. A thousand who all mark the same ten passages take 2 s for each trial. Spans that are all pieces of bridged passages take longer: three people's 100,000 take over a second for each trial. Spans that all overlap each other are slower still: 1,500 of them take 5 s for each trial. bench/main.stet times most of these. A study takes about 1.2 times as long as `compare` on each of its texts, even with 20,000 people and labels, or 1.4 times with only one trial or a thousand readers of one text (bench/study.stet). Ten thousand texts with a million spans take about 20 s. Joining a million spans takes 1 to 2 s, or about 4 s if each has its own label (bench/joining.stet).
 
 ## Limits
 - **A search that runs out of `effort` may blame a gap.** Gaps can make different spans look alike, and the quick grouping may then match the wrong ones, so that people who agree on all that they saw get a dispute. `is_lowest` is then false, and a higher `effort` makes it rarer.
@@ -181,6 +214,8 @@ Pieces that nobody bridges stay separate spans, since there's no telling whether
 - **Dropping left-over pieces can lose text that a majority marked.** This is a known fault. If Ann marks 50..110, and Bo and Cy both skipped 100..102 and mark the rest of 50..1000, only 50..110 is combined, and 110..1000 is only among the disputes. With three people who agreed exactly, and each had their own gaps, 2 of 500 generated inputs lost the end of a passage this way.
 - **A sliver helps to choose the label.** If Ann marks 50..1000 "x", and Di stopped at 51 and marks 50..51 "a", the tie goes to "a", and nothing is combined.
 - **A person's row depends on who they read with.** Someone who shares their texts with a careless reader gets a low score too, so look at `missed` as well. And a span in a stretch that they skipped may be shifted into one that they read, which adds nothing to their real cost, but changes their cost by chance.
+- **Two separate passages with one label are joined too, if they're that near.** What lay between joined spans then counts as marked, even if it was left out on purpose. So keep the distance to about the size of a blank between sentences.
+- **Spans aren't joined across a gap in their person's review,** since that would mark what they never read. If both spans meet the gap, they're still pieces. Otherwise someone whose own spans were joined there may be said to have missed one, even if the two had marked the very same spans.
 
 ## What's proved
 Of `align`, for every input and all options:
@@ -208,7 +243,13 @@ Of `compare_study`, likewise:
 - **Misses and confusions.** What people missed themselves adds up to the whole's existence cost, and is within each one's own. The confusions' costs add up to the whole's label cost.
 - **Disputes.** Each text's disputes are in the list once, with their text, and it has nothing else. The worst come first.
 
-**No call panics,** unless a total of costs overflows 64 bits, which takes at least nine thousand million misses, or there are more than 2³² spans. That leaves out a panic in your `random_below`, and running out of memory or stack. The one recursion is at most about 64 calls deep, which isn't proved. Nor is it proved that the search ends, and the other proofs are about calls that do. They all take the claims of Stet's libraries on trust.
+Of `join_near_spans`, for every input and distance:
+- **Input.** It accepts every sound text, and refuses the rest with the `Problem` from the check that `align` runs. What it returns is sound too, so it can be scored.
+- **Annotators** keep their order, their names and their reviewed regions.
+- **Spans.** Each span that someone marked lies inside one of their new spans, with its label. Each position of a new span is one that they gave its label, or lies between two near spans of theirs that have it. The new spans are in order, and no two of them are near.
+- **Joining again** with the same distance changes nothing.
+
+**No call panics,** given arguments that fit their types, unless a total of costs overflows 64 bits, which takes at least nine thousand million misses, or there are more than 2³² spans. That leaves out a panic in your `random_below`, and running out of memory or stack. The one recursion is at most about 64 calls deep, which isn't proved. Nor is it proved that the search ends, and the other proofs are about calls that do. They all take the claims of Stet's libraries on trust.
 
 **Only tested,** against a slow model that tries every grouping:
 - that the grouping is the cheapest when `is_lowest` says so
@@ -221,4 +262,5 @@ Of `compare_study`, likewise:
 - that what's marked where nobody else looked changes neither the disagreement nor the score, unless it lengthens a passage that's bridged elsewhere
 - that the time grows about as fast as the input, if each span has only a few others near it, and however many pieces a passage has
 - that a study takes about as long as its texts do, however many people and labels it has
+- that a million spans are joined in seconds
 - the order of the groups and of equally severe disputes, and a dispute's `topic()` and `severity()`

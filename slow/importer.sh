@@ -24,7 +24,8 @@ run_example() {
 cd "$user"
 stet new . tool empty
 stet add "$package" team/agreement
-mkdir src/study
+mkdir src/study src/joining
 run_example 1 src/main.stet
 run_example 2 src/study/main.stet
+run_example 3 src/joining/main.stet
 stet prove --thorough
