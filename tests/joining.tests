@@ -114,3 +114,10 @@ test "someone else's gap makes no difference" {
   expect join_near_spans(300, [bo, person("Ann", spans)], 2)
     == [bo, person("Ann", [span(100, 200)])]
 }
+
+// This is the open question in NOTES.md.
+test "the same spans are disputed if a gap keeps just one person's apart, and they aren't pieces" {
+  spans = [span(100, 149), span(151, 200)]
+  annotators = join_near_spans(300, [person("Ann", spans), skipper("Bo", 149, 150, spans)], 2)
+  expect agreement.align(300, annotators).disputes.flat_map(one => one.missed_by) == [0]
+}
