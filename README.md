@@ -218,28 +218,34 @@ Pieces that nobody bridges stay separate spans, since there's no telling whether
 - **Spans aren't joined across a gap in their person's review,** since that would mark what they never read. If both spans meet the gap, they're still pieces. Otherwise someone whose own spans were joined there may be said to have missed one, even if the two had marked the very same spans.
 
 ## What's proved
+Two things aren't proved, and the score rests on both:
+- **That the right spans are grouped.** The rules below hold for whichever groups are returned. That those are the cheapest is only tested.
+- **That `by_chance` is what chance would give.** It's only tested, on short spans, that people who mark at random score about 0. With long spans they score too high: about 0.2 if each covers 30% of its text, and 0.5 if each covers half (REVIEWS.md).
+
 Of `align`, for every input and all options:
 - **Input.** It accepts all sound input, and refuses the rest. Which `Problem` it names is only tested.
 - **Groups.** Every span is in exactly one group, and no group is empty or holds anything else. No group holds two spans from the same annotator, or two whose percentage reaches 100. Two spans that can't be compared, since one lies outside the reviewed region that holds the other, have no percentage and may share a group.
-- **Identical annotations** have zero disagreement and no disputes. They're identical if everyone has the same spans, in any order, whatever else each reviewed. Those are grouped by sorting, so this says nothing about the search.
+- **Identical annotations** have zero disagreement and no disputes. They're identical if everyone has the same spans, in any order, whatever else each reviewed.
 - **Costs.** The disagreement is exactly what its groups cost by the formulas above, rounded up as src/charges.stet says. Its rate is from 0 to 1. Adding up the length of a passage is only tested.
-- **Unreviewed regions.** Someone with no span in a group is charged only for the share of its spans that they reviewed, and `missed_by` names just those who reviewed some of one and didn't bridge it. A group isn't disputed if everyone who reviewed any position of it has that position in their span there, under one label. If all the groups are like that, the disagreement is zero. This is about the groups that were returned.
-- **Pieces.** The same goes for a group with left-over pieces, if those who bridged them gave their label to all that they read of them, and have no span in the group. If they have one, the pair costs no more than their own span would if it were left alone.
-- **Combined spans.** A group is combined only if it has the required support. Then it is, once, unless a supporter of a combined span bridges all of its supporters. In that case it isn't, except perhaps where that span's supporters are all pieces too, and its group is no larger. No other label was chosen by more of the group. The supporters and reviewers are just as described above, and there's always a supporter. Among those who chose the label, each edge goes just as far as the ones who went that far aren't outnumbered by those who stopped short, which is their median. Someone whose span meets a gap in their review has no say beyond it, up to the next position that they read and didn't give the label. Which of two tied labels wins is only tested.
+- **Unreviewed regions.** Someone with no span in a group is charged only for the share of its spans that they reviewed, and `missed_by` names just those who reviewed some of one and didn't bridge it. A group isn't disputed if everyone who reviewed any position of it has that position in their span there, under one label. If all the groups are like that, the disagreement is zero.
+- **Pieces.** A left-over piece costs nothing against someone who bridged it and gave its label to all that they read of it. If they have another span in its group, the pair costs no more than that span would alone.
+- **Combined spans.** A group is combined only if it has the required support, counted as under Support above, and at least one supporter. Each such group is combined once, unless it's a repeat, which means that a supporter of a combined span bridges all of its supporters.
+- **Repeats** are dropped, except perhaps where the bridging span's supporters are all pieces too, and its group is no larger. The combined span needn't cover what was dropped, so text that everyone marked can be lost, with no dispute to show it (see Limits).
+- **A combined span's label and edges.** No other label was chosen by more of the group, but which of two tied labels wins is only tested. Each edge is the median among those who chose the label. Someone whose span meets a gap in their review has no say beyond it, up to the next position that they read and didn't give the label.
 - **Disputes.** Each group that costs anything is listed once, with its cost and its place, and the worst come first. If someone reviewed any position of a span, and has no span there with that label, its group is one of them.
 
 Of `compare`, whatever numbers `random_below` returns:
 - Its alignment is the one that `align` returns.
 - It accepts all sound input, if those numbers are in range.
 - It runs as many trials as were asked for, and a shifted span keeps its length and label, and stays in the reviewed region that it was in.
-- The score is 1 − the real rate / `by_chance`'s rate. It's finite, at most 1, and 1 for identical annotations. It's none just when the real ceiling or the cost by chance is zero.
+- The score is 1 − the real rate / `by_chance`'s rate. It's none just when the real ceiling or the cost by chance is zero. Otherwise it's finite, at most 1, and 1 for identical annotations.
 
 Of `compare_study`, likewise:
 - **Input.** It accepts every sound study, if those numbers are in range, and refuses the rest. If any text is unsound, the refusal names the first. Which problem it gives is only tested.
 - **Texts.** Each text's alignment is the one that `align` returns, and it gets as many trials as were asked for. That the trials are the very ones that `compare` would run is only tested.
 - **The whole** is the sum of the texts' reports, real and by chance, and is lowest just if they all are.
 - **Rows.** The labels' rows add up to exactly the whole, and the people's to exactly twice it, in each part of the cost and in the ceiling, real and by chance. No part of a row's cost is negative, and it never exceeds its ceiling. Every score follows from its own costs and ceilings, as above.
-- **Unreviewed texts and regions.** A text leaves the rows of those who aren't listed for it as they were. Each charge in a row is for one span against one other person, and is at most the share of it that they reviewed. If they reviewed none of it, it changes no row, not even a ceiling. That each charge reaches the rows with the right names, and how two paired labels divide one, are only tested.
+- **Unreviewed texts and regions.** A text leaves the rows of those who aren't listed for it as they were. Each charge in a row is for one span against one other person, and is at most the share of the span that they reviewed. If they reviewed none of it, nothing is added for them, even to a ceiling. In a trial, that goes by where the span lands. That each charge reaches the rows with the right names, and how two paired labels divide one, are only tested.
 - **Misses and confusions.** What people missed themselves adds up to the whole's existence cost, and is within each one's own. The confusions' costs add up to the whole's label cost.
 - **Disputes.** Each text's disputes are in the list once, with their text, and it has nothing else. The worst come first.
 
@@ -260,7 +266,7 @@ Of `join_near_spans`, for every input and distance:
 **Only tested,** on examples and generated input:
 - that people who agree on all that they saw have no dispute, if there are two of them, or else given enough `effort` and no span that runs across a gap
 - that what's marked where nobody else looked changes neither the disagreement nor the score, unless it lengthens a passage that's bridged elsewhere
-- that the time grows about as fast as the input, if each span has only a few others near it, and however many pieces a passage has
-- that a study takes about as long as its texts do, however many people and labels it has
+- that the time grows about as fast as the input, if each span has only a few others near it, and however many pieces a passage has. It grows faster where thousands of people mark spans that touch (REVIEWS.md)
+- that a study takes about as long as its texts do, however many people and labels it has. A long list of `label_pairs` slows every text (REVIEWS.md)
 - that a million spans are joined in seconds
 - the order of the groups and of equally severe disputes, and a dispute's `topic()` and `severity()`
