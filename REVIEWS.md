@@ -32,3 +32,30 @@ README.md or NOTES.md names each of these. I saw them all.
 4. **`:everyone` can back a span that one person marked, or nobody.** If Ann marks 500..505 and Bo 0..100000, all of 0..100000 is combined, by 2 of 2. So is 0..235, from 0..100 and 135..235. Both are disputed too.
 5. **A study that labels whole texts scores 0, however well people agree.** Two people who give 190 of 200 texts the same label score 0.00, and not none.
 6. **A tiny gap or a sliver moves the result a lot.** The README's cases hold: two skipped positions take a score from 0.40 to 0.10, and a reader of one position keeps 50..1000 from being combined.
+
+## 2027-01-09, second review, of commit 31fa141
+Three more bugs, all with four or more people on one stretch of text: one wrong answer, one case of minutes where seconds would do, and one small miss of what README.md promises. The conventions are as above, and the times are from a built caller that ran alone.
+
+**Tried, with nothing found.** On 20,000 small inputs, half of them with gaps, I mirrored the text, scaled it by 10⁹, moved it by 2⁶², shuffled the people and their spans, and added ten people who reviewed nothing. No cost or ceiling changed where `is_lowest` was true. Someone who marks at random in spot checks scores about 0. Two people's long chains (sliding windows, drifting clocks, near ties) took under a second for 40,000 spans and 5 trials. A new project that imports the package, and passes it `Random.below`, runs and passes `stet release`. I also built inputs from known passages for 3 to 100 readers, which led to what follows.
+
+### Bugs, worst first
+**1. Two stray spans can split a passage that 12 of 14 people marked, so that it isn't combined and the score falls below chance.**
+- *Input:* `compare` on a text of 300, where 14 people mark one span each. The first marks 50..100 "y", and the second 200..250 "y". The next six mark 98..198, and the last six 102..202.
+- *Right answer:* the twelve are one group, 98..202 is combined by 12 of 14, and the score is 0.57, at a cost of 50 misses. They share 96 of their 100 positions, and SPEC.md has spans grouped "by closeness of position and label". That's just what it returns if the two who marked "y" are listed last.
+- *What it did:* it made two groups, each of six people and one stray. `combined` is empty, the score is −0.07, and the cost is 121 misses. The two disputes are about existence, and each has the other six in `missed_by`, so all twelve are said to have missed a passage that they marked.
+- *How far it goes:* an `effort` of 200,000 mends this input. With ten in place of each six, even 2,000,000 doesn't, and the score is 0.03 where it should be 0.71. It happens unarranged too. Let each reader mark 80% of 50 passages, with edges off by up to 8, and add up to ten stray spans. Of about 2,000 passages, none were split with 8 or 12 readers, 7 with 15, 9 with 20 and 16 with 30. Two of those weren't combined, though a majority marked them.
+- *Who it hurts:* a class or a crowd that reads one text. `is_lowest` is false, and README.md says that the search then settles for a quick grouping. But the flag is false for the right answer here too, and the only harm that the README names needs a gap.
+
+**2. Twenty people who mark much of each text make a small study take minutes.**
+- *Input:* `compare_study` on 1,000 texts of length 400, with 20 people. In text `i`, person `p` marks `100j + 20 + p % 5 .. 100j + 70 + (p + i) % 7`, for `j` from 0 to 3. That's 80,000 spans, and nobody's own spans overlap or touch.
+- *Right answer:* about 15 s. README.md gives 2 s for twenty people's 10,000 spans, and 20 s for a study of a million. The very same spans take 8 s if the texts' length is 4,000.
+- *What it did:* 441 s. With an `effort` of 0 it takes 15 s, and the score, and the costs and ceilings, real and by chance, are the same to the last digit.
+- *How far it goes:* with four passages of mixed lengths and three labels in each text, 100 texts take 0.06 s for 3 people, 2 s for 10, 14 s for 20 and 30 s for 30.
+
+**3. Four people who cut a text into sections often don't get the cheapest grouping.**
+- *Input:* `align` on a text of 10,000 that has about 100 sections, of 20 positions or more. Four people each cut all of it into spans that touch. Each leaves out one cut in ten, and puts the others up to 10 positions off. I generated 50 of these.
+- *Right answer:* the cheapest grouping, which README.md says is found "nearly always for three or four unless each person's own spans overlap a lot". None overlap here. An `effort` of 100,000 finds it for all 50.
+- *What it did:* `is_lowest` was false for 37. For 28 the cost really was higher, though by at most 3%, and `combined` differed. Three people are fine by default, but with a `boundary_weight` of 10 and only 20 sections, `is_lowest` was false for 49 of 50, and 2 cost more.
+
+### One more known limit that could hurt a user, for the owner to decide
+**Marks in a stretch that someone never reviewed can lower their score in a study.** README.md says that such marks change their cost by chance, but rule 12 of NOTES.md says that the stretch never counts against them "in any row". In a text of 10,000, Ann and Bo both mark `200i + 50 .. 200i + 110` for `i` from 0 to 4. Cy reviewed 0..1000, and marks the first three. With 1,000 trials his row scores 0.72. If Ann and Bo go on to `i` = 49, all outside what he read, his real cost and ceiling are the same, and he scores 0.59.
