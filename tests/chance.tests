@@ -45,3 +45,84 @@ test "3. short spans keep their score, even inside a span that covers all or mos
   report = agreement.compare(1000, [ann, bo], limit => rng.below(limit), Options { trials: 3000 })
   expect report.score is some(score) and (score - 0.59).abs() < 0.03
 }
+
+// Ways to mark at random. Each puts the same kind of spans on every text.
+type Habit =
+  | anywhere
+  | any_length
+  | apart
+  | sections
+  | labeled_sections
+  | sections_under_a_topic
+  | sections_and_highlights
+  | two_sets_of_sections
+  | long_and_short
+  | nested
+  | doubly_labeled
+
+fn placed(edit rng: random.Rng, size: Int, label: Str = "x") -> Span {
+  start = rng.below(length - size + 1)
+  span(start, start + size, label)
+}
+
+// That many spans, which touch and fill the text.
+fn sections(edit rng: random.Rng, count: Size, labels: [Str] = ["x"]) -> List<Span> {
+  var cuts = Set.of([0, length])
+  while cuts.size <= count { cuts.add(rng.below(length)) }
+  edges = cuts.keys().sorted()
+  List.filled_by(count, at => span(edges[at], edges[at + 1], labels[rng.below(labels.size)]))
+}
+
+// The higher the count, the more spans there are, and the shorter.
+fn Habit.spans(self, edit rng: random.Rng, count: Size) -> List<Span> {
+  size = 80 / count
+  match self {
+    :anywhere => List.filled_by(count, _ => placed(edit rng, size))
+    :any_length => List.filled_by(count, _ => {
+      own_size = rng.between(1, length)
+      placed(edit rng, own_size)
+    })
+    :apart => {
+      all = sections(edit rng, 2 * count + 1)
+      List.filled_by(count, at => all[2 * at + 1])
+    }
+    :sections => sections(edit rng, count + 1)
+    :labeled_sections => sections(edit rng, count + 1, ["x", "y"])
+    :sections_under_a_topic => sections(edit rng, count + 1) + [span(0, length, "topic")]
+    :sections_and_highlights => sections(edit rng, count + 1) + [placed(edit rng, 8)]
+    :two_sets_of_sections => sections(edit rng, count + 1) + sections(edit rng, 3, ["y"])
+    :long_and_short =>
+      List.filled_by(count, _ => placed(edit rng, 20)) + [placed(edit rng, 60, "y")]
+    :nested => Habit.anywhere.spans(edit rng, count).flat_map(outer => {
+      start = outer.start + rng.below(size / 2 + 1)
+      [outer, span(start, start + size / 2, "y")]
+    })
+    :doubly_labeled =>
+      Habit.anywhere.spans(edit rng, count).flat_map(one => [one, Span { ..one, label: "y" }])
+  }
+}
+
+test "people who mark at random score about 0, however many and long their spans are" {
+  set_time_limit(120s)
+  (habit, count) = (each(Habit.all), each(1, 2, 4))
+  var rng = random.new(2)
+  pairs = List.filled_by(8000, _ => (habit.spans(edit rng, count), habit.spans(edit rng, count)))
+  expect score_of(pairs, Options { trials: 1 }).abs() < 0.05
+}
+
+// Marks that were hardly moved would pass the test above, by making chance agree as people do.
+test "people who nearly agree score well, even if their spans leave no place to cut the text" {
+  (overlap, blank) = (each(-1, 0, 30), each(0, 500))
+  var rng = random.new(1), ann = List<Span>(), bo = List<Span>(), start = 0
+  for _ in 0..40 {
+    end = start + rng.between(500, 3000)
+    ann.push(span(start, end + overlap))
+    bo.push(span(max(start - 100, 0), end + overlap - 100))
+    start = end
+  }
+
+  text_length = start + max(overlap, 0) + blank
+  annotators = [person("Ann", ann), person("Bo", bo)]
+  report = agreement.compare(text_length, annotators, limit => rng.below(limit))
+  expect report.score is some(score) and score > 0.95
+}
