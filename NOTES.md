@@ -38,7 +38,8 @@
 - Groups are in the order of their starts, and combined spans and equally severe disputes are in the order of their groups. Combined spans may overlap.
 - A tie for a dispute's topic goes to existence, and then to the label.
 - Where several groupings cost the same, the order of the annotators and of their spans may decide which is returned.
-- In a trial, a span that the wheel's end would cut in two is kept whole, on the side that has more of it. A span that reaches where nobody else looked isn't moved.
+- In a trial, a span that reaches where nobody else looked isn't moved. One that lies inside two outermost spans goes along with the later of them.
+- A trial draws one random number for each wheel, and two more if it's rearranged, so how many it draws depends on those before.
 - A random number that's negative or isn't below its limit is refused.
 - All of a study's input is checked before any random number is drawn. If several things are wrong, the refusal is for the first text with a problem, or else a repeated text name, or else the label pairs. A bad random number names the text that it was drawn for.
 - Where two labels are paired, they divide the cost in proportion to what each span had at stake, which is what the other person would be charged for missing it. A left-over piece has nothing at stake, and bears only its own charge for what was left out of it.

@@ -5,7 +5,7 @@ test "the demo shows one dispute of each kind, and doesn't blame Cy for the last
   code = with Console = edit stdout, Log = FakeLog.new() { main() }
   expect code == 0
   expect stdout.out.utf8_lossy() == """
-    Agreement: 0.48
+    Agreement: 0.46
     Combined:
       fear, by 3 of 3: I was scared the first winter
       hardship, by 2 of 3: no money at all

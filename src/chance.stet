@@ -1,11 +1,11 @@
 // Moves each person's marks to a random place, to show how well they'd agree by chance.
 //
-// The marks go round as on a wheel, so they keep their number, lengths, labels and spacing. Each
-// stretch that a person reviewed along with someone else is a wheel of its own. So marks never
+// Each stretch that a person reviewed along with someone else is a wheel of its own. So marks never
 // drift into or out of a part that's left out of the comparison.
 
-import ./stretches { Coverage, Extent, Stretch, is_within, length_of, overlap }
+import ./stretches { Coverage, Extent, Stretch, is_within, overlap }
 import ./studies { Mark, Problem, Sheet, are_sound }
+import ./wheels { Wheel }
 
 pub fn shifted(sheets: [Sheet], random_below: fn(Int) -> Int) -> List<Sheet> fails Problem {
   proved require are_sound(sheets)
@@ -35,71 +35,44 @@ fn reviewed_twice(sheets: [Sheet]) -> Coverage {
 
 fn shifted_sheet(sheet: Sheet, common: Coverage, random_below: fn(Int) -> Int) -> Sheet
     fails Problem {
-  proved require every mark in sheet.marks { is_within(mark.extent, mark.region) }
+  proved require every at, mark in sheet.marks { mark.index == at }
 
   claim if succeeds { is_shift_of(result, sheet) } else { fails :bad_random_number(_, _) }
 
-  // The numbers are drawn in the text's order, so that the order of the spans doesn't matter.
-  var offsets = Map<Extent, Int>()
-  wheels = sheet.marks.filter_map(mark => wheel_of(mark, common)).sorted_by(one => one.start)
-  for at, wheel in wheels {
-    invariant every earlier in 0..at { offsets.has(wheels[earlier]) }
-    invariant every turning, offset in offsets { 0 <= offset < turning.end - turning.start }
-
-    if offsets.has(wheel) { continue }
-    offset = random_below(length_of(wheel))
-    if not (0 <= offset < length_of(wheel)) { fail :bad_random_number(offset, length_of(wheel)) }
-    offsets[wheel] = offset
-  }
-
-  marks = sheet.marks.map(mark => shifted_mark(mark, common, offsets))
-  Sheet.new(sheet.coverage, marks)
+  Sheet.new(sheet.coverage, wheels.spin(sheet.marks, wheels_of(sheet, common), random_below))
 }
 
-fn shifted_mark(mark: Mark, common: Coverage, offsets: Map<Extent, Int>) -> Mark {
-  proved require is_within(mark.extent, mark.region)
-  proved require every wheel, offset in offsets { 0 <= offset < wheel.end - wheel.start }
+// They're in the text's order, so that the order of the spans doesn't change what's drawn for each.
+fn wheels_of(sheet: Sheet, common: Coverage) -> List<Wheel> {
+  proved require every at, mark in sheet.marks { mark.index == at }
 
-  wheel = wheel_of(mark, common) else return mark
-  offset = offsets.get(wheel) else panic("each wheel has an offset")
-  Mark { ..mark, extent: turned(mark.extent, wheel, offset) }
+  claim every wheel in result { wheel.is_of(sheet.marks) }
+
+  var found = Map<(Int, Int, Int), Wheel>()
+  for mark in sheet.marks {
+    invariant every key, wheel in found {
+      wheel.is_of(sheet.marks) and wheel.extent.start == key.0 and wheel.extent.end == key.1
+    }
+
+    extent = wheel_of(mark, common) else continue
+
+    // A label that fills the stretch goes round by itself, or other marks could break it up.
+    layer = if sheet.left_out(mark.label, extent) == 0 { mark.label } else { -1 }
+    key = (extent.start, extent.end, layer)
+    found.get_or_insert(key, Wheel { extent, marks: [] }).marks.push(mark)
+  }
+
+  found.keys().sorted().map(key => found[key])
 }
 
 // Whether each mark has only been moved, and is still inside the region that it was in.
 spec fn is_shift_of(moved: Sheet, sheet: Sheet) -> Bool {
   moved.coverage.regions == sheet.coverage.regions
     and moved.marks.size == sheet.marks.size
-    and every at, mark in sheet.marks {
-      after = moved.marks[at]
-      after == Mark { ..mark, extent: after.extent }
-        and after.extent.end - after.extent.start == mark.extent.end - mark.extent.start
-        and (after == mark or is_within(after.extent, mark.region))
-    }
+    and every at, mark in sheet.marks { wheels.is_shift_of(moved.marks[at], mark) }
 }
 
 // A mark that reaches where nobody else looked has no wheel, and stays while the others move.
 fn wheel_of(mark: Mark, common: Coverage) -> Extent? {
   overlap(mark.region, common.regions[try common.find_region(mark.extent)])
-}
-
-// An extent that would be cut in two by the wheel's end is kept whole, on the side that has more
-// of it.
-fn turned(extent: Extent, wheel: Extent, offset: Int) -> Extent {
-  require wheel.start <= extent.start, extent.end <= wheel.end, 0 <= offset < length_of(wheel)
-
-  claim result.end - result.start == extent.end - extent.start
-  claim wheel.start <= result.start and result.end <= wheel.end
-
-  // Unless the wheel's end cuts it, it goes just as far as the offset says.
-  claim if extent.end + offset <= wheel.end { result.start == extent.start + offset }
-  claim if extent.start + offset >= wheel.end {
-    result.start == extent.start + offset - (wheel.end - wheel.start)
-  }
-
-  length = length_of(extent)
-  to_end = wheel.end - extent.start
-  landing = if offset < to_end { extent.start + offset } else { wheel.start + (offset - to_end) }
-  room = wheel.end - landing
-  start = if room >= length - room { min(landing, wheel.end - length) } else { wheel.start }
-  Stretch { start, end: start + length }
 }

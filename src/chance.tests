@@ -1,20 +1,56 @@
 import random
 import ./samples { crowd, crowded_length, person, person_within, span, stretch }
-import ./studies { Annotator, Study }
+import ./stretches { length_of }
+import ./studies { Annotator, Span, Study }
 
-test "an extent goes round the wheel, and stays whole at its end" {
-  wheel = stretch(100, 200)
-  expect turned(stretch(150, 160), wheel, 0) == stretch(150, 160)
-  expect turned(stretch(150, 160), wheel, 30) == stretch(180, 190)
-  expect turned(stretch(150, 160), wheel, 45) == stretch(190, 200)
-  expect turned(stretch(150, 160), wheel, 46) == stretch(100, 110)
-  expect turned(stretch(150, 160), wheel, 70) == stretch(120, 130)
-  expect turned(wheel, wheel, each(1, 50, 99)) == wheel
+// Where one person's spans start in a text of 100, once these numbers have been drawn for them, and
+// the limit of each.
+fn landings(spans: [Span], numbers: [Int], length: Int = 100) -> (List<Int>, List<Int>) {
+  var limits = List<Int>()
+  moved = shifted(Study.new(length, [person("Ann", spans), person("Bo", [])]).sheets, limit => {
+    limits.push(limit)
+    numbers[limits.size - 1]
+  })
+
+  (moved[0].marks.map(mark => mark.extent.start), limits)
+}
+
+test "spans go round the wheel together, if its end cuts none of them" {
+  spans = [span(50, 60), span(55, 58, "y"), span(0, 10)]
+  expect landings(spans, [0]) == ([50, 55, 0], [100])
+  expect landings(spans, [40]) == ([90, 95, 40], [100])
+  expect landings(spans, [50]) == ([0, 5, 50], [100])
+  expect landings(spans, [70]) == ([20, 25, 70], [100])
+}
+
+test "a span that it would cut goes to any place where it fits" {
+  start = each(0, 17, 90)
+  expect landings([span(50, 60)], [each(41, 49), 0, start]) == ([start], [100, 1, 91])
+}
+
+test "the row that it's in is split, and the blank or overlap there goes between the swapped parts" {
+  row = [span(10, 30), span(35, 60), span(58, 70)]
+  expect landings(row, [45, 0, 40]) == ([40, 65, 88], [100, 3, 41])
+  expect landings(row, [45, 1, 0]).0 == [40, 0, 23]
+  expect landings(row, [45, 2, 0]).0 == [10, 35, 0]
+}
+
+test "a span inside another then goes round in that one, and one with the same edges stays with it" {
+  spans = [span(20, 80), span(30, 40, "y"), span(20, 80, "z")]
+  expect landings(spans, [50, 0, 5, 50]) == ([5, 5, 5], [100, 1, 41, 60])
+}
+
+test "a label that fills the text goes round by itself" {
+  spans = [span(0, 30), span(30, 100), span(25, 35, "y")]
+  expect landings(spans, [5, 70]) == ([70, 0, 30], [100, 100])
 }
 
 test "the longest wheel doesn't overflow" {
   top = Int.max_value()
-  expect turned(stretch(top - 9, top), stretch(0, top), top - 1) == stretch(top - 10, top - 1)
+  spans = [span(top - 9, top), span(0, 1)]
+  expect landings(spans, [top - 1], top).0 == [top - 10, top - 1]
+  expect landings(spans, [1, 1, 0], top) == ([0, top - 1], [top, 2, 1])
+  expect landings(spans[..1], [1, 0, top - 9], top) == ([top - 9], [top, 1, top - 8])
 }
 
 test "each person gets one number for each stretch that someone else reviewed too" {
@@ -35,6 +71,8 @@ test "a number that isn't below its limit is refused" {
   sheets = Study.new(100, [person("Ann", [span(0, 5)]), person_within("Bo", 0, 20, [])]).sheets
   expect shifted(sheets, _ => 20) fails :bad_random_number(20, 20)
   expect shifted(sheets, _ => -1) fails :bad_random_number(-1, 20)
+  expect landings([span(50, 60)], [45, 1]) fails :bad_random_number(1, 1)
+  expect landings([span(50, 60)], [45, 0, 91]) fails :bad_random_number(91, 91)
 }
 
 test "a mark keeps its length and label, and stays in what its annotator reviewed" (seed: u32) {

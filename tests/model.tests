@@ -349,30 +349,80 @@ fn Model.wheels(self, annotator: Annotator) -> List<Stretch> {
 
 fn Model.shifted(self, edit rng: random.Rng) -> Model {
   var annotators = copy @annotators
-  for edit annotator in annotators {
+  for at, annotator in @annotators {
     for wheel in @wheels(annotator) {
-      if not annotator.spans.any(span => is_on(wheel, span)) { continue }
-      offset = rng.below(wheel.end - wheel.start)
-      for edit span in annotator.spans {
-        if is_on(wheel, span) { span = turned(span, wheel, offset) }
-      }
+      riders = indexes_of(annotator.spans).filter(index => is_on(wheel, annotator.spans[index]))
+      filling = ["x", "y", "z"].filter(label => fills(annotator, label, wheel))
+      layers = [riders.filter(index => not filling.has(annotator.spans[index].label))]
+        + filling.map(label => riders.filter(index => annotator.spans[index].label == label))
+      for layer in layers { spin(edit annotators[at].spans, layer, wheel, edit rng) }
     }
   }
 
   Model { annotators, options: @options }
 }
 
+fn indexes_of(spans: [Span]) -> List<Size> { List.filled_by(spans.size, index => index) }
+
 fn is_on(wheel: Stretch, span: Span) -> Bool { wheel.start <= span.start and span.end <= wheel.end }
 
-fn turned(span: Span, wheel: Stretch, offset: Int) -> Span {
-  length = span.end - span.start
-  var start = wheel.start + (span.start - wheel.start + offset) % (wheel.end - wheel.start)
-  cut_off = start + length - wheel.end
-  if cut_off > 0 {
-    start = if 2 * cut_off > length { wheel.start } else { start - cut_off }
+fn fills(annotator: Annotator, label: Str, wheel: Stretch) -> Bool {
+  for position in wheel.start..wheel.end {
+    is_marked = annotator.spans.any(one => one.label == label and one.start <= position < one.end)
+    if not is_marked { return false }
   }
 
-  Span { ..span, start, end: start + length }
+  true
+}
+
+fn edges_of(span: Span) -> Stretch { Stretch { start: span.start, end: span.end } }
+
+fn moved(span: Span, by: Int) -> Span {
+  Span { ..span, start: span.start + by, end: span.end + by }
+}
+
+// Shifts the spans that have those indexes.
+fn spin(edit spans: List<Span>, riders: [Size], wheel: Stretch, edit rng: random.Rng) {
+  if riders.is_empty() { return }
+  length = wheel.end - wheel.start
+  offset = rng.below(length)
+  var turned = copy spans
+  for index in riders {
+    start = wheel.start + (spans[index].start - wheel.start + offset) % length
+    turned[index] = moved(spans[index], start - spans[index].start)
+  }
+
+  if riders.all(index => is_on(wheel, turned[index])) {
+    spans = turned
+    return
+  }
+
+  all = Set.of(riders.map(index => edges_of(spans[index]))).keys()
+  row = all
+    .filter(one => all.count(other => other.start <= one.start and one.end <= other.end) == 1)
+    .sorted_by(one => one.start)
+  holders = spans.map(span => row.find_last_where(outer => is_on(outer, span)))
+  split = rng.below(row.size)
+  var landings = copy row
+  var end = wheel.start + rng.below(length - (row[row.size - 1].end - row[0].start) + 1)
+
+  // Lays the row out from the split on, with each blank as it was, but for the one that's new.
+  for step in 0..row.size {
+    at = (split + step) % row.size
+    after = if at == 0 { split } else { at }
+    start = if step == 0 { end } else { end + row[after].start - row[after - 1].end }
+    end = start + row[at].end - row[at].start
+    landings[at] = Stretch { start, end }
+  }
+
+  for at, landing in reverse landings {
+    held = riders.filter(index => holders[index] == at)
+    for index in held {
+      spans[index] = moved(spans[index], landing.start - row[at].start)
+    }
+
+    spin(edit spans, held.filter(index => edges_of(spans[index]) != landing), landing, edit rng)
+  }
 }
 
 fn Model.cost_and_ceiling(self) -> (F64, F64) {

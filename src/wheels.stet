@@ -1,0 +1,170 @@
+// Moves marks within a stretch, without favoring any part of it.
+//
+// The marks go round as on a wheel, so they keep their spacing. But the wheel's end mustn't cut
+// one, and pushing that one aside would crowd the ends, where long marks agree less than they do in
+// random places. So the marks are then rearranged, in a way that's as likely as the way back.
+
+import ./stretches { Extent, Stretch, is_within, length_of }
+import ./studies { Mark, Problem }
+
+// Some of one person's marks, and the stretch that they have to stay in.
+pub data Wheel { extent: Extent, marks: List<Mark> }
+
+// Moves the marks of each wheel, in turn. Those that are on none stay where they are.
+pub fn spin(marks: [Mark], take wheels: List<Wheel>, random_below: fn(Int) -> Int) -> List<Mark>
+    fails Problem {
+  proved require every wheel in wheels { wheel.is_of(marks) }
+
+  claim succeeds or fails :bad_random_number(_, _)
+  claim if succeeds {
+    result.size == marks.size and every at, mark in result { is_shift_of(mark, marks[at]) }
+  }
+
+  var moved = copy marks
+  wheels.reverse()
+  while wheels.pop() is some(wheel) {
+    invariant every later in wheels { later.is_of(marks) }
+    invariant moved.size == marks.size and every at, mark in moved { is_shift_of(mark, marks[at]) }
+
+    cut = wheel.extent.end - draw(length_of(wheel.extent), random_below)
+    if not wheel.marks.any(mark => mark.extent.start < cut < mark.extent.end) {
+      for mark in wheel.marks {
+        moved[mark.index] = Mark { ..mark, extent: turned(mark.extent, wheel.extent, cut) }
+      }
+
+      continue
+    }
+
+    // A long mark can hardly move, so those inside it go round there, or they'd be stuck with it.
+    for nest in rearranged(
+      nests_of(wheel, proof_only(marks)),
+      wheel.extent,
+      random_below,
+      proof_only(marks),
+    ) {
+      for mark in nest.marks { moved[mark.index] = mark }
+      inner = nest.marks.filter(mark => mark.extent != nest.extent)
+      if inner.size > 0 { wheels.push(Wheel { extent: nest.extent, marks: inner }) }
+    }
+  }
+
+  moved
+}
+
+fn draw(limit: Int, random_below: fn(Int) -> Int) -> Int fails Problem {
+  proved require limit > 0
+
+  claim if succeeds { 0 <= result < limit } else { fails :bad_random_number(_, _) }
+
+  number = random_below(limit)
+  if not (0 <= number < limit) { fail :bad_random_number(number, limit) }
+  number
+}
+
+// Where an extent lands if the wheel is turned until the cut is at its end.
+fn turned(extent: Extent, wheel: Extent, cut: Int) -> Extent {
+  proved require is_within(extent, wheel), wheel.start < cut <= wheel.end
+  proved require extent.end <= cut or cut <= extent.start
+
+  claim result.end - result.start == extent.end - extent.start and is_within(result, wheel)
+  claim if extent.end <= cut { result.start == extent.start + (wheel.end - cut) }
+  claim if cut <= extent.start { result.start == extent.start - (cut - wheel.start) }
+
+  moved_by(extent, if extent.end <= cut { wheel.end - cut } else { wheel.start - cut })
+}
+
+// A wheel for each extent that lies inside no other, with the marks that it holds. A mark that two
+// of them hold goes with the later one.
+fn nests_of(wheel: Wheel, marks: ProofOnly<[Mark]>) -> List<Wheel> {
+  proved require wheel.is_of(marks)
+
+  claim are_nests(result, wheel.extent, marks) and (result.size > 0 or wheel.marks.size == 0)
+
+  var nests = List<Wheel>()
+  sorted = wheel.marks.sorted_by(mark => (mark.extent.start, -mark.extent.end))
+  for at, mark in sorted {
+    invariant are_nests(nests, wheel.extent, marks) and (nests.size > 0 or at == 0)
+    invariant every nest in nests {
+      every later in at..sorted.size { nest.extent.start <= sorted[later].extent.start }
+    }
+
+    if nests.last() is some(last) and mark.extent.end <= last.extent.end {
+      nests[nests.size - 1].marks.push(mark)
+    } else {
+      nests.push(Wheel { extent: mark.extent, marks: [mark] })
+    }
+  }
+
+  nests
+}
+
+// Splits the row of nests before one of them, swaps the two parts, and puts the row anywhere that
+// it fits. The blank or the overlap at the split goes between the parts, so the row is as long as
+// it was.
+fn rearranged(
+  take nests: List<Wheel>,
+  wheel: Extent,
+  random_below: fn(Int) -> Int,
+  marks: ProofOnly<[Mark]>,
+) -> List<Wheel> fails Problem {
+  proved require nests.size > 0, are_nests(nests, wheel, marks)
+
+  claim if succeeds {
+    every nest in result { nest.is_of(marks) }
+  } else {
+    fails :bad_random_number(_, _)
+  }
+
+  row = nests.map(nest => nest.extent)
+  length = row[row.size - 1].end - row[0].start
+  split = draw(row.size, random_below)
+  start = wheel.start + draw(length_of(wheel) - length + 1, random_below)
+  for at in 0..row.size {
+    by = if at < split { start + length - row[split - 1].end } else { start - row[split].start }
+    nests[at].slide(by)
+  }
+
+  nests
+}
+
+fn Wheel.slide(edit self, by: Int) {
+  @extent = moved_by(@extent, by)
+  for edit mark in @marks { mark.extent = moved_by(mark.extent, by) }
+}
+
+fn moved_by(extent: Extent, by: Int) -> Extent {
+  proved require 0 <= extent.start + by, extent.end + by <= Int.max_value()
+
+  Stretch { start: extent.start + by, end: extent.end + by }
+}
+
+// Whether a mark has only been moved, and is still inside the region that it was in.
+pub spec fn is_shift_of(moved: Mark, mark: Mark) -> Bool {
+  moved == Mark { ..mark, extent: moved.extent }
+    and moved.extent.end - moved.extent.start == mark.extent.end - mark.extent.start
+    and (moved == mark or is_within(moved.extent, mark.region))
+}
+
+// Whether a wheel holds shifts of some of the marks, and lies in their regions.
+pub spec fn Wheel.is_of(self, marks: [Mark]) -> Bool {
+  every mark in @marks {
+    mark.index < marks.size
+      and is_shift_of(mark, marks[mark.index])
+      and is_within(mark.extent, @extent)
+      and is_within(@extent, mark.region)
+  }
+}
+
+// Whether some wheels are in the order of both their starts and their ends, and may go anywhere in
+// an outer one.
+spec fn are_nests(nests: [Wheel], outer: Extent, marks: [Mark]) -> Bool {
+  every at, nest in nests {
+    nest.is_of(marks)
+      and is_within(nest.extent, outer)
+      and (every mark in nest.marks { is_within(outer, mark.region) })
+      and every earlier in 0..at {
+        nests[earlier].extent.start <= nest.extent.start
+          and nests[earlier].extent.end <= nest.extent.end
+      }
+  }
+}
