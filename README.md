@@ -197,7 +197,7 @@ A group isn't combined if a span that supports a combined span bridges all of th
 
 Pieces that nobody bridges stay separate spans, since there's no telling whether they were meant as one. Someone who didn't bridge a piece, and has no span in its group, is charged a miss for it as for any span.
 
-**Groups.** It looks for the grouping that costs least. It always finds that for two annotators, and nearly always for three or four unless each person's own spans overlap a lot. Where the search runs out of `effort`, it settles for a quick grouping that still keeps every rule below, and the disagreement's `is_lowest` is false.
+**Groups.** It looks for the grouping that costs least. It always finds that for two annotators, and nearly always for three or four unless each person's own spans overlap a lot. Where the search runs out of `effort`, it settles for a quick grouping that still keeps every rule below, and the disagreement's `is_lowest` is false. That one moves each person's spans to their best groups, and merges two groups if that costs less, leaving behind any strays that are in the way. So a few strays don't keep apart people who marked nearly the same span.
 
 **Support.** Once a span's label and edges are chosen, its `reviewers` are those who reviewed more than half as much of it as the supporter who reviewed the most. Its `supporters` are those of them who have a span in its group with that label. So someone who saw only a sliver can't carry a span.
 
@@ -208,6 +208,7 @@ If the wheel's end would cut a span, the marks are rearranged in place of that t
 **Speed.** On one core, three people's 100,000 spans take about 0.2 s to align, and 2 to 5 s with 30 trials. Twenty people's 10,000 take about 2 s with the trials. Thousands of people who each review a small part are about as quick, span for span. A thousand who all mark the same ten passages take 2 s for each trial. Spans that are all pieces of bridged passages take longer: three people's 100,000 take over a second for each trial. Spans that all overlap each other are slower still: 1,500 of them take 5 s for each trial. bench/main.stet times most of these. A study takes about 1.2 times as long as `compare` on each of its texts, even with 20,000 people and labels, or 1.4 times with only one trial or a thousand readers of one text (bench/study.stet). Ten thousand texts with a million spans take about 20 s. Joining a million spans takes 1 to 2 s, or about 4 s if each has its own label (bench/joining.stet).
 
 ## Limits
+- **The grouping isn't always the cheapest.** When `is_lowest` is false, another may cost less, and the order of the people may change which you get. A passage can still be split where its strays are many, and agree with each other.
 - **A search that runs out of `effort` may blame a gap.** Gaps can make different spans look alike, and the quick grouping may then match the wrong ones, so that people who agree on all that they saw get a dispute. `is_lowest` is then false, and a higher `effort` makes it rarer.
 - **Paired spans that don't overlap are still combined, and disputed.** By default, 0..100 and 135..235 are combined as 0..235, though nobody marked 100..135. A `boundary_weight` of 100 prevents that.
 - **A gap narrows the chance trials.** Marks are shifted only within a stretch that was reviewed without a break, so even a tiny gap moves the score. In a text of 2000, Ann's 50..1000 against Bo's 50..100 scores about 0.4, but 0.1 if Bo skipped 100..102.
@@ -270,6 +271,7 @@ Of `join_near_spans`, for every input and distance:
 
 **Only tested,** on examples and generated input:
 - that people who agree on all that they saw have no dispute, if there are two of them, or else given enough `effort` and no span that runs across a gap
+- that a few strays don't split a passage, in any order of the people
 - that what's marked where nobody else looked changes neither the disagreement nor the score, unless it lengthens a passage that's bridged elsewhere
 - that the time grows about as fast as the input, if each span has only a few others near it, and however many pieces a passage has. It grows faster where thousands of people mark spans that touch (REVIEWS.md)
 - that a study takes about as long as its texts do, however many people and labels it has. A long list of `label_pairs` slows every text (REVIEWS.md)

@@ -63,7 +63,7 @@ pub data Options {
   // What a span needs to be in the combined annotation.
   support: Support = :majority,
   // How many steps to spend on each span in looking for the cheapest grouping, before settling for
-  // one that no single annotator's spans can be moved to improve.
+  // one that can't be improved by moving one annotator's spans, or by merging two groups.
   effort: Size = 2000,
   // How many times compare shifts the marks to estimate chance.
   trials: Trials = 30,

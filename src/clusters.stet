@@ -71,6 +71,37 @@ pub fn Cluster.gain_of_joining(self, mark: Size, others: [Size]) -> Int? {
   total
 }
 
+// Whether some marks may all be in one group.
+pub spec fn Cluster.allows_group(self, members: [Size]) -> Bool {
+  every a in members {
+    a < @marks.size and every b in members { a == b or @allows(a, b) }
+  }
+}
+
+// The marks that have each group's number.
+pub fn members_of(group_of: [Size]) -> List<List<Size>> {
+  claim are_members(result, group_of)
+  claim every mark, group in group_of { result[group].has(mark) }
+
+  var members = List<List<Size>>()
+  for mark, group in group_of {
+    invariant are_members(members, group_of[..mark])
+    invariant every done in 0..mark { members[group_of[done]].has(done) }
+
+    while members.size <= group { members.push([]) }
+    members[group].push(mark)
+  }
+
+  members
+}
+
+// Whether each group has a list, which holds only marks of its own.
+pub spec fn are_members(members: [List<Size>], group_of: [Size]) -> Bool {
+  (every group in group_of { group < members.size }) and every group, own in members {
+    every mark in own { group_of.get(mark) == group }
+  }
+}
+
 pub fn find_clusters(sheets: [Sheet], weights: Weights) -> List<Cluster> {
   proved require are_sound(sheets)
 

@@ -56,18 +56,12 @@ spec fn Search.is_sound(self, cluster: Cluster) -> Bool {
     and @paths.has(0)
     and (every _, path in @paths { is_before(path.last, @picks.size) })
     and every at, pick in @picks {
-      is_before(pick.previous, at) and is_group(pick.members, cluster)
+      is_before(pick.previous, at) and cluster.allows_group(pick.members)
     }
 }
 
 spec fn is_before(pick: Size?, limit: Int) -> Bool {
   if pick is some(at) { at < limit }
-}
-
-spec fn is_group(members: [Size], cluster: Cluster) -> Bool {
-  every a in members {
-    a < cluster.marks.size and every b in members { a == b or cluster.allows(a, b) }
-  }
 }
 
 // A way to group the marks that have been passed. Last is an index into the picks.
@@ -164,14 +158,14 @@ fn Search.grow(
 ) {
   proved require @bit_of.size == cluster.marks.size,
     every mark in frontier { mark < cluster.marks.size }
-  proved require group.members.size > 0, is_group(group.members, cluster)
-  proved require found.size > 0, every one in found { is_group(one.members, cluster) }
+  proved require group.members.size > 0, cluster.allows_group(group.members)
+  proved require found.size > 0, every one in found { cluster.allows_group(one.members) }
 
   claim @bit_of.size == cluster.marks.size
     and identical(@paths, old @paths)
     and identical(@picks, old @picks)
   claim found.size > 0 and found[0].others == (old found)[0].others
-  claim every one in found { is_group(one.members, cluster) }
+  claim every one in found { cluster.allows_group(one.members) }
 
   members = group.members[..]
   for at, mark in frontier {
@@ -184,7 +178,7 @@ fn Search.grow(
       gain: totals.add(group.gain, gain),
     }
 
-    prove is_group(larger.members, cluster)
+    prove cluster.allows_group(larger.members)
     found.push(larger)
 
     // A mark that's linked to an earlier member has been on the frontier already.

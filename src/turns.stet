@@ -4,6 +4,7 @@
 
 import ./clusters { Cluster }
 import ./matching { Offer, best_matching }
+import ./merges
 import ./studies { Mark }
 import ./totals
 
@@ -26,13 +27,26 @@ pub fn group_by_turns(cluster: Cluster) -> List<Size> {
   }
 
   // The last annotator has just had a full turn, and with only two, that settles the other as well.
-  var settled = if hands.size == 2 { 2 } else { 1 }, next = 0
-  while settled < hands.size {
-    settled = if state.take_turn(cluster, hands[next], _ => true) { 1 } else { settled + 1 }
-    next = (next + 1) % hands.size
+  if hands.size > 2 { state.settle(cluster, hands, 1) }
+  state.group_of
+}
+
+// Improves a grouping by merges and by more turns, until neither gains anything.
+pub fn with_merges(cluster: Cluster, take group_of: List<Size>) -> List<Size> {
+  proved require cluster.allows_grouping(group_of)
+
+  claim never panics except [totals.too_large]
+  claim cluster.allows_grouping(result)
+
+  while merges.merge_groups(cluster, edit group_of) {
+    invariant cluster.allows_grouping(group_of)
+
+    var state = Groups { members: clusters.members_of(group_of), group_of }
+    state.settle(cluster, marks_by_annotator(cluster), 0)
+    group_of = state.group_of
   }
 
-  state.group_of
+  group_of
 }
 
 // The marks of each annotator who has any in the cluster, in the annotators' order.
@@ -74,6 +88,19 @@ spec fn Groups.is_sound_without(self, pulled: [Size], cluster: Cluster) -> Bool 
     and every mark, group in @group_of {
       group < @members.size and (pulled.has(mark) or @members[group].has(mark))
     }
+}
+
+// Goes on with turns until nobody gains. That many of the last hands are known not to.
+fn Groups.settle(edit self, cluster: Cluster, hands: [List<Size>], already_settled: Size) {
+  proved require @is_sound(cluster), every hand in hands { is_hand(hand, cluster) }
+
+  claim @is_sound(cluster)
+
+  var settled = already_settled, next = 0
+  while settled < hands.size {
+    settled = if @take_turn(cluster, hands[next], _ => true) { 1 } else { settled + 1 }
+    next = (next + 1) % hands.size
+  }
 }
 
 // Moves one annotator's marks to the best places, and returns whether that gained anything.

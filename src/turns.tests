@@ -18,15 +18,27 @@ test "two annotators get the best grouping there is" (seed: u32) {
 test "with more annotators, no mark would do better in another group, or alone" (seed: u32) {
   var rng = random.new(seed)
   for cluster in clusters_of(crowd(edit rng, 5, 3)) {
-    group_of = group_by_turns(cluster)
-    gain = gain_of(cluster, group_of) else panic("a group has marks that mustn't be together")
-    unused = (group_of.max() else 0) + 1
-    for mark in 0..group_of.size {
-      for group in group_of + [unused] {
-        var moved = copy group_of
-        moved[mark] = group
-        expect (gain_of(cluster, moved) else 0) <= gain
+    quick = group_by_turns(cluster)
+    for group_of in [quick, with_merges(cluster, quick)] {
+      gain = gain_of(cluster, group_of) else panic("a group has marks that mustn't be together")
+      unused = (group_of.max() else 0) + 1
+      for mark in 0..group_of.size {
+        for group in group_of + [unused] {
+          var moved = copy group_of
+          moved[mark] = group
+          expect (gain_of(cluster, moved) else 0) <= gain
+        }
       }
     }
+  }
+}
+
+test "a merge always gains, so the search ends" (seed: u32) {
+  var rng = random.new(seed)
+  for cluster in clusters_of(crowd(edit rng, 12, 3)) {
+    quick = group_by_turns(cluster)
+    var better = copy quick
+    if not merges.merge_groups(cluster, edit better) { continue }
+    expect (gain_of(cluster, better) else -1) > (gain_of(cluster, quick) else panic("it's allowed"))
   }
 }
