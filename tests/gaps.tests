@@ -191,3 +191,29 @@ test "or if someone with no gap there marked just that piece" {
   annotators = [person("Ann", [span(50, 1000)]), skipper_at("Bo", 100), di]
   expect agreement.align(length, annotators).combined.size == 2
 }
+
+// The next three are cases 5 and 6 of the ticket on five faults.
+test "a left-over piece that goes beyond its bridge's combined span lengthens it" {
+  ann = person("Ann", [each(span(50, 110), span(55, 1000))])
+  alignment = agreement.align(length, [ann, skipper_at("Bo", 100), skipper_at("Cy", 100)])
+  expect alignment.votes() == [(span(50, 1000), 3, 3)]
+}
+
+test "but not if that piece lacks the support" {
+  (ann, cy) = (person("Ann", [span(50, 110)]), person("Cy", [span(50, 110)]))
+  expect agreement.align(length, [ann, skipper_at("Bo", 100), cy]).votes()
+    == [(span(50, 110), 3, 3)]
+}
+
+test "text that both of two people marked is combined" {
+  ann = Annotator {
+    name: "Ann",
+    spans: [span(170, 260), span(250, 260), span(280, 290)],
+    reviewed: [stretch(0, 260), stretch(280, 300)],
+  }
+
+  alignment =
+    agreement.align(300, [ann, person_within("Bo", 220, 300, [span(220, 260), span(250, 290)])])
+  expect alignment.votes() == [(span(170, 290), 2, 2)]
+  expect alignment.is_undisputed()
+}
