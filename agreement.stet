@@ -481,6 +481,11 @@ pub fn align(length: Int, annotators: [Annotator], options: Options = Options {}
       and combining.is_in_order(result.combined)
   }
 
+  // Either way, each position that it would have combined is in a combined span with its label.
+  claim if succeeds {
+    combining.loses_nothing(result.combined, annotators, result.groups, options.support)
+  }
+
   // Those pieces aren't combined again.
   claim if succeeds {
     repeats.has_no_repeats(result.combined, annotators, result.groups)

@@ -338,6 +338,28 @@ pub spec fn has_all_supported(
   }
 }
 
+// Whether all that a group with the support would propose is combined, under the same label.
+pub spec fn loses_nothing(
+  combined: [Combined],
+  annotators: [Annotator],
+  groups: [Group],
+  support: Support,
+) -> Bool {
+  every number in 0..groups.size {
+    lacks_support(number, annotators, groups, support) or any one: Combined {
+      one.group == number and is_proposal(one, annotators, groups) and covers(combined, one.span)
+    }
+  }
+}
+
+pub spec fn covers(combined: [Combined], span: Span) -> Bool {
+  every position in span.start..span.end { has_position(combined, span.label, position) }
+}
+
+pub spec fn has_position(combined: [Combined], label: Str, position: Int) -> Bool {
+  any one in combined { one.span.label == label and one.span.start <= position < one.span.end }
+}
+
 spec fn is_listed(number: Int, combined: [Combined]) -> Bool {
   any one in combined { one.group == number }
 }

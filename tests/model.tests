@@ -276,14 +276,19 @@ fn Model.is_piece(self, member: Member) -> Bool {
   run_beyond(owner, span, false) + run_beyond(owner, span, true) > 0
 }
 
-// Takes the groups in turn, those made of pieces last and the largest of them first, and skips any
-// that's bridged by a supporter of one that it has taken.
-fn Model.all_combined(self, groups: [List<Member>]) -> List<Combined> {
-  var supported = List<Combined>(), taken = List<Combined>()
+fn Model.supported(self, groups: [List<Member>]) -> List<Combined> {
+  var supported = List<Combined>()
   for number, group in groups {
     if @combined(number, group) is some(one) { supported.push(one) }
   }
 
+  supported
+}
+
+// Takes the groups in turn, those made of pieces last and the largest of them first, and skips any
+// that's bridged by a supporter of one that it has taken.
+fn Model.all_combined(self, groups: [List<Member>]) -> List<Combined> {
+  var supported = @supported(groups), taken = List<Combined>()
   supported.sort_by(
     one => (one.supporters.all(member => @is_piece(member)), -groups[one.group].size)
   )
@@ -305,6 +310,29 @@ test "the combined spans are the model's, with none left out" (seed: u32) {
 
   alignment = agreement.align(crowded_length, model.annotators, model.options)
   expect alignment.combined == model.all_combined(alignment.groups.map(group => group.members))
+}
+
+fn has_position(combined: [Combined], label: Str, position: Int) -> Bool {
+  combined.any(one => one.span.label == label and one.span.start <= position < one.span.end)
+}
+
+test "a position is combined just if some group with the support would combine it" (seed: u32) {
+  var rng = random.new(seed)
+  for support in [Support.majority, :everyone, :at_least(1), :at_least(2)] {
+    model = Model {
+      annotators: patchy_crowd(edit rng, rng.between(2, 5), 6),
+      options: Options { support, effort: 0 },
+    }
+
+    alignment = agreement.align(crowded_length, model.annotators, model.options)
+    supported = model.supported(alignment.groups.map(group => group.members))
+    for label in ["x", "y"] {
+      for position in 0..crowded_length {
+        expect has_position(alignment.combined, label, position)
+          == has_position(supported, label, position)
+      }
+    }
+  }
 }
 
 test "each group that the model charges for is a dispute, with its place and absentees" (
