@@ -20,6 +20,7 @@
 14. Each span that someone marked lies inside one of their joined spans, with its label.
 15. Joining again with the same distance changes nothing.
 16. Joined spans can always be scored, so none covers a position that its person didn't review.
+17. Every position that a group with the required support would have combined is in a combined span with its label.
 
 ## Other rules
 - A span has to lie inside what its own annotator reviewed. Reviewed regions may overlap or touch, and are joined. An empty one is ignored, and an empty list means that nothing was reviewed.
@@ -33,6 +34,7 @@
 - If several of one person's spans with one label end at a gap, or start after it, each is a piece. A piece's passage is the longest run of pieces through it.
 - Two left-over pieces that would save nothing by being grouped stay apart. A piece and its bridge are grouped even if that saves nothing, and so are two spans that don't differ, so that they can be combined. The search gives up at most 3 millionths of a miss for each thousand such pairs.
 - Of two equally large groups of pieces that bridge each other, the earlier one is combined.
+- A repeat of several spans lengthens the one that was taken first, and several repeats do so in the order of their groups. The longer span keeps its own group, and its supporters are from that group alone.
 - A tie for a combined span's label goes to the one that sorts first. Only `:at_least` can let a tie through.
 - A tie for a combined span's edge goes to the wider span. Past a gap in the review of someone who chose its label, the edge may be where they read on, or where a later span of theirs ends.
 - Groups are in the order of their starts, and combined spans and equally severe disputes are in the order of their groups. Combined spans may overlap.

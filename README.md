@@ -56,7 +56,7 @@ Leave a gap in `reviewed` only for what was really skipped, and not for the blan
 |-|-|
 | `groups` | The spans that are taken to mark the same thing. A member stands for `annotators[member.annotator].spans[member.index]`. |
 | `disagreement` | Its `cost` in three parts, `boundary`, `label` and `existence`, and a `rate()` from 0 to 1. |
-| `combined` | A span for each group with enough support, unless it would only repeat part of another (see Pieces). It has the commonest label, and the median edges of those who chose that label. |
+| `combined` | A span for each group with enough support. It has the commonest label, and the median edges of those who chose that label. A group that repeats another gives no span, and may lengthen that one's (see Pieces). |
 | `disputes` | Each group that costs anything, with its `place`, `cost`, `severity()`, main `topic()`, and who it was `missed_by`. |
 
 `compare(length, annotators, random_below, options)` returns that `alignment`, the disagreement `by_chance`, and the `score`. A score of 1 is full agreement, 0 is what chance would give, and less is worse than chance. It's none if no span lies where a second person looked, or if chance can't disagree, as when everyone marks the whole text.
@@ -193,7 +193,7 @@ The two spans are first cut down to where both people were looking without a bre
 
 *Left out* is how many positions of the piece they read and didn't give its label, and *passage* is the total length of all the pieces. That's so even if the piece is grouped with some other span of theirs, unless the two don't differ at all, or the piece bridges that span. Those pairs, and a piece that's with its bridge, are charged as any pair is, but never more than the two would cost apart.
 
-A group isn't combined if a span that supports a combined span bridges all of the group's supporters. Groups of pieces can bridge each other, so those are taken last, the largest first, and one that has been taken stays.
+A group *repeats* one that's been taken for the combined spans, if a supporter of that one bridges all of its own supporters. Groups of pieces can bridge each other, so those are taken last, the largest first, and one that has been taken stays. A repeat is dropped if the spans that were taken cover all of its own, under its label. Otherwise it lengthens the span that it repeats, whose votes are then counted again. If the two don't meet, or the longer span would lack the support, both are combined. So if Ann marks 50..110, and Bo and Cy skipped 100..102 and mark the rest of 50..1000, just 50..1000 is combined.
 
 Pieces that nobody bridges stay separate spans, since there's no telling whether they were meant as one. Someone who didn't bridge a piece, and has no span in its group, is charged a miss for it as for any span.
 
@@ -217,7 +217,6 @@ If the wheel's end would cut a span, the marks are rearranged in place of that t
 - **Spans that fill a text can only change places.** If they all have one length and one label, that changes nothing, so there's no score. With only a few spans, chance often agrees with the real marks, so a single text's score is rough.
 - **Only pieces are excused.** If Cy stopped reading at Bo's gap and Di began after it, their spans aren't pieces, and only one of Bo's can share a group with a span that covers it all. So somebody is still said to have missed something.
 - **A passage that everyone marked in pieces may be combined as several spans,** which overlap if their gaps differ.
-- **Dropping left-over pieces can lose text that a majority marked.** This is a known fault. If Ann marks 50..110, and Bo and Cy both skipped 100..102 and mark the rest of 50..1000, only 50..110 is combined, and 110..1000 is only among the disputes. With three people who agreed exactly, and each had their own gaps, 2 of 500 generated inputs lost the end of a passage this way.
 - **A sliver helps to choose the label.** If Ann marks 50..1000 "x", and Di stopped at 51 and marks 50..51 "a", the tie goes to "a", and nothing is combined.
 - **A person's row depends on who they read with.** Someone who shares their texts with a careless reader gets a low score too, so look at `missed` as well. And a span in a stretch that they skipped may be shifted into one that they read, which adds nothing to their real cost, but changes their cost by chance.
 - **Two separate passages with one label are joined too, if they're that near.** What lay between joined spans then counts as marked, even if it was left out on purpose. So keep the distance to about the size of a blank between sentences.
@@ -235,9 +234,10 @@ Of `align`, for every input and all options:
 - **Costs.** The disagreement is exactly what its groups cost by the formulas above, rounded up as src/charges.stet says. Its rate is from 0 to 1. Adding up the length of a passage is only tested.
 - **Unreviewed regions.** Someone with no span in a group is charged only for the share of its spans that they reviewed, and `missed_by` names just those who reviewed some of one and didn't bridge it. A group isn't disputed if everyone who reviewed any position of it has that position in their span there, under one label. If all the groups are like that, the disagreement is zero.
 - **Pieces.** A left-over piece costs nothing against someone who bridged it and gave its label to all that they read of it. If they have another span in its group, the pair costs no more than that span would alone.
-- **Combined spans.** A group is combined only if it has the required support, counted as under Support above, and at least one supporter. Each such group is combined once, unless it's a repeat, which means that a supporter of a combined span bridges all of its supporters.
-- **Repeats** are dropped, except perhaps where the bridging span's supporters are all pieces too, and its group is no larger. The combined span needn't cover what was dropped, so text that everyone marked can be lost, with no dispute to show it (see Limits).
-- **A combined span's label and edges.** No other label was chosen by more of the group, but which of two tied labels wins is only tested. Each edge is the median among those who chose the label. Someone whose span meets a gap in their review has no say beyond it, up to the next position that they read and didn't give the label.
+- **Combined spans.** A group is combined only if it has the required support, counted as under Support above, and at least one supporter. That's counted on the span as it's returned, even if it was lengthened. Each such group is combined once, unless it's a repeat, as under Pieces above.
+- **Nothing is lost.** Every position that such a group would have combined is in a combined span with its label.
+- **Repeats** give no span of their own, unless they have a position that only repeats have, or perhaps where the bridging span's supporters are all pieces too, and its group is no larger. A span is lengthened only by the positions of repeats that would be lost in that way. Whether such a repeat lengthens a span or gets its own is only tested.
+- **A combined span's label and edges.** No other label was chosen by more of the group, but which of two tied labels wins is only tested. Unless it was lengthened, each edge is the median among those who chose the label. Someone whose span meets a gap in their review has no say beyond it, up to the next position that they read and didn't give the label.
 - **Disputes.** Each group that costs anything is listed once, with its cost and its place, and the worst come first. If someone reviewed any position of a span, and has no span there with that label, its group is one of them.
 
 Of `compare`, whatever numbers `random_below` returns:

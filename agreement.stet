@@ -19,7 +19,6 @@ import ./src/inputs
 import ./src/joining
 import ./src/ledgers { Ledger }
 import ./src/measures { add_up }
-import ./src/repeats
 import ./src/search
 import ./src/stretches
 import ./src/studies { Sheet, Study }
@@ -469,26 +468,22 @@ pub fn align(length: Int, annotators: [Annotator], options: Options = Options {}
   // A combined span appears only with the required support.
   claim if succeeds {
     every one in result.combined {
-      combining.is_proposal(one, annotators, result.groups)
+      combining.is_backed(one, annotators, result.groups)
         and combining.has_support(one, options.support)
     }
   }
 
   // Each group that has that support is combined, once, unless it's of left-over pieces, and a span
-  // that bridges them supports a combined span.
+  // that bridges them supports one that is. Only where their text would be lost are those pieces
+  // combined again, or used to lengthen that span.
   claim if succeeds {
-    combining.has_all_supported(result.combined, annotators, result.groups, options.support)
+    combining.is_combination(result.combined, annotators, result.groups, options.support)
       and combining.is_in_order(result.combined)
   }
 
-  // Either way, each position that it would have combined is in a combined span with its label.
+  // Each position that such a group would have combined is in a combined span with its label.
   claim if succeeds {
     combining.loses_nothing(result.combined, annotators, result.groups, options.support)
-  }
-
-  // Those pieces aren't combined again.
-  claim if succeeds {
-    repeats.has_no_repeats(result.combined, annotators, result.groups)
   }
 
   // Nobody is said to have missed a place that they never reviewed.

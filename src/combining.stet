@@ -4,9 +4,10 @@ part proofs/combining
 
 import ./edges { Opinion, is_typical, opinion_of, typical_extent }
 import ./groups { Group, Member, mark_of, span_of }
+import ./leftovers { holds_span }
 import ./measures { hull, marks_of }
 import ./onlookers { Lookout, has_looked }
-import ./repeats { has_no_repeats, is_repeat_of, without_repeats }
+import ./repeats { Draft }
 import ./stretches { Extent, Stretch, counted, is_within, region_is_whole }
 import ./studies {
   Annotator, Mark, Span, Study, are_sound, has_left_out, has_reviewed, leaves_out_alike,
@@ -38,15 +39,15 @@ pub fn combine(
 
   claim never panics
   claim every one in result {
-    is_proposal(one, annotators, groups) and has_support(one, support)
+    is_backed(one, annotators, groups) and has_support(one, support)
   }
 
-  claim has_all_supported(result, annotators, groups, support)
-  claim is_in_order(result)
-  claim has_no_repeats(result, annotators, groups)
+  claim is_combination(result, annotators, groups, support) and is_in_order(result)
+  claim loses_nothing(result, annotators, groups, support)
 
   supported = supported_proposals(annotators, study, groups, support)
-  without_repeats(proof_only(annotators), study, groups, supported)
+  draft = repeats.find_repeats(proof_only(annotators), study, groups, supported)
+  leftovers.settle(annotators, study, groups, support, draft)
 }
 
 fn supported_proposals(
@@ -58,26 +59,21 @@ fn supported_proposals(
   proved require study.is_of(annotators), are_sound(study.sheets)
   proved require every group in groups { group.members.size > 0 and group.is_from(annotators) }
 
-  claim every one in result {
-    is_proposal(one, annotators, groups) and has_support(one, support)
-  }
-
-  claim every number in 0..groups.size {
-    is_listed(number, result) or lacks_support(number, annotators, groups, support)
-  }
-
+  claim are_all_supported(result, annotators, groups, support)
+  claim every one in result { 0 <= one.span.start < one.span.end <= study.length }
   claim is_in_order(result)
 
   var supported = List<Combined>(), lookout = Lookout.new(study.sheets)
   for number, group in groups {
     proposal = propose(annotators, study, group, number, edit lookout)
-    if is_enough(support, proposal.supporters.size, proposal.reviewers) { supported.push(proposal) }
+    if is_enough(support, proposal) { supported.push(proposal) }
   }
 
   supported
 }
 
-fn is_enough(support: Support, supporters: Size, reviewers: Size) -> Bool {
+pub fn is_enough(support: Support, one: Combined) -> Bool {
+  (supporters, reviewers) = (one.supporters.size, one.reviewers)
   match support {
     :majority => supporters > reviewers / 2
     :everyone => supporters >= reviewers
@@ -97,6 +93,7 @@ fn propose(
 
   claim lookout.is_of(study.sheets)
   claim result.group == number and is_proposal_of(result, annotators, group)
+  claim 0 <= result.span.start < result.span.end <= study.length
 
   labels = group.members.map(member => label_of(annotators, member))
   label = commonest(labels)
@@ -115,6 +112,32 @@ fn propose(
   span = typical_span(proof_only(annotators), study, choosers, label)
   (supporters, reviewers) = take_vote(proof_only(annotators), study, choosers, span, edit lookout)
   Combined { span, group: number, supporters, reviewers }
+}
+
+// Gives a proposal a longer span, and counts the votes again, since other people may have read
+// that.
+pub fn with_span(
+  annotators: [Annotator],
+  study: Study,
+  groups: [Group],
+  one: Combined,
+  take span: Span,
+  edit lookout: Lookout,
+) -> Combined {
+  proved require study.is_of(annotators), lookout.is_of(study.sheets)
+  proved require is_backed(one, annotators, groups), groups[one.group].is_from(annotators)
+  proved require holds_span(span, one.span), 0 <= span.start < span.end <= study.length
+
+  claim lookout.is_of(study.sheets)
+  claim result.group == one.group
+    and result.span == old span
+    and is_backed(result, annotators, groups)
+
+  choosers = groups[one.group].members.filter(member => label_of(annotators, member) == span.label)
+  prove choosers == choosers_of(one.span, annotators, groups[one.group])
+  proof reads_no_less(one.supporters[0].annotator, one.span, span, annotators)
+  (supporters, reviewers) = take_vote(proof_only(annotators), study, choosers, span, edit lookout)
+  Combined { span, group: one.group, supporters, reviewers }
 }
 
 fn label_of(annotators: [Annotator], member: Member) -> Text {
@@ -243,14 +266,27 @@ pub spec fn is_proposal(one: Combined, annotators: [Annotator], groups: [Group])
 
 // All who chose the label shape the edges, but only those with a vote count toward the span.
 spec fn is_proposal_of(one: Combined, annotators: [Annotator], group: Group) -> Bool {
-  choosers = group.members.filter(member => span_of(annotators, member).label == one.span.label)
+  is_backed_by(one, annotators, group)
+    and has_backed_edges(one.span, annotators, choosers_of(one.span, annotators, group))
+}
+
+// The same, for whatever edges it has.
+pub spec fn is_backed(one: Combined, annotators: [Annotator], groups: [Group]) -> Bool {
+  one.group < groups.size and is_backed_by(one, annotators, groups[one.group])
+}
+
+spec fn is_backed_by(one: Combined, annotators: [Annotator], group: Group) -> Bool {
+  choosers = choosers_of(one.span, annotators, group)
   is_commonest(choosers, annotators, group)
-    and has_backed_edges(one.span, annotators, choosers)
     and one.supporters.size > 0
     and one.supporters
       == choosers.filter(member => has_a_vote(member.annotator, one.span, annotators, choosers))
     and one.reviewers == range_list(0, annotators.size)
       .count(annotator => has_a_vote(annotator, one.span, annotators, choosers))
+}
+
+spec fn choosers_of(span: Span, annotators: [Annotator], group: Group) -> [Member] {
+  group.members.filter(member => span_of(annotators, member).label == span.label)
 }
 
 // Whether no label in a group was chosen by more people.
@@ -319,23 +355,33 @@ spec fn read_by(annotator: Int, span: Span, annotators: [Annotator]) -> Int {
   reviewed_count(work, span)
 }
 
-// Whether a group is left out only if what it would propose lacks the support, or repeats a span
-// that was combined.
-pub spec fn has_all_supported(
+// Whether the spans are what the groups with the support propose, but for the repeats.
+pub spec fn is_combination(
   combined: [Combined],
   annotators: [Annotator],
   groups: [Group],
   support: Support,
 ) -> Bool {
-  every number in 0..groups.size {
-    is_listed(number, combined)
-      or lacks_support(number, annotators, groups, support)
-      or any one: Combined {
-        one.group == number
-          and is_proposal(one, annotators, groups)
-          and any whole in combined { is_repeat_of(one, whole, annotators) }
-      }
+  any draft: Draft {
+    are_all_supported(draft.proposals, annotators, groups, support)
+      and draft.has_right_repeats(annotators, groups)
+      and leftovers.is_outcome_of(combined, draft)
   }
+}
+
+// Whether a group's proposal is there just if it has the support.
+spec fn are_all_supported(
+  proposals: [Combined],
+  annotators: [Annotator],
+  groups: [Group],
+  support: Support,
+) -> Bool {
+  (every one in proposals {
+    is_proposal(one, annotators, groups) and has_support(one, support)
+  })
+    and every number in 0..groups.size {
+      is_listed(number, proposals) or lacks_support(number, annotators, groups, support)
+    }
 }
 
 // Whether all that a group with the support would propose is combined, under the same label.
@@ -356,11 +402,13 @@ pub spec fn covers(combined: [Combined], span: Span) -> Bool {
   every position in span.start..span.end { has_position(combined, span.label, position) }
 }
 
-pub spec fn has_position(combined: [Combined], label: Str, position: Int) -> Bool {
-  any one in combined { one.span.label == label and one.span.start <= position < one.span.end }
+spec fn has_position(combined: [Combined], label: Str, position: Int) -> Bool {
+  any one in combined {
+    one.span.label == label and one.span.start <= position < one.span.end
+  }
 }
 
-spec fn is_listed(number: Int, combined: [Combined]) -> Bool {
+pub spec fn is_listed(number: Int, combined: [Combined]) -> Bool {
   any one in combined { one.group == number }
 }
 

@@ -1,41 +1,56 @@
-// Keeps left-over pieces from being combined again, when the span that bridges them has been.
+// Finds the left-over pieces that would be combined again, when the span that bridges them has
+// been.
 
 part proofs/repeats
 
-import ./combining { Combined, is_in_order }
+import ./combining { Combined }
 import ./groups { Group, Member, mark_of, span_of }
 import ./pieces { bridges, has_neighbor, is_bridge, is_piece }
 import ./studies { Annotator, Mark, Study, are_sound }
 
+// What the groups with enough support propose. For each that's a repeat, whole_of has the index of
+// one that it repeats.
+pub data Draft { proposals: List<Combined>, whole_of: List<Size?> }
+
+// Whether nothing is down as the repeat of a repeat.
+pub spec fn Draft.is_consistent(self) -> Bool {
+  @whole_of.size == @proposals.size and every given in @whole_of {
+    if given is some(whole) { whole < @whole_of.size and @whole_of[whole] is none }
+  }
+}
+
 // Takes the proposals in turn, and skips each that repeats one which has been taken.
-pub fn without_repeats(
+pub fn find_repeats(
   annotators: ProofOnly<[Annotator]>,
   study: Study,
   groups: [Group],
   take proposals: List<Combined>,
-) -> List<Combined> {
-  proved require are_from(proposals, study, annotators), is_in_order(proposals)
+) -> Draft {
+  proved require are_from(proposals, study, annotators)
   proved require every one in proposals { one.group < groups.size }
 
-  claim is_in_order(result) and every one in result { (old proposals).has(one) }
-  claim every one in old proposals {
-    result.has(one) or any whole in result { is_repeat_of(one, whole, annotators) }
-  }
-
-  claim has_no_repeats(result, annotators, groups)
+  claim result.proposals == old proposals and result.has_right_repeats(annotators, groups)
 
   ranks = proposals.map(one => rank_of(annotators, study, groups, one))
   order = highest_first(ranks)
   edges = edges_of(annotators, study, proposals, ranks)
-  var is_taken = List.filled(proposals.size, false), is_repeat = List.filled(proposals.size, false)
+  var is_taken = List.filled(proposals.size, false)
+  var whole_of = List<Size?>.filled(proposals.size, none)
   for turn, at in order {
+    invariant is_taken.size == proposals.size and whole_of.size == proposals.size
     invariant every spare, one in proposals {
-      is_repeat[spare] == any whole, other in proposals {
-        is_taken[whole] and is_repeat_of(one, other, annotators)
+      if whole_of[spare] is some(whole) {
+        whole < proposals.size
+          and is_taken[whole]
+          and is_repeat_of(one, proposals[whole], annotators)
+      } else {
+        every whole, other in proposals {
+          not is_taken[whole] or not is_repeat_of(one, other, annotators)
+        }
       }
     }
 
-    invariant every done in 0..turn { is_taken[order[done]] or is_repeat[order[done]] }
+    invariant every done in 0..turn { is_taken[order[done]] or whole_of[order[done]] is not none }
     invariant every whole, rank in ranks {
       not is_taken[whole] or every later in turn..order.size { ranks[order[later]] <= rank }
     }
@@ -48,12 +63,16 @@ pub fn without_repeats(
       }
     }
 
-    if is_repeat[at] { continue }
+    if whole_of[at] is not none { continue }
     is_taken[at] = true
-    flag_repeats(annotators, study, proposals, edges, proposals[at], edit is_repeat)
+    flag_repeats(annotators, study, proposals, edges, at, edit whole_of)
   }
 
-  those_taken(proposals, is_taken)
+  // One that has been taken stays, even if a later one bridges it.
+  Draft {
+    proposals,
+    whole_of: List.filled_by(is_taken.size, at => if is_taken[at] { none } else { whole_of[at] }),
+  }
 }
 
 // A proposal that isn't made of pieces can't be a repeat, so it goes before all that are.
@@ -124,25 +143,34 @@ fn edges_of(
   edges
 }
 
-// Flags each proposal whose supporters are all bridged by one of whole's.
+// Flags each proposal whose supporters are all bridged by one of whole's, unless it has a flag.
 fn flag_repeats(
   annotators: ProofOnly<[Annotator]>,
   study: Study,
   proposals: [Combined],
   edges: [Edge],
-  whole: Combined,
-  edit is_repeat: List<Bool>,
+  whole: Size,
+  edit whole_of: List<Size?>,
 ) {
-  proved require are_from(proposals, study, annotators), proposals.has(whole)
-  proved require are_edges_of(edges, proposals, annotators), is_repeat.size == proposals.size
+  proved require are_from(proposals, study, annotators), whole < proposals.size
+  proved require are_edges_of(edges, proposals, annotators), whole_of.size == proposals.size
 
-  claim is_repeat.size == proposals.size and every at, spare in proposals {
-    is_repeat[at] == ((old is_repeat)[at] or is_repeat_of(spare, whole, annotators))
+  claim whole_of.size == proposals.size and every at, spare in proposals {
+    is_flagged(
+      whole_of[at],
+      (old whole_of)[at],
+      whole,
+      is_repeat_of(spare, proposals[whole], annotators),
+    )
   }
 
-  for bridge in whole.supporters {
-    flag_bridged(annotators, study, proposals, edges, bridge, edit is_repeat)
+  for bridge in proposals[whole].supporters {
+    flag_bridged(annotators, study, proposals, edges, bridge, whole, edit whole_of)
   }
+}
+
+spec fn is_flagged(flag: Size?, before: Size?, whole: Size, is_repeat: Bool) -> Bool {
+  if before is none and is_repeat { flag == whole } else { flag == before }
 }
 
 fn flag_bridged(
@@ -151,25 +179,29 @@ fn flag_bridged(
   proposals: [Combined],
   edges: [Edge],
   bridge: Member,
-  edit is_repeat: List<Bool>,
+  whole: Size,
+  edit whole_of: List<Size?>,
 ) {
   proved require are_from(proposals, study, annotators),
     Group { members: [bridge] }.is_from(annotators)
-  proved require are_edges_of(edges, proposals, annotators), is_repeat.size == proposals.size
+  proved require are_edges_of(edges, proposals, annotators), whole_of.size == proposals.size
 
-  claim is_repeat.size == proposals.size and every at, spare in proposals {
-    is_repeat[at] == ((old is_repeat)[at] or bridges_all(bridge, spare, annotators))
+  claim whole_of.size == proposals.size and every at, spare in proposals {
+    is_flagged(whole_of[at], (old whole_of)[at], whole, bridges_all(bridge, spare, annotators))
   }
 
   mark = mark_for(study, bridge)
   first = edges.partition_point(edge => edge.position < mark.extent.start)
   past = edges.partition_point(edge => edge.position < mark.extent.end)
   for next in first..past {
-    invariant is_repeat.size == proposals.size and every at, spare in proposals {
-      is_repeat[at]
-        == ((old is_repeat)[at]
-          or (bridges_all(bridge, spare, annotators)
-            and any done in first..next { edges[done].proposal == at }))
+    invariant whole_of.size == proposals.size and every at, spare in proposals {
+      is_flagged(
+        whole_of[at],
+        (old whole_of)[at],
+        whole,
+        bridges_all(bridge, spare, annotators)
+          and any done in first..next { edges[done].proposal == at },
+      )
     }
 
     at = edges[next].proposal
@@ -185,7 +217,7 @@ fn flag_bridged(
     }
 
     if supporters.all(piece => bridges(study.sheets, mark, mark_for(study, piece))) {
-      is_repeat[at] = true
+      whole_of[at] = whole_of[at] else whole
     }
   }
 
@@ -194,24 +226,6 @@ fn flag_bridged(
       any done in first..past { edges[done].proposal == at }
     }
   }
-}
-
-fn those_taken(take proposals: List<Combined>, is_taken: [Bool]) -> List<Combined> {
-  proved require is_in_order(proposals), is_taken.size == proposals.size
-
-  claim is_in_order(result)
-  claim every one in result {
-    any at, given in old proposals { is_taken[at] and given == one }
-  }
-
-  claim every at, given in old proposals { not is_taken[at] or result.has(given) }
-
-  var taken = List<Combined>()
-  for at, one in take proposals {
-    if is_taken[at] { taken.push(one) }
-  }
-
-  taken
 }
 
 fn mark_for(study: Study, member: Member) -> Mark {
@@ -243,14 +257,18 @@ spec fn bridges_all(bridge: Member, spare: Combined, annotators: [Annotator]) ->
   }
 }
 
-// Groups of pieces can bridge each other, even in a ring, and they can't all give way. So a group
-// of pieces is only sure to displace smaller ones, as it is if it has a piece from each of their
-// people.
-pub spec fn has_no_repeats(combined: [Combined], annotators: [Annotator], groups: [Group]) -> Bool {
-  every whole in combined {
-    every spare in combined {
-      if is_repeat_of(spare, whole, annotators) {
-        is_made_of_pieces(whole, annotators) and size_of(whole, groups) <= size_of(spare, groups)
+// Whether just the repeats are down as such. Groups of pieces can bridge each other, even in a
+// ring, and they can't all give way. So a group of pieces is only sure to displace smaller ones, as
+// it is if it has a piece from each of their people.
+pub spec fn Draft.has_right_repeats(self, annotators: [Annotator], groups: [Group]) -> Bool {
+  @is_consistent() and every at, spare in @proposals {
+    if @whole_of[at] is some(whole) {
+      is_repeat_of(spare, @proposals[whole], annotators)
+    } else {
+      every other, whole in @proposals {
+        if @whole_of[other] is none and is_repeat_of(spare, whole, annotators) {
+          is_made_of_pieces(whole, annotators) and size_of(whole, groups) <= size_of(spare, groups)
+        }
       }
     }
   }

@@ -217,3 +217,19 @@ test "text that both of two people marked is combined" {
   expect alignment.votes() == [(span(170, 290), 2, 2)]
   expect alignment.is_undisputed()
 }
+
+test "a piece is combined by itself if the span that it repeats doesn't reach it" {
+  others = ["Di", "Ed", "Flo"].map(name => person(name, [span(50, 80)]))
+  annotators = [person("Ann", [span(50, 110)]), skipper_at("Bo", 100), skipper_at("Cy", 100)]
+  alignment = agreement.align(length, annotators + others, Options { support: :at_least(2) })
+  expect alignment.votes() == [(span(50, 100), 6, 6), (span(102, 1000), 2, 6)]
+}
+
+test "or if the longer span would lack the support" {
+  // Di read too little of either part to vote on it, but enough of the two together.
+  ann = person_within("Ann", 0, 110, [span(50, 110)])
+  di = Annotator { name: "Di", spans: [], reviewed: [stretch(50, 80), stretch(551, 1000)] }
+  annotators = [ann, skipper_at("Bo", 100), skipper_at("Cy", 100), di]
+  expect agreement.align(length, annotators, Options { support: :everyone }).votes()
+    == [(span(50, 110), 3, 3), (span(102, 1000), 2, 2)]
+}

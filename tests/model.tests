@@ -256,7 +256,12 @@ fn Model.combined(self, number: Size, group: [Member]) -> Combined? {
     }
   }
 
-  span = Span { start: @edge(supporters, -1), end: @edge(supporters, 1), label }
+  @voted(number, group, Span { start: @edge(supporters, -1), end: @edge(supporters, 1), label })
+}
+
+// A span with its group's votes, if those are enough.
+fn Model.voted(self, number: Size, group: [Member], span: Span) -> Combined? {
+  var supporters = group.filter(member => @span_of(member).label == span.label)
   seen = @annotators.map(annotator => count_seen(annotator, span))
   most = supporters.map(member => seen[member.annotator]).max() else panic("a span has a supporter")
   supporters.retain(member => 2 * seen[member.annotator] > most)
@@ -285,19 +290,48 @@ fn Model.supported(self, groups: [List<Member>]) -> List<Combined> {
   supported
 }
 
+fn Model.repeats(self, spare: Combined, whole: Combined) -> Bool {
+  whole.supporters.any(bridge => spare.supporters.all(piece => @bridges(@span_of(bridge), piece)))
+}
+
 // Takes the groups in turn, those made of pieces last and the largest of them first, and skips any
-// that's bridged by a supporter of one that it has taken.
+// that's bridged by a supporter of one that it has taken. Then it puts back what those would lose.
 fn Model.all_combined(self, groups: [List<Member>]) -> List<Combined> {
-  var supported = @supported(groups), taken = List<Combined>()
-  supported.sort_by(
+  supported = @supported(groups)
+  var taken = List<Combined>()
+  for one in supported.sorted_by(
     one => (one.supporters.all(member => @is_piece(member)), -groups[one.group].size)
-  )
-  for one in supported {
-    spans = taken.flat_map(whole => whole.supporters).map(member => @span_of(member))
-    if not spans.any(span => one.supporters.all(piece => @bridges(span, piece))) { taken.push(one) }
+  ) {
+    if not taken.any(whole => @repeats(one, whole)) { taken.push(one) }
   }
 
-  taken.sorted_by(one => one.group)
+  var combined = copy taken
+  for spare in supported {
+    if covers(taken, spare.span) { continue }
+    at = taken.find_where(whole => @repeats(spare, whole)) else panic("it was skipped")
+    Combined { span, group, .. } = combined[at]
+    both = Span {
+      ..span,
+      start: min(span.start, spare.span.start),
+      end: max(span.end, spare.span.end),
+    }
+
+    if covers([combined[at], spare], both) and @voted(group, groups[group], both) is some(longer) {
+      combined[at] = longer
+    } else {
+      combined.push(spare)
+    }
+  }
+
+  combined.sorted_by(one => one.group)
+}
+
+fn covers(combined: [Combined], span: Span) -> Bool {
+  for position in span.start..span.end {
+    if not has_position(combined, span.label, position) { return false }
+  }
+
+  true
 }
 
 test "the combined spans are the model's, with none left out" (seed: u32) {

@@ -127,3 +127,9 @@ proof fn somebody_read_it(study: Study, annotators: [Annotator], members: [Membe
     counted(span.start, span.end, mark.extent.start, position => has_reviewed(work, position))
   }
 }
+
+proof fn reads_no_less(annotator: Int, span: Span, longer: Span, annotators: [Annotator]) {
+  require holds_span(longer, span)
+
+  claim read_by(annotator, longer, annotators) >= read_by(annotator, span, annotators)
+}
