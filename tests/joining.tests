@@ -115,9 +115,28 @@ test "someone else's gap makes no difference" {
     == [bo, person("Ann", [span(100, 200)])]
 }
 
-// This is the open question in NOTES.md.
-test "the same spans are disputed if a gap keeps just one person's apart, and they aren't pieces" {
-  spans = [span(100, 149), span(151, 200)]
-  annotators = join_near_spans(300, [person("Ann", spans), skipper("Bo", 149, 150, spans)], 2)
-  expect agreement.align(300, annotators).disputes.flat_map(one => one.missed_by) == [0]
+// The next two are case 7 of the ticket on five faults.
+test "the same spans have no dispute once they're joined, if someone skipped a little between them" {
+  spans = [span(10, 20), span(23, 30)]
+  annotators = join_near_spans(300, [person("Ann", spans), skipper("Bo", 21, 22, spans)], 3)
+  expect annotators.map(one => one.spans) == [[span(10, 30)], [span(10, 21), span(22, 30)]]
+  expect join_near_spans(300, annotators, 3) == annotators
+
+  alignment = agreement.align(300, annotators)
+  expect alignment.disputes.is_empty()
+  expect alignment.combined.map(one => one.span) == [span(10, 30)]
+}
+
+test "what they read between two gaps is filled in" {
+  spans = [span(10, 20), span(26, 30)]
+  bo = Annotator {
+    name: "Bo",
+    spans,
+    reviewed: [stretch(0, 21), stretch(22, 24), stretch(25, 300)],
+  }
+
+  annotators = join_near_spans(300, [person("Ann", spans), bo], 6)
+  expect annotators[1].spans == [span(10, 21), span(22, 24), span(25, 30)]
+  expect join_near_spans(300, annotators, 6) == annotators
+  expect agreement.align(300, annotators).disputes.is_empty()
 }
