@@ -1,9 +1,9 @@
 // Compares joining with a slow model, which joins any two near spans until there are none left. The
 // model calls none of the package's code.
 
-import agreement { Annotator, Span, join_near_spans }
+import agreement { Annotator, Cost, Span, Stretch, join_near_spans }
 import random
-import ../src/samples { crowd, crowded_length, patchy_crowd, span }
+import ../src/samples { crowd, crowded_length, patchy_crowd, span, stretch }
 
 fn has_seen(annotator: Annotator, position: Int) -> Bool {
   regions = annotator.reviewed else return true
@@ -81,6 +81,33 @@ test "joining loses no span, can be scored, and changes nothing a second time" (
 
     _ = agreement.align(crowded_length, joined)
     expect join_near_spans(crowded_length, joined, distance) == joined
+  }
+}
+
+// Someone who marked these spans, and skipped some of what lay outside them.
+fn any_reader(edit rng: random.Rng, name: Str, length: Int, spans: [Span]) -> Annotator {
+  share = [0.3, 0.7, 1.0][rng.below(3)]
+  var reviewed: List<Stretch> = spans.map(one => stretch(one.start, one.end))
+  for position in 0..length {
+    if rng.chance(share) { reviewed.push(stretch(position, position + 1)) }
+  }
+
+  Annotator { name, spans, reviewed }
+}
+
+test "two people with the same spans have no dispute once joined, whatever each skipped" (
+  seed: u32,
+) {
+  var rng = random.new(seed)
+  spans = List.filled_by(rng.between(2, 8), _ => {
+    start = rng.below(55)
+    span(start, start + rng.between(1, 5), ["x", "x", "y"][rng.below(3)])
+  })
+
+  pair = ["Ann", "Bo"].map(name => any_reader(edit rng, name, 60, spans))
+  for distance in distances() {
+    alignment = agreement.align(60, join_near_spans(60, pair, distance))
+    expect alignment.disputes.is_empty() and alignment.disagreement.cost == Cost {}
   }
 }
 
