@@ -1,8 +1,5 @@
 # Notes
 
-## Open questions
-- **What should joining do at a gap in someone's review?** The ticket joins any near spans, but a span across a gap would mark what its person never read, and scoring would refuse it. So spans with a gap between them stay as they are. The catch: if Ann and Bo both mark 100..149 and 151..200, and Bo skipped 149..150, then a distance of 2 joins only Ann's, and they now have a dispute. Stretching Bo's spans to the gap's edges would make them pieces and mend that, but wherever someone read a little between two gaps, it would add a span that they never marked.
-
 ## Rules that must always hold
 1. Every span belongs to exactly one group.
 2. No group holds two spans from the same annotator.
@@ -21,6 +18,7 @@
 15. Joining again with the same distance changes nothing.
 16. Joined spans can always be scored, so none covers a position that its person didn't review.
 17. Every position that a group with the required support would have combined is in a combined span with its label.
+18. Two people who marked the very same spans have no dispute once those are joined, whatever each of them skipped.
 
 ## Other rules
 - A span has to lie inside what its own annotator reviewed. Reviewed regions may overlap or touch, and are joined. An empty one is ignored, and an empty list means that nothing was reviewed.

@@ -174,7 +174,9 @@ disputes once joined: 0
 ```
 `join_near_spans(length, annotators, distance)` returns annotators to pass to `align` or `compare`, or to put in a study's text. Those calls never join anything themselves, and their indexes are then into the joined spans.
 
-Two spans of one person are *near* if they have the same label, and at most `distance` positions lie between them, all of which that person reviewed. Near spans become one, from the earliest start to the latest end, and so on along a chain. A distance of 0 joins just those that touch or overlap. Spans with other labels make no difference.
+Two spans of one person are *near* if they have the same label, and at most `distance` positions lie between them, reviewed or not. Near spans become one, from the earliest start to the latest end, and so on along a chain. A distance of 0 joins just those that touch or overlap. Spans with other labels make no difference.
+
+What's joined is then cut at the gaps in that person's review, so its parts are pieces (see Pieces, below). If Bo marks 10..20 and 26..30, and skipped 21..22 and 24..25, a distance of 6 gives him 10..21, 22..24 and 25..30.
 
 The annotators keep their order, their names and their `reviewed` regions. Each one's spans come back in order of start, then end, then label. A text that `align` refuses is refused with the same `Problem`, which points at the span as you gave it.
 
@@ -220,7 +222,7 @@ If the wheel's end would cut a span, the marks are rearranged in place of that t
 - **A sliver helps to choose the label.** If Ann marks 50..1000 "x", and Di stopped at 51 and marks 50..51 "a", the tie goes to "a", and nothing is combined.
 - **A person's row depends on who they read with.** Someone who shares their texts with a careless reader gets a low score too, so look at `missed` as well. And a span in a stretch that they skipped may be shifted into one that they read, which adds nothing to their real cost, but changes their cost by chance.
 - **Two separate passages with one label are joined too, if they're that near.** What lay between joined spans then counts as marked, even if it was left out on purpose. So keep the distance to about the size of a blank between sentences.
-- **Spans aren't joined across a gap in their person's review,** since that would mark what they never read. If both spans meet the gap, they're still pieces. Otherwise someone whose own spans were joined there may be said to have missed one, even if the two had marked the very same spans.
+- **Joining can add spans.** Each stretch that someone read between two gaps gets one, for each label that's joined across it. So a large distance, with many labels and many gaps, can return far more spans than it was given.
 
 ## What's proved
 Two things aren't proved, and the score rests on both:
@@ -258,7 +260,7 @@ Of `compare_study`, likewise:
 Of `join_near_spans`, for every input and distance:
 - **Input.** It accepts every sound text, and refuses the rest with the `Problem` from the check that `align` runs. What it returns is sound too, so it can be scored.
 - **Annotators** keep their order, their names and their reviewed regions.
-- **Spans.** Each span that someone marked lies inside one of their new spans, with its label. Each position of a new span is one that they gave its label, or lies between two near spans of theirs that have it. The new spans are in order, and no two of them are near.
+- **Spans.** Each span that someone marked lies inside one of their new spans, with its label. Each position of a new span is one that they gave its label, or lies between two near spans of theirs that have it. The new spans are in order, and no two with one label touch. Two are near only across a gap, and all that the person reviewed between them has their label.
 - **Joining again** with the same distance changes nothing.
 
 **No call panics,** given arguments that fit their types, unless a total of costs overflows 64 bits, which takes at least nine thousand million misses, or there are more than 2³² spans. That leaves out a panic in your `random_below`, and running out of memory or stack. The one recursion is at most about 64 calls deep, which isn't proved. Nor is it proved that the search ends, and the other proofs are about calls that do. They all take the claims of Stet's libraries on trust.
@@ -271,6 +273,7 @@ Of `join_near_spans`, for every input and distance:
 
 **Only tested,** on examples and generated input:
 - that people who agree on all that they saw have no dispute, if there are two of them, or else given enough `effort` and no span that runs across a gap
+- that two people who marked the very same spans have no dispute once those are joined, whatever each of them skipped
 - that a few strays don't split a passage, in any order of the people
 - that what's marked where nobody else looked changes neither the disagreement nor the score, unless it lengthens a passage that's bridged elsewhere
 - that the time grows about as fast as the input, if each span has only a few others near it, and however many pieces a passage has. It grows faster where thousands of people mark spans that touch (REVIEWS.md)

@@ -107,8 +107,8 @@ pub data StudyReport {
 }
 
 // Returns the annotators with their near spans joined, ready to be scored. Two spans of one person
-// are near if they have the same label, and at most distance positions lie between them. They stay
-// apart if that person didn't review all of those positions.
+// are near if they have the same label, and at most distance positions lie between them. What's
+// joined is then cut at the gaps in that person's review.
 pub fn join_near_spans(length: Int, annotators: [Annotator], distance: Distance) -> List<Annotator>
     fails Problem {
   claim never panics
@@ -138,7 +138,8 @@ pub fn join_near_spans(length: Int, annotators: [Annotator], distance: Distance)
     }
   }
 
-  // The new spans are in order, and no two are near. Spans that are like that already don't change.
+  // The new spans are in order, and near only across a gap, with all that was reviewed between them
+  // filled in. Spans that are like that already don't change.
   claim if succeeds {
     every one in result { joining.are_settled(one.spans, one, distance) }
   }

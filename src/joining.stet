@@ -3,7 +3,7 @@
 part proofs/joining
 
 import ./copies { comes_before }
-import ./stretches { Coverage, Stretch }
+import ./stretches { Coverage, Extent, Stretch }
 import ./studies { Annotator, Span, has_reviewed, is_faithful, is_valid_work }
 
 // The most positions that may lie between two spans that are joined.
@@ -24,11 +24,36 @@ pub fn join(
   claim every span in result { is_sound(span, coverage) and span.end <= length }
   claim if are_settled(annotator.spans, annotator, distance) { result == annotator.spans }
 
+  chains = chains_of(annotator, distance)
+  var joined = cut_at_gaps(chains, coverage)
+  spec by_label = joined
+  joined.sort_by(span => (span.start, span.end, span.label[..]))
+  proof permutation_all_pairs(joined, by_label, (a, b) => not are_near(a, b, 0))
+  prove are_parts_of(joined, chains, coverage)
+  proof parts_hold_spans(joined, chains, coverage, annotator, length)
+  proof parts_are_settled(joined, chains, coverage, annotator, distance, length)
+  prove every span in joined { adds_only_between(span, annotator, distance) }
+  prove if are_settled(annotator.spans, annotator, distance) { joined == annotator.spans } by {
+    settled_spans_stay(joined, coverage, annotator, distance, length)
+  }
+
+  joined
+}
+
+// Joins someone's spans as if they had reviewed everything.
+fn chains_of(annotator: Annotator, distance: Distance) -> List<Span> {
+  proved require every span in annotator.spans { 0 <= span.start < span.end }
+
+  claim are_all_inside(annotator.spans, result), are_apart(result, distance)
+  claim every span in result {
+    0 <= span.start < span.end and adds_only_between(span, annotator, distance)
+  }
+
   var joined = List<Span>()
   sorted = annotator.spans.sorted_by(span => (span.label[..], span.start))
-  prove every span in sorted { is_sound(span, coverage) and annotator.spans.has(span) }
+  prove every span in sorted { annotator.spans.has(span) }
   for at, next in sorted {
-    invariant every span in joined { is_sound(span, coverage) and span.end <= length }
+    invariant every span in joined { 0 <= span.start < span.end }
     invariant every span in joined {
       every later in at..sorted.size { leads(span, sorted[later]) }
     }
@@ -43,10 +68,11 @@ pub fn join(
     }
 
     invariant are_all_inside(sorted[..at], joined)
-    invariant are_apart(joined, annotator, distance)
-    invariant if are_apart(sorted, annotator, distance) { joined == sorted[..at] }
+    invariant are_apart(joined, distance)
 
-    if joined.last() is some(last) and reaches(last, next, coverage, distance) {
+    if joined.last() is some(last)
+        and last.label == next.label
+        and next.start - last.end <= distance {
       proof fills_between(last, next, annotator, distance)
       joined[joined.size - 1].end = max(last.end, next.end)
     } else {
@@ -54,24 +80,39 @@ pub fn join(
     }
   }
 
-  spec by_label = joined
-  joined.sort_by(span => (span.start, span.end, span.label[..]))
-  proof permutation_all_pairs(joined, by_label, (a, b) => not are_near(a, b, annotator, distance))
-  prove if are_settled(annotator.spans, annotator, distance) { joined == annotator.spans } by {
-    permutation_sorted(joined, annotator.spans, comes_before)
-  }
-
   joined
 }
 
-// Whether a span is joined to one that starts no earlier. It never is across a gap in the review,
-// since it would then mark what its annotator didn't read, and scoring would refuse it.
-fn reaches(span: Span, next: Span, coverage: Coverage, distance: Distance) -> Bool {
-  proved require is_sound(span, coverage), is_sound(next, coverage), leads(span, next)
+// A span across a gap would mark what its annotator didn't read, and scoring would refuse it. The
+// parts meet the gap, so they're pieces of one passage.
+fn cut_at_gaps(chains: [Span], coverage: Coverage) -> List<Span> {
+  proved require are_apart(chains, 0), every chain in chains { 0 <= chain.start < chain.end }
 
-  span.label == next.label
-    and next.start - span.end <= distance
-    and coverage.find_region(Stretch { start: span.start, end: next.end }) is not none
+  claim are_parts_of(result, chains, coverage)
+
+  var parts = List<Span>()
+  for at, chain in chains {
+    invariant are_parts_of(parts, chains[..at], coverage)
+
+    spec before = parts
+    regions = coverage.regions_meeting(Stretch { start: chain.start, end: chain.end })
+    for done, region in regions {
+      invariant parts.size == before.size + done and parts[..before.size] == before
+      invariant every index in 0..done {
+        is_part(parts[before.size + index], chain, regions[index])
+      }
+
+      parts.push(Span {
+        start: max(chain.start, region.start),
+        end: min(chain.end, region.end),
+        label: chain.label,
+      })
+    }
+
+    proof one_more_chain(before, parts, chains, at, regions, coverage)
+  }
+
+  parts
 }
 
 // The order of the sweep: by label, and then by start.
@@ -83,31 +124,39 @@ spec fn is_sound(span: Span, coverage: Coverage) -> Bool {
   0 <= span.start < span.end and every position in span.start..span.end { coverage.has(position) }
 }
 
-// Whether two of someone's spans have to become one.
-pub spec fn are_near(a: Span, b: Span, annotator: Annotator, distance: Int) -> Bool {
-  (from, to) = (min(a.end, b.end), max(a.start, b.start))
-  a.label == b.label
-    and to - from <= distance
-    and every position in from..to { has_reviewed(annotator, position) }
+// Whether two of someone's spans have to be joined.
+spec fn are_near(a: Span, b: Span, distance: Int) -> Bool {
+  a.label == b.label and max(a.start, b.start) - min(a.end, b.end) <= distance
 }
 
-spec fn are_apart(spans: [Span], annotator: Annotator, distance: Int) -> Bool {
+spec fn are_apart(spans: [Span], distance: Int) -> Bool {
   every at, span in spans {
-    every earlier in 0..at { not are_near(spans[earlier], span, annotator, distance) }
+    every earlier in 0..at { not are_near(spans[earlier], span, distance) }
   }
 }
 
-// Whether spans are in order, and no two of them are near.
+// Whether spans are in order, no two with one label touch, and all that was reviewed between near
+// ones has their label. So two are near only across a gap.
 pub spec fn are_settled(spans: [Span], annotator: Annotator, distance: Int) -> Bool {
-  spans.sorted(comes_before) and are_apart(spans, annotator, distance)
+  spans.sorted(comes_before) and are_apart(spans, 0) and every a in spans {
+    every b in spans {
+      every position in a.end..b.start {
+        if are_near(a, b, distance) and has_reviewed(annotator, position) {
+          is_marked(spans, a.label, position)
+        }
+      }
+    }
+  }
 }
 
 // Whether each span lies inside a joined one that has its label.
 pub spec fn are_all_inside(spans: [Span], joined: [Span]) -> Bool {
-  every span in spans {
-    any whole in joined {
-      whole.label == span.label and whole.start <= span.start and span.end <= whole.end
-    }
+  every span in spans { is_inside_one(span, joined) }
+}
+
+spec fn is_inside_one(span: Span, joined: [Span]) -> Bool {
+  any whole in joined {
+    whole.label == span.label and whole.start <= span.start and span.end <= whole.end
   }
 }
 
@@ -118,10 +167,13 @@ pub spec fn adds_only_between(span: Span, annotator: Annotator, distance: Int) -
 }
 
 spec fn is_filled(annotator: Annotator, label: Str, position: Int, distance: Int) -> Bool {
-  (any a in annotator.spans { a.label == label and a.start <= position < a.end })
-    or any a in annotator.spans {
-      any b in annotator.spans {
-        a.label == label and a.end <= position < b.start and are_near(a, b, annotator, distance)
-      }
+  is_marked(annotator.spans, label, position) or any a in annotator.spans {
+    any b in annotator.spans {
+      a.label == label and a.end <= position < b.start and are_near(a, b, distance)
     }
+  }
+}
+
+spec fn is_marked(spans: [Span], label: Str, position: Int) -> Bool {
+  any span in spans { span.label == label and span.start <= position < span.end }
 }

@@ -111,6 +111,22 @@ pub fn Coverage.meets(self, extent: Extent) -> Bool {
   @regions.get(@first_ending_after(extent.start)) is some(region) and region.start < extent.end
 }
 
+// The regions that hold some of an extent.
+pub fn Coverage.regions_meeting(self, extent: Extent) -> [Extent] {
+  claim @are_regions_meeting(result, extent.start, extent.end)
+
+  later = @regions[@first_ending_after(extent.start)..]
+  later[..later.partition_point(region => region.start < extent.end)]
+}
+
+pub spec fn Coverage.are_regions_meeting(self, regions: [Extent], start: Int, end: Int) -> Bool {
+  are_in_order(regions)
+    and (every region in regions {
+      @regions.has(region) and start < region.end and region.start < end
+    })
+    and every position in start..end { not @has(position) or is_covered(regions, position) }
+}
+
 pub fn Coverage.has_gaps(self) -> Bool {
   claim result or every start: Int {
     every end: Int { not @has_gap(start, end) }

@@ -88,7 +88,7 @@ fn skipper(name: Str, start: Int, end: Int, spans: [Span]) -> Annotator {
   Annotator { name, spans, reviewed: [stretch(0, start), stretch(end, 300)] }
 }
 
-test "spans aren't joined across a gap in their person's review, so they're still pieces" {
+test "what's joined is cut at a gap in its person's review, so its parts are pieces" {
   ann = person("Ann", [span(100, 200)])
   bo = skipper("Bo", 149, 151, [span(100, 120), span(122, 149), span(151, 170), span(172, 200)])
   annotators = join_near_spans(300, [ann, bo], each(2, Int.max_value()))
@@ -96,10 +96,16 @@ test "spans aren't joined across a gap in their person's review, so they're stil
   expect agreement.align(300, annotators).disputes.is_empty()
 }
 
-test "one skipped position keeps two spans apart, wherever it lies between them" {
+test "it's cut at one skipped position, wherever that lies between two spans" {
   skipped = each(20..23)
   bo = skipper("Bo", skipped, skipped + 1, [span(10, 20), span(23, 30)])
-  expect join_near_spans(300, [bo], 5) == [bo]
+  expect join_near_spans(300, [bo], 5)[0].spans == [span(10, skipped), span(skipped + 1, 30)]
+}
+
+test "skipped positions count toward the distance" {
+  bo = skipper("Bo", 21, 29, [span(10, 20), span(30, 40)])
+  expect join_near_spans(300, [bo], 9) == [bo]
+  expect join_near_spans(300, [bo], 10)[0].spans == [span(10, 21), span(29, 40)]
 }
 
 test "regions that touch or overlap have no gap, and come back as they were given" {
@@ -112,7 +118,7 @@ test "someone else's gap makes no difference" {
   spans = [span(100, 149), span(151, 200)]
   bo = skipper("Bo", 149, 150, spans)
   expect join_near_spans(300, [bo, person("Ann", spans)], 2)
-    == [bo, person("Ann", [span(100, 200)])]
+    == [skipper("Bo", 149, 150, [span(100, 149), span(150, 200)]), person("Ann", [span(100, 200)])]
 }
 
 // The next two are case 7 of the ticket on five faults.

@@ -1,5 +1,5 @@
-// Compares joining with a slow model, which joins any two near spans until there are none left. The
-// model calls none of the package's code.
+// Compares joining with a slow model, which joins any two near spans until there are none left, and
+// then cuts them at the gaps. The model calls none of the package's code.
 
 import agreement { Annotator, Cost, Span, Stretch, join_near_spans }
 import random
@@ -10,20 +10,25 @@ fn has_seen(annotator: Annotator, position: Int) -> Bool {
   regions.any(region => region.start <= position < region.end)
 }
 
-fn can_join(annotator: Annotator, a: Span, b: Span, distance: Int) -> Bool {
-  var between = 0
-  for position in min(a.end, b.end)..max(a.start, b.start) {
-    if not has_seen(annotator, position) { return false }
-    between += 1
+fn can_join(a: Span, b: Span, distance: Int) -> Bool {
+  a.label == b.label and max(a.start, b.start) - min(a.end, b.end) <= distance
+}
+
+fn seen_parts(annotator: Annotator, whole: Span) -> List<Span> {
+  var parts = List<Span>()
+  for position in whole.start..whole.end {
+    if not has_seen(annotator, position) { continue }
+    if parts.last()?.end != position { parts.push(span(position, position, whole.label)) }
+    parts[parts.size - 1].end += 1
   }
 
-  a.label == b.label and between <= distance
+  parts
 }
 
 fn slowly_joined(annotator: Annotator, distance: Int) -> Annotator {
   for i, a in annotator.spans {
     for j, b in annotator.spans[..i] {
-      if not can_join(annotator, a, b, distance) { continue }
+      if not can_join(a, b, distance) { continue }
       var fewer = annotator
       fewer.spans[j] = span(min(a.start, b.start), max(a.end, b.end), a.label)
       _ = fewer.spans.remove(i)
@@ -31,10 +36,8 @@ fn slowly_joined(annotator: Annotator, distance: Int) -> Annotator {
     }
   }
 
-  Annotator {
-    ..annotator,
-    spans: annotator.spans.sorted_by(one => (one.start, one.end, one.label)),
-  }
+  parts = annotator.spans.flat_map(whole => seen_parts(annotator, whole))
+  Annotator { ..annotator, spans: parts.sorted_by(one => (one.start, one.end, one.label)) }
 }
 
 // Half of the crowds have their spans cut short, so that there's often something between them.
