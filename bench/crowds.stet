@@ -1,0 +1,54 @@
+// Checks that the search's effort isn't wasted where many people mark much of each text.
+// test/crowds.sh runs it.
+
+import agreement { AnnotatedText, Annotator, Options, Span }
+import random
+
+// The ticket allows 3.
+const most_slowdown = 2.0
+
+// Case 8 of the ticket on five faults.
+fn regular_study() -> List<AnnotatedText> {
+  List.filled_by(200, text => {
+    annotators = List.filled_by(20, person => {
+      spans = List.filled_by(4, at => {
+        Span {
+          start: 100 * at + 20 + person % 5,
+          end: 100 * at + 70 + (person + text) % 7,
+          label: "x",
+        }
+      })
+
+      Annotator { name: "{person}", spans }
+    })
+
+    AnnotatedText { name: "{text}", length: 400, annotators }
+  })
+}
+
+// Whether the default effort takes little longer than none. They take turns, and the quickest run
+// of each counts, since other work on the machine can only add to a time.
+fn is_quick(title: Str, texts: [AnnotatedText]) -> Bool {
+  var micros = [Int.max_value(); 2]
+  for _ in 0..2 {
+    for at, options in [Options { effort: 0 }, Options {}] {
+      var rng = random.new(1)
+      start = Clock.monotonic()
+      _ = agreement.compare_study(texts, limit => rng.below(limit), options)
+      micros[at] = min(micros[at], (Clock.monotonic() - start).micros())
+    }
+  }
+
+  slowdown = F64(micros[1]) / F64(micros[0])
+  Console.print(
+    "{title}: {slowdown.to_fixed(2)} times as long as with no effort, {micros[1] / 1000} ms"
+  )
+  slowdown <= most_slowdown
+}
+
+fn main() -> u8 {
+  texts = regular_study()
+  real = agreement.compare_study(texts, _ => 0, Options { trials: 1 }).disagreement
+  if not real.is_lowest or real.cost.total() != 298_412_396 { panic("the real cost has changed") }
+  u8(Int(not is_quick("regular", texts)))
+}
