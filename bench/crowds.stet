@@ -26,6 +26,30 @@ fn regular_study() -> List<AnnotatedText> {
   })
 }
 
+// Four passages of mixed lengths and labels in each text. People blur the edges, and get one in ten
+// wrong and miss one in ten.
+fn drawn_study(people: Size) -> List<AnnotatedText> {
+  var rng = random.new(1)
+  List.filled_by(40, text => {
+    passages = List.filled_by(4, at => {
+      start = 100 * at + rng.between(8, 30)
+      Span { start, end: start + rng.between(20, 60), label: "{rng.below(3)}" }
+    })
+
+    annotators = List.filled_by(people, person => {
+      spans = passages.filter_map(one => {
+        if rng.chance(0.1) { return none }
+        label = if rng.chance(0.1) { "{rng.below(3)}" } else { one.label }
+        Span { start: one.start + rng.between(-8, 8), end: one.end + rng.between(-8, 8), label }
+      })
+
+      Annotator { name: "{person}", spans }
+    })
+
+    AnnotatedText { name: "{text}", length: 400, annotators }
+  })
+}
+
 // Whether the default effort takes little longer than none. They take turns, and the quickest run
 // of each counts, since other work on the machine can only add to a time.
 fn is_quick(title: Str, texts: [AnnotatedText]) -> Bool {
@@ -50,5 +74,10 @@ fn main() -> u8 {
   texts = regular_study()
   real = agreement.compare_study(texts, _ => 0, Options { trials: 1 }).disagreement
   if not real.is_lowest or real.cost.total() != 298_412_396 { panic("the real cost has changed") }
-  u8(Int(not is_quick("regular", texts)))
+  var is_too_slow = not is_quick("regular", texts)
+  for people in [20, 25, 30, 50] {
+    if not is_quick("{people} people", drawn_study(people)) { is_too_slow = true }
+  }
+
+  u8(Int(is_too_slow))
 }
