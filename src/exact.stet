@@ -40,6 +40,27 @@ pub fn best_grouping(cluster: Cluster, effort: Size) -> List<Size>? {
   search.retrace(proof_only(cluster))
 }
 
+// Whether some allowed grouping shows that the search would run out of steps, so that it needn't
+// spend them to find out.
+//
+// If n marks of a group are linked to both of its first two, the first leaves 2ⁿ sets of them
+// taken, and the second has to try 2ⁿ groups with each.
+pub fn is_hopeless(cluster: Cluster, group_of: [Size], effort: Size) -> Bool {
+  proved require group_of.size == cluster.marks.size
+
+  for members in clusters.members_of(group_of) {
+    [first, second, ..] = members else continue
+    var steps_left = i128(effort) * min(head_start + second + 1, most_saved)
+    for mark in members[2..] {
+      if cluster.gain(first, mark) != 0 and cluster.gain(second, mark) != 0 { steps_left /= 4 }
+    }
+
+    if steps_left == 0 { return true }
+  }
+
+  false
+}
+
 // A set of marks is a u64. A mark is lent a bit when a group first wants it, and gives it back when
 // the search passes it.
 type Search {
@@ -185,7 +206,7 @@ fn Search.grow(
     spend(edit @steps_left, cluster.links[mark].size)
     var wider = copy frontier[at + 1..]
     for link in cluster.links[mark] {
-      if link.to > members[0] and cluster.gain_of_joining(link.to, members) == 0 {
+      if link.to > members[0] and members.all(member => cluster.gain(member, link.to) == 0) {
         wider.push(link.to)
       }
     }

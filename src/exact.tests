@@ -39,3 +39,21 @@ test "it gives up when more than 64 marks are wanted at once" {
     clusters_of([person("Ann", [span(0, 9)]), person("Bo", List.filled(count, span(0, 10)))])[0]
   expect (best_grouping(cluster, plenty) is none) == (count == 65)
 }
+
+test "a search that's said to be hopeless does run out of steps" (seed: u32) {
+  var rng = random.new(seed)
+  for cluster in clusters_of(crowd(edit rng, rng.between(3, 14), 2)) {
+    quick = turns.group_by_turns(cluster)
+    for effort in [0, 1, 4, 15, 60, 250] {
+      if is_hopeless(cluster, quick, effort) { expect best_grouping(cluster, effort) is none }
+    }
+  }
+}
+
+test "ten people on one passage are within the default effort, and eleven are known not to be" {
+  count = each(10, 11)
+  [cluster] = clusters_of(List.filled_by(count, at => person("{at}", [span(at, 100)])))
+    else panic("the spans all overlap")
+  expect is_hopeless(cluster, turns.group_by_turns(cluster), 2000) == (count == 11)
+  expect (best_grouping(cluster, 2000) is none) == (count == 11)
+}

@@ -119,7 +119,11 @@ fn group_cluster(cluster: Cluster, effort: Size) -> (List<Size>, Bool) {
 
   quick = turns.group_by_turns(cluster)
   if annotator_count(cluster) <= 2 or has_all_first_choices(cluster, quick) { return (quick, true) }
-  if exact.best_grouping(cluster, effort) is some(best) { return (best, true) }
+  if not exact.is_hopeless(cluster, quick, effort)
+      and exact.best_grouping(cluster, effort) is some(best) {
+    return (best, true)
+  }
+
   (turns.with_merges(cluster, quick), false)
 }
 
