@@ -205,7 +205,7 @@ Pieces that nobody bridges stay separate spans, since there's no telling whether
 
 **Chance.** In each trial, each person's marks are turned as on a wheel by one of your random numbers, within each stretch that someone else reviewed too, and are aligned afresh. The score is 1 − the real rate / the trials' rate.
 
-If the wheel's end would cut a span, the marks are rearranged in place of that turn. Their outermost spans form a row, which is split before a random one of them. The two parts change places, with the same blank or overlap between them, and the row goes to a random place where it fits. So one long span is as likely to land anywhere, and spans that filled the text still do. Spans that lie inside an outermost one go along with it, and are then shifted within it in the same way, as on a wheel of their own. A label whose spans fill the whole stretch is shifted apart from the other labels.
+If the wheel's end would cut a span that's at most a twentieth of the stretch, that's kept whole, on the side that has more of it. If it would cut a longer one, or the spans' lengths add up to the whole stretch, the marks are rearranged in place of that turn. Their outermost spans form a row, which is split before a random one of them. The two parts change places, with the same blank or overlap between them, and the row goes to a random place where it fits. So one long span is as likely to land anywhere, and spans that filled the text still do. Spans that lie inside an outermost one go along with it, and are then shifted within it in the same way, as on a wheel of their own. A label whose spans fill the whole stretch is shifted apart from the other labels.
 
 **Speed.** On one core, three people's 100,000 spans take about 0.2 s to align, and 2 to 5 s with 30 trials. Twenty people's 10,000 take about 2 s with the trials. Thousands of people who each review a small part are about as quick, span for span. A thousand who all mark the same ten passages take 2 s for each trial. Spans that are all pieces of bridged passages take longer: three people's 100,000 take over a second for each trial. Spans that all overlap each other are slower still: 1,500 of them take 5 s for each trial. bench/main.stet times most of these. A study takes about 1.2 times as long as `compare` on each of its texts, even with 20,000 people and labels, or 1.4 times with only one trial or a thousand readers of one text (bench/study.stet). Ten thousand texts with a million spans take about 20 s. Joining a million spans takes 1 to 2 s, or about 4 s if each has its own label (bench/joining.stet).
 
@@ -216,7 +216,7 @@ If the wheel's end would cut a span, the marks are rearranged in place of that t
 - **A gap narrows the chance trials.** Marks are shifted only within a stretch that was reviewed without a break, so even a tiny gap moves the score. In a text of 2000, Ann's 50..1000 against Bo's 50..100 scores about 0.4, but 0.1 if Bo skipped 100..102.
 - **A habit that people share counts as agreement.** Chance takes any place for a span to be as likely as any other. So two people who always start their one span at 0, or always put "a" before "b", score about 0.6 even if their other edges are random.
 - **Some random sections still score above 0.** If each person cuts a text in two twice over, the trials mix the two sets up, and they score about 0.4, unless each set has its own label and leaves no blank. And a section that runs on where nobody else looked isn't moved, so people who cut a text in two score about 0.2 if one of them stopped early.
-- **Spans that fill a text can only change places.** If they all have one length and one label, that changes nothing, so there's no score. With only a few spans, chance often agrees with the real marks, so a single text's score is rough.
+- **Spans that fill a text can only change places.** If they all have one length and one label, that changes nothing, so there's no score. Longer spans that are evenly spaced and leave little blank can hardly move either, so small differences between them cost a lot of the score. With only a few spans, chance often agrees with the real marks, so a single text's score is rough.
 - **Only pieces are excused.** If Cy stopped reading at Bo's gap and Di began after it, their spans aren't pieces, and only one of Bo's can share a group with a span that covers it all. So somebody is still said to have missed something.
 - **A passage that everyone marked in pieces may be combined as several spans,** which overlap if their gaps differ.
 - **A sliver helps to choose the label.** If Ann marks 50..1000 "x", and Di stopped at 51 and marks 50..51 "a", the tie goes to "a", and nothing is combined.

@@ -23,7 +23,20 @@ test "spans go round the wheel together, if its end cuts none of them" {
   expect landings(spans, [70]) == ([20, 25, 70], [100])
 }
 
-test "a span that it would cut goes to any place where it fits" {
+test "a short span that it would cut stays whole, on the side that has more of it" {
+  expect landings([span(140, 150)], [55], 200) == ([190], [200])
+  expect landings([span(140, 150)], [56], 200) == ([0], [200])
+}
+
+test "unless the spans are long enough to fill the text" {
+  spans = List.filled_by(50, at => span(2 * at, 2 * at + 2, "{at % 2}"))
+  expect landings(spans[1..], [1]).1 == [100]
+  expect landings(spans, [1, 0, 0]).1 == [100, 50, 1]
+}
+
+test "a longer span that it would cut goes to any place where it fits" {
+  expect landings([span(140, 150)], [55, 0, 7], 199).0 == [7]
+
   start = each(0, 17, 90)
   expect landings([span(50, 60)], [each(41, 49), 0, start]) == ([start], [100, 1, 91])
 }
@@ -47,10 +60,12 @@ test "a label that fills the text goes round by itself" {
 
 test "the longest wheel doesn't overflow" {
   top = Int.max_value()
-  spans = [span(top - 9, top), span(0, 1)]
-  expect landings(spans, [top - 1], top).0 == [top - 10, top - 1]
+  expect landings([span(top - 9, top)], [top - 1], top).0 == [top - 10]
+
+  spans = [span(9, top), span(0, 1)]
+  expect landings(spans, [top - 1], top).0 == [8, top - 1]
   expect landings(spans, [1, 1, 0], top) == ([0, top - 1], [top, 2, 1])
-  expect landings(spans[..1], [1, 0, top - 9], top) == ([top - 9], [top, 1, top - 8])
+  expect landings(spans[..1], [1, 0, 9], top) == ([9], [top, 1, 10])
 }
 
 test "each person gets one number for each stretch that someone else reviewed too" {

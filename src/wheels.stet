@@ -1,7 +1,7 @@
 // Moves marks within a stretch, without favoring any part of it.
 //
-// The marks go round as on a wheel, so they keep their spacing. But the wheel's end mustn't cut
-// one, and pushing that one aside would crowd the ends, where long marks agree less than they do in
+// The marks go round as on a wheel, so they keep their spacing. But the wheel's end may cut a long
+// one, and pushing that aside would crowd the ends, where long marks agree less than they do in
 // random places. So the marks are then rearranged, in a way that's as likely as the way back.
 
 import ./stretches { Extent, Stretch, is_within, length_of }
@@ -26,10 +26,10 @@ pub fn spin(marks: [Mark], take wheels: List<Wheel>, random_below: fn(Int) -> In
     invariant every later in wheels { later.is_of(marks) }
     invariant moved.size == marks.size and every at, mark in moved { is_shift_of(mark, marks[at]) }
 
-    cut = wheel.extent.end - draw(length_of(wheel.extent), random_below)
-    if not wheel.marks.any(mark => mark.extent.start < cut < mark.extent.end) {
+    offset = draw(length_of(wheel.extent), random_below)
+    if wheel.can_turn(offset) {
       for mark in wheel.marks {
-        moved[mark.index] = Mark { ..mark, extent: turned(mark.extent, wheel.extent, cut) }
+        moved[mark.index] = Mark { ..mark, extent: turned(mark.extent, wheel.extent, offset) }
       }
 
       continue
@@ -61,16 +61,46 @@ fn draw(limit: Int, random_below: fn(Int) -> Int) -> Int fails Problem {
   number
 }
 
-// Where an extent lands if the wheel is turned until the cut is at its end.
-fn turned(extent: Extent, wheel: Extent, cut: Int) -> Extent {
-  proved require is_within(extent, wheel), wheel.start < cut <= wheel.end
-  proved require extent.end <= cut or cut <= extent.start
+// A mark is short if this many would fit on its wheel. Pushing one aside then adds only a few
+// hundredths to the score of random marks.
+const short_marks = 20
 
-  claim result.end - result.start == extent.end - extent.start and is_within(result, wheel)
-  claim if extent.end <= cut { result.start == extent.start + (wheel.end - cut) }
-  claim if cut <= extent.start { result.start == extent.start - (cut - wheel.start) }
+// Whether a turn cuts none but short marks, and those only if there's a blank to push them into.
+fn Wheel.can_turn(self, offset: Int) -> Bool {
+  proved require 0 <= offset < length_of(@extent)
 
-  moved_by(extent, if extent.end <= cut { wheel.end - cut } else { wheel.start - cut })
+  cut = @extent.end - offset
+  var blank = length_of(@extent), cuts_any = false
+  for Mark { extent, .. } in @marks {
+    if blank > 0 { blank -= length_of(extent) }
+    if not (extent.start < cut < extent.end) { continue }
+    if length_of(extent) > length_of(@extent) / short_marks { return false }
+    cuts_any = true
+  }
+
+  blank > 0 or not cuts_any
+}
+
+// An extent that would be cut in two by the wheel's end is kept whole, on the side that has more
+// of it.
+fn turned(extent: Extent, wheel: Extent, offset: Int) -> Extent {
+  require wheel.start <= extent.start, extent.end <= wheel.end, 0 <= offset < length_of(wheel)
+
+  claim result.end - result.start == extent.end - extent.start
+  claim wheel.start <= result.start and result.end <= wheel.end
+
+  // Unless the wheel's end cuts it, it goes just as far as the offset says.
+  claim if extent.end + offset <= wheel.end { result.start == extent.start + offset }
+  claim if extent.start + offset >= wheel.end {
+    result.start == extent.start + offset - (wheel.end - wheel.start)
+  }
+
+  length = length_of(extent)
+  to_end = wheel.end - extent.start
+  landing = if offset < to_end { extent.start + offset } else { wheel.start + (offset - to_end) }
+  room = wheel.end - landing
+  start = if room >= length - room { min(landing, wheel.end - length) } else { wheel.start }
+  Stretch { start, end: start + length }
 }
 
 // A wheel for each extent that lies inside no other, with the marks that it holds. A mark that two
@@ -128,6 +158,9 @@ fn rearranged(
 }
 
 fn Wheel.slide(edit self, by: Int) {
+  proved require 0 <= @extent.start + by, @extent.end + by <= Int.max_value()
+  proved require every mark in @marks { is_within(mark.extent, @extent) }
+
   @extent = moved_by(@extent, by)
   for edit mark in @marks { mark.extent = moved_by(mark.extent, by) }
 }

@@ -110,7 +110,30 @@ test "people who mark at random score about 0, however many and long their spans
   expect score_of(pairs, Options { trials: 1 }).abs() < 0.05
 }
 
-// Marks that were hardly moved would pass the test above, by making chance agree as people do.
+// If no span could ever be cut, these would have only a few places to go, and the score would
+// be -0.4.
+test "short spans keep their score, even if they're evenly spaced" {
+  pair = [0, 20].map(from => {
+    person("{from}", List.filled_by(50, at => span(100 * at + from, 100 * at + from + 60)))
+  })
+
+  var rng = random.new(1)
+  report = agreement.compare(5000, pair, limit => rng.below(limit), Options { trials: 1000 })
+  expect report.score is some(score) and (score - 0.52).abs() < 0.03
+}
+
+test "people who label each of many words at random score about 0" {
+  var rng = random.new(1)
+  pairs = List.filled_by(500, _ => (labeled_words(edit rng), labeled_words(edit rng)))
+  expect score_of(pairs, Options { trials: 2 }).abs() < 0.02
+}
+
+fn labeled_words(edit rng: random.Rng) -> List<Span> {
+  List.filled_by(length / 2, at => span(2 * at, 2 * at + 2, "{rng.below(5)}"))
+}
+
+// Marks that were hardly moved would pass the tests of random ones, by making chance agree as
+// people do.
 test "people who nearly agree score well, even if their spans leave no place to cut the text" {
   (overlap, blank) = (each(-1, 0, 30), each(0, 500))
   var rng = random.new(1), ann = List<Span>(), bo = List<Span>(), start = 0

@@ -443,7 +443,8 @@ fn moved(span: Span, by: Int) -> Span {
   Span { ..span, start: span.start + by, end: span.end + by }
 }
 
-// Shifts the spans that have those indexes.
+// Shifts the spans that have those indexes. In so short a text, none is short enough to be pushed
+// aside.
 fn spin(edit spans: List<Span>, riders: [Size], wheel: Stretch, edit rng: random.Rng) {
   if riders.is_empty() { return }
   length = wheel.end - wheel.start
