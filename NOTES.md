@@ -12,7 +12,7 @@
 9. No position that someone read and left out is hidden, except between near spans that the caller chose to join first. Scoring never joins any.
 10. In a study, the labels' rows add up to exactly the whole, and the people's to exactly twice it, in each part of the cost and in the ceiling, real and by chance.
 11. No row's cost exceeds its ceiling.
-12. A text or a stretch that someone didn't review never counts against them, in the whole or in any row.
+12. A text or a stretch that someone didn't review never adds to their real cost or ceiling, in the whole or in any row. Marks there may still move their cost by chance.
 13. Each text's alignment in a study is the one it has alone, and each of its disputes is in the study's list once.
 14. Each span that someone marked lies inside one of their joined spans, with its label.
 15. Joining again with the same distance changes nothing.

@@ -199,7 +199,7 @@ A group *repeats* one that's been taken for the combined spans, if a supporter o
 
 Pieces that nobody bridges stay separate spans, since there's no telling whether they were meant as one. Someone who didn't bridge a piece, and has no span in its group, is charged a miss for it as for any span.
 
-**Groups.** It looks for the grouping that costs least. It always finds that for two annotators, and nearly always for three or four unless each person's own spans overlap a lot. Where the search runs out of `effort`, it settles for a quick grouping that still keeps every rule below, and the disagreement's `is_lowest` is false. That one moves each person's spans to their best groups, and merges two groups if that costs less, leaving behind any strays that are in the way. So a few strays don't keep apart people who marked nearly the same span.
+**Groups.** It looks for the grouping that costs least. It always finds that for two annotators, and with more it may not (see Limits). Where the search runs out of `effort`, it settles for a quick grouping that still keeps every rule below, and the disagreement's `is_lowest` is false. That one moves each person's spans to their best groups, and merges two groups if that costs less, leaving behind any strays that are in the way. So a few strays don't keep apart people who marked nearly the same span.
 
 **Support.** Once a span's label and edges are chosen, its `reviewers` are those who reviewed more than half as much of it as the supporter who reviewed the most. Its `supporters` are those of them who have a span in its group with that label. So someone who saw only a sliver can't carry a span.
 
@@ -207,22 +207,27 @@ Pieces that nobody bridges stay separate spans, since there's no telling whether
 
 If the wheel's end would cut a span that's at most a twentieth of the stretch, that's kept whole, on the side that has more of it. If it would cut a longer one, or the spans' lengths add up to the whole stretch, the marks are rearranged in place of that turn. Their outermost spans form a row, which is split before a random one of them. The two parts change places, with the same blank or overlap between them, and the row goes to a random place where it fits. So one long span is as likely to land anywhere, and spans that filled the text still do. Spans that lie inside an outermost one go along with it, and are then shifted within it in the same way, as on a wheel of their own. A label whose spans fill the whole stretch is shifted apart from the other labels.
 
-**Speed.** On one core, three people's 100,000 spans take about 0.2 s to align, and 2 to 5 s with 30 trials. Twenty people's 10,000 take about 2 s with the trials. Thousands of people who each review a small part are about as quick, span for span. A thousand who all mark the same ten passages take 2 s for each trial. Spans that are all pieces of bridged passages take longer: three people's 100,000 take over a second for each trial. Spans that all overlap each other are slower still: 1,500 of them take 5 s for each trial. bench/main.stet times most of these. A study takes about 1.2 times as long as `compare` on each of its texts, even with 20,000 people and labels, or 1.4 times with only one trial or a thousand readers of one text (bench/study.stet). Ten thousand texts with a million spans take about 20 s. Joining a million spans takes 1 to 2 s, or about 4 s if each has its own label (bench/joining.stet).
+**Speed.** On one core, three people's 100,000 spans take about 0.2 s to align, and 2 to 5 s with 30 trials. Twenty people's 10,000 take 2 to 5 s with the trials, in one text or in a study of short ones that they mark much of (bench/crowds.stet). Thousands of people who each review a small part are about as quick, span for span, if their spans lie well apart. A thousand who all mark the same ten passages take 2 s for each trial. Spans that are all pieces of bridged passages take longer: three people's 100,000 take over a second for each trial. Spans that all overlap each other are slower still: 1,500 of them take 3 s for each trial. bench/main.stet times most of these. A study takes about 1.2 times as long as `compare` on each of its texts, even with 20,000 people and labels, or 1.4 times with only one trial or a thousand readers of one text (bench/study.stet). Ten thousand texts with a million spans take about 20 s. Joining a million spans takes 1 to 2 s, or about 4 s if each has its own label (bench/joining.stet). Limits has the cases that are slower.
 
 ## Limits
 - **The grouping isn't always the cheapest.** When `is_lowest` is false, another may cost less, and the order of the people may change which you get. A passage can still be split where its strays are many, and agree with each other.
+- **Four people who cut a text into sections often don't get the cheapest.** With about 100 sections that touch, `is_lowest` was false for 33 of 50 generated texts, and 20 cost more than they need, by up to 3%. That can change `combined`. An `effort` of 100,000 does better. It happens to three people too, if `boundary_weight` is low.
 - **A search that runs out of `effort` may blame a gap.** Gaps can make different spans look alike, and the quick grouping may then match the wrong ones, so that people who agree on all that they saw get a dispute. `is_lowest` is then false, and a higher `effort` makes it rarer.
-- **Paired spans that don't overlap are still combined, and disputed.** By default, 0..100 and 135..235 are combined as 0..235, though nobody marked 100..135. A `boundary_weight` of 100 prevents that.
+- **Support is for a group, and not for each position.** Even with `:everyone`, 500..505 and 0..100000 are combined as 0..100000, by 2 of 2. And 0..100 and 135..235 are combined as 0..235, though nobody marked 100..135, unless `boundary_weight` is 100 or more. Both are disputed too. A span that a repeat lengthened keeps the supporters who marked only its first part.
 - **A gap narrows the chance trials.** Marks are shifted only within a stretch that was reviewed without a break, so even a tiny gap moves the score. In a text of 2000, Ann's 50..1000 against Bo's 50..100 scores about 0.4, but 0.1 if Bo skipped 100..102.
+- **A study that labels whole texts scores 0, however well people agree.** A span that covers its text can't be shifted, so chance agrees just as they did. Two people who give 190 of 200 texts the same label score 0, and not none. Use a measure for categories, such as Cohen's kappa.
 - **A habit that people share counts as agreement.** Chance takes any place for a span to be as likely as any other. So two people who always start their one span at 0, or always put "a" before "b", score about 0.6 even if their other edges are random.
 - **Some random sections still score above 0.** If each person cuts a text in two twice over, the trials mix the two sets up, and they score about 0.4, unless each set has its own label and leaves no blank. And a section that runs on where nobody else looked isn't moved, so people who cut a text in two score about 0.2 if one of them stopped early.
 - **Spans that fill a text can only change places.** If they all have one length and one label, that changes nothing, so there's no score. Longer spans that are evenly spaced and leave little blank can hardly move either, so small differences between them cost a lot of the score. With only a few spans, chance often agrees with the real marks, so a single text's score is rough.
-- **Only pieces are excused.** If Cy stopped reading at Bo's gap and Di began after it, their spans aren't pieces, and only one of Bo's can share a group with a span that covers it all. So somebody is still said to have missed something.
+- **Only pieces are excused.** If Cy stopped reading at Bo's gap and Di began after it, their spans aren't pieces, and only one of Bo's can share a group with a span that covers it all. So people who agree on all that they read may still be said to have missed something, even when `is_lowest` is true.
 - **A passage that everyone marked in pieces may be combined as several spans,** which overlap if their gaps differ.
 - **A sliver helps to choose the label.** If Ann marks 50..1000 "x", and Di stopped at 51 and marks 50..51 "a", the tie goes to "a", and nothing is combined.
-- **A person's row depends on who they read with.** Someone who shares their texts with a careless reader gets a low score too, so look at `missed` as well. And a span in a stretch that they skipped may be shifted into one that they read, which adds nothing to their real cost, but changes their cost by chance.
+- **A person's row depends on who they read with.** Someone who shares their texts with a careless reader gets a low score too, so look at `missed` as well.
+- **Marks where someone never looked can move their row's score.** A span in a stretch that they skipped may be shifted into one that they read. That adds nothing to their real cost or ceiling, but changes their cost by chance. In one study, it took a score from 0.72 to 0.59.
 - **Two separate passages with one label are joined too, if they're that near.** What lay between joined spans then counts as marked, even if it was left out on purpose. So keep the distance to about the size of a blank between sentences.
 - **Joining can add spans.** Each stretch that someone read between two gaps gets one, for each label that's joined across it. So a large distance, with many labels and many gaps, can return far more spans than it was given.
+- **A long list of `label_pairs` slows every text of a study,** whichever labels that text uses. Ten thousand small texts take 1 s with no pairs, 6 s with 5,000, and about four minutes with 125,000.
+- **With thousands of people whose spans touch, or nearly do, the time nears the square of the input,** even if only a few read each position. If each cuts their own part into 30 sections, `compare` takes 6 s for 1,000 people, 16 s for 2,000, and minutes for 8,000.
 
 ## What's proved
 Two things aren't proved, and the score rests on both:
@@ -263,7 +268,7 @@ Of `join_near_spans`, for every input and distance:
 - **Spans.** Each span that someone marked lies inside one of their new spans, with its label. Each position of a new span is one that they gave its label, or lies between two near spans of theirs that have it. The new spans are in order, and no two with one label touch. Two are near only across a gap, and all that the person reviewed between them has their label.
 - **Joining again** with the same distance changes nothing.
 
-**No call panics,** given arguments that fit their types, unless a total of costs overflows 64 bits, which takes at least nine thousand million misses, or there are more than 2³² spans. That leaves out a panic in your `random_below`, and running out of memory or stack. The one recursion is at most about 64 calls deep, which isn't proved. Nor is it proved that the search ends, and the other proofs are about calls that do. They all take the claims of Stet's libraries on trust.
+**No call panics,** given arguments that fit their types, unless a total of costs overflows 64 bits, which takes at least nine thousand million misses, or there are more than 2³² spans. That leaves out a panic in your `random_below`, and running out of memory or stack. The one recursion is at most about 64 calls deep, which isn't proved. Nor is it proved that the search or the shifting ends, and the other proofs are about calls that do. They all take the claims of Stet's libraries on trust.
 
 **Only tested,** against a slow model that tries every grouping:
 - that the grouping is the cheapest when `is_lowest` says so
@@ -276,7 +281,8 @@ Of `join_near_spans`, for every input and distance:
 - that two people who marked the very same spans have no dispute once those are joined, whatever each of them skipped
 - that a few strays don't split a passage, in any order of the people
 - that what's marked where nobody else looked changes neither the disagreement nor the score, unless it lengthens a passage that's bridged elsewhere
-- that the time grows about as fast as the input, if each span has only a few others near it, and however many pieces a passage has. It grows faster where thousands of people mark spans that touch (REVIEWS.md)
-- that a study takes about as long as its texts do, however many people and labels it has. A long list of `label_pairs` slows every text (REVIEWS.md)
+- that the time grows about as fast as the input, if each span has only a few others near it, and however many pieces a passage has. That leaves out thousands of people whose spans touch (see Limits)
+- that a study takes about as long as its texts do, however many people and labels it has
+- that the default `effort` takes little longer than none, where twenty or more people mark much of each text, and that the search is skipped only where it would have given up
 - that a million spans are joined in seconds
 - the order of the groups and of equally severe disputes, and a dispute's `topic()` and `severity()`
