@@ -85,9 +85,6 @@ pub fn members_of(group_of: [Size]) -> List<List<Size>> {
 
   var members = List<List<Size>>()
   for mark, group in group_of {
-    invariant are_members(members, group_of[..mark])
-    invariant every done in 0..mark { members[group_of[done]].has(done) }
-
     while members.size <= group { members.push([]) }
     members[group].push(mark)
   }

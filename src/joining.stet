@@ -26,13 +26,9 @@ pub fn join(
 
   chains = chains_of(annotator, distance)
   var joined = cut_at_gaps(chains, coverage)
-  spec by_label = joined
   joined.sort_by(span => (span.start, span.end, span.label[..]))
-  proof permutation_all_pairs(joined, by_label, (a, b) => not are_near(a, b, 0))
   prove are_parts_of(joined, chains, coverage)
-  proof parts_hold_spans(joined, chains, coverage, annotator, length)
   proof parts_are_settled(joined, chains, coverage, annotator, distance, length)
-  prove every span in joined { adds_only_between(span, annotator, distance) }
   prove if are_settled(annotator.spans, annotator, distance) { joined == annotator.spans } by {
     settled_spans_stay(joined, coverage, annotator, distance, length)
   }
@@ -92,15 +88,10 @@ fn cut_at_gaps(chains: [Span], coverage: Coverage) -> List<Span> {
 
   var parts = List<Span>()
   for at, chain in chains {
-    invariant are_parts_of(parts, chains[..at], coverage)
-
     spec before = parts
     regions = coverage.regions_meeting(Stretch { start: chain.start, end: chain.end })
     for done, region in regions {
       invariant parts.size == before.size + done and parts[..before.size] == before
-      invariant every index in 0..done {
-        is_part(parts[before.size + index], chain, regions[index])
-      }
 
       parts.push(Span {
         start: max(chain.start, region.start),

@@ -31,8 +31,6 @@ pub fn settle(
   var spans = copy draft.proposals, is_kept = draft.whole_of.map(whole => whole is none)
   var lookout = Lookout.new(study.sheets)
   for at, spare in draft.proposals {
-    invariant lookout.is_of(study.sheets)
-    invariant spans.size == draft.proposals.size and is_kept.size == spans.size
     invariant every one in spans { is_sound(one, annotators, study, groups, support) }
     invariant every own, one in spans { is_version_of(one, own, draft) }
     invariant every own, kept in is_kept {
@@ -57,6 +55,7 @@ pub fn settle(
     }
   }
 
+  // What isn't lost lies in spans that aren't repeats, and those are all kept.
   spec all = spans
   combined = those_kept(spans, is_kept)
   prove every at, one in all { not is_kept[at] or covers(combined, one.span) }

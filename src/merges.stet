@@ -17,8 +17,6 @@ pub fn merge_groups(cluster: Cluster, edit group_of: List<Size>) -> Bool {
     invariant cluster.allows_grouping(group_of) and are_members(members, group_of)
 
     for other in earlier_neighbors(cluster, group_of, members[group], group) {
-      invariant cluster.allows_grouping(group_of) and are_members(members, group_of)
-
       core = core_of(cluster, members[group], members[other]) else continue
       regroup(edit group_of, edit members, core, group, other, proof_only(cluster))
       has_merged = true

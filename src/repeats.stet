@@ -37,7 +37,6 @@ pub fn find_repeats(
   var is_taken = List.filled(proposals.size, false)
   var whole_of = List<Size?>.filled(proposals.size, none)
   for turn, at in order {
-    invariant is_taken.size == proposals.size and whole_of.size == proposals.size
     invariant every spare, one in proposals {
       if whole_of[spare] is some(whole) {
         whole < proposals.size

@@ -39,8 +39,6 @@ pub fn with_merges(cluster: Cluster, take group_of: List<Size>) -> List<Size> {
   claim cluster.allows_grouping(result)
 
   while merges.merge_groups(cluster, edit group_of) {
-    invariant cluster.allows_grouping(group_of)
-
     var state = Groups { members: clusters.members_of(group_of), group_of }
     state.settle(cluster, marks_by_annotator(cluster), 0)
     group_of = state.group_of

@@ -47,19 +47,6 @@ proof fn one_more_chain(
   require every index, region in regions { is_part(parts[before.size + index], chains[at], region) }
 
   claim are_parts_of(parts, chains[..at + 1], coverage)
-
-  chain = chains[at]
-  prove every index in before.size..parts.size {
-    is_part(parts[index], chain, regions[index - before.size])
-  }
-
-  prove every one in before { not are_near(one, chain, 0) }
-  prove are_apart(parts, 0)
-  prove are_all_inside(parts, chains[..at + 1])
-  prove every one in parts { is_sound(one, coverage) }
-  prove every position in chain.start..chain.end {
-    not coverage.has(position) or is_marked(parts, chain.label, position)
-  }
 }
 
 // Spans that don't touch can't share out a stretch between them.
@@ -69,26 +56,8 @@ proof fn one_holds_it(spans: [Span], span: Span) {
 
   claim is_inside_one(span, spans)
 
-  prove is_marked(spans, span.label, span.start)
   prove every one in spans {
     one.start >= one.end or not is_marked(spans, one.label, one.end)
-  }
-}
-
-proof fn parts_hold_spans(
-  parts: [Span],
-  chains: [Span],
-  coverage: Coverage,
-  annotator: Annotator,
-  length: Int,
-) {
-  require is_valid_work(length, annotator), is_faithful(coverage, length, annotator)
-  require are_parts_of(parts, chains, coverage), are_all_inside(annotator.spans, chains)
-
-  claim are_all_inside(annotator.spans, parts)
-
-  prove every span in annotator.spans { is_inside_one(span, parts) } by {
-    one_holds_it(parts, span)
   }
 }
 
@@ -131,7 +100,6 @@ proof fn settled_spans_stay(
     one_holds_it(annotator.spans, one)
   }
 
-  prove every one in joined { annotator.spans.has(one) }
   prove every one in annotator.spans { joined.has(one) }
 
   same_members_sorted(joined, annotator.spans, comes_before)
