@@ -207,7 +207,7 @@ Pieces that nobody bridges stay separate spans, since there's no telling whether
 
 If the wheel's end would cut a span that's at most a twentieth of the stretch, that's kept whole, on the side that has more of it. If it would cut a longer one, or the spans' lengths add up to the whole stretch, the marks are rearranged in place of that turn. Their outermost spans form a row, which is split before a random one of them. The two parts change places, with the same blank or overlap between them, and the row goes to a random place where it fits. So one long span is as likely to land anywhere, and spans that filled the text still do. Spans that lie inside an outermost one go along with it, and are then shifted within it in the same way, as on a wheel of their own. A label whose spans fill the whole stretch is shifted apart from the other labels.
 
-**Speed.** On one core, three people's 100,000 spans take about 0.2 s to align, and 2 to 5 s with 30 trials. Twenty people's 10,000 take 2 to 5 s with the trials, in one text or in a study of short ones that they mark much of (bench/crowds.stet). Thousands of people who each review a small part are about as quick, span for span, if their spans lie well apart. A thousand who all mark the same ten passages take 2 s for each trial. Spans that are all pieces of bridged passages take longer: three people's 100,000 take over a second for each trial. Spans that all overlap each other are slower still: 1,500 of them take 3 s for each trial. bench/main.stet times most of these. A study takes about 1.2 times as long as `compare` on each of its texts, even with 20,000 people and labels, or 1.4 times with only one trial or a thousand readers of one text (bench/study.stet). Ten thousand texts with a million spans take about 20 s. Joining a million spans takes 1 to 2 s, or about 4 s if each has its own label (bench/joining.stet). Limits has the cases that are slower.
+**Speed.** On one core, three people's 100,000 spans take about 0.2 s to align, and 2 to 5 s with 30 trials. Twenty people's 10,000 take 2 to 3 s with the trials, in one text or in a study of short ones that they mark much of (bench/crowds.stet). Thousands of people who each review a small part are about as quick, span for span, if their spans lie well apart. A thousand who all mark the same ten passages take 2 s for each trial. Spans that are all pieces of bridged passages take longer: three people's 100,000 take over a second for each trial. Spans that all overlap each other are slower still: 1,500 of them take 3 to 4 s for each trial. bench/main.stet times most of these. A study takes about 1.2 times as long as `compare` on each of its texts, even with 20,000 people and labels, or 1.4 times with only one trial or a thousand readers of one text (bench/study.stet). Ten thousand texts with a million spans take about 20 s. Joining a million spans takes 1 to 2 s, or about 4 s if each has its own label (bench/joining.stet). Limits has the cases that are slower.
 
 ## Limits
 - **The grouping isn't always the cheapest.** When `is_lowest` is false, another may cost less, and the order of the people may change which you get. A passage can still be split where its strays are many, and agree with each other.
