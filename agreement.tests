@@ -216,6 +216,20 @@ test "a combined span appears only with the required support" {
   expect combined_spans(annotators, :at_least(4)).is_empty()
 }
 
+test "support is for a group, so everyone may back positions that nobody marked" {
+  pair = [person("Ann", [span(0, 100)]), person("Bo", [span(135, 235)])]
+  paired = align(300, pair, Options { support: :everyone })
+  expect paired.combined.map(one => (one.span, one.supporters.size, one.reviewers))
+    == [(span(0, 235), 2, 2)]
+  expect paired.disputes.map(one => (one.place, one.topic(), one.cost))
+    == [(stretch(0, 235), :boundary, Cost { boundary: 1_822_500 })]
+
+  apart = align(300, pair, Options { support: :everyone, boundary_weight: 100 })
+  expect apart.combined.is_empty()
+  expect apart.disputes.map(one => (one.place, one.missed_by))
+    == [(stretch(0, 100), [1]), (stretch(135, 235), [0])]
+}
+
 test "only those who chose its label support a span, or shape it" {
   ann = person("Ann", [span(10, 30, "y")])
   bo = person("Bo", [span(5, 40, "x")])
@@ -334,6 +348,21 @@ test "the disputed places come worst first, each with what it's about" {
 
   expect found[0].cost == Cost { label: one_miss, existence: 2 * one_miss }
   expect found[0].missed_by == [2] and found[2].missed_by.is_empty()
+}
+
+test "a tie for a dispute's topic goes to existence" {
+  ann = person("Ann", [span(0, 20)])
+  bo = person("Bo", [span(0, 20, "y")])
+  found = align(100, [ann, bo, person_within("Cy", 0, 10, [])]).disputes
+  expect found.map(one => (one.cost, one.topic()))
+    == [(Cost { label: one_miss, existence: one_miss }, :existence)]
+}
+
+test "and then to the label" {
+  pair = [person("Ann", [span(0, 10)]), person("Bo", [span(5, 15, "y")])]
+  found = align(100, pair, Options { boundary_weight: 100, label_weight: 25 }).disputes
+  expect found.map(one => (one.cost, one.topic()))
+    == [(Cost { boundary: one_miss / 2, label: one_miss / 2 }, :label)]
 }
 
 test "disputes that are equally severe are in the text's order" {

@@ -36,6 +36,13 @@ test "nor does one of them count against it by choosing a label that loses" {
   expect alignment.votes() == [(span(10, 1000), 1, 1)]
 }
 
+test "but a sliver helps to choose the label, and can win a tie" {
+  di = person_within("Di", 0, 51, [span(50, 51, "a")])
+  alignment = agreement.align(length, [person("Ann", [span(50, 1000)]), di])
+  expect alignment.groups.size == 1 and alignment.combined.is_empty()
+  expect alignment.disputes.map(one => one.topic()) == [:label]
+}
+
 test "a vote takes more than half as much as the best-read supporter reviewed, in the group or not" {
   ann = person_within("Ann", 0, 500, [span(400, 500)])
   bo = person_within("Bo", 450, length, [span(450, 600)])
@@ -203,6 +210,29 @@ test "but not if that piece lacks the support" {
   (ann, cy) = (person("Ann", [span(50, 110)]), person("Cy", [span(50, 110)]))
   expect agreement.align(length, [ann, skipper_at("Bo", 100), cy]).votes()
     == [(span(50, 110), 3, 3)]
+}
+
+test "pieces on both sides lengthen one span, which keeps its group" {
+  reviewed: List<Stretch> = [stretch(0, 100), stretch(102, 200), stretch(202, 400)]
+  spans: List<Span> = [span(50, 100), span(102, 200), span(202, 300)]
+  skippers = ["Bo", "Cy"].map(name => Annotator { name, spans, reviewed })
+  alignment = agreement.align(400, [person("Ann", [span(95, 205)])] + skippers)
+  expect alignment.groups.size == 3
+  expect alignment.votes() == [(span(50, 300), 3, 3)] and alignment.combined[0].group == 1
+}
+
+test "a lengthened span may start where none of its group's spans does" {
+  bo = Annotator {
+    name: "Bo",
+    spans: [span(20, 60), span(62, 70), span(72, 200)],
+    reviewed: [stretch(0, 60), stretch(62, 300)],
+  }
+
+  annotators = [person("Ann", [span(50, 200)]), bo]
+  alignment = agreement.align(300, annotators, Options { support: :at_least(1) })
+  expect alignment.votes() == [(span(20, 200), 2, 2)]
+  expect alignment.groups[alignment.combined[0].group].members
+    == [Member { annotator: 0, index: 0 }, Member { annotator: 1, index: 2 }]
 }
 
 test "text that both of two people marked is combined" {

@@ -60,6 +60,16 @@ test "there's no score if nothing was compared, or if chance can't disagree" {
   expect score_of(100, [person("Ann", [span(0, 100)]), person("Bo", [span(0, 100)])]) is none
 }
 
+test "equal spans that fill a text are combined, but have no score" {
+  halves: List<Span> = [span(0, 50), span(50, 100)]
+  var rng = random.new(1)
+  report =
+    agreement.compare(100, [person("Ann", halves), person("Bo", halves)], limit => rng.below(limit))
+  expect report.alignment.combined.map(one => one.span) == halves
+  expect report.alignment.disputes.is_empty()
+  expect report.by_chance.cost.total() == 0 and report.score is none
+}
+
 test "what's marked where nobody else looked doesn't change the score" (seed: u32) {
   var rng = random.new(seed)
   annotators = crowd(edit rng, 3, 3)

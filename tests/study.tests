@@ -173,6 +173,26 @@ test "the commonest confusions come first, whatever they cost, and ties go by th
     == ["y/z (2) 0.4", "a/c (1) 1", "a/d (1) 1", "b/c (1) 1"]
 }
 
+test "names that differ only in case are different, and are in the order of their bytes" {
+  pair = [person("ann", [span(10, 20, "hope")]), person("Zoe", [span(10, 20, "Hope")])]
+  study = scored_by(1, [text("a", pair)], Options {})
+  expect study.people.map(row => row.name) == ["Zoe", "ann"]
+  expect labels_of(study) == ["Hope (1) 0.5 of 1", "hope (1) 0.5 of 1"]
+  expect confusions_of(study) == ["Hope/hope (1) 1"]
+}
+
+test "a study that labels whole texts scores 0, however well people agree" {
+  texts = List.filled_by(200, at => {
+    (label, other) = if at % 2 == 0 { ("a", "b") } else { ("b", "a") }
+    bo = person("Bo", [span(0, 100, if at < 10 { other } else { label })])
+    text("{at}", [person("Ann", [span(0, 100, label)]), bo])
+  })
+
+  study = scored_by(1, texts, Options {})
+  expect shown(study.disagreement) == "10 of 400" and study.score == 0.0
+  expect confusions_of(study) == ["a/b (10) 10"]
+}
+
 test "labels aren't confused if their spans aren't paired, or can't be compared" {
   expect scored_by(1, [labeled("a", "x", "y")], Options { label_weight: 100 }).confusions.is_empty()
 
