@@ -21,7 +21,7 @@ import ./src/ledgers { Ledger }
 import ./src/measures { add_up }
 import ./src/search
 import ./src/stretches
-import ./src/studies { Sheet, Study }
+import ./src/studies { Sheet, CheckedText }
 import ./src/tables { Tables, is_scored }
 import ./src/totals
 
@@ -115,7 +115,10 @@ pub fn join_near_spans(length: Int, annotators: [Annotator], distance: Distance)
 
   // A text is refused just as it is for scoring, and otherwise what comes back can be scored.
   claim succeeds == studies.is_valid(length, annotators)
-  claim if Study.new(length, annotators) fails problem { fails refusal and refusal == problem }
+  claim if CheckedText.new(length, annotators) fails problem {
+    fails refusal and refusal == problem
+  }
+
   claim if succeeds { studies.is_valid(length, result) }
 
   // The annotators keep their order, their names and what they reviewed.
@@ -150,7 +153,7 @@ pub fn join_near_spans(length: Int, annotators: [Annotator], distance: Distance)
   }
 
   // This comes first, since joining would renumber a bad span, or swallow it.
-  study = Study.new(length, annotators)
+  text = CheckedText.new(length, annotators)
   var joined = List<Annotator>()
   for at, annotator in annotators {
     invariant joined.size == at
@@ -160,7 +163,7 @@ pub fn join_near_spans(length: Int, annotators: [Annotator], distance: Distance)
 
     invariant every one in joined { joining.are_settled(one.spans, one, distance) }
 
-    spans = joining.join(annotator, study.sheets[at].coverage, distance, proof_only(length))
+    spans = joining.join(annotator, text.sheets[at].coverage, distance, proof_only(length))
     joined.push(Annotator { name: annotator.name, spans, reviewed: annotator.reviewed })
   }
 
@@ -321,19 +324,19 @@ fn compare_text(
   }
 
   alignment = align(text.length, text.annotators, options)
-  study = Study.new(text.length, text.annotators)
-  weights = options.weights(study)
-  var real = Ledger.new(study), shifted = Ledger.new(study)
-  real.add(study.sheets, weights, alignment.groups, alignment.disagreement.is_lowest)
+  checked = CheckedText.new(text.length, text.annotators)
+  weights = options.weights(checked)
+  var real = Ledger.new(checked), shifted = Ledger.new(checked)
+  real.add(checked.sheets, weights, alignment.groups, alignment.disagreement.is_lowest)
   for done in 0..options.trials {
-    invariant shifted.is_for(study) and shift_and_group.calls.size == done
+    invariant shifted.is_for(checked) and shift_and_group.calls.size == done
 
-    trial = shift_and_group(study, weights, options.effort, random_below)
+    trial = shift_and_group(checked, weights, options.effort, random_below)
     shifted.add(trial.sheets, weights, trial.groups, trial.is_lowest)
   }
 
-  sums.add(text.annotators, study, real, shifted)
-  confused.add(study, weights, alignment.groups)
+  sums.add(text.annotators, checked, real, shifted)
+  confused.add(checked, weights, alignment.groups)
   by_chance = shifted.whole
   Report { score: measures.score(alignment.disagreement, by_chance), alignment, by_chance }
 }
@@ -371,13 +374,13 @@ pub fn compare(
   }
 
   alignment = align(length, annotators, options)
-  study = Study.new(length, annotators)
-  weights = options.weights(study)
+  text = CheckedText.new(length, annotators)
+  weights = options.weights(text)
   var by_chance = measures.nothing
   for done in 0..options.trials {
     invariant by_chance.is_in_range() and run_trial.calls.size == done
 
-    by_chance = by_chance.plus(run_trial(study, weights, options.effort, random_below))
+    by_chance = by_chance.plus(run_trial(text, weights, options.effort, random_below))
   }
 
   Report { score: measures.score(alignment.disagreement, by_chance), alignment, by_chance }
@@ -385,41 +388,41 @@ pub fn compare(
 
 // Shifts everyone's marks once, and measures how they disagree then.
 fn run_trial(
-  study: Study,
+  text: CheckedText,
   weights: Weights,
   effort: Size,
   random_below: fn(Int) -> Int,
 ) -> Disagreement fails Problem {
-  proved require studies.are_sound(study.sheets)
+  proved require studies.are_sound(text.sheets)
 
   claim if succeeds { result.is_in_range() } else { fails :bad_random_number(_, _) }
 
-  trial = shift_and_group(study, weights, effort, random_below)
+  trial = shift_and_group(text, weights, effort, random_below)
   measures.measure(trial.sheets, weights, trial.groups, trial.is_lowest)
 }
 
 data Trial { sheets: List<Sheet>, groups: List<Group>, is_lowest: Bool }
 
 fn shift_and_group(
-  study: Study,
+  text: CheckedText,
   weights: Weights,
   effort: Size,
   random_below: fn(Int) -> Int,
 ) -> Trial fails Problem {
-  proved require studies.are_sound(study.sheets)
+  proved require studies.are_sound(text.sheets)
 
   claim succeeds or fails :bad_random_number(_, _)
   claim if succeeds {
     studies.are_sound(result.sheets)
-      and result.sheets.size == study.sheets.size
+      and result.sheets.size == text.sheets.size
       and every group in result.groups { groups.is_allowed(group, result.sheets, weights) }
   }
 
-  claim if succeeds and studies.have_labels(study.sheets, study.labels.size) {
-    studies.have_labels(result.sheets, study.labels.size)
+  claim if succeeds and studies.have_labels(text.sheets, text.labels.size) {
+    studies.have_labels(result.sheets, text.labels.size)
   }
 
-  sheets = chance.shifted(study.sheets, random_below)
+  sheets = chance.shifted(text.sheets, random_below)
   plan = search.find_plan(sheets, weights, effort)
   found = groups.groups_for(plan, proof_only(sheets), proof_only(weights))
   Trial { sheets, groups: found, is_lowest: plan.is_best }
@@ -444,18 +447,18 @@ pub fn align(length: Int, annotators: [Annotator], options: Options = Options {}
 
   // No group is empty, or holds two spans that cost too much together.
   claim if succeeds {
-    Study.new(length, annotators) returns study
-      and options.weights(study) returns weights
-      and every group in result.groups { groups.is_allowed(group, study.sheets, weights) }
+    CheckedText.new(length, annotators) returns text
+      and options.weights(text) returns weights
+      and every group in result.groups { groups.is_allowed(group, text.sheets, weights) }
   }
 
   // The disagreement is just what those groups should be charged, and each that should be charged
   // anything is listed as a dispute, once.
   claim if succeeds {
-    Study.new(length, annotators) returns study
-      and options.weights(study) returns weights
-      and measures.is_measure_of(result.disagreement, study.sheets, weights, result.groups)
-      and disputes.are_disputes_of(result.disputes, study.sheets, weights, result.groups)
+    CheckedText.new(length, annotators) returns text
+      and options.weights(text) returns weights
+      and measures.is_measure_of(result.disagreement, text.sheets, weights, result.groups)
+      and disputes.are_disputes_of(result.disputes, text.sheets, weights, result.groups)
   }
 
   // Grouping never makes the disagreement worse than leaving every span alone.
@@ -518,54 +521,54 @@ pub fn align(length: Int, annotators: [Annotator], options: Options = Options {}
   // The worst disputes come first.
   claim if succeeds { disputes.is_worst_first(result.disputes) }
 
-  study = Study.new(length, annotators)
-  weights = options.weights(study)
-  (found, is_lowest) = find_groups(annotators, study, weights, options.effort)
-  observed = measures.measure(study.sheets, weights, found, is_lowest)
-  combined = combining.combine(annotators, study, found, options.support)
-  disputed = disputes.find_disputes(study.sheets, weights, found)
-  proof fairness.disputes_are_fair(study, annotators, weights, found, disputed)
-  proof fairness.nothing_is_hidden(study, annotators, weights, found, disputed)
-  proof fairness.nothing_contested_is_free(study, annotators, weights, found, observed)
+  text = CheckedText.new(length, annotators)
+  weights = options.weights(text)
+  (found, is_lowest) = find_groups(annotators, text, weights, options.effort)
+  observed = measures.measure(text.sheets, weights, found, is_lowest)
+  combined = combining.combine(annotators, text, found, options.support)
+  disputed = disputes.find_disputes(text.sheets, weights, found)
+  proof fairness.disputes_are_fair(text, annotators, weights, found, disputed)
+  proof fairness.nothing_is_hidden(text, annotators, weights, found, disputed)
+  proof fairness.nothing_contested_is_free(text, annotators, weights, found, observed)
   Alignment { groups: found, disagreement: observed, combined, disputes: disputed }
 }
 
 // Returns the groups, and whether they're known to be the cheapest.
 fn find_groups(
   annotators: [Annotator],
-  study: Study,
+  text: CheckedText,
   weights: Weights,
   effort: Size,
 ) -> (List<Group>, Bool) {
-  proved require study.is_of(annotators), studies.are_sound(study.sheets)
+  proved require text.is_of(annotators), studies.are_sound(text.sheets)
 
   claim is_partition(result.0, annotators)
-  claim every group in result.0 { groups.is_allowed(group, study.sheets, weights) }
+  claim every group in result.0 { groups.is_allowed(group, text.sheets, weights) }
   claim if copies.are_identical(annotators) {
     every group in result.0 { fairness.is_uncontested(group, annotators) }
   }
 
   if copies.plan_for(annotators) is some(plan) {
-    proof copies.plan_is_fair(plan, study, annotators, weights)
-    found = groups.groups_for(plan, proof_only(study.sheets), proof_only(weights))
+    proof copies.plan_is_fair(plan, text, annotators, weights)
+    found = groups.groups_for(plan, proof_only(text.sheets), proof_only(weights))
     proof copies.nothing_is_contested(found, plan, annotators)
     return (found, plan.is_best)
   }
 
-  plan = search.find_plan(study.sheets, weights, effort)
-  (groups.groups_for(plan, proof_only(study.sheets), proof_only(weights)), plan.is_best)
+  plan = search.find_plan(text.sheets, weights, effort)
+  (groups.groups_for(plan, proof_only(text.sheets), proof_only(weights)), plan.is_best)
 }
 
-fn Options.weights(self, study: Study) -> Weights fails Problem {
-  proved require study.labels.is_sorted()
+fn Options.weights(self, text: CheckedText) -> Weights fails Problem {
+  proved require text.labels.is_sorted()
 
   claim if succeeds {
     result.boundary == @boundary_weight
       and result.label == @label_weight
-      and costs.are_numbered(result.pairs, study.labels, @label_pairs)
+      and costs.are_numbered(result.pairs, text.labels, @label_pairs)
   }
 
-  pairs = costs.number_pairs(study.labels, @label_pairs)
+  pairs = costs.number_pairs(text.labels, @label_pairs)
   Weights { boundary: @boundary_weight, label: @label_weight, pairs }
 }
 

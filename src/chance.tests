@@ -1,16 +1,19 @@
 import random
 import ./samples { crowd, crowded_length, person, person_within, span, stretch }
 import ./stretches { length_of }
-import ./studies { Annotator, Span, Study }
+import ./studies { Annotator, Span, CheckedText }
 
 // Where one person's spans start in a text of 100, once these numbers have been drawn for them, and
 // the limit of each.
 fn landings(spans: [Span], numbers: [Int], length: Int = 100) -> (List<Int>, List<Int>) {
   var limits = List<Int>()
-  moved = shifted(Study.new(length, [person("Ann", spans), person("Bo", [])]).sheets, limit => {
-    limits.push(limit)
-    numbers[limits.size - 1]
-  })
+  moved = shifted(
+    CheckedText.new(length, [person("Ann", spans), person("Bo", [])]).sheets,
+    limit => {
+      limits.push(limit)
+      numbers[limits.size - 1]
+    },
+  )
 
   (moved[0].marks.map(mark => mark.extent.start), limits)
 }
@@ -72,7 +75,7 @@ test "each person gets one number for each stretch that someone else reviewed to
   ann = person("Ann", [span(60, 65), span(0, 5), span(10, 15), span(18, 25), span(30, 35)])
   bo = Annotator { name: "Bo", spans: [span(50, 55)], reviewed: [stretch(0, 20), stretch(50, 80)] }
   var limits = List<Int>()
-  moved = shifted(Study.new(100, [ann, bo]).sheets, limit => {
+  moved = shifted(CheckedText.new(100, [ann, bo]).sheets, limit => {
     limits.push(limit)
     limits.size
   })
@@ -83,7 +86,8 @@ test "each person gets one number for each stretch that someone else reviewed to
 }
 
 test "a number that isn't below its limit is refused" {
-  sheets = Study.new(100, [person("Ann", [span(0, 5)]), person_within("Bo", 0, 20, [])]).sheets
+  sheets =
+    CheckedText.new(100, [person("Ann", [span(0, 5)]), person_within("Bo", 0, 20, [])]).sheets
   expect shifted(sheets, _ => 20) fails :bad_random_number(20, 20)
   expect shifted(sheets, _ => -1) fails :bad_random_number(-1, 20)
   expect landings([span(50, 60)], [45, 1]) fails :bad_random_number(1, 1)
@@ -92,7 +96,7 @@ test "a number that isn't below its limit is refused" {
 
 test "a mark keeps its length and label, and stays in what its annotator reviewed" (seed: u32) {
   var rng = random.new(seed)
-  sheets = Study.new(crowded_length, crowd(edit rng, 3, 5)).sheets
+  sheets = CheckedText.new(crowded_length, crowd(edit rng, 3, 5)).sheets
   for at, sheet in shifted(sheets, limit => rng.below(limit)) {
     expect sheet.marks.size == sheets[at].marks.size
     for index, mark in sheet.marks {

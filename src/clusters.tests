@@ -1,11 +1,12 @@
 import random
 import ./samples { crowd, crowded_length, person, span }
-import ./studies { Study }
+import ./studies { CheckedText }
 
 test "spans are in one cluster only if a chain of worthwhile pairs connects them" {
   ann = person("Ann", [span(50, 60), span(0, 10), span(10, 20)])
   bo = person("Bo", [span(5, 15), span(90, 99)])
-  clusters = find_clusters(Study.new(99, [ann, bo]).sheets, Weights { boundary: 50, label: 50 })
+  clusters =
+    find_clusters(CheckedText.new(99, [ann, bo]).sheets, Weights { boundary: 50, label: 50 })
   expect clusters.map(cluster => cluster.marks.map(mark => mark.extent.start))
     == [[0, 5, 10], [50], [90]]
   expect clusters[0].gain(0, 1) == 1_750_000 * gain_scale
@@ -15,7 +16,7 @@ test "spans are in one cluster only if a chain of worthwhile pairs connects them
 
 test "the sweep finds what comparing every two marks would" (seed: u32) {
   var rng = random.new(seed)
-  sheets = Study.new(crowded_length, crowd(edit rng, 3, 6)).sheets
+  sheets = CheckedText.new(crowded_length, crowd(edit rng, 3, 6)).sheets
   weights = Weights { boundary: [1, 7, 50, 99, 100, 400][rng.below(6)], label: 50 }
   clusters = find_clusters(sheets, weights)
   expect clusters.sum(cluster => cluster.marks.size) == sheets.sum(sheet => sheet.marks.size)

@@ -10,7 +10,7 @@ import ./onlookers { Lookout, has_looked }
 import ./repeats { Draft }
 import ./stretches { Extent, Stretch, counted, is_within, region_is_whole }
 import ./studies {
-  Annotator, Mark, Span, Study, are_sound, has_left_out, has_reviewed, leaves_out_alike,
+  Annotator, Mark, Span, CheckedText, are_sound, has_left_out, has_reviewed, leaves_out_alike,
   reviewed_count,
 }
 
@@ -30,11 +30,11 @@ pub data Combined {
 
 pub fn combine(
   annotators: [Annotator],
-  study: Study,
+  text: CheckedText,
   groups: [Group],
   support: Support,
 ) -> List<Combined> {
-  proved require study.is_of(annotators), are_sound(study.sheets)
+  proved require text.is_of(annotators), are_sound(text.sheets)
   proved require every group in groups { group.members.size > 0 and group.is_from(annotators) }
 
   claim never panics
@@ -45,27 +45,27 @@ pub fn combine(
   claim is_combination(result, annotators, groups, support) and is_in_order(result)
   claim loses_nothing(result, annotators, groups, support)
 
-  supported = supported_proposals(annotators, study, groups, support)
-  draft = repeats.find_repeats(proof_only(annotators), study, groups, supported)
-  leftovers.settle(annotators, study, groups, support, draft)
+  supported = supported_proposals(annotators, text, groups, support)
+  draft = repeats.find_repeats(proof_only(annotators), text, groups, supported)
+  leftovers.settle(annotators, text, groups, support, draft)
 }
 
 fn supported_proposals(
   annotators: [Annotator],
-  study: Study,
+  text: CheckedText,
   groups: [Group],
   support: Support,
 ) -> List<Combined> {
-  proved require study.is_of(annotators), are_sound(study.sheets)
+  proved require text.is_of(annotators), are_sound(text.sheets)
   proved require every group in groups { group.members.size > 0 and group.is_from(annotators) }
 
   claim are_all_supported(result, annotators, groups, support)
-  claim every one in result { 0 <= one.span.start < one.span.end <= study.length }
+  claim every one in result { 0 <= one.span.start < one.span.end <= text.length }
   claim is_in_order(result)
 
-  var supported = List<Combined>(), lookout = Lookout.new(study.sheets)
+  var supported = List<Combined>(), lookout = Lookout.new(text.sheets)
   for number, group in groups {
-    proposal = propose(annotators, study, group, number, edit lookout)
+    proposal = propose(annotators, text, group, number, edit lookout)
     if is_enough(support, proposal) { supported.push(proposal) }
   }
 
@@ -83,17 +83,17 @@ pub fn is_enough(support: Support, one: Combined) -> Bool {
 
 fn propose(
   annotators: [Annotator],
-  study: Study,
+  text: CheckedText,
   group: Group,
   number: Size,
   edit lookout: Lookout,
 ) -> Combined {
-  proved require study.is_of(annotators), are_sound(study.sheets), lookout.is_of(study.sheets)
+  proved require text.is_of(annotators), are_sound(text.sheets), lookout.is_of(text.sheets)
   proved require group.members.size > 0, group.is_from(annotators)
 
-  claim lookout.is_of(study.sheets)
+  claim lookout.is_of(text.sheets)
   claim result.group == number and is_proposal_of(result, annotators, group)
-  claim 0 <= result.span.start < result.span.end <= study.length
+  claim 0 <= result.span.start < result.span.end <= text.length
 
   labels = group.members.map(member => label_of(annotators, member))
   label = commonest(labels)
@@ -109,8 +109,8 @@ fn propose(
     prove labels[at] == span_of(annotators, rival).label
   }
 
-  span = typical_span(proof_only(annotators), study, choosers, label)
-  (supporters, reviewers) = take_vote(proof_only(annotators), study, choosers, span, edit lookout)
+  span = typical_span(proof_only(annotators), text, choosers, label)
+  (supporters, reviewers) = take_vote(proof_only(annotators), text, choosers, span, edit lookout)
   Combined { span, group: number, supporters, reviewers }
 }
 
@@ -118,17 +118,17 @@ fn propose(
 // that.
 pub fn with_span(
   annotators: [Annotator],
-  study: Study,
+  text: CheckedText,
   groups: [Group],
   one: Combined,
   take span: Span,
   edit lookout: Lookout,
 ) -> Combined {
-  proved require study.is_of(annotators), lookout.is_of(study.sheets)
+  proved require text.is_of(annotators), lookout.is_of(text.sheets)
   proved require is_backed(one, annotators, groups), groups[one.group].is_from(annotators)
-  proved require holds_span(span, one.span), 0 <= span.start < span.end <= study.length
+  proved require holds_span(span, one.span), 0 <= span.start < span.end <= text.length
 
-  claim lookout.is_of(study.sheets)
+  claim lookout.is_of(text.sheets)
   claim result.group == one.group
     and result.span == old span
     and is_backed(result, annotators, groups)
@@ -136,7 +136,7 @@ pub fn with_span(
   choosers = groups[one.group].members.filter(member => label_of(annotators, member) == span.label)
   prove choosers == choosers_of(one.span, annotators, groups[one.group])
   proof reads_no_less(one.supporters[0].annotator, one.span, span, annotators)
-  (supporters, reviewers) = take_vote(proof_only(annotators), study, choosers, span, edit lookout)
+  (supporters, reviewers) = take_vote(proof_only(annotators), text, choosers, span, edit lookout)
   Combined { span, group: one.group, supporters, reviewers }
 }
 
@@ -162,54 +162,54 @@ fn commonest(labels: [Text]) -> Text {
 
 fn typical_span(
   annotators: ProofOnly<[Annotator]>,
-  study: Study,
+  text: CheckedText,
   choosers: [Member],
   label: Str,
 ) -> Span {
-  proved require study.is_of(annotators), are_sound(study.sheets)
+  proved require text.is_of(annotators), are_sound(text.sheets)
   proved require choosers.size > 0, Group { members: choosers }.is_from(annotators)
 
-  claim result.label == label and 0 <= result.start < result.end <= study.length
+  claim result.label == label and 0 <= result.start < result.end <= text.length
   claim has_backed_edges(result, annotators, choosers)
   claim any member in choosers { read_by(member.annotator, result, annotators) > 0 }
 
-  marks = marks_of(study.sheets, Group { members: choosers })
+  marks = marks_of(text.sheets, Group { members: choosers })
   bounds = hull(marks)
-  opinions = marks.map(mark => opinion_of(study.sheets[mark.annotator], mark, bounds))
+  opinions = marks.map(mark => opinion_of(text.sheets[mark.annotator], mark, bounds))
   extent = typical_extent(opinions)
   span = Span { start: extent.start, end: extent.end, label }
   prove every at, member in choosers {
     is_opinion_of(opinions[at], bounds, annotators, member)
   } by {
-    opinion_is_faithful(study, annotators, member, bounds, opinions[at])
+    opinion_is_faithful(text, annotators, member, bounds, opinions[at])
   }
 
   prove every one in opinions { is_within(one.widest, bounds) }
-  prove is_within(extent, bounds) and bounds.end <= study.length
+  prove is_within(extent, bounds) and bounds.end <= text.length
   proof edges_are_backed(span, bounds, annotators, choosers, opinions)
-  proof somebody_read_it(study, annotators, choosers, span)
+  proof somebody_read_it(text, annotators, choosers, span)
   span
 }
 
 // Returns those of the choosers who count toward a span, and how many people do in all.
 fn take_vote(
   annotators: ProofOnly<[Annotator]>,
-  study: Study,
+  text: CheckedText,
   choosers: [Member],
   span: Span,
   edit lookout: Lookout,
 ) -> (List<Member>, Size) {
-  proved require study.is_of(annotators), 0 <= span.start < span.end <= study.length
-  proved require lookout.is_of(study.sheets), Group { members: choosers }.is_from(annotators)
+  proved require text.is_of(annotators), 0 <= span.start < span.end <= text.length
+  proved require lookout.is_of(text.sheets), Group { members: choosers }.is_from(annotators)
   proved require any member in choosers { read_by(member.annotator, span, annotators) > 0 }
 
-  claim lookout.is_of(study.sheets) and result.0.size > 0
+  claim lookout.is_of(text.sheets) and result.0.size > 0
   claim result.0
     == choosers.filter(member => has_a_vote(member.annotator, span, annotators, choosers))
   claim result.1 == range_list(0, annotators.size)
     .count(annotator => has_a_vote(annotator, span, annotators, choosers))
 
-  sheets = study.sheets
+  sheets = text.sheets
   extent: Extent = Stretch { start: span.start, end: span.end }
   most = choosers.map(member => sheets[member.annotator].coverage.seen(extent)).max()
     else panic("somebody chose the label")
@@ -218,7 +218,7 @@ fn take_vote(
       == read_by(annotator, span, annotators)
   } by {
     // The sheets count just what the caller said was reviewed.
-    studies.counts_reviewed(study, annotators, annotator, span)
+    studies.counts_reviewed(text, annotators, annotator, span)
   }
 
   prove every annotator in 0..sheets.size {

@@ -4,7 +4,7 @@ import ./charges { can_all_share, label_charge, label_charges }
 import ./costs { Weights, pair_cost }
 import ./groups { Group, is_allowed }
 import ./measures { marks_of }
-import ./studies { Mark, Study, are_sound, have_labels }
+import ./studies { Mark, CheckedText, are_sound, have_labels }
 import ./totals
 
 // How many pairs of real spans were charged for having these two labels, and their label cost.
@@ -22,40 +22,40 @@ pub fn Confusions.new() -> Confusions {
 pub spec fn Confusions.cost(self) -> Int { @found.values().sum(one => one.cost) }
 
 // Adds the real groups of one text.
-pub fn Confusions.add(edit self, study: Study, weights: Weights, groups: [Group]) {
-  proved require are_sound(study.sheets), have_labels(study.sheets, study.labels.size)
-  proved require every group in groups { is_allowed(group, study.sheets, weights) }
+pub fn Confusions.add(edit self, text: CheckedText, weights: Weights, groups: [Group]) {
+  proved require are_sound(text.sheets), have_labels(text.sheets, text.labels.size)
+  proved require every group in groups { is_allowed(group, text.sheets, weights) }
 
-  claim @cost() == (old self).cost() + charges.total_charge(study.sheets, weights, groups).label
+  claim @cost() == (old self).cost() + charges.total_charge(text.sheets, weights, groups).label
 
   for at, group in groups {
     invariant @cost()
-      == (old self).cost() + charges.total_charge(study.sheets, weights, groups[..at]).label
+      == (old self).cost() + charges.total_charge(text.sheets, weights, groups[..at]).label
 
-    @add_pairs(study, weights, marks_of(study.sheets, group))
+    @add_pairs(text, weights, marks_of(text.sheets, group))
   }
 }
 
-fn Confusions.add_pairs(edit self, study: Study, weights: Weights, marks: [Mark]) {
-  proved require can_all_share(study.sheets, weights, marks)
-  proved require every mark in marks { mark.label < study.labels.size }
+fn Confusions.add_pairs(edit self, text: CheckedText, weights: Weights, marks: [Mark]) {
+  proved require can_all_share(text.sheets, weights, marks)
+  proved require every mark in marks { mark.label < text.labels.size }
 
-  claim @cost() == (old self).cost() + label_charges(study.sheets, weights, marks)
+  claim @cost() == (old self).cost() + label_charges(text.sheets, weights, marks)
 
   for at, a in marks {
-    invariant @cost() == (old self).cost() + label_charges(study.sheets, weights, marks[..at])
+    invariant @cost() == (old self).cost() + label_charges(text.sheets, weights, marks[..at])
 
     spec before = @cost()
     for done, b in marks[..at] {
       invariant @cost()
-        == before + marks[..done].sum(other => label_charge(study.sheets, weights, a, other))
+        == before + marks[..done].sum(other => label_charge(text.sheets, weights, a, other))
 
       if a.label == b.label { continue }
-      pair = pair_cost(study.sheets, weights, a, b) else panic("a pair costs more than it saves")
+      pair = pair_cost(text.sheets, weights, a, b) else panic("a pair costs more than it saves")
 
       // Spans that can't be compared may share a group, but aren't charged for their labels.
       if pair.label == 0 { continue }
-      @count(study.labels[min(a.label, b.label)], study.labels[max(a.label, b.label)], pair.label)
+      @count(text.labels[min(a.label, b.label)], text.labels[max(a.label, b.label)], pair.label)
     }
   }
 }

@@ -8,7 +8,7 @@ import ./fairness { is_uncontested }
 import ./groups { Group, Member, are_planned, span_of }
 import ./search { Plan }
 import ./stretches { region_is_whole }
-import ./studies { Annotator, Mark, Sheet, Span, Study, are_sound, is_kept_in }
+import ./studies { Annotator, Mark, Sheet, Span, CheckedText, are_sound, is_kept_in }
 
 // Whether everyone has the same spans, in any order. What else they reviewed may differ.
 pub spec fn are_identical(annotators: [Annotator]) -> Bool {

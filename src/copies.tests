@@ -26,7 +26,7 @@ test "the search finds no disagreement between identical annotations either" (se
     Annotator { name: "{at}", spans, reviewed: if at % 2 == 0 { original.reviewed } else { none } }
   })
 
-  sheets = Study.new(crowded_length, annotators).sheets
+  sheets = CheckedText.new(crowded_length, annotators).sheets
   plan = search.find_plan(sheets, even_weights, 0)
   expect plan.is_best
   expect measures.measure(sheets, even_weights, groups.collect(plan), true).cost == Cost {}

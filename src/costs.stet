@@ -42,7 +42,7 @@ pub data Weights { boundary: Weight, label: Weight, pairs: Map<(Size, Size), Wei
 // Two labels that are closer to each other, or further apart, than labels usually are.
 pub data LabelPair { a: Text, b: Text, weight: Weight }
 
-// Looks up the pairs' labels in a study's. A label that nobody used is fine, since one list of
+// Looks up the pairs' labels in a text's. A label that nobody used is fine, since one list of
 // pairs may serve many texts.
 pub fn number_pairs(labels: [Text], pairs: [LabelPair]) -> Map<(Size, Size), Weight> fails Problem {
   proved require labels.is_sorted()

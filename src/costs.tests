@@ -1,11 +1,11 @@
 import ./samples { person, person_within, span, stretch }
-import ./studies { Annotator, Span, Study }
+import ./studies { Annotator, Span, CheckedText }
 
 const even = Weights { boundary: 50, label: 50 }
 
 // The cost of pairing two people's first spans, which is expected to be the same either way round.
 fn cost_between(ann: Annotator, bo: Annotator, weights: Weights = even) -> Cost? {
-  sheets = Study.new(Int.max_value(), [ann, bo]).sheets
+  sheets = CheckedText.new(Int.max_value(), [ann, bo]).sheets
   cost = pair_cost(sheets, weights, sheets[0].marks[0], sheets[1].marks[0])
   expect cost == pair_cost(sheets, weights, sheets[1].marks[0], sheets[0].marks[0])
   cost

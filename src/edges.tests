@@ -1,5 +1,5 @@
 import ./samples { person, span, stretch }
-import ./studies { Annotator, Study }
+import ./studies { Annotator, CheckedText }
 
 fn firm(start: Int, end: Int) -> Opinion {
   Opinion { marked: stretch(start, end), widest: stretch(start, end) }
@@ -38,7 +38,7 @@ test "a mark that meets a gap may go on through more of its label, up to what wa
     reviewed: [stretch(0, 30), stretch(40, 50), stretch(60, 70), stretch(80, 99)],
   }
 
-  sheet = Study.new(99, [bo]).sheets[0]
+  sheet = CheckedText.new(99, [bo]).sheets[0]
   expect opinion_of(sheet, sheet.marks[0], stretch(0, 99)).widest == stretch(25, 80)
   expect opinion_of(sheet, sheet.marks[0], stretch(35, 65)).widest == stretch(35, 65)
   expect opinion_of(sheet, sheet.marks[3], stretch(0, 99)).widest == stretch(70, 90)

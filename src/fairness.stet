@@ -15,7 +15,7 @@ import ./measures { Disagreement, is_measure_of }
 import ./pieces { bridges_alike, is_bridge, is_bridged_by, is_bridged_by_mark }
 import ./stretches { counted, holds, is_within, region_is_whole }
 import ./studies {
-  Annotator, Mark, Sheet, Study, are_sound, has_left_out, has_reviewed, is_kept_in,
+  Annotator, Mark, Sheet, CheckedText, are_sound, has_left_out, has_reviewed, is_kept_in,
   leaves_out_alike, reviewed_count,
 }
 

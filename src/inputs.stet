@@ -1,7 +1,7 @@
 // The texts of a study, and why a study may be refused.
 
 import ./costs { LabelPair }
-import ./studies { Annotator, Problem, Study }
+import ./studies { Annotator, Problem, CheckedText }
 
 // One text or timeline. Someone who isn't among its annotators didn't review it.
 pub data AnnotatedText { name: Text, length: Int, annotators: List<Annotator> }
@@ -30,7 +30,9 @@ pub fn check(texts: [AnnotatedText], label_pairs: [LabelPair]) fails StudyProble
   claim if first_unsound(texts) is some(text) { fails :bad_text(name, _) and name == text.name }
 
   for text in texts {
-    _ = Study.new(text.length, text.annotators) catch problem { fail :bad_text(text.name, problem) }
+    _ = CheckedText.new(text.length, text.annotators) catch problem {
+      fail :bad_text(text.name, problem)
+    }
   }
 
   var names = Set<Text>()

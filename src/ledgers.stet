@@ -11,7 +11,7 @@ import ./groups { Group, is_allowed, marks_in }
 import ./measures { Disagreement, add_up, are_near, hull, marks_of }
 import ./onlookers { Lookout, Onlookers }
 import ./shares
-import ./studies { Mark, Sheet, Study, are_sound, have_labels }
+import ./studies { Mark, Sheet, CheckedText, are_sound, have_labels }
 import ./totals
 
 // Labels and people go by their numbers in the text. Only the whole says whether it's lowest.
@@ -29,19 +29,19 @@ pub type Ledger {
   claim @missed.size == @people.size and @missed.sum() == @whole.cost.existence
   claim every person, own in @missed { 0 <= own <= @people[person].cost.existence }
 
-pub fn Ledger.new(study: Study) -> Ledger {
-  claim result.whole == measures.nothing and result.is_for(study)
+pub fn Ledger.new(text: CheckedText) -> Ledger {
+  claim result.whole == measures.nothing and result.is_for(text)
 
   Ledger {
     whole: measures.nothing,
-    labels: List.filled(study.labels.size, measures.nothing),
-    people: List.filled(study.sheets.size, measures.nothing),
-    missed: List.filled(study.sheets.size, 0),
+    labels: List.filled(text.labels.size, measures.nothing),
+    people: List.filled(text.sheets.size, measures.nothing),
+    missed: List.filled(text.sheets.size, 0),
   }
 }
 
-pub spec fn Ledger.is_for(self, study: Study) -> Bool {
-  @labels.size == study.labels.size and @people.size == study.sheets.size
+pub spec fn Ledger.is_for(self, text: CheckedText) -> Bool {
+  @labels.size == text.labels.size and @people.size == text.sheets.size
 }
 
 // Whether a ledger has the rows that it had, and its whole has grown by these amounts.

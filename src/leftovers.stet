@@ -6,18 +6,18 @@ import ./groups { Group }
 import ./onlookers { Lookout }
 import ./repeats { Draft }
 import ./stretches { Coverage, Extent, Stretch, is_covered }
-import ./studies { Annotator, Span, Study }
+import ./studies { Annotator, Span, CheckedText }
 
 pub fn settle(
   annotators: [Annotator],
-  study: Study,
+  text: CheckedText,
   groups: [Group],
   support: Support,
   draft: Draft,
 ) -> List<Combined> {
-  proved require study.is_of(annotators), every group in groups { group.is_from(annotators) }
+  proved require text.is_of(annotators), every group in groups { group.is_from(annotators) }
   proved require draft.is_consistent(), is_in_order(draft.proposals)
-  proved require every one in draft.proposals { is_sound(one, annotators, study, groups, support) }
+  proved require every one in draft.proposals { is_sound(one, annotators, text, groups, support) }
 
   claim is_in_order(result)
   claim every one in result {
@@ -29,9 +29,9 @@ pub fn settle(
 
   taken = taken_positions(draft)
   var spans = copy draft.proposals, is_kept = draft.whole_of.map(whole => whole is none)
-  var lookout = Lookout.new(study.sheets)
+  var lookout = Lookout.new(text.sheets)
   for at, spare in draft.proposals {
-    invariant every one in spans { is_sound(one, annotators, study, groups, support) }
+    invariant every one in spans { is_sound(one, annotators, text, groups, support) }
     invariant every own, one in spans { is_version_of(one, own, draft) }
     invariant every own, kept in is_kept {
       if draft.whole_of[own] is none { kept } else { not kept or is_lost(own, draft) }
@@ -47,7 +47,7 @@ pub fn settle(
     whole = draft.whole_of[at] else continue
     if is_among(spare.span, taken) { continue }
     longer = union_of(spans[whole].span, spare.span)
-      .map(span => combining.with_span(annotators, study, groups, spans[whole], span, edit lookout))
+      .map(span => combining.with_span(annotators, text, groups, spans[whole], span, edit lookout))
     if longer is some(one) and combining.is_enough(support, one) {
       spans[whole] = one
     } else {
@@ -141,11 +141,11 @@ fn those_kept(take spans: List<Combined>, is_kept: [Bool]) -> List<Combined> {
 spec fn is_sound(
   one: Combined,
   annotators: [Annotator],
-  study: Study,
+  text: CheckedText,
   groups: [Group],
   support: Support,
 ) -> Bool {
-  0 <= one.span.start < one.span.end <= study.length
+  0 <= one.span.start < one.span.end <= text.length
     and is_backed(one, annotators, groups)
     and has_support(one, support)
 }

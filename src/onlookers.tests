@@ -1,10 +1,10 @@
 import random
 import ./samples { crowded_length, patchy_crowd, person_within, stretch }
-import ./studies { Study }
+import ./studies { CheckedText }
 
 test "people who reviewed nothing nearby are left out, wherever the last place was" {
   people = List.filled_by(1000, at => person_within("{at}", 10 * at, 10 * at + 10, []))
-  sheets = Study.new(10_000, people).sheets
+  sheets = CheckedText.new(10_000, people).sheets
   var lookout = Lookout.new(sheets)
   for annotator in [3, 999, 500, 501, 0] {
     found = lookout.near(sheets, stretch(10 * annotator + 4, 10 * annotator + 5)).people
@@ -14,7 +14,7 @@ test "people who reviewed nothing nearby are left out, wherever the last place w
 
 test "everyone who reviewed some of a place is found, in order" (seed: u32) {
   var rng = random.new(seed)
-  sheets = Study.new(crowded_length, patchy_crowd(edit rng, 20, 0)).sheets
+  sheets = CheckedText.new(crowded_length, patchy_crowd(edit rng, 20, 0)).sheets
   var lookout = Lookout.new(sheets)
   for _ in 0..10 {
     start = rng.below(crowded_length)

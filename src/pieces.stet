@@ -5,7 +5,7 @@ part proofs/pieces
 
 import ./groups { Group, Member, mark_of, span_of }
 import ./stretches { Extent, Stretch, contains, is_apart, is_within }
-import ./studies { Annotator, Mark, Sheet, Span, Study, are_sound, has_reviewed }
+import ./studies { Annotator, Mark, Sheet, Span, CheckedText, are_sound, has_reviewed }
 
 // Whether a mark bridges a piece and the one before or after it.
 pub fn bridges(sheets: [Sheet], mark: Mark, piece: Mark) -> Bool {

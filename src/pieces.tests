@@ -1,5 +1,5 @@
 import ./samples { person, span, stretch }
-import ./studies { Study }
+import ./studies { CheckedText }
 
 // Bo's first three spans are the pieces of one passage. The fourth has another label, and the fifth
 // doesn't start where the gap ends.
@@ -10,7 +10,7 @@ fn sheets_with(spans: [Span]) -> List<Sheet> {
     reviewed: [stretch(0, 20), stretch(22, 40), stretch(45, 60), stretch(62, 99)],
   }
 
-  Study.new(99, [bo, person("Ann", spans)]).sheets
+  CheckedText.new(99, [bo, person("Ann", spans)]).sheets
 }
 
 // The indexes of Bo's spans that Ann bridges.
@@ -46,6 +46,6 @@ test "where several spans meet a gap, a passage goes on through the longest run"
     reviewed: [stretch(0, 20), stretch(22, 40), stretch(45, 99)],
   }
 
-  sheet = Study.new(99, [bo]).sheets[0]
+  sheet = CheckedText.new(99, [bo]).sheets[0]
   expect sheet.marks.map(mark => sheet.passages.length_around(mark)) == [28, 33, 13, 33, 33]
 }

@@ -6,7 +6,7 @@ part proofs/repeats
 import ./combining { Combined }
 import ./groups { Group, Member, mark_of, span_of }
 import ./pieces { bridges, has_neighbor, is_bridge, is_piece }
-import ./studies { Annotator, Mark, Study, are_sound }
+import ./studies { Annotator, Mark, CheckedText, are_sound }
 
 // What the groups with enough support propose. For each that's a repeat, whole_of has the index of
 // one that it repeats.
@@ -22,18 +22,18 @@ pub spec fn Draft.is_consistent(self) -> Bool {
 // Takes the proposals in turn, and skips each that repeats one which has been taken.
 pub fn find_repeats(
   annotators: ProofOnly<[Annotator]>,
-  study: Study,
+  text: CheckedText,
   groups: [Group],
   take proposals: List<Combined>,
 ) -> Draft {
-  proved require are_from(proposals, study, annotators)
+  proved require are_from(proposals, text, annotators)
   proved require every one in proposals { one.group < groups.size }
 
   claim result.proposals == old proposals and result.has_right_repeats(annotators, groups)
 
-  ranks = proposals.map(one => rank_of(annotators, study, groups, one))
+  ranks = proposals.map(one => rank_of(annotators, text, groups, one))
   order = highest_first(ranks)
-  edges = edges_of(annotators, study, proposals, ranks)
+  edges = edges_of(annotators, text, proposals, ranks)
   var is_taken = List.filled(proposals.size, false)
   var whole_of = List<Size?>.filled(proposals.size, none)
   for turn, at in order {
@@ -64,7 +64,7 @@ pub fn find_repeats(
 
     if whole_of[at] is not none { continue }
     is_taken[at] = true
-    flag_repeats(annotators, study, proposals, edges, at, edit whole_of)
+    flag_repeats(annotators, text, proposals, edges, at, edit whole_of)
   }
 
   // One that has been taken stays, even if a later one bridges it.
@@ -79,22 +79,22 @@ const top_rank = Int.max_value()
 
 fn rank_of(
   annotators: ProofOnly<[Annotator]>,
-  study: Study,
+  text: CheckedText,
   groups: [Group],
   one: Combined,
 ) -> Int {
-  proved require are_from([one], study, annotators), one.group < groups.size
+  proved require are_from([one], text, annotators), one.group < groups.size
 
   claim result == if is_made_of_pieces(one, annotators) { size_of(one, groups) } else { top_rank }
 
   prove every member in one.supporters {
-    pieces.is_piece_in(study.sheets, mark_of(study.sheets, member))
+    pieces.is_piece_in(text.sheets, mark_of(text.sheets, member))
       == is_piece(span_of(annotators, member), annotators[member.annotator])
   } by {
-    pieces.pieces_alike(study, annotators, member)
+    pieces.pieces_alike(text, annotators, member)
   }
 
-  is_all_pieces = one.supporters.all(member => has_neighbor(study.sheets, mark_for(study, member)))
+  is_all_pieces = one.supporters.all(member => has_neighbor(text.sheets, mark_for(text, member)))
   if is_all_pieces { groups[one.group].members.size } else { top_rank }
 }
 
@@ -117,11 +117,11 @@ data Edge { position: Int, proposal: Size }
 // The edges of the proposals that are made of pieces, in order.
 fn edges_of(
   annotators: ProofOnly<[Annotator]>,
-  study: Study,
+  text: CheckedText,
   proposals: [Combined],
   ranks: [Int],
 ) -> List<Edge> {
-  proved require are_from(proposals, study, annotators), ranks.size == proposals.size
+  proved require are_from(proposals, text, annotators), ranks.size == proposals.size
   proved require every at, one in proposals {
     ranks[at] < top_rank or not is_made_of_pieces(one, annotators)
   }
@@ -133,7 +133,7 @@ fn edges_of(
     invariant every edge in edges { edge.proposal < proposal }
 
     if ranks[proposal] == top_rank { continue }
-    extent = mark_for(study, one.supporters[0]).extent
+    extent = mark_for(text, one.supporters[0]).extent
     edges.push(Edge { position: extent.start, proposal })
     edges.push(Edge { position: extent.end - 1, proposal })
   }
@@ -145,13 +145,13 @@ fn edges_of(
 // Flags each proposal whose supporters are all bridged by one of whole's, unless it has a flag.
 fn flag_repeats(
   annotators: ProofOnly<[Annotator]>,
-  study: Study,
+  text: CheckedText,
   proposals: [Combined],
   edges: [Edge],
   whole: Size,
   edit whole_of: List<Size?>,
 ) {
-  proved require are_from(proposals, study, annotators), whole < proposals.size
+  proved require are_from(proposals, text, annotators), whole < proposals.size
   proved require are_edges_of(edges, proposals, annotators), whole_of.size == proposals.size
 
   claim whole_of.size == proposals.size and every at, spare in proposals {
@@ -164,7 +164,7 @@ fn flag_repeats(
   }
 
   for bridge in proposals[whole].supporters {
-    flag_bridged(annotators, study, proposals, edges, bridge, whole, edit whole_of)
+    flag_bridged(annotators, text, proposals, edges, bridge, whole, edit whole_of)
   }
 }
 
@@ -174,14 +174,14 @@ spec fn is_flagged(flag: Size?, before: Size?, whole: Size, is_repeat: Bool) -> 
 
 fn flag_bridged(
   annotators: ProofOnly<[Annotator]>,
-  study: Study,
+  text: CheckedText,
   proposals: [Combined],
   edges: [Edge],
   bridge: Member,
   whole: Size,
   edit whole_of: List<Size?>,
 ) {
-  proved require are_from(proposals, study, annotators),
+  proved require are_from(proposals, text, annotators),
     Group { members: [bridge] }.is_from(annotators)
   proved require are_edges_of(edges, proposals, annotators), whole_of.size == proposals.size
 
@@ -189,7 +189,7 @@ fn flag_bridged(
     is_flagged(whole_of[at], (old whole_of)[at], whole, bridges_all(bridge, spare, annotators))
   }
 
-  mark = mark_for(study, bridge)
+  mark = mark_for(text, bridge)
   first = edges.partition_point(edge => edge.position < mark.extent.start)
   past = edges.partition_point(edge => edge.position < mark.extent.end)
   for next in first..past {
@@ -206,16 +206,16 @@ fn flag_bridged(
     at = edges[next].proposal
     supporters = proposals[at].supporters
     prove every piece in supporters {
-      pieces.is_bridged_by_mark(study.sheets, mark_of(study.sheets, piece), mark) == is_bridge(
+      pieces.is_bridged_by_mark(text.sheets, mark_of(text.sheets, piece), mark) == is_bridge(
         span_of(annotators, bridge),
         span_of(annotators, piece),
         annotators[piece.annotator],
       )
     } by {
-      pieces.bridges_alike(study, annotators, bridge, piece)
+      pieces.bridges_alike(text, annotators, bridge, piece)
     }
 
-    if supporters.all(piece => bridges(study.sheets, mark, mark_for(study, piece))) {
+    if supporters.all(piece => bridges(text.sheets, mark, mark_for(text, piece))) {
       whole_of[at] = whole_of[at] else whole
     }
   }
@@ -227,11 +227,11 @@ fn flag_bridged(
   }
 }
 
-fn mark_for(study: Study, member: Member) -> Mark {
-  proved require member.annotator < study.sheets.size,
-    member.index < study.sheets[member.annotator].marks.size
+fn mark_for(text: CheckedText, member: Member) -> Mark {
+  proved require member.annotator < text.sheets.size,
+    member.index < text.sheets[member.annotator].marks.size
 
-  study.sheets[member.annotator].marks[member.index]
+  text.sheets[member.annotator].marks[member.index]
 }
 
 // The rules, in the terms of the caller's input.

@@ -5,7 +5,7 @@ import ./clusters { Cluster, find_clusters }
 import ./costs { Weights }
 import ./inputs { AnnotatedText }
 import ./stretches { Stretch }
-import ./studies { Annotator, Span, Study }
+import ./studies { Annotator, Span, CheckedText }
 
 pub fn span(start: Int, end: Int, label: Str = "x") -> Span { Span { start, end, label } }
 
@@ -94,7 +94,7 @@ pub fn crowded_study(edit rng: random.Rng, text_count: Size) -> List<AnnotatedTe
 pub const even_weights = Weights { boundary: 50, label: 50 }
 
 pub fn clusters_of(annotators: [Annotator]) -> List<Cluster> {
-  find_clusters(Study.new(Int.max_value(), annotators).sheets, even_weights)
+  find_clusters(CheckedText.new(Int.max_value(), annotators).sheets, even_weights)
 }
 
 // What a grouping gains, or none if it puts two marks together that mustn't be.

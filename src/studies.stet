@@ -36,7 +36,7 @@ Problem is Shown {
 }
 
 // An annotator's span at some index, with the reviewed region of theirs that it lies in. The label
-// is an index into the study's labels.
+// is an index into its text's labels.
 pub data Mark { annotator: Size, index: Size, extent: Extent, region: Extent, label: Size }
 
 // One annotator's checked work, with a mark for each span, in the caller's order.
@@ -168,11 +168,11 @@ proof fn counts_apart(sheet: Sheet, label: Size, start: Int, end: Int) {
       - (sheet.marked.get(label)?.count_between(start, end) else 0)
 }
 
-// The work on one text, and not on all of a study's. There is a sheet for each annotator, in the
-// caller's order. The labels are sorted.
-pub data Study { length: Int, sheets: List<Sheet>, labels: List<Text> }
+// The work on one text, with a sheet for each annotator, in the caller's order. The labels are
+// sorted.
+pub data CheckedText { length: Int, sheets: List<Sheet>, labels: List<Text> }
 
-pub fn Study.new(length: Int, annotators: [Annotator]) -> Study fails Problem {
+pub fn CheckedText.new(length: Int, annotators: [Annotator]) -> CheckedText fails Problem {
   claim never panics
   claim succeeds == is_valid(length, annotators)
   claim if succeeds { result.length == length and result.is_of(annotators) }
@@ -209,7 +209,7 @@ pub fn Study.new(length: Int, annotators: [Annotator]) -> Study fails Problem {
     leaves_out_unreviewed(sheet.coverage, length, annotators[at])
   }
 
-  Study { length, sheets, labels }
+  CheckedText { length, sheets, labels }
 }
 
 fn sorted_labels(annotators: [Annotator]) -> List<Text> {
@@ -326,8 +326,8 @@ spec fn has_valid_regions(length: Int, annotator: Annotator) -> Bool {
   every region in regions { 0 <= region.start <= region.end <= length }
 }
 
-// Whether a study says just what the annotators did.
-pub spec fn Study.is_of(self, annotators: [Annotator]) -> Bool {
+// Whether a checked text says just what the annotators did.
+pub spec fn CheckedText.is_of(self, annotators: [Annotator]) -> Bool {
   @sheets.size == annotators.size
     and every at, sheet in @sheets { is_sheet_of(sheet, @length, @labels, annotators[at]) }
 }
@@ -390,27 +390,32 @@ proof fn leaves_out_unreviewed(coverage: Coverage, length: Int, annotator: Annot
   }
 }
 
-// A study's coverage counts what the annotator reviewed.
-pub proof fn counts_reviewed(study: Study, annotators: [Annotator], annotator: Int, span: Span) {
-  require study.is_of(annotators), 0 <= annotator < annotators.size
-  require 0 <= span.start, span.end <= study.length
+// A sheet's coverage counts what its annotator reviewed.
+pub proof fn counts_reviewed(
+  text: CheckedText,
+  annotators: [Annotator],
+  annotator: Int,
+  span: Span,
+) {
+  require text.is_of(annotators), 0 <= annotator < annotators.size
+  require 0 <= span.start, span.end <= text.length
 
-  claim study.sheets[annotator].coverage.count_between(span.start, span.end)
+  claim text.sheets[annotator].coverage.count_between(span.start, span.end)
     == reviewed_count(annotators[annotator], span)
 }
 
 // A sheet leaves out what its annotator did.
 pub proof fn leaves_out_alike(
-  study: Study,
+  text: CheckedText,
   annotators: [Annotator],
   annotator: Int,
   label: Str,
   number: Size,
   position: Int,
 ) {
-  require study.is_of(annotators), 0 <= annotator < annotators.size
-  require study.labels.find(label) == number, 0 <= position < study.length
+  require text.is_of(annotators), 0 <= annotator < annotators.size
+  require text.labels.find(label) == number, 0 <= position < text.length
 
-  claim study.sheets[annotator].has_left_out(number, position)
+  claim text.sheets[annotator].has_left_out(number, position)
     == has_left_out(annotators[annotator], label, position)
 }

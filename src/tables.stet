@@ -4,7 +4,7 @@ part proofs/tables
 
 import ./ledgers { Ledger }
 import ./measures { Disagreement, add_up, is_score_of }
-import ./studies { Annotator, Study, have_labels }
+import ./studies { Annotator, CheckedText, have_labels }
 import ./totals
 
 // What a label's own spans are charged, each set against each other person.
@@ -87,9 +87,15 @@ pub fn Tables.new() -> Tables {
 
 // Adds a text, given the ledgers of its real marks and of its trials. It only touches that text's
 // rows, so the size of the rest of the study doesn't slow it down.
-pub fn Tables.add(edit self, annotators: [Annotator], study: Study, real: Ledger, shifted: Ledger) {
-  proved require real.is_for(study), shifted.is_for(study), annotators.size == study.sheets.size
-  proved require have_labels(study.sheets, study.labels.size)
+pub fn Tables.add(
+  edit self,
+  annotators: [Annotator],
+  text: CheckedText,
+  real: Ledger,
+  shifted: Ledger,
+) {
+  proved require real.is_for(text), shifted.is_for(text), annotators.size == text.sheets.size
+  proved require have_labels(text.sheets, text.labels.size)
 
   claim @disagreement.is_total_of(old @disagreement, real.whole)
   claim @by_chance.is_total_of(old @by_chance, shifted.whole)
@@ -101,23 +107,23 @@ pub fn Tables.add(edit self, annotators: [Annotator], study: Study, real: Ledger
 
   @disagreement = @disagreement.plus(real.whole)
   @by_chance = @by_chance.plus(shifted.whole)
-  add_tallies(edit @labels, study.labels, label_tallies(study, real, shifted))
+  add_tallies(edit @labels, text.labels, label_tallies(text, real, shifted))
   names = annotators.map(annotator => annotator.name)
-  add_tallies(edit @people, names, person_tallies(study, real, shifted))
+  add_tallies(edit @people, names, person_tallies(text, real, shifted))
 }
 
-fn label_tallies(study: Study, real: Ledger, shifted: Ledger) -> List<Tally> {
-  proved require real.is_for(study), shifted.is_for(study)
-  proved require have_labels(study.sheets, study.labels.size)
+fn label_tallies(text: CheckedText, real: Ledger, shifted: Ledger) -> List<Tally> {
+  proved require real.is_for(text), shifted.is_for(text)
+  proved require have_labels(text.sheets, text.labels.size)
 
-  claim result.size == study.labels.size and divide_up(result, 1, real.whole, shifted.whole)
+  claim result.size == text.labels.size and divide_up(result, 1, real.whole, shifted.whole)
 
-  var spans = List.filled(study.labels.size, 0)
-  for sheet in study.sheets {
+  var spans = List.filled(text.labels.size, 0)
+  for sheet in text.sheets {
     for mark in sheet.marks { spans[mark.label] = totals.add(spans[mark.label], 1) }
   }
 
-  List.filled_by(study.labels.size, label => {
+  List.filled_by(text.labels.size, label => {
     Tally {
       spans: spans[label],
       disagreement: Disagreement { ..real.labels[label], is_lowest: real.whole.is_lowest },
@@ -126,15 +132,15 @@ fn label_tallies(study: Study, real: Ledger, shifted: Ledger) -> List<Tally> {
   })
 }
 
-fn person_tallies(study: Study, real: Ledger, shifted: Ledger) -> List<Tally> {
-  proved require real.is_for(study), shifted.is_for(study)
+fn person_tallies(text: CheckedText, real: Ledger, shifted: Ledger) -> List<Tally> {
+  proved require real.is_for(text), shifted.is_for(text)
 
-  claim result.size == study.sheets.size and divide_up(result, 2, real.whole, shifted.whole)
+  claim result.size == text.sheets.size and divide_up(result, 2, real.whole, shifted.whole)
   claim result.sum(one => one.missed) == real.whole.cost.existence
 
-  List.filled_by(study.sheets.size, person => {
+  List.filled_by(text.sheets.size, person => {
     Tally {
-      spans: study.sheets[person].marks.size,
+      spans: text.sheets[person].marks.size,
       disagreement: Disagreement { ..real.people[person], is_lowest: real.whole.is_lowest },
       by_chance: Disagreement { ..shifted.people[person], is_lowest: shifted.whole.is_lowest },
       missed: real.missed[person],

@@ -30,19 +30,19 @@ spec fn is_opinion_of(
 }
 
 proof fn opinion_is_faithful(
-  study: Study,
+  text: CheckedText,
   annotators: [Annotator],
   member: Member,
   bounds: Extent,
   one: Opinion,
 ) {
-  require study.is_of(annotators), are_sound(study.sheets), bounds.end <= study.length
+  require text.is_of(annotators), are_sound(text.sheets), bounds.end <= text.length
   require Group { members: [member] }.is_from(annotators)
-  require one.is_of(study.sheets[member.annotator], mark_of(study.sheets, member), bounds)
+  require one.is_of(text.sheets[member.annotator], mark_of(text.sheets, member), bounds)
 
   claim is_opinion_of(one, bounds, annotators, member)
 
-  (sheet, mark) = (study.sheets[member.annotator], mark_of(study.sheets, member))
+  (sheet, mark) = (text.sheets[member.annotator], mark_of(text.sheets, member))
   label = span_of(annotators, member).label
   region_is_whole(sheet.coverage, mark.region)
   prove every position in bounds.start..bounds.end {
@@ -109,8 +109,13 @@ proof fn counts_alike(
   }
 }
 
-proof fn somebody_read_it(study: Study, annotators: [Annotator], members: [Member], span: Span) {
-  require study.is_of(annotators), are_sound(study.sheets), Group { members }.is_from(annotators)
+proof fn somebody_read_it(
+  text: CheckedText,
+  annotators: [Annotator],
+  members: [Member],
+  span: Span,
+) {
+  require text.is_of(annotators), are_sound(text.sheets), Group { members }.is_from(annotators)
   require any member in members {
     span.start <= span_of(annotators, member).start and span_of(annotators, member).end <= span.end
   }
@@ -122,8 +127,8 @@ proof fn somebody_read_it(study: Study, annotators: [Annotator], members: [Membe
       read_by(member.annotator, span, annotators) > 0
     }
   } by {
-    (work, mark) = (annotators[member.annotator], mark_of(study.sheets, member))
-    prove study.sheets[member.annotator].coverage.has(mark.extent.start)
+    (work, mark) = (annotators[member.annotator], mark_of(text.sheets, member))
+    prove text.sheets[member.annotator].coverage.has(mark.extent.start)
     counted(span.start, span.end, mark.extent.start, position => has_reviewed(work, position))
   }
 }

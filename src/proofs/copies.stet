@@ -22,12 +22,17 @@ proof fn only_reorders(spans: [Span], order: [Size]) {
   prove range_list(0, spans.size).map(index => span_at(spans, index)) == spans
 }
 
-pub proof fn plan_is_fair(plan: Plan, study: Study, annotators: [Annotator], weights: Weights) {
-  require study.is_of(annotators), are_sound(study.sheets), joins_copies(plan, annotators)
+pub proof fn plan_is_fair(
+  plan: Plan,
+  text: CheckedText,
+  annotators: [Annotator],
+  weights: Weights,
+) {
+  require text.is_of(annotators), are_sound(text.sheets), joins_copies(plan, annotators)
 
-  claim plan.covers(study.sheets), plan.is_fair(study.sheets, weights)
+  claim plan.covers(text.sheets), plan.is_fair(text.sheets, weights)
 
-  sheets = study.sheets
+  sheets = text.sheets
 
   prove every a: Mark {
     every b: Mark {

@@ -3,22 +3,22 @@
 part of fairness
 
 pub proof fn disputes_are_fair(
-  study: Study,
+  text: CheckedText,
   annotators: [Annotator],
   weights: Weights,
   groups: [Group],
   disputes: [Dispute],
 ) {
-  require study.is_of(annotators), are_sound(study.sheets)
+  require text.is_of(annotators), are_sound(text.sheets)
   require every group in groups { group.is_from(annotators) and has_one_span_each(group) }
-  require are_disputes_of(disputes, study.sheets, weights, groups)
+  require are_disputes_of(disputes, text.sheets, weights, groups)
 
   claim are_fair(disputes, groups, annotators)
 
   prove every number, group in groups {
     if is_uncontested(group, annotators) { not is_listed(number, disputes) }
   } by {
-    uncontested_is_free(study, annotators, weights, group)
+    uncontested_is_free(text, annotators, weights, group)
   }
 
   prove every one in disputes {
@@ -26,39 +26,44 @@ pub proof fn disputes_are_fair(
       one.missed_by.has(annotator) == has_missed(annotator, groups[one.group], annotators)
     }
   } by {
-    charged_only_if_missed(study, annotators, groups[one.group], annotator)
+    charged_only_if_missed(text, annotators, groups[one.group], annotator)
   }
 }
 
 pub proof fn nothing_is_hidden(
-  study: Study,
+  text: CheckedText,
   annotators: [Annotator],
   weights: Weights,
   groups: [Group],
   disputes: [Dispute],
 ) {
-  require study.is_of(annotators), are_sound(study.sheets)
+  require text.is_of(annotators), are_sound(text.sheets)
   require every group in groups { group.is_from(annotators) and has_one_span_each(group) }
-  require are_disputes_of(disputes, study.sheets, weights, groups)
+  require are_disputes_of(disputes, text.sheets, weights, groups)
 
   claim hide_nothing(disputes, groups, annotators)
 
   prove every group in groups {
-    if group_charge(study.sheets, weights, marks_in(study.sheets, group)).total() == 0 {
+    if group_charge(text.sheets, weights, marks_in(text.sheets, group)).total() == 0 {
       is_borne_out(group, annotators)
     }
   } by {
-    free_is_borne_out(study, annotators, weights, group)
+    free_is_borne_out(text, annotators, weights, group)
   }
 }
 
-proof fn free_is_borne_out(study: Study, annotators: [Annotator], weights: Weights, group: Group) {
-  require study.is_of(annotators), are_sound(study.sheets), group.is_from(annotators)
-  require group_charge(study.sheets, weights, marks_in(study.sheets, group)).total() == 0
+proof fn free_is_borne_out(
+  text: CheckedText,
+  annotators: [Annotator],
+  weights: Weights,
+  group: Group,
+) {
+  require text.is_of(annotators), are_sound(text.sheets), group.is_from(annotators)
+  require group_charge(text.sheets, weights, marks_in(text.sheets, group)).total() == 0
 
   claim is_borne_out(group, annotators)
 
-  marks = marks_in(study.sheets, group)
+  marks = marks_in(text.sheets, group)
   prove every at, member in group.members {
     every annotator, work in annotators {
       every position in span_of(annotators, member).start..span_of(annotators, member).end {
@@ -66,9 +71,9 @@ proof fn free_is_borne_out(study: Study, annotators: [Annotator], weights: Weigh
       }
     }
   } by {
-    nothing_left_out(study.sheets, weights, marks, at, annotator, position)
+    nothing_left_out(text.sheets, weights, marks, at, annotator, position)
     leaves_out_alike(
-      study,
+      text,
       annotators,
       annotator,
       span_of(annotators, member).label,
@@ -148,145 +153,144 @@ proof fn free_pair_agrees(sheets: [Sheet], weights: Weights, a: Mark, b: Mark, p
 }
 
 pub proof fn nothing_contested_is_free(
-  study: Study,
+  text: CheckedText,
   annotators: [Annotator],
   weights: Weights,
   groups: [Group],
   found: Disagreement,
 ) {
-  require study.is_of(annotators), are_sound(study.sheets)
+  require text.is_of(annotators), are_sound(text.sheets)
   require every group in groups { group.is_from(annotators) and has_one_span_each(group) }
-  require is_measure_of(found, study.sheets, weights, groups)
+  require is_measure_of(found, text.sheets, weights, groups)
 
   claim if (every group in groups { is_uncontested(group, annotators) }) { found.cost == Cost {} }
 
   prove every group in groups {
     if is_uncontested(group, annotators) {
-      group_charge(study.sheets, weights, marks_in(study.sheets, group)).total() == 0
+      group_charge(text.sheets, weights, marks_in(text.sheets, group)).total() == 0
     }
   } by {
-    uncontested_is_free(study, annotators, weights, group)
+    uncontested_is_free(text, annotators, weights, group)
   }
 }
 
 proof fn charged_only_if_missed(
-  study: Study,
+  text: CheckedText,
   annotators: [Annotator],
   group: Group,
   annotator: Int,
 ) {
-  require study.is_of(annotators), are_sound(study.sheets), group.is_from(annotators)
+  require text.is_of(annotators), are_sound(text.sheets), group.is_from(annotators)
 
-  claim (absence_charge(study.sheets, marks_in(study.sheets, group), annotator) > 0)
+  claim (absence_charge(text.sheets, marks_in(text.sheets, group), annotator) > 0)
     == has_missed(annotator, group, annotators)
 
-  marks = marks_in(study.sheets, group)
+  marks = marks_in(text.sheets, group)
   if 0 <= annotator < annotators.size {
     prove every at, member in group.members {
       marks[at].annotator == member.annotator
-        and seen_by(study.sheets, annotator, marks[at].extent)
+        and seen_by(text.sheets, annotator, marks[at].extent)
           == reviewed_count(annotators[annotator], span_of(annotators, member))
     }
 
     prove every at, member in group.members {
-      is_bridged_by(study.sheets, marks[at], annotator)
-        == has_bridged(annotator, member, annotators)
+      is_bridged_by(text.sheets, marks[at], annotator) == has_bridged(annotator, member, annotators)
     } by {
-      bridged_alike(study, annotators, annotator, member)
+      bridged_alike(text, annotators, annotator, member)
     }
   }
 }
 
-proof fn bridged_alike(study: Study, annotators: [Annotator], annotator: Size, piece: Member) {
-  require study.is_of(annotators), are_sound(study.sheets), annotator < annotators.size
+proof fn bridged_alike(text: CheckedText, annotators: [Annotator], annotator: Size, piece: Member) {
+  require text.is_of(annotators), are_sound(text.sheets), annotator < annotators.size
   require Group { members: [piece] }.is_from(annotators)
 
-  claim is_bridged_by(study.sheets, mark_of(study.sheets, piece), annotator)
+  claim is_bridged_by(text.sheets, mark_of(text.sheets, piece), annotator)
     == has_bridged(annotator, piece, annotators)
 
-  prove every index, mark in study.sheets[annotator].marks {
-    is_bridged_by_mark(study.sheets, mark_of(study.sheets, piece), mark) == is_bridge(
+  prove every index, mark in text.sheets[annotator].marks {
+    is_bridged_by_mark(text.sheets, mark_of(text.sheets, piece), mark) == is_bridge(
       annotators[annotator].spans[index],
       span_of(annotators, piece),
       annotators[piece.annotator],
     )
   } by {
-    bridges_alike(study, annotators, Member { annotator, index }, piece)
+    bridges_alike(text, annotators, Member { annotator, index }, piece)
   }
 }
 
 proof fn covered_is_free(
-  study: Study,
+  text: CheckedText,
   annotators: [Annotator],
   weights: Weights,
   annotator: Size,
   piece: Member,
 ) {
-  require study.is_of(annotators), are_sound(study.sheets), annotator < annotators.size
+  require text.is_of(annotators), are_sound(text.sheets), annotator < annotators.size
   require Group { members: [piece] }.is_from(annotators), has_covered(annotator, piece, annotators)
 
-  claim unmatched_charge(study.sheets, weights, annotator, mark_of(study.sheets, piece)) == 0
+  claim unmatched_charge(text.sheets, weights, annotator, mark_of(text.sheets, piece)) == 0
 
-  mark = mark_of(study.sheets, piece)
-  bridged_alike(study, annotators, annotator, piece)
+  mark = mark_of(text.sheets, piece)
+  bridged_alike(text, annotators, annotator, piece)
   prove every position in mark.extent.start..mark.extent.end {
-    not study.sheets[annotator].has_left_out(mark.label, position)
+    not text.sheets[annotator].has_left_out(mark.label, position)
   }
 }
 
 proof fn uncontested_is_free(
-  study: Study,
+  text: CheckedText,
   annotators: [Annotator],
   weights: Weights,
   group: Group,
 ) {
-  require study.is_of(annotators), are_sound(study.sheets)
+  require text.is_of(annotators), are_sound(text.sheets)
   require group.is_from(annotators), has_one_span_each(group), is_uncontested(group, annotators)
 
-  claim group_charge(study.sheets, weights, marks_in(study.sheets, group)).total() == 0
+  claim group_charge(text.sheets, weights, marks_in(text.sheets, group)).total() == 0
 
-  sheets = study.sheets
+  sheets = text.sheets
   marks = marks_in(sheets, group)
   prove every annotator in 0..sheets.size {
     absence_charge(sheets, marks, annotator) == 0
       and bridger_charge(sheets, weights, marks, annotator) == 0
   } by {
-    absence_is_free(study, annotators, weights, group, annotator)
+    absence_is_free(text, annotators, weights, group, annotator)
   }
 
   prove every i in 0..marks.size {
     every j in 0..marks.size { is_free(sheets, weights, marks[i], marks[j]) }
   } by {
-    peers_are_free(study, annotators, weights, group, group.members[i], group.members[j])
+    peers_are_free(text, annotators, weights, group, group.members[i], group.members[j])
   }
 
   free_pairs_add_up(sheets, weights, marks)
 }
 
 proof fn absence_is_free(
-  study: Study,
+  text: CheckedText,
   annotators: [Annotator],
   weights: Weights,
   group: Group,
   annotator: Size,
 ) {
-  require study.is_of(annotators), are_sound(study.sheets), annotator < annotators.size
+  require text.is_of(annotators), are_sound(text.sheets), annotator < annotators.size
   require group.is_from(annotators), is_uncontested(group, annotators)
 
-  spec marks = marks_in(study.sheets, group)
+  spec marks = marks_in(text.sheets, group)
 
-  claim absence_charge(study.sheets, marks, annotator) == 0
-  claim bridger_charge(study.sheets, weights, marks, annotator) == 0
+  claim absence_charge(text.sheets, marks, annotator) == 0
+  claim bridger_charge(text.sheets, weights, marks, annotator) == 0
 
   if not group.has_annotator(annotator) {
     prove every at, member in group.members {
-      unmatched_charge(study.sheets, weights, annotator, marks[at]) == 0
+      unmatched_charge(text.sheets, weights, annotator, marks[at]) == 0
     } by {
       if has_covered(annotator, member, annotators) {
-        covered_is_free(study, annotators, weights, annotator, member)
+        covered_is_free(text, annotators, weights, annotator, member)
       } else {
         prove every position in marks[at].extent.start..marks[at].extent.end {
-          not study.sheets[annotator].coverage.has(position)
+          not text.sheets[annotator].coverage.has(position)
         }
       }
     }
@@ -294,27 +298,27 @@ proof fn absence_is_free(
 }
 
 proof fn peers_are_free(
-  study: Study,
+  text: CheckedText,
   annotators: [Annotator],
   weights: Weights,
   group: Group,
   a: Member,
   b: Member,
 ) {
-  require study.is_of(annotators), are_sound(study.sheets)
+  require text.is_of(annotators), are_sound(text.sheets)
   require group.is_from(annotators), has_one_span_each(group), is_uncontested(group, annotators)
   require group.members.has(a), group.members.has(b)
 
-  claim is_free(study.sheets, weights, mark_of(study.sheets, a), mark_of(study.sheets, b))
+  claim is_free(text.sheets, weights, mark_of(text.sheets, a), mark_of(text.sheets, b))
 
-  (one, other) = (mark_of(study.sheets, a), mark_of(study.sheets, b))
+  (one, other) = (mark_of(text.sheets, a), mark_of(text.sheets, b))
   if has_covered(b.annotator, a, annotators) and has_covered(a.annotator, b, annotators) {
-    covered_is_free(study, annotators, weights, b.annotator, a)
-    covered_is_free(study, annotators, weights, a.annotator, b)
-    free_apart_is_free_together(study.sheets, weights, one, other)
+    covered_is_free(text, annotators, weights, b.annotator, a)
+    covered_is_free(text, annotators, weights, a.annotator, b)
+    free_apart_is_free_together(text.sheets, weights, one, other)
   } else {
-    peers_agree(study, annotators, group, a, b)
-    agreeing_pair_is_free(study.sheets, weights, one, other)
+    peers_agree(text, annotators, group, a, b)
+    agreeing_pair_is_free(text.sheets, weights, one, other)
   }
 }
 
@@ -335,12 +339,18 @@ spec fn goes_along(sheets: [Sheet], a: Mark, b: Mark) -> Bool {
     }
 }
 
-proof fn peers_agree(study: Study, annotators: [Annotator], group: Group, a: Member, b: Member) {
-  require study.is_of(annotators), are_sound(study.sheets)
+proof fn peers_agree(
+  text: CheckedText,
+  annotators: [Annotator],
+  group: Group,
+  a: Member,
+  b: Member,
+) {
+  require text.is_of(annotators), are_sound(text.sheets)
   require group.is_from(annotators), has_one_span_each(group)
   require group.members.has(a), group.members.has(b), has_matched(b.annotator, a, group, annotators)
 
-  claim goes_along(study.sheets, mark_of(study.sheets, a), mark_of(study.sheets, b))
+  claim goes_along(text.sheets, mark_of(text.sheets, a), mark_of(text.sheets, b))
 }
 
 spec fn is_free(sheets: [Sheet], weights: Weights, a: Mark, b: Mark) -> Bool {

@@ -2,11 +2,16 @@
 
 part of pieces
 
-pub proof fn bridges_alike(study: Study, annotators: [Annotator], bridge: Member, piece: Member) {
-  require study.is_of(annotators), are_sound(study.sheets)
+pub proof fn bridges_alike(
+  text: CheckedText,
+  annotators: [Annotator],
+  bridge: Member,
+  piece: Member,
+) {
+  require text.is_of(annotators), are_sound(text.sheets)
   require Group { members: [bridge, piece] }.is_from(annotators)
 
-  spec sheets = study.sheets
+  spec sheets = text.sheets
 
   claim is_bridged_by_mark(sheets, mark_of(sheets, piece), mark_of(sheets, bridge)) == is_bridge(
     span_of(annotators, bridge),
@@ -26,15 +31,15 @@ pub proof fn bridges_alike(study: Study, annotators: [Annotator], bridge: Member
   }
 }
 
-pub proof fn pieces_alike(study: Study, annotators: [Annotator], member: Member) {
-  require study.is_of(annotators), are_sound(study.sheets)
+pub proof fn pieces_alike(text: CheckedText, annotators: [Annotator], member: Member) {
+  require text.is_of(annotators), are_sound(text.sheets)
   require Group { members: [member] }.is_from(annotators)
 
-  claim is_piece_in(study.sheets, mark_of(study.sheets, member))
+  claim is_piece_in(text.sheets, mark_of(text.sheets, member))
     == is_piece(span_of(annotators, member), annotators[member.annotator])
 
-  (sheet, owner) = (study.sheets[member.annotator], annotators[member.annotator])
-  own = mark_of(study.sheets, member)
+  (sheet, owner) = (text.sheets[member.annotator], annotators[member.annotator])
+  own = mark_of(text.sheets, member)
   prove every index, other in sheet.marks {
     (other.label == own.label and sheet.coverage.has_gap(own.extent.end, other.extent.start))
         == leads_to(owner.spans[member.index], owner.spans[index], owner)

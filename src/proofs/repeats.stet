@@ -2,8 +2,8 @@
 
 part of repeats
 
-spec fn are_from(proposals: [Combined], study: Study, annotators: [Annotator]) -> Bool {
-  study.is_of(annotators) and are_sound(study.sheets) and every one in proposals {
+spec fn are_from(proposals: [Combined], text: CheckedText, annotators: [Annotator]) -> Bool {
+  text.is_of(annotators) and are_sound(text.sheets) and every one in proposals {
     one.supporters.size > 0 and Group { members: one.supporters }.is_from(annotators)
   }
 }
