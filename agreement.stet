@@ -6,6 +6,7 @@ pub module
 must only panic explicitly
 
 import ./src/agenda
+import ./src/annotations
 import ./src/chance
 import ./src/charges
 import ./src/combining
@@ -15,20 +16,22 @@ import ./src/costs { Weights }
 import ./src/disputes
 import ./src/fairness
 import ./src/groups
-import ./src/inputs
 import ./src/joining
 import ./src/ledgers { Ledger }
+import ./src/markings { Sheet }
 import ./src/measures { add_up }
+import ./src/problems
 import ./src/search
 import ./src/stretches
-import ./src/studies { Sheet, CheckedText }
+import ./src/studies
 import ./src/tables { Tables, is_scored }
+import ./src/texts { CheckedText }
 import ./src/totals
 
-pub type Annotator = studies.Annotator
-pub type Span = studies.Span
+pub type Annotator = annotations.Annotator
+pub type Span = annotations.Span
 pub type Stretch = stretches.Stretch
-pub type Problem = studies.Problem
+pub type Problem = problems.Problem
 pub type Weight = costs.Weight
 pub type LabelPair = costs.LabelPair
 pub type Group = groups.Group
@@ -39,12 +42,12 @@ pub type Dispute = disputes.Dispute
 pub type Topic = disputes.Topic
 pub type Cost = costs.Cost
 pub type Disagreement = measures.Disagreement
-pub type AnnotatedText = inputs.AnnotatedText
+pub type AnnotatedText = studies.AnnotatedText
 pub type LabelRow = tables.LabelRow
 pub type PersonRow = tables.PersonRow
 pub type Confusion = confusions.Confusion
 pub type StudyDispute = agenda.StudyDispute
-pub type StudyProblem = inputs.StudyProblem
+pub type StudyProblem = studies.StudyProblem
 pub type Distance = joining.Distance
 
 // The unit of a Cost: what it costs when one person leaves out one span that they reviewed.
@@ -114,12 +117,12 @@ pub fn join_near_spans(length: Int, annotators: [Annotator], distance: Distance)
   claim never panics
 
   // A text is refused just as it is for scoring, and otherwise what comes back can be scored.
-  claim succeeds == studies.is_valid(length, annotators)
+  claim succeeds == annotations.is_valid(length, annotators)
   claim if CheckedText.new(length, annotators) fails problem {
     fails refusal and refusal == problem
   }
 
-  claim if succeeds { studies.is_valid(length, result) }
+  claim if succeeds { annotations.is_valid(length, result) }
 
   // The annotators keep their order, their names and what they reviewed.
   claim if succeeds { result.size == annotators.size }
@@ -190,13 +193,13 @@ pub fn compare_study(
   claim never panics except [totals.too_large, "deep recursion"]
 
   // A sound study is refused only over a bad random number, and no other is accepted.
-  claim if inputs.is_valid(texts, options.label_pairs) {
+  claim if studies.is_valid(texts, options.label_pairs) {
     succeeds or fails :bad_text(_, :bad_random_number(_, _))
   } else {
     fails
   }
 
-  claim if inputs.first_unsound(texts) is some(text) {
+  claim if studies.first_unsound(texts) is some(text) {
     fails :bad_text(name, _) and name == text.name
   }
 
@@ -243,7 +246,7 @@ pub fn compare_study(
       and agenda.is_worst_first(result.disputes)
   }
 
-  inputs.check(texts, options.label_pairs)
+  studies.check(texts, options.label_pairs)
   var reports = List<Report>(), sums = Tables.new(), confused = Confusions.new()
   for done, text in texts {
     invariant reports.size == done and is_sum_of(sums.disagreement, sums.by_chance, reports)
@@ -304,7 +307,7 @@ fn compare_text(
   edit sums: Tables,
   edit confused: Confusions,
 ) -> Report fails Problem {
-  proved require studies.is_valid(text.length, text.annotators)
+  proved require annotations.is_valid(text.length, text.annotators)
   proved require costs.are_consistent(options.label_pairs)
 
   claim succeeds or fails :bad_random_number(_, _)
@@ -357,7 +360,7 @@ pub fn compare(
   }
 
   // Sound input is refused only over a bad random number.
-  claim if studies.is_valid(length, annotators) and costs.are_consistent(options.label_pairs) {
+  claim if annotations.is_valid(length, annotators) and costs.are_consistent(options.label_pairs) {
     succeeds or fails :bad_random_number(_, _)
   }
 
@@ -393,7 +396,7 @@ fn run_trial(
   effort: Size,
   random_below: fn(Int) -> Int,
 ) -> Disagreement fails Problem {
-  proved require studies.are_sound(text.sheets)
+  proved require markings.are_sound(text.sheets)
 
   claim if succeeds { result.is_in_range() } else { fails :bad_random_number(_, _) }
 
@@ -409,17 +412,17 @@ fn shift_and_group(
   effort: Size,
   random_below: fn(Int) -> Int,
 ) -> Trial fails Problem {
-  proved require studies.are_sound(text.sheets)
+  proved require markings.are_sound(text.sheets)
 
   claim succeeds or fails :bad_random_number(_, _)
   claim if succeeds {
-    studies.are_sound(result.sheets)
+    markings.are_sound(result.sheets)
       and result.sheets.size == text.sheets.size
       and every group in result.groups { groups.is_allowed(group, result.sheets, weights) }
   }
 
-  claim if succeeds and studies.have_labels(text.sheets, text.labels.size) {
-    studies.have_labels(result.sheets, text.labels.size)
+  claim if succeeds and markings.have_labels(text.sheets, text.labels.size) {
+    markings.have_labels(result.sheets, text.labels.size)
   }
 
   sheets = chance.shifted(text.sheets, random_below)
@@ -435,7 +438,7 @@ pub fn align(length: Int, annotators: [Annotator], options: Options = Options {}
 
   // Sound input is always accepted, and nothing else is.
   claim succeeds
-    == (studies.is_valid(length, annotators) and costs.are_consistent(options.label_pairs))
+    == (annotations.is_valid(length, annotators) and costs.are_consistent(options.label_pairs))
 
   // Every span is in a group, and in only one, and the groups hold nothing else.
   claim if succeeds { is_partition(result.groups, annotators) }
@@ -495,7 +498,7 @@ pub fn align(length: Int, annotators: [Annotator], options: Options = Options {}
     every dispute in result.disputes {
       every annotator in dispute.missed_by {
         annotator < annotators.size
-          and not studies.never_reviewed(annotators[annotator], dispute.place)
+          and not annotations.never_reviewed(annotators[annotator], dispute.place)
       }
     }
   }
@@ -540,7 +543,7 @@ fn find_groups(
   weights: Weights,
   effort: Size,
 ) -> (List<Group>, Bool) {
-  proved require text.is_of(annotators), studies.are_sound(text.sheets)
+  proved require text.is_of(annotators), markings.are_sound(text.sheets)
 
   claim is_partition(result.0, annotators)
   claim every group in result.0 { groups.is_allowed(group, text.sheets, weights) }

@@ -3,8 +3,8 @@
 // pass.
 
 import ./agreement { AnnotatedText, Annotator, Options, Problem, Report, StudyProblem, StudyReport }
+import ./src/annotations
 import ./src/costs
-import ./src/inputs
 import ./src/studies
 
 // Draws whatever numbers it's given, in range or not.
@@ -25,7 +25,7 @@ pub fn compare_with_good_numbers(
   options: Options,
 ) -> Report fails Problem {
   claim succeeds
-    == (studies.is_valid(length, annotators) and costs.are_consistent(options.label_pairs))
+    == (annotations.is_valid(length, annotators) and costs.are_consistent(options.label_pairs))
 
   agreement.compare(
     length,
@@ -48,7 +48,7 @@ pub fn compare_study_with_good_numbers(
   take numbers: List<Int>,
   options: Options,
 ) -> StudyReport fails StudyProblem {
-  claim succeeds == inputs.is_valid(texts, options.label_pairs)
+  claim succeeds == studies.is_valid(texts, options.label_pairs)
 
   agreement.compare_study(texts, limit => (numbers.pop() else 0).clamp(0, limit - 1), options)
 }

@@ -3,8 +3,9 @@
 // Each stretch that a person reviewed along with someone else is a wheel of its own. So marks never
 // drift into or out of a part that's left out of the comparison.
 
+import ./markings { Mark, Sheet, are_sound }
+import ./problems { Problem }
 import ./stretches { Coverage, Extent, Stretch, is_within, overlap }
-import ./studies { Mark, Problem, Sheet, are_sound }
 import ./wheels { Wheel }
 
 pub fn shifted(sheets: [Sheet], random_below: fn(Int) -> Int) -> List<Sheet> fails Problem {

@@ -1,7 +1,8 @@
 import random
+import ./annotations { Annotator, Span }
 import ./samples { crowd, crowded_length, person, person_within, span, stretch }
 import ./stretches { length_of }
-import ./studies { Annotator, Span, CheckedText }
+import ./texts { CheckedText }
 
 // Where one person's spans start in a text of 100, once these numbers have been drawn for them, and
 // the limit of each.

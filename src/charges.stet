@@ -5,9 +5,9 @@ part proofs/charges
 
 import ./costs { Cost, Weights, one_miss }
 import ./groups { Group, marks_in }
+import ./markings { Mark, Sheet }
 import ./pieces { is_bridged_by, is_bridged_by_mark }
 import ./stretches { Extent, Stretch, counted }
-import ./studies { Mark, Sheet }
 
 pub spec fn seen_by(sheets: [Sheet], annotator: Int, extent: Extent) -> Int {
   claim 0 <= result <= extent.end - extent.start

@@ -4,8 +4,8 @@
 import graph
 import ./charges { are_comparable, can_share }
 import ./costs { Weights }
+import ./markings { Mark, Sheet, are_sound, is_kept_in }
 import ./pieces { bridges }
-import ./studies { Mark, Sheet, are_sound, is_kept_in }
 import ./totals
 
 // Another mark of the cluster, and what the two gain by being together (pair_gain).

@@ -1,6 +1,6 @@
 import random
 import ./samples { crowd, crowded_length, person, span }
-import ./studies { CheckedText }
+import ./texts { CheckedText }
 
 test "spans are in one cluster only if a chain of worthwhile pairs connects them" {
   ann = person("Ann", [span(50, 60), span(0, 10), span(10, 20)])

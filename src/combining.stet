@@ -2,17 +2,16 @@
 
 part proofs/combining
 
+import ./annotations { Annotator, Span, has_left_out, has_reviewed, reviewed_count }
 import ./edges { Opinion, is_typical, opinion_of, typical_extent }
 import ./groups { Group, Member, mark_of, span_of }
 import ./leftovers { holds_span }
+import ./markings { are_sound }
 import ./measures { hull, marks_of }
 import ./onlookers { Lookout, has_looked }
 import ./repeats { Draft }
 import ./stretches { Extent, Stretch, counted, is_within, region_is_whole }
-import ./studies {
-  Annotator, Mark, Span, CheckedText, are_sound, has_left_out, has_reviewed, leaves_out_alike,
-  reviewed_count,
-}
+import ./texts { CheckedText }
 
 // How many people have to have marked a place, with the same label. Majority and everyone are out
 // of its reviewers.
@@ -218,7 +217,7 @@ fn take_vote(
       == read_by(annotator, span, annotators)
   } by {
     // The sheets count just what the caller said was reviewed.
-    studies.counts_reviewed(text, annotators, annotator, span)
+    texts.counts_reviewed(text, annotators, annotator, span)
   }
 
   prove every annotator in 0..sheets.size {

@@ -3,8 +3,9 @@
 import ./charges { can_all_share, label_charge, label_charges }
 import ./costs { Weights, pair_cost }
 import ./groups { Group, is_allowed }
+import ./markings { Mark, are_sound, have_labels }
 import ./measures { marks_of }
-import ./studies { Mark, CheckedText, are_sound, have_labels }
+import ./texts { CheckedText }
 import ./totals
 
 // How many pairs of real spans were charged for having these two labels, and their label cost.

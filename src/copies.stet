@@ -2,13 +2,15 @@
 
 part proofs/copies
 
+import ./annotations { Annotator, Span }
 import ./charges { boundary_charge, can_share, label_charge, seen_by }
 import ./costs { Weights }
 import ./fairness { is_uncontested }
 import ./groups { Group, Member, are_planned, span_of }
+import ./markings { Mark, Sheet, are_sound, is_kept_in }
 import ./search { Plan }
 import ./stretches { region_is_whole }
-import ./studies { Annotator, Mark, Sheet, Span, CheckedText, are_sound, is_kept_in }
+import ./texts { CheckedText }
 
 // Whether everyone has the same spans, in any order. What else they reviewed may differ.
 pub spec fn are_identical(annotators: [Annotator]) -> Bool {

@@ -4,9 +4,11 @@
 // difference is too small to count.
 
 import ./charges
+import ./markings { Mark, Sheet }
 import ./pieces { bridges, has_bridged }
+import ./problems { Problem }
 import ./stretches { Coverage, Extent, Stretch, length_of, overlap }
-import ./studies { Mark, Problem, Sheet, find_label }
+import ./texts { find_label }
 import ./totals
 
 // The cost of one person's leaving out one span, all of which they reviewed.

@@ -1,5 +1,6 @@
+import ./annotations { Annotator, Span }
 import ./samples { person, person_within, span, stretch }
-import ./studies { Annotator, Span, CheckedText }
+import ./texts { CheckedText }
 
 const even = Weights { boundary: 50, label: 50 }
 

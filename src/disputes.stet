@@ -3,10 +3,10 @@
 import ./charges { absence_charge, group_charge }
 import ./costs { Cost, Weights, one_miss }
 import ./groups { Group, is_allowed, marks_in }
+import ./markings { Mark, Sheet, are_sound }
 import ./measures { absence_cost, are_near, group_cost, hull, is_hull, marks_of }
 import ./onlookers { Lookout, Onlookers }
 import ./stretches { Stretch }
-import ./studies { Mark, Sheet, are_sound }
 import ./totals
 
 pub data Dispute {

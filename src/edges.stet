@@ -1,7 +1,7 @@
 // Chooses the edges of a combined span.
 
+import ./markings { Mark, Sheet }
 import ./stretches { Extent, Stretch, is_within }
-import ./studies { Mark, Sheet }
 
 // What someone marked, and the widest extent that they might have meant. The two differ only on a
 // side where the mark meets a gap in their review.

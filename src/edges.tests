@@ -1,5 +1,6 @@
+import ./annotations { Annotator }
 import ./samples { person, span, stretch }
-import ./studies { Annotator, CheckedText }
+import ./texts { CheckedText }
 
 fn firm(start: Int, end: Int) -> Opinion {
   Opinion { marked: stretch(start, end), widest: stretch(start, end) }

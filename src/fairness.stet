@@ -3,6 +3,7 @@
 
 part proofs/fairness
 
+import ./annotations { Annotator, has_left_out, has_reviewed, reviewed_count }
 import ./charges {
   absence_charge, apart_charge, are_comparable, boundary_charge, boundary_charges, existence_charge,
   bridger_charge, group_charge, label_charge, label_charges, leftover_charges, miss_charge,
@@ -11,13 +12,11 @@ import ./charges {
 import ./costs { Cost, Weights }
 import ./disputes { Dispute, are_disputes_of, is_listed }
 import ./groups { Group, Member, has_one_span_each, mark_of, marks_in, span_of }
+import ./markings { Mark, Sheet, are_sound, is_kept_in }
 import ./measures { Disagreement, is_measure_of }
 import ./pieces { bridges_alike, is_bridge, is_bridged_by, is_bridged_by_mark }
 import ./stretches { counted, holds, is_within, region_is_whole }
-import ./studies {
-  Annotator, Mark, Sheet, CheckedText, are_sound, has_left_out, has_reviewed, is_kept_in,
-  leaves_out_alike, reviewed_count,
-}
+import ./texts { CheckedText, leaves_out_alike }
 
 // Whether everyone goes along with each span of a group, or has it as a piece that they've covered.
 // What anybody did or didn't mark elsewhere makes no difference.

@@ -1,10 +1,11 @@
 // Turns the search's plan into groups.
 
+import ./annotations { Annotator, Span }
 import ./charges { can_share }
 import ./costs { Weights }
+import ./markings { Mark, Sheet, are_sound, is_kept_in }
 import ./search { Plan }
 import ./stretches { Stretch }
-import ./studies { Annotator, Mark, Sheet, Span, are_sound, is_kept_in }
 
 // Stands for annotators[annotator].spans[index].
 pub data Member { annotator: Size, index: Size }

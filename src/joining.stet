@@ -2,9 +2,10 @@
 
 part proofs/joining
 
+import ./annotations { Annotator, Span, has_reviewed, is_valid_work }
 import ./copies { comes_before }
 import ./stretches { Coverage, Extent, Stretch }
-import ./studies { Annotator, Span, has_reviewed, is_faithful, is_valid_work }
+import ./texts { is_faithful }
 
 // The most positions that may lie between two spans that are joined.
 pub type Distance = Int where it >= 0

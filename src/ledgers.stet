@@ -8,10 +8,11 @@ import ./charges {
 }
 import ./costs { Cost, Weights, miss_cost, unmatched_cost }
 import ./groups { Group, is_allowed, marks_in }
+import ./markings { Mark, Sheet, are_sound, have_labels }
 import ./measures { Disagreement, add_up, are_near, hull, marks_of }
 import ./onlookers { Lookout, Onlookers }
 import ./shares
-import ./studies { Mark, Sheet, CheckedText, are_sound, have_labels }
+import ./texts { CheckedText }
 import ./totals
 
 // Labels and people go by their numbers in the text. Only the whole says whether it's lowest.

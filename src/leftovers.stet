@@ -1,12 +1,13 @@
 // Drops the repeats without losing their text. One that reaches beyond the combined spans lengthens
 // the span that it repeats, or else is combined after all.
 
+import ./annotations { Annotator, Span }
 import ./combining { Combined, Support, covers, has_support, is_backed, is_in_order, is_listed }
 import ./groups { Group }
 import ./onlookers { Lookout }
 import ./repeats { Draft }
 import ./stretches { Coverage, Extent, Stretch, is_covered }
-import ./studies { Annotator, Span, CheckedText }
+import ./texts { CheckedText }
 
 pub fn settle(
   annotators: [Annotator],

@@ -6,9 +6,9 @@ import ./charges {
 }
 import ./costs { Cost, Weights, miss_cost, unmatched_cost }
 import ./groups { Group, is_allowed, marks_in }
+import ./markings { Mark, Sheet, are_sound }
 import ./onlookers { Lookout, Onlookers, has_looked }
 import ./stretches { Extent, Stretch, is_within }
-import ./studies { Mark, Sheet, are_sound }
 import ./totals
 
 pub data Disagreement {

@@ -1,8 +1,8 @@
 // Finds who reviewed anything near a place, so that work which is shared among thousands of people
 // doesn't set each span against all of them.
 
+import ./markings { Sheet }
 import ./stretches { Extent, Stretch, contains, is_within, length_of }
-import ./studies { Sheet }
 
 // Everyone who reviewed some of an area, as indexes, in order.
 pub data Onlookers { area: Extent, people: List<Size> }

@@ -1,6 +1,6 @@
 import random
 import ./samples { crowded_length, patchy_crowd, person_within, stretch }
-import ./studies { CheckedText }
+import ./texts { CheckedText }
 
 test "people who reviewed nothing nearby are left out, wherever the last place was" {
   people = List.filled_by(1000, at => person_within("{at}", 10 * at, 10 * at + 10, []))

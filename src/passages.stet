@@ -1,7 +1,7 @@
 // Adds up the pieces of one person's passages, once, however many pieces there are.
 
+import ./markings { Mark }
 import ./stretches { Coverage, length_of }
-import ./studies { Mark }
 
 // For a label and the edge of a reviewed region, the longest run of pieces beyond the gap there.
 pub type Passages { before: Map<(Size, Int), Int>, after: Map<(Size, Int), Int> }

@@ -3,9 +3,11 @@
 
 part proofs/pieces
 
+import ./annotations { Annotator, Span, has_reviewed }
 import ./groups { Group, Member, mark_of, span_of }
+import ./markings { Mark, Sheet, are_sound }
 import ./stretches { Extent, Stretch, contains, is_apart, is_within }
-import ./studies { Annotator, Mark, Sheet, Span, CheckedText, are_sound, has_reviewed }
+import ./texts { CheckedText }
 
 // Whether a mark bridges a piece and the one before or after it.
 pub fn bridges(sheets: [Sheet], mark: Mark, piece: Mark) -> Bool {

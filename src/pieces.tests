@@ -1,5 +1,4 @@
 import ./samples { person, span, stretch }
-import ./studies { CheckedText }
 
 // Bo's first three spans are the pieces of one passage. The fourth has another label, and the fifth
 // doesn't start where the gap ends.

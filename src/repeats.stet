@@ -3,10 +3,12 @@
 
 part proofs/repeats
 
+import ./annotations { Annotator }
 import ./combining { Combined }
 import ./groups { Group, Member, mark_of, span_of }
+import ./markings { Mark, are_sound }
 import ./pieces { bridges, has_neighbor, is_bridge, is_piece }
-import ./studies { Annotator, Mark, CheckedText, are_sound }
+import ./texts { CheckedText }
 
 // What the groups with enough support propose. For each that's a repeat, whole_of has the index of
 // one that it repeats.

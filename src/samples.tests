@@ -1,11 +1,12 @@
 // What the tests share: short ways to write input, and slow ways to judge a grouping.
 
 import random
+import ./annotations { Annotator, Span }
 import ./clusters { Cluster, find_clusters }
 import ./costs { Weights }
-import ./inputs { AnnotatedText }
 import ./stretches { Stretch }
-import ./studies { Annotator, Span, CheckedText }
+import ./studies { AnnotatedText }
+import ./texts { CheckedText }
 
 pub fn span(start: Int, end: Int, label: Str = "x") -> Span { Span { start, end, label } }
 

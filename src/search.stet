@@ -4,9 +4,9 @@ import ./charges { can_share }
 import ./clusters { Cluster, are_fair_links }
 import ./costs { Weights }
 import ./exact
-import ./studies { Mark, Sheet, are_sound, is_kept_in }
-import ./turns
+import ./markings { Mark, Sheet, are_sound, is_kept_in }
 import ./totals
+import ./turns
 
 // A group's number for each annotator's marks. The groups are numbered in the order that they
 // start in. If is_best is false, a cheaper plan may exist.

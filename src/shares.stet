@@ -2,7 +2,7 @@
 
 import ./charges { boundary_charge, is_worth_pairing, label_charge, miss_charge }
 import ./costs { Cost, Weights, miss_cost, one_miss, pair_cost, unmatched_cost }
-import ./studies { Mark, Sheet }
+import ./markings { Mark, Sheet }
 
 // What each of two marks in a group is charged against the other's annotator.
 pub fn split(sheets: [Sheet], weights: Weights, a: Mark, b: Mark) -> (Cost, Cost) {

@@ -2,9 +2,11 @@
 
 part proofs/tables
 
+import ./annotations { Annotator }
 import ./ledgers { Ledger }
+import ./markings { have_labels }
 import ./measures { Disagreement, add_up, is_score_of }
-import ./studies { Annotator, CheckedText, have_labels }
+import ./texts { CheckedText }
 import ./totals
 
 // What a label's own spans are charged, each set against each other person.

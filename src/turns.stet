@@ -3,9 +3,9 @@
 // best grouping for two annotators, and usually for more.
 
 import ./clusters { Cluster }
+import ./markings { Mark }
 import ./matching { Offer, best_matching }
 import ./merges
-import ./studies { Mark }
 import ./totals
 
 // Returns a group's number for each mark. Some numbers may go unused.

@@ -4,8 +4,9 @@
 // one, and pushing that aside would crowd the ends, where long marks agree less than they do in
 // random places. So the marks are then rearranged, in a way that's as likely as the way back.
 
+import ./markings { Mark }
+import ./problems { Problem }
 import ./stretches { Extent, Stretch, is_within, length_of }
-import ./studies { Mark, Problem }
 
 // Some of one person's marks, and the stretch that they have to stay in.
 pub data Wheel { extent: Extent, marks: List<Mark> }
