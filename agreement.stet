@@ -192,14 +192,14 @@ pub fn compare_study(
 ) -> StudyReport fails StudyProblem {
   claim never panics except [totals.too_large, "deep recursion"]
 
-  // A sound study is refused only over a bad random number, and no other is accepted.
+  // A valid study is refused only over a bad random number, and no other is accepted.
   claim if studies.is_valid(texts, options.label_pairs) {
     succeeds or fails :bad_text(_, :bad_random_number(_, _))
   } else {
     fails
   }
 
-  claim if studies.first_unsound(texts) is some(text) {
+  claim if studies.first_invalid(texts) is some(text) {
     fails :bad_text(name, _) and name == text.name
   }
 
@@ -359,7 +359,7 @@ pub fn compare(
     align(length, annotators, options) returns aligned and result.alignment == aligned
   }
 
-  // Sound input is refused only over a bad random number.
+  // Valid input is refused only over a bad random number.
   claim if annotations.is_valid(length, annotators) and costs.are_consistent(options.label_pairs) {
     succeeds or fails :bad_random_number(_, _)
   }
@@ -396,7 +396,7 @@ fn run_trial(
   effort: Size,
   random_below: fn(Int) -> Int,
 ) -> Disagreement fails Problem {
-  proved require markings.are_sound(text.sheets)
+  proved require markings.are_well_formed(text.sheets)
 
   claim if succeeds { result.is_in_range() } else { fails :bad_random_number(_, _) }
 
@@ -412,11 +412,11 @@ fn shift_and_group(
   effort: Size,
   random_below: fn(Int) -> Int,
 ) -> Trial fails Problem {
-  proved require markings.are_sound(text.sheets)
+  proved require markings.are_well_formed(text.sheets)
 
   claim succeeds or fails :bad_random_number(_, _)
   claim if succeeds {
-    markings.are_sound(result.sheets)
+    markings.are_well_formed(result.sheets)
       and result.sheets.size == text.sheets.size
       and every group in result.groups { groups.is_allowed(group, result.sheets, weights) }
   }
@@ -428,7 +428,7 @@ fn shift_and_group(
   sheets = chance.shifted(text.sheets, random_below)
   plan = search.find_plan(sheets, weights, effort)
   found = groups.groups_for(plan, proof_only(sheets), proof_only(weights))
-  Trial { sheets, groups: found, is_lowest: plan.is_best }
+  Trial { sheets, groups: found, is_lowest: plan.is_lowest }
 }
 
 // Groups the annotators' spans on a text or timeline whose positions run from 0 to length.
@@ -436,7 +436,7 @@ pub fn align(length: Int, annotators: [Annotator], options: Options = Options {}
     fails Problem {
   claim never panics except [totals.too_large, "deep recursion"]
 
-  // Sound input is always accepted, and nothing else is.
+  // Valid input is always accepted, and nothing else is.
   claim succeeds
     == (annotations.is_valid(length, annotators) and costs.are_consistent(options.label_pairs))
 
@@ -543,7 +543,7 @@ fn find_groups(
   weights: Weights,
   effort: Size,
 ) -> (List<Group>, Bool) {
-  proved require text.is_of(annotators), markings.are_sound(text.sheets)
+  proved require text.is_of(annotators), markings.are_well_formed(text.sheets)
 
   claim is_partition(result.0, annotators)
   claim every group in result.0 { groups.is_allowed(group, text.sheets, weights) }
@@ -555,11 +555,11 @@ fn find_groups(
     proof copies.plan_is_fair(plan, text, annotators, weights)
     found = groups.groups_for(plan, proof_only(text.sheets), proof_only(weights))
     proof copies.nothing_is_contested(found, plan, annotators)
-    return (found, plan.is_best)
+    return (found, plan.is_lowest)
   }
 
   plan = search.find_plan(text.sheets, weights, effort)
-  (groups.groups_for(plan, proof_only(text.sheets), proof_only(weights)), plan.is_best)
+  (groups.groups_for(plan, proof_only(text.sheets), proof_only(weights)), plan.is_lowest)
 }
 
 fn Options.weights(self, text: CheckedText) -> Weights fails Problem {

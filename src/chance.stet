@@ -3,20 +3,20 @@
 // Each stretch that a person reviewed along with someone else is a wheel of its own. So marks never
 // drift into or out of a part that's left out of the comparison.
 
-import ./markings { Mark, Sheet, are_sound }
+import ./markings { Mark, Sheet, are_well_formed }
 import ./problems { Problem }
 import ./stretches { Coverage, Extent, Stretch, is_within, overlap }
 import ./wheels { Wheel }
 
 pub fn shifted(sheets: [Sheet], random_below: fn(Int) -> Int) -> List<Sheet> fails Problem {
-  proved require are_sound(sheets)
+  proved require are_well_formed(sheets)
 
   claim never panics
   claim if succeeds {
     result.size == sheets.size and every at, sheet in result { is_shift_of(sheet, sheets[at]) }
   }
 
-  claim if succeeds { are_sound(result) } else { fails :bad_random_number(_, _) }
+  claim if succeeds { are_well_formed(result) } else { fails :bad_random_number(_, _) }
 
   common = reviewed_twice(sheets)
   sheets.map(sheet => shifted_sheet(sheet, common, random_below))

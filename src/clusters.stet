@@ -4,7 +4,7 @@
 import graph
 import ./charges { are_comparable, can_share }
 import ./costs { Weights }
-import ./markings { Mark, Sheet, are_sound, is_kept_in }
+import ./markings { Mark, Sheet, are_well_formed, is_kept_in }
 import ./pieces { bridges }
 import ./totals
 
@@ -100,7 +100,7 @@ pub spec fn are_members(members: [List<Size>], group_of: [Size]) -> Bool {
 }
 
 pub fn find_clusters(sheets: [Sheet], weights: Weights) -> List<Cluster> {
-  proved require are_sound(sheets)
+  proved require are_well_formed(sheets)
 
   claim never panics except [totals.too_large]
   claim every cluster in result {
@@ -122,7 +122,7 @@ pub fn find_clusters(sheets: [Sheet], weights: Weights) -> List<Cluster> {
 }
 
 fn all_marks(sheets: [Sheet]) -> List<Mark> {
-  proved require are_sound(sheets)
+  proved require are_well_formed(sheets)
 
   claim every mark in result { is_kept_in(sheets, mark) }
   claim every sheet in sheets {

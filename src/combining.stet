@@ -6,7 +6,7 @@ import ./annotations { Annotator, Span, has_left_out, has_reviewed, reviewed_cou
 import ./edges { Opinion, is_typical, opinion_of, typical_extent }
 import ./groups { Group, Member, mark_of, span_of }
 import ./leftovers { holds_span }
-import ./markings { are_sound }
+import ./markings { are_well_formed }
 import ./measures { hull, marks_of }
 import ./onlookers { Lookout, has_looked }
 import ./repeats { Draft }
@@ -33,7 +33,7 @@ pub fn combine(
   groups: [Group],
   support: Support,
 ) -> List<Combined> {
-  proved require text.is_of(annotators), are_sound(text.sheets)
+  proved require text.is_of(annotators), are_well_formed(text.sheets)
   proved require every group in groups { group.members.size > 0 and group.is_from(annotators) }
 
   claim never panics
@@ -55,7 +55,7 @@ fn supported_proposals(
   groups: [Group],
   support: Support,
 ) -> List<Combined> {
-  proved require text.is_of(annotators), are_sound(text.sheets)
+  proved require text.is_of(annotators), are_well_formed(text.sheets)
   proved require every group in groups { group.members.size > 0 and group.is_from(annotators) }
 
   claim are_all_supported(result, annotators, groups, support)
@@ -87,7 +87,7 @@ fn propose(
   number: Size,
   edit lookout: Lookout,
 ) -> Combined {
-  proved require text.is_of(annotators), are_sound(text.sheets), lookout.is_of(text.sheets)
+  proved require text.is_of(annotators), are_well_formed(text.sheets), lookout.is_of(text.sheets)
   proved require group.members.size > 0, group.is_from(annotators)
 
   claim lookout.is_of(text.sheets)
@@ -165,7 +165,7 @@ fn typical_span(
   choosers: [Member],
   label: Str,
 ) -> Span {
-  proved require text.is_of(annotators), are_sound(text.sheets)
+  proved require text.is_of(annotators), are_well_formed(text.sheets)
   proved require choosers.size > 0, Group { members: choosers }.is_from(annotators)
 
   claim result.label == label and 0 <= result.start < result.end <= text.length
@@ -379,7 +379,7 @@ spec fn are_all_supported(
     is_proposal(one, annotators, groups) and has_support(one, support)
   })
     and every number in 0..groups.size {
-      is_listed(number, proposals) or lacks_support(number, annotators, groups, support)
+      has_span_from(number, proposals) or lacks_support(number, annotators, groups, support)
     }
 }
 
@@ -407,8 +407,8 @@ spec fn has_position(combined: [Combined], label: Str, position: Int) -> Bool {
   }
 }
 
-pub spec fn is_listed(number: Int, combined: [Combined]) -> Bool {
-  any one in combined { one.group == number }
+pub spec fn has_span_from(group: Int, combined: [Combined]) -> Bool {
+  any one in combined { one.group == group }
 }
 
 spec fn lacks_support(

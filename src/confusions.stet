@@ -3,7 +3,7 @@
 import ./charges { can_all_share, label_charge, label_charges }
 import ./costs { Weights, pair_cost }
 import ./groups { Group, is_allowed }
-import ./markings { Mark, are_sound, have_labels }
+import ./markings { Mark, are_well_formed, have_labels }
 import ./measures { marks_of }
 import ./texts { CheckedText }
 import ./totals
@@ -24,7 +24,7 @@ pub spec fn Confusions.cost(self) -> Int { @found.values().sum(one => one.cost) 
 
 // Adds the real groups of one text.
 pub fn Confusions.add(edit self, text: CheckedText, weights: Weights, groups: [Group]) {
-  proved require are_sound(text.sheets), have_labels(text.sheets, text.labels.size)
+  proved require are_well_formed(text.sheets), have_labels(text.sheets, text.labels.size)
   proved require every group in groups { is_allowed(group, text.sheets, weights) }
 
   claim @cost() == (old self).cost() + charges.total_charge(text.sheets, weights, groups).label

@@ -7,7 +7,7 @@ import ./charges { boundary_charge, can_share, label_charge, seen_by }
 import ./costs { Weights }
 import ./fairness { is_uncontested }
 import ./groups { Group, Member, are_planned, span_of }
-import ./markings { Mark, Sheet, are_sound, is_kept_in }
+import ./markings { Mark, Sheet, are_well_formed, is_kept_in }
 import ./search { Plan }
 import ./stretches { region_is_whole }
 import ./texts { CheckedText }
@@ -23,7 +23,7 @@ pub fn plan_for(annotators: [Annotator]) -> Plan? {
   claim if are_identical(annotators) { result is not none }
   claim if result is some(plan) { joins_copies(plan, annotators) }
 
-  first = annotators.first() else return Plan { group_of: [], group_count: 0, is_best: true }
+  first = annotators.first() else return Plan { group_of: [], group_count: 0, is_lowest: true }
   if annotators.any(other => other.spans.size != first.spans.size) { return none }
   order = order_of(first.spans)
   spec common = in_order(first.spans, order)
@@ -37,7 +37,7 @@ pub fn plan_for(annotators: [Annotator]) -> Plan? {
     group_of.push(try ranks_among(annotator.spans, first.spans, order))
   }
 
-  Plan { group_of, group_count: order.size, is_best: true }
+  Plan { group_of, group_count: order.size, is_lowest: true }
 }
 
 // Where each span comes in the order of some others, if they're the same spans.

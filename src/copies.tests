@@ -28,6 +28,6 @@ test "the search finds no disagreement between identical annotations either" (se
 
   sheets = CheckedText.new(crowded_length, annotators).sheets
   plan = search.find_plan(sheets, even_weights, 0)
-  expect plan.is_best
+  expect plan.is_lowest
   expect measures.measure(sheets, even_weights, groups.collect(plan), true).cost == Cost {}
 }

@@ -3,7 +3,7 @@
 import ./charges { absence_charge, group_charge }
 import ./costs { Cost, Weights, one_miss }
 import ./groups { Group, is_allowed, marks_in }
-import ./markings { Mark, Sheet, are_sound }
+import ./markings { Mark, Sheet, are_well_formed }
 import ./measures { absence_cost, are_near, group_cost, hull, is_hull, marks_of }
 import ./onlookers { Lookout, Onlookers }
 import ./stretches { Stretch }
@@ -33,7 +33,8 @@ pub fn Dispute.topic(self) -> Topic {
 
 // Disputes that are equally severe stay in the order of their groups.
 pub fn find_disputes(sheets: [Sheet], weights: Weights, groups: [Group]) -> List<Dispute> {
-  proved require are_sound(sheets), every group in groups { is_allowed(group, sheets, weights) }
+  proved require are_well_formed(sheets),
+    every group in groups { is_allowed(group, sheets, weights) }
 
   claim never panics except [totals.too_large]
   claim is_worst_first(result)
@@ -98,12 +99,12 @@ pub spec fn are_disputes_of(
   (every one in disputes { is_dispute_of(one, sheets, weights, groups) })
     and disputes.all_distinct(one => one.group)
     and every number, group in groups {
-      is_listed(number, disputes)
+      is_disputed(number, disputes)
         or group_charge(sheets, weights, marks_in(sheets, group)).total() == 0
     }
 }
 
-pub spec fn is_listed(group: Int, disputes: [Dispute]) -> Bool {
+pub spec fn is_disputed(group: Int, disputes: [Dispute]) -> Bool {
   any one in disputes { one.group == group }
 }
 

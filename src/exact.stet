@@ -72,7 +72,9 @@ type Search {
   picks: List<Pick> = [],
 }
 
-spec fn Search.is_sound(self, cluster: Cluster) -> Bool {
+// Whether each path leads back through earlier picks, all of them allowed, and one leaves no later
+// mark taken.
+spec fn Search.can_retrace(self, cluster: Cluster) -> Bool {
   @bit_of.size == cluster.marks.size
     and @paths.has(0)
     and (every _, path in @paths { is_before(path.last, @picks.size) })
@@ -99,9 +101,9 @@ data Candidate { members: Frozen<List<Size>>, others: u64, gain: Int }
 data Extension { path: Path, candidate: Size }
 
 fn Search.pass(edit self, cluster: Cluster, mark: Size) {
-  proved require @is_sound(cluster), mark < cluster.marks.size
+  proved require @can_retrace(cluster), mark < cluster.marks.size
 
-  claim if succeeds { @is_sound(cluster) }
+  claim if succeeds { @can_retrace(cluster) }
 
   alone = Candidate { members: Frozen.of([mark]), others: 0, gain: 0 }
   var candidates: List<Candidate> = [alone]
@@ -236,7 +238,7 @@ fn spend(edit steps_left: Steps, steps: Size) {
 // Follows the best path back. The groups that it picked are numbered after the marks that are
 // alone.
 fn Search.retrace(self, cluster: ProofOnly<Cluster>) -> List<Size> {
-  proved require @is_sound(cluster)
+  proved require @can_retrace(cluster)
 
   claim cluster.allows_grouping(result)
 

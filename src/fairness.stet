@@ -10,9 +10,9 @@ import ./charges {
   only_left_out_counts, pair_offset, seen_by, stake_of, unanswered, unmatched_charge, view,
 }
 import ./costs { Cost, Weights }
-import ./disputes { Dispute, are_disputes_of, is_listed }
+import ./disputes { Dispute, are_disputes_of, is_disputed }
 import ./groups { Group, Member, has_one_span_each, mark_of, marks_in, span_of }
-import ./markings { Mark, Sheet, are_sound, is_kept_in }
+import ./markings { Mark, Sheet, are_well_formed, is_kept_in }
 import ./measures { Disagreement, is_measure_of }
 import ./pieces { bridges_alike, is_bridge, is_bridged_by, is_bridged_by_mark }
 import ./stretches { counted, holds, is_within, region_is_whole }
@@ -73,7 +73,7 @@ pub spec fn has_missed(annotator: Int, group: Group, annotators: [Annotator]) ->
 // names just those who missed it.
 pub spec fn are_fair(disputes: [Dispute], groups: [Group], annotators: [Annotator]) -> Bool {
   (every number, group in groups {
-    if is_listed(number, disputes) {
+    if is_disputed(number, disputes) {
       not is_uncontested(group, annotators)
     } else {
       every annotator in 0..annotators.size { not has_missed(annotator, group, annotators) }
@@ -89,7 +89,7 @@ pub spec fn are_fair(disputes: [Dispute], groups: [Group], annotators: [Annotato
 // Whether a group goes without a dispute only if nobody left out any position of its spans.
 pub spec fn hide_nothing(disputes: [Dispute], groups: [Group], annotators: [Annotator]) -> Bool {
   every number, group in groups {
-    is_listed(number, disputes) or is_borne_out(group, annotators)
+    is_disputed(number, disputes) or is_borne_out(group, annotators)
   }
 }
 

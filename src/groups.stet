@@ -3,7 +3,7 @@
 import ./annotations { Annotator, Span }
 import ./charges { can_share }
 import ./costs { Weights }
-import ./markings { Mark, Sheet, are_sound, is_kept_in }
+import ./markings { Mark, Sheet, are_well_formed, is_kept_in }
 import ./search { Plan }
 import ./stretches { Stretch }
 
@@ -43,7 +43,7 @@ pub fn groups_for(
   sheets: ProofOnly<[Sheet]>,
   weights: ProofOnly<Weights>,
 ) -> List<Group> {
-  proved require are_sound(sheets), plan.covers(sheets), plan.is_fair(sheets, weights)
+  proved require are_well_formed(sheets), plan.covers(sheets), plan.is_fair(sheets, weights)
 
   claim are_planned(result, plan)
   claim every group in result { is_allowed(group, sheets, weights) }

@@ -22,7 +22,7 @@ pub fn join(
   claim are_all_inside(annotator.spans, result)
   claim are_settled(result, annotator, distance)
   claim every span in result { adds_only_between(span, annotator, distance) }
-  claim every span in result { is_sound(span, coverage) and span.end <= length }
+  claim every span in result { is_all_reviewed(span, coverage) and span.end <= length }
   claim if are_settled(annotator.spans, annotator, distance) { result == annotator.spans }
 
   chains = chains_of(annotator, distance)
@@ -112,7 +112,7 @@ spec fn leads(a: Span, b: Span) -> Bool {
   a.label < b.label or (a.label == b.label and a.start <= b.start)
 }
 
-spec fn is_sound(span: Span, coverage: Coverage) -> Bool {
+spec fn is_all_reviewed(span: Span, coverage: Coverage) -> Bool {
   0 <= span.start < span.end and every position in span.start..span.end { coverage.has(position) }
 }
 

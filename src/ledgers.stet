@@ -8,7 +8,7 @@ import ./charges {
 }
 import ./costs { Cost, Weights, miss_cost, unmatched_cost }
 import ./groups { Group, is_allowed, marks_in }
-import ./markings { Mark, Sheet, are_sound, have_labels }
+import ./markings { Mark, Sheet, are_well_formed, have_labels }
 import ./measures { Disagreement, add_up, are_near, hull, marks_of }
 import ./onlookers { Lookout, Onlookers }
 import ./shares
@@ -65,7 +65,8 @@ spec fn Ledger.has_grown(
 
 // Adds one grouping of the text's marks, which may be the real ones or a trial's.
 pub fn Ledger.add(edit self, sheets: [Sheet], weights: Weights, groups: [Group], is_lowest: Bool) {
-  proved require are_sound(sheets), every group in groups { is_allowed(group, sheets, weights) }
+  proved require are_well_formed(sheets),
+    every group in groups { is_allowed(group, sheets, weights) }
   proved require sheets.size == @people.size, have_labels(sheets, @labels.size)
 
   spec due = total_charge(sheets, weights, groups)

@@ -2,7 +2,7 @@
 // the span that it repeats, or else is combined after all.
 
 import ./annotations { Annotator, Span }
-import ./combining { Combined, Support, covers, has_support, is_backed, is_in_order, is_listed }
+import ./combining { Combined, Support, covers, has_span_from, has_support, is_backed, is_in_order }
 import ./groups { Group }
 import ./onlookers { Lookout }
 import ./repeats { Draft }
@@ -18,7 +18,9 @@ pub fn settle(
 ) -> List<Combined> {
   proved require text.is_of(annotators), every group in groups { group.is_from(annotators) }
   proved require draft.is_consistent(), is_in_order(draft.proposals)
-  proved require every one in draft.proposals { is_sound(one, annotators, text, groups, support) }
+  proved require every one in draft.proposals {
+    can_be_combined(one, annotators, text, groups, support)
+  }
 
   claim is_in_order(result)
   claim every one in result {
@@ -32,7 +34,7 @@ pub fn settle(
   var spans = copy draft.proposals, is_kept = draft.whole_of.map(whole => whole is none)
   var lookout = Lookout.new(text.sheets)
   for at, spare in draft.proposals {
-    invariant every one in spans { is_sound(one, annotators, text, groups, support) }
+    invariant every one in spans { can_be_combined(one, annotators, text, groups, support) }
     invariant every own, one in spans { is_version_of(one, own, draft) }
     invariant every own, kept in is_kept {
       if draft.whole_of[own] is none { kept } else { not kept or is_lost(own, draft) }
@@ -139,7 +141,7 @@ fn those_kept(take spans: List<Combined>, is_kept: [Bool]) -> List<Combined> {
   kept
 }
 
-spec fn is_sound(
+spec fn can_be_combined(
   one: Combined,
   annotators: [Annotator],
   text: CheckedText,
@@ -157,7 +159,7 @@ spec fn is_sound(
 pub spec fn is_outcome_of(combined: [Combined], draft: Draft) -> Bool {
   draft.is_consistent()
     and (every at, one in draft.proposals {
-      draft.whole_of[at] is not none or is_listed(one.group, combined)
+      draft.whole_of[at] is not none or has_span_from(one.group, combined)
     })
     and every one in combined {
       any at, whole in draft.whole_of {

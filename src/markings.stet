@@ -138,8 +138,8 @@ proof fn counts_apart(sheet: Sheet, label: Size, start: Int, end: Int) {
 }
 
 // Whether each mark knows where it's kept, and lies in the reviewed region that it names.
-pub spec fn are_sound(sheets: [Sheet]) -> Bool {
-  every at, sheet in sheets { is_sound(sheet, at) }
+pub spec fn are_well_formed(sheets: [Sheet]) -> Bool {
+  every at, sheet in sheets { is_well_formed(sheet, at) }
 }
 
 // Whether each mark's label is one of that many.
@@ -155,7 +155,7 @@ pub spec fn is_kept_in(sheets: [Sheet], mark: Mark) -> Bool {
     and sheets[mark.annotator].marks[mark.index] == mark
 }
 
-pub spec fn is_sound(sheet: Sheet, annotator: Int) -> Bool {
+pub spec fn is_well_formed(sheet: Sheet, annotator: Int) -> Bool {
   every index, mark in sheet.marks {
     mark.annotator == annotator
       and mark.index == index

@@ -6,7 +6,7 @@ import ./charges {
 }
 import ./costs { Cost, Weights, miss_cost, unmatched_cost }
 import ./groups { Group, is_allowed, marks_in }
-import ./markings { Mark, Sheet, are_sound }
+import ./markings { Mark, Sheet, are_well_formed }
 import ./onlookers { Lookout, Onlookers, has_looked }
 import ./stretches { Extent, Stretch, is_within }
 import ./totals
@@ -97,7 +97,8 @@ pub fn measure(
   groups: [Group],
   is_lowest: Bool,
 ) -> Disagreement {
-  proved require are_sound(sheets), every group in groups { is_allowed(group, sheets, weights) }
+  proved require are_well_formed(sheets),
+    every group in groups { is_allowed(group, sheets, weights) }
 
   claim never panics except [totals.too_large]
   claim is_measure_of(result, sheets, weights, groups)

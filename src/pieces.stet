@@ -5,7 +5,7 @@ part proofs/pieces
 
 import ./annotations { Annotator, Span, has_reviewed }
 import ./groups { Group, Member, mark_of, span_of }
-import ./markings { Mark, Sheet, are_sound }
+import ./markings { Mark, Sheet, are_well_formed }
 import ./stretches { Extent, Stretch, contains, is_apart, is_within }
 import ./texts { CheckedText }
 

@@ -6,7 +6,7 @@ part proofs/repeats
 import ./annotations { Annotator }
 import ./combining { Combined }
 import ./groups { Group, Member, mark_of, span_of }
-import ./markings { Mark, are_sound }
+import ./markings { Mark, are_well_formed }
 import ./pieces { bridges, has_neighbor, is_bridge, is_piece }
 import ./texts { CheckedText }
 
@@ -35,7 +35,7 @@ pub fn find_repeats(
 
   ranks = proposals.map(one => rank_of(annotators, text, groups, one))
   order = highest_first(ranks)
-  edges = edges_of(annotators, text, proposals, ranks)
+  tips = tips_of(annotators, text, proposals, ranks)
   var is_taken = List.filled(proposals.size, false)
   var whole_of = List<Size?>.filled(proposals.size, none)
   for turn, at in order {
@@ -66,7 +66,7 @@ pub fn find_repeats(
 
     if whole_of[at] is not none { continue }
     is_taken[at] = true
-    flag_repeats(annotators, text, proposals, edges, at, edit whole_of)
+    flag_repeats(annotators, text, proposals, tips, at, edit whole_of)
   }
 
   // One that has been taken stays, even if a later one bridges it.
@@ -114,34 +114,34 @@ fn highest_first(ranks: [Int]) -> List<Size> {
 }
 
 // The first or last position of a proposal's first supporter. A bridge has to hold one of the two.
-data Edge { position: Int, proposal: Size }
+data Tip { position: Int, proposal: Size }
 
-// The edges of the proposals that are made of pieces, in order.
-fn edges_of(
+// The tips of the proposals that are made of pieces, in order.
+fn tips_of(
   annotators: ProofOnly<[Annotator]>,
   text: CheckedText,
   proposals: [Combined],
   ranks: [Int],
-) -> List<Edge> {
+) -> List<Tip> {
   proved require are_from(proposals, text, annotators), ranks.size == proposals.size
   proved require every at, one in proposals {
     ranks[at] < top_rank or not is_made_of_pieces(one, annotators)
   }
 
-  claim are_edges_of(result, proposals, annotators)
+  claim are_tips_of(result, proposals, annotators)
 
-  var edges = List<Edge>()
+  var tips = List<Tip>()
   for proposal, one in proposals {
-    invariant every edge in edges { edge.proposal < proposal }
+    invariant every tip in tips { tip.proposal < proposal }
 
     if ranks[proposal] == top_rank { continue }
     extent = mark_for(text, one.supporters[0]).extent
-    edges.push(Edge { position: extent.start, proposal })
-    edges.push(Edge { position: extent.end - 1, proposal })
+    tips.push(Tip { position: extent.start, proposal })
+    tips.push(Tip { position: extent.end - 1, proposal })
   }
 
-  edges.sort_by(edge => edge.position)
-  edges
+  tips.sort_by(tip => tip.position)
+  tips
 }
 
 // Flags each proposal whose supporters are all bridged by one of whole's, unless it has a flag.
@@ -149,12 +149,12 @@ fn flag_repeats(
   annotators: ProofOnly<[Annotator]>,
   text: CheckedText,
   proposals: [Combined],
-  edges: [Edge],
+  tips: [Tip],
   whole: Size,
   edit whole_of: List<Size?>,
 ) {
   proved require are_from(proposals, text, annotators), whole < proposals.size
-  proved require are_edges_of(edges, proposals, annotators), whole_of.size == proposals.size
+  proved require are_tips_of(tips, proposals, annotators), whole_of.size == proposals.size
 
   claim whole_of.size == proposals.size and every at, spare in proposals {
     is_flagged(
@@ -166,7 +166,7 @@ fn flag_repeats(
   }
 
   for bridge in proposals[whole].supporters {
-    flag_bridged(annotators, text, proposals, edges, bridge, whole, edit whole_of)
+    flag_bridged(annotators, text, proposals, tips, bridge, whole, edit whole_of)
   }
 }
 
@@ -178,22 +178,22 @@ fn flag_bridged(
   annotators: ProofOnly<[Annotator]>,
   text: CheckedText,
   proposals: [Combined],
-  edges: [Edge],
+  tips: [Tip],
   bridge: Member,
   whole: Size,
   edit whole_of: List<Size?>,
 ) {
   proved require are_from(proposals, text, annotators),
     Group { members: [bridge] }.is_from(annotators)
-  proved require are_edges_of(edges, proposals, annotators), whole_of.size == proposals.size
+  proved require are_tips_of(tips, proposals, annotators), whole_of.size == proposals.size
 
   claim whole_of.size == proposals.size and every at, spare in proposals {
     is_flagged(whole_of[at], (old whole_of)[at], whole, bridges_all(bridge, spare, annotators))
   }
 
   mark = mark_for(text, bridge)
-  first = edges.partition_point(edge => edge.position < mark.extent.start)
-  past = edges.partition_point(edge => edge.position < mark.extent.end)
+  first = tips.partition_point(tip => tip.position < mark.extent.start)
+  past = tips.partition_point(tip => tip.position < mark.extent.end)
   for next in first..past {
     invariant whole_of.size == proposals.size and every at, spare in proposals {
       is_flagged(
@@ -201,11 +201,11 @@ fn flag_bridged(
         (old whole_of)[at],
         whole,
         bridges_all(bridge, spare, annotators)
-          and any done in first..next { edges[done].proposal == at },
+          and any done in first..next { tips[done].proposal == at },
       )
     }
 
-    at = edges[next].proposal
+    at = tips[next].proposal
     supporters = proposals[at].supporters
     prove every piece in supporters {
       pieces.is_bridged_by_mark(text.sheets, mark_of(text.sheets, piece), mark) == is_bridge(
@@ -224,7 +224,7 @@ fn flag_bridged(
 
   prove every at, spare in proposals {
     if bridges_all(bridge, spare, annotators) {
-      any done in first..past { edges[done].proposal == at }
+      any done in first..past { tips[done].proposal == at }
     }
   }
 }

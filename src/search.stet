@@ -4,13 +4,13 @@ import ./charges { can_share }
 import ./clusters { Cluster, are_fair_links }
 import ./costs { Weights }
 import ./exact
-import ./markings { Mark, Sheet, are_sound, is_kept_in }
+import ./markings { Mark, Sheet, are_well_formed, is_kept_in }
 import ./totals
 import ./turns
 
 // A group's number for each annotator's marks. The groups are numbered in the order that they
-// start in. If is_best is false, a cheaper plan may exist.
-pub data Plan { group_of: List<List<Size>>, group_count: Size, is_best: Bool }
+// start in. If is_lowest is false, a cheaper plan may exist.
+pub data Plan { group_of: List<List<Size>>, group_count: Size, is_lowest: Bool }
 
 // Whether a plan has a number for each mark, and uses all of its numbers.
 pub spec fn Plan.covers(self, sheets: [Sheet]) -> Bool {
@@ -50,12 +50,12 @@ pub spec fn Plan.is_fair(self, sheets: [Sheet], weights: Weights) -> Bool {
 data Placed { mark: Mark, key: Int }
 
 pub fn find_plan(sheets: [Sheet], weights: Weights, effort: Size) -> Plan {
-  proved require are_sound(sheets)
+  proved require are_well_formed(sheets)
 
   claim never panics except [totals.too_large, "deep recursion"]
   claim result.covers(sheets), result.is_fair(sheets, weights)
 
-  var placed = List<Placed>(), is_best = true
+  var placed = List<Placed>(), is_lowest = true
   all = clusters.find_clusters(sheets, weights)
   for at, cluster in all {
     invariant is_placement(placed, sheets) and are_fairly_placed(placed, sheets, weights)
@@ -67,8 +67,8 @@ pub fn find_plan(sheets: [Sheet], weights: Weights, effort: Size) -> Plan {
       every mark in all[later].marks { not is_placed(mark, placed) }
     }
 
-    (group_of, is_cluster_best) = group_cluster(cluster, effort)
-    if not is_cluster_best { is_best = false }
+    (group_of, is_cluster_lowest) = group_cluster(cluster, effort)
+    if not is_cluster_lowest { is_lowest = false }
 
     // Marks that can't be compared stay together only while a third one connects them.
     firsts = clusters.connect(cluster.links, group_of)
@@ -76,7 +76,7 @@ pub fn find_plan(sheets: [Sheet], weights: Weights, effort: Size) -> Plan {
     place(edit placed, cluster.marks, firsts, proof_only(sheets), proof_only(weights))
   }
 
-  number_groups(sheets, placed, is_best)
+  number_groups(sheets, placed, is_lowest)
 }
 
 // Adds some marks, each with a key that stands for the first of its group.
@@ -147,8 +147,8 @@ fn has_all_first_choices(cluster: Cluster, group_of: [Size]) -> Bool {
   true
 }
 
-fn number_groups(sheets: [Sheet], take placed: List<Placed>, is_best: Bool) -> Plan {
-  proved require are_sound(sheets), is_placement(placed, sheets)
+fn number_groups(sheets: [Sheet], take placed: List<Placed>, is_lowest: Bool) -> Plan {
+  proved require are_well_formed(sheets), is_placement(placed, sheets)
   proved require every sheet in sheets {
     every mark in sheet.marks { is_placed(mark, placed) }
   }
@@ -165,7 +165,7 @@ fn number_groups(sheets: [Sheet], take placed: List<Placed>, is_best: Bool) -> P
   var plan = Plan {
     group_of: sheets.map(sheet => List.filled(sheet.marks.size, 0)),
     group_count: 0,
-    is_best,
+    is_lowest,
   }
 
   for at, Placed { mark, key } in placed {

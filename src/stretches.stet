@@ -3,7 +3,7 @@
 // The positions from start up to, but not including, end.
 pub data Stretch { start: Int, end: Int }
 
-// A stretch that is known to be sound: it isn't empty, and has no negative position.
+// A stretch that isn't empty, and has no negative position.
 pub type Extent = Stretch where 0 <= it.start < it.end
 
 pub fn length_of(extent: Extent) -> Int { extent.end - extent.start }

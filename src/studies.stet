@@ -29,7 +29,7 @@ StudyProblem is Shown {
 pub fn check(texts: [AnnotatedText], label_pairs: [LabelPair]) fails StudyProblem {
   claim never panics
   claim succeeds == is_valid(texts, label_pairs)
-  claim if first_unsound(texts) is some(text) { fails :bad_text(name, _) and name == text.name }
+  claim if first_invalid(texts) is some(text) { fails :bad_text(name, _) and name == text.name }
 
   for text in texts {
     _ = CheckedText.new(text.length, text.annotators) catch problem {
@@ -58,7 +58,7 @@ pub spec fn is_valid(texts: [AnnotatedText], label_pairs: [LabelPair]) -> Bool {
   }
 }
 
-pub spec fn first_unsound(texts: [AnnotatedText]) -> AnnotatedText? {
+pub spec fn first_invalid(texts: [AnnotatedText]) -> AnnotatedText? {
   at = texts.find_where(text => not annotations.is_valid(text.length, text.annotators))
     else return none
   texts[at]

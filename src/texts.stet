@@ -4,7 +4,7 @@ import ./annotations {
   Annotator, Span, has_left_out, has_reviewed, has_valid_regions, is_valid, is_valid_work,
   never_reviewed, reviewed_count,
 }
-import ./markings { Mark, Sheet, are_sound, is_sound }
+import ./markings { Mark, Sheet, are_well_formed, is_well_formed }
 import ./problems { Problem }
 import ./stretches { Coverage, Extent, Stretch, is_apart, is_covered }
 
@@ -16,7 +16,7 @@ pub fn CheckedText.new(length: Int, annotators: [Annotator]) -> CheckedText fail
   claim never panics
   claim succeeds == is_valid(length, annotators)
   claim if succeeds { result.length == length and result.is_of(annotators) }
-  claim if succeeds { are_sound(result.sheets) and result.labels.is_sorted() }
+  claim if succeeds { are_well_formed(result.sheets) and result.labels.is_sorted() }
   claim if succeeds {
     every at, sheet in result.sheets {
       every place: Extent {
@@ -85,7 +85,7 @@ fn read_sheet(length: Int, labels: [Text], at: Size, annotator: Annotator) -> Sh
 
   claim succeeds == is_valid_work(length, annotator)
   claim if succeeds {
-    is_sheet_of(result, length, labels, annotator) and is_sound(result, at)
+    is_sheet_of(result, length, labels, annotator) and is_well_formed(result, at)
   }
 
   coverage = read_coverage(length, annotator)

@@ -75,10 +75,10 @@ spec fn is_hand(hand: [Size], cluster: Cluster) -> Bool {
 
 type Groups { group_of: List<Size>, members: List<List<Size>> }
 
-spec fn Groups.is_sound(self, cluster: Cluster) -> Bool { @is_sound_without([], cluster) }
+spec fn Groups.is_allowed(self, cluster: Cluster) -> Bool { @is_allowed_without([], cluster) }
 
 // Whether the groups are allowed, and list all of their marks but those that have been pulled out.
-spec fn Groups.is_sound_without(self, pulled: [Size], cluster: Cluster) -> Bool {
+spec fn Groups.is_allowed_without(self, pulled: [Size], cluster: Cluster) -> Bool {
   cluster.allows_grouping(@group_of)
     and (every members in @members {
       every mark in members { mark < cluster.marks.size }
@@ -90,9 +90,9 @@ spec fn Groups.is_sound_without(self, pulled: [Size], cluster: Cluster) -> Bool 
 
 // Goes on with turns until nobody gains. That many of the last hands are known not to.
 fn Groups.settle(edit self, cluster: Cluster, hands: [List<Size>], already_settled: Size) {
-  proved require @is_sound(cluster), every hand in hands { is_hand(hand, cluster) }
+  proved require @is_allowed(cluster), every hand in hands { is_hand(hand, cluster) }
 
-  claim @is_sound(cluster)
+  claim @is_allowed(cluster)
 
   var settled = already_settled, next = 0
   while settled < hands.size {
@@ -103,9 +103,9 @@ fn Groups.settle(edit self, cluster: Cluster, hands: [List<Size>], already_settl
 
 // Moves one annotator's marks to the best places, and returns whether that gained anything.
 fn Groups.take_turn(edit self, cluster: Cluster, hand: [Size], may_join: fn(Mark) -> Bool) -> Bool {
-  proved require @is_sound(cluster), is_hand(hand, cluster)
+  proved require @is_allowed(cluster), is_hand(hand, cluster)
 
-  claim @is_sound(cluster)
+  claim @is_allowed(cluster)
 
   var old_gain = 0
   for mark in hand {
@@ -131,7 +131,7 @@ fn Groups.take_turn(edit self, cluster: Cluster, hand: [Size], may_join: fn(Mark
   is_better = new_gain > old_gain
   if is_better { @move_hand(hand, choices, proof_only(cluster)) }
   for at, mark in hand {
-    invariant @is_sound_without(hand[at..], cluster)
+    invariant @is_allowed_without(hand[at..], cluster)
 
     @members[@group_of[mark]].push(mark)
   }
@@ -154,7 +154,7 @@ fn Groups.offers(
   may_join: fn(Mark) -> Bool,
   hand: ProofOnly<[Size]>,
 ) -> List<Offer> {
-  proved require @is_sound_without(hand, cluster), is_hand(hand, cluster), hand.has(mark)
+  proved require @is_allowed_without(hand, cluster), is_hand(hand, cluster), hand.has(mark)
 
   claim every offer in result { @has_room(offer.column, mark, cluster) }
 
@@ -174,7 +174,9 @@ fn Groups.offers(
 
 // Gives each mark of a hand the group that it chose, or else an empty one.
 fn Groups.move_hand(edit self, hand: [Size], choices: [Offer?], cluster: ProofOnly<Cluster>) {
-  proved require @is_sound_without(hand, cluster), is_hand(hand, cluster), choices.size == hand.size
+  proved require @is_allowed_without(hand, cluster),
+    is_hand(hand, cluster),
+    choices.size == hand.size
   proved require every at, choice in choices {
     if choice is some(offer) {
       @has_room(offer.column, hand[at], cluster)
@@ -182,7 +184,7 @@ fn Groups.move_hand(edit self, hand: [Size], choices: [Offer?], cluster: ProofOn
     }
   }
 
-  claim @is_sound_without(hand, cluster)
+  claim @is_allowed_without(hand, cluster)
 
   spec before = self
   for at, mark in hand {

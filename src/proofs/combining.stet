@@ -36,7 +36,7 @@ proof fn opinion_is_faithful(
   bounds: Extent,
   one: Opinion,
 ) {
-  require text.is_of(annotators), are_sound(text.sheets), bounds.end <= text.length
+  require text.is_of(annotators), are_well_formed(text.sheets), bounds.end <= text.length
   require Group { members: [member] }.is_from(annotators)
   require one.is_of(text.sheets[member.annotator], mark_of(text.sheets, member), bounds)
 
@@ -115,7 +115,9 @@ proof fn somebody_read_it(
   members: [Member],
   span: Span,
 ) {
-  require text.is_of(annotators), are_sound(text.sheets), Group { members }.is_from(annotators)
+  require text.is_of(annotators),
+    are_well_formed(text.sheets),
+    Group { members }.is_from(annotators)
   require any member in members {
     span.start <= span_of(annotators, member).start and span_of(annotators, member).end <= span.end
   }

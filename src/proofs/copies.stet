@@ -28,7 +28,7 @@ pub proof fn plan_is_fair(
   annotators: [Annotator],
   weights: Weights,
 ) {
-  require text.is_of(annotators), are_sound(text.sheets), joins_copies(plan, annotators)
+  require text.is_of(annotators), are_well_formed(text.sheets), joins_copies(plan, annotators)
 
   claim plan.covers(text.sheets), plan.is_fair(text.sheets, weights)
 
@@ -49,7 +49,7 @@ pub proof fn plan_is_fair(
 }
 
 proof fn copies_can_share(sheets: [Sheet], weights: Weights, a: Mark, b: Mark) {
-  require are_sound(sheets), is_kept_in(sheets, a), is_kept_in(sheets, b)
+  require are_well_formed(sheets), is_kept_in(sheets, a), is_kept_in(sheets, b)
   require a.annotator != b.annotator, a.extent == b.extent, a.label == b.label
 
   claim can_share(sheets, weights, a, b)

@@ -9,14 +9,14 @@ pub proof fn disputes_are_fair(
   groups: [Group],
   disputes: [Dispute],
 ) {
-  require text.is_of(annotators), are_sound(text.sheets)
+  require text.is_of(annotators), are_well_formed(text.sheets)
   require every group in groups { group.is_from(annotators) and has_one_span_each(group) }
   require are_disputes_of(disputes, text.sheets, weights, groups)
 
   claim are_fair(disputes, groups, annotators)
 
   prove every number, group in groups {
-    if is_uncontested(group, annotators) { not is_listed(number, disputes) }
+    if is_uncontested(group, annotators) { not is_disputed(number, disputes) }
   } by {
     uncontested_is_free(text, annotators, weights, group)
   }
@@ -37,7 +37,7 @@ pub proof fn nothing_is_hidden(
   groups: [Group],
   disputes: [Dispute],
 ) {
-  require text.is_of(annotators), are_sound(text.sheets)
+  require text.is_of(annotators), are_well_formed(text.sheets)
   require every group in groups { group.is_from(annotators) and has_one_span_each(group) }
   require are_disputes_of(disputes, text.sheets, weights, groups)
 
@@ -58,7 +58,7 @@ proof fn free_is_borne_out(
   weights: Weights,
   group: Group,
 ) {
-  require text.is_of(annotators), are_sound(text.sheets), group.is_from(annotators)
+  require text.is_of(annotators), are_well_formed(text.sheets), group.is_from(annotators)
   require group_charge(text.sheets, weights, marks_in(text.sheets, group)).total() == 0
 
   claim is_borne_out(group, annotators)
@@ -159,7 +159,7 @@ pub proof fn nothing_contested_is_free(
   groups: [Group],
   found: Disagreement,
 ) {
-  require text.is_of(annotators), are_sound(text.sheets)
+  require text.is_of(annotators), are_well_formed(text.sheets)
   require every group in groups { group.is_from(annotators) and has_one_span_each(group) }
   require is_measure_of(found, text.sheets, weights, groups)
 
@@ -180,7 +180,7 @@ proof fn charged_only_if_missed(
   group: Group,
   annotator: Int,
 ) {
-  require text.is_of(annotators), are_sound(text.sheets), group.is_from(annotators)
+  require text.is_of(annotators), are_well_formed(text.sheets), group.is_from(annotators)
 
   claim (absence_charge(text.sheets, marks_in(text.sheets, group), annotator) > 0)
     == has_missed(annotator, group, annotators)
@@ -202,7 +202,7 @@ proof fn charged_only_if_missed(
 }
 
 proof fn bridged_alike(text: CheckedText, annotators: [Annotator], annotator: Size, piece: Member) {
-  require text.is_of(annotators), are_sound(text.sheets), annotator < annotators.size
+  require text.is_of(annotators), are_well_formed(text.sheets), annotator < annotators.size
   require Group { members: [piece] }.is_from(annotators)
 
   claim is_bridged_by(text.sheets, mark_of(text.sheets, piece), annotator)
@@ -226,7 +226,7 @@ proof fn covered_is_free(
   annotator: Size,
   piece: Member,
 ) {
-  require text.is_of(annotators), are_sound(text.sheets), annotator < annotators.size
+  require text.is_of(annotators), are_well_formed(text.sheets), annotator < annotators.size
   require Group { members: [piece] }.is_from(annotators), has_covered(annotator, piece, annotators)
 
   claim unmatched_charge(text.sheets, weights, annotator, mark_of(text.sheets, piece)) == 0
@@ -244,7 +244,7 @@ proof fn uncontested_is_free(
   weights: Weights,
   group: Group,
 ) {
-  require text.is_of(annotators), are_sound(text.sheets)
+  require text.is_of(annotators), are_well_formed(text.sheets)
   require group.is_from(annotators), has_one_span_each(group), is_uncontested(group, annotators)
 
   claim group_charge(text.sheets, weights, marks_in(text.sheets, group)).total() == 0
@@ -274,7 +274,7 @@ proof fn absence_is_free(
   group: Group,
   annotator: Size,
 ) {
-  require text.is_of(annotators), are_sound(text.sheets), annotator < annotators.size
+  require text.is_of(annotators), are_well_formed(text.sheets), annotator < annotators.size
   require group.is_from(annotators), is_uncontested(group, annotators)
 
   spec marks = marks_in(text.sheets, group)
@@ -305,7 +305,7 @@ proof fn peers_are_free(
   a: Member,
   b: Member,
 ) {
-  require text.is_of(annotators), are_sound(text.sheets)
+  require text.is_of(annotators), are_well_formed(text.sheets)
   require group.is_from(annotators), has_one_span_each(group), is_uncontested(group, annotators)
   require group.members.has(a), group.members.has(b)
 
@@ -346,7 +346,7 @@ proof fn peers_agree(
   a: Member,
   b: Member,
 ) {
-  require text.is_of(annotators), are_sound(text.sheets)
+  require text.is_of(annotators), are_well_formed(text.sheets)
   require group.is_from(annotators), has_one_span_each(group)
   require group.members.has(a), group.members.has(b), has_matched(b.annotator, a, group, annotators)
 

@@ -18,7 +18,7 @@ proof fn fills_between(chain: Span, next: Span, annotator: Annotator, distance: 
 spec fn are_parts_of(parts: [Span], chains: [Span], coverage: Coverage) -> Bool {
   are_apart(parts, 0)
     and are_all_inside(parts, chains)
-    and (every one in parts { is_sound(one, coverage) })
+    and (every one in parts { is_all_reviewed(one, coverage) })
     and every chain in chains {
       every position in chain.start..chain.end {
         not coverage.has(position) or is_marked(parts, chain.label, position)
@@ -91,7 +91,7 @@ proof fn settled_spans_stay(
   require are_settled(annotator.spans, annotator, distance), are_all_inside(annotator.spans, joined)
   require joined.sorted(comes_before), are_apart(joined, 0)
   require every one in joined {
-    is_sound(one, coverage) and adds_only_between(one, annotator, distance)
+    is_all_reviewed(one, coverage) and adds_only_between(one, annotator, distance)
   }
 
   claim joined == annotator.spans

@@ -8,7 +8,7 @@ pub proof fn bridges_alike(
   bridge: Member,
   piece: Member,
 ) {
-  require text.is_of(annotators), are_sound(text.sheets)
+  require text.is_of(annotators), are_well_formed(text.sheets)
   require Group { members: [bridge, piece] }.is_from(annotators)
 
   spec sheets = text.sheets
@@ -32,7 +32,7 @@ pub proof fn bridges_alike(
 }
 
 pub proof fn pieces_alike(text: CheckedText, annotators: [Annotator], member: Member) {
-  require text.is_of(annotators), are_sound(text.sheets)
+  require text.is_of(annotators), are_well_formed(text.sheets)
   require Group { members: [member] }.is_from(annotators)
 
   claim is_piece_in(text.sheets, mark_of(text.sheets, member))
