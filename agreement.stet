@@ -1,14 +1,18 @@
 // Measures how well several annotators agree on the spans that they marked on one text or timeline,
 // or on a study of many.
+//
+// align groups one text's spans, and finds the combined spans and the disputes. compare adds a
+// score that's corrected for chance, and compare_study does that for many texts. join_near_spans
+// prepares spans for any of them.
 
 pub module
+
+part src/stages, src/proofs/agreement
 
 must only panic explicitly
 
 import ./src/agenda
 import ./src/annotations
-import ./src/chance
-import ./src/charges
 import ./src/combining
 import ./src/confusions { Confusions }
 import ./src/copies
@@ -18,7 +22,7 @@ import ./src/fairness
 import ./src/groups
 import ./src/joining
 import ./src/ledgers { Ledger }
-import ./src/markings { Sheet }
+import ./src/markings
 import ./src/measures { add_up }
 import ./src/problems
 import ./src/search
@@ -27,27 +31,38 @@ import ./src/studies
 import ./src/tables { Tables, is_scored }
 import ./src/texts { CheckedText }
 import ./src/totals
+import ./src/trials { run_trial, shift_and_group }
 
+// What the caller passes in, and why it may be refused.
 pub type Annotator = annotations.Annotator
 pub type Span = annotations.Span
 pub type Stretch = stretches.Stretch
 pub type Problem = problems.Problem
+
+// The parts of Options.
 pub type Weight = costs.Weight
 pub type LabelPair = costs.LabelPair
+pub type Support = combining.Support
+pub type Trials = Int where it >= 1
+
+// The parts of an Alignment.
 pub type Group = groups.Group
 pub type Member = groups.Member
-pub type Support = combining.Support
+pub type Disagreement = measures.Disagreement
+pub type Cost = costs.Cost
 pub type Combined = combining.Combined
 pub type Dispute = disputes.Dispute
 pub type Topic = disputes.Topic
-pub type Cost = costs.Cost
-pub type Disagreement = measures.Disagreement
+
+// A study's input and refusal, and the parts of its report.
 pub type AnnotatedText = studies.AnnotatedText
+pub type StudyProblem = studies.StudyProblem
 pub type LabelRow = tables.LabelRow
 pub type PersonRow = tables.PersonRow
 pub type Confusion = confusions.Confusion
 pub type StudyDispute = agenda.StudyDispute
-pub type StudyProblem = studies.StudyProblem
+
+// How far apart two spans may be, and still be joined.
 pub type Distance = joining.Distance
 
 // The unit of a Cost: what it costs when one person leaves out one span that they reviewed.
@@ -71,17 +86,6 @@ pub data Options {
   trials: Trials = 30,
 }
 
-pub type Trials = Int where it >= 1
-
-pub data Report {
-  // 1 is full agreement, 0 is what chance would give, and less is worse than chance. It's none if
-  // no span lies where a second person looked, or if the shifted marks always agree too.
-  score: F64?,
-  alignment: Alignment,
-  // The disagreement of the shifted marks, added up over all the trials.
-  by_chance: Disagreement,
-}
-
 pub data Alignment {
   // In the order that they start in.
   groups: List<Group>,
@@ -90,345 +94,6 @@ pub data Alignment {
   combined: List<Combined>,
   // One for each group that costs anything, worst first.
   disputes: List<Dispute>,
-}
-
-pub data StudyReport {
-  // As in a Report, but from the totals of all the texts, even those with no score of their own.
-  score: F64?,
-  disagreement: Disagreement,
-  by_chance: Disagreement,
-  // One for each text, in the caller's order.
-  reports: List<Report>,
-  // One for each label that a span has, in the order of their names.
-  labels: List<LabelRow>,
-  // One for each person who's listed for any text, likewise.
-  people: List<PersonRow>,
-  // The labels that were given to the same things, commonest first.
-  confusions: List<Confusion>,
-  // Those of all the texts, worst first.
-  disputes: List<StudyDispute>,
-}
-
-// Returns the annotators with their near spans joined, ready to be scored. Two spans of one person
-// are near if they have the same label, and at most distance positions lie between them. What's
-// joined is then cut at the gaps in that person's review.
-pub fn join_near_spans(length: Int, annotators: [Annotator], distance: Distance) -> List<Annotator>
-    fails Problem {
-  claim never panics
-
-  // A text is refused just as it is for scoring, and otherwise what comes back can be scored.
-  claim succeeds == annotations.is_valid(length, annotators)
-  claim if CheckedText.new(length, annotators) fails problem {
-    fails refusal and refusal == problem
-  }
-
-  claim if succeeds { annotations.is_valid(length, result) }
-
-  // The annotators keep their order, their names and what they reviewed.
-  claim if succeeds { result.size == annotators.size }
-  claim if succeeds {
-    every at, one in result {
-      one.name == annotators[at].name and one.reviewed == annotators[at].reviewed
-    }
-  }
-
-  // Each span that someone marked lies inside one of their new spans, with its label.
-  claim if succeeds {
-    every at, one in result { joining.are_all_inside(annotators[at].spans, one.spans) }
-  }
-
-  // Nothing is added but what lay between near spans.
-  claim if succeeds {
-    every at, one in result {
-      every span in one.spans { joining.adds_only_between(span, annotators[at], distance) }
-    }
-  }
-
-  // The new spans are in order, and near only across a gap, with all that was reviewed between them
-  // filled in. Spans that are like that already don't change.
-  claim if succeeds {
-    every one in result { joining.are_settled(one.spans, one, distance) }
-  }
-
-  claim if succeeds
-      and (every one in annotators { joining.are_settled(one.spans, one, distance) }) {
-    result == annotators
-  }
-
-  // This comes first, since joining would renumber a bad span, or swallow it.
-  text = CheckedText.new(length, annotators)
-  var joined = List<Annotator>()
-  for at, annotator in annotators {
-    invariant joined.size == at
-    invariant every done, one in joined {
-      one.name == annotators[done].name and one.reviewed == annotators[done].reviewed
-    }
-
-    invariant every one in joined { joining.are_settled(one.spans, one, distance) }
-
-    spans = joining.join(annotator, text.sheets[at].coverage, distance, proof_only(length))
-    joined.push(Annotator { name: annotator.name, spans, reviewed: annotator.reviewed })
-  }
-
-  joined
-}
-
-pub proof fn joining_again_changes_nothing(
-  length: Int,
-  annotators: [Annotator],
-  distance: Distance,
-) {
-  claim if join_near_spans(length, annotators, distance) returns joined {
-    join_near_spans(length, joined, distance) == joined
-  }
-}
-
-// Compares the annotators on each text in turn, with one source of random numbers, and scores the
-// study as a whole. One name is one person throughout.
-pub fn compare_study(
-  texts: [AnnotatedText],
-  random_below: fn(Int) -> Int,
-  options: Options = Options {},
-) -> StudyReport fails StudyProblem {
-  claim never panics except [totals.too_large, "deep recursion"]
-
-  // A valid study is refused only over a bad random number, and no other is accepted.
-  claim if studies.is_valid(texts, options.label_pairs) {
-    succeeds or fails :bad_text(_, :bad_random_number(_, _))
-  } else {
-    fails
-  }
-
-  claim if studies.first_invalid(texts) is some(text) {
-    fails :bad_text(name, _) and name == text.name
-  }
-
-  // Each text has the alignment that it has alone, so all of align's claims hold of it.
-  claim if succeeds { result.reports.size == texts.size }
-  claim if succeeds {
-    every at, report in result.reports {
-      align(texts[at].length, texts[at].annotators, options) returns aligned
-        and report.alignment == aligned
-        and is_scored(report.score, report.alignment.disagreement, report.by_chance)
-    }
-  }
-
-  // The whole is the sum of the texts, and is scored as they are.
-  claim if succeeds {
-    is_sum_of(result.disagreement, result.by_chance, result.reports)
-      and is_scored(result.score, result.disagreement, result.by_chance)
-  }
-
-  // The labels' rows add up to the whole, and the people's to twice it.
-  claim if succeeds {
-    add_up(result.labels, row => row.disagreement, 1, result.disagreement)
-      and add_up(result.labels, row => row.by_chance, 1, result.by_chance)
-      and add_up(result.people, row => row.disagreement, 2, result.disagreement)
-      and add_up(result.people, row => row.by_chance, 2, result.by_chance)
-  }
-
-  // No row's cost exceeds its ceiling, and each is scored as the whole is.
-  claim if succeeds {
-    (every row in result.labels { is_scored(row.score, row.disagreement, row.by_chance) })
-      and every row in result.people { is_scored(row.score, row.disagreement, row.by_chance) }
-  }
-
-  // Each miss is one person's own, and each charge for labels is one confusion's.
-  claim if succeeds {
-    result.people.sum(row => row.missed) == result.disagreement.cost.existence
-      and (every row in result.people { 0 <= row.missed <= row.disagreement.cost.existence })
-      and result.confusions.sum(one => one.cost) == result.disagreement.cost.label
-  }
-
-  // Each of the texts' disputes is listed once, and the worst come first.
-  claim if succeeds {
-    agenda.has_each_once(result.disputes, result.reports.map(report => report.alignment.disputes))
-      and agenda.is_worst_first(result.disputes)
-  }
-
-  studies.check(texts, options.label_pairs)
-  var reports = List<Report>(), sums = Tables.new(), confused = Confusions.new()
-  for done, text in texts {
-    invariant reports.size == done and is_sum_of(sums.disagreement, sums.by_chance, reports)
-    invariant confused.cost() == sums.disagreement.cost.label
-
-    spec before = sums
-    report = compare_text(text, random_below, options, edit sums, edit confused) catch problem {
-      fail :bad_text(text.name, problem)
-    }
-
-    proof one_more_report(before, sums, reports, report)
-    reports.push(report)
-  }
-
-  disputed = agenda.merge(reports.map(report => report.alignment.disputes))
-  StudyReport {
-    score: measures.score(sums.disagreement, sums.by_chance),
-    disagreement: sums.disagreement,
-    by_chance: sums.by_chance,
-    reports,
-    labels: sums.label_rows(),
-    people: sums.person_rows(),
-    confusions: confused.commonest_first(),
-    disputes: disputed,
-  }
-}
-
-pub spec fn is_sum_of(
-  disagreement: Disagreement,
-  by_chance: Disagreement,
-  reports: [Report],
-) -> Bool {
-  add_up(reports, report => report.alignment.disagreement, 1, disagreement)
-    and add_up(reports, report => report.by_chance, 1, by_chance)
-    and disagreement.is_lowest == reports.all(report => report.alignment.disagreement.is_lowest)
-    and by_chance.is_lowest == reports.all(report => report.by_chance.is_lowest)
-}
-
-proof fn one_more_report(before: Tables, after: Tables, reports: [Report], report: Report) {
-  require is_sum_of(before.disagreement, before.by_chance, reports),
-    adds_report(before, after, report)
-
-  claim is_sum_of(after.disagreement, after.by_chance, reports + [report])
-}
-
-spec fn adds_report(before: Tables, after: Tables, report: Report) -> Bool {
-  after.disagreement.is_total_of(before.disagreement, report.alignment.disagreement)
-    and after.by_chance.is_total_of(before.by_chance, report.by_chance)
-}
-
-// Does what compare does, and adds the text to a study's sums. A ledger takes the place of
-// measuring each trial, so that compare doesn't pay for the rows, and a study doesn't pay twice for
-// the whole.
-fn compare_text(
-  text: AnnotatedText,
-  random_below: fn(Int) -> Int,
-  options: Options,
-  edit sums: Tables,
-  edit confused: Confusions,
-) -> Report fails Problem {
-  proved require annotations.is_valid(text.length, text.annotators)
-  proved require costs.are_consistent(options.label_pairs)
-
-  claim succeeds or fails :bad_random_number(_, _)
-  claim if succeeds {
-    align(text.length, text.annotators, options) returns aligned and result.alignment == aligned
-  }
-
-  claim if succeeds { result.alignment.disputes.all_distinct(one => one.group) }
-  claim if succeeds { shift_and_group.calls.size == options.trials }
-  claim if succeeds {
-    is_scored(result.score, result.alignment.disagreement, result.by_chance)
-  }
-
-  claim if succeeds {
-    adds_report(old sums, sums, result)
-      and confused.cost() == (old confused).cost() + result.alignment.disagreement.cost.label
-  }
-
-  alignment = align(text.length, text.annotators, options)
-  checked = CheckedText.new(text.length, text.annotators)
-  weights = options.weights(checked)
-  var real = Ledger.new(checked), shifted = Ledger.new(checked)
-  real.add(checked.sheets, weights, alignment.groups, alignment.disagreement.is_lowest)
-  for done in 0..options.trials {
-    invariant shifted.is_for(checked) and shift_and_group.calls.size == done
-
-    trial = shift_and_group(checked, weights, options.effort, random_below)
-    shifted.add(trial.sheets, weights, trial.groups, trial.is_lowest)
-  }
-
-  sums.add(text.annotators, checked, real, shifted)
-  confused.add(checked, weights, alignment.groups)
-  by_chance = shifted.whole
-  Report { score: measures.score(alignment.disagreement, by_chance), alignment, by_chance }
-}
-
-// Aligns the annotators' spans, and scores their agreement against chance. Given a limit,
-// random_below has to return a number from 0 to limit - 1, each as likely as the others.
-pub fn compare(
-  length: Int,
-  annotators: [Annotator],
-  random_below: fn(Int) -> Int,
-  options: Options = Options {},
-) -> Report fails Problem {
-  claim never panics except [totals.too_large, "deep recursion"]
-
-  // The report has the alignment that align returns, so all of its claims hold here too.
-  claim if succeeds {
-    align(length, annotators, options) returns aligned and result.alignment == aligned
-  }
-
-  // Valid input is refused only over a bad random number.
-  claim if annotations.is_valid(length, annotators) and costs.are_consistent(options.label_pairs) {
-    succeeds or fails :bad_random_number(_, _)
-  }
-
-  // Chance is measured as many times as was asked, and the score sets the two against each other.
-  claim if succeeds { run_trial.calls.size == options.trials }
-  claim if succeeds { result.by_chance.is_in_range() }
-  claim if succeeds {
-    measures.is_score_of(result.score, result.alignment.disagreement, result.by_chance)
-  }
-
-  // Identical annotations get full marks, if they can be scored at all.
-  claim if succeeds and copies.are_identical(annotators) and result.score is some(score) {
-    score == 1.0
-  }
-
-  alignment = align(length, annotators, options)
-  text = CheckedText.new(length, annotators)
-  weights = options.weights(text)
-  var by_chance = measures.nothing
-  for done in 0..options.trials {
-    invariant by_chance.is_in_range() and run_trial.calls.size == done
-
-    by_chance = by_chance.plus(run_trial(text, weights, options.effort, random_below))
-  }
-
-  Report { score: measures.score(alignment.disagreement, by_chance), alignment, by_chance }
-}
-
-// Shifts everyone's marks once, and measures how they disagree then.
-fn run_trial(
-  text: CheckedText,
-  weights: Weights,
-  effort: Size,
-  random_below: fn(Int) -> Int,
-) -> Disagreement fails Problem {
-  proved require markings.are_well_formed(text.sheets)
-
-  claim if succeeds { result.is_in_range() } else { fails :bad_random_number(_, _) }
-
-  trial = shift_and_group(text, weights, effort, random_below)
-  measures.measure(trial.sheets, weights, trial.groups, trial.is_lowest)
-}
-
-data Trial { sheets: List<Sheet>, groups: List<Group>, is_lowest: Bool }
-
-fn shift_and_group(
-  text: CheckedText,
-  weights: Weights,
-  effort: Size,
-  random_below: fn(Int) -> Int,
-) -> Trial fails Problem {
-  proved require markings.are_well_formed(text.sheets)
-
-  claim succeeds or fails :bad_random_number(_, _)
-  claim if succeeds {
-    markings.are_well_formed(result.sheets)
-      and result.sheets.size == text.sheets.size
-      and every group in result.groups { groups.is_allowed(group, result.sheets, weights) }
-  }
-
-  claim if succeeds and markings.have_labels(text.sheets, text.labels.size) {
-    markings.have_labels(result.sheets, text.labels.size)
-  }
-
-  sheets = chance.shifted(text.sheets, random_below)
-  plan = search.find_plan(sheets, weights, effort)
-  found = groups.groups_for(plan, proof_only(sheets), proof_only(weights))
-  Trial { sheets, groups: found, is_lowest: plan.is_lowest }
 }
 
 // Groups the annotators' spans on a text or timeline whose positions run from 0 to length.
@@ -536,45 +201,245 @@ pub fn align(length: Int, annotators: [Annotator], options: Options = Options {}
   Alignment { groups: found, disagreement: observed, combined, disputes: disputed }
 }
 
-// Returns the groups, and whether they're known to be the cheapest.
-fn find_groups(
+pub data Report {
+  // 1 is full agreement, 0 is what chance would give, and less is worse than chance. It's none if
+  // no span lies where a second person looked, or if the shifted marks always agree too.
+  score: F64?,
+  alignment: Alignment,
+  // The disagreement of the shifted marks, added up over all the trials.
+  by_chance: Disagreement,
+}
+
+// Aligns the annotators' spans, and scores their agreement against chance. Given a limit,
+// random_below has to return a number from 0 to limit - 1, each as likely as the others.
+pub fn compare(
+  length: Int,
   annotators: [Annotator],
-  text: CheckedText,
-  weights: Weights,
-  effort: Size,
-) -> (List<Group>, Bool) {
-  proved require text.is_of(annotators), markings.are_well_formed(text.sheets)
+  random_below: fn(Int) -> Int,
+  options: Options = Options {},
+) -> Report fails Problem {
+  claim never panics except [totals.too_large, "deep recursion"]
 
-  claim is_partition(result.0, annotators)
-  claim every group in result.0 { groups.is_allowed(group, text.sheets, weights) }
-  claim if copies.are_identical(annotators) {
-    every group in result.0 { fairness.is_uncontested(group, annotators) }
-  }
-
-  if copies.plan_for(annotators) is some(plan) {
-    proof copies.plan_is_fair(plan, text, annotators, weights)
-    found = groups.groups_for(plan, proof_only(text.sheets), proof_only(weights))
-    proof copies.nothing_is_contested(found, plan, annotators)
-    return (found, plan.is_lowest)
-  }
-
-  plan = search.find_plan(text.sheets, weights, effort)
-  (groups.groups_for(plan, proof_only(text.sheets), proof_only(weights)), plan.is_lowest)
-}
-
-fn Options.weights(self, text: CheckedText) -> Weights fails Problem {
-  proved require text.labels.is_sorted()
-
+  // The report has the alignment that align returns, so all of its claims hold here too.
   claim if succeeds {
-    result.boundary == @boundary_weight
-      and result.label == @label_weight
-      and costs.are_numbered(result.pairs, text.labels, @label_pairs)
+    align(length, annotators, options) returns aligned and result.alignment == aligned
   }
 
-  pairs = costs.number_pairs(text.labels, @label_pairs)
-  Weights { boundary: @boundary_weight, label: @label_weight, pairs }
+  // Valid input is refused only over a bad random number.
+  claim if annotations.is_valid(length, annotators) and costs.are_consistent(options.label_pairs) {
+    succeeds or fails :bad_random_number(_, _)
+  }
+
+  // Chance is measured as many times as was asked, and the score sets the two against each other.
+  claim if succeeds { run_trial.calls.size == options.trials }
+  claim if succeeds { result.by_chance.is_in_range() }
+  claim if succeeds {
+    measures.is_score_of(result.score, result.alignment.disagreement, result.by_chance)
+  }
+
+  // Identical annotations get full marks, if they can be scored at all.
+  claim if succeeds and copies.are_identical(annotators) and result.score is some(score) {
+    score == 1.0
+  }
+
+  alignment = align(length, annotators, options)
+  text = CheckedText.new(length, annotators)
+  weights = options.weights(text)
+  var by_chance = measures.nothing
+  for done in 0..options.trials {
+    invariant by_chance.is_in_range() and run_trial.calls.size == done
+
+    by_chance = by_chance.plus(run_trial(text, weights, options.effort, random_below))
+  }
+
+  Report { score: measures.score(alignment.disagreement, by_chance), alignment, by_chance }
 }
 
+pub data StudyReport {
+  // As in a Report, but from the totals of all the texts, even those with no score of their own.
+  score: F64?,
+  disagreement: Disagreement,
+  by_chance: Disagreement,
+  // One for each text, in the caller's order.
+  reports: List<Report>,
+  // One for each label that a span has, in the order of their names.
+  labels: List<LabelRow>,
+  // One for each person who's listed for any text, likewise.
+  people: List<PersonRow>,
+  // The labels that were given to the same things, commonest first.
+  confusions: List<Confusion>,
+  // Those of all the texts, worst first.
+  disputes: List<StudyDispute>,
+}
+
+// Compares the annotators on each text in turn, with one source of random numbers, and scores the
+// study as a whole. One name is one person throughout.
+pub fn compare_study(
+  texts: [AnnotatedText],
+  random_below: fn(Int) -> Int,
+  options: Options = Options {},
+) -> StudyReport fails StudyProblem {
+  claim never panics except [totals.too_large, "deep recursion"]
+
+  // A valid study is refused only over a bad random number, and no other is accepted.
+  claim if studies.is_valid(texts, options.label_pairs) {
+    succeeds or fails :bad_text(_, :bad_random_number(_, _))
+  } else {
+    fails
+  }
+
+  claim if studies.first_invalid(texts) is some(text) {
+    fails :bad_text(name, _) and name == text.name
+  }
+
+  // Each text has the alignment that it has alone, so all of align's claims hold of it.
+  claim if succeeds { result.reports.size == texts.size }
+  claim if succeeds {
+    every at, report in result.reports {
+      align(texts[at].length, texts[at].annotators, options) returns aligned
+        and report.alignment == aligned
+        and is_scored(report.score, report.alignment.disagreement, report.by_chance)
+    }
+  }
+
+  // The whole is the sum of the texts, and is scored as they are.
+  claim if succeeds {
+    is_sum_of(result.disagreement, result.by_chance, result.reports)
+      and is_scored(result.score, result.disagreement, result.by_chance)
+  }
+
+  // The labels' rows add up to the whole, and the people's to twice it.
+  claim if succeeds {
+    add_up(result.labels, row => row.disagreement, 1, result.disagreement)
+      and add_up(result.labels, row => row.by_chance, 1, result.by_chance)
+      and add_up(result.people, row => row.disagreement, 2, result.disagreement)
+      and add_up(result.people, row => row.by_chance, 2, result.by_chance)
+  }
+
+  // No row's cost exceeds its ceiling, and each is scored as the whole is.
+  claim if succeeds {
+    (every row in result.labels { is_scored(row.score, row.disagreement, row.by_chance) })
+      and every row in result.people { is_scored(row.score, row.disagreement, row.by_chance) }
+  }
+
+  // Each miss is one person's own, and each charge for labels is one confusion's.
+  claim if succeeds {
+    result.people.sum(row => row.missed) == result.disagreement.cost.existence
+      and (every row in result.people { 0 <= row.missed <= row.disagreement.cost.existence })
+      and result.confusions.sum(one => one.cost) == result.disagreement.cost.label
+  }
+
+  // Each of the texts' disputes is listed once, and the worst come first.
+  claim if succeeds {
+    agenda.has_each_once(result.disputes, result.reports.map(report => report.alignment.disputes))
+      and agenda.is_worst_first(result.disputes)
+  }
+
+  studies.check(texts, options.label_pairs)
+  var reports = List<Report>(), sums = Tables.new(), confused = Confusions.new()
+  for done, text in texts {
+    invariant reports.size == done and is_sum_of(sums.disagreement, sums.by_chance, reports)
+    invariant confused.cost() == sums.disagreement.cost.label
+
+    spec before = sums
+    report = compare_text(text, random_below, options, edit sums, edit confused) catch problem {
+      fail :bad_text(text.name, problem)
+    }
+
+    proof one_more_report(before, sums, reports, report)
+    reports.push(report)
+  }
+
+  disputed = agenda.merge(reports.map(report => report.alignment.disputes))
+  StudyReport {
+    score: measures.score(sums.disagreement, sums.by_chance),
+    disagreement: sums.disagreement,
+    by_chance: sums.by_chance,
+    reports,
+    labels: sums.label_rows(),
+    people: sums.person_rows(),
+    confusions: confused.commonest_first(),
+    disputes: disputed,
+  }
+}
+
+// Returns the annotators with their near spans joined, ready to be scored. Two spans of one person
+// are near if they have the same label, and at most distance positions lie between them. What's
+// joined is then cut at the gaps in that person's review.
+pub fn join_near_spans(length: Int, annotators: [Annotator], distance: Distance) -> List<Annotator>
+    fails Problem {
+  claim never panics
+
+  // A text is refused just as it is for scoring, and otherwise what comes back can be scored.
+  claim succeeds == annotations.is_valid(length, annotators)
+  claim if CheckedText.new(length, annotators) fails problem {
+    fails refusal and refusal == problem
+  }
+
+  claim if succeeds { annotations.is_valid(length, result) }
+
+  // The annotators keep their order, their names and what they reviewed.
+  claim if succeeds { result.size == annotators.size }
+  claim if succeeds {
+    every at, one in result {
+      one.name == annotators[at].name and one.reviewed == annotators[at].reviewed
+    }
+  }
+
+  // Each span that someone marked lies inside one of their new spans, with its label.
+  claim if succeeds {
+    every at, one in result { joining.are_all_inside(annotators[at].spans, one.spans) }
+  }
+
+  // Nothing is added but what lay between near spans.
+  claim if succeeds {
+    every at, one in result {
+      every span in one.spans { joining.adds_only_between(span, annotators[at], distance) }
+    }
+  }
+
+  // The new spans are in order, and near only across a gap, with all that was reviewed between them
+  // filled in. Spans that are like that already don't change.
+  claim if succeeds {
+    every one in result { joining.are_settled(one.spans, one, distance) }
+  }
+
+  claim if succeeds
+      and (every one in annotators { joining.are_settled(one.spans, one, distance) }) {
+    result == annotators
+  }
+
+  // This comes first, since joining would renumber a bad span, or swallow it.
+  text = CheckedText.new(length, annotators)
+  var joined = List<Annotator>()
+  for at, annotator in annotators {
+    invariant joined.size == at
+    invariant every done, one in joined {
+      one.name == annotators[done].name and one.reviewed == annotators[done].reviewed
+    }
+
+    invariant every one in joined { joining.are_settled(one.spans, one, distance) }
+
+    spans = joining.join(annotator, text.sheets[at].coverage, distance, proof_only(length))
+    joined.push(Annotator { name: annotator.name, spans, reviewed: annotator.reviewed })
+  }
+
+  joined
+}
+
+pub proof fn joining_again_changes_nothing(
+  length: Int,
+  annotators: [Annotator],
+  distance: Distance,
+) {
+  claim if join_near_spans(length, annotators, distance) returns joined {
+    join_near_spans(length, joined, distance) == joined
+  }
+}
+
+// The terms that the claims above use.
+
+// Whether every span is in exactly one group, and the groups hold nothing else.
 pub spec fn is_partition(all: [Group], annotators: [Annotator]) -> Bool {
   (every annotator, work in annotators {
     every index in 0..work.spans.size {
@@ -588,4 +453,16 @@ pub spec fn is_partition(all: [Group], annotators: [Annotator]) -> Bool {
           and every other in 0..number { not all[other].members.has(member) }
       }
     }
+}
+
+// Whether the real disagreement and that by chance are each the total of the reports'.
+pub spec fn is_sum_of(
+  disagreement: Disagreement,
+  by_chance: Disagreement,
+  reports: [Report],
+) -> Bool {
+  add_up(reports, report => report.alignment.disagreement, 1, disagreement)
+    and add_up(reports, report => report.by_chance, 1, by_chance)
+    and disagreement.is_lowest == reports.all(report => report.alignment.disagreement.is_lowest)
+    and by_chance.is_lowest == reports.all(report => report.by_chance.is_lowest)
 }
