@@ -25,6 +25,7 @@ import ./src/ledgers { Ledger }
 import ./src/markings
 import ./src/measures { add_up }
 import ./src/problems
+import ./src/proposals
 import ./src/search
 import ./src/stretches
 import ./src/studies
@@ -42,7 +43,7 @@ pub type Problem = problems.Problem
 // The parts of Options.
 pub type Weight = costs.Weight
 pub type LabelPair = costs.LabelPair
-pub type Support = combining.Support
+pub type Support = proposals.Support
 pub type Trials = Int where it >= 1
 
 // The parts of an Alignment.
@@ -50,7 +51,7 @@ pub type Group = groups.Group
 pub type Member = groups.Member
 pub type Disagreement = measures.Disagreement
 pub type Cost = costs.Cost
-pub type Combined = combining.Combined
+pub type Combined = proposals.Combined
 pub type Dispute = disputes.Dispute
 pub type Topic = disputes.Topic
 
@@ -140,8 +141,8 @@ pub fn align(length: Int, annotators: [Annotator], options: Options = Options {}
   // A combined span appears only with the required support.
   claim if succeeds {
     every one in result.combined {
-      combining.is_backed(one, annotators, result.groups)
-        and combining.has_support(one, options.support)
+      proposals.is_backed(one, annotators, result.groups)
+        and proposals.has_support(one, options.support)
     }
   }
 
@@ -150,7 +151,7 @@ pub fn align(length: Int, annotators: [Annotator], options: Options = Options {}
   // combined again, or used to lengthen that span.
   claim if succeeds {
     combining.is_combination(result.combined, annotators, result.groups, options.support)
-      and combining.is_in_order(result.combined)
+      and proposals.is_in_order(result.combined)
   }
 
   // Each position that such a group would have combined is in a combined span with its label.

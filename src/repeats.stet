@@ -4,10 +4,10 @@
 part proofs/repeats
 
 import ./annotations { Annotator }
-import ./combining { Combined }
 import ./groups { Group, Member, mark_of, span_of }
 import ./markings { Mark, are_well_formed }
 import ./pieces { bridges, has_neighbor, is_bridge, is_piece }
+import ./proposals { Combined }
 import ./texts { CheckedText }
 
 // What the groups with enough support propose. For each that's a repeat, whole_of has the index of

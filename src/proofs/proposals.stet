@@ -1,6 +1,6 @@
 // Carries counts of marks and labels over to the caller's spans.
 
-part of combining
+part of proposals
 
 proof fn labels_count_alike(annotators: [Annotator], members: [Member], labels: [Text]) {
   require labels.size == members.size

@@ -1,206 +1,0 @@
-// Drops the repeats without losing their text. One that reaches beyond the combined spans lengthens
-// the span that it repeats, or else is combined after all.
-
-import ./annotations { Annotator, Span }
-import ./combining { Combined, Support, covers, has_span_from, has_support, is_backed, is_in_order }
-import ./groups { Group }
-import ./onlookers { Lookout }
-import ./repeats { Draft }
-import ./stretches { Coverage, Extent, Stretch, is_covered }
-import ./texts { CheckedText }
-
-pub fn settle(
-  annotators: [Annotator],
-  text: CheckedText,
-  groups: [Group],
-  support: Support,
-  draft: Draft,
-) -> List<Combined> {
-  proved require text.is_of(annotators), every group in groups { group.is_from(annotators) }
-  proved require draft.is_consistent(), is_in_order(draft.proposals)
-  proved require every one in draft.proposals {
-    can_be_combined(one, annotators, text, groups, support)
-  }
-
-  claim is_in_order(result)
-  claim every one in result {
-    is_backed(one, annotators, groups) and has_support(one, support)
-  }
-
-  claim every one in draft.proposals { covers(result, one.span) }
-  claim is_outcome_of(result, draft)
-
-  taken = taken_positions(draft)
-  var spans = copy draft.proposals, is_kept = draft.whole_of.map(whole => whole is none)
-  var lookout = Lookout.new(text.sheets)
-  for at, spare in draft.proposals {
-    invariant every one in spans { can_be_combined(one, annotators, text, groups, support) }
-    invariant every own, one in spans { is_version_of(one, own, draft) }
-    invariant every own, kept in is_kept {
-      if draft.whole_of[own] is none { kept } else { not kept or is_lost(own, draft) }
-    }
-
-    invariant every done in 0..at {
-      is_kept[done]
-        or not is_lost(done, draft)
-        or (draft.whole_of[done] is some(whole)
-          and holds_span(spans[whole].span, draft.proposals[done].span))
-    }
-
-    whole = draft.whole_of[at] else continue
-    if is_among(spare.span, taken) { continue }
-    longer = union_of(spans[whole].span, spare.span)
-      .map(span => combining.with_span(annotators, text, groups, spans[whole], span, edit lookout))
-    if longer is some(one) and combining.is_enough(support, one) {
-      spans[whole] = one
-    } else {
-      is_kept[at] = true
-    }
-  }
-
-  // What isn't lost lies in spans that aren't repeats, and those are all kept.
-  spec all = spans
-  combined = those_kept(spans, is_kept)
-  prove every at, one in all { not is_kept[at] or covers(combined, one.span) }
-  prove every at, one in draft.proposals { not is_kept[at] or covers(combined, one.span) }
-  prove every at, one in draft.proposals { is_lost(at, draft) or covers(combined, one.span) }
-  combined
-}
-
-// The positions that have each label in the proposals that aren't repeats.
-fn taken_positions(draft: Draft) -> Map<Text, Coverage> {
-  proved require draft.is_consistent()
-  proved require every one in draft.proposals { 0 <= one.span.start < one.span.end }
-
-  claim every label: Text {
-    every position: Int {
-      (result.get(label) is some(own) and own.has(position))
-        == is_taken(draft, label, position, draft.proposals.size)
-    }
-  }
-
-  var extents = Map<Text, List<Extent>>()
-  for at, Combined { span, .. } in draft.proposals {
-    invariant every label: Text {
-      every position: Int {
-        (extents.get(label) is some(own) and is_covered(own, position))
-          == is_taken(draft, label, position, at)
-      }
-    }
-
-    if draft.whole_of[at] is not none { continue }
-    extents.get_or_insert(span.label, []).push(Stretch { start: span.start, end: span.end })
-  }
-
-  var taken = Map<Text, Coverage>()
-  for label, own in extents {
-    invariant every done: Text {
-      every position: Int {
-        (taken.get(done) is some(one) and one.has(position))
-          == (not _rest.has(done) and is_taken(draft, done, position, draft.proposals.size))
-      }
-    }
-
-    taken[label] = Coverage.new(own)
-  }
-
-  taken
-}
-
-fn is_among(span: Span, taken: Map<Text, Coverage>) -> Bool {
-  proved require 0 <= span.start < span.end
-
-  claim result == every position in span.start..span.end {
-    taken.get(span.label) is some(own) and own.has(position)
-  }
-
-  taken.get(span.label)?.find_region(Stretch { start: span.start, end: span.end }) is not none
-}
-
-// One span with just the positions of two, if they have one label and nothing lies between them.
-fn union_of(a: Span, b: Span) -> Span? {
-  if a.label != b.label or a.end < b.start or b.end < a.start { return none }
-  Span { start: min(a.start, b.start), end: max(a.end, b.end), label: a.label }
-}
-
-fn those_kept(take spans: List<Combined>, is_kept: [Bool]) -> List<Combined> {
-  proved require is_in_order(spans), is_kept.size == spans.size
-
-  claim is_in_order(result)
-  claim every one in result {
-    any at, given in old spans { is_kept[at] and given == one }
-  }
-
-  claim every at, given in old spans { not is_kept[at] or result.has(given) }
-
-  var kept = List<Combined>()
-  for at, one in take spans {
-    if is_kept[at] { kept.push(one) }
-  }
-
-  kept
-}
-
-spec fn can_be_combined(
-  one: Combined,
-  annotators: [Annotator],
-  text: CheckedText,
-  groups: [Group],
-  support: Support,
-) -> Bool {
-  0 <= one.span.start < one.span.end <= text.length
-    and is_backed(one, annotators, groups)
-    and has_support(one, support)
-}
-
-// The rules, in the terms of the caller's input.
-
-// Whether each proposal that isn't a repeat is combined, and a repeat only if it would be lost.
-pub spec fn is_outcome_of(combined: [Combined], draft: Draft) -> Bool {
-  draft.is_consistent()
-    and (every at, one in draft.proposals {
-      draft.whole_of[at] is not none or has_span_from(one.group, combined)
-    })
-    and every one in combined {
-      any at, whole in draft.whole_of {
-        is_version_of(one, at, draft) and (whole is none or is_lost(at, draft))
-      }
-    }
-}
-
-// Whether a span is a proposal's, lengthened by nothing but its repeats that would be lost.
-spec fn is_version_of(one: Combined, at: Int, draft: Draft) -> Bool {
-  own = draft.proposals.get(at) else return false
-  one.group == own.group
-    and holds_span(one.span, own.span)
-    and every position in one.span.start..one.span.end {
-      own.span.start <= position < own.span.end or any spare, other in draft.proposals {
-        draft.is_consistent()
-          and draft.whole_of[spare] == at
-          and is_lost(spare, draft)
-          and other.span.label == own.span.label
-          and other.span.start <= position < other.span.end
-      }
-    }
-}
-
-// Whether a proposal has a position that none but repeats have, under its label.
-spec fn is_lost(at: Int, draft: Draft) -> Bool {
-  draft.proposals.get(at) is some(one) and any position in one.span.start..one.span.end {
-    not is_taken(draft, one.span.label, position, draft.proposals.size)
-  }
-}
-
-// Whether one of the first few proposals isn't a repeat, and gives a position the label.
-spec fn is_taken(draft: Draft, label: Str, position: Int, count: Int) -> Bool {
-  draft.is_consistent() and any at, one in draft.proposals {
-    at < count
-      and draft.whole_of[at] is none
-      and one.span.label == label
-      and one.span.start <= position < one.span.end
-  }
-}
-
-pub spec fn holds_span(outer: Span, inner: Span) -> Bool {
-  outer.label == inner.label and outer.start <= inner.start and inner.end <= outer.end
-}
