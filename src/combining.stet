@@ -10,7 +10,7 @@ import ./proposals {
   Combined, Support, are_all_supported, has_span_from, has_support, holds_span, is_backed,
   is_enough, is_in_order, is_proposal, lacks_support, supported_proposals, with_span,
 }
-import ./repeats { Draft, find_repeats }
+import ./repeats { Draft, Fate, find_repeats }
 import ./stretches { Coverage, Extent, Stretch, is_covered }
 import ./texts { CheckedText }
 
@@ -59,52 +59,52 @@ fn drop_repeats(
   claim every one in draft.proposals { covers(result, one.span) }
   claim is_outcome_of(result, draft)
 
-  taken = taken_positions(draft)
-  var spans = copy draft.proposals, is_kept = draft.whole_of.map(whole => whole is none)
+  kept = kept_positions(draft)
+  var spans = copy draft.proposals, fates = copy draft.fates
   var lookout = Lookout.new(text.sheets)
   for at, spare in draft.proposals {
     invariant every one in spans { can_be_combined(one, annotators, text, groups, support) }
     invariant every own, one in spans { is_version_of(one, own, draft) }
-    invariant every own, kept in is_kept {
-      if draft.whole_of[own] is none { kept } else { not kept or is_lost(own, draft) }
+    invariant every own, fate in fates {
+      fate == draft.fates[own] or (fate is :kept and is_lost(own, draft))
     }
 
     invariant every done in 0..at {
-      is_kept[done]
+      fates[done] is :kept
         or not is_lost(done, draft)
-        or (draft.whole_of[done] is some(whole)
+        or (draft.fates[done] is :repeat_of(whole)
           and holds_span(spans[whole].span, draft.proposals[done].span))
     }
 
-    whole = draft.whole_of[at] else continue
-    if is_among(spare.span, taken) { continue }
+    :repeat_of(whole) = draft.fates[at] else continue
+    if is_among(spare.span, kept) { continue }
     longer = union_of(spans[whole].span, spare.span)
       .map(span => with_span(annotators, text, groups, spans[whole], span, edit lookout))
     if longer is some(one) and is_enough(support, one) {
       spans[whole] = one
     } else {
-      is_kept[at] = true
+      fates[at] = :kept
     }
   }
 
   // What isn't lost lies in spans that aren't repeats, and those are all kept.
   spec all = spans
-  combined = those_kept(spans, is_kept)
-  prove every at, one in all { not is_kept[at] or covers(combined, one.span) }
-  prove every at, one in draft.proposals { not is_kept[at] or covers(combined, one.span) }
+  combined = those_kept(spans, fates)
+  prove every at, one in all { fates[at] is not :kept or covers(combined, one.span) }
+  prove every at, one in draft.proposals { fates[at] is not :kept or covers(combined, one.span) }
   prove every at, one in draft.proposals { is_lost(at, draft) or covers(combined, one.span) }
   combined
 }
 
 // The positions that have each label in the proposals that aren't repeats.
-fn taken_positions(draft: Draft) -> Map<Text, Coverage> {
+fn kept_positions(draft: Draft) -> Map<Text, Coverage> {
   proved require draft.is_consistent()
   proved require every one in draft.proposals { 0 <= one.span.start < one.span.end }
 
   claim every label: Text {
     every position: Int {
       (result.get(label) is some(own) and own.has(position))
-        == is_taken(draft, label, position, draft.proposals.size)
+        == keeps_position(draft, label, position, draft.proposals.size)
     }
   }
 
@@ -113,37 +113,37 @@ fn taken_positions(draft: Draft) -> Map<Text, Coverage> {
     invariant every label: Text {
       every position: Int {
         (extents.get(label) is some(own) and is_covered(own, position))
-          == is_taken(draft, label, position, at)
+          == keeps_position(draft, label, position, at)
       }
     }
 
-    if draft.whole_of[at] is not none { continue }
+    if draft.fates[at] is not :kept { continue }
     extents.get_or_insert(span.label, []).push(Stretch { start: span.start, end: span.end })
   }
 
-  var taken = Map<Text, Coverage>()
+  var kept = Map<Text, Coverage>()
   for label, own in extents {
     invariant every done: Text {
       every position: Int {
-        (taken.get(done) is some(one) and one.has(position))
-          == (not _rest.has(done) and is_taken(draft, done, position, draft.proposals.size))
+        (kept.get(done) is some(one) and one.has(position))
+          == (not _rest.has(done) and keeps_position(draft, done, position, draft.proposals.size))
       }
     }
 
-    taken[label] = Coverage.new(own)
+    kept[label] = Coverage.new(own)
   }
 
-  taken
+  kept
 }
 
-fn is_among(span: Span, taken: Map<Text, Coverage>) -> Bool {
+fn is_among(span: Span, kept: Map<Text, Coverage>) -> Bool {
   proved require 0 <= span.start < span.end
 
   claim result == every position in span.start..span.end {
-    taken.get(span.label) is some(own) and own.has(position)
+    kept.get(span.label) is some(own) and own.has(position)
   }
 
-  taken.get(span.label)?.find_region(Stretch { start: span.start, end: span.end }) is not none
+  kept.get(span.label)?.find_region(Stretch { start: span.start, end: span.end }) is not none
 }
 
 // One span with just the positions of two, if they have one label and nothing lies between them.
@@ -152,19 +152,19 @@ fn union_of(a: Span, b: Span) -> Span? {
   Span { start: min(a.start, b.start), end: max(a.end, b.end), label: a.label }
 }
 
-fn those_kept(take spans: List<Combined>, is_kept: [Bool]) -> List<Combined> {
-  proved require is_in_order(spans), is_kept.size == spans.size
+fn those_kept(take spans: List<Combined>, fates: [Fate]) -> List<Combined> {
+  proved require is_in_order(spans), fates.size == spans.size
 
   claim is_in_order(result)
   claim every one in result {
-    any at, given in old spans { is_kept[at] and given == one }
+    any at, given in old spans { fates[at] is :kept and given == one }
   }
 
-  claim every at, given in old spans { not is_kept[at] or result.has(given) }
+  claim every at, given in old spans { fates[at] is not :kept or result.has(given) }
 
   var kept = List<Combined>()
   for at, one in take spans {
-    if is_kept[at] { kept.push(one) }
+    if fates[at] is :kept { kept.push(one) }
   }
 
   kept
@@ -226,11 +226,11 @@ spec fn has_position(combined: [Combined], label: Str, position: Int) -> Bool {
 spec fn is_outcome_of(combined: [Combined], draft: Draft) -> Bool {
   draft.is_consistent()
     and (every at, one in draft.proposals {
-      draft.whole_of[at] is not none or has_span_from(one.group, combined)
+      draft.fates[at] is not :kept or has_span_from(one.group, combined)
     })
     and every one in combined {
-      any at, whole in draft.whole_of {
-        is_version_of(one, at, draft) and (whole is none or is_lost(at, draft))
+      any at, fate in draft.fates {
+        is_version_of(one, at, draft) and (fate is :kept or is_lost(at, draft))
       }
     }
 }
@@ -243,7 +243,8 @@ spec fn is_version_of(one: Combined, at: Int, draft: Draft) -> Bool {
     and every position in one.span.start..one.span.end {
       own.span.start <= position < own.span.end or any spare, other in draft.proposals {
         draft.is_consistent()
-          and draft.whole_of[spare] == at
+          and draft.fates[spare] is :repeat_of(whole)
+          and whole == at
           and is_lost(spare, draft)
           and other.span.label == own.span.label
           and other.span.start <= position < other.span.end
@@ -254,15 +255,15 @@ spec fn is_version_of(one: Combined, at: Int, draft: Draft) -> Bool {
 // Whether a proposal has a position that none but repeats have, under its label.
 spec fn is_lost(at: Int, draft: Draft) -> Bool {
   draft.proposals.get(at) is some(one) and any position in one.span.start..one.span.end {
-    not is_taken(draft, one.span.label, position, draft.proposals.size)
+    not keeps_position(draft, one.span.label, position, draft.proposals.size)
   }
 }
 
 // Whether one of the first few proposals isn't a repeat, and gives a position the label.
-spec fn is_taken(draft: Draft, label: Str, position: Int, count: Int) -> Bool {
+spec fn keeps_position(draft: Draft, label: Str, position: Int, count: Int) -> Bool {
   draft.is_consistent() and any at, one in draft.proposals {
     at < count
-      and draft.whole_of[at] is none
+      and draft.fates[at] is :kept
       and one.span.label == label
       and one.span.start <= position < one.span.end
   }

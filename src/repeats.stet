@@ -10,18 +10,20 @@ import ./pieces { bridges, has_neighbor, is_bridge, is_piece }
 import ./proposals { Combined }
 import ./texts { CheckedText }
 
-// What the groups with enough support propose. For each that's a repeat, whole_of has the index of
-// one that it repeats.
-pub data Draft { proposals: List<Combined>, whole_of: List<Size?> }
+// Whether a proposal stays. A repeat has the index of a proposal that it repeats.
+pub type Fate = undecided | kept | repeat_of(Size)
 
-// Whether nothing is down as the repeat of a repeat.
+// What the groups with enough support propose, and the fate of each.
+pub data Draft { proposals: List<Combined>, fates: List<Fate> }
+
+// Whether each proposal is kept, or else repeats one that is.
 pub spec fn Draft.is_consistent(self) -> Bool {
-  @whole_of.size == @proposals.size and every given in @whole_of {
-    if given is some(whole) { whole < @whole_of.size and @whole_of[whole] is none }
+  @fates.size == @proposals.size and every fate in @fates {
+    fate is :kept or (fate is :repeat_of(whole) and whole < @fates.size and @fates[whole] is :kept)
   }
 }
 
-// Takes the proposals in turn, and skips each that repeats one which has been taken.
+// Goes through the proposals in turn, and keeps each unless it repeats one that has been kept.
 pub fn find_repeats(
   annotators: ProofOnly<[Annotator]>,
   text: CheckedText,
@@ -36,44 +38,35 @@ pub fn find_repeats(
   ranks = proposals.map(one => rank_of(annotators, text, groups, one))
   order = highest_first(ranks)
   tips = tips_of(annotators, text, proposals, ranks)
-  var is_taken = List.filled(proposals.size, false)
-  var whole_of = List<Size?>.filled(proposals.size, none)
+  var fates = List.filled(proposals.size, Fate.undecided)
   for turn, at in order {
     invariant every spare, one in proposals {
-      if whole_of[spare] is some(whole) {
+      if fates[spare] is :repeat_of(whole) {
         whole < proposals.size
-          and is_taken[whole]
+          and fates[whole] is :kept
           and is_repeat_of(one, proposals[whole], annotators)
-      } else {
-        every whole, other in proposals {
-          not is_taken[whole] or not is_repeat_of(one, other, annotators)
-        }
       }
     }
 
-    invariant every done in 0..turn { is_taken[order[done]] or whole_of[order[done]] is not none }
+    invariant every done in 0..turn { fates[order[done]] is not :undecided }
     invariant every whole, rank in ranks {
-      not is_taken[whole] or every later in turn..order.size { ranks[order[later]] <= rank }
+      fates[whole] is not :kept or every later in turn..order.size { ranks[order[later]] <= rank }
     }
 
     invariant every spare, one in proposals {
       every whole, other in proposals {
-        if is_taken[spare] and is_taken[whole] and is_repeat_of(one, other, annotators) {
-          ranks[whole] <= ranks[spare]
+        if fates[whole] is :kept and is_repeat_of(one, other, annotators) {
+          fates[spare] is :repeat_of(_) or (fates[spare] is :kept and ranks[whole] <= ranks[spare])
         }
       }
     }
 
-    if whole_of[at] is not none { continue }
-    is_taken[at] = true
-    flag_repeats(annotators, text, proposals, tips, at, edit whole_of)
+    if fates[at] is not :undecided { continue }
+    fates[at] = :kept
+    flag_repeats(annotators, text, proposals, tips, at, edit fates)
   }
 
-  // One that has been taken stays, even if a later one bridges it.
-  Draft {
-    proposals,
-    whole_of: List.filled_by(is_taken.size, at => if is_taken[at] { none } else { whole_of[at] }),
-  }
+  Draft { proposals, fates }
 }
 
 // A proposal that isn't made of pieces can't be a repeat, so it goes before all that are.
@@ -144,34 +137,30 @@ fn tips_of(
   tips
 }
 
-// Flags each proposal whose supporters are all bridged by one of whole's, unless it has a flag.
+// Flags as a repeat each undecided proposal whose supporters are all bridged by one of whole's. So
+// one that has been kept stays, even if a later one bridges it.
 fn flag_repeats(
   annotators: ProofOnly<[Annotator]>,
   text: CheckedText,
   proposals: [Combined],
   tips: [Tip],
   whole: Size,
-  edit whole_of: List<Size?>,
+  edit fates: List<Fate>,
 ) {
   proved require are_from(proposals, text, annotators), whole < proposals.size
-  proved require are_tips_of(tips, proposals, annotators), whole_of.size == proposals.size
+  proved require are_tips_of(tips, proposals, annotators), fates.size == proposals.size
 
-  claim whole_of.size == proposals.size and every at, spare in proposals {
-    is_flagged(
-      whole_of[at],
-      (old whole_of)[at],
-      whole,
-      is_repeat_of(spare, proposals[whole], annotators),
-    )
+  claim fates.size == proposals.size and every at, spare in proposals {
+    is_flagged(fates[at], (old fates)[at], whole, is_repeat_of(spare, proposals[whole], annotators))
   }
 
   for bridge in proposals[whole].supporters {
-    flag_bridged(annotators, text, proposals, tips, bridge, whole, edit whole_of)
+    flag_bridged(annotators, text, proposals, tips, bridge, whole, edit fates)
   }
 }
 
-spec fn is_flagged(flag: Size?, before: Size?, whole: Size, is_repeat: Bool) -> Bool {
-  if before is none and is_repeat { flag == whole } else { flag == before }
+spec fn is_flagged(fate: Fate, before: Fate, whole: Size, is_repeat: Bool) -> Bool {
+  if before is :undecided and is_repeat { fate == :repeat_of(whole) } else { fate == before }
 }
 
 fn flag_bridged(
@@ -181,24 +170,24 @@ fn flag_bridged(
   tips: [Tip],
   bridge: Member,
   whole: Size,
-  edit whole_of: List<Size?>,
+  edit fates: List<Fate>,
 ) {
   proved require are_from(proposals, text, annotators),
     Group { members: [bridge] }.is_from(annotators)
-  proved require are_tips_of(tips, proposals, annotators), whole_of.size == proposals.size
+  proved require are_tips_of(tips, proposals, annotators), fates.size == proposals.size
 
-  claim whole_of.size == proposals.size and every at, spare in proposals {
-    is_flagged(whole_of[at], (old whole_of)[at], whole, bridges_all(bridge, spare, annotators))
+  claim fates.size == proposals.size and every at, spare in proposals {
+    is_flagged(fates[at], (old fates)[at], whole, bridges_all(bridge, spare, annotators))
   }
 
   mark = mark_for(text, bridge)
   first = tips.partition_point(tip => tip.position < mark.extent.start)
   past = tips.partition_point(tip => tip.position < mark.extent.end)
   for next in first..past {
-    invariant whole_of.size == proposals.size and every at, spare in proposals {
+    invariant fates.size == proposals.size and every at, spare in proposals {
       is_flagged(
-        whole_of[at],
-        (old whole_of)[at],
+        fates[at],
+        (old fates)[at],
         whole,
         bridges_all(bridge, spare, annotators)
           and any done in first..next { tips[done].proposal == at },
@@ -217,8 +206,9 @@ fn flag_bridged(
       pieces.bridges_alike(text, annotators, bridge, piece)
     }
 
-    if supporters.all(piece => bridges(text.sheets, mark, mark_for(text, piece))) {
-      whole_of[at] = whole_of[at] else whole
+    if fates[at] is :undecided
+        and supporters.all(piece => bridges(text.sheets, mark, mark_for(text, piece))) {
+      fates[at] = :repeat_of(whole)
     }
   }
 
@@ -263,11 +253,11 @@ spec fn bridges_all(bridge: Member, spare: Combined, annotators: [Annotator]) ->
 // it is if it has a piece from each of their people.
 pub spec fn Draft.has_right_repeats(self, annotators: [Annotator], groups: [Group]) -> Bool {
   @is_consistent() and every at, spare in @proposals {
-    if @whole_of[at] is some(whole) {
+    if @fates[at] is :repeat_of(whole) {
       is_repeat_of(spare, @proposals[whole], annotators)
     } else {
       every other, whole in @proposals {
-        if @whole_of[other] is none and is_repeat_of(spare, whole, annotators) {
+        if @fates[other] is :kept and is_repeat_of(spare, whole, annotators) {
           is_made_of_pieces(whole, annotators) and size_of(whole, groups) <= size_of(spare, groups)
         }
       }
