@@ -4,6 +4,7 @@
 
 import ./annotations { Annotator, Span }
 import ./groups { Group }
+import ./labeling { coverage_by_label, extents_by_label }
 import ./markings { are_well_formed }
 import ./onlookers { Lookout }
 import ./proposals {
@@ -11,7 +12,7 @@ import ./proposals {
   is_enough, is_in_order, is_proposal, lacks_support, supported_proposals, with_span,
 }
 import ./repeats { Draft, Fate, find_repeats }
-import ./stretches { Coverage, Extent, Stretch, is_covered }
+import ./stretches { Coverage, Extent, Stretch, holds }
 import ./texts { CheckedText }
 
 pub fn combine(
@@ -97,7 +98,7 @@ fn drop_repeats(
 }
 
 // The positions that have each label in the proposals that aren't repeats.
-fn kept_positions(draft: Draft) -> Map<Text, Coverage> {
+fn kept_positions(draft: Draft) -> Map<Str, Coverage> {
   proved require draft.is_consistent()
   proved require every one in draft.proposals { 0 <= one.span.start < one.span.end }
 
@@ -108,35 +109,23 @@ fn kept_positions(draft: Draft) -> Map<Text, Coverage> {
     }
   }
 
-  var extents = Map<Text, List<Extent>>()
+  var kept = List<(Str, Extent)>()
   for at, Combined { span, .. } in draft.proposals {
     invariant every label: Text {
       every position: Int {
-        (extents.get(label) is some(own) and is_covered(own, position))
+        (any one in kept { one.0 == label and holds(one.1, position) })
           == keeps_position(draft, label, position, at)
       }
     }
 
     if draft.fates[at] is not :kept { continue }
-    extents.get_or_insert(span.label, []).push(Stretch { start: span.start, end: span.end })
+    kept.push((span.label, Stretch { start: span.start, end: span.end }))
   }
 
-  var kept = Map<Text, Coverage>()
-  for label, own in extents {
-    invariant every done: Text {
-      every position: Int {
-        (kept.get(done) is some(one) and one.has(position))
-          == (not _rest.has(done) and keeps_position(draft, done, position, draft.proposals.size))
-      }
-    }
-
-    kept[label] = Coverage.new(own)
-  }
-
-  kept
+  coverage_by_label(extents_by_label(kept, one => one.0, one => one.1))
 }
 
-fn is_among(span: Span, kept: Map<Text, Coverage>) -> Bool {
+fn is_among(span: Span, kept: Map<Str, Coverage>) -> Bool {
   proved require 0 <= span.start < span.end
 
   claim result == every position in span.start..span.end {

@@ -1,8 +1,9 @@
 // One person's checked spans, as marks on a sheet. The rest of the package works on these.
 
+import ./labeling { coverage_by_label, extents_by_label }
 import ./outermost { Outermost, is_inside_one }
 import ./passages { Passages }
-import ./stretches { Coverage, Extent, Stretch, counted, holds, is_covered, is_within }
+import ./stretches { Coverage, Extent, Stretch, counted, holds, is_within }
 
 // An annotator's span at some index, with the reviewed region of theirs that it lies in. The label
 // is an index into its text's labels.
@@ -35,34 +36,10 @@ pub fn Sheet.new(take coverage: Coverage, take marks: List<Mark>) -> Sheet {
 
   claim result.coverage.regions == (old coverage).regions and result.marks == old marks
 
-  var extents = Map<Size, List<Extent>>()
-  for at, mark in marks {
-    invariant every label: Size {
-      every position: Int {
-        (extents.get(label) is some(own) and is_covered(own, position))
-          == is_marked(marks[..at], label, position)
-      }
-    }
-
-    invariant every label: Size {
-      every inner: Extent {
-        (extents.get(label) is some(own) and is_inside_one(own, inner))
-          == is_inside_a_mark(marks[..at], label, inner)
-      }
-    }
-
-    extents.get_or_insert(mark.label, []).push(mark.extent)
-  }
-
-  var marked = Map<Size, Coverage>(), outermost = Map<Size, Outermost>()
+  extents = extents_by_label(marks, mark => mark.label, mark => mark.extent)
+  marked = coverage_by_label(extents)
+  var outermost = Map<Size, Outermost>()
   for label, own in extents {
-    invariant every done: Size {
-      every position: Int {
-        (marked.get(done) is some(one) and one.has(position))
-          == (not _rest.has(done) and is_marked(marks, done, position))
-      }
-    }
-
     invariant every done: Size {
       every inner: Extent {
         (outermost.get(done) is some(one) and is_inside_one(one.extents, inner))
@@ -70,7 +47,6 @@ pub fn Sheet.new(take coverage: Coverage, take marks: List<Mark>) -> Sheet {
       }
     }
 
-    marked[label] = Coverage.new(own)
     outermost[label] = Outermost.new(own)
   }
 
