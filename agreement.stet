@@ -159,18 +159,9 @@ pub fn align(length: Int, annotators: [Annotator], options: Options = Options {}
     combining.loses_nothing(result.combined, annotators, result.groups, options.support)
   }
 
-  // Nobody is said to have missed a place that they never reviewed.
-  claim if succeeds {
-    every dispute in result.disputes {
-      every annotator in dispute.missed_by {
-        annotator < annotators.size
-          and not annotations.never_reviewed(annotators[annotator], dispute.place)
-      }
-    }
-  }
-
   // A group is disputed if someone who reviewed it left it out, and never over what lies outside
   // somebody's review, or over a piece that they bridged and gave its label to all they read of.
+  // Nobody is said to have missed a group that they reviewed none of.
   claim if succeeds {
     fairness.are_fair(result.disputes, result.groups, annotators)
   }

@@ -1,6 +1,6 @@
 // What the caller passes in for one text, and the terms that claims use about it.
 
-import ./stretches { Stretch, is_apart, is_covered }
+import ./stretches { Stretch, is_covered }
 
 // A label on the positions from start up to, but not including, end.
 pub data Span { start: Int, end: Int, label: Text }
@@ -8,11 +8,6 @@ pub data Span { start: Int, end: Int, label: Text }
 // One person's work. The spans may be in any order, and may overlap. If reviewed is none, the
 // person looked at everything.
 pub data Annotator { name: Text, spans: List<Span>, reviewed: List<Stretch>? = none }
-
-pub spec fn never_reviewed(annotator: Annotator, place: Stretch) -> Bool {
-  annotator.reviewed is some(regions)
-    and every region in regions { region.start == region.end or is_apart(region, place) }
-}
 
 pub spec fn has_reviewed(annotator: Annotator, position: Int) -> Bool {
   regions = annotator.reviewed else return true

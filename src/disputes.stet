@@ -38,7 +38,6 @@ pub fn find_disputes(sheets: [Sheet], weights: Weights, groups: [Group]) -> List
 
   claim never panics except [totals.too_large]
   claim is_worst_first(result)
-  claim every one in result { is_fair(one, sheets) }
   claim are_disputes_of(result, sheets, weights, groups)
 
   var disputes = List<Dispute>(), lookout = Lookout.new(sheets)
@@ -70,11 +69,6 @@ fn worst_first(take disputes: List<Dispute>) -> List<Dispute> {
 
 fn absentees(sheets: [Sheet], weights: Weights, marks: [Mark], nearby: Onlookers) -> List<Size> {
   proved require are_near(nearby, sheets, marks)
-
-  claim every annotator in result {
-    annotator < sheets.size
-      and any mark in marks { not sheets[annotator].coverage.misses(mark.extent) }
-  }
 
   claim are_absentees(result, sheets, marks)
 
@@ -125,13 +119,6 @@ pub spec fn is_dispute_of(
 spec fn are_absentees(absent: [Size], sheets: [Sheet], marks: [Mark]) -> Bool {
   absent
     == range_list(0, sheets.size).filter(annotator => absence_charge(sheets, marks, annotator) > 0)
-}
-
-// Whether all who are said to have missed the place reviewed some of it.
-pub spec fn is_fair(dispute: Dispute, sheets: [Sheet]) -> Bool {
-  0 <= dispute.place.start < dispute.place.end and every annotator in dispute.missed_by {
-    annotator < sheets.size and not sheets[annotator].coverage.misses(dispute.place)
-  }
 }
 
 pub spec fn is_worst_first(disputes: [Dispute]) -> Bool {

@@ -42,10 +42,6 @@ spec fn are_totals_of(totals: [Int], regions: [Extent]) -> Bool {
 
 // Takes regions in any order, and joins those that overlap or touch.
 pub fn Coverage.new(reviewed: [Extent]) -> Coverage {
-  claim every place: Extent {
-    if (every region in reviewed { is_apart(region, place) }) { result.misses(place) }
-  }
-
   claim every position: Int { result.has(position) == is_covered(reviewed, position) }
 
   var regions = List<Extent>()

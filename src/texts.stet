@@ -2,11 +2,11 @@
 
 import ./annotations {
   Annotator, Span, has_left_out, has_reviewed, has_valid_regions, is_valid, is_valid_work,
-  never_reviewed, reviewed_count,
+  reviewed_count,
 }
 import ./markings { Mark, Sheet, are_well_formed, is_well_formed }
 import ./problems { Problem }
-import ./stretches { Coverage, Extent, Stretch, is_apart, is_covered }
+import ./stretches { Coverage, Extent, Stretch, is_covered }
 
 // The work on one text, with a sheet for each annotator, in the caller's order. The labels are
 // sorted.
@@ -17,13 +17,6 @@ pub fn CheckedText.new(length: Int, annotators: [Annotator]) -> CheckedText fail
   claim succeeds == is_valid(length, annotators)
   claim if succeeds { result.length == length and result.is_of(annotators) }
   claim if succeeds { are_well_formed(result.sheets) and result.labels.is_sorted() }
-  claim if succeeds {
-    every at, sheet in result.sheets {
-      every place: Extent {
-        if never_reviewed(annotators[at], place) { sheet.coverage.misses(place) }
-      }
-    }
-  }
 
   if length < 0 { fail :negative_length(length) }
 
@@ -41,14 +34,6 @@ pub fn CheckedText.new(length: Int, annotators: [Annotator]) -> CheckedText fail
   labels = sorted_labels(annotators)
   var sheets = List<Sheet>()
   for at, annotator in annotators { sheets.push(read_sheet(length, labels, at, annotator)) }
-  prove every at, sheet in sheets {
-    every place: Extent {
-      if never_reviewed(annotators[at], place) { sheet.coverage.misses(place) }
-    }
-  } by {
-    leaves_out_unreviewed(sheet.coverage, length, annotators[at])
-  }
-
   CheckedText { length, sheets, labels }
 }
 
@@ -144,20 +129,6 @@ spec fn is_sheet_of(sheet: Sheet, length: Int, labels: [Text], annotator: Annota
 pub spec fn is_faithful(coverage: Coverage, length: Int, annotator: Annotator) -> Bool {
   every position: Int {
     coverage.has(position) == (0 <= position < length and has_reviewed(annotator, position))
-  }
-}
-
-proof fn leaves_out_unreviewed(coverage: Coverage, length: Int, annotator: Annotator) {
-  require is_faithful(coverage, length, annotator)
-
-  claim every place: Extent {
-    if never_reviewed(annotator, place) { coverage.misses(place) }
-  }
-
-  prove every place: Extent {
-    every region in coverage.regions {
-      is_apart(region, place) or coverage.has(max(region.start, place.start))
-    }
   }
 }
 
