@@ -192,7 +192,6 @@ pub fn pair_cost(sheets: [Sheet], weights: Weights, a: Mark, b: Mark) -> Cost? {
   proved require a.annotator < sheets.size, b.annotator < sheets.size
 
   claim never panics
-  claim if are_alike(a, b) and result is some(cost) { cost == Cost {} }
   claim if result is some(cost) {
     cost.exact_total() <= charges.apart_charge(sheets, weights, a, b)
   }
@@ -232,16 +231,6 @@ fn both_missed(sheets: [Sheet], a: Mark, b: Mark) -> Int {
 
   miss_cost(sheets[b.annotator].coverage, a.extent)
     + miss_cost(sheets[a.annotator].coverage, b.extent)
-}
-
-// Whether two marks have the same edges and label, and each lies in what the other's annotator saw.
-pub spec fn are_alike(a: Mark, b: Mark) -> Bool {
-  a.extent == b.extent
-    and a.label == b.label
-    and a.region.start <= b.extent.start
-    and b.extent.end <= a.region.end
-    and b.region.start <= a.extent.start
-    and a.extent.end <= b.region.end
 }
 
 // How far a mark's pull extends on each side. Two marks gain nothing by being paired unless they

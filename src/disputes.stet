@@ -111,7 +111,7 @@ pub spec fn is_dispute_of(
   group = groups.get(one.group) else return false
   marks = marks_in(sheets, group)
   group_charge(sheets, weights, marks).is_paid_by(one.cost)
-    and sum_of(one.cost) > 0
+    and one.cost.exact_total() > 0
     and is_hull(one.place, marks)
     and are_absentees(one.missed_by, sheets, marks)
 }
@@ -123,8 +123,8 @@ spec fn are_absentees(absent: [Size], sheets: [Sheet], marks: [Mark]) -> Bool {
 
 pub spec fn is_worst_first(disputes: [Dispute]) -> Bool {
   every at, dispute in disputes {
-    every earlier in 0..at { sum_of(disputes[earlier].cost) >= sum_of(dispute.cost) }
+    every earlier in 0..at {
+      disputes[earlier].cost.exact_total() >= dispute.cost.exact_total()
+    }
   }
 }
-
-spec fn sum_of(cost: Cost) -> Int { cost.boundary + cost.label + cost.existence }

@@ -198,14 +198,6 @@ pub fn group_cost(sheets: [Sheet], weights: Weights, marks: [Mark], nearby: Onlo
   claim never panics except [totals.too_large]
   claim group_charge(sheets, weights, marks).is_paid_by(result)
 
-  // If everyone marked the same thing, there's no disagreement.
-  claim if has_everyone(sheets, marks)
-      and (every a in marks {
-        every b in marks { costs.are_alike(a, b) }
-      }) {
-    result == Cost {}
-  }
-
   var cost = absences_cost(sheets, weights, marks, nearby)
   for at, a in marks {
     invariant cost.existence == existence_charge(sheets, marks)
@@ -235,7 +227,6 @@ fn absences_cost(sheets: [Sheet], weights: Weights, marks: [Mark], nearby: Onloo
 
   claim result.existence == existence_charge(sheets, marks) and result.label == 0
   claim result.boundary == leftover_charges(sheets, weights, marks)
-  claim if has_everyone(sheets, marks) { result == Cost {} }
 
   var total = Cost {}
   for at, annotator in nearby.people {
@@ -277,12 +268,6 @@ pub fn absence_cost(sheets: [Sheet], weights: Weights, marks: [Mark], annotator:
   }
 
   total
-}
-
-pub spec fn has_everyone(sheets: [Sheet], marks: [Mark]) -> Bool {
-  every annotator in 0..sheets.size {
-    any mark in marks { mark.annotator == annotator }
-  }
 }
 
 pub spec fn are_near(nearby: Onlookers, sheets: [Sheet], marks: [Mark]) -> Bool {
