@@ -43,27 +43,33 @@ fn shifted_sheet(sheet: Sheet, common: Coverage, random_below: fn(Int) -> Int) -
   Sheet.new(sheet.coverage, wheels.spin(sheet.marks, wheels_of(sheet, common), random_below))
 }
 
+// Which wheel a mark goes on. A label that fills a stretch goes round by itself, or other marks
+// could break it up. The stretch's other marks share the wheel that has no filling label.
+data WheelKey { extent: Extent, filling_label: Size? }
+
 // They're in the text's order, so that the order of the spans doesn't change what's drawn for each.
+// In one stretch, the shared wheel comes first, and then the others in the order of their labels.
 fn wheels_of(sheet: Sheet, common: Coverage) -> List<Wheel> {
   proved require every at, mark in sheet.marks { mark.index == at }
 
   claim every wheel in result { wheel.is_of(sheet.marks) }
 
-  var found = Map<(Int, Int, Int), Wheel>()
+  var found = Map<WheelKey, Wheel>()
   for mark in sheet.marks {
-    invariant every key, wheel in found {
-      wheel.is_of(sheet.marks) and wheel.extent.start == key.0 and wheel.extent.end == key.1
-    }
+    invariant every key, wheel in found { wheel.is_of(sheet.marks) and wheel.extent == key.extent }
 
     extent = wheel_of(mark, common) else continue
-
-    // A label that fills the stretch goes round by itself, or other marks could break it up.
-    layer = if sheet.left_out(mark.label, extent) == 0 { mark.label } else { -1 }
-    key = (extent.start, extent.end, layer)
+    is_filling = sheet.left_out(mark.label, extent) == 0
+    key = WheelKey { extent, filling_label: if is_filling { mark.label } else { none } }
     found.get_or_insert(key, Wheel { extent, marks: [] }).marks.push(mark)
   }
 
-  found.keys().sorted().map(key => found[key])
+  var keys = found.keys()
+  keys.sort_by(key => {
+    (key.extent.start, key.extent.end, key.filling_label is not none, key.filling_label else 0)
+  })
+
+  keys.map(key => found[key])
 }
 
 // Whether each mark has only been moved, and is still inside the region that it was in.

@@ -62,6 +62,11 @@ test "a label that fills the text goes round by itself" {
   expect landings(spans, [5, 70]) == ([70, 0, 30], [100, 100])
 }
 
+test "inner wheels are drawn for before the next wheel, from the last nest to the first" {
+  nested = [span(0, 30), span(5, 10), span(40, 80), span(45, 50)]
+  expect landings(nested + [span(0, 100, "y")], [50, 0, 0, 0, 0, 0]).1 == [100, 2, 21, 40, 30, 100]
+}
+
 test "the longest wheel doesn't overflow" {
   top = Int.max_value()
   expect landings([span(top - 9, top)], [top - 1], top).0 == [top - 10]

@@ -11,7 +11,15 @@ import ./stretches { Extent, Stretch, is_within, length_of }
 // Some of one person's marks, and the stretch that they have to stay in.
 pub data Wheel { extent: Extent, marks: List<Mark> }
 
+// An extent that lies inside no other on its wheel, with the marks that it holds. They move as one
+// when the wheel's marks are rearranged.
+data Nest { extent: Extent, marks: List<Mark> }
+
 // Moves the marks of each wheel, in turn. Those that are on none stay where they are.
+//
+// The order of the turns is that of the draws, so a caller's seeded scores depend on it. The wheels
+// go in the order given. The inner wheels that come of rearranging one go straight after it, from
+// its last nest to its first.
 pub fn spin(marks: [Mark], take wheels: List<Wheel>, random_below: fn(Int) -> Int) -> List<Mark>
     fails Problem {
   proved require every wheel in wheels { wheel.is_of(marks) }
@@ -21,10 +29,12 @@ pub fn spin(marks: [Mark], take wheels: List<Wheel>, random_below: fn(Int) -> In
     result.size == marks.size and every at, mark in result { is_shift_of(mark, marks[at]) }
   }
 
+  // This is a stack, whose last wheel is the next to turn.
+  var waiting = wheels
+  waiting.reverse()
   var moved = copy marks
-  wheels.reverse()
-  while wheels.pop() is some(wheel) {
-    invariant every later in wheels { later.is_of(marks) }
+  while waiting.pop() is some(wheel) {
+    invariant every later in waiting { later.is_of(marks) }
     invariant moved.size == marks.size and every at, mark in moved { is_shift_of(mark, marks[at]) }
 
     offset = draw(length_of(wheel.extent), random_below)
@@ -45,7 +55,7 @@ pub fn spin(marks: [Mark], take wheels: List<Wheel>, random_below: fn(Int) -> In
     ) {
       for mark in nest.marks { moved[mark.index] = mark }
       inner = nest.marks.filter(mark => mark.extent != nest.extent)
-      if inner.size > 0 { wheels.push(Wheel { extent: nest.extent, marks: inner }) }
+      if inner.size > 0 { waiting.push(Wheel { extent: nest.extent, marks: inner }) }
     }
   }
 
@@ -104,14 +114,13 @@ fn turned(extent: Extent, wheel: Extent, offset: Int) -> Extent {
   Stretch { start, end: start + length }
 }
 
-// A wheel for each extent that lies inside no other, with the marks that it holds. A mark that two
-// of them hold goes with the later one.
-fn nests_of(wheel: Wheel, marks: ProofOnly<[Mark]>) -> List<Wheel> {
+// A mark that two nests hold goes with the later one.
+fn nests_of(wheel: Wheel, marks: ProofOnly<[Mark]>) -> List<Nest> {
   proved require wheel.is_of(marks)
 
   claim are_nests(result, wheel.extent, marks) and (result.size > 0 or wheel.marks.size == 0)
 
-  var nests = List<Wheel>()
+  var nests = List<Nest>()
   sorted = wheel.marks.sorted_by(mark => (mark.extent.start, -mark.extent.end))
   for at, mark in sorted {
     invariant are_nests(nests, wheel.extent, marks) and (nests.size > 0 or at == 0)
@@ -122,7 +131,7 @@ fn nests_of(wheel: Wheel, marks: ProofOnly<[Mark]>) -> List<Wheel> {
     if nests.last() is some(last) and mark.extent.end <= last.extent.end {
       nests[nests.size - 1].marks.push(mark)
     } else {
-      nests.push(Wheel { extent: mark.extent, marks: [mark] })
+      nests.push(Nest { extent: mark.extent, marks: [mark] })
     }
   }
 
@@ -133,11 +142,11 @@ fn nests_of(wheel: Wheel, marks: ProofOnly<[Mark]>) -> List<Wheel> {
 // it fits. The blank or the overlap at the split goes between the parts, so the row is as long as
 // it was.
 fn rearranged(
-  take nests: List<Wheel>,
+  take nests: List<Nest>,
   wheel: Extent,
   random_below: fn(Int) -> Int,
   marks: ProofOnly<[Mark]>,
-) -> List<Wheel> fails Problem {
+) -> List<Nest> fails Problem {
   proved require nests.size > 0, are_nests(nests, wheel, marks)
 
   claim if succeeds {
@@ -158,7 +167,7 @@ fn rearranged(
   nests
 }
 
-fn Wheel.slide(edit self, by: Int) {
+fn Nest.slide(edit self, by: Int) {
   proved require 0 <= @extent.start + by, @extent.end + by <= Int.max_value()
   proved require every mark in @marks { is_within(mark.extent, @extent) }
 
@@ -179,23 +188,27 @@ pub spec fn is_shift_of(moved: Mark, mark: Mark) -> Bool {
     and (moved == mark or is_within(moved.extent, mark.region))
 }
 
-// Whether a wheel holds shifts of some of the marks, and lies in their regions.
-pub spec fn Wheel.is_of(self, marks: [Mark]) -> Bool {
-  every mark in @marks {
+pub spec fn Wheel.is_of(self, marks: [Mark]) -> Bool { holds_shifts(@extent, @marks, marks) }
+
+spec fn Nest.is_of(self, marks: [Mark]) -> Bool { holds_shifts(@extent, @marks, marks) }
+
+// Whether an extent holds shifts of some of the marks, and lies in their regions.
+spec fn holds_shifts(extent: Extent, held: [Mark], marks: [Mark]) -> Bool {
+  every mark in held {
     mark.index < marks.size
       and is_shift_of(mark, marks[mark.index])
-      and is_within(mark.extent, @extent)
-      and is_within(@extent, mark.region)
+      and is_within(mark.extent, extent)
+      and is_within(extent, mark.region)
   }
 }
 
-// Whether some wheels are in the order of both their starts and their ends, and may go anywhere in
-// an outer one.
-spec fn are_nests(nests: [Wheel], outer: Extent, marks: [Mark]) -> Bool {
+// Whether some nests are in the order of both their starts and their ends, and may go anywhere in
+// a wheel.
+spec fn are_nests(nests: [Nest], wheel: Extent, marks: [Mark]) -> Bool {
   every at, nest in nests {
     nest.is_of(marks)
-      and is_within(nest.extent, outer)
-      and (every mark in nest.marks { is_within(outer, mark.region) })
+      and is_within(nest.extent, wheel)
+      and (every mark in nest.marks { is_within(wheel, mark.region) })
       and every earlier in 0..at {
         nests[earlier].extent.start <= nest.extent.start
           and nests[earlier].extent.end <= nest.extent.end
