@@ -1,24 +1,23 @@
 // Merges groups that belong together, and leaves behind the marks that kept them apart. Turns can't
 // do that if a stray in each group rules out the marks of the other, since no one move gains.
 
-import ./clusters { Cluster, are_members }
-import ./totals
+part of turns
 
 // Returns whether any merge gained anything.
-pub fn merge_groups(cluster: Cluster, edit group_of: List<Size>) -> Bool {
-  proved require cluster.allows_grouping(group_of)
+fn Grouping.merge_groups(edit self, cluster: Cluster) -> Bool {
+  proved require cluster.allows_grouping(@group_of), are_members(@members, @group_of)
 
   claim never panics except [totals.too_large]
-  claim cluster.allows_grouping(group_of)
+  claim cluster.allows_grouping(@group_of)
 
   // Each group is tried with those before it. A merged one is added at the end, to be tried again.
-  var members = clusters.members_of(group_of), group = 0, has_merged = false
-  while group < members.size {
-    invariant cluster.allows_grouping(group_of) and are_members(members, group_of)
+  var group = 0, has_merged = false
+  while group < @members.size {
+    invariant cluster.allows_grouping(@group_of) and are_members(@members, @group_of)
 
-    for other in earlier_neighbors(cluster, group_of, members[group], group) {
-      core = core_of(cluster, members[group], members[other]) else continue
-      regroup(edit group_of, edit members, core, group, other, proof_only(cluster))
+    for other in @earlier_neighbors(cluster, group) {
+      core = core_of(cluster, @members[group], @members[other]) else continue
+      @regroup(core, group, other, proof_only(cluster))
       has_merged = true
     }
 
@@ -29,44 +28,45 @@ pub fn merge_groups(cluster: Cluster, edit group_of: List<Size>) -> Bool {
 }
 
 // Gives some marks of two groups a new one.
-fn regroup(
-  edit group_of: List<Size>,
-  edit members: List<List<Size>>,
+fn Grouping.regroup(
+  edit self,
   core: [Size],
   first: Size,
   second: Size,
   cluster: ProofOnly<Cluster>,
 ) {
-  proved require cluster.allows_grouping(group_of), are_members(members, group_of)
-  proved require first < members.size, second < members.size, cluster.allows_group(core)
-  proved require every mark in core { group_of[mark] == first or group_of[mark] == second }
+  proved require cluster.allows_grouping(@group_of), are_members(@members, @group_of)
+  proved require first < @members.size, second < @members.size, cluster.allows_group(core)
+  proved require every mark in core { @group_of[mark] == first or @group_of[mark] == second }
 
-  claim cluster.allows_grouping(group_of), are_members(members, group_of)
-  claim members.size > (old members).size
+  claim cluster.allows_grouping(@group_of), are_members(@members, @group_of)
+  claim @members.size > (old @members).size
 
   for at, mark in core {
-    invariant group_of.size == (old group_of).size and every other, group in group_of {
-      group == if core[..at].has(other) { members.size } else { (old group_of)[other] }
+    invariant @group_of.size == (old @group_of).size and every other, group in @group_of {
+      group == if core[..at].has(other) { @members.size } else { (old @group_of)[other] }
     }
 
-    group_of[mark] = members.size
+    @group_of[mark] = @members.size
   }
 
-  members[first].retain(mark => group_of[mark] == first)
-  members[second].retain(mark => group_of[mark] == second)
-  members.push(core)
+  @members[first].retain(mark => @group_of[mark] == first)
+  @members[second].retain(mark => @group_of[mark] == second)
+  @members.push(core)
 }
 
 // The groups with lower numbers that a group's marks have links to.
-fn earlier_neighbors(cluster: Cluster, group_of: [Size], marks: [Size], group: Size) -> List<Size> {
-  proved require group_of.size == cluster.marks.size, every mark in marks { mark < group_of.size }
+fn Grouping.earlier_neighbors(self, cluster: Cluster, group: Size) -> List<Size> {
+  proved require @group_of.size == cluster.marks.size,
+    are_members(@members, @group_of),
+    group < @members.size
 
   claim every other in result { other < group }
 
   var others = List<Size>()
-  for mark in marks {
+  for mark in @members[group] {
     for link in cluster.links[mark] {
-      if group_of[link.to] < group { others.push(group_of[link.to]) }
+      if @group_of[link.to] < group { others.push(@group_of[link.to]) }
     }
   }
 

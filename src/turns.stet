@@ -1,19 +1,31 @@
 // A quick way to group a cluster, for any number of annotators. They take turns to pull out all
 // their marks and match them to the groups that are left, until nobody can do better. That's the
 // best grouping for two annotators, and usually for more.
+//
+// Where the exact search gives up, the turns then alternate with merges (merges.stet), which move
+// several people's marks at once.
 
-import ./clusters { Cluster }
+part merges
+
+import ./clusters { Cluster, are_members }
 import ./markings { Mark }
 import ./matching { Offer, best_matching }
-import ./merges
 import ./totals
+
+// Each mark's group, and each group's marks. Some groups may be empty.
+type Grouping { group_of: List<Size>, members: List<List<Size>> }
+
+// Lists each group's members in order.
+fn Grouping.new(take group_of: List<Size>) -> Grouping {
+  Grouping { members: clusters.members_of(group_of), group_of }
+}
 
 // Returns a group's number for each mark. Some numbers may go unused.
 pub fn group_by_turns(cluster: Cluster) -> List<Size> {
   claim never panics except [totals.too_large]
   claim cluster.allows_grouping(result)
 
-  var state = Groups {
+  var grouping = Grouping {
     group_of: List.filled_by(cluster.marks.size, mark => mark),
     members: List.filled_by(cluster.marks.size, mark => [mark]),
   }
@@ -23,12 +35,12 @@ pub fn group_by_turns(cluster: Cluster) -> List<Size> {
   hands = marks_by_annotator(cluster)
   for hand in hands {
     annotator = cluster.marks[hand[0]].annotator
-    _ = state.take_turn(cluster, hand, other => other.annotator < annotator)
+    _ = grouping.take_turn(cluster, hand, other => other.annotator < annotator)
   }
 
   // The last annotator has just had a full turn, and with only two, that settles the other as well.
-  if hands.size > 2 { state.settle(cluster, hands, 1) }
-  state.group_of
+  if hands.size > 2 { grouping.settle(cluster, hands, is_last_settled: true) }
+  grouping.group_of
 }
 
 // Improves a grouping by merges and by more turns, until neither gains anything.
@@ -38,13 +50,15 @@ pub fn with_merges(cluster: Cluster, take group_of: List<Size>) -> List<Size> {
   claim never panics except [totals.too_large]
   claim cluster.allows_grouping(result)
 
-  while merges.merge_groups(cluster, edit group_of) {
-    var state = Groups { members: clusters.members_of(group_of), group_of }
-    state.settle(cluster, marks_by_annotator(cluster), 0)
-    group_of = state.group_of
+  // The order of a group's members can decide a tie, so each stage lists them afresh.
+  var grouping = Grouping.new(group_of)
+  while grouping.merge_groups(cluster) {
+    grouping = Grouping.new(grouping.group_of)
+    grouping.settle(cluster, marks_by_annotator(cluster), is_last_settled: false)
+    grouping = Grouping.new(grouping.group_of)
   }
 
-  group_of
+  grouping.group_of
 }
 
 // The marks of each annotator who has any in the cluster, in the annotators' order.
@@ -73,12 +87,10 @@ spec fn is_hand(hand: [Size], cluster: Cluster) -> Bool {
   }
 }
 
-type Groups { group_of: List<Size>, members: List<List<Size>> }
-
-spec fn Groups.is_allowed(self, cluster: Cluster) -> Bool { @is_allowed_without([], cluster) }
+spec fn Grouping.is_allowed(self, cluster: Cluster) -> Bool { @is_allowed_without([], cluster) }
 
 // Whether the groups are allowed, and list all of their marks but those that have been pulled out.
-spec fn Groups.is_allowed_without(self, pulled: [Size], cluster: Cluster) -> Bool {
+spec fn Grouping.is_allowed_without(self, pulled: [Size], cluster: Cluster) -> Bool {
   cluster.allows_grouping(@group_of)
     and (every members in @members {
       every mark in members { mark < cluster.marks.size }
@@ -88,13 +100,13 @@ spec fn Groups.is_allowed_without(self, pulled: [Size], cluster: Cluster) -> Boo
     }
 }
 
-// Goes on with turns until nobody gains. That many of the last hands are known not to.
-fn Groups.settle(edit self, cluster: Cluster, hands: [List<Size>], already_settled: Size) {
+// Goes on with turns until nobody gains. The last hand is settled if it's known not to.
+fn Grouping.settle(edit self, cluster: Cluster, hands: [List<Size>], is_last_settled: Bool) {
   proved require @is_allowed(cluster), every hand in hands { is_hand(hand, cluster) }
 
   claim @is_allowed(cluster)
 
-  var settled = already_settled, next = 0
+  var settled = Int(is_last_settled), next = 0
   while settled < hands.size {
     settled = if @take_turn(cluster, hands[next], _ => true) { 1 } else { settled + 1 }
     next = (next + 1) % hands.size
@@ -102,7 +114,12 @@ fn Groups.settle(edit self, cluster: Cluster, hands: [List<Size>], already_settl
 }
 
 // Moves one annotator's marks to the best places, and returns whether that gained anything.
-fn Groups.take_turn(edit self, cluster: Cluster, hand: [Size], may_join: fn(Mark) -> Bool) -> Bool {
+fn Grouping.take_turn(
+  edit self,
+  cluster: Cluster,
+  hand: [Size],
+  may_join: fn(Mark) -> Bool,
+) -> Bool {
   proved require @is_allowed(cluster), is_hand(hand, cluster)
 
   claim @is_allowed(cluster)
@@ -140,14 +157,14 @@ fn Groups.take_turn(edit self, cluster: Cluster, hand: [Size], may_join: fn(Mark
 }
 
 // Whether a group has members, and a mark may be with each of them.
-spec fn Groups.has_room(self, group: Size, mark: Size, cluster: Cluster) -> Bool {
+spec fn Grouping.has_room(self, group: Size, mark: Size, cluster: Cluster) -> Bool {
   group < @members.size
     and @members[group].size > 0
     and every other in @members[group] { cluster.allows(mark, other) }
 }
 
 // The groups that a mark has a link to and is compatible with.
-fn Groups.offers(
+fn Grouping.offers(
   self,
   cluster: Cluster,
   mark: Size,
@@ -173,7 +190,7 @@ fn Groups.offers(
 }
 
 // Gives each mark of a hand the group that it chose, or else an empty one.
-fn Groups.move_hand(edit self, hand: [Size], choices: [Offer?], cluster: ProofOnly<Cluster>) {
+fn Grouping.move_hand(edit self, hand: [Size], choices: [Offer?], cluster: ProofOnly<Cluster>) {
   proved require @is_allowed_without(hand, cluster),
     is_hand(hand, cluster),
     choices.size == hand.size
@@ -214,7 +231,7 @@ fn Groups.move_hand(edit self, hand: [Size], choices: [Offer?], cluster: ProofOn
   }
 }
 
-fn Groups.empty_group_for(edit self, mark: Size) -> Size {
+fn Grouping.empty_group_for(edit self, mark: Size) -> Size {
   proved require mark < @group_of.size and @group_of[mark] < @members.size
 
   if @members[@group_of[mark]].is_empty() { return @group_of[mark] }

@@ -37,8 +37,9 @@ test "a merge always gains, so the search ends" (seed: u32) {
   var rng = random.new(seed)
   for cluster in clusters_of(crowd(edit rng, 12, 3)) {
     quick = group_by_turns(cluster)
-    var better = copy quick
-    if not merges.merge_groups(cluster, edit better) { continue }
-    expect (gain_of(cluster, better) else -1) > (gain_of(cluster, quick) else panic("it's allowed"))
+    var better = Grouping.new(quick)
+    if not better.merge_groups(cluster) { continue }
+    expect (gain_of(cluster, better.group_of) else -1)
+      > (gain_of(cluster, quick) else panic("it's allowed"))
   }
 }
