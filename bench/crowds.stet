@@ -4,10 +4,11 @@
 import agreement { AnnotatedText, Annotator, Options, Span }
 import random
 
-// The ticket allows 3.
+// It's loose, for a busy machine. A search that spent all of its steps would be far over.
 const most_slowdown = 2.0
 
-// Case 8 of the ticket on five faults.
+// Twenty people mark the same four passages in each text, with edges that differ a little. The
+// passages cover half of the text, so the shifted marks form clusters too large for the search.
 fn regular_study() -> List<AnnotatedText> {
   List.filled_by(200, text => {
     annotators = List.filled_by(20, person => {

@@ -1,11 +1,10 @@
-// What happens when many people mark one passage. The numbered case is that of the ticket on five
-// faults.
+// What happens when many people mark one passage.
 
 import agreement { Annotator, Options, Span, one_miss }
 import random
 import ../src/samples { person, span }
 
-test "4. two strays don't split a passage that the rest marked, in any order of the people" {
+test "two strays don't split a passage that the rest marked, in any order of the people" {
   (half, cost) = each((6, "50.06"), (10, "82.16"))
   spans = [span(50, 100, "y"), span(200, 250, "y")]
     + List.filled(half, span(98, 198))

@@ -199,7 +199,6 @@ test "or if someone with no gap there marked just that piece" {
   expect agreement.align(length, annotators).combined.size == 2
 }
 
-// The next three are cases 5 and 6 of the ticket on five faults.
 test "a left-over piece that goes beyond its bridge's combined span lengthens it" {
   ann = person("Ann", [each(span(50, 110), span(55, 1000))])
   alignment = agreement.align(length, [ann, skipper_at("Bo", 100), skipper_at("Cy", 100)])

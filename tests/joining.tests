@@ -1,4 +1,4 @@
-// Joins near spans before scoring. The numbered cases are the ticket's.
+// Joins near spans before scoring.
 
 import agreement { Annotator, Cost, Distance, Span, join_near_spans }
 import ../src/samples { person, person_within, span, stretch }
@@ -12,7 +12,7 @@ fn swept_and_split() -> List<Annotator> {
   [person("Ann", [span(100, 200)]), person("Bo", [span(100, 149), span(151, 200)])]
 }
 
-test "1. a passage that was marked in two parts agrees with one that was swept" {
+test "a passage that was marked in two parts agrees with one that was swept" {
   annotators = join_near_spans(300, swept_and_split(), 2)
   expect annotators == [person("Ann", [span(100, 200)]), person("Bo", [span(100, 200)])]
 
@@ -21,28 +21,28 @@ test "1. a passage that was marked in two parts agrees with one that was swept" 
   expect alignment.combined.map(one => one.span) == [span(100, 200)]
 }
 
-test "1. parts that are further apart than the distance stay apart, and one is missed" {
+test "parts that are further apart than the distance stay apart, and one is missed" {
   annotators = join_near_spans(300, swept_and_split(), 1)
   expect annotators == swept_and_split()
   expect agreement.align(300, annotators).disputes.flat_map(one => one.missed_by) == [0]
 }
 
-test "2. joining carries on along a chain, in whatever order it was marked" {
+test "joining carries on along a chain, in whatever order it was marked" {
   spans = [span(40, 50), span(10, 20), span(23, 37), span(54, 60)]
   expect joined(spans, 3) == [span(10, 50), span(54, 60)]
   expect joined(spans, each(4, Int.max_value())) == [span(10, 60)]
 }
 
-test "3. a distance of 0 joins just the spans that touch or overlap" {
+test "a distance of 0 joins just the spans that touch or overlap" {
   spans = [span(10, 20), span(20, 30), span(25, 28), span(25, 28), span(31, 40)]
   expect joined(spans, 0) == [span(10, 30), span(31, 40)]
 }
 
-test "4. a span inside another doesn't shorten its reach" {
+test "a span inside another doesn't shorten its reach" {
   expect joined([span(10, 100), span(20, 30), span(102, 110)], 2) == [span(10, 110)]
 }
 
-test "5. other labels and other people make no difference" {
+test "other labels and other people make no difference" {
   ann = person("Ann", [
     span(10, 20, "hope"),
     span(20, 22, "fear"),
@@ -55,14 +55,14 @@ test "5. other labels and other people make no difference" {
     == [person("Ann", [span(10, 30, "calm"), span(10, 30, "hope"), span(20, 22, "fear")]), bo]
 }
 
-test "6. the annotators keep their order, their names and what they reviewed" {
+test "the annotators keep their order, their names and what they reviewed" {
   zoe = person_within("Zoe", 0, 100, [span(10, 20), span(22, 30)])
   expect join_near_spans(300, [zoe, person("Al", [])], 5)
     == [person_within("Zoe", 0, 100, [span(10, 30)]), person("Al", [])]
   expect join_near_spans(300, [], 5).is_empty()
 }
 
-test "7. a bad text is refused with the problem that scoring gives" {
+test "a bad text is refused with the problem that scoring gives" {
   ann = person("Ann", [span(10, 20), span(21, 30), span(25, 25)])
   expect join_near_spans(300, [ann], 5) fails :bad_span("Ann", 2)
   expect join_near_spans(300, [person("Ann", []), person("Ann", [])], 5) fails :repeated_name("Ann")
@@ -121,7 +121,6 @@ test "someone else's gap makes no difference" {
     == [skipper("Bo", 149, 150, [span(100, 149), span(150, 200)]), person("Ann", [span(100, 200)])]
 }
 
-// The next two are case 7 of the ticket on five faults.
 test "the same spans have no dispute once they're joined, if someone skipped a little between them" {
   spans = [span(10, 20), span(23, 30)]
   annotators = join_near_spans(300, [person("Ann", spans), skipper("Bo", 21, 22, spans)], 3)

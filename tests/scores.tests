@@ -1,3 +1,5 @@
+// Scores one text against chance.
+
 import agreement { Annotator, Options, Span }
 import random
 import ../src/samples { crowd, crowded_length, person, person_within, span, stretch }

@@ -1,4 +1,4 @@
-// Scores whole studies. The numbered cases are the ticket's.
+// Scores whole studies.
 
 import agreement {
   AnnotatedText, Annotator, Cost, Disagreement, LabelPair, LabelRow, Options, StudyReport, one_miss,
@@ -59,7 +59,7 @@ fn confusions_of(study: StudyReport) -> List<Text> {
   study.confusions.map(one => "{one.a}/{one.b} ({one.pairs}) {misses(one.cost)}")
 }
 
-test "case 1: the texts' costs and ceilings are added up" {
+test "the texts' costs and ceilings are added up" {
   study = scored(two_texts())
   expect shown(study.disagreement) == "2 of 5"
   expect study.disagreement.cost == Cost { label: one_miss, existence: one_miss }
@@ -69,13 +69,13 @@ test "case 1: the texts' costs and ceilings are added up" {
   expect confusions_of(study) == ["hope/joy (1) 1"]
 }
 
-test "case 1: disputes that cost the same are in the order of their texts" {
+test "disputes that cost the same are in the order of their texts" {
   disputes = scored(two_texts()).disputes
   expect disputes.map(one => (one.text, one.dispute.place, one.dispute.severity()))
     == [(0, stretch(30, 40), 1.0), (1, stretch(10, 20), 1.0)]
 }
 
-test "case 2: the score comes from the sums" {
+test "the score comes from the sums" {
   study = scored(two_texts())
   expect shown(study.by_chance) == "5 of 5"
   expect study.score == 0.6
@@ -84,7 +84,7 @@ test "case 2: the score comes from the sums" {
   expect study.people.map(row => row.score) == [0.6, 0.75, 0.0]
 }
 
-test "case 3: a text with no score still counts" {
+test "a text with no score still counts" {
   calm = text("c", ["Ann", "Bo"].map(name => person(name, [span(0, 100, "calm")])))
   study = scored(two_texts() + [calm])
   expect study.reports[2].score is none
@@ -94,7 +94,7 @@ test "case 3: a text with no score still counts" {
   expect people_of(study)[1] == "Bo (3) 1 of 6, missed 0"
 }
 
-test "case 4: what only one person reviewed, or someone didn't, changes no cost" {
+test "what only one person reviewed, or someone didn't, changes no cost" {
   var texts = two_texts() + [text("d", [person("Di", [span(5, 9, "fear")])])]
   texts[1].annotators.push(Annotator { name: "Bo", spans: [], reviewed: [] })
   (study, before) = (scored(texts), scored(two_texts()))
@@ -106,7 +106,7 @@ test "case 4: what only one person reviewed, or someone didn't, changes no cost"
   expect people_of(study)[3..] == ["Di (1) 0 of 0, missed 0"] and study.people[3].score is none
 }
 
-test "case 5: two labels each bear their own span's part" {
+test "two labels each bear their own span's part" {
   ann = person("Ann", [span(0, 40, "fear")])
   bo = person_within("Bo", 0, 20, [span(0, 20, "hope")])
   study = scored([text("a", each([ann, bo], [bo, ann]))])
@@ -117,7 +117,7 @@ test "case 5: two labels each bear their own span's part" {
   expect study.people.all(row => row.disagreement == study.disagreement)
 }
 
-test "case 6: each span of a group is set against each other person" {
+test "each span of a group is set against each other person" {
   study = scored([
     text("a", [
       person("Ann", [span(10, 20, "fear")]),
@@ -138,7 +138,7 @@ test "case 6: each span of a group is set against each other person" {
   expect confusions_of(study) == ["fear/hope (2) 2"]
 }
 
-test "case 7: a bridged piece is a difference of boundaries in every row" {
+test "a bridged piece is a difference of boundaries in every row" {
   bo = Annotator {
     name: "Bo",
     spans: [span(50, 100), span(102, 1000)],
@@ -213,7 +213,7 @@ test "rounding doesn't put a label over its ceiling, however little of its span 
   expect sum_of(study.labels.map(row => row.disagreement)) == study.disagreement
 }
 
-test "case 8: a study with no texts has no score" {
+test "a study with no texts has no score" {
   study = scored([])
   expect study.score is none
   expect shown(study.disagreement) == "0 of 0" and shown(study.by_chance) == "0 of 0"
@@ -230,16 +230,16 @@ fn contradictory() -> Options {
   }
 }
 
-test "case 8: contradictory label pairs are refused, with or without texts" {
+test "contradictory label pairs are refused, with or without texts" {
   texts = two_texts()
   expect scored_by(1, texts[..each(0, 2)], contradictory()) fails :bad_options(:bad_label_pair(1))
 }
 
-test "case 8: two texts can't have one name" {
+test "two texts can't have one name" {
   expect scored([text("a", []), text("b", []), text("a", [])]) fails :repeated_text("a")
 }
 
-test "case 8: a refusal names the first text with a problem, and says what compare says" {
+test "a refusal names the first text with a problem, and says what compare says" {
   too_long: List<Annotator> = [person("Ann", [span(0, 5), span(90, 101)])]
   texts = [text("a", []), text("b", too_long), text("c", too_long)]
   expect agreement.compare(100, too_long, _ => 0) fails :bad_span("Ann", 1)
