@@ -1,5 +1,5 @@
 import random
-import ./src/samples { crowd, crowded_length, person, person_within, span, stretch }
+import ./src/samples { crowd, crowded_length, person, person_within, skipper, span, stretch }
 
 // Writes each group as its members' names and indexes, such as "Ann0 Bo1".
 fn groups_of(annotators: [Annotator], options: Options = Options {}) -> List<Text> {
@@ -115,21 +115,6 @@ test "what's marked where nobody else looked changes nothing" (seed: u32) {
   expect align(40, more).disagreement == align(40, annotators).disagreement
 }
 
-// Someone who marked just what the truth has, as far as they could see it. It's none if the part
-// that they skipped would cut a span in two.
-fn reader_who_skips(name: Str, truth: [Span], gap: Stretch) -> Annotator? {
-  var spans = List<Span>()
-  for one in truth {
-    before = Span { ..one, end: min(one.end, gap.start) }
-    after = Span { ..one, start: max(one.start, gap.end) }
-    pieces = [before, after].filter(piece => piece.start < piece.end)
-    if pieces.size == 2 { return none }
-    spans += pieces
-  }
-
-  Annotator { name, spans, reviewed: [stretch(0, gap.start), stretch(gap.end, crowded_length)] }
-}
-
 test "people who agree on all that they saw have no dispute, whatever they skipped" (seed: u32) {
   var rng = random.new(seed)
   truth = crowd(edit rng, 1, 4)[0].spans
@@ -138,7 +123,10 @@ test "people who agree on all that they saw have no dispute, whatever they skipp
   for at in 0..4 {
     start = rng.below(crowded_length)
     gap = stretch(start, rng.between(start + 1, crowded_length))
-    if reader_who_skips("{at}", truth, gap) is some(reader) { annotators.push(reader) }
+
+    // With more than two people, a passage that's cut into pieces can still leave a dispute.
+    if truth.any(one => one.start < gap.start and gap.end < one.end) { continue }
+    annotators.push(skipper("{at}", crowded_length, [gap], truth))
   }
 
   alignment = align(crowded_length, annotators, Options { effort: 1_000_000 })

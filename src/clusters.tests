@@ -1,12 +1,11 @@
 import random
-import ./samples { crowd, crowded_length, person, span }
+import ./samples { crowd, crowded_length, even_weights, person, span }
 import ./texts { CheckedText }
 
 test "spans are in one cluster only if a chain of worthwhile pairs connects them" {
   ann = person("Ann", [span(50, 60), span(0, 10), span(10, 20)])
   bo = person("Bo", [span(5, 15), span(90, 99)])
-  clusters =
-    find_clusters(CheckedText.new(99, [ann, bo]).sheets, Weights { boundary: 50, label: 50 })
+  clusters = find_clusters(CheckedText.new(99, [ann, bo]).sheets, even_weights)
   expect clusters.map(cluster => cluster.marks.map(mark => mark.extent.start))
     == [[0, 5, 10], [50], [90]]
   expect clusters[0].gain(0, 1) == 1_750_000 * gain_scale

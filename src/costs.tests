@@ -1,18 +1,16 @@
 import ./annotations { Annotator, Span }
-import ./samples { person, person_within, span, stretch }
+import ./samples { even_weights, person, person_within, span, stretch }
 import ./texts { CheckedText }
 
-const even = Weights { boundary: 50, label: 50 }
-
 // The cost of pairing two people's first spans, which is expected to be the same either way round.
-fn cost_between(ann: Annotator, bo: Annotator, weights: Weights = even) -> Cost? {
+fn cost_between(ann: Annotator, bo: Annotator, weights: Weights = even_weights) -> Cost? {
   sheets = CheckedText.new(Int.max_value(), [ann, bo]).sheets
   cost = pair_cost(sheets, weights, sheets[0].marks[0], sheets[1].marks[0])
   expect cost == pair_cost(sheets, weights, sheets[1].marks[0], sheets[0].marks[0])
   cost
 }
 
-fn cost_of(a: Span, b: Span, weights: Weights = even) -> Cost? {
+fn cost_of(a: Span, b: Span, weights: Weights = even_weights) -> Cost? {
   cost_between(person("Ann", [a]), person("Bo", [b]), weights)
 }
 

@@ -1,4 +1,5 @@
-// What the tests share: short ways to write input, and slow ways to judge a grouping.
+// What the tests share: short ways to write input, and slow ways to read it and to judge a
+// grouping.
 
 import random
 import ./annotations { Annotator, Span }
@@ -18,6 +19,22 @@ pub fn person(name: Str, spans: [Span]) -> Annotator { Annotator { name, spans }
 // Someone who reviewed only from start to end.
 pub fn person_within(name: Str, start: Int, end: Int, spans: [Span]) -> Annotator {
   Annotator { name, spans, reviewed: [stretch(start, end)] }
+}
+
+// Someone who skipped some stretches, given in order, and marked all that they read of the spans.
+pub fn skipper(name: Str, length: Int, gaps: [Stretch], spans: [Span]) -> Annotator {
+  var reviewed = List<Stretch>(), from = 0
+  for gap in gaps {
+    reviewed.push(stretch(from, gap.start))
+    from = gap.end
+  }
+
+  reviewed.push(stretch(from, length))
+  pieces = spans.flat_map(whole => {
+    reviewed.map(one => span(max(whole.start, one.start), min(whole.end, one.end), whole.label))
+  })
+
+  Annotator { name, spans: pieces.filter(piece => piece.start < piece.end), reviewed }
 }
 
 pub const crowded_length = 24
@@ -75,21 +92,31 @@ pub fn patchy_crowd(edit rng: random.Rng, people: Size, most_spans: Size) -> Lis
   })
 }
 
+pub fn either_crowd(edit rng: random.Rng, people: Size, most_spans: Size) -> List<Annotator> {
+  if rng.chance(0.5) { return patchy_crowd(edit rng, people, most_spans) }
+  crowd(edit rng, people, most_spans)
+}
+
 // Crowded texts, each read by a few of a team of five, who are listed in any order.
 pub fn crowded_study(edit rng: random.Rng, text_count: Size) -> List<AnnotatedText> {
   List.filled_by(text_count, at => {
     var team: List<Text> = ["Ann", "Bo", "Cy", "Di", "Ed"]
     rng.shuffle(edit team)
     people = rng.below(5)
-    var annotators = if rng.chance(0.5) {
-      crowd(edit rng, people, 3)
-    } else {
-      patchy_crowd(edit rng, people, 4)
-    }
-
+    var annotators = either_crowd(edit rng, people, 4)
     for place in 0..people { annotators[place].name = team[place] }
     AnnotatedText { name: "text {at}", length: crowded_length, annotators }
   })
+}
+
+// Whether someone reviewed a position of a crowded text.
+pub fn has_seen(annotator: Annotator, position: Int) -> Bool {
+  regions = annotator.reviewed else return 0 <= position < crowded_length
+  regions.any(region => region.start <= position < region.end)
+}
+
+pub fn has_marked(annotator: Annotator, label: Str, position: Int) -> Bool {
+  annotator.spans.any(one => one.label == label and one.start <= position < one.end)
 }
 
 pub const even_weights = Weights { boundary: 50, label: 50 }

@@ -2,7 +2,7 @@
 
 import agreement { Alignment, Annotator, Cost, Member, Options, Span, Stretch, Support, one_miss }
 import random
-import ../src/samples { person, person_within, span, stretch }
+import ../src/samples { person, person_within, skipper, span, stretch }
 
 const length = 2000
 
@@ -55,25 +55,9 @@ test "a vote takes more than half as much as the best-read supporter reviewed, i
   expect agreement.align(length, [ann, bo, cy], options).votes() == [(span(400, 600), 2, reviewers)]
 }
 
-// Someone who skipped some stretches, given in order, and marked all that they read of the spans.
-fn skipper(name: Str, gaps: [Stretch], spans: [Span]) -> Annotator {
-  var reviewed = List<Stretch>(), from = 0
-  for gap in gaps {
-    reviewed.push(stretch(from, gap.start))
-    from = gap.end
-  }
-
-  reviewed.push(stretch(from, length))
-  pieces = spans.flat_map(whole => {
-    reviewed.map(one => span(max(whole.start, one.start), min(whole.end, one.end), whole.label))
-  })
-
-  Annotator { name, spans: pieces.filter(piece => piece.start < piece.end), reviewed }
-}
-
 // Someone who marked 50..1000, but for the two positions that they skipped.
 fn skipper_at(name: Str, gap: Int) -> Annotator {
-  skipper(name, [stretch(gap, gap + 2)], [span(50, 1000)])
+  skipper(name, length, [stretch(gap, gap + 2)], [span(50, 1000)])
 }
 
 fn Alignment.is_undisputed(self) -> Bool { @disputes.is_empty() and @disagreement.cost == Cost {} }
@@ -94,7 +78,7 @@ test "nor if a third person's gap cuts it too, there or elsewhere" {
 }
 
 test "a passage may have many pieces" {
-  bo = skipper("Bo", [stretch(30, 32), stretch(60, 62)], [span(10, 90)])
+  bo = skipper("Bo", length, [stretch(30, 32), stretch(60, 62)], [span(10, 90)])
   alignment = agreement.align(length, [person("Ann", [span(10, 90)]), bo])
   expect alignment.groups.size == 3 and alignment.is_undisputed()
   expect alignment.votes() == [(span(10, 90), 2, 2)]
@@ -166,8 +150,8 @@ fn any_gaps(edit rng: random.Rng) -> List<Stretch> {
 test "two people who mark the same passages have no dispute, however gaps cut them" (seed: u32) {
   var rng = random.new(seed)
   passages = any_passages(edit rng)
-  ann = skipper("Ann", if rng.chance(0.3) { [] } else { any_gaps(edit rng) }, passages)
-  bo = skipper("Bo", any_gaps(edit rng), passages)
+  ann = skipper("Ann", length, if rng.chance(0.3) { [] } else { any_gaps(edit rng) }, passages)
+  bo = skipper("Bo", length, any_gaps(edit rng), passages)
   expect agreement.align(length, [ann, bo]).is_undisputed()
 }
 
@@ -212,21 +196,15 @@ test "but not if that piece lacks the support" {
 }
 
 test "pieces on both sides lengthen one span, which keeps its group" {
-  reviewed: List<Stretch> = [stretch(0, 100), stretch(102, 200), stretch(202, 400)]
-  spans: List<Span> = [span(50, 100), span(102, 200), span(202, 300)]
-  skippers = ["Bo", "Cy"].map(name => Annotator { name, spans, reviewed })
+  gaps: List<Stretch> = [stretch(100, 102), stretch(200, 202)]
+  skippers = ["Bo", "Cy"].map(name => skipper(name, 400, gaps, [span(50, 300)]))
   alignment = agreement.align(400, [person("Ann", [span(95, 205)])] + skippers)
   expect alignment.groups.size == 3
   expect alignment.votes() == [(span(50, 300), 3, 3)] and alignment.combined[0].group == 1
 }
 
 test "a lengthened span may start where none of its group's spans does" {
-  bo = Annotator {
-    name: "Bo",
-    spans: [span(20, 60), span(62, 70), span(72, 200)],
-    reviewed: [stretch(0, 60), stretch(62, 300)],
-  }
-
+  bo = skipper("Bo", 300, [stretch(60, 62)], [span(20, 60), span(62, 70), span(72, 200)])
   annotators = [person("Ann", [span(50, 200)]), bo]
   alignment = agreement.align(300, annotators, Options { support: :at_least(1) })
   expect alignment.votes() == [(span(20, 200), 2, 2)]

@@ -1,7 +1,7 @@
 // Joins near spans before scoring.
 
 import agreement { Annotator, Cost, Distance, Span, join_near_spans }
-import ../src/samples { person, person_within, span, stretch }
+import ../src/samples { person, person_within, skipper, span, stretch }
 
 // What becomes of the spans of someone who reviewed everything.
 fn joined(spans: [Span], distance: Distance) -> List<Span> {
@@ -83,27 +83,28 @@ test "spans with one start are in the order of their ends, and then of their lab
 
 test "a distance can't be negative" { expect Distance.of(-1) is none and Distance.of(0) == 0 }
 
-// Someone who reviewed all but the positions from start to end.
-fn skipper(name: Str, start: Int, end: Int, spans: [Span]) -> Annotator {
-  Annotator { name, spans, reviewed: [stretch(0, start), stretch(end, 300)] }
-}
-
 test "what's joined is cut at a gap in its person's review, so its parts are pieces" {
   ann = person("Ann", [span(100, 200)])
-  bo = skipper("Bo", 149, 151, [span(100, 120), span(122, 149), span(151, 170), span(172, 200)])
+  bo = skipper(
+    "Bo",
+    300,
+    [stretch(149, 151)],
+    [span(100, 120), span(122, 149), span(151, 170), span(172, 200)],
+  )
   annotators = join_near_spans(300, [ann, bo], each(2, Int.max_value()))
-  expect annotators == [ann, skipper("Bo", 149, 151, [span(100, 149), span(151, 200)])]
+  expect annotators
+    == [ann, skipper("Bo", 300, [stretch(149, 151)], [span(100, 149), span(151, 200)])]
   expect agreement.align(300, annotators).disputes.is_empty()
 }
 
 test "it's cut at one skipped position, wherever that lies between two spans" {
   skipped = each(20..23)
-  bo = skipper("Bo", skipped, skipped + 1, [span(10, 20), span(23, 30)])
+  bo = skipper("Bo", 300, [stretch(skipped, skipped + 1)], [span(10, 20), span(23, 30)])
   expect join_near_spans(300, [bo], 5)[0].spans == [span(10, skipped), span(skipped + 1, 30)]
 }
 
 test "skipped positions count toward the distance" {
-  bo = skipper("Bo", 21, 29, [span(10, 20), span(30, 40)])
+  bo = skipper("Bo", 300, [stretch(21, 29)], [span(10, 20), span(30, 40)])
   expect join_near_spans(300, [bo], 9) == [bo]
   expect join_near_spans(300, [bo], 10)[0].spans == [span(10, 21), span(29, 40)]
 }
@@ -116,14 +117,17 @@ test "regions that touch or overlap have no gap, and come back as they were give
 
 test "someone else's gap makes no difference" {
   spans = [span(100, 149), span(151, 200)]
-  bo = skipper("Bo", 149, 150, spans)
-  expect join_near_spans(300, [bo, person("Ann", spans)], 2)
-    == [skipper("Bo", 149, 150, [span(100, 149), span(150, 200)]), person("Ann", [span(100, 200)])]
+  bo = skipper("Bo", 300, [stretch(149, 150)], spans)
+  expect join_near_spans(300, [bo, person("Ann", spans)], 2) == [
+    skipper("Bo", 300, [stretch(149, 150)], [span(100, 149), span(150, 200)]),
+    person("Ann", [span(100, 200)]),
+  ]
 }
 
 test "the same spans have no dispute once they're joined, if someone skipped a little between them" {
   spans = [span(10, 20), span(23, 30)]
-  annotators = join_near_spans(300, [person("Ann", spans), skipper("Bo", 21, 22, spans)], 3)
+  annotators =
+    join_near_spans(300, [person("Ann", spans), skipper("Bo", 300, [stretch(21, 22)], spans)], 3)
   expect annotators.map(one => one.spans) == [[span(10, 30)], [span(10, 21), span(22, 30)]]
   expect join_near_spans(300, annotators, 3) == annotators
 

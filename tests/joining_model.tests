@@ -3,12 +3,7 @@
 
 import agreement { Annotator, Cost, Span, Stretch, join_near_spans }
 import random
-import ../src/samples { crowd, crowded_length, patchy_crowd, span, stretch }
-
-fn has_seen(annotator: Annotator, position: Int) -> Bool {
-  regions = annotator.reviewed else return true
-  regions.any(region => region.start <= position < region.end)
-}
+import ../src/samples { crowded_length, either_crowd, has_seen, span, stretch }
 
 fn can_join(a: Span, b: Span, distance: Int) -> Bool {
   a.label == b.label and max(a.start, b.start) - min(a.end, b.end) <= distance
@@ -41,14 +36,9 @@ fn slowly_joined(annotator: Annotator, distance: Int) -> Annotator {
 }
 
 // Half of the crowds have their spans cut short, so that there's often something between them.
-fn any_crowd(edit rng: random.Rng) -> List<Annotator> {
+fn crowd_to_join(edit rng: random.Rng) -> List<Annotator> {
   people = rng.below(4)
-  var annotators = if rng.chance(0.5) {
-    crowd(edit rng, people, 12)
-  } else {
-    patchy_crowd(edit rng, people, 8)
-  }
-
+  var annotators = either_crowd(edit rng, people, 12)
   if rng.chance(0.5) {
     for edit annotator in annotators {
       for edit one in annotator.spans { one.end = min(one.end, one.start + rng.between(1, 3)) }
@@ -62,7 +52,7 @@ fn distances() -> List<Int> { [0, 1, 2, 3, 5, 9, Int.max_value()] }
 
 test "joining gives what the model does" (seed: u32) {
   var rng = random.new(seed)
-  annotators = any_crowd(edit rng)
+  annotators = crowd_to_join(edit rng)
   for distance in distances() {
     expect join_near_spans(crowded_length, annotators, distance)
       == annotators.map(annotator => slowly_joined(annotator, distance))
@@ -71,7 +61,7 @@ test "joining gives what the model does" (seed: u32) {
 
 test "joining loses no span, can be scored, and changes nothing a second time" (seed: u32) {
   var rng = random.new(seed)
-  annotators = any_crowd(edit rng)
+  annotators = crowd_to_join(edit rng)
   for distance in distances() {
     joined = join_near_spans(crowded_length, annotators, distance)
     for at, annotator in annotators {
@@ -116,7 +106,7 @@ test "two people with the same spans have no dispute once joined, whatever each 
 
 test "a damaged text is refused just as align refuses it" (seed: u32) {
   var rng = random.new(seed)
-  var annotators = any_crowd(edit rng)
+  var annotators = crowd_to_join(edit rng)
   for edit annotator in annotators {
     if rng.chance(0.1) { annotator.name = "person 0" }
     for edit one in annotator.spans {

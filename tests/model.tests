@@ -5,16 +5,8 @@ import agreement {
   Annotator, Combined, Disagreement, LabelPair, Member, Options, Span, Stretch, Support,
 }
 import random
-import ../src/samples { crowd, crowded_length, crowded_study, patchy_crowd }
-
-fn either_crowd(edit rng: random.Rng, people: Size, most_spans: Size) -> List<Annotator> {
-  if rng.chance(0.5) { return patchy_crowd(edit rng, people, most_spans) }
-  crowd(edit rng, people, most_spans)
-}
-
-fn has_seen(annotator: Annotator, position: Int) -> Bool {
-  regions = annotator.reviewed else return 0 <= position < crowded_length
-  regions.any(region => region.start <= position < region.end)
+import ../src/samples {
+  crowded_length, crowded_study, either_crowd, has_marked, has_seen, patchy_crowd,
 }
 
 fn count_seen(annotator: Annotator, span: Span) -> Int {
@@ -44,10 +36,8 @@ fn left_out_beyond(viewer: Annotator, own: Span, span: Span) -> Int {
   near = as_seen_by(viewer, own, span)
   var count = 0
   for position in span.start..span.end {
-    is_marked = viewer.spans.any(one => one.label == own.label and one.start <= position < one.end)
-    if has_seen(viewer, position) and not is_marked and not (near.start <= position < near.end) {
-      count += 1
-    }
+    if near.start <= position < near.end { continue }
+    if has_seen(viewer, position) and not has_marked(viewer, own.label, position) { count += 1 }
   }
 
   count
@@ -95,9 +85,9 @@ fn Model.unmatched(self, member: Member, annotator: Annotator) -> F64 {
   if not @has_bridged(annotator, member) { return share_seen(annotator, piece) }
   var left_out = 0
   for position in piece.start..piece.end {
-    is_marked =
-      annotator.spans.any(one => one.label == piece.label and one.start <= position < one.end)
-    if has_seen(annotator, position) and not is_marked { left_out += 1 }
+    if has_seen(annotator, position) and not has_marked(annotator, piece.label, position) {
+      left_out += 1
+    }
   }
 
   passage =
@@ -230,9 +220,7 @@ fn Model.edge(self, supporters: [Member], step: Int) -> Int {
   loop {
     for at, member in supporters {
       work = @annotators[member.annotator]
-      is_marked = work.spans.any(
-        one => one.label == @span_of(member).label and one.start <= position < one.end
-      )
+      is_marked = has_marked(work, @span_of(member).label, position)
       has_stopped =
         position == outside[at] or (position * step > outside[at] * step and not is_marked)
       if has_stopped and has_seen(work, position) { stopped.add(at) }
@@ -430,8 +418,7 @@ fn is_on(wheel: Stretch, span: Span) -> Bool { wheel.start <= span.start and spa
 
 fn fills(annotator: Annotator, label: Str, wheel: Stretch) -> Bool {
   for position in wheel.start..wheel.end {
-    is_marked = annotator.spans.any(one => one.label == label and one.start <= position < one.end)
-    if not is_marked { return false }
+    if not has_marked(annotator, label, position) { return false }
   }
 
   true
