@@ -296,7 +296,43 @@ fn is_piece(work: Annotator, own: Span) -> Bool {
   })
 }
 
-test "a combined span's edges are ones that were marked with its label" (seed: u32) {
+// The spans of a group that have a label, each with the person who marked it.
+fn choices_of(annotators: [Annotator], group: Group, label: Str) -> List<(Annotator, Span)> {
+  group.members
+    .map(member => (annotators[member.annotator], annotators[member.annotator].spans[member.index]))
+    .filter(((_, own)) => own.label == label)
+}
+
+// Whether each edge of a combined span was chosen in its own group, or else further out in a group
+// that could have lengthened it. That's one which gives no span of its own, and has a piece with
+// the label that a span of the first overlaps.
+fn has_chosen_edges(one: Combined, alignment: Alignment, annotators: [Annotator]) -> Bool {
+  Span { start, end, label } = one.span
+  own = choices_of(annotators, alignment.groups[one.group], label)
+  var repeats = List<(Annotator, Span)>()
+  for number, group in alignment.groups {
+    if alignment.combined.any(other => other.group == number) { continue }
+    choices = choices_of(annotators, group, label)
+    is_bridged = choices.any(((work, piece)) => {
+      is_piece(work, piece)
+        and own.any(((_, bridge)) => bridge.start < piece.end and piece.start < bridge.end)
+    })
+
+    if is_bridged { repeats += choices }
+  }
+
+  starts = own.flat_map(((work, chosen)) => starts_of(work, chosen))
+  ends = own.flat_map(((work, chosen)) => ends_of(work, chosen))
+  starts_earlier = starts.any(other => start < other)
+    and repeats.any(((work, chosen)) => starts_of(work, chosen).has(start))
+  ends_later = ends.any(other => other < end)
+    and repeats.any(((work, chosen)) => ends_of(work, chosen).has(end))
+  (starts.has(start) or starts_earlier) and (ends.has(end) or ends_later)
+}
+
+test "a combined span's edges were marked with its label, in its group or in a repeat of it" (
+  seed: u32,
+) {
   var rng = random.new(seed)
   annotators = crowd(edit rng, 6, 4)
   alignment = align(crowded_length, annotators, Options { support: :at_least(1) })
@@ -309,17 +345,20 @@ test "a combined span's edges are ones that were marked with its label" (seed: u
     expect has_piece or alignment.combined.any(one => one.group == number)
   }
 
-  for one in alignment.combined {
-    var starts = List<Int>(), ends = List<Int>()
-    for Member { annotator, index } in alignment.groups[one.group].members {
-      work = annotators[annotator]
-      if work.spans[index].label != one.span.label { continue }
-      starts += starts_of(work, work.spans[index])
-      ends += ends_of(work, work.spans[index])
-    }
+  for one in alignment.combined { expect has_chosen_edges(one, alignment, annotators) }
+}
 
-    expect starts.has(one.span.start) and ends.has(one.span.end)
-  }
+// Few crowds have a span that's lengthened in this way.
+test "that holds of an edge that only the repeat has" {
+  ann = skipper("Ann", 300, [stretch(0, 0)], [span(50, 200)])
+  bo = skipper("Bo", 300, [stretch(60, 62)], [span(20, 70), span(72, 200)])
+  alignment = align(300, [ann, bo], Options { support: :at_least(1) })
+  [one] = alignment.combined else panic("one span should be combined")
+  expect one.span == span(20, 200) and has_chosen_edges(one, alignment, [ann, bo])
+  expect not has_chosen_edges(Combined { ..one, span: span(each(19, 21), 200) }, alignment, [
+    ann,
+    bo,
+  ])
 }
 
 test "the disputed places come worst first, each with what it's about" {
