@@ -219,6 +219,11 @@ pub fn pair_cost(sheets: [Sheet], weights: Weights, a: Mark, b: Mark) -> Cost? {
   prove 0 <= stake <= 2 * one_miss and 0 <= distance <= 100 * one_miss
   edges = divide_up(i128(stake) * distance * weights.boundary, 100 * one_miss)
   label = divide_up(i128(stake) * weights.between_labels(a.label, b.label), 100)
+
+  // An importer's proof needs these steps (slow/importer.sh).
+  prove are_kin == charges.are_kin(sheets, a, b) and stake == charges.stake_of(sheets, a, b)
+  prove edges == charges.edge_charge(sheets, weights, a, b)
+  prove label == charges.label_charge(sheets, weights, a, b)
   if edges + label >= stake { return none }
   boundary = if are_kin { min(Int(edges), apart.total()) } else { Int(edges) + apart.boundary }
   Cost { boundary, label: Int(label) }
